@@ -1,0 +1,39 @@
+# Notes
+
+## Open questions
+The brief leaves these open. Each says what the app does today.
+
+1. **Does a guardian need a background check to be the second adult?** Yes. The brief says that a second adult qualifies "only with a current check", and makes no exception. A guardian with no check can still read, join and write.
+2. **Does the coach need a current check?** Not to write, since the brief asks that only of the second adult. The registrar's overview lists the coaches who lack one.
+3. **What if there are two coaches?** Each needs a second adult, and they can be each other's. So a checked coach covers an unchecked one, but then needs someone else.
+4. **What if the coach leaves?** The conversation pauses, since the adult who stays would be alone with the player.
+5. **What if one of two second adults leaves while a message is being typed?** The message is sent, since the other was there throughout.
+
+## Rules that always hold
+**Conversations**
+- No message is saved unless every coach in the conversation has a second adult in it at that moment. That goes for everyone's messages, and not just the coach's.
+- A second adult has a current background check, lives in a different household from the coach, and can sign in.
+- Only a coach starts a conversation, and it has its second adult from the start.
+- A message is refused if its second adult left while it was being typed, even if someone has taken their place.
+- Only members write, and only in their own name.
+- Any adult may leave, at any time. Nobody else can put them back.
+- Nothing that's been said is ever edited or deleted, and a conversation's players never change.
+
+**Who sees what**
+- A conversation is read by its members and by its players' guardians, and by nobody else.
+- Guardians can always read their own child's conversations: without joining, after leaving, without a check, and while one is paused.
+- The registrar sees who is in each conversation and whether it's paused, but not its subject or its messages.
+
+**The roster**
+- Only a registrar records households, checks, guardians and who is a coach.
+- A registrar can change nothing in their own record but their name. The rest takes another registrar.
+- A player never becomes an adult, or an adult a player. Guardians and registrars are adults.
+
+## What each person can do
+| | |
+|-|-|
+| A player | Reads and writes in their conversations. They can't start one, leave one or add anyone. |
+| An adult | Reads and writes in theirs, adds a second adult, leaves, and comes back. |
+| A guardian | Is an adult who also reads their child's conversations, and may join them. |
+| A coach | Is an adult who also starts conversations, with one player or several. |
+| A registrar | Is an adult who also keeps the roster, invites and disables people, and can take an adult out of a conversation. |
