@@ -2,12 +2,16 @@
 //
 // Nothing here sets a password or an address, since whoever can do that can sign in as anyone, and
 // read what's private to them. People choose their own passwords, by a link that's mailed to them.
-import calls
+import calls { Edit }
+import time
+import extra/text_order
 import server/backend { After, Staff, Tx }
 import server/members
 import server/password_reset
 import ../share/roster { Kind, Name, Standing }
 import ./account_mail
+import ./households
+import ./roles
 import ./roles { Role }
 import ./state { database, Person, State }
 
@@ -20,22 +24,54 @@ pub fn add_first_registrar() {
     database,
     Role.registrar.rank(),
     (draft, registrar) => {
-      person = Person { name: "Registrar", kind: :adult, standing: :active }
+      household_id = households.find_or_add(edit draft.state, edit draft.tx, "League office")
+      person = Person { name: "Registrar", kind: :adult, standing: :active, household_id }
       draft.state.people.insert(registrar.id, person)
     },
   )
 }
 
-pub data Details { name: Name, kind: Kind }
+// What a registrar enters. A player has no check, and an adult no guardians.
+pub data Details {
+  name: Name,
+  kind: Kind = :player,
+  household_id: Text?,
+  check_expires: time.Date? = none,
+  guardian_ids: List<Text> = [],
+}
 
-pub data Listed { id: Text, name: Text, email: Text, kind: Kind, standing: Standing }
+fn Details.new(person: Person) -> Details {
+  Person { name, kind, household_id, check_expires, guardian_ids, .. } = person
+  Details { name, kind, household_id, check_expires, guardian_ids }
+}
 
-export query list(_: Staff) -> List<Listed> {
+pub data Listed {
+  key id: Text,
+  email: Text,
+  details: Details,
+  household: Text,
+  standing: Standing,
+  is_registrar: Bool,
+  is_me: Bool,
+}
+
+export query list(staff: Staff) -> List<Listed> {
   db = database.state()
-  database.members().list().items.map(member => {
-    Person { name, kind, standing } = db.person(member.id)
-    Listed { id: member.id, name, email: member.name, kind, standing }
+  var everyone = database.members().list().items.filter_map(member => {
+    person = try db.people.get(member.id)  // They may have been added since `db` was read.
+    Listed {
+      id: member.id,
+      email: member.name,
+      details: Details(person),
+      household: db.household_of(person).name,
+      standing: person.standing,
+      is_registrar: roles.is_registrar(member.role),
+      is_me: member.id == staff.id,
+    }
   })
+
+  text_order.sort_by(edit everyone, it => it.details.name)
+  everyone
 }
 
 // Adds someone, mails them a link, and returns their id. Checking the mail settings needs a port,
@@ -55,8 +91,75 @@ Invitation is backend.Change {
     }
 
     member = password_reset.invite(edit tx, @email, members.as_staff(staff), database)
-    Details { name, kind } = @details
-    db.people.insert(member.id, Person { name, kind, standing: :invited })
+    person = checked_record(db, tx, @details, :invited)
+    check_not_new_guardian(tx.user_id, [], person.guardian_ids)
+    db.people.insert(member.id, person)
     member.id
+  }
+}
+
+export mutation update(
+  _: Staff,
+  edit db: State,
+  edit tx: Tx,
+  id: Text,
+  change: Edit<Details>,
+) -> Details {
+  saved = db.people.get(id) else fail calls.not_found("They're no longer on the roster.")
+  edited = checked_record(db, tx, change.over(Details(saved)), saved.standing)
+  if (edited.kind is :player) != (saved.kind is :player) {
+    fail calls.invalid("A player can't become an adult, or an adult a player.", field: "kind")
+  }
+
+  if id == tx.user_id and edited != Person { ..saved, name: edited.name } {
+    fail calls.forbidden("You can change only your own name. Ask another registrar for the rest.")
+  }
+
+  check_not_new_guardian(tx.user_id, saved.guardian_ids, edited.guardian_ids)
+  db.people.put(id, edited)
+  Details(edited)
+}
+
+// A slip in the year would otherwise let someone qualify for life.
+const max_check_years = 10
+
+fn checked_record(db: State, tx: Tx, details: Details, standing: Standing) -> Person {
+  Details { name, kind, check_expires, .. } = details
+  household_id = details.household_id else ""
+  if not db.households.has(household_id) {
+    fail calls.invalid("Choose their household.", field: "household_id")
+  }
+
+  if kind is :player {
+    guardian_ids = checked_guardians(db, details.guardian_ids)
+    return Person { name, kind, standing, household_id, guardian_ids }
+  }
+
+  if check_expires is some(day) and day.year > time.date(tx.now).year + max_check_years {
+    fail calls.invalid(
+      "That's over {max_check_years} years away. Check the year.",
+      field: "check_expires",
+    )
+  }
+
+  Person { name, kind, standing, household_id, check_expires }
+}
+
+fn checked_guardians(db: State, ids: [Text]) -> List<Text> {
+  var guardian_ids = List<Text>()
+  for id in ids {
+    if not db.is_adult(id) {
+      fail calls.invalid("A guardian has to be an adult on the roster.")
+    }
+
+    if not guardian_ids.has(id) { guardian_ids.push(id) }
+  }
+
+  guardian_ids
+}
+
+fn check_not_new_guardian(user_id: Str, old_ids: [Text], new_ids: [Text]) {
+  if new_ids.has(user_id) and not old_ids.has(user_id) {
+    fail calls.forbidden("Another registrar has to record you as a guardian.")
   }
 }

@@ -3,8 +3,9 @@ import server/scenarios { anonymous }
 import server/two_worlds
 import ../share/roster { Name }
 import ./account { signed_in }
+import ./cast { assemble, enroll }
 import ./main { play }
-import ./people { Details, enroll }
+import ./people { Details }
 
 // This fails if someone can see or change what's another's, or use what's only for registrars. It
 // finds each export by itself.
@@ -18,12 +19,12 @@ test "each route keeps people apart" with scenarios {
 test "only a registrar can tell what someone's email address is" with scenarios {
   set_time_limit(5m)
   two_worlds.run(play, worlds => {
-    registrar = signed_in("registrar")
-    cal = enroll(registrar, Details { name: "Cal", kind: :coach })
-    ann = Details { name: "Ann", kind: :adult }
+    cast = assemble()
+    registrar = cast.registrar
+    ann = Details { name: "Ann", household_id: registrar.send(Server.households.add("Archer")) }
     _ = worlds.secretly_either(
       owner: registrar,
-      outsiders: [cal.client, anonymous()],
+      outsiders: [cast.cal.client, anonymous()],
       () => registrar.post_call(Server.people.invite("ann@example.com", ann)),
       () => registrar.post_call(Server.people.invite("amy@example.com", ann)),
     )
@@ -33,13 +34,15 @@ test "only a registrar can tell what someone's email address is" with scenarios 
 // This is called for each of two users, on one server.
 fn set_up_users(name: Str) -> Customer {
   registrar = signed_in("registrar")
-  user = enroll(registrar, Details { name: Name.of("{name}") else never, kind: :coach })
+  title = Name.of("{name}") else never
+  household_id = registrar.send(Server.households.add(title))
+  user = enroll(registrar, Details { name: title, kind: :coach, household_id })
   signed_out = signed_in(name)
   expect signed_out.post("/_calls/sign_out", "").status() == 204
   Customer {
     people: [user.client],
     staff: [registrar],
-    staff_only: ["/_calls/people/*"],
+    staff_only: ["/_calls/people/*", "/_calls/households/*"],
     refused: [(signed_out, "/_calls/account/me")],
   }
 }

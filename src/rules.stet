@@ -9,14 +9,70 @@ pub State is saved_state.Stored {
 
   fn rules(before: State, after: State, edit tx: saved_state.Tx) {
     // A new table won't compile until it's listed here.
-    State { people } = after
+    State { households, people } = after
 
-    is_by_registrar = roles.is_registrar(tx.role)
-      or people.all_changes(before.people, (id, old_person, new_person) => {
+    leaves_roster_alone = households.all_changes(before.households, (_, _, _) => false)
+      and people.all_changes(before.people, (id, old_person, new_person) => {
         id == tx.user_id and is_first_sign_in(old_person, new_person)
       })
 
-    tx.guard_rule("only a registrar keeps the roster", is_by_registrar)
+    tx.guard_rule(
+      "only a registrar keeps the roster",
+      roles.is_registrar(tx.role) or leaves_roster_alone,
+    )
+
+    is_impartial = people.all_changes(before.people, (id, old_person, new_person) => {
+      not favors(tx.user_id, id, old_person, new_person)
+    })
+
+    tx.guard_rule("nobody vouches for themselves", is_impartial)
+
+    keeps_kind = people.all_changes(before.people, (_, old_person, new_person) => {
+      (some(previous), some(next)) = (old_person, new_person) else return true
+      (previous.kind is :player) == (next.kind is :player)
+    })
+
+    tx.guard_rule("a player stays a player, and an adult an adult", keeps_kind)
+  }
+
+  fn invariants(before: State, after: State, edit checks: saved_state.Checks) {
+    State { households, people } = after
+
+    has_household = people.all_new_values(
+      before.people,
+      it => it.household_id,
+      id => households.has(id),
+    )
+      and households.all_changes(before.households, (id, _, _) => {
+        households.has(id) or people.count_by(it => it.household, id) == 0
+      })
+
+    checks.guard_rule("everyone has a household", has_household)
+
+    guardians_are_adults = people.all_new_values(
+      before.people,
+      it => it.guardian_ids,
+      ids => ids.all(id => after.is_adult(id)),
+    )
+      and people.all_changes(before.people, (id, _, _) => {
+        people.has(id) or people.count_by(it => it.guardian, id) == 0
+      })
+
+    checks.guard_rule("a guardian is an adult on the roster", guardians_are_adults)
+  }
+}
+
+// Whether this change to the record `id` would let `user_id` qualify as a second adult, escape the
+// need for one, or read a child's conversations.
+fn favors(user_id: Str, id: Str, old_person: Person?, new_person: Person?) -> Bool {
+  next = new_person else return false
+  was_guardian = old_person is some(previous) and previous.guardian_ids.has(user_id)
+  if next.guardian_ids.has(user_id) and not was_guardian { return true }
+  if id != user_id { return false }
+
+  match old_person {
+    some(previous) => next != Person { ..previous, name: next.name, standing: next.standing }
+    none => next.check_expires is not none
   }
 }
 

@@ -2,6 +2,8 @@
 // the reply is sent. rules.stet has the rules that every change has to follow.
 part rules
 
+import time
+import unicode
 import server/members
 import server/saved_state
 import server/store
@@ -9,10 +11,42 @@ import ../share/roster { Kind, Name, Standing }
 import ./roles
 import ./roles { Role }
 
-pub data Person { name: Name, kind: Kind, standing: Standing }
+pub data Household { name: Name }
+
+pub data HouseholdIndexes { name: store.Index<Text> }
+
+pub HouseholdIndexes is store.Indexes<Text, Household> {
+  // Two households with one name would look like one, and let a coach's partner qualify.
+  fn add_keys(edit self, _id: Text, household: Household) {
+    @name.add_unique(unicode.name_key(household.name))
+  }
+}
+
+// A player's guardians are named, since they may live elsewhere, and since an adult who lives with
+// the player may not be one.
+pub data Person {
+  name: Name,
+  kind: Kind,
+  standing: Standing,
+  household_id: Text,
+  check_expires: time.Date? = none,  // the last day on which the check is current
+  guardian_ids: List<Text> = [],
+} where if kind is :player { check_expires is none } else { guardian_ids.is_empty() }
+
+pub data PersonIndexes { household: store.Index<Text>, guardian: store.Index<Text> }
+
+pub PersonIndexes is store.Indexes<Text, Person> {
+  fn add_keys(edit self, _id: Text, person: Person) {
+    @household.add(person.household_id)
+    for guardian_id in person.guardian_ids { @guardian.add(guardian_id) }
+  }
+}
 
 pub type State {
-  pub people: store.Table<Text, Person> = store.Table(),  // by account id
+  pub households: store.Table<Text, Household, store.InMemory, HouseholdIndexes> = store.Table(),
+
+  // By account id.
+  pub people: store.Table<Text, Person, store.InMemory, PersonIndexes> = store.Table(),
 }
 
 pub State is store.Tables
@@ -20,6 +54,14 @@ pub State is store.Tables
 // For an id that came from a session or from a saved row, and not from a caller.
 pub fn State.person(self, id: Str) -> Person {
   @people.get(id) else panic("everyone who has an account is on the roster")
+}
+
+pub fn State.household_of(self, person: Person) -> Household {
+  @households.get(person.household_id) else panic("a household isn't removed while it has people")
+}
+
+pub fn State.is_adult(self, id: Str) -> Bool {
+  @people.get(id) is some(person) and person.kind is not :player
 }
 
 pub const database = saved_state.Database<State>.new()

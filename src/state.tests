@@ -1,12 +1,19 @@
 // These tests break each rule in rules.stet on purpose. The mutations never do, so nothing else
 // would notice if a rule were weakened or removed.
 
-// Reg is the registrar. Ivy hasn't accepted her invitation.
+// Reg is the registrar, Kit is a player, and Ivy hasn't accepted her invitation.
 fn sample_state() -> State {
   var sample = State {}
-  sample.people.insert("reg", Person { name: "Reg", kind: :adult, standing: :active })
-  sample.people.insert("ivy", Person { name: "Ivy", kind: :adult, standing: :invited })
+  add_person(edit sample, "reg", :adult)
+  add_person(edit sample, "kit", :player)
+  add_person(edit sample, "ivy", :adult, standing: :invited)
   sample
+}
+
+// Everyone has a household of their own, under their id.
+fn add_person(edit db: State, id: Name, kind: Kind, standing: Standing = :active) {
+  db.households.insert(id, Household { name: id })
+  db.people.insert(id, Person { name: id, kind, standing, household_id: id })
 }
 
 // Returns the name of the first rule that stops `user_id` from making this edit, if any does.
@@ -29,4 +36,34 @@ test "only a registrar keeps the roster" {
   expect edit_person("ivy", "ivy", it => it.standing = :active) is none
   expect edit_person("ivy", "ivy", it => it.kind = :coach) == rule
   expect edit_person(each("cal", ""), "ivy", it => it.standing = :active) == rule
+}
+
+test "only a registrar keeps the households" {
+  expect broken_rule("ivy", db => db.households.put("ivy", Household { name: "Other" }))
+    == "only a registrar keeps the roster"
+}
+
+test "nobody vouches for themselves" {
+  rule = "nobody vouches for themselves"
+  expect edit_person("reg", "reg", it => it.name = "Reggie") is none
+  expect edit_person("reg", "reg", it => it.check_expires = time.Date.of(2030, 1, 1)) == rule
+  expect edit_person("reg", "reg", it => it.household_id = "ivy") == rule
+  expect edit_person("reg", "kit", it => it.guardian_ids = ["reg"]) == rule
+}
+
+test "a player stays a player, and an adult an adult" {
+  rule = "a player stays a player, and an adult an adult"
+  expect edit_person("reg", "kit", it => it.kind = :adult) == rule
+  expect edit_person("reg", "ivy", it => it.kind = :player) == rule
+}
+
+test "everyone has a household" {
+  expect edit_person("reg", "kit", it => it.household_id = "nowhere") == "everyone has a household"
+  expect broken_rule("reg", db => db.households.remove("kit")) == "everyone has a household"
+}
+
+test "a guardian is an adult on the roster" {
+  expect edit_person("reg", "kit", it => it.guardian_ids = ["ivy"]) is none
+  expect edit_person("reg", "kit", it => it.guardian_ids = [each("kit", "nobody")])
+    == "a guardian is an adult on the roster"
 }
