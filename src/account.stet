@@ -4,11 +4,16 @@ import ../share/roster { Kind }
 import ./roles
 import ./state { database, State }
 
-pub data Me { name: Text, kind: Kind, is_registrar: Bool }
+pub data Me { name: Text, kind: Kind, is_registrar: Bool, league: Text }
 
 export query me(user: User, db: State) -> Me {
   person = db.person(user.id)
-  Me { name: person.name, kind: person.kind, is_registrar: roles.is_registrar(user.role) }
+  Me {
+    name: person.name,
+    kind: person.kind,
+    is_registrar: roles.is_registrar(user.role),
+    league: db.league.name,
+  }
 }
 
 export mutation sign_in(edit session: Session, email: Text, password: Password) by anyone {

@@ -42,7 +42,7 @@ fn set_up_users(name: Str) -> Customer {
   Customer {
     people: [user.client],
     staff: [registrar],
-    staff_only: ["/_calls/people/*", "/_calls/households/*"],
+    staff_only: ["/_calls/people/*", "/_calls/households/*", "/_calls/league/*"],
     refused: [(signed_out, "/_calls/account/me")],
   }
 }

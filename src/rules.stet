@@ -9,9 +9,10 @@ pub State is saved_state.Stored {
 
   fn rules(before: State, after: State, edit tx: saved_state.Tx) {
     // A new table won't compile until it's listed here.
-    State { households, people } = after
+    State { league, households, people } = after
 
-    leaves_roster_alone = households.all_changes(before.households, (_, _, _) => false)
+    leaves_roster_alone = league == before.league
+      and households.all_changes(before.households, (_, _, _) => false)
       and people.all_changes(before.people, (id, old_person, new_person) => {
         id == tx.user_id and is_first_sign_in(old_person, new_person)
       })
@@ -36,7 +37,7 @@ pub State is saved_state.Stored {
   }
 
   fn invariants(before: State, after: State, edit checks: saved_state.Checks) {
-    State { households, people } = after
+    State { households, people, .. } = after
 
     has_household = people.all_new_values(
       before.people,

@@ -3,6 +3,7 @@
 part rules
 
 import time
+import tzdata
 import unicode
 import server/members
 import server/saved_state
@@ -10,6 +11,9 @@ import server/store
 import ../share/roster { Kind, Name, Standing }
 import ./roles
 import ./roles { Role }
+
+// `time_zone` decides when a day ends, and so when a check expires.
+pub data League { name: Name = "Our league", time_zone: Text = "UTC" }
 
 pub data Household { name: Name }
 
@@ -43,6 +47,7 @@ pub PersonIndexes is store.Indexes<Text, Person> {
 }
 
 pub type State {
+  pub league: League = League {},
   pub households: store.Table<Text, Household, store.InMemory, HouseholdIndexes> = store.Table(),
 
   // By account id.
@@ -50,6 +55,12 @@ pub type State {
 }
 
 pub State is store.Tables
+
+pub fn State.today(self, now: Moment) -> time.Date { date_in(@league.time_zone, now) }
+
+fn date_in(time_zone: Str, now: Moment) -> time.Date {
+  tzdata.load(time_zone)?.to_local(now).date else panic("only a known time zone is saved")
+}
 
 // For an id that came from a session or from a saved row, and not from a caller.
 pub fn State.person(self, id: Str) -> Person {

@@ -38,7 +38,9 @@ test "only a registrar keeps the roster" {
   expect edit_person(each("cal", ""), "ivy", it => it.standing = :active) == rule
 }
 
-test "only a registrar keeps the households" {
+test "only a registrar keeps the households and the league's settings" {
+  expect broken_rule("ivy", db => db.league.time_zone = "Pacific/Honolulu")
+    == "only a registrar keeps the roster"
   expect broken_rule("ivy", db => db.households.put("ivy", Household { name: "Other" }))
     == "only a registrar keeps the roster"
 }

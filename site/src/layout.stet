@@ -28,12 +28,18 @@ pub view Shell(children: view()) in Layout {
 
   <div class="shell">
     <header>
-      <Brand/>
+      <Brand name={@me.league}/>
       <nav>
         <a href="/" aria-current={if @section == "conversations" { "page" }}>
           <Icon name={icons.messages_square}/>
           "Conversations"
         </a>
+        if @me.is_registrar {
+          <a href="/league" aria-current={if @section == "league" { "page" }}>
+            <Icon name={icons.settings}/>
+            "League"
+          </a>
+        }
       </nav>
       <a class="me" href="/account" aria-label="Your account">
         <span class="wide-only">{@me.name}</span>
@@ -51,8 +57,8 @@ pub view PlainPage(children: view()) in Layout {
   <main class="flow narrow"><Brand/> children()</main>
 }
 
-pub view Brand() {
-  <a class="brand" href="/"><Icon name={icons.shield_check}/>"Second Adult"</a>
+pub view Brand(name: Str = "Second Adult") {
+  <a class="brand" href="/"><Icon name={icons.shield_check}/>{name}</a>
 }
 
 // An input and its label. If what's typed is refused, Stet puts the reason after the label, inside
