@@ -1,4 +1,5 @@
 // The words that the roster uses for people, on the server and on the page.
+import time
 
 // A form shows the message that follows each `where`.
 pub type Name = Text
@@ -13,3 +14,15 @@ pub table Kind | label: Str {
 
 // Only someone who is active can sign in.
 pub type Standing = invited | active | disabled
+
+// A check is still current on the day that it expires.
+pub fn is_current(check_expires: time.Date?, today: time.Date) -> Bool {
+  claim result == (check_expires is some(day) and day.day_number() >= today.day_number())
+
+  check_expires is some(last_day) and today.day_number() <= last_day.day_number()
+}
+
+// Whether `last_day` is near enough that people should be warned of it.
+pub fn is_soon(last_day: time.Date, today: time.Date) -> Bool {
+  time.days_between(today, last_day) <= 30
+}

@@ -34,3 +34,12 @@
 @media (max-width: 48rem) {
   .welcome { grid-template-columns: 1fr; align-content: start }
 }
+
+/* Parts that several screens use */
+.person { display: flex; align-items: center; gap: .7rem; min-width: 0 }
+.person > div { min-width: 0 }
+.person small { display: block; color: var(--muted-foreground); font-weight: 400 }
+.field { display: grid; gap: .4rem }
+.field > small { color: var(--muted-foreground) }
+.with-button { display: flex; flex-wrap: wrap; align-items: end; gap: .5rem }
+.with-button > :first-child { flex: 1 1 12rem }

@@ -1,4 +1,5 @@
-import server/scenarios
+import test_tabs { css }
+import server/scenarios { wait }
 import ./cast { Actor, Cast, day, play_league }
 import ./account
 
@@ -66,5 +67,57 @@ test "a form that's out of date can't bring back a check that has been withdrawn
     renaming = Edit.of(stale, Details { ..stale, name: "Dana W" })
     expect cast.registrar.send(Server.people.update(cast.dana.id, renaming)) fails e
       and e.code == "changed_elsewhere"
+  })
+}
+
+// ## Through the page
+
+test "the roster shows how each check stands, up to the day after it expires" with test_tabs {
+  play_league(cast => {
+    tab = cast.registrar.open_tab("/people")
+    expect tab.texts(css("tbody .row-link")) == [
+      "Ben Okafor", "Cal Rivera", "Dana Whitfield", "Eli Novak", "Leo Rivera", "Maya Okafor",
+      "Ngozi Okafor", "Registrar", "Rosa Rivera",
+    ]
+    expect tab.texts(css("tbody .badge"))[..4]
+      == ["No check", "Current to Jun 30, 2028", "Expires Mar 10, 2027", "Current to Jan 31, 2028"]
+    expect tab.is_visible("Ngozi Okafor, Ben Okafor")
+
+    tab.close()
+    wait(9 * 24h)
+    expect cast.registrar.open_tab("/people").is_visible("Expires Mar 10, 2027")
+    wait(15h)
+    expect cast.registrar.open_tab("/people").is_visible("Expired Mar 10, 2027")
+  })
+}
+
+test "the registrar adds a player, with a new household and a guardian" with test_tabs {
+  play_league(cast => {
+    tab = cast.registrar.open_tab("/people")
+    tab.click("Add a person")
+    tab.type("Name", "Zoe Archer")
+    tab.type("Email", "zoe@example.com")
+    tab.click("New household")
+    tab.type("Household name", "Archer")
+    tab.click("Add household")
+    tab.type("Guardians", "dana")
+    tab.click("Dana Whitfield (Whitfield)")
+    tab.click("Add and invite")
+
+    zoe = cast.registrar.send(Server.people.list()).last() else never
+    expect zoe.household == "Archer" and zoe.details.guardian_ids == [cast.dana.id]
+    expect tab.address() == "/people" and tab.is_visible("Invited")
+  })
+}
+
+test "the registrar renews a check, and a coach can't open the roster" with test_tabs {
+  play_league(cast => {
+    tab = cast.registrar.open_tab("/people")
+    tab.click("Dana Whitfield")
+    tab.type("Background check expires", "2029-03-10")
+    tab.click("Save")
+    tab.click("People")
+    expect tab.is_visible("Current to Mar 10, 2029")
+    expect not cast.cal.client.open_tab("/people").has_text(css("body"), "Dana")
   })
 }

@@ -1,6 +1,7 @@
 // The league's rule, on plain values: who counts as a second adult, and when a conversation is
 // open.
 import time { Date }
+import ../share/roster { is_current }
 
 // What the rule needs to know about an adult.
 pub data Adult {
@@ -9,13 +10,6 @@ pub data Adult {
   is_coach: Bool,
   can_sign_in: Bool,
   check_expires: Date?,
-}
-
-// A check is still current on the day that it expires.
-pub fn is_current(check_expires: Date?, today: Date) -> Bool {
-  claim result == (check_expires is some(day) and day.day_number() >= today.day_number())
-
-  check_expires is some(last_day) and today.day_number() <= last_day.day_number()
 }
 
 // Why an adult can't be a coach's second adult.

@@ -5,6 +5,8 @@ import ./layout { Layout }
 import ./account_screen
 import ./inbox
 import ./league_screen
+import ./people_screen
+import ./person_screens
 import ./reset_screens
 import ./sign_in { Welcome }
 

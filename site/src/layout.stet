@@ -22,7 +22,6 @@ pub view Layout(children: view()) {
 // Goes around the screens that need an account.
 pub view Shell(children: view()) in Layout {
   live me = await Server.account.me()
-  live section = Text(router.segments().first() else "conversations")
 
   task live { await Server.follow_changes() }
 
@@ -30,15 +29,10 @@ pub view Shell(children: view()) in Layout {
     <header>
       <Brand name={@me.league}/>
       <nav>
-        <a href="/" aria-current={if @section == "conversations" { "page" }}>
-          <Icon name={icons.messages_square}/>
-          "Conversations"
-        </a>
+        <NavLink to="/" section="conversations" icon={icons.messages_square} label="Conversations"/>
         if @me.is_registrar {
-          <a href="/league" aria-current={if @section == "league" { "page" }}>
-            <Icon name={icons.settings}/>
-            "League"
-          </a>
+          <NavLink to="/people" section="people" icon={icons.users} label="People"/>
+          <NavLink to="/league" section="league" icon={icons.settings} label="League"/>
         }
       </nav>
       <a class="me" href="/account" aria-label="Your account">
@@ -50,6 +44,15 @@ pub view Shell(children: view()) in Layout {
   </div>
   <dialog.ConfirmDialog/>
   <toasts.ToastList/>
+}
+
+// `section` is the first segment of the addresses that the link stands for.
+view NavLink(to: Href, section: Str, icon: icons.Drawing, label: Str) {
+  live is_current = (router.segments().first() else "conversations") == section
+
+  <a href={to} aria-current={if @is_current { "page" }}>
+    <Icon name={icon}/>{label}
+  </a>
 }
 
 // Goes around the screens for someone who can't sign in yet.
