@@ -1,5 +1,7 @@
+import test_tabs { css }
 import server/scenarios
 import ./cast { play_league }
+import ./people
 
 with scenarios
 
@@ -22,5 +24,32 @@ test "only an empty household can be removed" {
       is_refused = cast.registrar.send(Server.households.remove(household.id)) fails _
       expect is_refused == (household.name != "Archer")
     }
+  })
+}
+
+test "the registrar sees who lives where, and adds, renames and removes a household"
+    with test_tabs {
+  play_league(cast => {
+    tab = cast.registrar.open_tab("/households")
+    expect tab.texts(css("[aria-label=Rivera] li a")) == ["Cal Rivera", "Leo Rivera", "Rosa Rivera"]
+    expect not tab.is_visible("Remove Rivera")
+
+    tab.click("Add a household")
+    tab.type("Household name", "Archr")
+    tab.click("Add household")
+    tab.click("Rename Archr")
+    tab.type("New name", "Archer")
+    tab.click("Save")
+    expect tab.texts(css("h2"))
+      == ["Archer", "League office", "Novak", "Okafor", "Rivera", "Whitfield"]
+    tab.click("Remove Archer")
+    tab.type("Search households", "r")
+    expect tab.texts(css("h2")) == ["Okafor", "Rivera"]
+
+    tab.click("Add a person to Okafor")
+    tab.type("Name", "Zoe Okafor")
+    tab.type("Email", "zoe@example.com")
+    tab.click("Add and invite")
+    expect cast.registrar.send(Server.people.list()).last()?.household == "Okafor"
   })
 }
