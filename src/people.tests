@@ -18,7 +18,7 @@ pub fn amend(cast: Cast, who: Actor, make_edit: fn(edit Details)) {
   _ = cast.registrar.send(Server.people.update(who.id, Edit.of(saved, edited)))
 }
 
-fn the_registrar(cast: Cast) -> Actor {
+pub fn the_registrar(cast: Cast) -> Actor {
   me = cast.registrar.send(Server.people.list()).first_where(it => it.is_me)
     else panic("not listed")
   Actor { id: me.id, client: cast.registrar }

@@ -3,7 +3,7 @@ import server/scenarios { anonymous }
 import server/two_worlds
 import ../share/roster { Name }
 import ./account { signed_in }
-import ./cast { assemble, enroll }
+import ./cast { adult, assemble, enroll }
 import ./main { play }
 import ./people { Details }
 
@@ -39,10 +39,16 @@ fn set_up_users(name: Str) -> Customer {
   user = enroll(registrar, Details { name: title, kind: :coach, household_id })
   signed_out = signed_in(name)
   expect signed_out.post("/_calls/sign_out", "").status() == 204
+  leaver =
+    enroll(registrar, adult(Name.of("left-{name}") else never, :adult, household_id, "2028-01-01"))
+  registrar.send(Server.logins.set_role(leaver.id, :registrar))
   Customer {
     people: [user.client],
     staff: [registrar],
-    staff_only: ["/_calls/people/*", "/_calls/households/*", "/_calls/league/*"],
+    staff_only: [
+      "/_calls/people/*", "/_calls/households/*", "/_calls/league/*", "/_calls/logins/*",
+    ],
     refused: [(signed_out, "/_calls/account/me")],
+    leavers: [(leaver.client, registrar.new_call(Server.logins.set_disabled(leaver.id, true)))],
   }
 }

@@ -6,6 +6,7 @@ import ../../share/roster { Kind }
 import ../../src/households
 import ../../src/people { Details, Listed }
 import ./layout { Field, Shell }
+import ./login_controls { LoginControls }
 import ./person_fields { NewHouseholdDialog, PersonFields }
 
 view NewPerson(household: Text? = none) at "/people/new" in Shell {
@@ -65,6 +66,7 @@ view PersonScreen(id: Text) at "/people/{id}" in Shell {
       <title>{person.details.name}</title>
       <hgroup><h1>{person.details.name}</h1><p>{person.email}</p></hgroup>
       <RecordForm person={person} households={@households} everyone={@everyone}/>
+      if not person.is_me { <LoginControls person={person}/> }
     } else {
       <h1>"They aren't on the roster."</h1>
     }

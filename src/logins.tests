@@ -1,0 +1,79 @@
+import test_tabs
+import server/scenarios { anonymous, checkpoint }
+import ./account { mailed_code }
+import ./cast { Cast, adult, play_league }
+import ./people { amend, the_registrar }
+import ./households
+import ./reset
+
+with scenarios
+
+// Invites Ivy, who is checked but hasn't accepted, and returns her id.
+pub fn invite_ivy(cast: Cast) -> Text {
+  ivy = adult("Ivy Lund", :adult, cast.registrar.send(Server.households.add("Lund")), "2029-01-01")
+  cast.registrar.send(Server.people.invite("ivy@example.com", ivy))
+}
+
+fn standing(cast: Cast, id: Str) -> Standing? {
+  cast.registrar.send(Server.people.list()).first_where(it => it.id == id)?.standing
+}
+
+test "the registrar promotes someone, demotes them, and disables them" with test_tabs {
+  play_league(cast => {
+    (tab, dana) = (cast.registrar.open_tab("/people/{cast.dana.id}"), cast.dana.client)
+    tab.click("Make a registrar")
+    tab.click("Make registrar")
+    expect dana.send(Server.people.list()).size == 9
+    tab.click("Remove as registrar")
+    expect dana.send(Server.people.list()) fails e and e.kind is :forbidden
+    tab.click("Disable the account")
+    tab.click("Disable")
+    expect dana.send(Server.account.me()) fails e and e.kind is :signed_out
+    tab.click("Enable the account")
+    expect tab.is_visible("They can sign in.")
+  })
+}
+
+test "a player can't be a registrar, and a registrar can disable another but not themselves" {
+  play_league(cast => {
+    expect cast.registrar.send(Server.logins.set_role(cast.maya.id, :registrar)) fails e
+      and e.message == "Only an adult can be a registrar."
+    cast.registrar.send(Server.logins.set_role(cast.dana.id, :registrar))
+    cast.dana.client.send(Server.logins.set_disabled(the_registrar(cast).id, true))
+    expect cast.registrar.send(Server.people.list()) fails e and e.kind is :signed_out
+    expect cast.dana.client.send(Server.logins.set_disabled(cast.dana.id, true)) fails e
+      and e.kind is :forbidden
+  })
+}
+
+test "someone stays invited until they accept, even if they're disabled and enabled" {
+  play_league(cast => {
+    first = checkpoint()
+    ivy = invite_ivy(cast)
+    _ = mailed_code("Ivy", first)
+    cast.registrar.send(Server.logins.set_disabled(ivy, true))
+    cast.registrar.send(Server.logins.set_disabled(ivy, false))
+    expect standing(cast, ivy) == :invited
+
+    second = checkpoint()
+    cast.registrar.send(Server.logins.invite_again(ivy))
+    anonymous().send(Server.reset.set_password(mailed_code("Ivy", second), "a-password"))
+    expect standing(cast, ivy) == :active
+    expect cast.registrar.send(Server.logins.withdraw(ivy)) fails e and e.kind is :invalid
+  })
+}
+
+test "an invitation can be withdrawn once no player has them as a guardian" with test_tabs {
+  play_league(cast => {
+    ivy = invite_ivy(cast)
+    amend(cast, cast.maya, it => it.guardian_ids = [ivy])
+    expect cast.registrar.send(Server.logins.withdraw(ivy)) fails e
+      and e.message.starts_with("They're a player's guardian.")
+    amend(cast, cast.maya, it => it.guardian_ids = [])
+
+    tab = cast.registrar.open_tab("/people/{ivy}")
+    tab.click("Withdraw the invitation")
+    tab.click("Withdraw")
+    expect standing(cast, ivy) is none and tab.address() == "/people"
+  })
+}
