@@ -11,7 +11,10 @@ import ./people { Details }
 // finds each export by itself.
 test "each route keeps people apart" with scenarios {
   set_time_limit(5m)
-  access_test.run(play, set_up_users, [:shared("/_calls/reset/*")])
+  access_test.run(play, set_up_users, [
+    :shared("/_calls/reset/*"),
+    :shared("/_calls/starting/*"),  // Any coach may start a conversation with any player.
+  ])
 }
 
 // This plays a scene twice, changing only a secret, and fails if any route then sends an outsider

@@ -9,7 +9,7 @@ pub State is saved_state.Stored {
 
   fn rules(before: State, after: State, edit tx: saved_state.Tx) {
     // A new table won't compile until it's listed here.
-    State { league, households, people } = after
+    State { league, households, people, conversations, entries } = after
 
     leaves_roster_alone = league == before.league
       and households.all_changes(before.households, (_, _, _) => false)
@@ -34,10 +34,35 @@ pub State is saved_state.Stored {
     })
 
     tx.guard_rule("a player stays a player, and an adult an adult", keeps_kind)
+
+    starts_open = conversations.all_changes(before.conversations, (_, old_one, new_one) => {
+      (none, some(started)) = (old_one, new_one) else return true
+      access.is_coach(after, tx.user_id) and seating.is_open(after, started, tx.now)
+    })
+
+    tx.guard_rule("a coach starts a conversation, with a second adult", starts_open)
+
+    keeps_players = conversations.all_changes(before.conversations, (_, old_one, new_one) => {
+      previous = old_one else return true
+      new_one is some(next)
+        and next.player_ids == previous.player_ids
+        and next.subject == previous.subject
+    })
+
+    tx.guard_rule("a conversation stays, with the same subject and players", keeps_players)
+
+    is_truthful = entries.all_changes(before.entries, (_, old_entry, new_entry) => {
+      old_entry is none
+        and new_entry is some(entry)
+        and entry.author_id == tx.user_id
+        and entry.at == tx.now
+    })
+
+    tx.guard_rule("an entry has its real author and time, and is never changed", is_truthful)
   }
 
   fn invariants(before: State, after: State, edit checks: saved_state.Checks) {
-    State { households, people, .. } = after
+    State { households, people, conversations, .. } = after
 
     has_household = people.all_new_values(
       before.people,
@@ -60,6 +85,12 @@ pub State is saved_state.Stored {
       })
 
     checks.guard_rule("a guardian is an adult on the roster", guardians_are_adults)
+
+    members_stay = people.all_changes(before.people, (id, _, _) => {
+      people.has(id) or conversations.count_by(it => it.person, id) == 0
+    })
+
+    checks.guard_rule("nobody in a conversation is taken off the roster", members_stay)
   }
 }
 

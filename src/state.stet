@@ -9,8 +9,11 @@ import server/members
 import server/saved_state
 import server/store
 import ../share/roster { Kind, Name, Standing }
+import ../share/writing { Subject }
+import ./access
 import ./roles
 import ./roles { Role }
+import ./seating
 
 // `time_zone` decides when a day ends, and so when a check expires.
 pub data League { name: Name = "Our league", time_zone: Text = "UTC" }
@@ -46,12 +49,43 @@ pub PersonIndexes is store.Indexes<Text, Person> {
   }
 }
 
+// An adult's place in a conversation. `since` is the number of the entry that brought them in.
+pub data Seat { adult_id: Text, since: Size }
+
+pub data Conversation {
+  subject: Subject,
+  player_ids: List<Text>,
+  seats: List<Seat>,
+  entry_count: Size,
+}
+
+pub fn Conversation.has_adult(self, id: Str) -> Bool { @seats.any(seat => seat.adult_id == id) }
+
+pub data ConversationIndexes { person: store.Index<Text> }
+
+pub ConversationIndexes is store.Indexes<Text, Conversation> {
+  fn add_keys(edit self, _id: Text, conversation: Conversation) {
+    for id in conversation.player_ids { @person.add(id) }
+    for seat in conversation.seats { @person.add(seat.adult_id) }
+  }
+}
+
+// One thing that happened in a conversation.
+pub data Entry { author_id: Text, at: Moment, deed: Deed }
+
+pub type Deed = started
+
 pub type State {
   pub league: League = League {},
   pub households: store.Table<Text, Household, store.InMemory, HouseholdIndexes> = store.Table(),
 
   // By account id.
   pub people: store.Table<Text, Person, store.InMemory, PersonIndexes> = store.Table(),
+  pub conversations: store.Table<Text, Conversation, store.InMemory, ConversationIndexes> =
+    store.Table(),
+
+  // By conversation, and then by number, from 0.
+  pub entries: store.Table<(Text, Int), Entry> = store.Table(),
 }
 
 pub State is store.Tables

@@ -1,14 +1,31 @@
 // These tests break each rule in rules.stet on purpose. The mutations never do, so nothing else
 // would notice if a rule were weakened or removed.
 
-// Reg is the registrar, Kit is a player, and Ivy hasn't accepted her invitation.
+// Reg is the registrar, and Ivy hasn't accepted her invitation. Coach Cal has a conversation with
+// Kit, a player, in which Dee is the second adult. Gus is Kit's guardian, and has no check.
 fn sample_state() -> State {
   var sample = State {}
   add_person(edit sample, "reg", :adult)
   add_person(edit sample, "kit", :player)
   add_person(edit sample, "ivy", :adult, standing: :invited)
+  add_person(edit sample, "cal", :coach)
+  for id in ["dee", "eve", "gus"] { add_person(edit sample, Name.of(id) else never, :adult) }
+  for id in ["dee", "eve"] {
+    _ = sample.people.update(id, it => { it.check_expires = time.Date.of(2030, 1, 1) })
+  }
+
+  _ = sample.people.update("kit", it => { it.guardian_ids = ["gus"] })
+  sample.conversations.insert("talk", conversation_of(["cal", "dee"]))
+  sample.entries.insert(("talk", 0), entry_by("cal", :started))
   sample
 }
+
+fn conversation_of(adult_ids: [Str]) -> Conversation {
+  seats = adult_ids.map(adult_id => Seat { adult_id, since: 0 })
+  Conversation { subject: "Practice", player_ids: ["kit"], seats, entry_count: 1 }
+}
+
+fn entry_by(author_id: Str, deed: Deed) -> Entry { Entry { author_id, at: Moment.epoch(), deed } }
 
 // Everyone has a household of their own, under their id.
 fn add_person(edit db: State, id: Name, kind: Kind, standing: Standing = :active) {
@@ -55,7 +72,8 @@ test "nobody vouches for themselves" {
 
 test "a player stays a player, and an adult an adult" {
   rule = "a player stays a player, and an adult an adult"
-  expect edit_person("reg", "kit", it => it.kind = :adult) == rule
+  expect edit_person("reg", "kit", it => it = Person { ..it, kind: :adult, guardian_ids: [] })
+    == rule
   expect edit_person("reg", "ivy", it => it.kind = :player) == rule
 }
 
@@ -68,4 +86,39 @@ test "a guardian is an adult on the roster" {
   expect edit_person("reg", "kit", it => it.guardian_ids = ["ivy"]) is none
   expect edit_person("reg", "kit", it => it.guardian_ids = [each("kit", "nobody")])
     == "a guardian is an adult on the roster"
+}
+
+test "a coach starts a conversation, with a second adult" {
+  rule = "a coach starts a conversation, with a second adult"
+  expect broken_rule("cal", db => db.conversations.put("new", conversation_of(["cal", "eve"])))
+    is none
+  expect broken_rule("cal", db => db.conversations.put("new", conversation_of(["cal", "gus"])))
+    == rule
+  expect broken_rule("eve", db => db.conversations.put("new", conversation_of(["cal", "eve"])))
+    == rule
+}
+
+fn edit_talk(user_id: Str, make_edit: fn(edit Conversation)) -> Text? {
+  broken_rule(user_id, db => _ = db.conversations.update("talk", it => make_edit(edit it)))
+}
+
+test "a conversation stays, with the same subject and players" {
+  rule = "a conversation stays, with the same subject and players"
+  expect broken_rule(each("cal", "reg"), db => db.conversations.remove("talk")) == rule
+  expect edit_talk("cal", it => it.player_ids = []) == rule
+  expect edit_talk("cal", it => it.subject = "Meet me alone") == rule
+}
+
+test "an entry has its real author and time, and is never changed" {
+  rule = "an entry has its real author and time, and is never changed"
+  expect broken_rule("cal", db => db.entries.remove(("talk", 0))) == rule
+  expect broken_rule("dee", db => db.entries.put(("talk", 0), entry_by("dee", :started))) == rule
+  expect broken_rule("cal", db => db.entries.put(("talk", 1), entry_by("dee", :started))) == rule
+  backdated = Entry { ..entry_by("cal", :started), at: Moment.epoch() - 1h }
+  expect broken_rule("cal", db => db.entries.put(("talk", 1), backdated)) == rule
+}
+
+test "nobody in a conversation is taken off the roster" {
+  expect broken_rule("reg", db => db.people.remove(each("kit", "dee")))
+    == "nobody in a conversation is taken off the roster"
 }

@@ -66,6 +66,13 @@ pub fn second_adults(adults: [Adult], today: Date) -> List<Adult> {
   )
 }
 
+// Why `adult` is nobody's second adult among `adults`. It's none if they are, or would be.
+pub fn shortfall_among(adult: Adult, adults: [Adult], today: Date) -> Shortfall? {
+  coaches = adults.filter(it => it.is_coaching() and it.id != adult.id)
+  if coaches.any(coach => qualifies(adult, coach, today)) { return none }
+  shortfall(adult, try coaches.first(), today)
+}
+
 // Whether the conversation would be open with `newcomer` in it too.
 pub fn opens_with(adults: [Adult], newcomer: Adult, today: Date) -> Bool {
   var together = List<Adult>()

@@ -1,0 +1,43 @@
+// Applies the league's rule to saved rows. Whether a conversation is open is never saved. It's
+// worked out each time, so it follows the roster and the calendar with nothing to keep in step.
+import time { Date }
+import ../share/roster { is_current }
+import ./state { Conversation, Person, Seat, State }
+import ./supervision
+import ./supervision { Adult }
+
+pub fn as_adult(id: Str, person: Person) -> Adult {
+  claim result.household_id == person.household_id and result.check_expires == person.check_expires
+  claim result.is_coach == (person.kind == :coach)
+  claim result.can_sign_in == (person.standing == :active)
+
+  Adult {
+    id,
+    household_id: person.household_id,
+    is_coach: person.kind is :coach,
+    can_sign_in: person.standing is :active,
+    check_expires: person.check_expires,
+  }
+}
+
+pub fn adults_in(db: State, seats: [Seat]) -> List<Adult> {
+  seats.filter_map(
+    seat => db.people.get(seat.adult_id).map(person => as_adult(seat.adult_id, person))
+  )
+}
+
+pub fn is_open(db: State, conversation: Conversation, now: Moment) -> Bool {
+  supervision.is_open(adults_in(db, conversation.seats), db.today(now))
+}
+
+pub fn is_guardian(db: State, adult_id: Str, player_ids: [Text]) -> Bool {
+  player_ids.any(id => db.people.get(id) is some(player) and player.guardian_ids.has(adult_id))
+}
+
+// Whether this adult may be brought in with these players. A stranger to them needs a check.
+pub fn is_welcome(db: State, adult_id: Str, player_ids: [Text], today: Date) -> Bool {
+  person = db.people.get(adult_id) else return false
+  person.kind is not :player
+    and person.standing is :active
+    and (is_current(person.check_expires, today) or is_guardian(db, adult_id, player_ids))
+}

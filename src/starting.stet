@@ -1,0 +1,95 @@
+// A coach starts a conversation.
+import calls
+import extra/text_order
+import server/backend { Now, Tx, User }
+import ../share/writing { Subject }
+import ./access
+import ./candidates
+import ./candidates { Candidate }
+import ./seating
+import ./state { Conversation, Entry, Seat, State }
+
+pub data Player { key id: Text, name: Text, household: Text }
+
+export query players(user: User, db: State) -> List<Player> {
+  access.check_is_coach(db, user.id)
+  var found = db.people.all()
+    .to_list()
+    .filter(((id, _)) => is_playing(db, id))
+    .map(((id, person)) => {
+      Player { id, name: person.name, household: db.household_of(person).name }
+    })
+
+  text_order.sort_by(edit found, it => it.name)
+  found
+}
+
+// The players' guardians, and the other adults who could make the conversation acceptable.
+export query second_adults(
+  user: User,
+  db: State,
+  now: Now,
+  player_ids: List<Text>,
+) -> List<Candidate> {
+  access.check_is_coach(db, user.id)
+  coach = seating.as_adult(user.id, db.person(user.id))
+  candidates.list(db, checked_players(db, player_ids), [coach], db.today(now))
+    .filter(it => it.would_open or not it.guardian_of.is_empty())
+}
+
+pub data Plan { subject: Subject, player_ids: List<Text>, adult_ids: List<Text> }
+
+// Returns the new conversation's id. It has to be open from the start, since even its subject is
+// something that the coach says to the players.
+export mutation start(edit db: State, edit tx: Tx, plan: Plan) -> Text {
+  access.check_is_coach(db, tx.user_id)
+  player_ids = checked_players(db, plan.player_ids)
+  seats = checked_seats(db, tx, player_ids, plan.adult_ids)
+  conversation = Conversation { subject: plan.subject, player_ids, seats, entry_count: 1 }
+  if not seating.is_open(db, conversation, tx.now) {
+    fail calls.invalid(
+      "This needs a second adult who has a current check and doesn't live with the coach."
+    )
+  }
+
+  id = tx.new_id()
+  db.conversations.insert(id, conversation)
+  db.entries.insert((id, 0), Entry { author_id: tx.user_id, at: tx.now, deed: :started })
+  id
+}
+
+// A player who hasn't accepted their invitation counts, since their guardians can read meanwhile.
+fn is_playing(db: State, id: Str) -> Bool {
+  db.people.get(id) is some(person) and person.kind is :player and person.standing is not :disabled
+}
+
+fn checked_players(db: State, ids: [Text]) -> List<Text> {
+  var player_ids = List<Text>()
+  for id in ids {
+    if not is_playing(db, id) {
+      fail calls.invalid("One of those players is no longer in the league.")
+    }
+
+    if not player_ids.has(id) { player_ids.push(id) }
+  }
+
+  if player_ids.is_empty() { fail calls.invalid("Choose at least one player.") }
+  player_ids
+}
+
+fn checked_seats(db: State, tx: Tx, player_ids: [Text], adult_ids: [Text]) -> List<Seat> {
+  today = db.today(tx.now)
+  var seats: List<Seat> = [Seat { adult_id: tx.user_id, since: 0 }]
+  for adult_id in adult_ids {
+    if seats.any(it => it.adult_id == adult_id) { continue }
+    if not seating.is_welcome(db, adult_id, player_ids, today) {
+      fail calls.invalid(
+        "One of those adults can't be added. Each has to have signed in, and be a guardian or have a current check."
+      )
+    }
+
+    seats.push(Seat { adult_id, since: 0 })
+  }
+
+  seats
+}

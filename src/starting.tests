@@ -1,0 +1,82 @@
+import server/scenarios { wait }
+import ./cast { Actor, Cast, play_league }
+import ./logins { invite_ivy }
+import ./people { amend }
+
+with scenarios
+
+// Has Cal start a conversation, and returns its id.
+pub fn start_with(
+  cast: Cast,
+  players: [Actor],
+  adults: [Actor],
+  subject: Subject = "Extra practice",
+) -> Text {
+  plan = Plan { subject, player_ids: players.map(it => it.id), adult_ids: adults.map(it => it.id) }
+  cast.cal.client.send(Server.starting.start(plan))
+}
+
+fn offered(cast: Cast, player: Actor) -> List<Text> {
+  cast.cal.client.send(Server.starting.second_adults([player.id])).map(it => {
+    if it.would_open { it.name } else { "not {it.name}: {it.shortfall?.name else ""}" }
+  })
+}
+
+test "the guardians are named first, and then the other adults who would qualify" {
+  play_league(cast => {
+    expect offered(cast, cast.maya)
+      == ["not Ben Okafor: no_check", "Ngozi Okafor", "Dana Whitfield", "Eli Novak"]
+    expect offered(cast, cast.leo)
+      == ["not Rosa Rivera: same_household", "Dana Whitfield", "Eli Novak", "Ngozi Okafor"]
+  })
+}
+
+test "a conversation starts with just those adults who were named as making it acceptable" {
+  play_league(cast => {
+    // With no check of his own, Cal can't cover Eli, who is a coach too.
+    if each(false, true) { amend(cast, cast.cal, it => it.check_expires = none) }
+    wait(each(0s, 10 * 24h))
+    named = cast.cal.client.send(Server.starting.second_adults([cast.maya.id]))
+    for adult in [cast.cal, cast.rosa, cast.ngozi, cast.ben, cast.dana, cast.eli, cast.leo] {
+      is_refused = start_with(cast, [cast.maya], [adult]) fails _
+      expect is_refused != named.any(it => it.id == adult.id and it.would_open)
+    }
+  })
+}
+
+test "a coach can't start alone, with no player, or with an adult who isn't really there" {
+  play_league(cast => {
+    expect start_with(cast, [cast.maya], []) fails e
+      and e.message.starts_with("This needs a second adult")
+    expect start_with(cast, [], [cast.dana]) fails e and e.message == "Choose at least one player."
+    expect start_with(cast, [cast.ben], [cast.dana]) fails e and e.kind is :invalid
+
+    ivy = Actor { ..cast.dana, id: invite_ivy(cast) }
+    expect start_with(cast, [cast.maya], [ivy]) fails e
+      and e.message.contains("has to have signed in")
+  })
+}
+
+test "an adult with no check can only be brought in with their own child" {
+  play_league(cast => {
+    _ = start_with(cast, [cast.maya], [cast.dana, cast.ben])
+    expect start_with(cast, [cast.leo], [cast.dana, cast.ben]) fails e and e.kind is :invalid
+  })
+}
+
+test "only a coach can start a conversation, or list the players" {
+  play_league(cast => {
+    plan = Plan {
+      subject: "Hello",
+      player_ids: [cast.maya.id],
+      adult_ids: [cast.cal.id, cast.eli.id],
+    }
+
+    for client in [cast.dana.client, cast.leo.client, cast.registrar] {
+      expect client.send(Server.starting.start(plan)) fails e and e.kind is :forbidden
+      expect client.send(Server.starting.players()) fails e and e.kind is :forbidden
+      expect client.send(Server.starting.second_adults([cast.maya.id])) fails e
+        and e.kind is :forbidden
+    }
+  })
+}
