@@ -1,7 +1,10 @@
 // Who may see and do what. Queries and mutations get their conversations from these functions, and
 // don't test the caller themselves. The registrars' exports take `Staff` instead.
 import calls
-import ./state { State }
+import server/backend { User }
+import server/private_rows { Private, Reader }
+import ./seating
+import ./state { Conversation, Message, State }
 
 pub fn is_coach(db: State, user_id: Str) -> Bool { db.people.get(user_id)?.kind == :coach }
 
@@ -9,4 +12,56 @@ pub fn check_is_coach(db: State, user_id: Str) {
   if not is_coach(db, user_id) {
     fail calls.forbidden("Only a coach can start a conversation.")
   }
+}
+
+// How someone stands to a conversation. A `guardian` is one who isn't a member.
+pub type Place = member | guardian | stranger
+
+pub fn place_of(db: State, user_id: Str, conversation: Conversation) -> Place {
+  if conversation.has_member(user_id) { return :member }
+  if seating.is_guardian(db, user_id, conversation.player_ids) { return :guardian }
+  :stranger
+}
+
+// A stranger gets the same answer as if there were no such conversation.
+pub fn conversation(db: State, user_id: Str, id: Str) -> Conversation {
+  if db.conversations.get(id) is some(found) and place_of(db, user_id, found) is not :stranger {
+    return found
+  }
+
+  fail calls.not_found("There's no such conversation, or it isn't one of yours.")
+}
+
+pub fn conversation_to_write(db: State, user_id: Str, id: Str) -> Conversation {
+  found = conversation(db, user_id, id)
+  if not found.has_member(user_id) {
+    fail calls.forbidden("Join this conversation to write in it.")
+  }
+
+  found
+}
+
+// The right to read one conversation's messages.
+pub check Pass { reader: Reader }
+
+// This is the only way to a message's text, as a claim in main.stet shows.
+pub fn pass_for(db: State, user: User, id: Str) -> Pass? {
+  // Members and the players' guardians always get one, and nobody else does.
+  claim (result is not none)
+    == (db.conversations.row(id) is some(asked)
+      and (asked.player_ids.has(user.id)
+        or (any seat in asked.seats { seat.adult_id == user.id })
+        or any child_id in asked.player_ids {
+          db.people.row(child_id) is some(child) and child.guardian_ids.has(user.id)
+        }))
+
+  claim if result is some(pass) { pass.reader.owner == id }
+
+  found = try db.conversations.get(id)
+  if place_of(db, user.id, found) is not (:member | :guardian) { return none }
+  Pass { reader: private_rows.read_as(id) }
+}
+
+pub fn Pass.read(self, stored: Private<Message>) -> Message {
+  stored.read(@reader) else panic("a message is owned by the conversation that it's in")
 }

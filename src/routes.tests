@@ -2,10 +2,13 @@ import server/access_test { Customer }
 import server/scenarios { anonymous }
 import server/two_worlds
 import ../share/roster { Name }
+import ../share/writing { MessageText, Subject }
 import ./account { signed_in }
-import ./cast { adult, assemble, enroll }
+import ./cast { adult, assemble, enroll, player }
 import ./main { play }
+import ./messages { say }
 import ./people { Details }
+import ./starting { Plan, start_with }
 
 // This fails if someone can see or change what's another's, or use what's only for registrars. It
 // finds each export by itself.
@@ -34,24 +37,56 @@ test "only a registrar can tell what someone's email address is" with scenarios 
   })
 }
 
-// This is called for each of two users, on one server.
+test "only its readers can tell what's been said in a conversation" with scenarios {
+  set_time_limit(5m)
+  two_worlds.run(play, worlds => {
+    cast = assemble()
+    id = start_with(cast, [cast.maya], [cast.dana])
+    _ = worlds.secretly_either(
+      owner: cast.cal.client,
+      outsiders: [cast.registrar, cast.eli.client, cast.leo.client, anonymous()],
+      () => cast.cal.client.post_call(Server.messages.post(id, "You're in goal")),
+      () => cast.cal.client.post_call(Server.messages.post(id, "You're on the bench")),
+    )
+  })
+}
+
+// This is called twice on one server. Each time it adds a coach, a player and a second adult, who
+// have a conversation.
 fn set_up_users(name: Str) -> Customer {
   registrar = signed_in("registrar")
-  title = Name.of("{name}") else never
-  household_id = registrar.send(Server.households.add(title))
-  user = enroll(registrar, Details { name: title, kind: :coach, household_id })
-  signed_out = signed_in(name)
-  expect signed_out.post("/_calls/sign_out", "").status() == 204
-  leaver =
-    enroll(registrar, adult(Name.of("left-{name}") else never, :adult, household_id, "2028-01-01"))
+  (home, away) = (
+    registrar.send(Server.households.add(named("home", name))),
+    registrar.send(Server.households.add(named("away", name))),
+  )
+  coach = enroll(registrar, adult(named("coach", name), :coach, home, "2028-01-01"))
+  parent = enroll(registrar, adult(named("parent", name), :adult, away, "2028-01-01"))
+  child = enroll(registrar, player(named("child", name), away, [parent.id]))
+  leaver = enroll(registrar, adult(named("leaver", name), :adult, away, "2028-01-01"))
   registrar.send(Server.logins.set_role(leaver.id, :registrar))
+
+  plan = Plan {
+    subject: Subject.of("About {name}") else never,
+    player_ids: [child.id],
+    adult_ids: [parent.id, leaver.id],
+  }
+
+  id = coach.client.send(Server.starting.start(plan))
+  say(coach, id, MessageText.of("Hello from {name}") else never)
+
+  signed_out = signed_in(named("coach", name))
+  expect signed_out.post("/_calls/sign_out", "").status() == 204
   Customer {
-    people: [user.client],
-    staff: [registrar],
+    people: [coach.client, parent.client, child.client],
+    staff: [copy registrar],
     staff_only: [
       "/_calls/people/*", "/_calls/households/*", "/_calls/league/*", "/_calls/logins/*",
     ],
-    refused: [(signed_out, "/_calls/account/me")],
+    refused: [(signed_out, "/_calls/account/me"), (child.client, "/_calls/starting/*")],
     leavers: [(leaver.client, registrar.new_call(Server.logins.set_disabled(leaver.id, true)))],
   }
+}
+
+fn named(part: Str, name: Str) -> Name {
+  Name.of("{part}-{name}") else panic("that's short enough")
 }

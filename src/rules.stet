@@ -59,6 +59,15 @@ pub State is saved_state.Stored {
     })
 
     tx.guard_rule("an entry has its real author and time, and is never changed", is_truthful)
+
+    is_supervised = entries.all_changes(before.entries, (key, _, new_entry) => {
+      if new_entry?.deed is not some(:said(_)) { return true }
+      conversations.get(key.0) is some(conversation)
+        and conversation.has_member(tx.user_id)
+        and seating.is_open(after, conversation, tx.now)
+    })
+
+    tx.guard_rule("only a member writes, and only with a second adult there", is_supervised)
   }
 
   fn invariants(before: State, after: State, edit checks: saved_state.Checks) {

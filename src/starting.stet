@@ -7,7 +7,7 @@ import ./access
 import ./candidates
 import ./candidates { Candidate }
 import ./seating
-import ./state { Conversation, Entry, Seat, State }
+import ./state { Conversation, Seat, State }
 
 pub data Player { key id: Text, name: Text, household: Text }
 
@@ -45,7 +45,7 @@ export mutation start(edit db: State, edit tx: Tx, plan: Plan) -> Text {
   access.check_is_coach(db, tx.user_id)
   player_ids = checked_players(db, plan.player_ids)
   seats = checked_seats(db, tx, player_ids, plan.adult_ids)
-  conversation = Conversation { subject: plan.subject, player_ids, seats, entry_count: 1 }
+  conversation = Conversation { subject: plan.subject, player_ids, seats }
   if not seating.is_open(db, conversation, tx.now) {
     fail calls.invalid(
       "This needs a second adult who has a current check and doesn't live with the coach."
@@ -53,8 +53,7 @@ export mutation start(edit db: State, edit tx: Tx, plan: Plan) -> Text {
   }
 
   id = tx.new_id()
-  db.conversations.insert(id, conversation)
-  db.entries.insert((id, 0), Entry { author_id: tx.user_id, at: tx.now, deed: :started })
+  db.record(tx, id, conversation, :started)
   id
 }
 

@@ -6,10 +6,11 @@ import time
 import tzdata
 import unicode
 import server/members
+import server/private_rows { Private }
 import server/saved_state
 import server/store
 import ../share/roster { Kind, Name, Standing }
-import ../share/writing { Subject }
+import ../share/writing { MessageText, Subject }
 import ./access
 import ./roles
 import ./roles { Role }
@@ -56,10 +57,12 @@ pub data Conversation {
   subject: Subject,
   player_ids: List<Text>,
   seats: List<Seat>,
-  entry_count: Size,
+  entry_count: Size = 0,
 }
 
 pub fn Conversation.has_adult(self, id: Str) -> Bool { @seats.any(seat => seat.adult_id == id) }
+
+pub fn Conversation.has_member(self, id: Str) -> Bool { @player_ids.has(id) or @has_adult(id) }
 
 pub data ConversationIndexes { person: store.Index<Text> }
 
@@ -73,7 +76,10 @@ pub ConversationIndexes is store.Indexes<Text, Conversation> {
 // One thing that happened in a conversation.
 pub data Entry { author_id: Text, at: Moment, deed: Deed }
 
-pub type Deed = started
+// A message is private to its conversation, and takes an `access.Pass` to read.
+pub type Deed = started | said(Private<Message>)
+
+pub data Message { text: MessageText, second_adult_ids: List<Text> }
 
 pub type State {
   pub league: League = League {},
@@ -101,12 +107,27 @@ pub fn State.person(self, id: Str) -> Person {
   @people.get(id) else panic("everyone who has an account is on the roster")
 }
 
+pub fn State.names_of(self, ids: [Text]) -> List<Text> { ids.map(id => Text(@person(id).name)) }
+
 pub fn State.household_of(self, person: Person) -> Household {
   @households.get(person.household_id) else panic("a household isn't removed while it has people")
 }
 
 pub fn State.is_adult(self, id: Str) -> Bool {
   @people.get(id) is some(person) and person.kind is not :player
+}
+
+// Saves a conversation, with one more entry for what the caller has done.
+pub fn State.record(
+  edit self,
+  tx: saved_state.Tx,
+  id: Str,
+  take conversation: Conversation,
+  take deed: Deed,
+) {
+  @entries.insert((id, conversation.entry_count), Entry { author_id: tx.user_id, at: tx.now, deed })
+  conversation.entry_count += 1
+  @conversations.put(id, conversation)
 }
 
 pub const database = saved_state.Database<State>.new()

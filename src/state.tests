@@ -122,3 +122,19 @@ test "nobody in a conversation is taken off the roster" {
   expect broken_rule("reg", db => db.people.remove(each("kit", "dee")))
     == "nobody in a conversation is taken off the roster"
 }
+
+fn write(edit db: State, author_id: Str) {
+  message = Private("talk", Message { text: "Hello", second_adult_ids: ["dee"] })
+  db.entries.put(("talk", 1), entry_by(author_id, :said(message)))
+}
+
+test "only a member writes, and only with a second adult there" {
+  rule = "only a member writes, and only with a second adult there"
+  member = each("cal", "kit", "dee")
+  expect broken_rule(member, db => write(edit db, member)) is none
+  expect broken_rule("gus", db => write(edit db, "gus")) == rule
+  expect broken_rule(member, db => {
+    db.conversations.put("talk", conversation_of([if member == "dee" { "dee" } else { "cal" }]))
+    write(edit db, member)
+  }) == rule
+}

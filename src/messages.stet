@@ -1,0 +1,58 @@
+// Reading a conversation, and writing in it.
+import calls
+import server/backend { Tx, User }
+import server/private_rows { Private }
+import ../share/writing { MessageText }
+import ./access
+import ./access { Pass }
+import ./seating
+import ./state { Entry, Message, State }
+import ./supervision
+
+// `second_adults` are those who were there when it was sent.
+pub type Content = message(text: Text, second_adults: List<Text>) | notice(Text)
+
+pub data Line { key number: Int, author: Text, is_mine: Bool, at: Moment, content: Content }
+
+// `entry_count` includes the earlier entries that `lines` leaves out.
+pub data Timeline { lines: List<Line>, entry_count: Int }
+
+// The last `count` entries, oldest first.
+export query timeline(user: User, db: State, id: Text, count: Size) -> Timeline {
+  conversation = access.conversation(db, user.id, id)
+  pass = access.pass_for(db, user, id) else return Timeline { lines: [], entry_count: 0 }
+  newest_first = db.entries.all().under(id).reversed().limit(count).map(row => {
+    entry = row.value()
+    Line {
+      number: row.key().1,
+      author: db.person(entry.author_id).name,
+      is_mine: entry.author_id == user.id,
+      at: entry.at,
+      content: content_of(db, pass, entry),
+    }
+  })
+
+  Timeline { lines: newest_first.reversed(), entry_count: conversation.entry_count }
+}
+
+fn content_of(db: State, pass: Pass, entry: Entry) -> Content {
+  author = db.person(entry.author_id).name
+  match entry.deed {
+    :said(stored) => {
+      message = pass.read(stored)
+      :message(message.text, db.names_of(message.second_adult_ids))
+    }
+    :started => :notice("{author} started the conversation.")
+  }
+}
+
+export mutation post(edit db: State, edit tx: Tx, id: Text, text: MessageText) {
+  conversation = access.conversation_to_write(db, tx.user_id, id)
+  if not seating.is_open(db, conversation, tx.now) {
+    fail calls.invalid("Your message wasn't sent, because this conversation has been paused.")
+  }
+
+  adults = seating.adults_in(db, conversation.seats)
+  second_adult_ids = supervision.second_adults(adults, db.today(tx.now)).map(it => it.id)
+  db.record(tx, id, conversation, :said(Private(id, Message { text, second_adult_ids })))
+}
