@@ -1,6 +1,7 @@
 // Who may see and do what. Queries and mutations get their conversations from these functions, and
 // don't test the caller themselves. The registrars' exports take `Staff` instead.
 import calls
+import time { Date }
 import server/backend { User }
 import server/private_rows { Private, Reader }
 import ./seating
@@ -14,13 +15,14 @@ pub fn check_is_coach(db: State, user_id: Str) {
   }
 }
 
-// How someone stands to a conversation. A `guardian` is one who isn't a member.
-pub type Place = member | guardian | stranger
+// How someone stands to a conversation. The first that fits applies, so a `guardian` isn't a
+// member. A `former` member sees who is in it, so that they can come back, but not what's said.
+pub type Place = member | guardian | former | stranger
 
 pub fn place_of(db: State, user_id: Str, conversation: Conversation) -> Place {
   if conversation.has_member(user_id) { return :member }
   if seating.is_guardian(db, user_id, conversation.player_ids) { return :guardian }
-  :stranger
+  if conversation.left_ids.has(user_id) { :former } else { :stranger }
 }
 
 // A stranger gets the same answer as if there were no such conversation.
@@ -36,6 +38,47 @@ pub fn conversation_to_write(db: State, user_id: Str, id: Str) -> Conversation {
   found = conversation(db, user_id, id)
   if not found.has_member(user_id) {
     fail calls.forbidden("Join this conversation to write in it.")
+  }
+
+  found
+}
+
+pub fn conversation_to_leave(db: State, user_id: Str, id: Str) -> Conversation {
+  // Any adult may leave, whoever would be left and whatever the roster says.
+  claim succeeds == (db.conversations.row(id) is some(asked) and asked.has_adult(user_id))
+
+  found = conversation(db, user_id, id)
+  if not found.has_adult(user_id) {
+    fail calls.forbidden("Only an adult who is in this conversation can leave it.")
+  }
+
+  found
+}
+
+pub fn conversation_to_add_to(db: State, user_id: Str, id: Str) -> Conversation {
+  found = conversation(db, user_id, id)
+  if not found.has_adult(user_id) {
+    fail calls.forbidden("Only an adult who is in this conversation can add another.")
+  }
+
+  found
+}
+
+// A coach needed no check to start a conversation, so needs none to come back to it.
+pub fn may_join(db: State, user_id: Str, conversation: Conversation, today: Date) -> Bool {
+  match place_of(db, user_id, conversation) {
+    :guardian => true
+    :former =>
+      is_coach(db, user_id) or seating.is_welcome(db, user_id, conversation.player_ids, today)
+    :member | :stranger => false
+  }
+}
+
+pub fn conversation_to_join(db: State, user_id: Str, id: Str, today: Date) -> Conversation {
+  found = conversation(db, user_id, id)
+  if found.has_member(user_id) { fail calls.invalid("You're already in this conversation.") }
+  if not may_join(db, user_id, found, today) {
+    fail calls.forbidden("You need a current background check to come back.")
   }
 
   found

@@ -17,7 +17,8 @@ pub data Line { key number: Int, author: Text, is_mine: Bool, at: Moment, conten
 // `entry_count` includes the earlier entries that `lines` leaves out.
 pub data Timeline { lines: List<Line>, entry_count: Int }
 
-// The last `count` entries, oldest first.
+// The last `count` entries, oldest first. An adult who has left gets none, unless they're a
+// guardian.
 export query timeline(user: User, db: State, id: Text, count: Size) -> Timeline {
   conversation = access.conversation(db, user.id, id)
   pass = access.pass_for(db, user, id) else return Timeline { lines: [], entry_count: 0 }
@@ -43,6 +44,9 @@ fn content_of(db: State, pass: Pass, entry: Entry) -> Content {
       :message(message.text, db.names_of(message.second_adult_ids))
     }
     :started => :notice("{author} started the conversation.")
+    :added(adult_id) => :notice("{author} added {db.person(adult_id).name}.")
+    :joined => :notice("{author} joined.")
+    :left => :notice("{author} left.")
   }
 }
 

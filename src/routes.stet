@@ -6,6 +6,7 @@ import ./account_mail
 import ./households
 import ./league
 import ./logins
+import ./membership
 import ./messages
 import ./people
 import ./reset
@@ -25,6 +26,7 @@ pub fn add(edit router: backend.Router) {
   households.add_routes(edit router)
   league.add_routes(edit router)
   logins.add_routes(edit router)
+  membership.add_routes(edit router)
   messages.add_routes(edit router)
   people.add_routes(edit router)
   reset.add_routes(edit router)

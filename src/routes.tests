@@ -4,8 +4,9 @@ import server/two_worlds
 import ../share/roster { Name }
 import ../share/writing { MessageText, Subject }
 import ./account { signed_in }
-import ./cast { adult, assemble, enroll, player }
+import ./cast { Actor, Cast, adult, assemble, enroll, player }
 import ./main { play }
+import ./membership { adds, joins, leaves }
 import ./messages { say }
 import ./people { Details }
 import ./starting { Plan, start_with }
@@ -17,6 +18,7 @@ test "each route keeps people apart" with scenarios {
   access_test.run(play, set_up_users, [
     :shared("/_calls/reset/*"),
     :shared("/_calls/starting/*"),  // Any coach may start a conversation with any player.
+    :shared_input("POST /_calls/membership/add", "adult_id"),  // Any checked adult may be added.
   ])
 }
 
@@ -34,6 +36,7 @@ test "only a registrar can tell what someone's email address is" with scenarios 
       () => registrar.post_call(Server.people.invite("ann@example.com", ann)),
       () => registrar.post_call(Server.people.invite("amy@example.com", ann)),
     )
+    have_coach_start(cast, cast.cal)
   })
 }
 
@@ -48,7 +51,14 @@ test "only its readers can tell what's been said in a conversation" with scenari
       () => cast.cal.client.post_call(Server.messages.post(id, "You're in goal")),
       () => cast.cal.client.post_call(Server.messages.post(id, "You're on the bench")),
     )
+    have_coach_start(cast, cast.eli)
   })
+}
+
+// The tests above can't make up this call, since its inputs have to agree with one another.
+fn have_coach_start(cast: Cast, coach: Actor) {
+  plan = Plan { subject: "Hello", player_ids: [cast.maya.id], adult_ids: [cast.ngozi.id] }
+  _ = coach.client.send(Server.starting.start(plan))
 }
 
 // This is called twice on one server. Each time it adds a coach, a player and a second adult, who
@@ -68,10 +78,13 @@ fn set_up_users(name: Str) -> Customer {
   plan = Plan {
     subject: Subject.of("About {name}") else never,
     player_ids: [child.id],
-    adult_ids: [parent.id, leaver.id],
+    adult_ids: [parent.id],
   }
 
   id = coach.client.send(Server.starting.start(plan))
+  adds(coach, id, leaver)
+  leaves(parent, id)
+  joins(parent, id)
   say(coach, id, MessageText.of("Hello from {name}") else never)
 
   signed_out = signed_in(named("coach", name))

@@ -51,6 +51,29 @@ pub State is saved_state.Stored {
 
     tx.guard_rule("a conversation stays, with the same subject and players", keeps_players)
 
+    seats_are_fair = conversations.all_changes(before.conversations, (_, old_one, new_one) => {
+      (some(previous), some(next)) = (old_one, new_one) else return true
+      next.seats.all(
+        seat => previous.has_adult(seat.adult_id) or may_seat(before, tx, previous, seat.adult_id)
+      )
+    })
+
+    tx.guard_rule(
+      "an adult only comes in if they're entitled to, or a member adds them",
+      seats_are_fair,
+    )
+
+    leaving_holds = conversations.all_changes(before.conversations, (_, old_one, new_one) => {
+      (some(previous), some(next)) = (old_one, new_one) else return true
+      previous.left_ids.all(id => id == tx.user_id or next.left_ids.has(id))
+        and previous.seats.all(seat => {
+          next.has_adult(seat.adult_id)
+            or (seat.adult_id == tx.user_id and next.left_ids.has(seat.adult_id))
+        })
+    })
+
+    tx.guard_rule("leaving is an adult's own choice, and is remembered", leaving_holds)
+
     is_truthful = entries.all_changes(before.entries, (_, old_entry, new_entry) => {
       old_entry is none
         and new_entry is some(entry)
@@ -101,6 +124,15 @@ pub State is saved_state.Stored {
 
     checks.guard_rule("nobody in a conversation is taken off the roster", members_stay)
   }
+}
+
+// Whether the caller may give a seat to `adult_id`, who had none.
+fn may_seat(db: State, tx: saved_state.Tx, conversation: Conversation, adult_id: Str) -> Bool {
+  today = db.today(tx.now)
+  if adult_id == tx.user_id { return access.may_join(db, adult_id, conversation, today) }
+  conversation.has_adult(tx.user_id)
+    and not conversation.left_ids.has(adult_id)
+    and seating.is_welcome(db, adult_id, conversation.player_ids, today)
 }
 
 // Whether this change to the record `id` would let `user_id` qualify as a second adult, escape the

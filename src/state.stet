@@ -57,6 +57,7 @@ pub data Conversation {
   subject: Subject,
   player_ids: List<Text>,
   seats: List<Seat>,
+  left_ids: List<Text> = [],  // the adults who chose to leave, and haven't come back
   entry_count: Size = 0,
 }
 
@@ -64,12 +65,22 @@ pub fn Conversation.has_adult(self, id: Str) -> Bool { @seats.any(seat => seat.a
 
 pub fn Conversation.has_member(self, id: Str) -> Bool { @player_ids.has(id) or @has_adult(id) }
 
+// Gives an adult a seat, from the entry that's recorded next.
+pub fn Conversation.seat(edit self, adult_id: Str) {
+  @seats.push(Seat { adult_id, since: @entry_count })
+}
+
+pub fn Conversation.unseat(edit self, adult_id: Str) {
+  @seats.retain(it => it.adult_id != adult_id)
+}
+
 pub data ConversationIndexes { person: store.Index<Text> }
 
 pub ConversationIndexes is store.Indexes<Text, Conversation> {
   fn add_keys(edit self, _id: Text, conversation: Conversation) {
     for id in conversation.player_ids { @person.add(id) }
     for seat in conversation.seats { @person.add(seat.adult_id) }
+    for id in conversation.left_ids { @person.add(id) }
   }
 }
 
@@ -77,7 +88,7 @@ pub ConversationIndexes is store.Indexes<Text, Conversation> {
 pub data Entry { author_id: Text, at: Moment, deed: Deed }
 
 // A message is private to its conversation, and takes an `access.Pass` to read.
-pub type Deed = started | said(Private<Message>)
+pub type Deed = started | said(Private<Message>) | added(adult_id: Text) | joined | left
 
 pub data Message { text: MessageText, second_adult_ids: List<Text> }
 

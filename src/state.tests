@@ -25,6 +25,13 @@ fn conversation_of(adult_ids: [Str]) -> Conversation {
   Conversation { subject: "Practice", player_ids: ["kit"], seats, entry_count: 1 }
 }
 
+// The sample, after Dee has left.
+fn without_dee() -> State {
+  var sample = sample_state()
+  sample.conversations.put("talk", Conversation { ..conversation_of(["cal"]), left_ids: ["dee"] })
+  sample
+}
+
 fn entry_by(author_id: Str, deed: Deed) -> Entry { Entry { author_id, at: Moment.epoch(), deed } }
 
 // Everyone has a household of their own, under their id.
@@ -34,8 +41,8 @@ fn add_person(edit db: State, id: Name, kind: Kind, standing: Standing = :active
 }
 
 // Returns the name of the first rule that stops `user_id` from making this edit, if any does.
-fn broken_rule(user_id: Str, make_edit: fn(edit State)) -> Text? {
-  before = sample_state()
+fn broken_rule(user_id: Str, sample: State? = none, make_edit: fn(edit State)) -> Text? {
+  before = sample else sample_state()
   role: Role = if user_id == "reg" { :registrar } else { :member }
   var after = copy before, tx = saved_state.fake_tx(user_id, Moment.epoch(), role.rank())
   make_edit(edit after)
@@ -98,8 +105,12 @@ test "a coach starts a conversation, with a second adult" {
     == rule
 }
 
-fn edit_talk(user_id: Str, make_edit: fn(edit Conversation)) -> Text? {
-  broken_rule(user_id, db => _ = db.conversations.update("talk", it => make_edit(edit it)))
+fn edit_talk(user_id: Str, sample: State? = none, make_edit: fn(edit Conversation)) -> Text? {
+  broken_rule(
+    user_id,
+    sample: sample,
+    db => _ = db.conversations.update("talk", it => make_edit(edit it)),
+  )
 }
 
 test "a conversation stays, with the same subject and players" {
@@ -133,8 +144,31 @@ test "only a member writes, and only with a second adult there" {
   member = each("cal", "kit", "dee")
   expect broken_rule(member, db => write(edit db, member)) is none
   expect broken_rule("gus", db => write(edit db, "gus")) == rule
-  expect broken_rule(member, db => {
-    db.conversations.put("talk", conversation_of([if member == "dee" { "dee" } else { "cal" }]))
-    write(edit db, member)
+  expect broken_rule(member, sample: without_dee(), db => write(edit db, member)) == rule
+}
+
+test "an adult only comes in if they're entitled to, or a member adds them" {
+  rule = "an adult only comes in if they're entitled to, or a member adds them"
+  expect edit_talk(each("cal", "gus"), it => it.seat("gus")) is none
+  expect edit_talk("dee", it => it.seat("eve")) is none
+  expect edit_talk(each("eve", "kit", "gus", "reg"), it => it.seat("eve")) == rule
+  expect edit_talk("cal", it => it.seat(each("reg", "ivy", "kit"))) == rule
+  expect edit_talk("dee", sample: without_dee(), it => it.seat("dee")) is none
+  expect edit_talk("cal", sample: without_dee(), it => it.seat("dee")) == rule
+}
+
+test "leaving is an adult's own choice, and is remembered" {
+  rule = "leaving is an adult's own choice, and is remembered"
+  expect edit_talk("dee", it => {
+    it.unseat("dee")
+    it.left_ids.push("dee")
+  }) is none
+
+  expect edit_talk("cal", it => {
+    it.unseat("dee")
+    it.left_ids.push("dee")
   }) == rule
+
+  expect edit_talk("dee", it => it.unseat("dee")) == rule
+  expect edit_talk("cal", sample: without_dee(), it => it.left_ids = []) == rule
 }

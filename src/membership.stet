@@ -1,0 +1,41 @@
+// Adults leave a conversation, come back, join their child's, or bring someone in.
+import calls
+import server/backend { Tx }
+import ./access
+import ./seating
+import ./state { State }
+
+// This never depends on who would be left, since nobody can be made to stay as the second adult.
+export mutation leave(edit db: State, edit tx: Tx, id: Text) {
+  var conversation = access.conversation_to_leave(db, tx.user_id, id)
+  conversation.unseat(tx.user_id)
+  conversation.left_ids.push(tx.user_id)
+  db.record(tx, id, conversation, :left)
+}
+
+export mutation join(edit db: State, edit tx: Tx, id: Text) {
+  var conversation = access.conversation_to_join(db, tx.user_id, id, db.today(tx.now))
+  conversation.seat(tx.user_id)
+  conversation.left_ids.retain(it => it != tx.user_id)
+  db.record(tx, id, conversation, :joined)
+}
+
+export mutation add(edit db: State, edit tx: Tx, id: Text, adult_id: Text) {
+  var conversation = access.conversation_to_add_to(db, tx.user_id, id)
+  if conversation.has_adult(adult_id) {
+    fail calls.invalid("They're already in this conversation.")
+  }
+
+  if conversation.left_ids.has(adult_id) {
+    fail calls.invalid("They chose to leave, so only they can come back.")
+  }
+
+  if not seating.is_welcome(db, adult_id, conversation.player_ids, db.today(tx.now)) {
+    fail calls.invalid(
+      "They can't be added. An adult has to have signed in, and be a guardian or have a current check."
+    )
+  }
+
+  conversation.seat(adult_id)
+  db.record(tx, id, conversation, :added(adult_id))
+}
