@@ -1,7 +1,9 @@
 // Adults leave a conversation, come back, join their child's, or bring someone in.
 import calls
-import server/backend { Tx }
+import server/backend { Now, Tx, User }
 import ./access
+import ./candidates
+import ./candidates { Candidate }
 import ./seating
 import ./state { State }
 
@@ -18,6 +20,14 @@ export mutation join(edit db: State, edit tx: Tx, id: Text) {
   conversation.seat(tx.user_id)
   conversation.left_ids.retain(it => it != tx.user_id)
   db.record(tx, id, conversation, :joined)
+}
+
+// Whom `add` would accept.
+export query addable(user: User, db: State, now: Now, id: Text) -> List<Candidate> {
+  conversation = access.conversation_to_add_to(db, user.id, id)
+  adults = seating.adults_in(db, conversation.seats)
+  candidates.list(db, conversation.player_ids, adults, db.today(now))
+    .filter(it => it.may_be_added and not conversation.left_ids.has(it.id))
 }
 
 export mutation add(edit db: State, edit tx: Tx, id: Text, adult_id: Text) {

@@ -11,6 +11,7 @@ import server/password_reset
 import ../share/roster { Kind, Name, Standing }
 import ./account_mail
 import ./households
+import ./lists { without_repeats }
 import ./roles
 import ./roles { Role }
 import ./state { database, Person, State }
@@ -146,16 +147,11 @@ fn checked_record(db: State, tx: Tx, details: Details, standing: Standing) -> Pe
 }
 
 fn checked_guardians(db: State, ids: [Text]) -> List<Text> {
-  var guardian_ids = List<Text>()
-  for id in ids {
-    if not db.is_adult(id) {
-      fail calls.invalid("A guardian has to be an adult on the roster.")
-    }
-
-    if not guardian_ids.has(id) { guardian_ids.push(id) }
+  if not ids.all(id => db.is_adult(id)) {
+    fail calls.invalid("A guardian has to be an adult on the roster.")
   }
 
-  guardian_ids
+  without_repeats(ids)
 }
 
 fn check_not_new_guardian(user_id: Str, old_ids: [Text], new_ids: [Text]) {

@@ -3,6 +3,7 @@ import server/backend
 import server/http
 import ./account
 import ./account_mail
+import ./conversations
 import ./households
 import ./league
 import ./logins
@@ -23,6 +24,7 @@ pub fn config() -> http.Config {
 // A file's add_routes serves its queries and mutations.
 pub fn add(edit router: backend.Router) {
   account.add_routes(edit router)
+  conversations.add_routes(edit router)
   households.add_routes(edit router)
   league.add_routes(edit router)
   logins.add_routes(edit router)

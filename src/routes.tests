@@ -18,7 +18,10 @@ test "each route keeps people apart" with scenarios {
   access_test.run(play, set_up_users, [
     :shared("/_calls/reset/*"),
     :shared("/_calls/starting/*"),  // Any coach may start a conversation with any player.
-    :shared_input("POST /_calls/membership/add", "adult_id"),  // Any checked adult may be added.
+
+    // A conversation's adults are shown every checked adult in the league, and may add any.
+    :shared_reply("POST /_calls/membership/addable"),
+    :shared_input("POST /_calls/membership/add", "adult_id"),
   ])
 }
 

@@ -2,6 +2,7 @@
 // worked out each time, so it follows the roster and the calendar with nothing to keep in step.
 import time { Date }
 import ../share/roster { is_current }
+import ./lists { without_repeats }
 import ./state { Conversation, Person, Seat, State }
 import ./supervision
 import ./supervision { Adult }
@@ -32,6 +33,10 @@ pub fn is_open(db: State, conversation: Conversation, now: Moment) -> Bool {
 
 pub fn is_guardian(db: State, adult_id: Str, player_ids: [Text]) -> Bool {
   player_ids.any(id => db.people.get(id) is some(player) and player.guardian_ids.has(adult_id))
+}
+
+pub fn guardian_ids(db: State, player_ids: [Text]) -> List<Text> {
+  without_repeats(player_ids.flat_map(id => db.person(id).guardian_ids))
 }
 
 // Whether this adult may be brought in with these players. A stranger to them needs a check.

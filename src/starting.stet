@@ -6,6 +6,7 @@ import ../share/writing { Subject }
 import ./access
 import ./candidates
 import ./candidates { Candidate }
+import ./lists { without_repeats }
 import ./seating
 import ./state { Conversation, Seat, State }
 
@@ -63,17 +64,12 @@ fn is_playing(db: State, id: Str) -> Bool {
 }
 
 fn checked_players(db: State, ids: [Text]) -> List<Text> {
-  var player_ids = List<Text>()
-  for id in ids {
-    if not is_playing(db, id) {
-      fail calls.invalid("One of those players is no longer in the league.")
-    }
-
-    if not player_ids.has(id) { player_ids.push(id) }
+  if ids.is_empty() { fail calls.invalid("Choose at least one player.") }
+  if not ids.all(id => is_playing(db, id)) {
+    fail calls.invalid("One of those players is no longer in the league.")
   }
 
-  if player_ids.is_empty() { fail calls.invalid("Choose at least one player.") }
-  player_ids
+  without_repeats(ids)
 }
 
 fn checked_seats(db: State, tx: Tx, player_ids: [Text], adult_ids: [Text]) -> List<Seat> {

@@ -66,6 +66,11 @@ pub fn second_adults(adults: [Adult], today: Date) -> List<Adult> {
   )
 }
 
+// The coaches who have no second adult.
+pub fn lone_coaches(adults: [Adult], today: Date) -> List<Adult> {
+  adults.filter(coach => not covers(adults, [coach], today))
+}
+
 // Why `adult` is nobody's second adult among `adults`. It's none if they are, or would be.
 pub fn shortfall_among(adult: Adult, adults: [Adult], today: Date) -> Shortfall? {
   coaches = adults.filter(it => it.is_coaching() and it.id != adult.id)

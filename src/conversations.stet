@@ -1,0 +1,78 @@
+// How a conversation stands: who is in it, whether it's open, and what the caller may do.
+import time { Date }
+import server/backend { Now, User }
+import ../share/roster { Kind }
+import ./access
+import ./access { Place }
+import ./pauses
+import ./pauses { Pause }
+import ./seating
+import ./state { Conversation, State }
+import ./supervision
+import ./supervision { Shortfall }
+
+pub data Member {
+  key id: Text,
+  name: Text,
+  kind: Kind,
+  is_guardian: Bool = false,
+  is_second_adult: Bool = false,
+  shortfall: Shortfall? = none,
+}
+
+pub data Summary {
+  id: Text,
+  subject: Text,
+  members: List<Member>,
+  readers: List<Text>,  // the guardians who aren't members
+  pause: Pause?,
+  pauses_after: Date?,  // its last open day, if a check that it depends on expires soon
+  my_id: Text,
+  my_place: Place,
+  may_join: Bool,
+  may_leave: Bool,
+  may_add: Bool,
+}
+
+export query summary(user: User, db: State, now: Now, id: Text) -> Summary {
+  (conversation, today) = (access.conversation(db, user.id, id), db.today(now))
+  adults = seating.adults_in(db, conversation.seats)
+  is_seated = conversation.has_adult(user.id)
+  Summary {
+    id,
+    subject: conversation.subject,
+    members: members_of(db, conversation, today),
+    readers: db.names_of(reader_ids(db, conversation)),
+    pause: pauses.explain(db, conversation, today),
+    pauses_after: pauses.coming(adults, today),
+    my_id: user.id,
+    my_place: access.place_of(db, user.id, conversation),
+    may_join: access.may_join(db, user.id, conversation, today),
+    may_leave: is_seated,
+    may_add: is_seated,
+  }
+}
+
+// The adults, in the order that they came, and then the players.
+pub fn members_of(db: State, conversation: Conversation, today: Date) -> List<Member> {
+  adults = seating.adults_in(db, conversation.seats)
+  second_adults = supervision.second_adults(adults, today)
+  seated = adults.map(adult => Member {
+    ..plain_member(db, adult.id),
+    is_guardian: seating.is_guardian(db, adult.id, conversation.player_ids),
+    is_second_adult: second_adults.has(adult),
+    shortfall: supervision.shortfall_among(adult, adults, today),
+  })
+
+  seated + conversation.player_ids.map(id => plain_member(db, id))
+}
+
+fn plain_member(db: State, id: Str) -> Member {
+  person = db.person(id)
+  Member { id, name: person.name, kind: person.kind }
+}
+
+fn reader_ids(db: State, conversation: Conversation) -> List<Text> {
+  seating.guardian_ids(db, conversation.player_ids)
+    .filter(id => not conversation.has_adult(id) and db.person(id).standing is not :disabled)
+}
