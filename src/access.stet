@@ -34,6 +34,20 @@ pub fn conversation(db: State, user_id: Str, id: Str) -> Conversation {
   fail calls.not_found("There's no such conversation, or it isn't one of yours.")
 }
 
+// Every conversation that they aren't a stranger to, by id.
+pub fn conversations_of(db: State, user_id: Str) -> Map<Text, Conversation> {
+  var family = db.people.all_with_key(it => it.guardian, user_id).keys()
+  family.push(user_id)
+  var found = Map<Text, Conversation>()
+  for person_id in family {
+    for row in db.conversations.all_with_key(it => it.person, person_id) {
+      found[row.key()] = row.value()
+    }
+  }
+
+  found
+}
+
 pub fn conversation_to_write(db: State, user_id: Str, id: Str) -> Conversation {
   found = conversation(db, user_id, id)
   if not found.has_member(user_id) {

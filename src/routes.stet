@@ -5,6 +5,7 @@ import ./account
 import ./account_mail
 import ./conversations
 import ./households
+import ./inbox
 import ./league
 import ./logins
 import ./membership
@@ -26,6 +27,7 @@ pub fn add(edit router: backend.Router) {
   account.add_routes(edit router)
   conversations.add_routes(edit router)
   households.add_routes(edit router)
+  inbox.add_routes(edit router)
   league.add_routes(edit router)
   logins.add_routes(edit router)
   membership.add_routes(edit router)

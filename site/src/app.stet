@@ -3,6 +3,7 @@ import calls { CallError }
 import site
 import ./layout { Layout }
 import ./account_screen
+import ./conversation_screen
 import ./households_screen
 import ./inbox
 import ./league_screen

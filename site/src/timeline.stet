@@ -1,0 +1,40 @@
+// A conversation's messages and notices, under a heading for each day.
+import avatar { Avatar }
+import locale
+import ../../src/messages { Line }
+
+pub view TimelineList(lines: List<Line>) {
+  <ol class="timeline">
+    for i, line in lines key line.number {
+      day = locale.moment_date(line.at, :full)
+      if i == 0 or locale.moment_date(lines[i - 1].at, :full) != day {
+        <li class="day">{day}</li>
+      }
+      match line.content {
+        :notice(text) => <li class="notice">{text}</li>
+        :message(text, second_adults) => <MessageRow
+          line={line}
+          text={text}
+          second_adults={second_adults}
+        />
+      }
+    }
+  </ol>
+}
+
+view MessageRow(line: Line, text: Str, second_adults: List<Text>) {
+  live witnesses = second_adults.filter(name => name != line.author)
+
+  <li class="message" class.mine={line.is_mine}>
+    <Avatar name={line.author}/>
+    <div>
+      <p class="byline">
+        <strong>{line.author}</strong> <time>{locale.moment_time(line.at)}</time>
+      </p>
+      <p class="bubble">{text}</p>
+      if not @witnesses.is_empty() {
+        <small class="witnesses">"With {locale.list(@witnesses)} present"</small>
+      }
+    </div>
+  </li>
+}

@@ -1,0 +1,76 @@
+// These scenes read and write through the page.
+import test_tabs { css }
+import server/scenarios { becomes_true, wait }
+import ./cast { play_league }
+import ./membership { leaves }
+import ./messages { say, texts }
+import ./starting { start_with }
+
+with scenarios, test_tabs
+
+test "each person's list has their conversations and their children's, the latest first" {
+  play_league(cast => {
+    mayas = start_with(cast, [cast.maya], [cast.dana], subject: "Goalkeeping")
+    leos = start_with(cast, [cast.leo], [cast.dana], subject: "Lost boots")
+    _ = start_with(cast, [cast.maya, cast.leo], [cast.ngozi], subject: "Saturday")
+    say(cast.cal, leos, "Found them")
+    leaves(cast.dana, leos)
+    say(cast.maya, mayas, "Can I try?")
+
+    cal = cast.cal.client.open_tab("/")
+    expect cal.texts(css(".subject")) == ["Goalkeeping", "Lost boots", "Saturday"]
+    expect cal.texts(css(".players")) == ["Maya Okafor", "Leo Rivera", "Maya Okafor and Leo Rivera"]
+    expect cal.texts(css(".preview")) == ["Maya Okafor: Can I try?", "Cal Rivera: Found them"]
+    cal.type("Search conversations", "leo")
+    expect cal.texts(css(".subject")) == ["Lost boots", "Saturday"]
+
+    ngozi = cast.ngozi.client.open_tab("/")
+    expect ngozi.texts(css(".subject")) == ["Goalkeeping", "Saturday"]
+    expect ngozi.texts(css(".listing .badge")) == ["Reading"]
+
+    dana = cast.dana.client.open_tab("/")
+    expect dana.texts(css(".listing .badge")) == ["You left", "Paused"]
+    expect not dana.received_text().contains("Found them")
+    expect cast.eli.client.open_tab("/").is_visible("You have no conversations yet.")
+  })
+}
+
+test "a message reaches the other screens, with who was present, and a guardian only reads" {
+  play_league(cast => {
+    id = start_with(cast, [cast.maya], [cast.dana, cast.ben])
+    maya = cast.maya.client.open_tab("/conversations/{id}")
+    ngozi = cast.ngozi.client.open_tab("/conversations/{id}")
+    expect maya.texts(css(".standing")) == ["Second adult: Dana Whitfield"]
+    maya.type("Message", "What time?")
+    maya.click("Send")
+    expect maya.value("Message") == ""
+
+    expect becomes_true(3s, () => ngozi.texts(css(".bubble")) == ["What time?"])
+    expect ngozi.texts(css(".byline strong")) == ["Maya Okafor"]
+    expect ngozi.texts(css(".witnesses")) == ["With Dana Whitfield present"]
+    expect not ngozi.is_visible("Send")
+  })
+}
+
+test "a message is sent once, whatever the network does" {
+  play_league(cast => {
+    id = start_with(cast, [cast.maya], [cast.dana])
+    tab = cast.cal.client.open_tab("/conversations/{id}")
+    tab.type("Message", "Bring water")
+    tab.set_network(each(:lost_request(1), :lost_reply(1), :repeat(5s)))
+    tab.click("Send")
+    wait(45s)
+    expect texts(cast.maya, id)[1..] == ["Cal Rivera: Bring water"] and tab.value("Message") == ""
+  })
+}
+
+test "a long conversation shows its end, and then earlier messages" {
+  play_league(cast => {
+    id = start_with(cast, [cast.maya], [cast.dana])
+    for number in 1..=5 { say(cast.cal, id, "Drill {number}") }
+    tab = cast.maya.client.open_tab("/conversations/{id}?shown=2")
+    expect tab.texts(css(".bubble")) == ["Drill 4", "Drill 5"]
+    tab.click("Show earlier messages")
+    expect tab.count(css(".bubble")) == 5 and not tab.is_visible("Show earlier messages")
+  })
+}
