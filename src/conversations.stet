@@ -31,6 +31,7 @@ pub data Summary {
   my_place: Place,
   may_join: Bool,
   may_leave: Bool,
+  pauses_if_i_leave: Bool,
   may_add: Bool,
 }
 
@@ -49,6 +50,8 @@ export query summary(user: User, db: State, now: Now, id: Text) -> Summary {
     my_place: access.place_of(db, user.id, conversation),
     may_join: access.may_join(db, user.id, conversation, today),
     may_leave: is_seated,
+    pauses_if_i_leave: supervision.is_open(adults, today)
+      and not supervision.is_open(adults.filter(it => it.id != user.id), today),
     may_add: is_seated,
   }
 }

@@ -1,7 +1,8 @@
-import server/scenarios { wait }
+import test_tabs { css }
+import server/scenarios { becomes_true, wait }
 import ./cast { Actor, day, play_league }
 import ./membership { adds, joins, leaves }
-import ./messages { is_paused_for }
+import ./messages { is_paused_for, say }
 import ./people { amend }
 import ./starting { start_with }
 
@@ -84,5 +85,81 @@ test "each person is offered just what the server allows them" {
         }
       }
     }
+  })
+}
+
+// ## Through the page
+
+test "the members' panel says who qualifies, who doesn't and why, and who else reads"
+    with test_tabs {
+  play_league(cast => {
+    id = start_with(cast, [cast.maya], [cast.rosa, cast.ben, cast.dana])
+    tab = cast.maya.client.open_tab("/conversations/{id}")
+    expect tab.texts(css(".members .name"))
+      == ["Cal Rivera", "Rosa Rivera", "Ben Okafor", "Dana Whitfield", "Maya Okafor"]
+    expect tab.texts(css(".members small")) == ["Coach", "Adult", "Guardian", "Adult", "Player"]
+    expect tab.texts(css(".members .badge"))
+      == ["Lives with the coach", "No background check", "Second adult"]
+    expect tab.texts(css(".readers div")) == ["Ngozi Okafor"]
+    expect tab.has_text(css(".alert"), "A background check expires on Mar 10, 2027.")
+    expect not tab.is_visible("Leave conversation") and not tab.is_visible("Add an adult")
+  })
+}
+
+test "the second adult leaves, and the coach is told why it's paused and adds a guardian"
+    with test_tabs {
+  play_league(cast => {
+    id = start_with(cast, [cast.maya], [cast.dana])
+    say(cast.cal, id, "Saturday at 9?")
+    (cal, dana) = (
+      cast.cal.client.open_tab("/conversations/{id}"),
+      cast.dana.client.open_tab("/conversations/{id}"),
+    )
+    dana.click("Leave conversation")
+    expect dana.has_text(css("dialog"), "It will pause without you.")
+    dana.click("Leave")
+    expect dana.is_visible("Come back") and not dana.has_text(css("body"), "Saturday at 9?")
+
+    expect becomes_true(3s, () => cal.is_disabled("Send"))
+    expect cal.texts(css(".pause h3"))
+      == ["This conversation is paused. Cal Rivera has no second adult."]
+    expect cal.texts(css(".pause li span")) == [
+      "Ngozi Okafor, a guardian, joins it.",
+      "Dana Whitfield chooses to come back.",
+      "An adult in it adds a checked adult from another household (1 available).",
+    ]
+    wait(1s)
+    cal.click("Add Ngozi Okafor now")
+    expect cal.is_enabled("Send") and cal.texts(css(".standing")) == ["Second adult: Ngozi Okafor"]
+  })
+}
+
+test "the coach picks from the adults who would reopen it" with test_tabs {
+  play_league(cast => {
+    id = start_with(cast, [cast.maya], [cast.dana])
+    leaves(cast.dana, id)
+    tab = cast.cal.client.open_tab("/conversations/{id}")
+    tab.click("Choose who")
+    expect tab.texts(css(".choices .badge"))
+      == ["Would reopen it", "Would reopen it", "No background check", "Lives with the coach"]
+    tab.click("Add Eli Novak")
+    expect tab.texts(css(".standing")) == ["Second adults: Cal Rivera and Eli Novak"]
+  })
+}
+
+test "an open screen pauses by itself at midnight, and a guardian joins to reopen it"
+    with test_tabs {
+  play_league(cast => {
+    id = start_with(cast, [cast.maya], [cast.dana])
+    wait(9 * 24h + 14h + 58m)
+    tab = cast.ngozi.client.open_tab("/conversations/{id}")
+    expect tab.count(css(".pause")) == 0
+    wait(2m)
+    expect becomes_true(3s, () => tab.count(css(".pause")) == 1)  // The page asks every 2 seconds.
+    wait(1s)
+    expect tab.texts(css(".pause li span"))[..2]
+      == ["You join it.", "The registrar records a current check for Dana Whitfield."]
+    tab.click("Join")
+    expect tab.is_enabled("Send") and tab.is_visible("Check has expired")
   })
 }

@@ -1,10 +1,15 @@
 // One conversation.
 import icons { Icon }
 import locale
+import widgets/dialog
 import ../../src/conversations { Summary }
+import ../../src/membership
 import ../../src/messages
+import ./add_adult { AddAdultDialog }
 import ./composer { Composer }
 import ./inbox { Inbox }
+import ./members_panel { MembersPanel }
+import ./pause_notice { PauseNotice }
 import ./timeline { TimelineList }
 
 const page_size = 100
@@ -14,12 +19,16 @@ view ConversationScreen(id: Text, edit shown: Size = page_size) at "/conversatio
   live summary = await Server.conversations.summary(id)
   live timeline = await Server.messages.timeline(id, @shown)
   var sent_count = 0
+  var is_adding = false
+  var is_listing_members = false
 
   <title>{@summary.subject}</title>
   <article class="conversation">
-    <Heading summary={@summary}/>
+    <Heading summary={@summary} on.members={@is_listing_members = true}/>
     <div class="scroller" follow={@sent_count} tabindex="0" role="log" aria-label="Messages">
-      if @timeline.lines.size < @timeline.entry_count {
+      if @summary.my_place is :former {
+        <p class="empty">"You left this conversation, so its messages are hidden."</p>
+      } else if @timeline.lines.size < @timeline.entry_count {
         <button class="small earlier" on.click={@shown = @timeline.lines.size + page_size}>
           "Show earlier messages"
         </button>
@@ -27,14 +36,67 @@ view ConversationScreen(id: Text, edit shown: Size = page_size) at "/conversatio
       <TimelineList lines={@timeline.lines}/>
     </div>
     <footer>
+      if @summary.pause is some(pause) {
+        <PauseNotice summary={@summary} pause={pause} on.add={@is_adding = true}/>
+      } else if @summary.pauses_after is some(day) {
+        <p class="alert warning">
+          "A background check expires on {locale.date(day)}. This conversation will pause after that, unless it's renewed or another adult joins."
+        </p>
+      }
       if @summary.my_place is :member {
         <Composer id={id} is_paused={@summary.pause is not none} on.sent={@sent_count += 1}/>
+      } else {
+        <JoinBar summary={@summary}/>
       }
     </footer>
+    <aside aria-label="Members">
+      <MembersPanel summary={@summary} on.add={@is_adding = true}/>
+    </aside>
   </article>
+  if @is_listing_members {
+    <dialog.Sheet side={:right} aria-label="Members" on.close={@is_listing_members = false}>
+      <div class="stack">
+        <button class="ghost icon end" aria-label="Close" on.click={@is_listing_members = false}>
+          <Icon name={icons.x}/>
+        </button>
+        <MembersPanel
+          summary={@summary}
+          on.add={
+            @is_listing_members = false
+            @is_adding = true
+          }
+        />
+      </div>
+    </dialog.Sheet>
+  }
+  if @is_adding and @summary.may_add {
+    <AddAdultDialog id={id} is_paused={@summary.pause is not none} on.close={@is_adding = false}/>
+  }
 }
 
-view Heading(summary: Summary) {
+// Takes the composer's place for someone who isn't a member.
+view JoinBar(summary: Summary) {
+  live is_guardian = summary.my_place is :guardian
+
+  <div class="row join-bar">
+    <p class="muted">
+      if @is_guardian {
+        "You can always read your child's conversations. Join this one to write in it."
+      } else if summary.may_join {
+        "Only you can put yourself back in this conversation."
+      } else {
+        "You need a current background check to come back."
+      }
+    </p>
+    if summary.may_join {
+      <button class="primary" on.click={await Server.membership.join(summary.id)}>
+        if @is_guardian { "Join" } else { "Come back" }
+      </button>
+    }
+  </div>
+}
+
+view Heading(summary: Summary, on.members) {
   live second_adults = summary.members.filter(it => it.is_second_adult).map(it => it.name)
 
   <header>
@@ -52,5 +114,8 @@ view Heading(summary: Summary) {
         <p class="standing warning"><Icon name={icons.circle_pause}/>"Paused"</p>
       }
     </hgroup>
+    <button class="show-members" aria-label="Show members" on.click={on.members()}>
+      <Icon name={icons.users}/>"{summary.members.size}"
+    </button>
   </header>
 }

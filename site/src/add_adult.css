@@ -1,0 +1,1 @@
+.choices { max-height: 50dvh; overflow-y: auto }

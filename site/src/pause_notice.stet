@@ -1,0 +1,69 @@
+// Says why a conversation is paused, and what would reopen it.
+import icons { Icon }
+import ../../src/conversations { Summary }
+import ../../src/membership
+import ../../src/pauses { Pause, Remedy }
+import ./words
+
+pub view PauseNotice(summary: Summary, pause: Pause, on.add) {
+  <section class="pause" role="status">
+    <h3>
+      <Icon name={icons.circle_pause}/>
+      "This conversation is paused. {words.pause_reason(pause.lone_coaches)}"
+    </h3>
+    if pause.remedies.is_empty() and pause.other_count == 0 {
+      <p>
+        "It will reopen once it has a coach, and another adult who has a current background check and lives in a different household. No one person can fix that right now, so ask the registrar."
+      </p>
+    } else {
+      <p>"Any one of these would reopen it:"</p>
+      <ul>
+        for remedy in pause.remedies { <RemedyRow summary={summary} remedy={remedy}/> }
+        if pause.other_count > 0 {
+          <li>
+            <span>{others_text(pause)}</span>
+            if summary.may_add {
+              <button class="small" on.click={on.add()}>"Choose who"</button>
+            }
+          </li>
+        }
+      </ul>
+    }
+  </section>
+}
+
+view RemedyRow(summary: Summary, remedy: Remedy) {
+  <li>
+    <span>{remedy_text(remedy, is_me: remedy.adult_id == summary.my_id)}</span>
+    if remedy.step is :guardian_joins and summary.may_add {
+      <button
+        class="small"
+        aria-label="Add {remedy.name} now"
+        on.click={await Server.membership.add(summary.id, remedy.adult_id)}
+      >
+        "Add them"
+      </button>
+    }
+  </li>
+}
+
+fn remedy_text(remedy: Remedy, is_me: Bool) -> Text {
+  match (remedy.step, is_me) {
+    (:guardian_joins, true) => "You join it."
+    (:guardian_joins, false) => "{remedy.name}, a guardian, joins it."
+    (:comes_back, true) => "You come back."
+    (:comes_back, false) => "{remedy.name} chooses to come back."
+    (:gets_checked, true) => "The registrar records a current check for you."
+    (:gets_checked, false) => "The registrar records a current check for {remedy.name}."
+  }
+}
+
+fn others_text(pause: Pause) -> Text {
+  who = if pause.lone_coaches.is_empty() {
+    "a coach"
+  } else {
+    "a checked adult from another household"
+  }
+
+  "An adult in it adds {who} ({pause.other_count} available)."
+}
