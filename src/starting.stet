@@ -33,6 +33,7 @@ export query second_adults(
   player_ids: List<Text>,
 ) -> List<Candidate> {
   access.check_is_coach(db, user.id)
+  if player_ids.is_empty() { return [] }
   coach = seating.as_adult(user.id, db.person(user.id))
   candidates.list(db, checked_players(db, player_ids), [coach], db.today(now))
     .filter(it => it.would_open or not it.guardian_of.is_empty())

@@ -1,3 +1,4 @@
+import test_tabs { css }
 import server/scenarios { wait }
 import ./cast { Actor, Cast, play_league }
 import ./logins { invite_ivy }
@@ -78,5 +79,41 @@ test "only a coach can start a conversation, or list the players" {
       expect client.send(Server.starting.second_adults([cast.maya.id])) fails e
         and e.kind is :forbidden
     }
+  })
+}
+
+// ## Through the page
+
+test "a coach is shown who would qualify, is refused without one, and then starts" with test_tabs {
+  play_league(cast => {
+    tab = cast.cal.client.open_tab("/")
+    tab.click("New conversation")
+    tab.type("Subject", "Goalkeeping")
+    tab.type("Players", "may")
+    tab.click("Maya Okafor (Okafor)")
+    expect tab.texts(css(".guardians .name")) == ["Ben Okafor", "Ngozi Okafor"]
+    expect tab.texts(css(".guardians .badge")) == ["No background check", "Qualifies"]
+    expect tab.texts(css(".others .name")) == ["Dana Whitfield", "Eli Novak"]
+
+    tab.click(css("input[aria-label='Ben Okafor']"))
+    expect tab.is_visible("This still needs a second adult.")
+    tab.click("Start conversation")
+    expect tab.has_text(css("form"), "This needs a second adult who has a current check")
+
+    tab.click(css("input[aria-label='Ngozi Okafor']"))
+    expect tab.is_visible("This has a second adult.")
+    tab.click("Start conversation")
+    expect tab.texts(css(".members .name"))
+      == ["Cal Rivera", "Ben Okafor", "Ngozi Okafor", "Maya Okafor"]
+    expect tab.title() == "Goalkeeping"
+  })
+}
+
+test "only a coach is offered a new conversation" with test_tabs {
+  play_league(cast => {
+    tab = cast.dana.client.open_tab("/")
+    expect not tab.is_visible("New conversation")
+    tab.visit("/conversations/new")
+    expect tab.is_visible("Only a coach can start a conversation.")
   })
 }

@@ -11,6 +11,7 @@ import ./people_screen
 import ./person_screens
 import ./reset_screens
 import ./sign_in { Welcome }
+import ./start_screen
 
 const config = site.Config {}
 

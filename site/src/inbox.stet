@@ -10,6 +10,7 @@ import ../../src/inbox { Listed }
 import ./layout { Shell }
 
 pub view Inbox(children: view()) in Shell {
+  live me = await Server.account.me()
   live conversations = await Server.inbox.list()
   live open_id = Text(router.segments().get(1) else "")
   var search = ""
@@ -19,7 +20,12 @@ pub view Inbox(children: view()) in Shell {
 
   <main class="inbox" class.has-open={not @open_id.is_empty()}>
     <section class="listing" aria-label="Your conversations">
-      <header><h1>"Conversations"</h1></header>
+      <header>
+        <h1>"Conversations"</h1>
+        if @me.kind is :coach {
+          <a class="button primary small" href="/conversations/new" aria-label="New conversation"><Icon name={icons.plus}/>"New"</a>
+        }
+      </header>
       if @conversations.is_empty() {
         <p class="empty">"You have no conversations yet."</p>
       } else {

@@ -1,0 +1,114 @@
+// A coach chooses the players, is shown who could be the second adult, and starts the conversation.
+import avatar { Avatar }
+import calls
+import icons { Icon }
+import router
+import text_search
+import widgets/combobox { Option }
+import ../../share/writing { Subject }
+import ../../src/candidates { Candidate }
+import ../../src/starting { Plan }
+import ./inbox { Inbox }
+import ./layout { Field }
+import ./words
+
+view StartScreen() at "/conversations/new" in Inbox {
+  live everyone = await Server.starting.players()
+  live options = @everyone.map(it => Option { value: it.id, label: "{it.name} ({it.household})" })
+  var search = ""
+  var players: List<Option> = []
+  var ticked_ids: List<Text> = []
+  live player_ids = @players.map(it => it.value)
+  live latest = Server.starting.second_adults(@player_ids)
+  live answer = calls.keep_previous(@latest)
+  live candidates = @answer.value else []
+
+  // A guardian who was ticked drops out if their child is taken off the list.
+  live adults = @candidates.filter(it => it.may_be_added and @ticked_ids.has(it.id))
+
+  fn start(subject: Subject) {
+    plan = Plan { subject, player_ids: @player_ids, adult_ids: @adults.map(it => it.id) }
+    id = await Server.starting.start(plan)
+    router.push("/conversations/{id}")
+  }
+
+  <title>"New conversation"</title>
+  <form class="start" key={1} on.submit={await start(form)}>
+    <h2>"New conversation"</h2>
+    <Field label="Subject" name="subject" required autocomplete="off"/>
+    <div class="field">
+      <label for="players">"Players"</label>
+      <combobox.MultiSelect
+        id="players"
+        placeholder="Search the players"
+        chosen={@players}
+        options={@options.filter(it => text_search.contains(it.label, @search))}
+        no_options="No such player. The registrar adds them to the roster."
+        on.search={@search = value}
+        on.change={@players = value}
+      />
+    </div>
+    if @players.is_empty() {
+      <p class="empty">"Choose a player to see who could be the second adult."</p>
+    } else {
+      <AdultChoices candidates={@candidates} ticked_ids={edit @ticked_ids}/>
+    }
+    <footer>
+      if @adults.any(it => it.would_open) {
+        <p class="verdict success" role="status"><Icon name={icons.shield_check}/>"This has a second adult."</p>
+      } else {
+        <p class="verdict muted" role="status">"This still needs a second adult."</p>
+      }
+      <button type="button" on.click={router.push("/")}>"Cancel"</button>
+      <button class="primary">"Start conversation"</button>
+    </footer>
+  </form>
+}
+
+view AdultChoices(candidates: List<Candidate>, edit ticked_ids: List<Text>) {
+  live guardians = candidates.filter(it => not it.guardian_of.is_empty())
+  live others = candidates.filter(it => it.guardian_of.is_empty())
+
+  <fieldset class="guardians">
+    <legend>"Guardians"</legend>
+    <p class="muted">
+      if @guardians.is_empty() { "None are recorded." } else { "They can read it whether or not you add them." }
+    </p>
+    for adult in @guardians { <AdultChoice adult={adult} ticked_ids={edit @ticked_ids}/> }
+  </fieldset>
+  <fieldset class="others">
+    <legend>"Other checked adults"</legend>
+    if @others.is_empty() { <p class="muted">"Nobody else qualifies. The registrar can record more checks."</p> }
+    <div class="scrolls">
+      for adult in @others { <AdultChoice adult={adult} ticked_ids={edit @ticked_ids}/> }
+    </div>
+  </fieldset>
+}
+
+view AdultChoice(adult: Candidate, edit ticked_ids: List<Text>) {
+  fn set_ticked(is_ticked: Bool) {
+    @ticked_ids.retain(id => id != adult.id)
+    if is_ticked { @ticked_ids.push(adult.id) }
+  }
+
+  <label class="choice">
+    <input
+      type="checkbox"
+      aria-label={adult.name}
+      disabled={not adult.may_be_added}
+      checked={@ticked_ids.has(adult.id)}
+      on.change={set_ticked(checked)}
+    />
+    <span class="person">
+      <Avatar name={adult.name}/>
+      <span><span class="name">{adult.name}</span> <small>{words.candidate_role(adult)}</small></span>
+    </span>
+    if adult.would_open {
+      <span class="badge success">"Qualifies"</span>
+    } else if adult.shortfall is some(shortfall) {
+      <span class="badge">{words.shortfall_text(shortfall)}</span>
+    } else {
+      <span class="badge">"Needs a second adult too"</span>
+    }
+  </label>
+}
