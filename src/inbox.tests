@@ -2,7 +2,7 @@
 import test_tabs { css }
 import server/scenarios { becomes_true, wait }
 import ./cast { play_league }
-import ./membership { leaves }
+import ./membership { joins, leaves }
 import ./messages { say, texts }
 import ./starting { start_with }
 
@@ -42,7 +42,7 @@ test "a message reaches the other screens, with who was present, and a guardian 
     ngozi = cast.ngozi.client.open_tab("/conversations/{id}")
     expect maya.texts(css(".standing")) == ["Second adult: Dana Whitfield"]
     maya.type("Message", "What time?")
-    maya.click("Send")
+    maya.press_in("Message", "enter")
     expect maya.value("Message") == ""
 
     expect becomes_true(3s, () => ngozi.texts(css(".bubble")) == ["What time?"])
@@ -72,5 +72,45 @@ test "a long conversation shows its end, and then earlier messages" {
     expect tab.texts(css(".bubble")) == ["Drill 4", "Drill 5"]
     tab.click("Show earlier messages")
     expect tab.count(css(".bubble")) == 5 and not tab.is_visible("Show earlier messages")
+  })
+}
+
+test "a message that's overtaken by its second adult's leaving is refused, and stays in the box" {
+  play_league(cast => {
+    id = start_with(cast, [cast.maya], [cast.dana])
+    tab = cast.cal.client.open_tab("/conversations/{id}")
+    tab.type("Message", "See you at 9")
+    tab.set_network(:late_request(2s))
+    tab.click("Send")
+    leaves(cast.dana, id)
+    tab.set_network(:ok)
+    expect becomes_true(
+      10s,
+      () => tab.has_text(
+        css(".composer"),
+        "Your message wasn't sent, because this conversation has been paused.",
+      ),
+    )
+    expect tab.value("Message") == "See you at 9" and tab.count(css(".bubble")) == 0
+  })
+}
+
+test "typing outlasts a pause, and its writer is told of the new second adult before it's sent" {
+  play_league(cast => {
+    id = start_with(cast, [cast.maya], [cast.dana])
+    tab = cast.maya.client.open_tab("/conversations/{id}")
+    tab.type("Message", "See you")
+    leaves(cast.dana, id)
+    expect becomes_true(3s, () => tab.has_text(css(".composer"), "This hasn't been sent."))
+    joins(cast.ngozi, id)
+    wait(4s)
+
+    tab.type("Message", "See you at 9")
+    tab.click("Send")
+    expect tab.has_text(css(".composer"), "the second adult changed while you were typing")
+    wait(1s)
+    tab.click("Send")
+    expect tab.texts(css(".bubble")) == ["See you at 9"]
+    expect tab.texts(css(".witnesses")) == ["With Ngozi Okafor present"]
   })
 }

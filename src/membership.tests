@@ -98,7 +98,7 @@ test "when two second adults leave while two people write, nothing is said after
   play_league(cast => {
     simulate(only: [], () => {
       id = start_with(cast, [cast.maya], [cast.dana, cast.ngozi])
-      (posting, leaving) = (Server.messages.post(id, "Hello"), Server.membership.leave(id))
+      (posting, leaving) = (Server.messages.post(id, 1, "Hello"), Server.membership.leave(id))
       calls = [
         (cast.cal, posting),
         (cast.dana, leaving),

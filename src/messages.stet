@@ -6,7 +6,7 @@ import ../share/writing { MessageText }
 import ./access
 import ./access { Pass }
 import ./seating
-import ./state { Entry, Message, State }
+import ./state { Conversation, Entry, Message, State }
 import ./supervision
 
 // `second_adults` are those who were there when it was sent.
@@ -15,7 +15,7 @@ pub type Content = message(text: Text, second_adults: List<Text>) | notice(Text)
 pub data Line { key number: Int, author: Text, is_mine: Bool, at: Moment, content: Content }
 
 // `entry_count` includes the earlier entries that `lines` leaves out.
-pub data Timeline { lines: List<Line>, entry_count: Int }
+pub data Timeline { lines: List<Line>, entry_count: Size }
 
 // The last `count` entries, oldest first. An adult who has left gets none, unless they're a
 // guardian.
@@ -50,13 +50,24 @@ fn content_of(db: State, pass: Pass, entry: Entry) -> Content {
   }
 }
 
-export mutation post(edit db: State, edit tx: Tx, id: Text, text: MessageText) {
+// `typed_from` is how many entries the writer's screen had when they began to type.
+export mutation post(edit db: State, edit tx: Tx, id: Text, typed_from: Size, text: MessageText) {
   conversation = access.conversation_to_write(db, tx.user_id, id)
-  if not seating.is_open(db, conversation, tx.now) {
-    fail calls.invalid("Your message wasn't sent, because this conversation has been paused.")
-  }
-
+  check_supervised(db, conversation, typed_from, tx.now)
   adults = seating.adults_in(db, conversation.seats)
   second_adult_ids = supervision.second_adults(adults, db.today(tx.now)).map(it => it.id)
   db.record(tx, id, conversation, :said(Private(id, Message { text, second_adult_ids })))
+}
+
+fn check_supervised(db: State, conversation: Conversation, typed_from: Size, now: Moment) {
+  if not seating.is_open(db, conversation, now) {
+    fail calls.invalid("Your message wasn't sent, because this conversation has been paused.")
+  }
+
+  stayed = seating.adults_in(db, conversation.seats.filter(seat => seat.since < typed_from))
+  if not supervision.covers(stayed, seating.adults_in(db, conversation.seats), db.today(now)) {
+    fail calls.invalid(
+      "Your message wasn't sent, because the second adult changed while you were typing. Check who is here now, and then send it again."
+    ).with_code("second_adult_changed")
+  }
 }

@@ -1,14 +1,20 @@
 import server/scenarios { anonymous, kill, start, wait }
 import ./cast { Actor, day, play_league }
 import ./logins
+import ./membership { adds, joins, leaves }
 import ./people { amend }
 import ./starting { start_with }
 import ./households
 
 with scenarios
 
-pub fn say(who: Actor, id: Str, text: MessageText) {
-  who.client.send(Server.messages.post(id, text))
+// Where a message that's begun now is typed from.
+pub fn begin_typing(who: Actor, id: Str) -> Size {
+  who.client.send(Server.messages.timeline(id, 0)).entry_count
+}
+
+pub fn say(who: Actor, id: Str, text: MessageText, typed_from: Size? = none) {
+  who.client.send(Server.messages.post(id, typed_from else begin_typing(who, id), text))
 }
 
 pub fn texts(who: Actor, id: Str, count: Size = 100) -> List<Text> {
@@ -46,7 +52,8 @@ test "nobody else reads or writes, not even the registrar" {
     id = start_with(cast, [cast.maya], [cast.dana])
     for client in [cast.registrar, cast.rosa.client, cast.leo.client, cast.eli.client] {
       expect texts(Actor { id: "", client }, id) fails e and e.kind is :not_found
-      expect say(Actor { id: "", client }, id, "Hello") fails e and e.kind is :not_found
+      expect say(Actor { id: "", client }, id, "Hello", typed_from: 1) fails e
+        and e.kind is :not_found
     }
 
     expect anonymous().send(Server.messages.timeline(id, 1)) fails e and e.kind is :signed_out
@@ -94,10 +101,46 @@ test "a message is saved once, even if it's sent again after the server is kille
   play_league(cast => {
     id = start_with(cast, [cast.maya], [cast.dana])
     same_call = Actor { ..cast.cal, client: cast.cal.client.with_header("idempotency-key", "k1") }
-    say(same_call, id, "Bring water")
+    say(same_call, id, "Bring water", typed_from: 1)
     kill()
     start([])
-    say(same_call, id, "Bring water")
+    say(same_call, id, "Bring water", typed_from: 1)
     expect texts(cast.ben, id)[1..] == ["Cal Rivera: Bring water"]
+  })
+}
+
+test "a message is refused if its second adult left while it was being typed" {
+  play_league(cast => {
+    id = start_with(cast, [cast.maya], [cast.dana])
+    writer = each(cast.cal, cast.maya)
+    typed_from = begin_typing(writer, id)
+    leaves(cast.dana, id)
+    expect say(writer, id, "Hello", typed_from: typed_from) fails e and e.message.contains("paused")
+
+    // It makes no difference if the conversation has reopened since.
+    if each(true, false) { joins(cast.dana, id) } else { adds(cast.cal, id, cast.ngozi) }
+    expect say(writer, id, "Hello", typed_from: typed_from) fails e
+      and e.code == "second_adult_changed"
+    expect not texts(cast.ben, id).any(it => it.contains("Hello"))
+    say(writer, id, "Hello")
+  })
+}
+
+test "a message goes through if another second adult was there the whole time" {
+  play_league(cast => {
+    id = start_with(cast, [cast.maya], [cast.dana])
+    joins(cast.ngozi, id)
+    typed_from = begin_typing(cast.cal, id)
+    leaves(cast.dana, id)
+    say(cast.cal, id, "Hello", typed_from: typed_from)
+  })
+}
+
+test "lying about when the typing began doesn't get a message into a paused conversation" {
+  play_league(cast => {
+    id = start_with(cast, [cast.maya], [cast.dana])
+    leaves(cast.dana, id)
+    expect say(cast.cal, id, "Hello", typed_from: each(0, 1, 2, 1_000_000)) fails e
+      and e.message.contains("paused")
   })
 }

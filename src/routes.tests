@@ -7,7 +7,7 @@ import ./account { signed_in }
 import ./cast { Actor, Cast, adult, assemble, enroll, player }
 import ./main { play }
 import ./membership { adds, joins, leaves }
-import ./messages { say }
+import ./messages { say, texts }
 import ./people { Details }
 import ./starting { Plan, start_with }
 
@@ -51,8 +51,8 @@ test "only its readers can tell what's been said in a conversation" with scenari
     _ = worlds.secretly_either(
       owner: cast.cal.client,
       outsiders: [cast.registrar, cast.eli.client, cast.leo.client, anonymous()],
-      () => cast.cal.client.post_call(Server.messages.post(id, "You're in goal")),
-      () => cast.cal.client.post_call(Server.messages.post(id, "You're on the bench")),
+      () => cast.cal.client.post_call(Server.messages.post(id, 1, "You're in goal")),
+      () => cast.cal.client.post_call(Server.messages.post(id, 1, "You're on the bench")),
     )
     have_coach_start(cast, cast.eli)
   })
@@ -89,6 +89,8 @@ fn set_up_users(name: Str) -> Customer {
   leaves(parent, id)
   joins(parent, id)
   say(coach, id, MessageText.of("Hello from {name}") else never)
+
+  expect texts(parent, id).size == 5
 
   signed_out = signed_in(named("coach", name))
   expect signed_out.post("/_calls/sign_out", "").status() == 204

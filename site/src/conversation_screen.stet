@@ -44,7 +44,12 @@ view ConversationScreen(id: Text, edit shown: Size = page_size) at "/conversatio
         </p>
       }
       if @summary.my_place is :member {
-        <Composer id={id} is_paused={@summary.pause is not none} on.sent={@sent_count += 1}/>
+        <Composer
+          id={id}
+          entry_count={@timeline.entry_count}
+          is_paused={@summary.pause is not none}
+          on.sent={@sent_count += 1}
+        />
       } else {
         <JoinBar summary={@summary}/>
       }

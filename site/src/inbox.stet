@@ -23,7 +23,9 @@ pub view Inbox(children: view()) in Shell {
       <header>
         <h1>"Conversations"</h1>
         if @me.kind is :coach {
-          <a class="button primary small" href="/conversations/new" aria-label="New conversation"><Icon name={icons.plus}/>"New"</a>
+          <a class="button primary small" href="/conversations/new" aria-label="New conversation">
+            <Icon name={icons.plus}/>"New"
+          </a>
         }
       </header>
       if @conversations.is_empty() {

@@ -55,7 +55,9 @@ view StartScreen() at "/conversations/new" in Inbox {
     }
     <footer>
       if @adults.any(it => it.would_open) {
-        <p class="verdict success" role="status"><Icon name={icons.shield_check}/>"This has a second adult."</p>
+        <p class="verdict success" role="status">
+          <Icon name={icons.shield_check}/>"This has a second adult."
+        </p>
       } else {
         <p class="verdict muted" role="status">"This still needs a second adult."</p>
       }
@@ -72,15 +74,25 @@ view AdultChoices(candidates: List<Candidate>, edit ticked_ids: List<Text>) {
   <fieldset class="guardians">
     <legend>"Guardians"</legend>
     <p class="muted">
-      if @guardians.is_empty() { "None are recorded." } else { "They can read it whether or not you add them." }
+      if @guardians.is_empty() {
+        "None are recorded."
+      } else {
+        "They can read it whether or not you add them."
+      }
     </p>
-    for adult in @guardians { <AdultChoice adult={adult} ticked_ids={edit @ticked_ids}/> }
+    for adult in @guardians {
+      <AdultChoice adult={adult} ticked_ids={edit @ticked_ids}/>
+    }
   </fieldset>
   <fieldset class="others">
     <legend>"Other checked adults"</legend>
-    if @others.is_empty() { <p class="muted">"Nobody else qualifies. The registrar can record more checks."</p> }
+    if @others.is_empty() {
+      <p class="muted">"Nobody else qualifies. The registrar can record more checks."</p>
+    }
     <div class="scrolls">
-      for adult in @others { <AdultChoice adult={adult} ticked_ids={edit @ticked_ids}/> }
+      for adult in @others {
+        <AdultChoice adult={adult} ticked_ids={edit @ticked_ids}/>
+      }
     </div>
   </fieldset>
 }
@@ -101,7 +113,9 @@ view AdultChoice(adult: Candidate, edit ticked_ids: List<Text>) {
     />
     <span class="person">
       <Avatar name={adult.name}/>
-      <span><span class="name">{adult.name}</span> <small>{words.candidate_role(adult)}</small></span>
+      <span>
+        <span class="name">{adult.name}</span> <small>{words.candidate_role(adult)}</small>
+      </span>
     </span>
     if adult.would_open {
       <span class="badge success">"Qualifies"</span>
