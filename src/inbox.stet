@@ -1,5 +1,5 @@
 // The list of someone's conversations.
-import server/backend { Now, User }
+import server/backend { Now, Tx, User }
 import ./access
 import ./access { Place }
 import ./seating
@@ -13,6 +13,7 @@ pub data Listed {
   is_paused: Bool,
   preview: Text,  // the start of the last message, if there's one that they may read
   last_at: Moment,
+  unread_count: Int,
 }
 
 const preview_bytes = 160
@@ -27,10 +28,26 @@ export query list(user: User, db: State, now: Now) -> List<Listed> {
     is_paused: not seating.is_open(db, conversation, now),
     preview: preview(db, user, id) else "",
     last_at: last_at(db, id, conversation),
+    unread_count: unread_count(db, user, id),
   })
 
   listed.sort_by(it => it.last_at)
   listed.reversed()
+}
+
+// `count` is how many entries their screen has shown. Later ones may have come meanwhile.
+export mutation mark_seen(edit db: State, edit tx: Tx, id: Text, count: Size) {
+  seen = min(count, access.conversation(db, tx.user_id, id).entry_count)
+  if seen > seen_count(db, tx.user_id, id) { db.seen_counts.put((tx.user_id, id), seen) }
+}
+
+fn seen_count(db: State, user_id: Str, id: Str) -> Size { db.seen_counts.get((user_id, id)) else 0 }
+
+// Other people's messages that they haven't seen.
+fn unread_count(db: State, user: User, id: Str) -> Int {
+  if access.pass_for(db, user, id) is none { return 0 }
+  unseen = db.entries.all().under(id).from((id, seen_count(db, user.id, id))).values()
+  unseen.count(entry => entry.deed is :said(_) and entry.author_id != user.id)
 }
 
 fn preview(db: State, user: User, id: Str) -> Text? {

@@ -114,3 +114,28 @@ test "typing outlasts a pause, and its writer is told of the new second adult be
     expect tab.texts(css(".witnesses")) == ["With Ngozi Okafor present"]
   })
 }
+
+test "each reader has their own count of other people's messages that they haven't seen" {
+  play_league(cast => {
+    id = start_with(cast, [cast.maya], [cast.dana])
+    say(cast.cal, id, "Saturday at 9?")
+    say(cast.maya, id, "Yes")
+    joins(cast.ngozi, id)
+    ben = cast.ben.client.open_tab("/")
+    expect ben.texts(css(".unread")) == ["2 unread"]
+    expect cast.maya.client.send(Server.inbox.list())[0].unread_count == 1
+
+    ben.visit("/conversations/{id}")
+    expect becomes_true(3s, () => ben.count(css(".unread")) == 0)
+    ben.hide()
+    say(cast.cal, id, "Bring water")
+    wait(5s)
+    expect cast.ben.client.send(Server.inbox.list())[0].unread_count == 1
+
+    // An old screen can't make messages unread again, and a future one can't hide the next.
+    cast.ben.client.send(Server.inbox.mark_seen(id, 1_000))
+    cast.ben.client.send(Server.inbox.mark_seen(id, 1))
+    say(cast.cal, id, "And a hat")
+    expect cast.ben.client.send(Server.inbox.list())[0].unread_count == 1
+  })
+}

@@ -9,7 +9,7 @@ pub State is saved_state.Stored {
 
   fn rules(before: State, after: State, edit tx: saved_state.Tx) {
     // A new table won't compile until it's listed here.
-    State { league, households, people, conversations, entries } = after
+    State { league, households, people, conversations, entries, seen_counts } = after
 
     leaves_roster_alone = league == before.league
       and households.all_changes(before.households, (_, _, _) => false)
@@ -91,6 +91,10 @@ pub State is saved_state.Stored {
     })
 
     tx.guard_rule("only a member writes, and only with a second adult there", is_supervised)
+
+    only_own_counts =
+      seen_counts.all_changes(before.seen_counts, (key, _, _) => key.0 == tx.user_id)
+    tx.guard_rule("nobody marks a message as read for someone else", only_own_counts)
   }
 
   fn invariants(before: State, after: State, edit checks: saved_state.Checks) {

@@ -103,6 +103,9 @@ pub type State {
 
   // By conversation, and then by number, from 0.
   pub entries: store.Table<(Text, Int), Entry> = store.Table(),
+
+  // How many entries someone has seen, by person and then by conversation.
+  pub seen_counts: store.Table<(Text, Text), Size> = store.Table(),
 }
 
 pub State is store.Tables

@@ -172,3 +172,9 @@ test "leaving is an adult's own choice, and is remembered" {
   expect edit_talk("dee", it => it.unseat("dee")) == rule
   expect edit_talk("cal", sample: without_dee(), it => it.left_ids = []) == rule
 }
+
+test "nobody marks a message as read for someone else" {
+  expect broken_rule("gus", db => db.seen_counts.put(("gus", "talk"), 1)) is none
+  expect broken_rule("cal", db => db.seen_counts.put(("gus", "talk"), 1))
+    == "nobody marks a message as read for someone else"
+}

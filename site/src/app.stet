@@ -5,7 +5,7 @@ import ./layout { Layout }
 import ./account_screen
 import ./conversation_screen
 import ./households_screen
-import ./inbox
+import ./inbox_screen
 import ./league_screen
 import ./people_screen
 import ./person_screens

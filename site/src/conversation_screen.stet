@@ -1,13 +1,15 @@
 // One conversation.
 import icons { Icon }
 import locale
+import tab
 import widgets/dialog
 import ../../src/conversations { Summary }
+import ../../src/inbox
 import ../../src/membership
 import ../../src/messages
 import ./add_adult { AddAdultDialog }
 import ./composer { Composer }
-import ./inbox { Inbox }
+import ./inbox_screen { Inbox }
 import ./members_panel { MembersPanel }
 import ./pause_notice { PauseNotice }
 import ./timeline { TimelineList }
@@ -21,6 +23,14 @@ view ConversationScreen(id: Text, edit shown: Size = page_size) at "/conversatio
   var sent_count = 0
   var is_adding = false
   var is_listing_members = false
+
+  task mark_seen {
+    run while tab.visible
+    restart on @timeline.entry_count
+
+    // If this is lost, the messages only stay unread, which isn't worth a notice.
+    await Server.inbox.mark_seen(id, @timeline.entry_count) catch _ {}
+  }
 
   <title>{@summary.subject}</title>
   <article class="conversation">

@@ -8,7 +8,7 @@ import widgets/combobox { Option }
 import ../../share/writing { Subject }
 import ../../src/candidates { Candidate }
 import ../../src/starting { Plan }
-import ./inbox { Inbox }
+import ./inbox_screen { Inbox }
 import ./layout { Field }
 import ./words
 

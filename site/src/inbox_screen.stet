@@ -61,6 +61,9 @@ view InboxRow(listed: Listed, is_open: Bool) {
         if listed.place is :guardian { <span class="badge">"Reading"</span> }
         if listed.place is :former { <span class="badge">"You left"</span> }
         if listed.is_paused { <span class="badge warning">"Paused"</span> }
+        if listed.unread_count > 0 {
+          <span class="unread">"{listed.unread_count}" <span class="sr-only">" unread"</span></span>
+        }
       </span>
       if not listed.preview.is_empty() { <span class="preview">{listed.preview}</span> }
     </a>

@@ -18,6 +18,8 @@
 .line > :global(time) { flex: none; font-size: .75rem; color: var(--muted-foreground) }
 .subject, .players, .preview { flex: 1; min-width: 0; overflow: hidden; text-overflow: ellipsis; white-space: nowrap }
 .players, .preview { font-size: .85rem }
+.unread { min-width: 1.3rem; padding: 0 .35rem; border-radius: 1rem; text-align: center; font-size: .75rem; font-weight: 700; line-height: 1.3rem; color: var(--primary-foreground); background: var(--primary) }
+a:has(.unread) .preview { color: inherit; font-weight: 500 }
 .preview { color: var(--muted-foreground) }
 
 .intro { display: grid; place-content: center; justify-items: center; gap: .75rem; padding: 2rem; text-align: center }
