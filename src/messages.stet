@@ -47,6 +47,7 @@ fn content_of(db: State, pass: Pass, entry: Entry) -> Content {
     :added(adult_id) => :notice("{author} added {db.person(adult_id).name}.")
     :joined => :notice("{author} joined.")
     :left => :notice("{author} left.")
+    :took_out(adult_id) => :notice("{author} took {db.person(adult_id).name} out, as registrar.")
   }
 }
 

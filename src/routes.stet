@@ -10,6 +10,7 @@ import ./league
 import ./logins
 import ./membership
 import ./messages
+import ./oversight
 import ./people
 import ./reset
 import ./starting
@@ -32,6 +33,7 @@ pub fn add(edit router: backend.Router) {
   logins.add_routes(edit router)
   membership.add_routes(edit router)
   messages.add_routes(edit router)
+  oversight.add_routes(edit router)
   people.add_routes(edit router)
   reset.add_routes(edit router)
   starting.add_routes(edit router)

@@ -99,6 +99,7 @@ fn set_up_users(name: Str) -> Customer {
     staff: [copy registrar],
     staff_only: [
       "/_calls/people/*", "/_calls/households/*", "/_calls/league/*", "/_calls/logins/*",
+      "/_calls/oversight/*",
     ],
     refused: [(signed_out, "/_calls/account/me"), (child.client, "/_calls/starting/*")],
     leavers: [(leaver.client, registrar.new_call(Server.logins.set_disabled(leaver.id, true)))],

@@ -68,11 +68,15 @@ pub State is saved_state.Stored {
       previous.left_ids.all(id => id == tx.user_id or next.left_ids.has(id))
         and previous.seats.all(seat => {
           next.has_adult(seat.adult_id)
-            or (seat.adult_id == tx.user_id and next.left_ids.has(seat.adult_id))
+            or if seat.adult_id == tx.user_id {
+              next.left_ids.has(seat.adult_id)
+            } else {
+              roles.is_registrar(tx.role)
+            }
         })
     })
 
-    tx.guard_rule("leaving is an adult's own choice, and is remembered", leaving_holds)
+    tx.guard_rule("only a registrar takes an adult out, and leaving is remembered", leaving_holds)
 
     is_truthful = entries.all_changes(before.entries, (_, old_entry, new_entry) => {
       old_entry is none

@@ -88,7 +88,13 @@ pub ConversationIndexes is store.Indexes<Text, Conversation> {
 pub data Entry { author_id: Text, at: Moment, deed: Deed }
 
 // A message is private to its conversation, and takes an `access.Pass` to read.
-pub type Deed = started | said(Private<Message>) | added(adult_id: Text) | joined | left
+pub type Deed =
+  | started
+  | said(Private<Message>)
+  | added(adult_id: Text)
+  | joined
+  | left
+  | took_out(adult_id: Text)
 
 pub data Message { text: MessageText, second_adult_ids: List<Text> }
 

@@ -157,8 +157,8 @@ test "an adult only comes in if they're entitled to, or a member adds them" {
   expect edit_talk("cal", sample: without_dee(), it => it.seat("dee")) == rule
 }
 
-test "leaving is an adult's own choice, and is remembered" {
-  rule = "leaving is an adult's own choice, and is remembered"
+test "only a registrar takes an adult out, and leaving is remembered" {
+  rule = "only a registrar takes an adult out, and leaving is remembered"
   expect edit_talk("dee", it => {
     it.unseat("dee")
     it.left_ids.push("dee")
@@ -170,6 +170,7 @@ test "leaving is an adult's own choice, and is remembered" {
   }) == rule
 
   expect edit_talk("dee", it => it.unseat("dee")) == rule
+  expect edit_talk("reg", it => it.unseat("dee")) is none
   expect edit_talk("cal", sample: without_dee(), it => it.left_ids = []) == rule
 }
 

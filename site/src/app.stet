@@ -7,6 +7,7 @@ import ./conversation_screen
 import ./households_screen
 import ./inbox_screen
 import ./league_screen
+import ./overview_screen
 import ./people_screen
 import ./person_screens
 import ./reset_screens

@@ -78,6 +78,9 @@ view NothingOpen() at "/" in Inbox {
     <Icon name={icons.shield_check}/>
     <h2>"Always a second adult"</h2>
     <p>{introduction(@me.kind)}</p>
+    if @me.is_registrar {
+      <a class="button" href="/overview">"Go to the registrar's overview"</a>
+    }
   </div>
 }
 

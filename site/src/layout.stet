@@ -31,6 +31,7 @@ pub view Shell(children: view()) in Layout {
       <nav>
         <NavLink to="/" section="conversations" icon={icons.messages_square} label="Conversations"/>
         if @me.is_registrar {
+          <NavLink to="/overview" section="overview" icon={icons.gauge} label="Overview"/>
           <NavLink to="/people" section="people" icon={icons.users} label="People"/>
           <NavLink to="/households" section="households" icon={icons.house} label="Households"/>
           <NavLink to="/league" section="league" icon={icons.settings} label="League"/>

@@ -57,11 +57,16 @@ view MemberRow(member: Member) {
     <div>
       <span class="name">{member.name}</span>
       <small>{words.member_role(member)}</small>
-      if member.is_second_adult {
-        <span class="badge success">"Second adult"</span>
-      } else if member.shortfall is some(shortfall) {
-        <span class="badge">{words.shortfall_text(shortfall)}</span>
-      }
+      <MemberBadge member={member}/>
     </div>
   </li>
+}
+
+// Says that a member is a second adult, or why not.
+pub view MemberBadge(member: Member) {
+  if member.is_second_adult {
+    <span class="badge success">"Second adult"</span>
+  } else if member.shortfall is some(shortfall) {
+    <span class="badge">{words.shortfall_text(shortfall)}</span>
+  }
 }

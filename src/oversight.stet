@@ -1,0 +1,51 @@
+// What registrars see of the conversations, which is who is in each, and never what it's about.
+import calls
+import time { Date }
+import server/backend { Now, Staff, Tx }
+import ./conversations
+import ./conversations { Member }
+import ./pauses
+import ./seating
+import ./state { State }
+import ./supervision
+
+pub type Status = open | pauses_after(Date) | paused(lone_coaches: List<Text>)
+
+pub data Overseen { key id: Text, members: List<Member>, status: Status }
+
+// The newest come first.
+export query list(_: Staff, db: State, now: Now) -> List<Overseen> {
+  today = db.today(now)
+  db.conversations.all().reversed().map(row => {
+    conversation = row.value()
+    Overseen {
+      id: row.key(),
+      members: conversations.members_of(db, conversation, today),
+      status: status_of(db, seating.adults_in(db, conversation.seats), today),
+    }
+  })
+}
+
+fn status_of(db: State, adults: [supervision.Adult], today: Date) -> Status {
+  if not supervision.is_open(adults, today) {
+    return :paused(db.names_of(supervision.lone_coaches(adults, today).map(it => it.id)))
+  }
+
+  if pauses.coming(adults, today) is some(last_day) { :pauses_after(last_day) } else { :open }
+}
+
+// For an adult who shouldn't be there any more, such as a former guardian. Unlike one who leaves,
+// they can't come back by themselves, unless they're a guardian.
+export mutation take_out(_: Staff, edit db: State, edit tx: Tx, id: Text, adult_id: Text) {
+  var conversation = db.conversations.get(id) else fail calls.not_found()
+  if not conversation.has_adult(adult_id) {
+    fail calls.invalid("They aren't an adult in that conversation.")
+  }
+
+  if adult_id == tx.user_id {
+    fail calls.invalid("To take yourself out, open the conversation and leave it.")
+  }
+
+  conversation.unseat(adult_id)
+  db.record(tx, id, conversation, :took_out(adult_id))
+}

@@ -1,0 +1,61 @@
+import test_tabs { css }
+import server/scenarios
+import ./cast { day, play_league }
+import ./logins { invite_ivy }
+import ./membership { joins, leaves }
+import ./messages { is_paused_for, say, texts }
+import ./people { amend }
+import ./starting { start_with }
+
+with scenarios
+
+test "the overview counts and lists what needs attention, but shows no subject" with test_tabs {
+  play_league(cast => {
+    _ = start_with(cast, [cast.maya], [cast.dana], subject: "Stage fright")
+    leaves(cast.ngozi, start_with(cast, [cast.leo], [cast.ngozi]))
+    _ = start_with(cast, [cast.maya, cast.leo], [cast.ngozi])
+    amend(cast, cast.eli, it => it.check_expires = none)
+    amend(cast, cast.rosa, it => it.check_expires = day("2027-02-28"))
+    amend(cast, cast.maya, it => it.guardian_ids = [cast.ben.id])
+    cast.registrar.send(Server.logins.set_disabled(cast.ben.id, true))
+    _ = invite_ivy(cast)
+
+    tab = cast.registrar.open_tab("/overview")
+
+    // Cal, Dana, Ivy and Ngozi have current checks.
+    expect tab.texts(css(".stats dd")) == ["2", "1", "4", "1"]
+    expect tab.texts(css(".checks a")) == ["Eli Novak", "Rosa Rivera", "Dana Whitfield"]
+    expect tab.texts(css(".unguarded a")) == ["Maya Okafor"]
+    expect tab.texts(css("tbody .status")) == ["Paused", "Pauses soon", "Open"]
+    expect tab.texts(css("tbody .detail"))
+      == ["Cal Rivera has no second adult.", "After Mar 10, 2027"]
+    expect not tab.received_text().contains("Stage fright")
+  })
+}
+
+test "the registrar takes out a former guardian, who then can't read or come back" with test_tabs {
+  play_league(cast => {
+    id = start_with(cast, [cast.maya], [cast.ngozi])
+    amend(cast, cast.maya, it => it.guardian_ids = [cast.ben.id])
+    tab = cast.registrar.open_tab("/overview")
+    tab.click("Adults with Maya Okafor")
+    tab.click("Take Ngozi Okafor out")
+    tab.click(css("dialog.confirm .danger"))
+
+    expect texts(cast.maya, id).last() == "Registrar took Ngozi Okafor out, as registrar."
+    expect is_paused_for(cast.cal, id)
+    expect texts(cast.ngozi, id) fails e and e.kind is :not_found
+    expect joins(cast.ngozi, id) fails e and e.kind is :not_found
+  })
+}
+
+test "only a registrar takes anyone out, and never a player" {
+  play_league(cast => {
+    id = start_with(cast, [cast.maya], [cast.dana, cast.ngozi])
+    expect cast.cal.client.send(Server.oversight.take_out(id, cast.ngozi.id)) fails e
+      and e.kind is :forbidden
+    expect cast.registrar.send(Server.oversight.take_out(id, cast.maya.id)) fails e
+      and e.kind is :invalid
+    say(cast.maya, id, "Still here")
+  })
+}
