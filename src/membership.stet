@@ -2,6 +2,7 @@
 import calls
 import server/backend { Now, Tx, User }
 import ./access
+import ./announcements
 import ./candidates
 import ./candidates { Candidate }
 import ./seating
@@ -48,4 +49,5 @@ export mutation add(edit db: State, edit tx: Tx, id: Text, adult_id: Text) {
 
   conversation.seat(adult_id)
   db.record(tx, id, conversation, :added(adult_id))
+  announcements.queue(edit tx, id, [adult_id])
 }

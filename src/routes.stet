@@ -3,6 +3,7 @@ import server/backend
 import server/http
 import ./account
 import ./account_mail
+import ./announcements
 import ./conversations
 import ./households
 import ./inbox
@@ -39,6 +40,7 @@ pub fn add(edit router: backend.Router) {
   starting.add_routes(edit router)
   backend.add_sign_out(edit router, database)
   router.background(() => account_mail.send_links(database))
+  router.background(() => announcements.send_all())
 }
 
 // Says who sent each request.

@@ -4,6 +4,7 @@ import extra/text_order
 import server/backend { Now, Tx, User }
 import ../share/writing { Subject }
 import ./access
+import ./announcements
 import ./candidates
 import ./candidates { Candidate }
 import ./lists { without_repeats }
@@ -56,6 +57,8 @@ export mutation start(edit db: State, edit tx: Tx, plan: Plan) -> Text {
 
   id = tx.new_id()
   db.record(tx, id, conversation, :started)
+  readers = player_ids + plan.adult_ids + seating.guardian_ids(db, player_ids)
+  announcements.queue(edit tx, id, without_repeats(readers))
   id
 }
 

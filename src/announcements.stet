@@ -1,0 +1,68 @@
+// Mails people when a conversation becomes theirs to read. A second adult who doesn't know of a
+// conversation isn't much of one. No mail has a subject or a message from it.
+import json { Json }
+import smtp
+import server/backend { Tx }
+import server/jobs
+import server/mail
+import ./access
+import ./mail_settings { Mailer }
+import ./state { database, State }
+
+data Announcement { conversation_id: Text, from_id: Text, to_id: Text }
+
+Announcement is Json { is_saved = true }
+
+data Announcements {}
+
+Announcements is jobs.Queue {
+  name = "announcements"
+  Value = Announcement
+}
+
+// Queues a mail to each of these people, apart from the caller.
+pub fn queue(edit tx: Tx, conversation_id: Str, person_ids: [Text]) {
+  from_id = copy tx.user_id
+  for to_id in person_ids {
+    if to_id == from_id { continue }
+    Announcements {}.add(edit tx, from_id, Announcement { conversation_id, from_id, to_id })
+  }
+}
+
+// Sends them until the server stops. `account_mail.send_links` logs what's wrong with the settings.
+pub fn send_all() {
+  mailer = mail_settings.mailer() catch _ { return }
+  site_url = mail_settings.site_url() catch _ { return }
+  Announcements {}.run_calls(database, :one_peer, job => send(mailer, site_url, job))
+}
+
+fn send(mailer: Mailer, site_url: Href, job: jobs.Job<Announcement>) {
+  news = wording(database.state(), job.value) else return
+  member = database.members().get(job.value.to_id) else return
+  address = smtp.Address.parse_international(member.name) else return
+  link: Href = "{site_url}/conversations/{job.value.conversation_id}"
+  message = smtp.Mail {
+    sender: smtp.Mailbox { name: "", address: mailer.sender },
+    to: [smtp.Mailbox { name: "", address }],
+    subject: "A conversation for you to read",
+    text: "{news}\n\n{link}\n",
+  }
+
+  with mail.Transport = mailer.relay {
+    jobs.require_sent(mail.try_send(job.idempotency_key, message))
+  }
+}
+
+// Returns none if they can't read the conversation by now. That includes someone who hasn't
+// accepted their invitation, since their address may have been mistyped.
+fn wording(db: State, announcement: Announcement) -> Text? {
+  Announcement { conversation_id, from_id, to_id } = announcement
+  if db.people.get(to_id)?.standing != :active { return none }
+  conversation = try db.conversations.get(conversation_id)
+  sender = db.person(from_id).name
+  match access.place_of(db, to_id, conversation) {
+    :member => "{sender} has included you in a conversation."
+    :guardian => "{sender} has started a conversation with your child. You can always read it."
+    :former | :stranger => none
+  }
+}
