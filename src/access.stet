@@ -36,7 +36,7 @@ pub fn conversation(db: State, user_id: Str, id: Str) -> Conversation {
 
 // Every conversation that they aren't a stranger to, by id.
 pub fn conversations_of(db: State, user_id: Str) -> Map<Text, Conversation> {
-  var family = db.people.all_with_key(it => it.guardian, user_id).keys()
+  var family = db.children_of(user_id)
   family.push(user_id)
   var found = Map<Text, Conversation>()
   for person_id in family {

@@ -1,5 +1,6 @@
 // Signing in, and a person's own account. Nobody joins by themselves: a registrar invites them.
-import server/backend { Password, Session, User }
+import time
+import server/backend { Now, Password, Session, User }
 import ../share/roster { Kind }
 import ./roles
 import ./state { database, State }
@@ -13,6 +14,26 @@ export query me(user: User, db: State) -> Me {
     kind: person.kind,
     is_registrar: roles.is_registrar(user.role),
     league: db.league.name,
+  }
+}
+
+// What the registrar has recorded about someone, so that they can spot a mistake.
+pub data Record {
+  household: Text,
+  check_expires: time.Date?,
+  today: time.Date,
+  guardians: List<Text>,
+  children: List<Text>,
+}
+
+export query record(user: User, db: State, now: Now) -> Record {
+  person = db.person(user.id)
+  Record {
+    household: db.household_of(person).name,
+    check_expires: person.check_expires,
+    today: db.today(now),
+    guardians: db.names_of(person.guardian_ids),
+    children: db.names_of(db.children_of(user.id)),
   }
 }
 

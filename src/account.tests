@@ -1,5 +1,6 @@
-import test_tabs { BrowserTab, open_tab }
+import test_tabs { BrowserTab, css, open_tab }
 import server/scenarios { Checkpoint, TestClient, anonymous, as_user, becomes_true, last_as_reply }
+import ./cast { play_league }
 import ./main { play }
 
 // In a scene, Maya Okafor's address is maya@example.com.
@@ -38,5 +39,15 @@ test "signing in takes the right password, which its owner can change" with scen
     expect tab.is_visible("Your password has been changed.")
     tab.click("Sign out")
     expect tab.is_visible("Sign in")
+  })
+}
+
+test "each person sees what the registrar has recorded about them" with scenarios, test_tabs {
+  play_league(cast => {
+    facts = css(".record li > span")
+    expect cast.ngozi.client.open_tab("/account").texts(facts)
+      == ["Okafor", "Current to Nov 15, 2027", "Maya Okafor"]
+    expect cast.leo.client.open_tab("/account").texts(facts)
+      == ["Rivera", "Cal Rivera and Rosa Rivera"]
   })
 }

@@ -133,6 +133,10 @@ pub fn State.household_of(self, person: Person) -> Household {
   @households.get(person.household_id) else panic("a household isn't removed while it has people")
 }
 
+pub fn State.children_of(self, guardian_id: Str) -> List<Text> {
+  @people.all_with_key(it => it.guardian, guardian_id).keys()
+}
+
 pub fn State.is_adult(self, id: Str) -> Bool {
   @people.get(id) is some(person) and person.kind is not :player
 }

@@ -1,43 +1,86 @@
-// A user's own account.
-import ../../src/account
+// Someone's own record and password.
+import locale
+import ../../src/account { Me, Record }
+import ./check_badge { CheckBadge }
 import ./layout { Field, Shell }
 
 view AccountScreen() at "/account" in Shell {
-  var is_changed = false
+  live me = await Server.account.me()
+  live record = await Server.account.record()
 
   <title>"Your account"</title>
   <main class="flow narrow">
     <header>
-      <h1>"Your account"</h1>
+      <hgroup><h1>{@me.name}</h1><p>{@me.kind.label}</p></hgroup>
       <button on.click={Server.sign_out("/")}>"Sign out"</button>
     </header>
-    <form
-      class="card"
-      on.submit={
-        @is_changed = false
-        await Server.account.change_password(form)
-        form.reset()
-        @is_changed = true
+    <RecordCard me={@me} record={@record}/>
+    <PasswordForm/>
+  </main>
+}
+
+view RecordCard(me: Me, record: Record) {
+  <section class="card stack">
+    <h2>"Your record"</h2>
+    <ul class="list record">
+      <li><div>"Household"</div><span>{record.household}</span></li>
+      if me.kind is :player {
+        <li>
+          <div>"Guardians" <small>"They can read all of your conversations."</small></div>
+          <span>
+            if record.guardians.is_empty() {
+              "None recorded"
+            } else {
+              {locale.list(record.guardians)}
+            }
+          </span>
+        </li>
+      } else {
+        <li>
+          <div>"Background check"</div>
+          <CheckBadge expires={record.check_expires} today={record.today}/>
+        </li>
       }
-    >
-      <Field
-        label="Current password"
-        name="old_password"
-        type="password"
-        required
-        autocomplete="current-password"
-      />
-      <Field
-        label="New password"
-        name="new_password"
-        type="password"
-        required
-        autocomplete="new-password"
-      />
-      <button class="primary">"Change password"</button>
+      if not record.children.is_empty() {
+        <li><div>"Guardian of"</div><span>{locale.list(record.children)}</span></li>
+      }
+    </ul>
+    <p class="muted">"If any of this is wrong, tell a registrar."</p>
+  </section>
+}
+
+view PasswordForm() {
+  var is_changed = false
+
+  <form
+    class="card"
+    on.submit={
+      @is_changed = false
+      await Server.account.change_password(form)
+      form.reset()
+      @is_changed = true
+    }
+  >
+    <h2>"Password"</h2>
+    <Field
+      label="Current password"
+      name="old_password"
+      type="password"
+      required
+      autocomplete="current-password"
+    />
+    <Field
+      label="New password"
+      name="new_password"
+      type="password"
+      required
+      autocomplete="new-password"
+    />
+    <footer>
       <p role="status">
         if @is_changed { "Your password has been changed." }
       </p>
-    </form>
-  </main>
+      <button class="primary">"Change password"</button>
+    </footer>
+  </form>
 }

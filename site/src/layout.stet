@@ -35,6 +35,8 @@ pub view Shell(children: view()) in Layout {
           <NavLink to="/people" section="people" icon={icons.users} label="People"/>
           <NavLink to="/households" section="households" icon={icons.house} label="Households"/>
           <NavLink to="/league" section="league" icon={icons.settings} label="League"/>
+        } else {
+          <NavLink to="/account" section="account" icon={icons.id_card} label="Your record"/>
         }
       </nav>
       <a class="me" href="/account" aria-label="Your account">
