@@ -6,6 +6,9 @@
 :root { --radius: 10px; --pitch: #12522f; --pitch-stripe: #145c35 }
 
 .brand { display: inline-flex; align-items: center; gap: .5rem; font-weight: 700; text-decoration: none }
+.shell > header { padding-inline: 1.25rem }
+main.narrow { max-width: 38rem; margin-inline: auto }
+main.narrow > form { max-width: none }
 .me { display: flex; align-items: center; gap: .6rem; margin-inline-start: auto; color: inherit; text-decoration: none }
 
 /* Signing in */
@@ -22,6 +25,7 @@
   width: 18rem; aspect-ratio: 1; border: 4px solid #ffffff26; border-radius: 50%;
 }
 .pitch .brand, .pitch .brand svg { color: inherit }
+.pitch h1, .pitch p { margin: 0 }
 .pitch h1 { font-size: clamp(2rem, 4.5vw, 3.5rem); line-height: 1.05 }
 .pitch p { max-width: 27rem; font-size: 1.125rem; color: #d9efe1 }
 .sign-in { width: 100%; max-width: 26rem; margin-inline: auto; padding: 1.5rem }

@@ -5,7 +5,7 @@ import ../share/roster { Kind }
 import ./access
 import ./access { Place }
 import ./pauses
-import ./pauses { Pause }
+import ./pauses { ComingPause, Pause }
 import ./seating
 import ./state { Conversation, State }
 import ./supervision
@@ -26,7 +26,7 @@ pub data Summary {
   members: List<Member>,
   readers: List<Text>,  // the guardians who aren't members
   pause: Pause?,
-  pauses_after: Date?,  // its last open day, if a check that it depends on expires soon
+  coming_pause: ComingPause?,
   my_id: Text,
   my_place: Place,
   may_join: Bool,
@@ -45,7 +45,7 @@ export query summary(user: User, db: State, now: Now, id: Text) -> Summary {
     members: members_of(db, conversation, today),
     readers: db.names_of(reader_ids(db, conversation)),
     pause: pauses.explain(db, conversation, today),
-    pauses_after: pauses.coming(adults, today),
+    coming_pause: pauses.coming(db, adults, today),
     my_id: user.id,
     my_place: access.place_of(db, user.id, conversation),
     may_join: access.may_join(db, user.id, conversation, today),

@@ -63,9 +63,9 @@ test "with no coach, it takes a coach to reopen" {
 test "members are warned of a pause that's coming, unless another adult outlasts it" {
   play_league(cast => {
     id = start_with(cast, [cast.maya], [cast.dana])
-    expect seen_by(cast.cal, id).pauses_after == day("2027-03-10")
+    expect seen_by(cast.cal, id).coming_pause?.last_day == day("2027-03-10")
     joins(cast.ngozi, id)
-    expect seen_by(cast.cal, id).pauses_after is none
+    expect seen_by(cast.cal, id).coming_pause is none
   })
 }
 
@@ -101,7 +101,7 @@ test "the members' panel says who qualifies, who doesn't and why, and who else r
     expect tab.texts(css(".members .badge"))
       == ["Lives with the coach", "No background check", "Second adult"]
     expect tab.texts(css(".readers div")) == ["Ngozi Okafor"]
-    expect tab.has_text(css(".alert"), "A background check expires on Mar 10, 2027.")
+    expect tab.has_text(css(".alert"), "The check for Dana Whitfield expires on Mar 10, 2027.")
     expect not tab.is_visible("Leave conversation") and not tab.is_visible("Add an adult")
   })
 }
@@ -126,7 +126,7 @@ test "the second adult leaves, and the coach is told why it's paused and adds a 
     expect cal.texts(css(".pause li span")) == [
       "Ngozi Okafor, a guardian, joins it.",
       "Dana Whitfield chooses to come back.",
-      "An adult in it adds a checked adult from another household (1 available).",
+      "Another checked adult is added. There is 1 who would qualify.",
     ]
     wait(1s)
     cal.click("Add Ngozi Okafor now")

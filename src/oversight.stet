@@ -31,7 +31,11 @@ fn status_of(db: State, adults: [supervision.Adult], today: Date) -> Status {
     return :paused(db.names_of(supervision.lone_coaches(adults, today).map(it => it.id)))
   }
 
-  if pauses.coming(adults, today) is some(last_day) { :pauses_after(last_day) } else { :open }
+  if pauses.coming(db, adults, today) is some(coming) {
+    :pauses_after(coming.last_day)
+  } else {
+    :open
+  }
 }
 
 // For an adult who shouldn't be there any more, such as a former guardian. Unlike one who leaves,

@@ -48,8 +48,13 @@ fn remedies(db: State, ids: [Text], step: Step) -> List<Remedy> {
   ids.map(adult_id => Remedy { adult_id, name: db.person(adult_id).name, step })
 }
 
-// The last open day of a conversation that will soon pause, because a check will have expired.
-pub fn coming(adults: [Adult], today: Date) -> Date? {
+// `names` are the second adults whose checks expire on `last_day`.
+pub data ComingPause { last_day: Date, names: List<Text> }
+
+// Returns none unless the conversation is open, and will soon pause as a check expires.
+pub fn coming(db: State, adults: [Adult], today: Date) -> ComingPause? {
   last_day = try supervision.last_open_day(adults, today)
-  if roster.is_soon(last_day, today) { last_day } else { none }
+  if not roster.is_soon(last_day, today) { return none }
+  expiring = supervision.second_adults(adults, last_day).filter(it => it.check_expires == last_day)
+  ComingPause { last_day, names: db.names_of(expiring.map(it => it.id)) }
 }

@@ -101,7 +101,7 @@ test "the registrar adds a player, with a new household and a guardian" with tes
     tab.type("Household name", "Archer")
     tab.click("Add household")
     tab.type("Guardians", "dana")
-    tab.click("Dana Whitfield (Whitfield)")
+    tab.click("Dana Whitfield")
     tab.click("Add and invite")
 
     zoe = cast.registrar.send(Server.people.list()).last() else never

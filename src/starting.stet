@@ -10,6 +10,7 @@ import ./candidates { Candidate }
 import ./lists { without_repeats }
 import ./seating
 import ./state { Conversation, Seat, State }
+import ./supervision
 
 pub data Player { key id: Text, name: Text, household: Text }
 
@@ -38,6 +39,13 @@ export query second_adults(
   coach = seating.as_adult(user.id, db.person(user.id))
   candidates.list(db, checked_players(db, player_ids), [coach], db.today(now))
     .filter(it => it.would_open or not it.guardian_of.is_empty())
+}
+
+// Whether these adults, taken together, would do. One of them may be a coach who needs another.
+export query is_acceptable(user: User, db: State, now: Now, adult_ids: List<Text>) -> Bool {
+  access.check_is_coach(db, user.id)
+  seats = without_repeats([user.id] + adult_ids).map(adult_id => Seat { adult_id, since: 0 })
+  supervision.is_open(seating.adults_in(db, seats), db.today(now))
 }
 
 pub data Plan { subject: Subject, player_ids: List<Text>, adult_ids: List<Text> }

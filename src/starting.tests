@@ -3,6 +3,7 @@ import server/scenarios { wait }
 import ./cast { Actor, Cast, play_league }
 import ./logins { invite_ivy }
 import ./people { amend }
+import ./households
 
 with scenarios
 
@@ -82,6 +83,17 @@ test "only a coach can start a conversation, or list the players" {
   })
 }
 
+test "an adult who qualifies alone isn't enough if a coach from their household comes too" {
+  play_league(cast => {
+    novak = cast.registrar.send(Server.households.list()).first_where(it => it.name == "Novak")
+    amend(cast, cast.dana, it => it.household_id = novak?.id)
+    amend(cast, cast.cal, it => it.check_expires = none)
+    expect cast.cal.client.send(Server.starting.is_acceptable([cast.dana.id]))
+    expect not cast.cal.client.send(Server.starting.is_acceptable([cast.dana.id, cast.eli.id]))
+    expect start_with(cast, [cast.maya], [cast.dana, cast.eli]) fails e and e.kind is :invalid
+  })
+}
+
 // ## Through the page
 
 test "a coach is shown who would qualify, is refused without one, and then starts" with test_tabs {
@@ -90,7 +102,7 @@ test "a coach is shown who would qualify, is refused without one, and then start
     tab.click("New conversation")
     tab.type("Subject", "Goalkeeping")
     tab.type("Players", "may")
-    tab.click("Maya Okafor (Okafor)")
+    tab.click("Maya Okafor")
     expect tab.texts(css(".guardians .name")) == ["Ben Okafor", "Ngozi Okafor"]
     expect tab.texts(css(".guardians .badge")) == ["No background check", "Qualifies"]
     expect tab.texts(css(".others .name")) == ["Dana Whitfield", "Eli Novak"]

@@ -4,6 +4,7 @@
 .conversation > header { display: flex; align-items: center; gap: .5rem; padding: .75rem 1.25rem; border-bottom: 1px solid var(--border) }
 .conversation > footer { display: grid; gap: .6rem; padding: .75rem 1.25rem; border-top: 1px solid var(--border) }
 hgroup { flex: 1; min-width: 0 }
+footer > .alert { margin: 0; padding-block: .5rem; font-size: .85rem }
 h2 { overflow-wrap: anywhere }
 .standing { display: flex; align-items: center; gap: .3rem; margin: 0; font-size: .85rem; font-weight: 500 }
 .standing > :global(svg) { flex: none; width: 1rem; height: 1rem }

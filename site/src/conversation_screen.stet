@@ -48,9 +48,9 @@ view ConversationScreen(id: Text, edit shown: Size = page_size) at "/conversatio
     <footer>
       if @summary.pause is some(pause) {
         <PauseNotice summary={@summary} pause={pause} on.add={@is_adding = true}/>
-      } else if @summary.pauses_after is some(day) {
+      } else if @summary.coming_pause is some(coming) {
         <p class="alert warning">
-          "A background check expires on {locale.date(day)}. This conversation will pause after that, unless it's renewed or another adult joins."
+          "The check for {locale.list(coming.names)} expires on {locale.date(coming.last_day)}. This conversation will then pause, unless it's renewed or another adult joins."
         </p>
       }
       if @summary.my_place is :member {

@@ -8,7 +8,7 @@
   border-inline-end: 1px solid var(--border);
 }
 .listing > header { display: flex; align-items: center; justify-content: space-between; min-height: 2.25rem; padding-inline-start: .5rem }
-.listing h1 { font-size: 1.25rem }
+.listing h1 { margin: 0; font-size: 1.25rem }
 .listing ul { overflow-y: auto; margin: 0 -.25rem; padding: .25rem .25rem 1rem; list-style: none }
 .listing li { margin: 0 0 2px }
 .listing li > a { display: grid; grid-template-columns: minmax(0, 1fr); gap: .15rem; padding: .65rem .6rem; border-radius: var(--radius); color: inherit; text-decoration: none }

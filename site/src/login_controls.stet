@@ -40,7 +40,7 @@ pub view LoginControls(person: Listed) {
     }
   }
 
-  <section class="stack">
+  <section class="card stack">
     <h2>"Account"</h2>
     <p class="muted">
       match person.standing {

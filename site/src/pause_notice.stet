@@ -59,11 +59,7 @@ fn remedy_text(remedy: Remedy, is_me: Bool) -> Text {
 }
 
 fn others_text(pause: Pause) -> Text {
-  who = if pause.lone_coaches.is_empty() {
-    "a coach"
-  } else {
-    "a checked adult from another household"
-  }
-
-  "An adult in it adds {who} ({pause.other_count} available)."
+  who = if pause.lone_coaches.is_empty() { "A coach" } else { "Another checked adult" }
+  verb = if pause.other_count == 1 { "is" } else { "are" }
+  "{who} is added. There {verb} {pause.other_count} who would qualify."
 }

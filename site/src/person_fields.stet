@@ -8,6 +8,7 @@ import ../../share/roster { Kind }
 import ../../src/households { ListedHousehold }
 import ../../src/people { Details, Listed }
 import ./layout { Field }
+import ./words
 
 // `kinds` are those that may be chosen. `on.new_household` asks the screen for its dialog, which
 // can't be inside this form.
@@ -18,12 +19,14 @@ pub view PersonFields(
   everyone: List<Listed>,
   on.new_household,
 ) {
-  <fieldset class="row">
-    <legend>"Role"</legend>
-    for kind in kinds key kind {
-      <label><input type="radio" value={kind} checked={edit @draft.kind}/> {kind.label}</label>
-    }
-  </fieldset>
+  if kinds.size > 1 {
+    <fieldset class="row">
+      <legend>"Role"</legend>
+      for kind in kinds key kind {
+        <label><input type="radio" value={kind} checked={edit @draft.kind}/> {kind.label}</label>
+      }
+    </fieldset>
+  }
   <div class="with-button">
     <label>
       "Household"
@@ -70,7 +73,7 @@ view GuardiansField(edit draft: Draft<Details>, everyone: List<Listed>) {
 }
 
 fn option_for(adult: Listed) -> Option {
-  Option { value: adult.id, label: "{adult.details.name} ({adult.household})" }
+  Option { value: adult.id, label: words.with_household(adult.details.name, adult.household) }
 }
 
 // `on.add` is given the new household's id.

@@ -64,7 +64,9 @@ view PersonScreen(id: Text) at "/people/{id}" in Shell {
   <main class="flow narrow">
     if @everyone.first_where(it => it.id == id) is some(person) {
       <title>{person.details.name}</title>
-      <hgroup><h1>{person.details.name}</h1><p>{person.email}</p></hgroup>
+      <hgroup>
+        <h1>{person.details.name}</h1><p>"{person.details.kind.label} · {person.email}"</p>
+      </hgroup>
       <RecordForm person={person} households={@households} everyone={@everyone}/>
       if not person.is_me { <LoginControls person={person}/> }
     } else {

@@ -14,7 +14,8 @@ import ./words
 
 view StartScreen() at "/conversations/new" in Inbox {
   live everyone = await Server.starting.players()
-  live options = @everyone.map(it => Option { value: it.id, label: "{it.name} ({it.household})" })
+  live options =
+    @everyone.map(it => Option { value: it.id, label: words.with_household(it.name, it.household) })
   var search = ""
   var players: List<Option> = []
   var ticked_ids: List<Text> = []
@@ -24,10 +25,12 @@ view StartScreen() at "/conversations/new" in Inbox {
   live candidates = @answer.value else []
 
   // A guardian who was ticked drops out if their child is taken off the list.
-  live adults = @candidates.filter(it => it.may_be_added and @ticked_ids.has(it.id))
+  live adult_ids =
+    @candidates.filter(it => it.may_be_added and @ticked_ids.has(it.id)).map(it => it.id)
+  live is_acceptable = Server.starting.is_acceptable(@adult_ids)
 
   fn start(subject: Subject) {
-    plan = Plan { subject, player_ids: @player_ids, adult_ids: @adults.map(it => it.id) }
+    plan = Plan { subject, player_ids: @player_ids, adult_ids: @adult_ids }
     id = await Server.starting.start(plan)
     router.push("/conversations/{id}")
   }
@@ -54,7 +57,7 @@ view StartScreen() at "/conversations/new" in Inbox {
       <AdultChoices candidates={@candidates} ticked_ids={edit @ticked_ids}/>
     }
     <footer>
-      if @adults.any(it => it.would_open) {
+      if @is_acceptable == true {
         <p class="verdict success" role="status">
           <Icon name={icons.shield_check}/>"This has a second adult."
         </p>
@@ -67,7 +70,11 @@ view StartScreen() at "/conversations/new" in Inbox {
   </form>
 }
 
+// This many fit without scrolling.
+const max_unsearched = 4
+
 view AdultChoices(candidates: List<Candidate>, edit ticked_ids: List<Text>) {
+  var search = ""
   live guardians = candidates.filter(it => not it.guardian_of.is_empty())
   live others = candidates.filter(it => it.guardian_of.is_empty())
 
@@ -89,8 +96,17 @@ view AdultChoices(candidates: List<Candidate>, edit ticked_ids: List<Text>) {
     if @others.is_empty() {
       <p class="muted">"Nobody else qualifies. The registrar can record more checks."</p>
     }
+    if @others.size > max_unsearched {
+      <input
+        type="search"
+        aria-label="Search checked adults"
+        placeholder="Search"
+        value={edit @search}
+      />
+    }
     <div class="scrolls">
-      for adult in @others {
+      for adult in @others
+          if @ticked_ids.has(adult.id) or text_search.contains(adult.name, @search) {
         <AdultChoice adult={adult} ticked_ids={edit @ticked_ids}/>
       }
     </div>

@@ -11,6 +11,14 @@ pub table shortfall_text(shortfall: Shortfall) -> Str {
   :expired_check  => "Check has expired"
 }
 
+// A name to pick from a list. The household tells namesakes apart, unless it adds nothing.
+pub fn with_household(name: Str, household: Str) -> Text {
+  if name.contains(household) { name } else { "{name} ({household})" }
+}
+
+expect with_household("Maya Okafor", "Okafor") == "Maya Okafor"
+expect with_household("Maya Okafor", "Okafor, Elm St") == "Maya Okafor (Okafor, Elm St)"
+
 pub fn member_role(member: Member) -> Text {
   match (member.kind, member.is_guardian) {
     (:coach, true) => "Coach and guardian"
