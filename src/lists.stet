@@ -1,5 +1,7 @@
 // Keeps the first of each id, in order.
 pub fn without_repeats(ids: [Text]) -> List<Text> {
+  claim every id in result { ids.has(id) }
+
   var kept = List<Text>()
   for id in ids {
     if not kept.has(id) { kept.push(id) }

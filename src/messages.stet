@@ -61,6 +61,11 @@ export mutation post(edit db: State, edit tx: Tx, id: Text, typed_from: Size, te
 }
 
 fn check_supervised(db: State, conversation: Conversation, typed_from: Size, now: Moment) {
+  // The rules would hold if every message were refused, so this says when one isn't.
+  claim if conversation.seats.all(seat => seat.since < typed_from) {
+    succeeds == seating.is_open(db, conversation, now)
+  }
+
   if not seating.is_open(db, conversation, now) {
     fail calls.invalid("Your message wasn't sent, because this conversation has been paused.")
   }

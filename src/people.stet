@@ -25,6 +25,7 @@ pub fn add_first_registrar() {
     database,
     Role.registrar.rank(),
     (draft, registrar) => {
+      if not roles.is_registrar(draft.tx.role) { panic("this change is the new registrar's own") }
       household_id = households.find_or_add(edit draft.state, edit draft.tx, "League office")
       person = Person { name: "Registrar", kind: :adult, standing: :active, household_id }
       draft.state.people.insert(registrar.id, person)
@@ -92,6 +93,8 @@ Invitation is backend.Change {
     }
 
     member = password_reset.invite(edit tx, @email, members.as_staff(staff), database)
+    if member.id == tx.user_id { panic("a new account isn't the caller's") }
+
     person = checked_record(db, tx, @details, :invited)
     check_not_new_guardian(tx.user_id, [], person.guardian_ids)
     db.people.insert(member.id, person)

@@ -22,13 +22,35 @@ pub fn as_adult(id: Str, person: Person) -> Adult {
 }
 
 pub fn adults_in(db: State, seats: [Seat]) -> List<Adult> {
-  seats.filter_map(
-    seat => db.people.get(seat.adult_id).map(person => as_adult(seat.adult_id, person))
-  )
+  seats.map(seat => as_adult(seat.adult_id, db.person(seat.adult_id)))
 }
 
 pub fn is_open(db: State, conversation: Conversation, now: Moment) -> Bool {
+  // The league's rule again, in terms of the saved rows.
+  claim result
+    == ((any seat in conversation.seats { is_active_coach(db, seat.adult_id) })
+      and every seat in conversation.seats {
+        if is_active_coach(db, seat.adult_id) {
+          any other in conversation.seats {
+            is_second_adult(db, other.adult_id, seat.adult_id, db.today(now))
+          }
+        }
+      })
+
   supervision.is_open(adults_in(db, conversation.seats), db.today(now))
+}
+
+spec fn is_active_coach(db: State, id: Str) -> Bool {
+  db.people.row(id) is some(person) and person.kind == :coach and person.standing == :active
+}
+
+spec fn is_second_adult(db: State, id: Str, coach_id: Str, today: Date) -> Bool {
+  db.people.row(id) is some(adult)
+    and db.people.row(coach_id) is some(coach)
+    and adult.standing == :active
+    and adult.household_id != coach.household_id
+    and adult.check_expires is some(last_day)
+    and today.day_number() <= last_day.day_number()
 }
 
 pub fn is_guardian(db: State, adult_id: Str, player_ids: [Text]) -> Bool {

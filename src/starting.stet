@@ -44,7 +44,8 @@ export query second_adults(
 // Whether these adults, taken together, would do. One of them may be a coach who needs another.
 export query is_acceptable(user: User, db: State, now: Now, adult_ids: List<Text>) -> Bool {
   access.check_is_coach(db, user.id)
-  seats = without_repeats([user.id] + adult_ids).map(adult_id => Seat { adult_id, since: 0 })
+  known_ids = without_repeats([user.id] + adult_ids).filter(id => db.is_adult(id))
+  seats = first_seats(known_ids)
   supervision.is_open(seating.adults_in(db, seats), db.today(now))
 }
 
@@ -64,6 +65,7 @@ export mutation start(edit db: State, edit tx: Tx, plan: Plan) -> Text {
   }
 
   id = tx.new_id()
+  if db.conversations.has(id) { panic("a new id isn't in use") }
   db.record(tx, id, conversation, :started)
   readers = player_ids + plan.adult_ids + seating.guardian_ids(db, player_ids)
   announcements.queue(edit tx, id, without_repeats(readers))
@@ -84,19 +86,19 @@ fn checked_players(db: State, ids: [Text]) -> List<Text> {
   without_repeats(ids)
 }
 
+// The coach's seat, and one for each of these adults.
 fn checked_seats(db: State, tx: Tx, player_ids: [Text], adult_ids: [Text]) -> List<Seat> {
   today = db.today(tx.now)
-  var seats: List<Seat> = [Seat { adult_id: tx.user_id, since: 0 }]
-  for adult_id in adult_ids {
-    if seats.any(it => it.adult_id == adult_id) { continue }
-    if not seating.is_welcome(db, adult_id, player_ids, today) {
-      fail calls.invalid(
-        "One of those adults can't be added. Each has to have signed in, and be a guardian or have a current check."
-      )
-    }
-
-    seats.push(Seat { adult_id, since: 0 })
+  other_ids = without_repeats(adult_ids).filter(id => id != tx.user_id)
+  if not other_ids.all(id => seating.is_welcome(db, id, player_ids, today)) {
+    fail calls.invalid(
+      "One of those adults can't be added. Each has to have signed in, and be a guardian or have a current check."
+    )
   }
 
-  seats
+  first_seats([tx.user_id] + other_ids)
+}
+
+fn first_seats(adult_ids: [Text]) -> List<Seat> {
+  adult_ids.map(adult_id => Seat { adult_id, since: 0 })
 }

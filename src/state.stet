@@ -11,10 +11,10 @@ import server/saved_state
 import server/store
 import ../share/roster { Kind, Name, Standing }
 import ../share/writing { MessageText, Subject }
-import ./access
+import ./conversation_rules
 import ./roles
 import ./roles { Role }
-import ./seating
+import ./roster_rules
 
 // `time_zone` decides when a day ends, and so when a check expires.
 pub data League { name: Name = "Our league", time_zone: Text = "UTC" }

@@ -101,6 +101,9 @@ test "a coach starts a conversation, with a second adult" {
     is none
   expect broken_rule("cal", db => db.conversations.put("new", conversation_of(["cal", "gus"])))
     == rule
+  expect broken_rule("cal", db => db.conversations.put("new", conversation_of([
+    "cal", "eve", "reg",
+  ]))) == rule
   expect broken_rule("eve", db => db.conversations.put("new", conversation_of(["cal", "eve"])))
     == rule
 }

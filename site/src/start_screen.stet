@@ -36,6 +36,8 @@ view StartScreen() at "/conversations/new" in Inbox {
   }
 
   <title>"New conversation"</title>
+
+  // allow(unchecked-edit): it adds a conversation, and shows nothing that it replaces.
   <form class="start" key={1} on.submit={await start(form)}>
     <h2>"New conversation"</h2>
     <Field label="Subject" name="subject" required autocomplete="off"/>

@@ -1,0 +1,74 @@
+// How a change may alter the conversations. rules.stet says each of these in words.
+import server/saved_state { Tx }
+import ./access
+import ./roles
+import ./seating
+import ./state { Conversation, State }
+
+pub fn messages_are_supervised(before: State, after: State, tx: Tx) -> Bool {
+  after.entries.all_changes(before.entries, (key, _, new_entry) => {
+    if new_entry?.deed is not some(:said(_)) { return true }
+    after.conversations.get(key.0) is some(conversation)
+      and conversation.has_member(tx.user_id)
+      and seating.is_open(after, conversation, tx.now)
+  })
+}
+
+pub fn starts_are_open(before: State, after: State, tx: Tx) -> Bool {
+  after.conversations.all_changes(before.conversations, (_, old_one, new_one) => {
+    (none, some(started)) = (old_one, new_one) else return true
+    access.is_coach(before, tx.user_id)
+      and seating.is_open(after, started, tx.now)
+      and started.seats.all(seat => {
+        seat.adult_id == tx.user_id
+          or seating.is_welcome(before, seat.adult_id, started.player_ids, before.today(tx.now))
+      })
+  })
+}
+
+pub fn players_stay(before: State, after: State) -> Bool {
+  after.conversations.all_changes(before.conversations, (_, old_one, new_one) => {
+    previous = old_one else return true
+    new_one is some(next)
+      and next.player_ids == previous.player_ids
+      and next.subject == previous.subject
+  })
+}
+
+pub fn arrivals_are_allowed(before: State, after: State, tx: Tx) -> Bool {
+  after.conversations.all_changes(before.conversations, (_, old_one, new_one) => {
+    (some(previous), some(next)) = (old_one, new_one) else return true
+    next.seats.all(
+      it => previous.has_adult(it.adult_id) or may_seat(before, tx, previous, it.adult_id)
+    )
+  })
+}
+
+fn may_seat(db: State, tx: Tx, conversation: Conversation, adult_id: Str) -> Bool {
+  today = db.today(tx.now)
+  if adult_id == tx.user_id { return access.may_join(db, adult_id, conversation, today) }
+  conversation.has_adult(tx.user_id)
+    and not conversation.left_ids.has(adult_id)
+    and seating.is_welcome(db, adult_id, conversation.player_ids, today)
+}
+
+pub fn departures_are_allowed(before: State, after: State, tx: Tx) -> Bool {
+  after.conversations.all_changes(before.conversations, (_, old_one, new_one) => {
+    (some(previous), some(next)) = (old_one, new_one) else return true
+    previous.left_ids.all(id => id == tx.user_id or next.left_ids.has(id))
+      and previous.seats.all(it => next.has_adult(it.adult_id) or may_unseat(tx, next, it.adult_id))
+  })
+}
+
+fn may_unseat(tx: Tx, next: Conversation, adult_id: Str) -> Bool {
+  if adult_id == tx.user_id { next.left_ids.has(adult_id) } else { roles.is_registrar(tx.role) }
+}
+
+pub fn entries_are_truthful(before: State, after: State, tx: Tx) -> Bool {
+  after.entries.all_changes(before.entries, (_, old_entry, new_entry) => {
+    old_entry is none
+      and new_entry is some(entry)
+      and entry.author_id == tx.user_id
+      and entry.at == tx.now
+  })
+}

@@ -1,0 +1,63 @@
+// How a change may alter the roster. rules.stet says each of these in words.
+import ./state { Person, State }
+
+// Whether nothing has changed, unless it's that the caller has accepted their invitation.
+pub fn is_left_alone(before: State, after: State, user_id: Str) -> Bool {
+  after.league == before.league
+    and after.households.all_changes(before.households, (_, _, _) => false)
+    and after.people.all_changes(before.people, (id, old_person, new_person) => {
+      previous = old_person else return false
+      id == user_id
+        and previous.standing is :invited
+        and new_person == Person { ..previous, standing: :active }
+    })
+}
+
+// Whether the caller has neither made themselves a guardian, nor changed their own check, household
+// or kind.
+pub fn is_impartial(before: State, after: State, user_id: Str) -> Bool {
+  after.people.all_changes(before.people, (id, old_person, new_person) => {
+    next = new_person else return true
+    was_guardian = old_person is some(previous) and previous.guardian_ids.has(user_id)
+    if next.guardian_ids.has(user_id) and not was_guardian { return false }
+    if id != user_id { return true }
+
+    match old_person {
+      some(previous) => next == Person { ..previous, name: next.name, standing: next.standing }
+      none => next.check_expires is none
+    }
+  })
+}
+
+pub fn players_stay_players(before: State, after: State) -> Bool {
+  after.people.all_changes(before.people, (_, old_person, new_person) => {
+    (some(previous), some(next)) = (old_person, new_person) else return true
+    (previous.kind is :player) == (next.kind is :player)
+  })
+}
+
+pub fn households_exist(before: State, after: State) -> Bool {
+  State { households, people, .. } = after
+  people.all_new_values(before.people, it => it.household_id, id => households.has(id))
+    and households.all_changes(before.households, (id, _, _) => {
+      households.has(id) or people.count_by(it => it.household, id) == 0
+    })
+}
+
+pub fn guardians_are_adults(before: State, after: State) -> Bool {
+  people = after.people
+  people.all_new_values(
+    before.people,
+    it => it.guardian_ids,
+    ids => ids.all(id => after.is_adult(id)),
+  )
+    and people.all_changes(before.people, (id, _, _) => {
+      people.has(id) or people.count_by(it => it.guardian, id) == 0
+    })
+}
+
+pub fn members_stay(before: State, after: State) -> Bool {
+  after.people.all_changes(before.people, (id, _, _) => {
+    after.people.has(id) or after.conversations.count_by(it => it.person, id) == 0
+  })
+}
