@@ -1,7 +1,10 @@
 import test_tabs { css }
-import server/scenarios
+import server/scenarios { wait }
 import ./account { signed_in }
+import ./cast { play_league }
 import ./main { play }
+import ./messages { is_paused_for }
+import ./starting { start_with }
 
 test "the registrar names the league, and its time zone decides the date"
     with scenarios, test_tabs {
@@ -18,5 +21,21 @@ test "the registrar names the league, and its time zone decides the date"
     saved = registrar.send(Server.league.settings())
     moving = Edit.of(saved, Settings { ..saved, time_zone: "Mars/Olympus" })
     expect registrar.send(Server.league.update(moving)) fails e and e.kind is :invalid
+  })
+}
+
+test "a check counts until midnight in the league's time zone, and not in UTC" with scenarios {
+  play_league(cast => {
+    saved = cast.registrar.send(Server.league.settings())
+    _ = cast.registrar.send(Server.league.update(Edit.of(saved, Settings {
+      ..saved,
+      time_zone: "America/Chicago",
+    })))
+
+    id = start_with(cast, [cast.maya], [cast.dana])
+    wait(9 * 24h + 20h + 50m)  // March 11 at 05:50 in UTC, which is six hours ahead
+    expect not is_paused_for(cast.cal, id)
+    wait(10m)
+    expect is_paused_for(cast.cal, id)
   })
 }

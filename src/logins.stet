@@ -10,8 +10,8 @@ import ./roles { Role }
 import ./state { database, Person, State }
 
 export mutation set_role(staff: Staff, edit db: State, edit tx: Tx, id: Text, role: Role) {
-  if role is :registrar and not db.is_adult(id) {
-    fail calls.invalid("Only an adult can be a registrar.")
+  if role is :registrar and not (db.is_adult(id) and db.person(id).standing is :active) {
+    fail calls.invalid("Only an adult who can sign in can be a registrar.")
   }
 
   members.set_role(edit tx, id, role.rank(), members.as_staff(staff), database)

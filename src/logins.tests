@@ -1,8 +1,11 @@
 import test_tabs
 import server/scenarios { anonymous, checkpoint }
 import ./account { mailed_code }
-import ./cast { Cast, adult, play_league }
+import ./cast { Actor, Cast, adult, play_league, player }
+import ./membership { adds }
+import ./messages { say, texts }
 import ./people { amend, the_registrar }
+import ./starting { start_with }
 import ./households
 import ./reset
 
@@ -36,8 +39,11 @@ test "the registrar promotes someone, demotes them, and disables them" with test
 
 test "a player can't be a registrar, and a registrar can disable another but not themselves" {
   play_league(cast => {
-    expect cast.registrar.send(Server.logins.set_role(cast.maya.id, :registrar)) fails e
-      and e.message == "Only an adult can be a registrar."
+    for id in [cast.maya.id, invite_ivy(cast)] {
+      expect cast.registrar.send(Server.logins.set_role(id, :registrar)) fails e
+        and e.message == "Only an adult who can sign in can be a registrar."
+    }
+
     cast.registrar.send(Server.logins.set_role(cast.dana.id, :registrar))
     cast.dana.client.send(Server.logins.set_disabled(the_registrar(cast).id, true))
     expect cast.registrar.send(Server.people.list()) fails e and e.kind is :signed_out
@@ -75,5 +81,26 @@ test "an invitation can be withdrawn once no player has them as a guardian" with
     tab.click("Withdraw the invitation")
     tab.click("Withdraw")
     expect standing(cast, ivy) is none and tab.address() == "/people"
+  })
+}
+
+test "a player who is in a conversation stays on the roster, even if they've never signed in" {
+  play_league(cast => {
+    zoe = player("Zoe Archer", cast.registrar.send(Server.households.add("Archer")), [cast.ben.id])
+    zoe_id = cast.registrar.send(Server.people.invite("zoe@example.com", zoe))
+    id = start_with(cast, [Actor { ..cast.maya, id: zoe_id }], [cast.dana])
+    expect texts(cast.ben, id).size == 1
+    expect cast.registrar.send(Server.logins.withdraw(zoe_id)) fails e
+      and e.message.starts_with("They're already in a conversation.")
+  })
+}
+
+test "a disabled adult can't read, write or add anyone" {
+  play_league(cast => {
+    id = start_with(cast, [cast.maya], [cast.dana, cast.ngozi])
+    cast.registrar.send(Server.logins.set_disabled(cast.dana.id, true))
+    expect texts(cast.dana, id) fails e and e.kind is :signed_out
+    expect say(cast.dana, id, "Hello", typed_from: 1) fails e and e.kind is :signed_out
+    expect adds(cast.dana, id, cast.eli) fails e and e.kind is :signed_out
   })
 }

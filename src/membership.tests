@@ -114,3 +114,13 @@ test "when two second adults leave while two people write, nothing is said after
     })
   })
 }
+
+test "a departure is saved whole or not at all, even if the server crashes or its disk fails" {
+  play_league(cast => {
+    id = start_with(cast, [cast.maya], [cast.dana])
+    reply = simulate(() => cast.dana.client.post_call(Server.membership.leave(id)))
+    has_left = texts(cast.maya, id).has("Dana Whitfield left.")
+    expect is_paused_for(cast.cal, id) == has_left
+    expect has_left or reply.status() != 200
+  })
+}

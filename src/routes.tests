@@ -1,4 +1,5 @@
 import server/access_test { Customer }
+import server/request_search
 import server/scenarios { anonymous }
 import server/two_worlds
 import ../share/roster { Name }
@@ -108,4 +109,9 @@ fn set_up_users(name: Str) -> Customer {
 
 fn named(part: Str, name: Str) -> Name {
   Name.of("{part}-{name}") else panic("that's short enough")
+}
+
+test "no request breaks a rule" (seed: request_search.Seed) with scenarios {
+  set_time_limit(10m)
+  request_search.run(play, seed, set_up_users)
 }

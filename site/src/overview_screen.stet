@@ -46,7 +46,7 @@ view OverviewScreen() at "/overview" in Shell {
       <div><dt>"Open conversations"</dt><dd>"{@conversations.size - @paused_count}"</dd></div>
       <div><dt>"Paused"</dt><dd class.danger={@paused_count > 0}>"{@paused_count}"</dd></div>
       <div>
-        <dt>"Adults with a current check"</dt>
+        <dt>"Current checks"</dt>
         <dd>"{@enabled.count(it => roster.is_current(it.details.check_expires, @today))}"</dd>
       </div>
       <div>

@@ -13,7 +13,7 @@ pub view PauseNotice(summary: Summary, pause: Pause, on.add) {
     </h3>
     if pause.remedies.is_empty() and pause.other_count == 0 {
       <p>
-        "It will reopen once it has a coach, and another adult who has a current background check and lives in a different household. No one person can fix that right now, so ask the registrar."
+        "It will reopen once it has a coach, and another adult who has a current background check and lives in a different household. Guardians can join it, any adult in it can add others, and the registrar can record more checks."
       </p>
     } else {
       <p>"Any one of these would reopen it:"</p>
