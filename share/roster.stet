@@ -26,3 +26,13 @@ pub fn is_current(check_expires: time.Date?, today: time.Date) -> Bool {
 pub fn is_soon(last_day: time.Date, today: time.Date) -> Bool {
   time.days_between(today, last_day) <= 30
 }
+
+expect is_soon(
+  time.Date { year: 2027, month: 3, day: 31 },
+  time.Date { year: 2027, month: 3, day: 1 },
+)
+
+expect not is_soon(
+  time.Date { year: 2027, month: 4, day: 1 },
+  time.Date { year: 2027, month: 3, day: 1 },
+)

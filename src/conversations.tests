@@ -5,6 +5,7 @@ import ./membership { adds, joins, leaves }
 import ./messages { is_paused_for, say }
 import ./people { amend }
 import ./starting { start_with }
+import ./logins
 
 with scenarios
 
@@ -85,6 +86,24 @@ test "each person is offered just what the server allows them" {
         }
       }
     }
+  })
+}
+
+test "only an adult who is needed is warned that leaving would pause it" {
+  play_league(cast => {
+    id = start_with(cast, [cast.maya], [cast.dana, cast.ben])
+    expect [cast.cal, cast.dana, cast.ben].map(it => seen_by(it, id).pauses_if_i_leave)
+      == [true, true, false]
+    joins(cast.ngozi, id)
+    expect not seen_by(cast.dana, id).pauses_if_i_leave
+  })
+}
+
+test "a guardian who has been disabled isn't listed as a reader" {
+  play_league(cast => {
+    id = start_with(cast, [cast.maya], [cast.dana])
+    cast.registrar.send(Server.logins.set_disabled(cast.ben.id, true))
+    expect seen_by(cast.maya, id).readers == ["Ngozi Okafor"]
   })
 }
 

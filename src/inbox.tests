@@ -1,6 +1,7 @@
 // These scenes read and write through the page.
-import test_tabs { css }
+import test_tabs { css, open_blank_tab }
 import server/scenarios { becomes_true, wait }
+import ./account { sign_in_by_form }
 import ./cast { play_league }
 import ./membership { joins, leaves }
 import ./messages { say, texts }
@@ -137,5 +138,24 @@ test "each reader has their own count of other people's messages that they haven
     cast.ben.client.send(Server.inbox.mark_seen(id, 1))
     say(cast.cal, id, "And a hat")
     expect cast.ben.client.send(Server.inbox.list())[0].unread_count == 1
+  })
+}
+
+test "messages come under their day in the reader's time zone, and their own are set apart" {
+  play_league(cast => {
+    id = start_with(cast, [cast.maya], [cast.dana])
+    say(cast.cal, id, "Morning")
+    wait(2h)
+    say(cast.maya, id, "Hello")
+    say(cast.dana, id, "Hi both")
+
+    tab = open_blank_tab()
+    tab.set_time_zone("Pacific/Honolulu")
+    tab.visit("/conversations/{id}")
+    sign_in_by_form(tab, "Maya", "a-password")
+    expect tab.texts(css(".day")) == ["Sunday, February 28, 2027", "Monday, March 1, 2027"]
+    expect tab.texts(css(".byline time")) == ["11:00 PM", "1:00 AM", "1:00 AM"]
+    expect tab.texts(css(".mine .bubble")) == ["Hello"]
+    expect tab.count(css(".witnesses")) == 2  // Dana isn't named as present at her own message.
   })
 }
