@@ -6,7 +6,7 @@ import server/backend { Now, Staff }
 import ../share/roster { Name }
 import ./state { League, State }
 
-pub data Settings { name: Name, time_zone: Text }
+pub data Settings { name: Name, time_zone: Text? }
 
 fn Settings.new(league: League) -> Settings {
   Settings { name: league.name, time_zone: league.time_zone }
@@ -20,11 +20,12 @@ export query time_zones(_: Staff) -> List<Text> { tzdata.names() }
 export query today(_: Staff, db: State, now: Now) -> time.Date { db.today(now) }
 
 export mutation update(_: Staff, edit db: State, change: Edit<Settings>) -> Settings {
-  Settings { name, time_zone } = change.over(Settings(db.league))
+  edited = change.over(Settings(db.league))
+  time_zone = edited.time_zone else ""
   if tzdata.load(time_zone) is none {
     fail calls.invalid("Choose a time zone from the list.", field: "time_zone")
   }
 
-  db.league = League { name, time_zone }
+  db.league = League { name: edited.name, time_zone }
   Settings(db.league)
 }

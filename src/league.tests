@@ -13,7 +13,8 @@ test "the registrar names the league, and its time zone decides the date"
     tab = registrar.open_tab("/league")
     expect tab.is_visible("Today is Mar 1, 2027 there.")
     tab.type("League name", "Riverside Youth Soccer")
-    tab.type("Time zone", "Pacific/Honolulu")
+    tab.type("Time zone", "honol")
+    tab.click("Pacific/Honolulu")
     tab.click("Save")
     expect tab.texts(css(".brand")) == ["Riverside Youth Soccer"]
     expect tab.is_visible("Today is Feb 28, 2027 there.")

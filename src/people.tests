@@ -100,6 +100,7 @@ test "the registrar adds a player, with a new household and a guardian" with tes
     tab.click("New household")
     tab.type("Household name", "Archer")
     tab.click("Add household")
+    expect tab.value("Household") == "Archer"
     tab.type("Guardians", "dana")
     tab.click("Dana Whitfield")
     tab.click("Add and invite")
@@ -110,12 +111,17 @@ test "the registrar adds a player, with a new household and a guardian" with tes
   })
 }
 
-test "the registrar renews a check, and a coach can't open the roster" with test_tabs {
+test "the registrar renews a check and moves someone, and a coach can't open the roster"
+    with test_tabs {
   play_league(cast => {
     tab = cast.registrar.open_tab("/people")
     tab.click("Dana Whitfield")
     tab.type("Background check expires", "2029-03-10")
+    expect tab.value("Household") == "Whitfield"
+    tab.type("Household", "nov")
+    tab.click("Novak")
     tab.click("Save")
+    expect cast.dana.client.send(Server.account.record()).household == "Novak"
     tab.click("People")
     expect tab.is_visible("Current to Mar 10, 2029")
     expect not cast.cal.client.open_tab("/people").has_text(css("body"), "Dana")

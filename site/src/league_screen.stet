@@ -1,6 +1,8 @@
 // The league's settings, for registrars.
 import editing { Draft }
 import locale
+import text_search
+import widgets/combobox { Option }
 import widgets/toasts
 import ../../src/league
 import ./layout { Field, Shell }
@@ -9,6 +11,7 @@ view LeagueScreen() at "/league" in Shell {
   live settings = await Server.league.settings()
   live time_zones = await Server.league.time_zones()
   live today = await Server.league.today()
+  var search = ""
   var draft = Draft.of(@settings)
 
   <title>"League"</title>
@@ -24,12 +27,19 @@ view LeagueScreen() at "/league" in Shell {
       }
     >
       <Field label="League name" value={edit @draft.name} required/>
-      <label>
-        "Time zone"
-        <select value={edit @draft.time_zone}>
-          for zone in @time_zones { <option value={zone}>{zone}</option> }
-        </select>
-      </label>
+      <div class="field">
+        <label for="time-zone">"Time zone"</label>
+        <combobox.SelectField
+          id="time-zone"
+          required
+          value={edit @draft.time_zone}
+          saved={@settings.time_zone.map(option_for)}
+          options={@time_zones.map(option_for)
+            .filter(it => text_search.contains(it.label, @search))}
+          no_options="Try the nearest large city."
+          on.search={@search = value}
+        />
+      </div>
       <p class="muted">
         "A background check counts until midnight on its last day, in this time zone. "
         <span>"Today is {locale.date(@today)} there."</span>
@@ -38,3 +48,5 @@ view LeagueScreen() at "/league" in Shell {
     </form>
   </main>
 }
+
+fn option_for(zone: Text) -> Option { Option { value: zone, label: zone.replace("_", " ") } }

@@ -28,13 +28,7 @@ pub view PersonFields(
     </fieldset>
   }
   <div class="with-button">
-    <label>
-      "Household"
-      <select value={edit @draft.household_id} required>
-        <option value="">"Choose…"</option>
-        for household in households { <option value={household.id}>{household.name}</option> }
-      </select>
-    </label>
+    <HouseholdField id={edit @draft.household_id} households={households}/>
     <button type="button" on.click={on.new_household()}>
       <Icon name={icons.plus}/>"New household"
     </button>
@@ -45,6 +39,24 @@ pub view PersonFields(
     <Field label="Background check expires" type="date" value={edit @draft.check_expires}/>
     <p class="muted">"Leave the date blank if they have no check."</p>
   }
+}
+
+view HouseholdField(edit id: Draft<Text?>, households: List<ListedHousehold>) {
+  var search = ""
+  live options = households.map(it => Option { value: it.id, label: it.name })
+
+  <div class="field">
+    <label for="household">"Household"</label>
+    <combobox.SelectField
+      id="household"
+      required
+      value={edit @id}
+      saved={@options.first_where(it => it.value == @id.text())}
+      options={@options.filter(it => text_search.contains(it.label, @search))}
+      no_options="No household has that name."
+      on.search={@search = value}
+    />
+  </div>
 }
 
 view GuardiansField(edit draft: Draft<Details>, everyone: List<Listed>) {
