@@ -44,6 +44,8 @@ main.narrow > form { max-width: none }
 .person > div { min-width: 0 }
 .person small { display: block; color: var(--muted-foreground); font-weight: 400 }
 .field { display: grid; gap: .4rem }
+.field input[role=combobox]:not(.multi-select *) { width: 100% }
 .field > small { color: var(--muted-foreground) }
-.with-button { display: flex; flex-wrap: wrap; align-items: end; gap: .5rem }
+.with-button { display: flex; flex-wrap: wrap; align-items: start; gap: .5rem }
+.with-button > button { margin-top: calc(1lh + .4rem) }
 .with-button > :first-child { flex: 1 1 12rem }

@@ -19,7 +19,7 @@ view NewPerson(household: Text? = none) at "/people/new" in Shell {
   <main class="flow narrow">
     <hgroup>
       <h1>"Add a person"</h1>
-      <p>"We'll email them a link to choose a password."</p>
+      <p>"We'll email them a link to choose a password. Add a player's guardians first."</p>
     </hgroup>
     <form
       class="card"
