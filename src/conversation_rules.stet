@@ -55,8 +55,9 @@ fn may_seat(db: State, tx: Tx, conversation: Conversation, adult_id: Str) -> Boo
 pub fn departures_are_allowed(before: State, after: State, tx: Tx) -> Bool {
   after.conversations.all_changes(before.conversations, (_, old_one, new_one) => {
     (some(previous), some(next)) = (old_one, new_one) else return true
-    previous.left_ids.all(id => id == tx.user_id or next.left_ids.has(id))
-      and previous.seats.all(it => next.has_adult(it.adult_id) or may_unseat(tx, next, it.adult_id))
+    previous.left_ids.all(
+      id => next.left_ids.has(id) or id == tx.user_id or roles.is_registrar(tx.role)
+    ) and previous.seats.all(it => next.has_adult(it.adult_id) or may_unseat(tx, next, it.adult_id))
   })
 }
 

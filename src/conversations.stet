@@ -70,7 +70,7 @@ pub fn members_of(db: State, conversation: Conversation, today: Date) -> List<Me
   seated + conversation.player_ids.map(id => plain_member(db, id))
 }
 
-fn plain_member(db: State, id: Str) -> Member {
+pub fn plain_member(db: State, id: Str) -> Member {
   person = db.person(id)
   Member { id, name: person.name, kind: person.kind }
 }

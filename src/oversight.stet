@@ -11,7 +11,8 @@ import ./supervision
 
 pub type Status = open | pauses_after(Date) | paused(lone_coaches: List<Text>)
 
-pub data Overseen { key id: Text, members: List<Member>, status: Status }
+// `former` are the adults who have left, and so may come back.
+pub data Overseen { key id: Text, members: List<Member>, former: List<Member>, status: Status }
 
 // The newest come first.
 export query list(_: Staff, db: State, now: Now) -> List<Overseen> {
@@ -21,6 +22,7 @@ export query list(_: Staff, db: State, now: Now) -> List<Overseen> {
     Overseen {
       id: row.key(),
       members: conversations.members_of(db, conversation, today),
+      former: conversation.left_ids.map(id => conversations.plain_member(db, id)),
       status: status_of(db, seating.adults_in(db, conversation.seats), today),
     }
   })
@@ -38,18 +40,22 @@ fn status_of(db: State, adults: [supervision.Adult], today: Date) -> Status {
   }
 }
 
-// For an adult who shouldn't be there any more, such as a former guardian. Unlike one who leaves,
-// they can't come back by themselves, unless they're a guardian.
+// For an adult who shouldn't be there any more, such as a former guardian. They then can't come
+// back by themselves, unless they're a guardian. It works on one who has left too, who could
+// otherwise come back to read, and leave again before a registrar could act.
 export mutation take_out(_: Staff, edit db: State, edit tx: Tx, id: Text, adult_id: Text) {
   var conversation = db.conversations.get(id) else fail calls.not_found()
-  if not conversation.has_adult(adult_id) {
+  if not conversation.has_adult(adult_id) and not conversation.left_ids.has(adult_id) {
     fail calls.invalid("They aren't an adult in that conversation.")
   }
 
   if adult_id == tx.user_id {
-    fail calls.invalid("To take yourself out, open the conversation and leave it.")
+    fail calls.invalid(
+      "You can't take yourself out, but you can open the conversation and leave it."
+    )
   }
 
   conversation.unseat(adult_id)
+  conversation.left_ids.retain(it => it != adult_id)
   db.record(tx, id, conversation, :took_out(adult_id))
 }

@@ -37,6 +37,7 @@ test "the registrar takes out a former guardian, who then can't read or come bac
   play_league(cast => {
     id = start_with(cast, [cast.maya], [cast.ngozi])
     amend(cast, cast.maya, it => it.guardian_ids = [cast.ben.id])
+    if each(false, true) { leaves(cast.ngozi, id) }
     tab = cast.registrar.open_tab("/overview")
     tab.click("Adults with Maya Okafor")
     tab.click("Take Ngozi Okafor out")

@@ -9,7 +9,7 @@ import ./cast { Actor, Cast, adult, assemble, enroll, player }
 import ./main { play }
 import ./membership { adds, joins, leaves }
 import ./messages { say, texts }
-import ./people { Details }
+import ./people { Details, amend }
 import ./starting { Plan, start_with }
 
 // This fails if someone can see or change what's another's, or use what's only for registrars. It
@@ -48,10 +48,12 @@ test "only its readers can tell what's been said in a conversation" with scenari
   set_time_limit(5m)
   two_worlds.run(play, worlds => {
     cast = assemble()
-    id = start_with(cast, [cast.maya], [cast.dana])
+    id = start_with(cast, [cast.maya], [cast.dana, cast.rosa])
+    leaves(cast.rosa, id)
+    amend(cast, cast.rosa, it => it.check_expires = none)  // or she could come back, and read
     _ = worlds.secretly_either(
       owner: cast.cal.client,
-      outsiders: [cast.registrar, cast.eli.client, cast.leo.client, anonymous()],
+      outsiders: [cast.registrar, cast.eli.client, cast.leo.client, cast.rosa.client, anonymous()],
       () => cast.cal.client.post_call(Server.messages.post(id, 1, "You're in goal")),
       () => cast.cal.client.post_call(Server.messages.post(id, 1, "You're on the bench")),
     )

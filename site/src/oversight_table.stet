@@ -109,27 +109,34 @@ view AdultsDialog(conversation: Overseen, on.close) {
       if @adults.is_empty() { <p class="empty">"Every adult has gone."</p> }
       <ul class="list">
         for adult in @adults {
-          <li>
-            <div class="person">
-              <Avatar name={adult.name}/>
-              <div>
-                <a href="/people/{adult.id}">{adult.name}</a> <small>
-                  {words.member_role(adult)}
-                </small>
-              </div>
-            </div>
-            <MemberBadge member={adult}/>
-            <button
-              class="small"
-              aria-label="Take {adult.name} out"
-              on.click={await take_out(adult)}
-            >
-              "Take out"
-            </button>
-          </li>
+          <AdultRow
+            adult={adult}
+            role={words.member_role(adult)}
+            on.take_out={await take_out(adult)}
+          />
+        }
+        for adult in conversation.former {
+          <AdultRow
+            adult={adult}
+            role="Left, and may come back"
+            on.take_out={await take_out(adult)}
+          />
         }
       </ul>
       <button class="end" on.click={on.close()}>"Close"</button>
     </div>
   </dialog.Dialog>
+}
+
+view AdultRow(adult: Member, role: Str, on.take_out) {
+  <li>
+    <div class="person">
+      <Avatar name={adult.name}/>
+      <div><a href="/people/{adult.id}">{adult.name}</a> <small>{role}</small></div>
+    </div>
+    <MemberBadge member={adult}/>
+    <button class="small" aria-label="Take {adult.name} out" on.click={await on.take_out()}>
+      "Take out"
+    </button>
+  </li>
 }
