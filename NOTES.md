@@ -16,12 +16,13 @@ The brief leaves these open. Each says what the app does today.
 - Only a coach starts a conversation, and it has its second adult from the start.
 - A message is refused if its second adult left while it was being typed, even if someone has taken their place.
 - Only members write, and only in their own name.
-- Any adult may leave, at any time. Nobody else can put them back.
+- Any adult may leave, at any time. Nobody else can put them back, unless a registrar has since taken them out.
+- An adult can only be added if they can sign in, and have a current check or are a guardian of a player in it.
 - Nothing that's been said is ever edited or deleted, and a conversation's players never change.
 
 **Who sees what**
-- A conversation is read by its members and by its players' guardians, and by nobody else.
-- Guardians can always read their own child's conversations: without joining, after leaving, without a check, and while one is paused.
+- A conversation's messages are read by its members and by its players' guardians, and by nobody else.
+- Guardians can always read their own child's conversations: without joining, after leaving, without a check, and while one is paused. Only disabling their account stops that.
 - The registrar sees who is in each conversation and whether it's paused, but not its subject or its messages.
 
 **The roster**
@@ -37,3 +38,21 @@ The brief leaves these open. Each says what the app does today.
 | A guardian | Is an adult who also reads their child's conversations, and may join them. |
 | A coach | Is an adult who also starts conversations, with one player or several. |
 | A registrar | Is an adult who also keeps the roster, invites and disables people, and can take an adult out of a conversation. |
+
+## Other rules
+- Nobody joins by themselves. Each person, even a young player, needs an email address of their own.
+- A check counts through the day that it expires, in the league's time zone, which is UTC until a registrar chooses one.
+- Members and registrars are warned 30 days before an expiring check would pause a conversation.
+- An expiry date more than ten years after this one is refused as a slip.
+- Guardians are named on a player's record, and needn't live with them. Living with a player doesn't make someone a guardian.
+- No two households have the same name, whatever its case. Only an empty one can be removed.
+- There are no teams, so any coach can start a conversation with any player, even one who hasn't signed in yet.
+- An adult is added without being asked, and can read all that was said before.
+- Everyone who is put in a conversation is mailed, and so are the guardians when one starts. No mail has a subject or a message from it, and none goes to someone who hasn't signed in.
+- An adult who has left still sees the subject and who is in it. They can come back if they're a coach, a guardian or currently checked.
+- An adult whom a registrar takes out can't come back by themselves, unless they're a guardian. A member can add them again.
+- Taking a guardian off a player's record doesn't take them out of the conversations that they've joined. A registrar does that from the overview.
+- Members see why an adult in their conversation doesn't qualify. Its adults also see the name of every checked adult in the league.
+- A message that's refused stays in the box. If the conversation is open, sending it again works. After a reload, its typing counts as having just begun.
+- A subject has up to 120 characters, and a message up to 4,000.
+- An invitation can be withdrawn unless its person is someone's guardian or is in a conversation. Anyone else who goes is disabled, and what they wrote stays.
