@@ -121,6 +121,6 @@ test "a departure is saved whole or not at all, even if the server crashes or it
     reply = simulate(() => cast.dana.client.post_call(Server.membership.leave(id)))
     has_left = texts(cast.maya, id).has("Dana Whitfield left.")
     expect is_paused_for(cast.cal, id) == has_left
-    expect has_left or reply.status() != 200
+    expect has_left or reply.end is not :status(200)
   })
 }
