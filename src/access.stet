@@ -7,7 +7,11 @@ import server/private_rows { Private, Reader }
 import ./seating
 import ./state { Conversation, Message, State }
 
-pub fn is_coach(db: State, user_id: Str) -> Bool { db.people.get(user_id)?.kind == :coach }
+pub fn is_coach(db: State, user_id: Str) -> Bool {
+  claim result == (db.people.row(user_id) is some(person) and person.kind == :coach)
+
+  db.people.get(user_id)?.kind == :coach
+}
 
 pub fn check_is_coach(db: State, user_id: Str) {
   if not is_coach(db, user_id) {

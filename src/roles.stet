@@ -10,3 +10,5 @@ pub table Role.rank(self) -> Int {
 }
 
 pub fn is_registrar(rank: Int) -> Bool { rank >= Role.registrar.rank() }
+
+claim every role: Role { is_registrar(role.rank()) == (role == :registrar) }

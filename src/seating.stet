@@ -63,6 +63,14 @@ pub fn guardian_ids(db: State, player_ids: [Text]) -> List<Text> {
 
 // Whether this adult may be brought in with these players. A stranger to them needs a check.
 pub fn is_welcome(db: State, adult_id: Str, player_ids: [Text], today: Date) -> Bool {
+  // The rules and the mutations both call this, so only this claim would notice a mistake in it.
+  claim if result {
+    (db.people.row(adult_id) is some(adult) and is_current(adult.check_expires, today))
+      or any child_id in player_ids {
+        db.people.row(child_id) is some(child) and child.guardian_ids.has(adult_id)
+      }
+  }
+
   person = db.people.get(adult_id) else return false
   person.kind is not :player
     and person.standing is :active

@@ -63,7 +63,11 @@ pub data Conversation {
 
 pub fn Conversation.has_adult(self, id: Str) -> Bool { @seats.any(seat => seat.adult_id == id) }
 
-pub fn Conversation.has_member(self, id: Str) -> Bool { @player_ids.has(id) or @has_adult(id) }
+pub fn Conversation.has_member(self, id: Str) -> Bool {
+  claim result == (@player_ids.has(id) or any seat in @seats { seat.adult_id == id })
+
+  @player_ids.has(id) or @has_adult(id)
+}
 
 // Gives an adult a seat, from the entry that's recorded next.
 pub fn Conversation.seat(edit self, adult_id: Str) {
