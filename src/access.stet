@@ -6,6 +6,7 @@ import server/backend { User }
 import server/private_rows { Private, Reader }
 import ./seating
 import ./state { Conversation, Message, State }
+import ./terms
 
 pub fn is_coach(db: State, user_id: Str) -> Bool {
   claim result == (db.people.row(user_id) is some(person) and person.kind == :coach)
@@ -84,6 +85,15 @@ pub fn conversation_to_add_to(db: State, user_id: Str, id: Str) -> Conversation 
 
 // A coach needed no check to start a conversation, so needs none to come back to it.
 pub fn may_join(db: State, user_id: Str, conversation: Conversation, today: Date) -> Bool {
+  // The rules and the mutation both call this, so only these claims would notice a mistake in it.
+  claim result == terms.may_join(db, user_id, conversation, today)
+
+  // The harm: whoever joins reads everything, so a stranger mustn't, even with a check. Being taken
+  // out makes an adult one, as `oversight.take_out` claims.
+  claim if result {
+    conversation.left_ids.has(user_id) or terms.is_guardian(db, user_id, conversation.player_ids)
+  }
+
   match place_of(db, user_id, conversation) {
     :guardian => true
     :former =>

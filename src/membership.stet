@@ -7,9 +7,16 @@ import ./candidates
 import ./candidates { Candidate }
 import ./seating
 import ./state { State }
+import ./terms
 
 // This never depends on who would be left, since nobody can be made to stay as the second adult.
 export mutation leave(edit db: State, edit tx: Tx, id: Text) {
+  claim succeeds
+    == ((old db).conversations.row(id) is some(asked) and terms.is_seated(asked, tx.user_id))
+  claim if succeeds {
+    db.conversations.row(id) is some(saved) and not terms.is_seated(saved, tx.user_id)
+  }
+
   var conversation = access.conversation_to_leave(db, tx.user_id, id)
   conversation.unseat(tx.user_id)
   conversation.left_ids.push(tx.user_id)
@@ -17,6 +24,13 @@ export mutation leave(edit db: State, edit tx: Tx, id: Text) {
 }
 
 export mutation join(edit db: State, edit tx: Tx, id: Text) {
+  claim succeeds
+    == ((old db).conversations.row(id) is some(asked)
+      and terms.may_join(old db, tx.user_id, asked, (old db).today(tx.now)))
+  claim if succeeds {
+    db.conversations.row(id) is some(saved) and terms.is_seated(saved, tx.user_id)
+  }
+
   var conversation = access.conversation_to_join(db, tx.user_id, id, db.today(tx.now))
   conversation.seat(tx.user_id)
   conversation.left_ids.retain(it => it != tx.user_id)
@@ -32,6 +46,14 @@ export query addable(user: User, db: State, now: Now, id: Text) -> List<Candidat
 }
 
 export mutation add(edit db: State, edit tx: Tx, id: Text, adult_id: Text) {
+  claim succeeds
+    == ((old db).conversations.row(id) is some(asked)
+      and terms.is_seated(asked, (old tx).user_id)
+      and terms.may_be_added(old db, adult_id, asked, (old db).today((old tx).now)))
+  claim if succeeds {
+    db.conversations.row(id) is some(saved) and terms.is_seated(saved, adult_id)
+  }
+
   var conversation = access.conversation_to_add_to(db, tx.user_id, id)
   if conversation.has_adult(adult_id) {
     fail calls.invalid("They're already in this conversation.")

@@ -8,6 +8,7 @@ import ./pauses
 import ./seating
 import ./state { State }
 import ./supervision
+import ./terms
 
 pub type Status = open | pauses_after(Date) | paused(lone_coaches: List<Text>)
 
@@ -44,6 +45,12 @@ fn status_of(db: State, adults: [supervision.Adult], today: Date) -> Status {
 // back by themselves, unless they're a guardian. It works on one who has left too, who could
 // otherwise come back to read, and leave again before a registrar could act.
 export mutation take_out(_: Staff, edit db: State, edit tx: Tx, id: Text, adult_id: Text) {
+  claim if succeeds {
+    db.conversations.row(id) is some(saved)
+      and not terms.is_seated(saved, adult_id)
+      and not saved.left_ids.has(adult_id)
+  }
+
   var conversation = db.conversations.get(id) else fail calls.not_found()
   if not conversation.has_adult(adult_id) and not conversation.left_ids.has(adult_id) {
     fail calls.invalid("They aren't an adult in that conversation.")

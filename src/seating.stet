@@ -6,6 +6,7 @@ import ./lists { without_repeats }
 import ./state { Conversation, Person, Seat, State }
 import ./supervision
 import ./supervision { Adult }
+import ./terms
 
 pub fn as_adult(id: Str, person: Person) -> Adult {
   claim result.household_id == person.household_id and result.check_expires == person.check_expires
@@ -28,29 +29,16 @@ pub fn adults_in(db: State, seats: [Seat]) -> List<Adult> {
 pub fn is_open(db: State, conversation: Conversation, now: Moment) -> Bool {
   // The league's rule again, in terms of the saved rows.
   claim result
-    == ((any seat in conversation.seats { is_active_coach(db, seat.adult_id) })
+    == ((any seat in conversation.seats { terms.is_active_coach(db, seat.adult_id) })
       and every seat in conversation.seats {
-        if is_active_coach(db, seat.adult_id) {
+        if terms.is_active_coach(db, seat.adult_id) {
           any other in conversation.seats {
-            is_second_adult(db, other.adult_id, seat.adult_id, db.today(now))
+            terms.is_second_adult(db, other.adult_id, seat.adult_id, db.today(now))
           }
         }
       })
 
   supervision.is_open(adults_in(db, conversation.seats), db.today(now))
-}
-
-spec fn is_active_coach(db: State, id: Str) -> Bool {
-  db.people.row(id) is some(person) and person.kind == :coach and person.standing == :active
-}
-
-spec fn is_second_adult(db: State, id: Str, coach_id: Str, today: Date) -> Bool {
-  db.people.row(id) is some(adult)
-    and db.people.row(coach_id) is some(coach)
-    and adult.standing == :active
-    and adult.household_id != coach.household_id
-    and adult.check_expires is some(last_day)
-    and today.day_number() <= last_day.day_number()
 }
 
 pub fn is_guardian(db: State, adult_id: Str, player_ids: [Text]) -> Bool {
@@ -64,12 +52,7 @@ pub fn guardian_ids(db: State, player_ids: [Text]) -> List<Text> {
 // Whether this adult may be brought in with these players. A stranger to them needs a check.
 pub fn is_welcome(db: State, adult_id: Str, player_ids: [Text], today: Date) -> Bool {
   // The rules and the mutations both call this, so only this claim would notice a mistake in it.
-  claim if result {
-    (db.people.row(adult_id) is some(adult) and is_current(adult.check_expires, today))
-      or any child_id in player_ids {
-        db.people.row(child_id) is some(child) and child.guardian_ids.has(adult_id)
-      }
-  }
+  claim result == terms.is_welcome(db, adult_id, player_ids, today)
 
   person = db.people.get(adult_id) else return false
   person.kind is not :player

@@ -160,6 +160,16 @@ test "an adult only comes in if they're entitled to, or a member adds them" {
   expect edit_talk("cal", sample: without_dee(), it => it.seat("dee")) == rule
 }
 
+test "an adult who left only comes back while they're checked and can sign in" {
+  var sample = without_dee()
+  _ = sample.people.update("dee", it => {
+    if each(true, false) { it.check_expires = none } else { it.standing = :disabled }
+  })
+
+  expect edit_talk("dee", sample: sample, it => it.seat("dee"))
+    == "an adult only comes in if they're entitled to, or a member adds them"
+}
+
 test "only a registrar takes an adult out, and leaving is remembered" {
   rule = "only a registrar takes an adult out, and leaving is remembered"
   expect edit_talk("dee", it => {

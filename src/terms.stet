@@ -1,0 +1,76 @@
+// The words of NOTES.md, as questions about the saved rows. Claims are written in these. They're
+// never built and call none of the code that they judge, so one slip can't change both.
+import time { Date }
+import ./state { Conversation, State }
+
+// ## People
+
+pub spec fn is_player(db: State, id: Str) -> Bool {
+  db.people.row(id) is some(person) and person.kind == :player
+}
+
+pub spec fn is_adult(db: State, id: Str) -> Bool {
+  db.people.row(id) is some(person) and person.kind != :player
+}
+
+pub spec fn is_coach(db: State, id: Str) -> Bool {
+  db.people.row(id) is some(person) and person.kind == :coach
+}
+
+pub spec fn can_sign_in(db: State, id: Str) -> Bool {
+  db.people.row(id) is some(person) and person.standing == :active
+}
+
+pub spec fn is_active_coach(db: State, id: Str) -> Bool { is_coach(db, id) and can_sign_in(db, id) }
+
+pub spec fn is_checked(db: State, id: Str, today: Date) -> Bool {
+  db.people.row(id) is some(person)
+    and person.check_expires is some(last_day)
+    and today.day_number() <= last_day.day_number()
+}
+
+pub spec fn live_apart(db: State, id: Str, other_id: Str) -> Bool {
+  db.people.row(id) is some(one)
+    and db.people.row(other_id) is some(other)
+    and one.household_id != other.household_id
+}
+
+pub spec fn is_second_adult(db: State, id: Str, coach_id: Str, today: Date) -> Bool {
+  can_sign_in(db, id) and live_apart(db, id, coach_id) and is_checked(db, id, today)
+}
+
+pub spec fn is_guardian(db: State, id: Str, player_ids: [Text]) -> Bool {
+  any child_id in player_ids {
+    db.people.row(child_id) is some(child) and child.guardian_ids.has(id)
+  }
+}
+
+pub spec fn is_welcome(db: State, id: Str, player_ids: [Text], today: Date) -> Bool {
+  is_adult(db, id)
+    and can_sign_in(db, id)
+    and (is_checked(db, id, today) or is_guardian(db, id, player_ids))
+}
+
+// ## Conversations
+
+pub spec fn is_seated(conversation: Conversation, id: Str) -> Bool {
+  any seat in conversation.seats { seat.adult_id == id }
+}
+
+pub spec fn is_member(conversation: Conversation, id: Str) -> Bool {
+  conversation.player_ids.has(id) or is_seated(conversation, id)
+}
+
+pub spec fn may_join(db: State, id: Str, conversation: Conversation, today: Date) -> Bool {
+  not is_member(conversation, id)
+    and (is_guardian(db, id, conversation.player_ids)
+      or (conversation.left_ids.has(id)
+        and (is_coach(db, id) or is_welcome(db, id, conversation.player_ids, today))))
+}
+
+// Whether an adult who is in the conversation may add this one.
+pub spec fn may_be_added(db: State, id: Str, conversation: Conversation, today: Date) -> Bool {
+  not is_seated(conversation, id)
+    and not conversation.left_ids.has(id)
+    and is_welcome(db, id, conversation.player_ids, today)
+}
