@@ -18,6 +18,7 @@ pub fn starts_are_open(before: State, after: State, tx: Tx) -> Bool {
   after.conversations.all_changes(before.conversations, (_, old_one, new_one) => {
     (none, some(started)) = (old_one, new_one) else return true
     access.is_coach(before, tx.user_id)
+      and started.has_adult(tx.user_id)
       and seating.is_open(after, started, tx.now)
       and started.seats.all(seat => {
         seat.adult_id == tx.user_id
@@ -71,5 +72,23 @@ pub fn entries_are_truthful(before: State, after: State, tx: Tx) -> Bool {
       and new_entry is some(entry)
       and entry.author_id == tx.user_id
       and entry.at == tx.now
+  })
+}
+
+// An adult among the players would write with no second adult of their own.
+pub fn players_are_players(before: State, after: State) -> Bool {
+  after.conversations.all_new_values(
+    before.conversations,
+    it => it.player_ids,
+    ids => not ids.is_empty() and ids.all(id => after.is_player(id)),
+  )
+}
+
+// A player who had a seat could leave, and add adults.
+pub fn adults_are_adults(before: State, after: State) -> Bool {
+  after.conversations.all_changes(before.conversations, (_, _, new_one) => {
+    next = new_one else return true
+    next.seats.all(it => after.is_adult(it.adult_id))
+      and next.left_ids.all(id => after.is_adult(id))
   })
 }

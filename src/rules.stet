@@ -19,7 +19,7 @@ pub State is saved_state.Stored {
     proved require supervised
 
     started = tx.keeps_rule(
-      "a coach starts a conversation, with a second adult",
+      "a coach starts a conversation, and is in it with a second adult",
       conversation_rules.starts_are_open(before, after, tx),
     )
     proved require started
@@ -80,9 +80,21 @@ pub State is saved_state.Stored {
       "a guardian is an adult on the roster",
       roster_rules.guardians_are_adults(before, after),
     )
-    checks.guard_rule(
+    members_stay = checks.keeps_rule(
       "nobody in a conversation is taken off the roster",
       roster_rules.members_stay(before, after),
     )
+    proved require members_stay
+
+    checks.guard_rule(
+      "a conversation's adults are adults",
+      conversation_rules.adults_are_adults(before, after),
+    )
+
+    has_players = checks.keeps_rule(
+      "a conversation has players, who are all players",
+      conversation_rules.players_are_players(before, after),
+    )
+    proved require has_players
   }
 }

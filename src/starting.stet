@@ -11,6 +11,7 @@ import ./lists { without_repeats }
 import ./seating
 import ./state { Conversation, Seat, State }
 import ./supervision
+import ./terms
 
 pub data Player { key id: Text, name: Text, household: Text }
 
@@ -78,6 +79,10 @@ fn is_playing(db: State, id: Str) -> Bool {
 }
 
 fn checked_players(db: State, ids: [Text]) -> List<Text> {
+  claim if succeeds {
+    not result.is_empty() and every id in result { terms.is_player(db, id) }
+  }
+
   if ids.is_empty() { fail calls.invalid("Choose at least one player.") }
   if not ids.all(id => is_playing(db, id)) {
     fail calls.invalid("One of those players is no longer in the league.")

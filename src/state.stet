@@ -15,6 +15,7 @@ import ./conversation_rules
 import ./roles
 import ./roles { Role }
 import ./roster_rules
+import ./terms
 
 // `time_zone` decides when a day ends, and so when a check expires.
 pub data League { name: Name = "Our league", time_zone: Text = "UTC" }
@@ -45,6 +46,9 @@ pub data PersonIndexes { household: store.Index<Text>, guardian: store.Index<Tex
 
 pub PersonIndexes is store.Indexes<Text, Person> {
   fn add_keys(edit self, _id: Text, person: Person) {
+    claim @household.has(person.household_id)
+    claim every id in person.guardian_ids { @guardian.has(id) }
+
     @household.add(person.household_id)
     for guardian_id in person.guardian_ids { @guardian.add(guardian_id) }
   }
@@ -61,7 +65,11 @@ pub data Conversation {
   entry_count: Size = 0,
 }
 
-pub fn Conversation.has_adult(self, id: Str) -> Bool { @seats.any(seat => seat.adult_id == id) }
+pub fn Conversation.has_adult(self, id: Str) -> Bool {
+  claim result == terms.is_seated(self, id)
+
+  @seats.any(seat => seat.adult_id == id)
+}
 
 pub fn Conversation.has_member(self, id: Str) -> Bool {
   claim result == (@player_ids.has(id) or any seat in @seats { seat.adult_id == id })
@@ -82,6 +90,10 @@ pub data ConversationIndexes { person: store.Index<Text> }
 
 pub ConversationIndexes is store.Indexes<Text, Conversation> {
   fn add_keys(edit self, _id: Text, conversation: Conversation) {
+    claim every id: Text {
+      if terms.is_member(conversation, id) or conversation.left_ids.has(id) { @person.has(id) }
+    }
+
     for id in conversation.player_ids { @person.add(id) }
     for seat in conversation.seats { @person.add(seat.adult_id) }
     for id in conversation.left_ids { @person.add(id) }
@@ -142,7 +154,15 @@ pub fn State.children_of(self, guardian_id: Str) -> List<Text> {
 }
 
 pub fn State.is_adult(self, id: Str) -> Bool {
+  claim result == terms.is_adult(self, id)
+
   @people.get(id) is some(person) and person.kind is not :player
+}
+
+pub fn State.is_player(self, id: Str) -> Bool {
+  claim result == terms.is_player(self, id)
+
+  @people.get(id) is some(person) and person.kind is :player
 }
 
 // Saves a conversation, with one more entry for what the caller has done.

@@ -95,8 +95,8 @@ test "a guardian is an adult on the roster" {
     == "a guardian is an adult on the roster"
 }
 
-test "a coach starts a conversation, with a second adult" {
-  rule = "a coach starts a conversation, with a second adult"
+test "a coach starts a conversation, and is in it with a second adult" {
+  rule = "a coach starts a conversation, and is in it with a second adult"
   expect broken_rule("cal", db => db.conversations.put("new", conversation_of(["cal", "eve"])))
     is none
   expect broken_rule("cal", db => db.conversations.put("new", conversation_of(["cal", "gus"])))
@@ -108,12 +108,40 @@ test "a coach starts a conversation, with a second adult" {
     == rule
 }
 
+test "a coach can't start a conversation for another coach" {
+  var sample = sample_state()
+  add_person(edit sample, "col", :coach)
+  _ = sample.people.update("cal", it => it.check_expires = time.Date.of(2030, 1, 1))
+  expect broken_rule("col", sample: sample, db => {
+    db.conversations.put("new", conversation_of(["cal", "eve"]))
+  }) == "a coach starts a conversation, and is in it with a second adult"
+}
+
+test "a conversation has players, who are all players" {
+  player_ids: List<Text> = each([], ["eve"], ["kit", "gus"], ["kit", "nobody"])
+  expect broken_rule("cal", db => {
+    db.conversations.put("new", Conversation { ..conversation_of(["cal", "dee"]), player_ids })
+  }) == "a conversation has players, who are all players"
+}
+
 fn edit_talk(user_id: Str, sample: State? = none, make_edit: fn(edit Conversation)) -> Text? {
   broken_rule(
     user_id,
     sample: sample,
     db => _ = db.conversations.update("talk", it => make_edit(edit it)),
   )
+}
+
+// The other rules would let a player in if the roster had them as a guardian.
+test "a conversation's adults are adults" {
+  var sample = sample_state()
+  add_person(edit sample, "pip", :player)
+  _ = sample.people.update("kit", it => it.guardian_ids = ["pip"])
+  expect broken_rule("pip", sample: sample, db => {
+    var talk = db.conversations.get("talk") else never
+    talk.seat("pip")
+    db.record(saved_state.fake_tx("pip", Moment.epoch()), "talk", talk, :joined)
+  }) == "a conversation's adults are adults"
 }
 
 test "a conversation stays, with the same subject and players" {
