@@ -48,6 +48,30 @@ pub State is saved_state.Stored {
     )
     proved require recorded
 
+    numbered = tx.keeps_rule(
+      "entries are numbered in order, with no gaps",
+      history_rules.entries_are_in_order(before, after),
+    )
+    proved require numbered
+
+    dated = tx.keeps_rule(
+      "a seat dates from the entry that brought its adult in",
+      history_rules.arrivals_are_recorded(before, after),
+    )
+    proved require dated
+
+    noticed = tx.keeps_rule(
+      "an adult doesn't go without an entry that says so",
+      history_rules.departures_are_recorded(before, after),
+    )
+    proved require noticed
+
+    happened = tx.keeps_rule(
+      "a notice says what really happened",
+      history_rules.notices_are_true(before, after),
+    )
+    proved require happened
+
     marked = tx.keeps_rule(
       "nobody marks a message as read for someone else",
       after.seen_counts.all_changes(before.seen_counts, (key, _, _) => key.0 == tx.user_id),

@@ -12,6 +12,7 @@ import server/store
 import ../share/roster { Kind, Name, Standing }
 import ../share/writing { MessageText, Subject }
 import ./conversation_rules
+import ./history_rules
 import ./roles
 import ./roles { Role }
 import ./roster_rules

@@ -15,24 +15,26 @@ fn sample_state() -> State {
   }
 
   _ = sample.people.update("kit", it => { it.guardian_ids = ["gus"] })
-  sample.conversations.insert("talk", conversation_of(["cal", "dee"]))
-  sample.entries.insert(("talk", 0), entry_by("cal", :started))
+  sample.record(tx_of("cal"), "talk", conversation_of(["cal", "dee"]), :started)
   sample
 }
 
-fn conversation_of(adult_ids: [Str]) -> Conversation {
+pub fn conversation_of(adult_ids: [Str]) -> Conversation {
   seats = adult_ids.map(adult_id => Seat { adult_id, since: 0 })
-  Conversation { subject: "Practice", player_ids: ["kit"], seats, entry_count: 1 }
+  Conversation { subject: "Practice", player_ids: ["kit"], seats }
 }
 
 // The sample, after Dee has left.
-fn without_dee() -> State {
+pub fn without_dee() -> State {
   var sample = sample_state()
-  sample.conversations.put("talk", Conversation { ..conversation_of(["cal"]), left_ids: ["dee"] })
+  talk = Conversation { ..conversation_of(["cal"]), left_ids: ["dee"], entry_count: 1 }
+  sample.record(tx_of("dee"), "talk", talk, :left)
   sample
 }
 
-fn entry_by(author_id: Str, deed: Deed) -> Entry { Entry { author_id, at: Moment.epoch(), deed } }
+pub fn entry_by(author_id: Str, deed: Deed) -> Entry {
+  Entry { author_id, at: Moment.epoch(), deed }
+}
 
 // Everyone has a household of their own, under their id.
 fn add_person(edit db: State, id: Name, kind: Kind, standing: Standing = :active) {
@@ -40,11 +42,15 @@ fn add_person(edit db: State, id: Name, kind: Kind, standing: Standing = :active
   db.people.insert(id, Person { name: id, kind, standing, household_id: id })
 }
 
-// Returns the name of the first rule that stops `user_id` from making this edit, if any does.
-fn broken_rule(user_id: Str, sample: State? = none, make_edit: fn(edit State)) -> Text? {
-  before = sample else sample_state()
+fn tx_of(user_id: Str) -> saved_state.Tx {
   role: Role = if user_id == "reg" { :registrar } else { :member }
-  var after = copy before, tx = saved_state.fake_tx(user_id, Moment.epoch(), role.rank())
+  saved_state.fake_tx(user_id, Moment.epoch(), role.rank())
+}
+
+// Returns the name of the first rule that stops `user_id` from making this edit, if any does.
+pub fn broken_rule(user_id: Str, sample: State? = none, make_edit: fn(edit State)) -> Text? {
+  before = sample else sample_state()
+  var after = copy before, tx = tx_of(user_id)
   make_edit(edit after)
   saved_state.run_rules(before, after, edit tx)
   tx.broken_rule.map(error => "{error.text()}")
@@ -95,36 +101,51 @@ test "a guardian is an adult on the roster" {
     == "a guardian is an adult on the roster"
 }
 
+pub fn start_talk(user_id: Str, conversation: Conversation, sample: State? = none) -> Text? {
+  broken_rule(
+    user_id,
+    sample: sample,
+    db => db.record(tx_of(user_id), "new", conversation, :started),
+  )
+}
+
 test "a coach starts a conversation, and is in it with a second adult" {
   rule = "a coach starts a conversation, and is in it with a second adult"
-  expect broken_rule("cal", db => db.conversations.put("new", conversation_of(["cal", "eve"])))
-    is none
-  expect broken_rule("cal", db => db.conversations.put("new", conversation_of(["cal", "gus"])))
-    == rule
-  expect broken_rule("cal", db => db.conversations.put("new", conversation_of([
-    "cal", "eve", "reg",
-  ]))) == rule
-  expect broken_rule("eve", db => db.conversations.put("new", conversation_of(["cal", "eve"])))
-    == rule
+  expect start_talk("cal", conversation_of(["cal", "eve"])) is none
+  expect start_talk("cal", conversation_of(["cal", "gus"])) == rule
+  expect start_talk("cal", conversation_of(["cal", "eve", "reg"])) == rule
+  expect start_talk("eve", conversation_of(["cal", "eve"])) == rule
 }
 
 test "a coach can't start a conversation for another coach" {
   var sample = sample_state()
   add_person(edit sample, "col", :coach)
   _ = sample.people.update("cal", it => it.check_expires = time.Date.of(2030, 1, 1))
-  expect broken_rule("col", sample: sample, db => {
-    db.conversations.put("new", conversation_of(["cal", "eve"]))
-  }) == "a coach starts a conversation, and is in it with a second adult"
+  expect start_talk("col", conversation_of(["cal", "eve"]), sample: sample)
+    == "a coach starts a conversation, and is in it with a second adult"
 }
 
 test "a conversation has players, who are all players" {
   player_ids: List<Text> = each([], ["eve"], ["kit", "gus"], ["kit", "nobody"])
-  expect broken_rule("cal", db => {
-    db.conversations.put("new", Conversation { ..conversation_of(["cal", "dee"]), player_ids })
-  }) == "a conversation has players, who are all players"
+  expect start_talk("cal", Conversation { ..conversation_of(["cal", "dee"]), player_ids })
+    == "a conversation has players, who are all players"
 }
 
-fn edit_talk(user_id: Str, sample: State? = none, make_edit: fn(edit Conversation)) -> Text? {
+// Like `edit_talk`, but with an entry for the edit.
+pub fn record_edit(
+  user_id: Str,
+  deed: Deed,
+  sample: State? = none,
+  make_edit: fn(edit Conversation),
+) -> Text? {
+  broken_rule(user_id, sample: sample, db => {
+    var talk = db.conversations.get("talk") else never
+    make_edit(edit talk)
+    db.record(tx_of(user_id), "talk", talk, deed)
+  })
+}
+
+pub fn edit_talk(user_id: Str, sample: State? = none, make_edit: fn(edit Conversation)) -> Text? {
   broken_rule(
     user_id,
     sample: sample,
@@ -137,11 +158,8 @@ test "a conversation's adults are adults" {
   var sample = sample_state()
   add_person(edit sample, "pip", :player)
   _ = sample.people.update("kit", it => it.guardian_ids = ["pip"])
-  expect broken_rule("pip", sample: sample, db => {
-    var talk = db.conversations.get("talk") else never
-    talk.seat("pip")
-    db.record(saved_state.fake_tx("pip", Moment.epoch()), "talk", talk, :joined)
-  }) == "a conversation's adults are adults"
+  expect record_edit("pip", :joined, sample: sample, it => it.seat("pip"))
+    == "a conversation's adults are adults"
 }
 
 test "a conversation stays, with the same subject and players" {
@@ -165,26 +183,27 @@ test "nobody in a conversation is taken off the roster" {
     == "nobody in a conversation is taken off the roster"
 }
 
-fn write(edit db: State, author_id: Str) {
+fn write(author_id: Str, sample: State? = none) -> Text? {
   message = Private("talk", Message { text: "Hello", second_adult_ids: ["dee"] })
-  db.entries.put(("talk", 1), entry_by(author_id, :said(message)))
+  record_edit(author_id, :said(message), sample: sample, _ => {})
 }
 
 test "only a member writes, and only with a second adult there" {
   rule = "only a member writes, and only with a second adult there"
   member = each("cal", "kit", "dee")
-  expect broken_rule(member, db => write(edit db, member)) is none
-  expect broken_rule("gus", db => write(edit db, "gus")) == rule
-  expect broken_rule(member, sample: without_dee(), db => write(edit db, member)) == rule
+  expect write(member) is none
+  expect write("gus") == rule
+  expect write(member, sample: without_dee()) == rule
 }
 
 test "an adult only comes in if they're entitled to, or a member adds them" {
   rule = "an adult only comes in if they're entitled to, or a member adds them"
-  expect edit_talk(each("cal", "gus"), it => it.seat("gus")) is none
-  expect edit_talk("dee", it => it.seat("eve")) is none
+  expect record_edit("cal", :added("gus"), it => it.seat("gus")) is none
+  expect record_edit("gus", :joined, it => it.seat("gus")) is none
+  expect record_edit("dee", :added("eve"), it => it.seat("eve")) is none
   expect edit_talk(each("eve", "kit", "gus", "reg"), it => it.seat("eve")) == rule
   expect edit_talk("cal", it => it.seat(each("reg", "ivy", "kit"))) == rule
-  expect edit_talk("dee", sample: without_dee(), it => it.seat("dee")) is none
+  expect record_edit("dee", :joined, sample: without_dee(), it => it.seat("dee")) is none
   expect edit_talk("cal", sample: without_dee(), it => it.seat("dee")) == rule
 }
 
@@ -200,7 +219,7 @@ test "an adult who left only comes back while they're checked and can sign in" {
 
 test "only a registrar takes an adult out, and leaving is remembered" {
   rule = "only a registrar takes an adult out, and leaving is remembered"
-  expect edit_talk("dee", it => {
+  expect record_edit("dee", :left, it => {
     it.unseat("dee")
     it.left_ids.push("dee")
   }) is none
@@ -211,7 +230,7 @@ test "only a registrar takes an adult out, and leaving is remembered" {
   }) == rule
 
   expect edit_talk("dee", it => it.unseat("dee")) == rule
-  expect edit_talk("reg", it => it.unseat("dee")) is none
+  expect record_edit("reg", :took_out("dee"), it => it.unseat("dee")) is none
   expect edit_talk("cal", sample: without_dee(), it => it.left_ids = []) == rule
 }
 

@@ -1,0 +1,101 @@
+// What makes a conversation's entries a true record of it. rules.stet says each of these in words.
+import ./state { Conversation, Entry, Seat, State }
+
+pub fn entries_are_in_order(before: State, after: State) -> Bool {
+  after.entries.all_changes(before.entries, ((id, number), _, _) => {
+    entry_count(before, id) <= number < entry_count(after, id)
+  })
+    and after.conversations.all_changes(before.conversations, (id, _, _) => {
+      (first, end) = (entry_count(before, id), entry_count(after, id))
+      first <= end and every number in first..end { after.entries.has((id, number)) }
+    })
+}
+
+fn entry_count(db: State, id: Str) -> Size { db.conversations.get(id)?.entry_count else 0 }
+
+// A seat that's dated too early would let its adult cover a message that was begun without them.
+pub fn arrivals_are_recorded(before: State, after: State) -> Bool {
+  after.conversations.all_changes(before.conversations, (id, old_one, new_one) => {
+    next = new_one else return true
+    next.seats.all(seat => {
+      (old_one is some(previous) and has_seat(previous, seat))
+        or (seat.since >= entry_count(before, id)
+          and after.entries.get((id, seat.since)) is some(entry)
+          and brings_in(entry, seat.adult_id))
+    })
+  })
+}
+
+// Having left lets an adult come back, so nobody is counted as having left without an entry either.
+pub fn departures_are_recorded(before: State, after: State) -> Bool {
+  after.conversations.all_changes(before.conversations, (id, old_one, new_one) => {
+    next = new_one else return true
+    previous = old_one else return next.left_ids.is_empty()
+    previous.seats.all(seat => {
+      has_seat(next, seat) or has_new_entry(before, after, id, it => takes_out(it, seat.adult_id))
+    })
+      and next.left_ids.all(adult_id => {
+        previous.left_ids.has(adult_id)
+          or has_new_entry(before, after, id, it => it.deed is :left and it.author_id == adult_id)
+      })
+      and previous.left_ids.all(adult_id => {
+        next.left_ids.has(adult_id)
+          or has_new_entry(
+            before,
+            after,
+            id,
+            it => brings_in(it, adult_id) or takes_out(it, adult_id),
+          )
+      })
+  })
+}
+
+pub fn notices_are_true(before: State, after: State) -> Bool {
+  after.entries.all_changes(before.entries, ((id, number), _, new_entry) => {
+    entry = new_entry else return true
+    next = after.conversations.get(id) else return false
+    previous = before.conversations.get(id) else return entry.deed is :started and number == 0
+    author_id = entry.author_id
+    match entry.deed {
+      :started => false
+      :said(_) => true
+      :joined => not previous.has_adult(author_id) and next.has_adult(author_id)
+      :added(adult_id) =>
+        adult_id != author_id and not previous.has_adult(adult_id) and next.has_adult(adult_id)
+      :left => previous.has_adult(author_id) and not next.has_adult(author_id)
+      :took_out(adult_id) =>
+        adult_id != author_id and has_place(previous, adult_id) and not has_place(next, adult_id)
+    }
+  })
+}
+
+fn has_seat(conversation: Conversation, seat: Seat) -> Bool {
+  conversation.seats.any(it => it.adult_id == seat.adult_id and it.since == seat.since)
+}
+
+fn has_place(conversation: Conversation, adult_id: Str) -> Bool {
+  conversation.has_adult(adult_id) or conversation.left_ids.has(adult_id)
+}
+
+fn has_new_entry(before: State, after: State, id: Str, is_wanted: fn(Entry) -> Bool) -> Bool {
+  any number in entry_count(before, id)..entry_count(after, id) {
+    after.entries.get((id, number)) is some(entry) and is_wanted(entry)
+  }
+}
+
+fn brings_in(entry: Entry, adult_id: Str) -> Bool {
+  match entry.deed {
+    :started => true
+    :joined => entry.author_id == adult_id
+    :added(added_id) => added_id == adult_id
+    :said(_) | :left | :took_out(_) => false
+  }
+}
+
+fn takes_out(entry: Entry, adult_id: Str) -> Bool {
+  match entry.deed {
+    :left => entry.author_id == adult_id
+    :took_out(taken_id) => taken_id == adult_id
+    :said(_) | :started | :joined | :added(_) => false
+  }
+}
