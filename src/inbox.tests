@@ -5,6 +5,7 @@ import ./account { sign_in_by_form }
 import ./cast { play_league }
 import ./membership { joins, leaves }
 import ./messages { say, texts }
+import ./people { amend }
 import ./starting { start_with }
 
 with scenarios, test_tabs
@@ -50,6 +51,17 @@ test "a message reaches the other screens, with who was present, and a guardian 
     expect ngozi.texts(css(".byline strong")) == ["Maya Okafor"]
     expect ngozi.texts(css(".witnesses")) == ["With Dana Whitfield present"]
     expect not ngozi.is_visible("Send")
+  })
+}
+
+test "a second adult is named as present even if the writer has the same name" {
+  play_league(cast => {
+    amend(cast, cast.maya, it => it.name = "Ngozi Okafor")  // She's named after her mother.
+    id = start_with(cast, [cast.maya], [cast.ngozi])
+    say(cast.maya, id, "From the player")
+    say(cast.ngozi, id, "From her mother")
+    tab = cast.ben.client.open_tab("/conversations/{id}")
+    expect tab.texts(css(".witnesses")) == ["With Ngozi Okafor present"]
   })
 }
 

@@ -9,7 +9,7 @@ import ./seating
 import ./state { Conversation, Entry, Message, State }
 import ./supervision
 
-// `second_adults` are those who were there when it was sent.
+// `second_adults` are those who were there when it was sent, apart from its writer.
 pub type Content = message(text: Text, second_adults: List<Text>) | notice(Text)
 
 pub data Line { key number: Int, author: Text, is_mine: Bool, at: Moment, content: Content }
@@ -41,7 +41,8 @@ fn content_of(db: State, pass: Pass, entry: Entry) -> Content {
   match entry.deed {
     :said(stored) => {
       message = pass.read(stored)
-      :message(message.text, db.names_of(message.second_adult_ids))
+      witness_ids = message.second_adult_ids.filter(id => id != entry.author_id)
+      :message(message.text, db.names_of(witness_ids))
     }
     :started => :notice("{author} started the conversation.")
     :added(adult_id) => :notice("{author} added {db.person(adult_id).name}.")

@@ -23,8 +23,6 @@ pub view TimelineList(lines: List<Line>) {
 }
 
 view MessageRow(line: Line, text: Str, second_adults: List<Text>) {
-  live witnesses = second_adults.filter(name => name != line.author)
-
   <li class="message" class.mine={line.is_mine}>
     <Avatar name={line.author}/>
     <div>
@@ -32,8 +30,8 @@ view MessageRow(line: Line, text: Str, second_adults: List<Text>) {
         <strong>{line.author}</strong> <time>{locale.moment_time(line.at)}</time>
       </p>
       <p class="bubble">{text}</p>
-      if not @witnesses.is_empty() {
-        <small class="witnesses">"With {locale.list(@witnesses)} present"</small>
+      if not second_adults.is_empty() {
+        <small class="witnesses">"With {locale.list(second_adults)} present"</small>
       }
     </div>
   </li>
