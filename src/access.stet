@@ -2,7 +2,7 @@
 // don't test the caller themselves. The registrars' exports take `Staff` instead.
 import calls
 import time { Date }
-import server/backend { User }
+import server/backend { Tx, User }
 import server/private_rows { Private, Reader }
 import ./seating
 import ./state { Conversation, Message, State }
@@ -115,7 +115,7 @@ pub fn conversation_to_join(db: State, user_id: Str, id: Str, today: Date) -> Co
 // The right to read one conversation's messages.
 pub check Pass { reader: Reader }
 
-// This is the only way to a message's text, as a claim in main.stet shows.
+// This and `writers_pass` are the only ways to a message's text, as a claim in main.stet shows.
 pub fn pass_for(db: State, user: User, id: Str) -> Pass? {
   // Members and the players' guardians always get one, and nobody else does.
   claim (result is not none)
@@ -130,6 +130,17 @@ pub fn pass_for(db: State, user: User, id: Str) -> Pass? {
 
   found = try db.conversations.get(id)
   if place_of(db, user.id, found) is not (:member | :guardian) { return none }
+  Pass { reader: private_rows.read_as(id) }
+}
+
+// A rule has no User, so it looks at a new message with the pass of the member who is saving it.
+pub fn writers_pass(db: State, tx: Tx, id: Str) -> Pass? {
+  claim (result is not none)
+    == (db.conversations.row(id) is some(asked) and terms.is_member(asked, tx.user_id))
+  claim if result is some(pass) { pass.reader.owner == id }
+
+  found = try db.conversations.get(id)
+  if not found.has_member(tx.user_id) { return none }
   Pass { reader: private_rows.read_as(id) }
 }
 

@@ -14,6 +14,25 @@ pub fn messages_are_supervised(before: State, after: State, tx: Tx) -> Bool {
   })
 }
 
+// A message that had another owner would make its whole conversation unreadable.
+pub fn messages_can_be_read(before: State, after: State) -> Bool {
+  after.entries.all_changes(before.entries, ((id, _), _, new_entry) => {
+    some(:said(stored)) = new_entry?.deed else return true
+    stored.owner == id
+  })
+}
+
+pub fn witnesses_are_real(before: State, after: State, tx: Tx) -> Bool {
+  after.entries.all_changes(before.entries, ((id, _), _, new_entry) => {
+    some(:said(stored)) = new_entry?.deed else return true
+    after.conversations.get(id) is some(conversation)
+      and access.writers_pass(after, tx, id) is some(pass)
+      and stored.owner == id
+      and pass.read(stored).second_adult_ids
+        == seating.second_adult_ids(after, conversation.seats, after.today(tx.now))
+  })
+}
+
 pub fn starts_are_open(before: State, after: State, tx: Tx) -> Bool {
   after.conversations.all_changes(before.conversations, (_, old_one, new_one) => {
     (none, some(started)) = (old_one, new_one) else return true

@@ -56,8 +56,7 @@ fn content_of(db: State, pass: Pass, entry: Entry) -> Content {
 export mutation post(edit db: State, edit tx: Tx, id: Text, typed_from: Size, text: MessageText) {
   conversation = access.conversation_to_write(db, tx.user_id, id)
   check_supervised(db, conversation, typed_from, tx.now)
-  adults = seating.adults_in(db, conversation.seats)
-  second_adult_ids = supervision.second_adults(adults, db.today(tx.now)).map(it => it.id)
+  second_adult_ids = seating.second_adult_ids(db, conversation.seats, db.today(tx.now))
   db.record(tx, id, conversation, :said(Private(id, Message { text, second_adult_ids })))
 }
 

@@ -18,6 +18,18 @@ pub State is saved_state.Stored {
     )
     proved require supervised
 
+    readable = tx.keeps_rule(
+      "a message belongs to the conversation that it's in",
+      conversation_rules.messages_can_be_read(before, after),
+    )
+    proved require readable
+
+    witnessed = tx.keeps_rule(
+      "a message names the second adults who were there, and nobody else",
+      conversation_rules.witnesses_are_real(before, after, tx),
+    )
+    proved require witnessed
+
     started = tx.keeps_rule(
       "a coach starts a conversation, and is in it with a second adult",
       conversation_rules.starts_are_open(before, after, tx),

@@ -9,6 +9,7 @@ import ./supervision { Adult }
 import ./terms
 
 pub fn as_adult(id: Str, person: Person) -> Adult {
+  claim result.id == id
   claim result.household_id == person.household_id and result.check_expires == person.check_expires
   claim result.is_coach == (person.kind == :coach)
   claim result.can_sign_in == (person.standing == :active)
@@ -39,6 +40,13 @@ pub fn is_open(db: State, conversation: Conversation, now: Moment) -> Bool {
       })
 
   supervision.is_open(adults_in(db, conversation.seats), db.today(now))
+}
+
+pub fn second_adult_ids(db: State, seats: [Seat], today: Date) -> List<Text> {
+  // The rules and the mutation both call this, so only this claim would notice a mistake in it.
+  claim every id: Text { result.has(id) == terms.is_second_among(db, id, seats, today) }
+
+  supervision.second_adults(adults_in(db, seats), today).map(it => it.id)
 }
 
 pub fn is_guardian(db: State, adult_id: Str, player_ids: [Text]) -> Bool {

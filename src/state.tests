@@ -183,8 +183,13 @@ test "nobody in a conversation is taken off the roster" {
     == "nobody in a conversation is taken off the roster"
 }
 
-fn write(author_id: Str, sample: State? = none) -> Text? {
-  message = Private("talk", Message { text: "Hello", second_adult_ids: ["dee"] })
+fn write(
+  author_id: Str,
+  sample: State? = none,
+  owner: Str = "talk",
+  second_adult_ids: List<Text> = ["dee"],
+) -> Text? {
+  message = Private(owner, Message { text: "Hello", second_adult_ids })
   record_edit(author_id, :said(message), sample: sample, _ => {})
 }
 
@@ -194,6 +199,22 @@ test "only a member writes, and only with a second adult there" {
   expect write(member) is none
   expect write("gus") == rule
   expect write(member, sample: without_dee()) == rule
+}
+
+test "a message belongs to the conversation that it's in" {
+  expect write("cal", owner: each("cal", "other"))
+    == "a message belongs to the conversation that it's in"
+}
+
+test "a message names the second adults who were there, and nobody else" {
+  rule = "a message names the second adults who were there, and nobody else"
+  var sample = sample_state()
+  _ = sample.conversations.update("talk", it => it.seat("gus"))
+  expect write("kit", sample: copy sample) is none
+
+  // Eve is checked but isn't there, and Gus is there but isn't checked.
+  ids: List<Text> = each([], ["eve"], ["dee", "eve"], ["dee", "gus"], ["cal", "dee"])
+  expect write("kit", sample: sample, second_adult_ids: ids) == rule
 }
 
 test "an adult only comes in if they're entitled to, or a member adds them" {

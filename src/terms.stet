@@ -1,7 +1,7 @@
 // The words of NOTES.md, as questions about the saved rows. Claims are written in these. They're
 // never built and call none of the code that they judge, so one slip can't change both.
 import time { Date }
-import ./state { Conversation, State }
+import ./state { Conversation, Seat, State }
 
 // ## People
 
@@ -59,6 +59,14 @@ pub spec fn is_seated(conversation: Conversation, id: Str) -> Bool {
 
 pub spec fn is_member(conversation: Conversation, id: Str) -> Bool {
   conversation.player_ids.has(id) or is_seated(conversation, id)
+}
+
+// Whether they have one of these seats, and are the second adult for a coach who has another.
+pub spec fn is_second_among(db: State, id: Str, seats: [Seat], today: Date) -> Bool {
+  (any seat in seats { seat.adult_id == id })
+    and any coach in seats {
+      is_active_coach(db, coach.adult_id) and is_second_adult(db, id, coach.adult_id, today)
+    }
 }
 
 pub spec fn may_join(db: State, id: Str, conversation: Conversation, today: Date) -> Bool {
