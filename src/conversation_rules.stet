@@ -1,9 +1,11 @@
 // How a change may alter the conversations. rules.stet says each of these in words.
 import server/saved_state { Tx }
 import ./access
+import ./handover
 import ./roles
 import ./seating
 import ./state { Conversation, State }
+import ./terms
 
 pub fn messages_are_supervised(before: State, after: State, tx: Tx) -> Bool {
   after.entries.all_changes(before.entries, (key, _, new_entry) => {
@@ -83,6 +85,22 @@ pub fn departures_are_allowed(before: State, after: State, tx: Tx) -> Bool {
 
 fn may_unseat(tx: Tx, next: Conversation, adult_id: Str) -> Bool {
   if adult_id == tx.user_id { next.left_ids.has(adult_id) } else { roles.is_registrar(tx.role) }
+}
+
+pub fn handovers_are_remembered(before: State, after: State, tx: Tx) -> Bool {
+  after.conversations.all_changes(before.conversations, (_, old_one, new_one) => {
+    (some(previous), some(next)) = (old_one, new_one) else return true
+    is_handed_over(before, previous, next, tx.now)
+  })
+}
+
+fn is_handed_over(db: State, previous: Conversation, next: Conversation, now: Moment) -> Bool {
+  claim result == terms.is_handed_over(db, previous, next.seats, db.today(now))
+
+  second_ids = seating.second_adult_ids(db, previous.seats, db.today(now))
+  if second_ids.all(id => next.has_adult(id)) { return true }
+  successor_ids = handover.successor_ids(db, next, now)
+  next.seats.all(it => successor_ids.has(it.adult_id) or it.fell_short_at >= previous.entry_count)
 }
 
 pub fn entries_are_truthful(before: State, after: State, tx: Tx) -> Bool {

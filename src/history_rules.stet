@@ -6,9 +6,16 @@ pub fn entries_are_in_order(before: State, after: State) -> Bool {
     entry_count(before, id) <= number < entry_count(after, id)
   })
     and after.conversations.all_changes(before.conversations, (id, _, _) => {
-      (first, end) = (entry_count(before, id), entry_count(after, id))
-      first <= end and every number in first..end { after.entries.has((id, number)) }
+      are_used(after, id, entry_count(before, id), entry_count(after, id))
     })
+}
+
+fn are_used(db: State, id: Str, first: Size, end: Size) -> Bool {
+  // These are the cases that today's changes have, which saves each one's proof a long search.
+  claim if end == first { result }
+  claim if end == first + 1 and db.entries.row((id, first)) is not none { result }
+
+  first <= end and every number in first..end { db.entries.has((id, number)) }
 }
 
 fn entry_count(db: State, id: Str) -> Size { db.conversations.get(id)?.entry_count else 0 }
@@ -18,7 +25,7 @@ pub fn arrivals_are_recorded(before: State, after: State) -> Bool {
   after.conversations.all_changes(before.conversations, (id, old_one, new_one) => {
     next = new_one else return true
     next.seats.all(seat => {
-      (old_one is some(previous) and has_seat(previous, seat))
+      (old_one is some(previous) and previous.seats.any(it => is_kept(it, seat)))
         or (seat.since >= entry_count(before, id)
           and after.entries.get((id, seat.since)) is some(entry)
           and brings_in(entry, seat.adult_id))
@@ -32,7 +39,8 @@ pub fn departures_are_recorded(before: State, after: State) -> Bool {
     next = new_one else return true
     previous = old_one else return next.left_ids.is_empty()
     previous.seats.all(seat => {
-      has_seat(next, seat) or has_new_entry(before, after, id, it => takes_out(it, seat.adult_id))
+      next.seats.any(it => is_kept(seat, it))
+        or has_new_entry(before, after, id, it => takes_out(it, seat.adult_id))
     })
       and next.left_ids.all(adult_id => {
         previous.left_ids.has(adult_id)
@@ -69,8 +77,10 @@ pub fn notices_are_true(before: State, after: State) -> Bool {
   })
 }
 
-fn has_seat(conversation: Conversation, seat: Seat) -> Bool {
-  conversation.seats.any(it => it.adult_id == seat.adult_id and it.since == seat.since)
+fn is_kept(old_seat: Seat, new_seat: Seat) -> Bool {
+  new_seat.adult_id == old_seat.adult_id
+    and new_seat.since == old_seat.since
+    and new_seat.fell_short_at >= old_seat.fell_short_at
 }
 
 fn has_place(conversation: Conversation, adult_id: Str) -> Bool {

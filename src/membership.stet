@@ -5,6 +5,7 @@ import ./access
 import ./announcements
 import ./candidates
 import ./candidates { Candidate }
+import ./handover
 import ./seating
 import ./state { State }
 import ./terms
@@ -18,7 +19,7 @@ export mutation leave(edit db: State, edit tx: Tx, id: Text) {
   }
 
   var conversation = access.conversation_to_leave(db, tx.user_id, id)
-  conversation.unseat(tx.user_id)
+  handover.vacate(db, edit conversation, tx.user_id, tx.now)
   conversation.left_ids.push(tx.user_id)
   db.record(tx, id, conversation, :left)
 }

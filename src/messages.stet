@@ -7,7 +7,7 @@ import ./access
 import ./access { Pass }
 import ./seating
 import ./state { Conversation, Entry, Message, State }
-import ./supervision
+import ./terms
 
 // `second_adults` are those who were there when it was sent, apart from its writer.
 pub type Content = message(text: Text, second_adults: List<Text>) | notice(Text)
@@ -54,6 +54,21 @@ fn content_of(db: State, pass: Pass, entry: Entry) -> Content {
 
 // `typed_from` is how many entries the writer's screen had when they began to type.
 export mutation post(edit db: State, edit tx: Tx, id: Text, typed_from: Size, text: MessageText) {
+  // The rules would hold if every message were refused, so this also says when one isn't.
+  claim succeeds
+    == ((old db).conversations.row(id) is some(asked)
+      and terms.is_member(asked, tx.user_id)
+      and terms.was_supervised(old db, asked, typed_from, (old db).today(tx.now)))
+
+  // It's then saved as it was written, in the next entry.
+  claim if succeeds {
+    (old db).conversations.row(id) is some(asked)
+      and db.conversations.row(id)?.entry_count == asked.entry_count + 1
+      and db.entries.row((id, asked.entry_count))?.deed is some(:said(stored))
+      and access.writers_pass(old db, tx, id) is some(pass)
+      and pass.read(stored).text == text
+  }
+
   conversation = access.conversation_to_write(db, tx.user_id, id)
   check_supervised(db, conversation, typed_from, tx.now)
   second_adult_ids = seating.second_adult_ids(db, conversation.seats, db.today(tx.now))
@@ -61,17 +76,14 @@ export mutation post(edit db: State, edit tx: Tx, id: Text, typed_from: Size, te
 }
 
 fn check_supervised(db: State, conversation: Conversation, typed_from: Size, now: Moment) {
-  // The rules would hold if every message were refused, so this says when one isn't.
-  claim if conversation.seats.all(seat => seat.since < typed_from) {
-    succeeds == seating.is_open(db, conversation, now)
-  }
+  claim succeeds == terms.was_supervised(db, conversation, typed_from, db.today(now))
 
   if not seating.is_open(db, conversation, now) {
     fail calls.invalid("Your message wasn't sent, because this conversation has been paused.")
   }
 
-  stayed = seating.adults_in(db, conversation.seats.filter(seat => seat.since < typed_from))
-  if not supervision.covers(stayed, seating.adults_in(db, conversation.seats), db.today(now)) {
+  stayed = conversation.seats.filter(it => it.since < typed_from and it.fell_short_at < typed_from)
+  if not seating.covers(db, stayed, conversation.seats, db.today(now)) {
     fail calls.invalid(
       "Your message wasn't sent, because the second adult changed while you were typing. Check who is here now, and then send it again."
     ).with_code("second_adult_changed")

@@ -5,6 +5,7 @@ import ./membership { adds, joins, leaves }
 import ./people { amend }
 import ./starting { start_with }
 import ./households
+import ./oversight
 
 with scenarios
 
@@ -123,6 +124,24 @@ test "a message is refused if its second adult left while it was being typed" {
       and e.code == "second_adult_changed"
     expect not texts(cast.ben, id).any(it => it.contains("Hello"))
     say(writer, id, "Hello")
+  })
+}
+
+test "a message is refused if its second adult left, even if an adult who stayed qualifies now" {
+  play_league(cast => {
+    id = start_with(cast, [cast.maya], [cast.dana, cast.ben])
+    typed_from = begin_typing(cast.cal, id)
+    if each(false, true) { joins(cast.ngozi, id) }  // With her there, it never pauses.
+    if each(true, false) {
+      leaves(cast.dana, id)
+    } else {
+      cast.registrar.send(Server.oversight.take_out(id, cast.dana.id))
+    }
+
+    amend(cast, cast.ben, it => it.check_expires = day("2029-03-10"))
+    expect say(cast.cal, id, "Hello", typed_from: typed_from) fails e
+      and e.code == "second_adult_changed"
+    say(cast.cal, id, "Hello")
   })
 }
 

@@ -4,6 +4,7 @@ import time { Date }
 import server/backend { Now, Staff, Tx }
 import ./conversations
 import ./conversations { Member }
+import ./handover
 import ./pauses
 import ./seating
 import ./state { State }
@@ -62,7 +63,7 @@ export mutation take_out(_: Staff, edit db: State, edit tx: Tx, id: Text, adult_
     )
   }
 
-  conversation.unseat(adult_id)
+  handover.vacate(db, edit conversation, adult_id, tx.now)
   conversation.left_ids.retain(it => it != adult_id)
   db.record(tx, id, conversation, :took_out(adult_id))
 }

@@ -84,6 +84,12 @@ pub State is saved_state.Stored {
     )
     proved require happened
 
+    handed_over = tx.keeps_rule(
+      "when a second adult goes, it's remembered who couldn't take over",
+      conversation_rules.handovers_are_remembered(before, after, tx),
+    )
+    proved require handed_over
+
     marked = tx.keeps_rule(
       "nobody marks a message as read for someone else",
       after.seen_counts.all_changes(before.seen_counts, (key, _, _) => key.0 == tx.user_id),

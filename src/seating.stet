@@ -29,22 +29,29 @@ pub fn adults_in(db: State, seats: [Seat]) -> List<Adult> {
 
 pub fn is_open(db: State, conversation: Conversation, now: Moment) -> Bool {
   // The league's rule again, in terms of the saved rows.
-  claim result
-    == ((any seat in conversation.seats { terms.is_active_coach(db, seat.adult_id) })
-      and every seat in conversation.seats {
-        if terms.is_active_coach(db, seat.adult_id) {
-          any other in conversation.seats {
-            terms.is_second_adult(db, other.adult_id, seat.adult_id, db.today(now))
-          }
-        }
-      })
+  claim result == terms.is_open(db, conversation.seats, db.today(now))
 
   supervision.is_open(adults_in(db, conversation.seats), db.today(now))
 }
 
+// Whether each coach in `seats` has a second adult in `witnesses`.
+pub fn covers(db: State, witnesses: [Seat], seats: [Seat], today: Date) -> Bool {
+  claim result == every coach in seats {
+    if terms.is_active_coach(db, coach.adult_id) {
+      any second in witnesses {
+        terms.is_second_adult(db, second.adult_id, coach.adult_id, today)
+      }
+    }
+  }
+
+  supervision.covers(adults_in(db, witnesses), adults_in(db, seats), today)
+}
+
 pub fn second_adult_ids(db: State, seats: [Seat], today: Date) -> List<Text> {
   // The rules and the mutation both call this, so only this claim would notice a mistake in it.
-  claim every id: Text { result.has(id) == terms.is_second_among(db, id, seats, today) }
+  claim every id: Text {
+    result.has(id) == terms.is_second_among(db, id, seats, today)
+  }
 
   supervision.second_adults(adults_in(db, seats), today).map(it => it.id)
 }

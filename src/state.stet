@@ -56,7 +56,9 @@ pub PersonIndexes is store.Indexes<Text, Person> {
 }
 
 // An adult's place in a conversation. `since` is the number of the entry that brought them in.
-pub data Seat { adult_id: Text, since: Size }
+// `fell_short_at` is that of the last one at which a second adult went, and they couldn't take
+// over.
+pub data Seat { adult_id: Text, since: Size, fell_short_at: Size = 0 }
 
 pub data Conversation {
   subject: Subject,

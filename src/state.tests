@@ -1,5 +1,6 @@
 // These tests break each rule in rules.stet on purpose. The mutations never do, so nothing else
 // would notice if a rule were weakened or removed.
+import ./handover
 
 // Reg is the registrar, and Ivy hasn't accepted her invitation. Coach Cal has a conversation with
 // Kit, a player, in which Dee is the second adult. Gus is Kit's guardian, and has no check.
@@ -241,7 +242,7 @@ test "an adult who left only comes back while they're checked and can sign in" {
 test "only a registrar takes an adult out, and leaving is remembered" {
   rule = "only a registrar takes an adult out, and leaving is remembered"
   expect record_edit("dee", :left, it => {
-    it.unseat("dee")
+    handover.vacate(sample_state(), edit it, "dee", Moment.epoch())
     it.left_ids.push("dee")
   }) is none
 
@@ -251,8 +252,22 @@ test "only a registrar takes an adult out, and leaving is remembered" {
   }) == rule
 
   expect edit_talk("dee", it => it.unseat("dee")) == rule
-  expect record_edit("reg", :took_out("dee"), it => it.unseat("dee")) is none
+  expect record_edit("reg", :took_out("dee"), it => {
+    handover.vacate(sample_state(), edit it, "dee", Moment.epoch())
+  }) is none
+
   expect edit_talk("cal", sample: without_dee(), it => it.left_ids = []) == rule
+}
+
+test "when a second adult goes, it's remembered who couldn't take over" {
+  expect record_edit("reg", :took_out("dee"), it => it.unseat("dee"))
+    == "when a second adult goes, it's remembered who couldn't take over"
+
+  // Nor is it forgotten later.
+  var sample = sample_state()
+  _ = sample.conversations.update("talk", it => it.seats[0].fell_short_at = 1)
+  expect edit_talk("cal", sample: sample, it => it.seats[0].fell_short_at = 0)
+    == "a seat dates from the entry that brought its adult in"
 }
 
 test "nobody marks a message as read for someone else" {

@@ -61,11 +61,62 @@ pub spec fn is_member(conversation: Conversation, id: Str) -> Bool {
   conversation.player_ids.has(id) or is_seated(conversation, id)
 }
 
+pub spec fn is_open(db: State, seats: [Seat], today: Date) -> Bool {
+  (any coach in seats { is_active_coach(db, coach.adult_id) }) and every coach in seats {
+    if is_active_coach(db, coach.adult_id) {
+      any second in seats { is_second_adult(db, second.adult_id, coach.adult_id, today) }
+    }
+  }
+}
+
 // Whether they have one of these seats, and are the second adult for a coach who has another.
 pub spec fn is_second_among(db: State, id: Str, seats: [Seat], today: Date) -> Bool {
-  (any seat in seats { seat.adult_id == id })
-    and any coach in seats {
-      is_active_coach(db, coach.adult_id) and is_second_adult(db, id, coach.adult_id, today)
+  (any seat in seats { seat.adult_id == id }) and any coach in seats {
+    is_active_coach(db, coach.adult_id) and is_second_adult(db, id, coach.adult_id, today)
+  }
+}
+
+// If a second adult has gone from `previous`, each of `seats` takes over or is marked as not able
+// to.
+pub spec fn is_handed_over(db: State, previous: Conversation, seats: [Seat], today: Date) -> Bool {
+  every gone in previous.seats {
+    if is_second_among(db, gone.adult_id, previous.seats, today)
+        and every seat in seats { seat.adult_id != gone.adult_id } {
+      every seat in seats {
+        takes_over(db, seat.adult_id, seats, today) or seat.fell_short_at >= previous.entry_count
+      }
+    }
+  }
+}
+
+pub spec fn takes_over(db: State, id: Str, seats: [Seat], today: Date) -> Bool {
+  is_open(db, seats, today) and is_second_among(db, id, seats, today)
+}
+
+// Whether `seat` is the `earlier` one, with nothing forgotten.
+pub spec fn is_kept(earlier: Seat, seat: Seat) -> Bool {
+  seat.adult_id == earlier.adult_id
+    and seat.since == earlier.since
+    and seat.fell_short_at >= earlier.fell_short_at
+}
+
+// Whether there's a coach, and each has a second adult who has been there since before entry
+// `typed_from`, and was able to take over from any other who has gone since.
+pub spec fn was_supervised(
+  db: State,
+  conversation: Conversation,
+  typed_from: Int,
+  today: Date,
+) -> Bool {
+  (any coach in conversation.seats { is_active_coach(db, coach.adult_id) })
+    and every coach in conversation.seats {
+      if is_active_coach(db, coach.adult_id) {
+        any second in conversation.seats {
+          is_second_adult(db, second.adult_id, coach.adult_id, today)
+            and second.since < typed_from
+            and second.fell_short_at < typed_from
+        }
+      }
     }
 }
 
