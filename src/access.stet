@@ -32,6 +32,12 @@ pub fn place_of(db: State, user_id: Str, conversation: Conversation) -> Place {
 
 // A stranger gets the same answer as if there were no such conversation.
 pub fn conversation(db: State, user_id: Str, id: Str) -> Conversation {
+  claim succeeds
+    == (db.conversations.row(id) is some(asked) and terms.may_know_of(db, user_id, asked))
+  claim if succeeds {
+    db.conversations.row(id) is some(asked) and identical(result, asked)
+  }
+
   if db.conversations.get(id) is some(found) and place_of(db, user_id, found) is not :stranger {
     return found
   }
@@ -41,16 +47,38 @@ pub fn conversation(db: State, user_id: Str, id: Str) -> Conversation {
 
 // Every conversation that they aren't a stranger to, by id.
 pub fn conversations_of(db: State, user_id: Str) -> Map<Text, Conversation> {
-  var family = db.children_of(user_id)
-  family.push(user_id)
+  claim every id: Text {
+    result.has(id) == (db.conversations.row(id) is some(it) and terms.may_know_of(db, user_id, it))
+  }
+
+  claim every id, conversation in result { db.conversations.row(id) == conversation }
+
+  ids = family_conversation_ids(db, user_id)
   var found = Map<Text, Conversation>()
-  for person_id in family {
-    for row in db.conversations.all_with_key(it => it.person, person_id) {
-      found[row.key()] = row.value()
+  for done, id in ids {
+    invariant every earlier in ids[..done] {
+      if db.conversations.row(earlier) is some(it) and terms.may_know_of(db, user_id, it) {
+        found.has(earlier)
+      }
     }
+
+    candidate = db.conversations.get(id) else panic("an index only has rows that exist")
+    if place_of(db, user_id, candidate) is not :stranger { found[id] = candidate }
   }
 
   found
+}
+
+fn family_conversation_ids(db: State, user_id: Str) -> List<Text> {
+  claim every id: Text {
+    if db.conversations.row(id) is some(it) and terms.may_know_of(db, user_id, it) {
+      result.has(id)
+    }
+  }
+
+  var family = db.children_of(user_id)
+  family.push(user_id)
+  family.flat_map(id => db.conversation_ids_of(id))
 }
 
 pub fn conversation_to_write(db: State, user_id: Str, id: Str) -> Conversation {

@@ -1,6 +1,7 @@
 // These break each rule about the entries on purpose, in the sample that state.tests sets up.
+import server/private_rows { Private }
 import ./state {
-  broken_rule, conversation_of, edit_talk, entry_by, record_edit, start_talk, without_dee,
+  Message, broken_rule, conversation_of, edit_talk, entry_by, record_edit, start_talk, without_dee,
 }
 
 fn dee_leaves(edit conversation: Conversation) {
@@ -11,8 +12,9 @@ fn dee_leaves(edit conversation: Conversation) {
 test "entries are numbered in order, with no gaps" {
   rule = "entries are numbered in order, with no gaps"
   expect edit_talk("cal", it => it.entry_count = each(0, 2)) == rule
-  key = each(("talk", 1), ("talk", -1), ("other", 0))
-  expect broken_rule("cal", db => db.entries.put(key, entry_by("cal", :left))) == rule
+  message =
+    entry_by("cal", :said(Private("talk", Message { text: "Hi", second_adult_ids: ["dee"] })))
+  expect broken_rule("cal", db => db.entries.put(("talk", each(1, -1)), message)) == rule
 }
 
 test "a seat dates from the entry that brought its adult in" {
@@ -50,6 +52,7 @@ test "a notice says what really happened" {
   rule = "a notice says what really happened"
   expect record_edit("dee", each(:started, :joined, :left, :added("eve"), :added("cal")), _ => {})
     == rule
+  expect broken_rule("cal", db => db.entries.put(("other", 0), entry_by("cal", :left))) == rule
   expect record_edit("reg", :took_out(each("dee", "eve")), _ => {}) == rule
   expect record_edit("gus", each(:started, :added("gus")), it => it.seat("gus")) == rule
   expect record_edit("reg", :took_out("dee"), sample: without_dee(), it => it.left_ids = []) is none

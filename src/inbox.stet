@@ -4,6 +4,7 @@ import ./access
 import ./access { Place }
 import ./seating
 import ./state { Conversation, State }
+import ./terms
 
 pub data Listed {
   key id: Text,
@@ -20,6 +21,19 @@ const preview_bytes = 160
 
 // The most recent come first.
 export query list(user: User, db: State, now: Now) -> List<Listed> {
+  // It has every conversation of theirs and their children's, and no subject from any other.
+  claim succeeds and every id: Text {
+    if db.conversations.row(id) is some(theirs) and terms.may_know_of(db, user.id, theirs) {
+      any it in result { it.id == id }
+    }
+  }
+
+  claim succeeds and every it in result {
+    db.conversations.row(it.id) is some(theirs)
+      and terms.may_know_of(db, user.id, theirs)
+      and it.subject == theirs.subject
+  }
+
   var listed = access.conversations_of(db, user.id).map((id, conversation) => Listed {
     id,
     subject: conversation.subject,

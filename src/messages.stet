@@ -20,20 +20,51 @@ pub data Timeline { lines: List<Line>, entry_count: Size }
 // The last `count` entries, oldest first. An adult who has left gets none, unless they're a
 // guardian.
 export query timeline(user: User, db: State, id: Text, count: Size) -> Timeline {
-  conversation = access.conversation(db, user.id, id)
-  pass = access.pass_for(db, user, id) else return Timeline { lines: [], entry_count: 0 }
-  newest_first = db.entries.all().under(id).reversed().limit(count).map(row => {
-    entry = row.value()
-    Line {
-      number: row.key().1,
-      author: db.person(entry.author_id).name,
-      is_mine: entry.author_id == user.id,
-      at: entry.at,
-      content: content_of(db, pass, entry),
-    }
-  })
+  claim if db.conversations.row(id) is some(asked) and terms.may_read(db, user.id, asked) {
+    succeeds and result.entry_count == asked.entry_count
+  } else {
+    fails or result.lines.is_empty()
+  }
 
-  Timeline { lines: newest_first.reversed(), entry_count: conversation.entry_count }
+  // A reader gets each of those entries, with none skipped.
+  claim if succeeds and access.pass_for(db, user, id) is some(their_pass) {
+    result.lines.size == min(count, result.entry_count) and every i in 0..result.lines.size {
+      result.lines[i].number == result.entry_count - result.lines.size + i
+        and shows(db, their_pass, id, result.lines[i])
+    }
+  }
+
+  entry_count = access.conversation(db, user.id, id).entry_count
+  pass = access.pass_for(db, user, id) else return Timeline { lines: [], entry_count: 0 }
+  size = min(count, entry_count)
+  lines = List.filled_by(size, i => line_at(db, user, pass, id, entry_count - size + i))
+  Timeline { lines, entry_count }
+}
+
+// Whether a line has its entry's author and time, and for a message, its text and second adults.
+spec fn shows(db: State, pass: Pass, id: Text, line: Line) -> Bool {
+  entry = db.entries.row((id, line.number)) else return false
+  if line.author != terms.name_of(db, entry.author_id) or line.at != entry.at { return false }
+  :said(stored) = entry.deed else return line.content is :notice(_)
+  message = pass.read(stored)
+  line.content is :message(text, names)
+    and text == message.text
+    and names == message.second_adult_ids
+      .filter(it => it != entry.author_id)
+      .map(it => terms.name_of(db, it))
+}
+
+fn line_at(db: State, user: User, pass: Pass, id: Text, number: Int) -> Line {
+  claim result.number == number and shows(db, pass, id, result)
+
+  entry = db.entries.get((id, number)) else panic("entries are numbered with no gaps")
+  Line {
+    number,
+    author: db.person(entry.author_id).name,
+    is_mine: entry.author_id == user.id,
+    at: entry.at,
+    content: content_of(db, pass, entry),
+  }
 }
 
 fn content_of(db: State, pass: Pass, entry: Entry) -> Content {

@@ -61,6 +61,22 @@ test "nobody else reads or writes, not even the registrar" {
   })
 }
 
+test "a guardian still reads what an adult wrote after that adult is taken out and disabled" {
+  play_league(cast => {
+    id = start_with(cast, [cast.maya], [cast.dana])
+    say(cast.dana, id, "Hello")
+    cast.registrar.send(Server.oversight.take_out(id, cast.dana.id))
+    cast.registrar.send(Server.logins.set_disabled(cast.dana.id, true))
+    if each(false, true) {
+      cast.registrar.send(Server.logins.set_disabled(cast.dana.id, false))
+    }
+
+    expect cast.registrar.send(Server.logins.withdraw(cast.dana.id)) fails e and e.kind is :invalid
+    expect texts(cast.ben, id)[1..]
+      == ["Dana Whitfield: Hello", "Registrar took Dana Whitfield out, as registrar."]
+  })
+}
+
 test "who can read follows the roster's guardians" {
   play_league(cast => {
     id = start_with(cast, [cast.maya], [cast.dana])

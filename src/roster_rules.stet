@@ -36,6 +36,13 @@ pub fn players_stay_players(before: State, after: State) -> Bool {
   })
 }
 
+// A conversation's entries name people who are no longer in it, and can't be shown without them.
+pub fn only_invitations_are_withdrawn(before: State, after: State) -> Bool {
+  after.people.all_changes(before.people, (_, old_person, new_person) => {
+    new_person is not none or old_person?.standing == :invited
+  })
+}
+
 pub fn households_exist(before: State, after: State) -> Bool {
   State { households, people, .. } = after
   people.all_new_values(before.people, it => it.household_id, id => households.has(id))

@@ -60,12 +60,6 @@ pub State is saved_state.Stored {
     )
     proved require recorded
 
-    numbered = tx.keeps_rule(
-      "entries are numbered in order, with no gaps",
-      history_rules.entries_are_in_order(before, after),
-    )
-    proved require numbered
-
     dated = tx.keeps_rule(
       "a seat dates from the entry that brought its adult in",
       history_rules.arrivals_are_recorded(before, after),
@@ -113,6 +107,12 @@ pub State is saved_state.Stored {
       roster_rules.players_stay_players(before, after),
     )
     proved require same_age
+
+    remembered = tx.keeps_rule(
+      "only someone who is still invited is taken off the roster",
+      roster_rules.only_invitations_are_withdrawn(before, after),
+    )
+    proved require remembered
   }
 
   // These are tested after every change, and on the saved rows when a new release starts.
@@ -138,5 +138,11 @@ pub State is saved_state.Stored {
       conversation_rules.players_are_players(before, after),
     )
     proved require has_players
+
+    numbered = checks.keeps_rule(
+      "entries are numbered in order, with no gaps",
+      history_rules.entries_are_in_order(before, after),
+    )
+    proved require numbered
   }
 }

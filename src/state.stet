@@ -153,7 +153,23 @@ pub fn State.household_of(self, person: Person) -> Household {
 }
 
 pub fn State.children_of(self, guardian_id: Str) -> List<Text> {
+  claim every id: Text {
+    if @people.row(id) is some(child) and child.guardian_ids.has(guardian_id) { result.has(id) }
+  }
+
   @people.all_with_key(it => it.guardian, guardian_id).keys()
+}
+
+// The conversations that they're in, or have left.
+pub fn State.conversation_ids_of(self, person_id: Str) -> List<Text> {
+  claim every id: Text {
+    if @conversations.row(id) is some(it)
+        and (terms.is_member(it, person_id) or it.left_ids.has(person_id)) {
+      result.has(id)
+    }
+  }
+
+  @conversations.all_with_key(it => it.person, person_id).keys()
 }
 
 pub fn State.is_adult(self, id: Str) -> Bool {

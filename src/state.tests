@@ -180,8 +180,17 @@ test "an entry has its real author and time, and is never changed" {
 }
 
 test "nobody in a conversation is taken off the roster" {
-  expect broken_rule("reg", db => db.people.remove(each("kit", "dee")))
+  var sample = sample_state()
+  id = each("kit", "dee")
+  _ = sample.people.update(id, it => it.standing = :invited)
+  expect broken_rule("reg", sample: sample, db => db.people.remove(id))
     == "nobody in a conversation is taken off the roster"
+}
+
+test "only someone who is still invited is taken off the roster" {
+  expect broken_rule("reg", db => db.people.remove("ivy")) is none
+  expect broken_rule("reg", db => db.people.remove(each("kit", "dee", "eve")))
+    == "only someone who is still invited is taken off the roster"
 }
 
 fn write(

@@ -5,6 +5,8 @@ import ./state { Conversation, Seat, State }
 
 // ## People
 
+pub spec fn name_of(db: State, id: Str) -> Text { db.people.row(id)?.name else "" }
+
 pub spec fn is_player(db: State, id: Str) -> Bool {
   db.people.row(id) is some(person) and person.kind == :player
 }
@@ -59,6 +61,15 @@ pub spec fn is_seated(conversation: Conversation, id: Str) -> Bool {
 
 pub spec fn is_member(conversation: Conversation, id: Str) -> Bool {
   conversation.player_ids.has(id) or is_seated(conversation, id)
+}
+
+pub spec fn may_read(db: State, id: Str, conversation: Conversation) -> Bool {
+  is_member(conversation, id) or is_guardian(db, id, conversation.player_ids)
+}
+
+// Whether they may see its subject and who is in it.
+pub spec fn may_know_of(db: State, id: Str, conversation: Conversation) -> Bool {
+  may_read(db, id, conversation) or conversation.left_ids.has(id)
 }
 
 pub spec fn is_open(db: State, seats: [Seat], today: Date) -> Bool {
