@@ -53,6 +53,7 @@ The brief leaves these open. Each says what the app does today.
 - An adult whom a registrar takes out can't come back by themselves, unless they're a guardian. A member can add them again.
 - Taking a guardian off a player's record doesn't take them out of the conversations that they've joined. A registrar does that from the overview.
 - Members see why an adult in their conversation doesn't qualify. Its adults also see the name of every checked adult in the league.
+- A pause lists each single step that would reopen it: an adult joins, comes back, is added or gets a check, or a coach who has no second adult leaves it to another coach. It never suggests that the registrar enable or disable an account, or change someone's household or kind.
 - A message that's refused stays in the box. If the conversation is open, sending it again works. After a reload, its typing counts as having just begun.
 - A subject has up to 120 characters, and a message up to 4,000.
 - An invitation can be withdrawn unless its person is someone's guardian or is in a conversation. Anyone else who goes is disabled, and what they wrote stays.

@@ -51,7 +51,7 @@ export query summary(user: User, db: State, now: Now, id: Text) -> Summary {
     may_join: access.may_join(db, user.id, conversation, today),
     may_leave: is_seated,
     pauses_if_i_leave: supervision.is_open(adults, today)
-      and not supervision.is_open(adults.filter(it => it.id != user.id), today),
+      and not supervision.is_open_without(adults, user.id, today),
     may_add: is_seated,
   }
 }

@@ -153,6 +153,22 @@ test "the second adult leaves, and the coach is told why it's paused and adds a 
   })
 }
 
+test "a coach who has no second adult is told that leaving would reopen it for the other"
+    with test_tabs {
+  play_league(cast => {
+    id = start_with(cast, [cast.maya, cast.leo], [cast.eli, cast.rosa])
+    amend(cast, cast.eli, it => it.check_expires = none)
+
+    // Rosa is Eli's second adult, but lives with Cal.
+    expect remedies(cast.maya, id)
+      == ["Ngozi Okafor guardian_joins", "Eli Novak gets_checked", "Cal Rivera leaves", "1 others"]
+    tab = cast.cal.client.open_tab("/conversations/{id}")
+    expect tab.texts(css(".pause li span")).has("You leave it.")
+    leaves(cast.cal, id)
+    say(cast.eli, id, "I'll take it from here")
+  })
+}
+
 test "the coach picks from the adults who would reopen it" with test_tabs {
   play_league(cast => {
     id = start_with(cast, [cast.maya], [cast.dana])

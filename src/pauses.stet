@@ -8,7 +8,7 @@ import ./state { Conversation, State }
 import ./supervision
 import ./supervision { Adult }
 
-pub type Step = comes_back | guardian_joins | gets_checked
+pub type Step = comes_back | guardian_joins | gets_checked | leaves
 
 // Something that one adult could do, which would be enough by itself.
 pub data Remedy { key adult_id: Text, name: Text, step: Step }
@@ -35,11 +35,15 @@ pub fn explain(db: State, conversation: Conversation, today: Date) -> Pause? {
   unchecked_ids =
     adults.map(it => it.id).filter(id => supervision.opens_with_check(adults, id, today))
 
+  // A coach who has no second adult holds up another who has one.
+  leaving_ids = adults.map(it => it.id).filter(id => supervision.is_open_without(adults, id, today))
+
   Pause {
     lone_coaches: db.names_of(supervision.lone_coaches(adults, today).map(it => it.id)),
     remedies: remedies(db, guardian_ids, :guardian_joins)
       + remedies(db, returning_ids, :comes_back)
-      + remedies(db, unchecked_ids, :gets_checked),
+      + remedies(db, unchecked_ids, :gets_checked)
+      + remedies(db, leaving_ids, :leaves),
     other_count: newcomers.size - guardian_ids.size,
   }
 }

@@ -94,6 +94,10 @@ pub fn opens_with_check(adults: [Adult], id: Str, today: Date) -> Bool {
   )
 }
 
+pub fn is_open_without(adults: [Adult], id: Str, today: Date) -> Bool {
+  is_open(adults.filter(it => it.id != id), today)
+}
+
 // The last day on which the conversation is open if nothing changes, or none if it's paused today.
 pub fn last_open_day(adults: [Adult], today: Date) -> Date? {
   if not is_open(adults, today) { return none }

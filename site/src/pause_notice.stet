@@ -55,6 +55,8 @@ fn remedy_text(remedy: Remedy, is_me: Bool) -> Text {
     (:comes_back, false) => "{remedy.name} chooses to come back."
     (:gets_checked, true) => "The registrar records a current check for you."
     (:gets_checked, false) => "The registrar records a current check for {remedy.name}."
+    (:leaves, true) => "You leave it."
+    (:leaves, false) => "{remedy.name} leaves it."
   }
 }
 
