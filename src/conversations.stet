@@ -10,6 +10,7 @@ import ./seating
 import ./state { Conversation, State }
 import ./supervision
 import ./supervision { Shortfall }
+import ./terms
 
 pub data Member {
   key id: Text,
@@ -36,6 +37,13 @@ pub data Summary {
 }
 
 export query summary(user: User, db: State, now: Now, id: Text) -> Summary {
+  claim succeeds
+    == (db.conversations.row(id) is some(asked) and terms.may_know_of(db, user.id, asked))
+  claim if succeeds {
+    db.conversations.row(id) is some(asked)
+      and result.pause == pauses.explain(db, asked, db.today(now))
+  }
+
   (conversation, today) = (access.conversation(db, user.id, id), db.today(now))
   adults = seating.adults_in(db, conversation.seats)
   is_seated = conversation.has_adult(user.id)

@@ -40,9 +40,19 @@ export mutation join(edit db: State, edit tx: Tx, id: Text) {
 
 // Whom `add` would accept.
 export query addable(user: User, db: State, now: Now, id: Text) -> List<Candidate> {
+  claim if db.conversations.row(id) is some(asked) and terms.is_seated(asked, user.id) {
+    succeeds
+      and (every adult_id: Text {
+        terms.may_be_added(db, adult_id, asked, db.today(now))
+          == any it in result { it.id == adult_id }
+      })
+      and every it in result {
+        it.would_open == terms.opens_with(db, asked.seats, it.id, db.today(now))
+      }
+  }
+
   conversation = access.conversation_to_add_to(db, user.id, id)
-  adults = seating.adults_in(db, conversation.seats)
-  candidates.list(db, conversation.player_ids, adults, db.today(now))
+  candidates.list(db, conversation.player_ids, conversation.seats, db.today(now))
     .filter(it => it.may_be_added and not conversation.left_ids.has(it.id))
 }
 

@@ -28,10 +28,34 @@ pub fn adults_in(db: State, seats: [Seat]) -> List<Adult> {
 }
 
 pub fn is_open(db: State, conversation: Conversation, now: Moment) -> Bool {
-  // The league's rule again, in terms of the saved rows.
   claim result == terms.is_open(db, conversation.seats, db.today(now))
 
-  supervision.is_open(adults_in(db, conversation.seats), db.today(now))
+  are_open(db, conversation.seats, db.today(now))
+}
+
+pub fn are_open(db: State, seats: [Seat], today: Date) -> Bool {
+  // The league's rule again, in terms of the saved rows.
+  claim result == terms.is_open(db, seats, today)
+
+  supervision.is_open(adults_in(db, seats), today)
+}
+
+pub fn opens_with(db: State, seats: [Seat], newcomer_id: Str, today: Date) -> Bool {
+  claim result == terms.opens_with(db, seats, newcomer_id, today)
+
+  supervision.opens_with(adults_in(db, seats), as_adult(newcomer_id, db.person(newcomer_id)), today)
+}
+
+pub fn opens_without(db: State, seats: [Seat], id: Str, today: Date) -> Bool {
+  claim result == terms.opens_without(db, seats, id, today)
+
+  supervision.is_open_without(adults_in(db, seats), id, today)
+}
+
+pub fn opens_with_check(db: State, seats: [Seat], id: Str, today: Date) -> Bool {
+  claim result == terms.opens_with_check(db, seats, id, today)
+
+  supervision.opens_with_check(adults_in(db, seats), id, today)
 }
 
 // Whether each coach in `seats` has a second adult in `witnesses`.
@@ -61,6 +85,8 @@ pub fn is_guardian(db: State, adult_id: Str, player_ids: [Text]) -> Bool {
 }
 
 pub fn guardian_ids(db: State, player_ids: [Text]) -> List<Text> {
+  claim every id: Text { result.has(id) == terms.is_guardian(db, id, player_ids) }
+
   without_repeats(player_ids.flat_map(id => db.person(id).guardian_ids))
 }
 

@@ -1,5 +1,6 @@
 // A coach starts a conversation.
 import calls
+import time { Date }
 import extra/text_order
 import server/backend { Now, Tx, User }
 import ../share/writing { Subject }
@@ -10,7 +11,6 @@ import ./candidates { Candidate }
 import ./lists { without_repeats }
 import ./seating
 import ./state { Conversation, Seat, State }
-import ./supervision
 import ./terms
 
 pub data Player { key id: Text, name: Text, household: Text }
@@ -35,19 +35,30 @@ export query second_adults(
   now: Now,
   player_ids: List<Text>,
 ) -> List<Candidate> {
+  claim if succeeds and not player_ids.is_empty() {
+    every id: Text {
+      (any it in result { it.id == id and it.would_open })
+        == terms.are_acceptable(db, user.id, player_ids, [id], db.today(now))
+    }
+  }
+
   access.check_is_coach(db, user.id)
   if player_ids.is_empty() { return [] }
-  coach = seating.as_adult(user.id, db.person(user.id))
-  candidates.list(db, checked_players(db, player_ids), [coach], db.today(now))
+  candidates.list(db, checked_players(db, player_ids), first_seats([user.id]), db.today(now))
     .filter(it => it.would_open or not it.guardian_of.is_empty())
 }
 
 // Whether these adults, taken together, would do. One of them may be a coach who needs another.
 export query is_acceptable(user: User, db: State, now: Now, adult_ids: List<Text>) -> Bool {
+  claim if succeeds and every id in adult_ids { terms.is_adult(db, id) } {
+    result == terms.is_open_for(db, user.id, adult_ids, db.today(now))
+  }
+
   access.check_is_coach(db, user.id)
   known_ids = without_repeats([user.id] + adult_ids).filter(id => db.is_adult(id))
   seats = first_seats(known_ids)
-  supervision.is_open(seating.adults_in(db, seats), db.today(now))
+  proof seats_are_theirs(db, seats, user.id, adult_ids, db.today(now))
+  seating.are_open(db, seats, db.today(now))
 }
 
 pub data Plan { subject: Subject, player_ids: List<Text>, adult_ids: List<Text> }
@@ -55,9 +66,23 @@ pub data Plan { subject: Subject, player_ids: List<Text>, adult_ids: List<Text> 
 // Returns the new conversation's id. It has to be open from the start, since even its subject is
 // something that the coach says to the players.
 export mutation start(edit db: State, edit tx: Tx, plan: Plan) -> Text {
+  spec coach_id = (old tx).user_id
+  claim succeeds
+    == (terms.is_coach(old db, coach_id)
+      and not plan.player_ids.is_empty()
+      and (every it in plan.player_ids { is_playing(old db, it) })
+      and terms.are_acceptable(
+        old db,
+        coach_id,
+        plan.player_ids,
+        plan.adult_ids,
+        (old db).today((old tx).now),
+      ))
+
   access.check_is_coach(db, tx.user_id)
   player_ids = checked_players(db, plan.player_ids)
   seats = checked_seats(db, tx, player_ids, plan.adult_ids)
+  proof seats_are_theirs(db, seats, tx.user_id, plan.adult_ids, db.today(tx.now))
   conversation = Conversation { subject: plan.subject, player_ids, seats }
   if not seating.is_open(db, conversation, tx.now) {
     fail calls.invalid(
@@ -80,7 +105,18 @@ fn is_playing(db: State, id: Str) -> Bool {
 
 fn checked_players(db: State, ids: [Text]) -> List<Text> {
   claim if succeeds {
-    not result.is_empty() and every id in result { terms.is_player(db, id) }
+    every id: Text {
+      terms.is_guardian(db, id, result) == terms.is_guardian(db, id, ids)
+    }
+  }
+
+  claim succeeds == (not ids.is_empty() and every id in ids { is_playing(db, id) })
+  claim if succeeds {
+    not result.is_empty() and every id: Text { result.has(id) == ids.has(id) }
+  }
+
+  claim if succeeds {
+    every id in result { terms.is_player(db, id) }
   }
 
   if ids.is_empty() { fail calls.invalid("Choose at least one player.") }
@@ -93,6 +129,16 @@ fn checked_players(db: State, ids: [Text]) -> List<Text> {
 
 // The coach's seat, and one for each of these adults.
 fn checked_seats(db: State, tx: Tx, player_ids: [Text], adult_ids: [Text]) -> List<Seat> {
+  claim succeeds == every id in adult_ids {
+    id == tx.user_id or terms.is_welcome(db, id, player_ids, db.today(tx.now))
+  }
+
+  claim if succeeds {
+    every id: Text {
+      terms.has_seat(result, id) == (id == tx.user_id or adult_ids.has(id))
+    }
+  }
+
   today = db.today(tx.now)
   other_ids = without_repeats(adult_ids).filter(id => id != tx.user_id)
   if not other_ids.all(id => seating.is_welcome(db, id, player_ids, today)) {
@@ -105,5 +151,30 @@ fn checked_seats(db: State, tx: Tx, player_ids: [Text], adult_ids: [Text]) -> Li
 }
 
 fn first_seats(adult_ids: [Text]) -> List<Seat> {
+  claim every id: Text { terms.has_seat(result, id) == adult_ids.has(id) }
+
   adult_ids.map(adult_id => Seat { adult_id, since: 0 })
+}
+
+proof fn seats_are_theirs(
+  db: State,
+  seats: [Seat],
+  coach_id: Text,
+  adult_ids: [Text],
+  today: Date,
+) {
+  claim if every id: Text {
+    terms.has_seat(seats, id) == (id == coach_id or adult_ids.has(id))
+  } {
+    terms.is_open(db, seats, today) == terms.is_open_for(db, coach_id, adult_ids, today)
+  }
+
+  if every id: Text {
+    terms.has_seat(seats, id) == (id == coach_id or adult_ids.has(id))
+  } {
+    prove terms.has_seat(seats, coach_id)
+    prove every id in adult_ids { terms.has_seat(seats, id) }
+    prove every seat in seats { terms.has_seat(seats, seat.adult_id) }
+    prove every seat in seats { seat.adult_id == coach_id or adult_ids.has(seat.adult_id) }
+  }
 }

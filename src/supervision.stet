@@ -80,6 +80,19 @@ pub fn shortfall_among(adult: Adult, adults: [Adult], today: Date) -> Shortfall?
 
 // Whether the conversation would be open with `newcomer` in it too.
 pub fn opens_with(adults: [Adult], newcomer: Adult, today: Date) -> Bool {
+  claim result
+    == ((if newcomer.is_coaching() {
+      any second in adults { qualifies(second, newcomer, today) }
+    } else {
+      any coach in adults { coach.is_coaching() }
+    })
+      and every coach in adults {
+        if coach.is_coaching() {
+          qualifies(newcomer, coach, today)
+            or any second in adults { qualifies(second, coach, today) }
+        }
+      })
+
   var together = List<Adult>()
   together.extend(adults)
   together.push(newcomer)
@@ -95,6 +108,13 @@ pub fn opens_with_check(adults: [Adult], id: Str, today: Date) -> Bool {
 }
 
 pub fn is_open_without(adults: [Adult], id: Str, today: Date) -> Bool {
+  claim result
+    == ((any coach in adults { coach.id != id and coach.is_coaching() }) and every coach in adults {
+      if coach.id != id and coach.is_coaching() {
+        any second in adults { second.id != id and qualifies(second, coach, today) }
+      }
+    })
+
   is_open(adults.filter(it => it.id != id), today)
 }
 

@@ -55,8 +55,12 @@ pub spec fn is_welcome(db: State, id: Str, player_ids: [Text], today: Date) -> B
 
 // ## Conversations
 
+pub spec fn has_seat(seats: [Seat], id: Str) -> Bool {
+  any seat in seats { seat.adult_id == id }
+}
+
 pub spec fn is_seated(conversation: Conversation, id: Str) -> Bool {
-  any seat in conversation.seats { seat.adult_id == id }
+  has_seat(conversation.seats, id)
 }
 
 pub spec fn is_member(conversation: Conversation, id: Str) -> Bool {
@@ -143,4 +147,70 @@ pub spec fn may_be_added(db: State, id: Str, conversation: Conversation, today: 
   not is_seated(conversation, id)
     and not conversation.left_ids.has(id)
     and is_welcome(db, id, conversation.player_ids, today)
+}
+
+// ## Whether it would be open after one step
+
+pub spec fn opens_with(db: State, seats: [Seat], newcomer_id: Str, today: Date) -> Bool {
+  (if is_active_coach(db, newcomer_id) {
+    any second in seats { is_second_adult(db, second.adult_id, newcomer_id, today) }
+  } else {
+    any coach in seats { is_active_coach(db, coach.adult_id) }
+  })
+    and every coach in seats {
+      if is_active_coach(db, coach.adult_id) {
+        is_second_adult(db, newcomer_id, coach.adult_id, today)
+          or any second in seats { is_second_adult(db, second.adult_id, coach.adult_id, today) }
+      }
+    }
+}
+
+pub spec fn opens_without(db: State, seats: [Seat], id: Str, today: Date) -> Bool {
+  (any coach in seats { coach.adult_id != id and is_active_coach(db, coach.adult_id) })
+    and every coach in seats {
+      if coach.adult_id != id and is_active_coach(db, coach.adult_id) {
+        any second in seats {
+          second.adult_id != id and is_second_adult(db, second.adult_id, coach.adult_id, today)
+        }
+      }
+    }
+}
+
+pub spec fn opens_with_check(db: State, seats: [Seat], id: Str, today: Date) -> Bool {
+  (any coach in seats { is_active_coach(db, coach.adult_id) }) and every coach in seats {
+    if is_active_coach(db, coach.adult_id) {
+      any second in seats {
+        can_sign_in(db, second.adult_id)
+          and live_apart(db, second.adult_id, coach.adult_id)
+          and (second.adult_id == id or is_checked(db, second.adult_id, today))
+      }
+    }
+  }
+}
+
+// ## Starting one
+
+// Whether a conversation that had this coach and these other adults would be open.
+pub spec fn is_open_for(db: State, coach_id: Str, adult_ids: [Text], today: Date) -> Bool {
+  (is_active_coach(db, coach_id) or any id in adult_ids { is_active_coach(db, id) })
+    and (if is_active_coach(db, coach_id) {
+      any second in adult_ids { is_second_adult(db, second, coach_id, today) }
+    })
+    and every id in adult_ids {
+      if is_active_coach(db, id) {
+        is_second_adult(db, coach_id, id, today)
+          or any second in adult_ids { is_second_adult(db, second, id, today) }
+      }
+    }
+}
+
+pub spec fn are_acceptable(
+  db: State,
+  coach_id: Str,
+  player_ids: [Text],
+  adult_ids: [Text],
+  today: Date,
+) -> Bool {
+  (every id in adult_ids { id == coach_id or is_welcome(db, id, player_ids, today) })
+    and is_open_for(db, coach_id, adult_ids, today)
 }
