@@ -18,16 +18,21 @@ pub data Overseen { key id: Text, members: List<Member>, former: List<Member>, s
 
 // The newest come first.
 export query list(_: Staff, db: State, now: Now) -> List<Overseen> {
+  claim succeeds and every it in result { overseen(db, it.id, db.today(now)) == it }
+
   today = db.today(now)
-  db.conversations.all().reversed().map(row => {
-    conversation = row.value()
-    Overseen {
-      id: row.key(),
-      members: conversations.members_of(db, conversation, today),
-      former: conversation.left_ids.map(id => conversations.plain_member(db, id)),
-      status: status_of(db, seating.adults_in(db, conversation.seats), today),
-    }
-  })
+  db.conversations.all().reversed().keys().filter_map(id => overseen(db, id, today))
+}
+
+// privacy.stet proves that this doesn't depend on any subject.
+pub fn overseen(db: State, id: Text, today: Date) -> Overseen? {
+  conversation = try db.conversations.get(id)
+  Overseen {
+    id,
+    members: conversations.members_of(db, conversation, today),
+    former: conversation.left_ids.map(adult_id => conversations.plain_member(db, adult_id)),
+    status: status_of(db, seating.adults_in(db, conversation.seats), today),
+  }
 }
 
 fn status_of(db: State, adults: [supervision.Adult], today: Date) -> Status {

@@ -61,6 +61,33 @@ test "only its readers can tell what's been said in a conversation" with scenari
   })
 }
 
+// Rosa was in it until a registrar took her out, and Leo is another player of the same coach.
+test "only those who belong to a conversation can tell what its subject is" with scenarios {
+  set_time_limit(5m)
+  two_worlds.run(play, worlds => {
+    cast = assemble()
+    plan = Plan {
+      subject: "Nerves",
+      player_ids: [cast.maya.id],
+      adult_ids: [cast.dana.id, cast.rosa.id],
+    }
+
+    _ = worlds.secretly_either(
+      owner: cast.cal.client,
+      outsiders: [cast.registrar, cast.eli.client, cast.leo.client, cast.rosa.client, anonymous()],
+      () => cast.cal.client.post_call(Server.starting.start(plan)),
+      () => cast.cal.client.post_call(Server.starting.start(Plan {
+        ..plan,
+        subject: "A word about your boots",
+      })),
+    )
+    id = cast.cal.client.send(Server.inbox.list())[0].id
+    cast.registrar.send(Server.oversight.take_out(id, cast.rosa.id))
+    leaves(cast.dana, id)
+    have_coach_start(cast, cast.eli)
+  })
+}
+
 // The tests above can't make up this call, since its inputs have to agree with one another.
 fn have_coach_start(cast: Cast, coach: Actor) {
   plan = Plan { subject: "Hello", player_ids: [cast.maya.id], adult_ids: [cast.ngozi.id] }
