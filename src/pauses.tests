@@ -1,62 +1,12 @@
 // These try each step for real, in random leagues, and compare what works with what's named.
 import random
 import server/backend
-import server/saved_state { Tx }
-import ../share/roster { Name, Standing }
-import ./cast { day }
 import ./membership
 import ./messages
+import ./random_leagues { adult_ids, can_sign_in, random_league, talk_in, today, tx_of }
 import ./starting { Plan }
-import ./state { Person, Seat }
 
-const adult_ids: List<Text> = ["ann", "bo", "cy", "di", "ed", "flo"]
 const leagues_per_seed = 5
-
-fn tx_of(id: Str) -> Tx { saved_state.fake_tx(id, Moment.epoch()) }
-fn today() -> Date { day("1970-01-01") }
-
-// Six adults share three households, and the conversation "talk" has one player or two.
-fn random_league(edit rng: random.Rng) -> State {
-  checks: List<Date?> = [none, day("1969-12-31"), today(), day("1971-01-01")]
-  standings: List<Standing> = [:active, :active, :active, :active, :invited, :disabled]
-  var db = State {}
-  var talk = Conversation { subject: "Practice", player_ids: ["kit"], seats: [], entry_count: 1 }
-  if rng.below(2) == 0 { talk.player_ids.push("pip") }
-
-  for id in adult_ids {
-    db.people.insert(id, Person {
-      name: Name.of(id) else never,
-      kind: if rng.below(2) == 0 { :coach } else { :adult },
-      standing: standings[rng.below(standings.size)],
-      household_id: "home {rng.below(3)}",
-      check_expires: checks[rng.below(checks.size)],
-    })
-
-    match rng.below(5) {
-      0 | 1 => talk.seats.push(Seat { adult_id: id, since: 0 })
-      2 => talk.left_ids.push(id)
-      else => {}
-    }
-  }
-
-  for id in ["kit", "pip"] {
-    guardian_ids = adult_ids.filter(_ => rng.below(4) == 0)
-    name = Name.of(id) else never
-    db.people.insert(id, Person {
-      name,
-      kind: :player,
-      standing: :active,
-      household_id: "home 0",
-      guardian_ids,
-    })
-  }
-
-  db.conversations.insert("talk", talk)
-  db
-}
-
-fn talk_in(db: State) -> Conversation { db.conversations.get("talk") else never }
-fn can_sign_in(db: State, id: Str) -> Bool { db.person(id).standing is :active }
 
 fn takes_messages(league: State) -> Bool {
   var db = copy league

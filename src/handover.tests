@@ -1,0 +1,78 @@
+// Adults come and go at random while Kit types. The model keeps no entry numbers. It just remembers
+// who has been watching since Kit began, so it checks what the claims take those numbers to mean.
+import random
+import server/backend
+import ./membership
+import ./messages { Content }
+import ./random_leagues { adult_ids, can_sign_in, random_league, talk_in, today, tx_of }
+
+fn is_coaching(db: State, id: Str) -> Bool { db.person(id).kind is :coach and can_sign_in(db, id) }
+
+fn is_second_for(db: State, id: Str, coach_id: Str) -> Bool {
+  can_sign_in(db, id)
+    and db.person(id).household_id != db.person(coach_id).household_id
+    and db.person(id).check_expires is some(last_day)
+    and last_day >= today()
+}
+
+fn seconds_among(db: State, present: [Text]) -> List<Text> {
+  present.filter(
+    id => present.any(coach => is_coaching(db, coach) and is_second_for(db, id, coach))
+  )
+}
+
+fn are_watched(db: State, present: [Text], watching: [Text]) -> Bool {
+  coaches = present.filter(id => is_coaching(db, id))
+  not coaches.is_empty() and coaches.all(coach => watching.any(id => is_second_for(db, id, coach)))
+}
+
+test "a message is sent just if its second adults watched throughout, and a guardian reads it all" (
+  seed: u64,
+) {
+  var rng = random.new(seed)
+  var db = random_league(edit rng)
+  _ = db.people.update("kit", it => it.guardian_ids = ["flo"])
+  var present = talk_in(db).seats.map(it => it.adult_id)
+  var watching = copy present, typed_from = talk_in(db).entry_count
+  var story: List<Content> = [:notice("ann started the conversation.")]
+
+  for _ in 0..40 {
+    id = adult_ids[rng.below(adult_ids.size)]
+    var tx = tx_of(id)
+    match rng.below(5) {
+      0 => {
+        membership.leave(edit db, edit tx, "talk") catch _ { continue }
+        was_second = seconds_among(db, present).has(id)
+        present.retain(it => it != id)
+        successors = if are_watched(db, present, present) { seconds_among(db, present) } else { [] }
+        watching.retain(it => it != id and (not was_second or successors.has(it)))
+        story.push(:notice("{id} left."))
+      }
+      1 => {
+        membership.join(edit db, edit tx, "talk") catch _ { continue }
+        present.push(id)
+        story.push(:notice("{id} joined."))
+      }
+      2 => {
+        added_id = adult_ids[rng.below(adult_ids.size)]
+        membership.add(edit db, edit tx, "talk", added_id) catch _ { continue }
+        present.push(added_id)
+        story.push(:notice("{id} added {added_id}."))
+      }
+      3 => _ = db.people.update(
+        id,
+        it => it.check_expires = if rng.below(3) == 0 { none } else { today() },
+      )
+      else => {
+        tx = tx_of("kit")
+        is_sent = messages.post(edit db, edit tx, "talk", typed_from, "Hello") succeeds
+        expect is_sent == are_watched(db, present, watching)
+        if is_sent { story.push(:message("Hello", seconds_among(db, present))) }
+        (watching, typed_from) = (copy present, talk_in(db).entry_count)
+      }
+    }
+  }
+
+  shown = messages.timeline(backend.fake_user("flo"), db, "talk", 100)
+  expect shown.lines.map(it => it.content) == story
+}
