@@ -37,10 +37,14 @@ test "a message is sent just if its second adults watched throughout, and a guar
   var story: List<Content> = [:notice("ann started the conversation.")]
 
   for _ in 0..40 {
+    var trial = copy db, tx = tx_of("kit")
+    would_be_sent = messages.post(edit trial, edit tx, "talk", typed_from, "Hello") succeeds
+    expect would_be_sent == are_watched(db, present, watching)
+
     id = adult_ids[rng.below(adult_ids.size)]
-    var tx = tx_of(id)
-    match rng.below(5) {
-      0 => {
+    tx = tx_of(id)
+    match rng.below(7) {
+      0 | 1 => {
         membership.leave(edit db, edit tx, "talk") catch _ { continue }
         was_second = seconds_among(db, present).has(id)
         present.retain(it => it != id)
@@ -48,26 +52,27 @@ test "a message is sent just if its second adults watched throughout, and a guar
         watching.retain(it => it != id and (not was_second or successors.has(it)))
         story.push(:notice("{id} left."))
       }
-      1 => {
+      2 => {
         membership.join(edit db, edit tx, "talk") catch _ { continue }
         present.push(id)
         story.push(:notice("{id} joined."))
       }
-      2 => {
+      3 => {
         added_id = adult_ids[rng.below(adult_ids.size)]
         membership.add(edit db, edit tx, "talk", added_id) catch _ { continue }
         present.push(added_id)
         story.push(:notice("{id} added {added_id}."))
       }
-      3 => _ = db.people.update(
+      4 | 5 => _ = db.people.update(
         id,
         it => it.check_expires = if rng.below(3) == 0 { none } else { today() },
       )
       else => {
-        tx = tx_of("kit")
-        is_sent = messages.post(edit db, edit tx, "talk", typed_from, "Hello") succeeds
-        expect is_sent == are_watched(db, present, watching)
-        if is_sent { story.push(:message("Hello", seconds_among(db, present))) }
+        if would_be_sent {
+          db = trial
+          story.push(:message("Hello", seconds_among(db, present)))
+        }
+
         (watching, typed_from) = (copy present, talk_in(db).entry_count)
       }
     }
