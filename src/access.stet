@@ -78,6 +78,12 @@ fn family_conversation_ids(db: State, user_id: Str) -> List<Text> {
 
   var family = db.children_of(user_id)
   family.push(user_id)
+  prove every id: Text {
+    if db.conversations.row(id) is some(it) and terms.may_know_of(db, user_id, it) {
+      any person_id in family { terms.is_member(it, person_id) or it.left_ids.has(person_id) }
+    }
+  }
+
   family.flat_map(id => db.conversation_ids_of(id))
 }
 

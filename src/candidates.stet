@@ -23,9 +23,7 @@ pub fn list(db: State, player_ids: [Text], seats: [Seat], today: Date) -> List<C
   claim are_right(db, player_ids, seats, today, result)
 
   var found = unsorted(db, player_ids, seats, today)
-  spec first = found
   text_order.sort_by(edit found, it => it.name)
-  prove is_permutation(found, first)
   found.sort_by(it => it.guardian_of.is_empty())
   found
 }

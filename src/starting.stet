@@ -35,6 +35,7 @@ export query second_adults(
   now: Now,
   player_ids: List<Text>,
 ) -> List<Candidate> {
+  claim succeeds == (terms.is_coach(db, user.id) and every id in player_ids { is_playing(db, id) })
   claim if succeeds and not player_ids.is_empty() {
     every id: Text {
       (any it in result { it.id == id and it.would_open })
@@ -44,12 +45,15 @@ export query second_adults(
 
   access.check_is_coach(db, user.id)
   if player_ids.is_empty() { return [] }
-  candidates.list(db, checked_players(db, player_ids), first_seats([user.id]), db.today(now))
+  (seats, today) = (first_seats([user.id]), db.today(now))
+  proof one_adult_is_enough(db, seats, user.id, today)
+  candidates.list(db, checked_players(db, player_ids), seats, today)
     .filter(it => it.would_open or not it.guardian_of.is_empty())
 }
 
 // Whether these adults, taken together, would do. One of them may be a coach who needs another.
 export query is_acceptable(user: User, db: State, now: Now, adult_ids: List<Text>) -> Bool {
+  claim succeeds == terms.is_coach(db, user.id)
   claim if succeeds and every id in adult_ids { terms.is_adult(db, id) } {
     result == terms.is_open_for(db, user.id, adult_ids, db.today(now))
   }
@@ -100,6 +104,8 @@ export mutation start(edit db: State, edit tx: Tx, plan: Plan) -> Text {
 
 // A player who hasn't accepted their invitation counts, since their guardians can read meanwhile.
 fn is_playing(db: State, id: Str) -> Bool {
+  claim result == (terms.is_player(db, id) and db.people.row(id)?.standing != :disabled)
+
   db.people.get(id) is some(person) and person.kind is :player and person.standing is not :disabled
 }
 
@@ -176,5 +182,12 @@ proof fn seats_are_theirs(
     prove every id in adult_ids { terms.has_seat(seats, id) }
     prove every seat in seats { terms.has_seat(seats, seat.adult_id) }
     prove every seat in seats { seat.adult_id == coach_id or adult_ids.has(seat.adult_id) }
+  }
+}
+
+proof fn one_adult_is_enough(db: State, seats: [Seat], coach_id: Text, today: Date) {
+  require seats.size == 1 and seats[0].adult_id == coach_id
+  claim every id: Text {
+    terms.opens_with(db, seats, id, today) == terms.is_open_for(db, coach_id, [id], today)
   }
 }
