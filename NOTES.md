@@ -13,11 +13,12 @@ The brief leaves these open. Each says what the app does today.
 **Conversations**
 - No message is saved unless every coach in the conversation has a second adult in it at that moment. That goes for everyone's messages, and not just the coach's.
 - A second adult has a current background check, lives in a different household from the coach, and can sign in.
-- Only a coach starts a conversation, and it has its second adult from the start.
+- Only a coach starts a conversation. From the start it has that coach, a second adult and at least one player. Its players are all players, and its adults all adults.
 - A message is refused if its second adult left while it was being typed, even if someone has taken their place.
 - Only members write, and only in their own name.
 - Any adult may leave, at any time. Nobody else can put them back, unless a registrar has since taken them out.
 - An adult can only be added if they can sign in, and have a current check or are a guardian of a player in it.
+- Each change of adults leaves a notice, and each notice is true. A message names the second adults who were there when it was sent, apart from its writer.
 - Nothing that's been said is ever edited or deleted, and a conversation's players never change.
 
 **Who sees what**
