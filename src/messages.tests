@@ -161,6 +161,44 @@ test "a message is refused if its second adult left, even if an adult who stayed
   })
 }
 
+test "a message is refused if its second adult left, even if they'd stopped counting by then" {
+  play_league(cast => {
+    id = start_with(cast, [cast.maya], [cast.dana, cast.ben])
+    typed_from = begin_typing(cast.maya, id)
+    match each(0..3) {
+      0 => {
+        amend(cast, cast.dana, it => it.check_expires = none)
+        leaves(cast.dana, id)
+      }
+      1 => {
+        cast.registrar.send(Server.logins.set_disabled(cast.dana.id, true))
+        cast.registrar.send(Server.oversight.take_out(id, cast.dana.id))
+      }
+      else => {
+        leaves(cast.cal, id)  // With no coach, she's nobody's second adult.
+        leaves(cast.dana, id)
+        joins(cast.cal, id)
+      }
+    }
+
+    amend(cast, cast.ben, it => it.check_expires = day("2029-03-10"))
+    expect say(cast.maya, id, "Hello", typed_from: typed_from) fails e
+      and e.code == "second_adult_changed"
+    say(cast.maya, id, "Hello")
+  })
+}
+
+test "a message goes through if its second adult stayed, though another adult left" {
+  play_league(cast => {
+    id = start_with(cast, [cast.maya], [cast.dana, cast.ben])
+    typed_from = begin_typing(cast.maya, id)
+    leaver = each(cast.ben, cast.cal)
+    leaves(leaver, id)
+    joins(leaver, id)
+    say(cast.maya, id, "Hello", typed_from: typed_from)
+  })
+}
+
 test "a message goes through if another second adult was there the whole time" {
   play_league(cast => {
     id = start_with(cast, [cast.maya], [cast.dana])
