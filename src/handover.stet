@@ -24,7 +24,7 @@ pub fn vacate(db: State, edit conversation: Conversation, adult_id: Str, now: Mo
   claim every seat in conversation.seats {
     before.seats.has(seat)
       or (terms.is_second_among(db, adult_id, before.seats, today)
-        and not terms.takes_over(db, seat.adult_id, conversation.seats, today))
+        and not terms.is_watching(db, seat.adult_id, conversation.seats, today))
   }
 
   was_second = seating.second_adult_ids(db, conversation.seats, db.today(now)).has(adult_id)
@@ -47,7 +47,7 @@ proof fn same_adults_take_over(db: State, seats: [Seat], others: [Seat], today: 
   }
 
   claim every id: Text {
-    terms.takes_over(db, id, seats, today) == terms.takes_over(db, id, others, today)
+    terms.is_watching(db, id, seats, today) == terms.is_watching(db, id, others, today)
   }
 }
 
@@ -68,7 +68,7 @@ fn marked(seats: [Seat], successor_ids: [Text], number: Size) -> List<Seat> {
 // does.
 pub fn successor_ids(db: State, conversation: Conversation, now: Moment) -> List<Text> {
   claim every id: Text {
-    result.has(id) == terms.takes_over(db, id, conversation.seats, db.today(now))
+    result.has(id) == terms.is_watching(db, id, conversation.seats, db.today(now))
   }
 
   if not seating.is_open(db, conversation, now) { return [] }

@@ -6,6 +6,10 @@ import ./membership
 import ./messages { Content }
 import ./random_leagues { adult_ids, can_sign_in, random_league, talk_in, today, tx_of }
 
+const leagues_per_seed = 60
+
+fn present_in(db: State) -> List<Text> { talk_in(db).seats.map(it => it.adult_id) }
+
 fn is_coaching(db: State, id: Str) -> Bool { db.person(id).kind is :coach and can_sign_in(db, id) }
 
 fn is_second_for(db: State, id: Str, coach_id: Str) -> Bool {
@@ -32,7 +36,7 @@ test "a message is sent just if its second adults watched throughout, and a guar
   var rng = random.new(seed)
   var db = random_league(edit rng)
   _ = db.people.update("kit", it => it.guardian_ids = ["flo"])
-  var present = talk_in(db).seats.map(it => it.adult_id)
+  var present = present_in(db)
   var watching = copy present, typed_from = talk_in(db).entry_count
   var story: List<Content> = [:notice("ann started the conversation.")]
 
@@ -80,4 +84,40 @@ test "a message is sent just if its second adults watched throughout, and a guar
 
   shown = messages.timeline(backend.fake_user("flo"), db, "talk", 100)
   expect shown.lines.map(it => it.content) == story
+}
+
+// This knows nothing of how a departure is remembered, or of what has become of the leaver.
+test "no message outlasts its second adult, unless another was one too when they left" (seed: u64) {
+  var rng = random.new(seed)
+  for _ in 0..leagues_per_seed {
+    var db = random_league(edit rng)
+    (began_with, typed_from) = (seconds_among(db, present_in(db)), talk_in(db).entry_count)
+    if began_with.is_empty() { continue }
+    first_ids = present_in(db)
+    var cover = copy first_ids
+
+    for _ in 0..20 {
+      id = first_ids[rng.below(first_ids.size)]
+      var tx = tx_of(id)
+      match rng.below(4) {
+        0 => {
+          seconds = seconds_among(db, present_in(db))
+          membership.leave(edit db, edit tx, "talk") catch _ { continue }
+          cover.retain(it => it != id and (seconds.has(it) or not began_with.has(id)))
+        }
+        1 => membership.join(edit db, edit tx, "talk") catch _ { continue }
+        else => _ = db.people.update(id, it => {
+          it.check_expires = if it.check_expires is none { today() } else { none }
+          it.standing = if rng.below(6) == 0 { :disabled } else { :active }
+          it.household_id = "home {rng.below(3)}"
+        })
+      }
+
+      var trial = copy db
+      tx = tx_of("kit")
+      if messages.post(edit trial, edit tx, "talk", typed_from, "Hello") succeeds {
+        expect seconds_among(db, present_in(db)).any(it => cover.has(it))
+      }
+    }
+  }
 }

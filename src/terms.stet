@@ -91,20 +91,34 @@ pub spec fn is_second_among(db: State, id: Str, seats: [Seat], today: Date) -> B
   }
 }
 
-// If a second adult has gone from `previous`, each of `seats` takes over or is marked as not able
-// to.
+// If any adult has gone from `previous`, each of `seats` keeps watch or is marked as falling short.
+// Whoever has gone may have been a second adult when someone began to type, even if they aren't now.
 pub spec fn is_handed_over(db: State, previous: Conversation, seats: [Seat], today: Date) -> Bool {
   every gone in previous.seats {
-    if is_second_among(db, gone.adult_id, previous.seats, today)
-        and every seat in seats { seat.adult_id != gone.adult_id } {
+    if every seat in seats { seat.adult_id != gone.adult_id } {
       every seat in seats {
-        takes_over(db, seat.adult_id, seats, today) or seat.fell_short_at >= previous.entry_count
+        keeps_watch(db, seat.adult_id, gone.adult_id, previous.seats, seats, today)
+          or seat.fell_short_at >= previous.entry_count
       }
     }
   }
 }
 
-pub spec fn takes_over(db: State, id: Str, seats: [Seat], today: Date) -> Bool {
+// Whether they're watching once `gone_id` has gone, or were until then and didn't rely on them.
+pub spec fn keeps_watch(
+  db: State,
+  id: Str,
+  gone_id: Str,
+  before: [Seat],
+  after: [Seat],
+  today: Date,
+) -> Bool {
+  is_watching(db, id, after, today)
+    or (is_watching(db, id, before, today) and not is_second_among(db, gone_id, before, today))
+}
+
+// Whether they're a second adult, and the conversation is open.
+pub spec fn is_watching(db: State, id: Str, seats: [Seat], today: Date) -> Bool {
   is_open(db, seats, today) and is_second_among(db, id, seats, today)
 }
 
