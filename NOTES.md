@@ -7,7 +7,7 @@ The brief leaves these open. Each says what the app does today.
 2. **Does the coach need a current check?** Not to write, since the brief asks that only of the second adult. The registrar's overview lists the coaches who lack one.
 3. **What if there are two coaches?** Each needs a second adult, and they can be each other's. So a checked coach covers an unchecked one, but then needs someone else.
 4. **What if the coach leaves?** The conversation pauses, since the adult who stays would be alone with the player.
-5. **What if one of two second adults leaves while a message is being typed?** The message is sent, since the other was there throughout. But it's refused if the adult who stayed only came to qualify after the other had gone, as when the registrar records their check to end a pause.
+5. **What if one of two second adults leaves while a message is being typed?** The message is sent, since the other was there throughout. But it's refused if the adult who stayed only came to qualify after any adult had gone, as when the registrar records their check to end a pause.
 
 ## Rules that always hold
 **Conversations**

@@ -97,10 +97,11 @@ pub fn handovers_are_remembered(before: State, after: State, tx: Tx) -> Bool {
 fn is_handed_over(db: State, previous: Conversation, next: Conversation, now: Moment) -> Bool {
   claim result == terms.is_handed_over(db, previous, next.seats, db.today(now))
 
-  second_ids = seating.second_adult_ids(db, previous.seats, db.today(now))
-  if second_ids.all(id => next.has_adult(id)) { return true }
-  successor_ids = handover.successor_ids(db, next, now)
-  next.seats.all(it => successor_ids.has(it.adult_id) or it.fell_short_at >= previous.entry_count)
+  previous.seats.all(gone => {
+    if next.has_adult(gone.adult_id) { return true }
+    keeper_ids = handover.keeper_ids(db, gone.adult_id, previous.seats, next.seats, db.today(now))
+    next.seats.all(it => keeper_ids.has(it.adult_id) or it.fell_short_at >= previous.entry_count)
+  })
 }
 
 pub fn entries_are_truthful(before: State, after: State, tx: Tx) -> Bool {

@@ -1,11 +1,11 @@
-// When a second adult goes, only those who could take over right then cover what's being typed.
+// When an adult goes, only those who are watching right then cover what's being typed.
 import time { Date }
 import ./seating
 import ./state { Conversation, Seat, State }
 import ./terms
 
-// Takes an adult's seat away, at the entry that's recorded next. If they were a second adult, those
-// who can't take over now are marked, so that qualifying later doesn't cover what's being typed.
+// Takes an adult's seat away, at the entry that's recorded next. Those who don't keep watch are
+// marked, so that qualifying later doesn't cover what's being typed.
 pub fn vacate(db: State, edit conversation: Conversation, adult_id: Str, now: Moment) {
   spec before = old conversation
   spec today = db.today(now)
@@ -23,21 +23,23 @@ pub fn vacate(db: State, edit conversation: Conversation, adult_id: Str, now: Mo
   // Nobody else is marked, which would refuse messages for no reason.
   claim every seat in conversation.seats {
     before.seats.has(seat)
-      or (terms.is_second_among(db, adult_id, before.seats, today)
-        and not terms.is_watching(db, seat.adult_id, conversation.seats, today))
+      or (terms.is_seated(before, adult_id)
+        and not terms.keeps_watch(
+          db, seat.adult_id, adult_id, before.seats, conversation.seats, today,
+        ))
   }
 
-  was_second = seating.second_adult_ids(db, conversation.seats, db.today(now)).has(adult_id)
-  conversation.unseat(adult_id)
-  if not was_second { return }
+  if not conversation.has_adult(adult_id) { return }
 
+  earlier_seats = copy conversation.seats
+  conversation.unseat(adult_id)
   spec remaining = conversation.seats
-  conversation.seats =
-    marked(conversation.seats, successor_ids(db, conversation, now), conversation.entry_count)
-  proof same_adults_take_over(db, remaining, conversation.seats, today)
+  watching_ids = keeper_ids(db, adult_id, earlier_seats, conversation.seats, db.today(now))
+  conversation.seats = marked(conversation.seats, watching_ids, conversation.entry_count)
+  proof same_adults_watch(db, remaining, conversation.seats, today)
 }
 
-proof fn same_adults_take_over(db: State, seats: [Seat], others: [Seat], today: Date) {
+proof fn same_adults_watch(db: State, seats: [Seat], others: [Seat], today: Date) {
   require every seat in seats {
     any other in others { other.adult_id == seat.adult_id }
   }
@@ -51,26 +53,39 @@ proof fn same_adults_take_over(db: State, seats: [Seat], others: [Seat], today: 
   }
 }
 
-fn marked(seats: [Seat], successor_ids: [Text], number: Size) -> List<Seat> {
+fn marked(seats: [Seat], watching_ids: [Text], number: Size) -> List<Seat> {
   claim result.size == seats.size
     and every i in 0..seats.size { terms.is_kept(seats[i], result[i]) }
   claim every seat in result {
-    if successor_ids.has(seat.adult_id) { seats.has(seat) } else { seat.fell_short_at >= number }
+    if watching_ids.has(seat.adult_id) { seats.has(seat) } else { seat.fell_short_at >= number }
   }
 
   seats.map(seat => {
-    if successor_ids.has(seat.adult_id) { return seat }
+    if watching_ids.has(seat.adult_id) { return seat }
     Seat { ..seat, fell_short_at: max(seat.fell_short_at, number) }
   })
 }
 
-// Who takes over in a conversation that has just lost a second adult. If it has paused, nobody
-// does.
-pub fn successor_ids(db: State, conversation: Conversation, now: Moment) -> List<Text> {
+// Who keeps watch as `gone_id` goes. A coach who steps out pauses the conversation, but doesn't
+// take its second adult away, so those who were watching beforehand count too.
+pub fn keeper_ids(
+  db: State,
+  gone_id: Str,
+  before: [Seat],
+  after: [Seat],
+  today: Date,
+) -> List<Text> {
   claim every id: Text {
-    result.has(id) == terms.is_watching(db, id, conversation.seats, db.today(now))
+    result.has(id) == terms.keeps_watch(db, id, gone_id, before, after, today)
   }
 
-  if not seating.is_open(db, conversation, now) { return [] }
-  seating.second_adult_ids(db, conversation.seats, db.today(now))
+  watching_ids = watcher_ids(db, after, today)
+  if seating.second_adult_ids(db, before, today).has(gone_id) { return watching_ids }
+  watching_ids + watcher_ids(db, before, today)
+}
+
+fn watcher_ids(db: State, seats: [Seat], today: Date) -> List<Text> {
+  claim every id: Text { result.has(id) == terms.is_watching(db, id, seats, today) }
+
+  if seating.are_open(db, seats, today) { seating.second_adult_ids(db, seats, today) } else { [] }
 }

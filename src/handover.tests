@@ -30,6 +30,10 @@ fn are_watched(db: State, present: [Text], watching: [Text]) -> Bool {
   not coaches.is_empty() and coaches.all(coach => watching.any(id => is_second_for(db, id, coach)))
 }
 
+fn on_watch(db: State, present: [Text]) -> List<Text> {
+  if are_watched(db, present, present) { seconds_among(db, present) } else { [] }
+}
+
 test "a message is sent just if its second adults watched throughout, and a guardian reads it all" (
   seed: u64,
 ) {
@@ -50,10 +54,9 @@ test "a message is sent just if its second adults watched throughout, and a guar
     match rng.below(7) {
       0 | 1 => {
         membership.leave(edit db, edit tx, "talk") catch _ { continue }
-        was_second = seconds_among(db, present).has(id)
+        earlier = if seconds_among(db, present).has(id) { [] } else { on_watch(db, present) }
         present.retain(it => it != id)
-        successors = if are_watched(db, present, present) { seconds_among(db, present) } else { [] }
-        watching.retain(it => it != id and (not was_second or successors.has(it)))
+        watching.retain(it => earlier.has(it) or on_watch(db, present).has(it))
         story.push(:notice("{id} left."))
       }
       2 => {

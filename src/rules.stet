@@ -79,7 +79,7 @@ pub State is saved_state.Stored {
     proved require happened
 
     handed_over = tx.keeps_rule(
-      "when a second adult goes, it's remembered who couldn't take over",
+      "when an adult goes, it's remembered who wasn't watching",
       conversation_rules.handovers_are_remembered(before, after, tx),
     )
     proved require handed_over

@@ -56,8 +56,7 @@ pub PersonIndexes is store.Indexes<Text, Person> {
 }
 
 // An adult's place in a conversation. `since` is the number of the entry that brought them in.
-// `fell_short_at` is that of the last one at which a second adult went, and they couldn't take
-// over.
+// `fell_short_at` is that of the last one at which another adult went, and they didn't keep watch.
 pub data Seat { adult_id: Text, since: Size, fell_short_at: Size = 0 }
 
 pub data Conversation {

@@ -268,12 +268,17 @@ test "only a registrar takes an adult out, and leaving is remembered" {
   expect edit_talk("cal", sample: without_dee(), it => it.left_ids = []) == rule
 }
 
-test "when a second adult goes, it's remembered who couldn't take over" {
+test "when an adult goes, it's remembered who wasn't watching" {
   expect record_edit("reg", :took_out("dee"), it => it.unseat("dee"))
-    == "when a second adult goes, it's remembered who couldn't take over"
+    == "when an adult goes, it's remembered who wasn't watching"
+
+  // That goes for an adult whose check has lapsed too.
+  var sample = sample_state()
+  _ = sample.people.update("dee", it => it.check_expires = none)
+  expect record_edit("reg", :took_out("dee"), sample: copy sample, it => it.unseat("dee"))
+    == "when an adult goes, it's remembered who wasn't watching"
 
   // Nor is it forgotten later.
-  var sample = sample_state()
   _ = sample.conversations.update("talk", it => it.seats[0].fell_short_at = 1)
   expect edit_talk("cal", sample: sample, it => it.seats[0].fell_short_at = 0)
     == "a seat dates from the entry that brought its adult in"

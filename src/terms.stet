@@ -92,7 +92,8 @@ pub spec fn is_second_among(db: State, id: Str, seats: [Seat], today: Date) -> B
 }
 
 // If any adult has gone from `previous`, each of `seats` keeps watch or is marked as falling short.
-// Whoever has gone may have been a second adult when someone began to type, even if they aren't now.
+// Whoever has gone may have been a second adult when someone began to type, even if they aren't
+// now.
 pub spec fn is_handed_over(db: State, previous: Conversation, seats: [Seat], today: Date) -> Bool {
   every gone in previous.seats {
     if every seat in seats { seat.adult_id != gone.adult_id } {
@@ -130,7 +131,7 @@ pub spec fn is_kept(earlier: Seat, seat: Seat) -> Bool {
 }
 
 // Whether there's a coach, and each has a second adult who has been there since before entry
-// `typed_from`, and was able to take over from any other who has gone since.
+// `typed_from`, and has kept watch whenever another adult has gone since.
 pub spec fn was_supervised(
   db: State,
   conversation: Conversation,
