@@ -128,6 +128,48 @@ test "typing outlasts a pause, and its writer is told of the new second adult be
   })
 }
 
+test "a message is refused if its second adult left, even if the page has been reloaded since" {
+  play_league(cast => {
+    id = start_with(cast, [cast.maya], [cast.dana])
+    tab = cast.cal.client.open_tab("/conversations/{id}")
+    tab.type("Message", "See you at 9")
+    leaves(cast.dana, id)
+    joins(cast.ngozi, id)
+    tab.reload()
+
+    tab.click("Send")
+    expect tab.has_text(css(".composer"), "the second adult changed while you were typing")
+    expect tab.value("Message") == "See you at 9" and tab.count(css(".bubble")) == 0
+  })
+}
+
+test "a message is refused again if the adult whom its writer was told of leaves too" {
+  play_league(cast => {
+    id = start_with(cast, [cast.maya], [cast.dana])
+    tab = cast.cal.client.open_tab("/conversations/{id}")
+    tab.type("Message", "See you at 9")
+    for (leaver, joiner) in [(cast.dana, cast.ngozi), (cast.ngozi, cast.dana)] {
+      leaves(leaver, id)
+      joins(joiner, id)
+      wait(4s)
+      tab.click("Send")
+      expect tab.count(css(".bubble")) == 0
+    }
+  })
+}
+
+test "a message that's waiting out a pause is still there after a reload" {
+  play_league(cast => {
+    id = start_with(cast, [cast.maya], [cast.dana])
+    tab = cast.cal.client.open_tab("/conversations/{id}")
+    tab.type("Message", "See you at 9")
+    leaves(cast.dana, id)
+    tab.reload()
+    expect tab.value("Message") == "See you at 9"
+    expect tab.has_text(css(".composer"), "This hasn't been sent.")
+  })
+}
+
 test "each reader has their own count of other people's messages that they haven't seen" {
   play_league(cast => {
     id = start_with(cast, [cast.maya], [cast.dana])
