@@ -55,6 +55,7 @@ The brief leaves these open. Each says what the app does today.
 - Taking a guardian off a player's record doesn't take them out of the conversations that they've joined. A registrar does that from the overview.
 - Members see why an adult in their conversation doesn't qualify. Its adults also see the name of every checked adult in the league.
 - A pause lists each single step that would reopen it: an adult joins, comes back, is added or gets a check, or a coach who has no second adult leaves it to another coach. It never suggests that the registrar enable or disable an account, or change someone's household or kind.
-- A message that's refused stays in the box. If the conversation is open, sending it again works. After a reload, its typing counts as having just begun.
+- A message that's refused stays in the box. Once its writer has been told that the second adult changed, sending it again works, unless another has left since.
+- An unsent message stays on the device, with when it was begun, until it's sent or discarded or its writer signs out. It can be edited during a pause, but a new one can't be begun.
 - A subject has up to 120 characters, and a message up to 4,000.
 - An invitation can be withdrawn unless its person is someone's guardian or is in a conversation. Anyone else who goes is disabled, and what they wrote stays.

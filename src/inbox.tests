@@ -5,6 +5,7 @@ import ./account { sign_in_by_form }
 import ./cast { play_league }
 import ./membership { joins, leaves }
 import ./messages { say, texts }
+import ./oversight
 import ./people { amend }
 import ./starting { start_with }
 
@@ -167,6 +168,40 @@ test "a message that's waiting out a pause is still there after a reload" {
     tab.reload()
     expect tab.value("Message") == "See you at 9"
     expect tab.has_text(css(".composer"), "This hasn't been sent.")
+  })
+}
+
+test "an adult who leaves or is taken out can still copy what they were typing" {
+  play_league(cast => {
+    id = start_with(cast, [cast.maya], [cast.dana])
+    tab = cast.dana.client.open_tab("/conversations/{id}")
+    tab.type("Message", "Bring water")
+    if each(true, false) {
+      leaves(cast.dana, id)
+    } else {
+      cast.registrar.send(Server.oversight.take_out(id, cast.dana.id))
+    }
+
+    wait(4s)
+    expect not tab.is_visible("Send") and tab.has_text(css("main"), "Bring water")
+  })
+}
+
+test "nothing can be begun during a pause, and an unsent message doesn't outlast a sign-out" {
+  play_league(cast => {
+    id = start_with(cast, [cast.maya], [cast.dana])
+    tab = open_blank_tab()
+    tab.visit("/conversations/{id}")
+    sign_in_by_form(tab, "Maya", "a-password")
+    tab.type("Message", "I'm nervous")
+    leaves(cast.dana, id)
+    tab.click("Your account")
+    tab.click("Sign out")
+
+    tab.visit("/conversations/{id}")
+    sign_in_by_form(tab, "Maya", "a-password")
+    expect tab.value("Message") == "" and not tab.screen().contains("nervous")
+    expect tab.attribute("Message", "readonly") is not none
   })
 }
 

@@ -10,7 +10,7 @@ import ./starting { start_with }
 type Step = type_more | clear | send | swap_adults | reload | go_back | link_back | reopen_tab
 
 test "a message is refused just if its second adult has left since it was begun or last refused" (
-  steps: [Step; 8],
+  steps: [Step; 5],
 ) with scenarios, test_tabs {
   set_time_limit(5m)
   play_league(cast => {

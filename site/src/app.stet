@@ -1,5 +1,6 @@
 // The page. Each screen is a view with an address, in one of the files that's imported here.
 import calls { CallError }
+import drafts
 import site
 import ./layout { Layout }
 import ./account_screen
@@ -14,7 +15,8 @@ import ./reset_screens
 import ./sign_in { Welcome }
 import ./start_screen
 
-const config = site.Config {}
+// Families share devices, so an unsent message doesn't outlast a sign-out.
+const config = site.Config { erase_unsent_at_sign_out: true }
 
 // This takes a screen's place if there's no such address, or if a query that the screen awaits is
 // refused.
@@ -26,6 +28,7 @@ view ErrorPage(error: CallError) at else in Layout {
     <main class="flow narrow">
       <h1>{error.message}</h1>
       <p><a href="/">"Back to your conversations"</a></p>
+      <drafts.UnsavedDrafts/>
     </main>
   }
 }

@@ -1,42 +1,58 @@
 // The box in which a member writes. It stays while the conversation is paused, so that a message
 // that was being typed isn't lost.
+import drafts
+import editing { Draft }
 import icons { Icon }
+import ../../share/writing { MessageText }
 import ../../src/messages
+
+// `typed_from` is how many entries there were at the first keystroke. The server refuses the
+// message if its second adult has left since then, so the two are kept on the device together.
+data Unsent { text: MessageText, typed_from: Size? = none }
 
 // `entry_count` is how many entries the conversation has, as far as this screen knows.
 pub view Composer(id: Text, entry_count: Size, is_paused: Bool, on.sent) {
-  var has_text = false
-
-  // What `entry_count` was at the first keystroke. The server refuses the message if its second
-  // adult has left since then.
-  var typed_from: Size? = none
+  var draft = Draft<Unsent>.blank()
+  live has_text = not @draft.text.text().is_empty()
 
   fn note_typing(text: Str) {
-    @has_text = not text.is_empty()
-    @typed_from = if @has_text { @typed_from else entry_count } else { none }
+    if text.is_empty() {
+      @draft.typed_from.set(none)
+    } else if not @draft.typed_from.is_on() {
+      @draft.typed_from.set(entry_count)
+    }
+  }
+
+  // If it isn't known when the text was begun, it's refused once, and not waved through.
+  fn send(unsent: Unsent) {
+    await Server.messages.post(id, unsent.typed_from else 0, unsent.text) catch refusal {
+      // They've now been told, so only an adult who leaves after this stops it again.
+      if refusal.code == "second_adult_changed" {
+        @draft.typed_from.set((await Server.messages.timeline(id, 0)).entry_count)
+      }
+
+      fail refusal
+    }
   }
 
   <form
     class="composer"
+    edits={edit @draft}
     key={id}
     on.submit={
-      await Server.messages.post(id, @typed_from else entry_count, form) catch refusal {
-        // They've now been told, so they can send it again.
-        if refusal.code == "second_adult_changed" { @typed_from = none }
-        fail refusal
-      }
+      await send(form)
       form.reset()
-      note_typing("")
       await on.sent()
     }
   >
     <div>
+      // A draft can't be put back in a box that's read-only.
       <textarea
-        name="text"
+        value={edit @draft.text}
         rows="1"
         aria-label="Message"
         placeholder={if is_paused { "Paused" } else { "Write a message" }}
-        readonly={is_paused}
+        readonly={is_paused and not drafts.exists("message")}
         required
         on.input={note_typing(value)}
         on.keydown.enter={
@@ -53,5 +69,6 @@ pub view Composer(id: Text, entry_count: Size, is_paused: Bool, on.sent) {
         "This hasn't been sent. You can send it once the conversation reopens."
       </small>
     }
+    <drafts.Autosave name="message"/>
   </form>
 }

@@ -1,4 +1,5 @@
 // One conversation.
+import drafts
 import icons { Icon }
 import locale
 import tab
@@ -61,6 +62,7 @@ view ConversationScreen(id: Text, edit shown: Size = page_size) at "/conversatio
           on.sent={@sent_count += 1}
         />
       } else {
+        <drafts.UnsavedDrafts/>
         <JoinBar summary={@summary}/>
       }
     </footer>
