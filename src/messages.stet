@@ -2,6 +2,7 @@
 import calls
 import server/backend { Tx, User }
 import server/private_rows { Private }
+import ../share/reading { max_lines }
 import ../share/writing { MessageText }
 import ./access
 import ./access { Pass }
@@ -25,6 +26,9 @@ export query timeline(user: User, db: State, id: Text, count: Size) -> Timeline 
   } else {
     fails or result.lines.is_empty()
   }
+
+  // The harm: a reply that grew with the conversation would one day be too large to send.
+  claim if succeeds { result.lines.size <= max_lines }
 
   // A reader gets each of those entries, with none skipped.
   claim if succeeds and access.pass_for(db, user, id) is some(their_pass) {

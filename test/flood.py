@@ -17,7 +17,20 @@ with league() as cast:
     with ThreadPoolExecutor(16) as pool:
         list(pool.map(say, [LONGEST] * FLOOD_SIZE))
 
-    # Every conversation's screen waits for this list.
+    # Whatever any screen asks for, on behalf of anyone, is answered, and is of a modest size.
+    asked = [(cast.registrar, "oversight/list", {})]
+    asked += [(cast.dana, "membership/addable", {"id": cast.talk})]
+    for reader in [cast.ben, cast.dana, cast.maya, cast.cal]:
+        asked += [
+            (reader, "inbox/list", {}),
+            (reader, "conversations/summary", {"id": cast.talk}),
+            (reader, "messages/timeline", {"id": cast.talk, "count": FLOOD_SIZE}),
+        ]
+    for reader, route, arguments in asked:
+        status, body = reader.ask(route, **arguments)
+        assert status == 200 and len(body) < 10_000_000, f"{route} got {status}: {body[:200]}"
+
     assert [it["id"] for it in cast.ben.call("inbox/list")] == [cast.talk]
     lines = cast.ben.call("messages/timeline", id=cast.talk, count=FLOOD_SIZE + 2)["lines"]
     assert "Our secret" in str(lines[1])
+    cast.dana.call("membership/leave", id=cast.talk)

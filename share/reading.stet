@@ -1,0 +1,5 @@
+// How much of a conversation is read at once. Any member can make one as long as they like, so no
+// request may go through the whole of it.
+
+// The most entries that a screen shows. With the longest messages, that's 8 MB.
+pub const max_lines = 500
