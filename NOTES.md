@@ -57,5 +57,6 @@ The brief leaves these open. Each says what the app does today.
 - A pause lists each single step that would reopen it: an adult joins, comes back, is added or gets a check, or a coach who has no second adult leaves it to another coach. It never suggests that the registrar enable or disable an account, or change someone's household or kind.
 - A message that's refused stays in the box. Once its writer has been told that the second adult changed, sending it again works, unless another has left since.
 - An unsent message stays on the device, with when it was begun, until it's sent or discarded or its writer signs out. It can be edited during a pause, but a new one can't be begun.
+- A screen shows up to 500 messages and notices, and then turns a page at a time. Someone who is more than 99 of them behind sees "99+" in place of their unread count.
 - A subject has up to 120 characters, and a message up to 4,000.
 - An invitation can be withdrawn unless its person is someone's guardian or is in a conversation. Anyone else who goes is disabled, and what they wrote stays.

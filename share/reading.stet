@@ -3,3 +3,6 @@
 
 // The most entries that a screen shows. With the longest messages, that's 8 MB.
 pub const max_lines = 500
+
+// Unread messages are counted up to this many.
+pub const max_unread = 99

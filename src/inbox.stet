@@ -1,5 +1,6 @@
 // The list of someone's conversations.
 import server/backend { Now, Tx, User }
+import ../share/reading { max_lines, max_unread }
 import ./access
 import ./access { Place }
 import ./seating
@@ -12,7 +13,7 @@ pub data Listed {
   players: List<Text>,
   place: Place,
   is_paused: Bool,
-  preview: Text,  // the start of the last message, if there's one that they may read
+  preview: Text,  // the start of the last message, if there's a recent one that they may read
   last_at: Moment,
   unread_count: Int,
 }
@@ -42,7 +43,7 @@ export query list(user: User, db: State, now: Now) -> List<Listed> {
     is_paused: not seating.is_open(db, conversation, now),
     preview: preview(db, user, id) else "",
     last_at: last_at(db, id, conversation),
-    unread_count: unread_count(db, user, id),
+    unread_count: unread_count(db, user, id, conversation),
   })
 
   listed.sort_by(it => it.last_at)
@@ -57,16 +58,20 @@ export mutation mark_seen(edit db: State, edit tx: Tx, id: Text, count: Size) {
 
 fn seen_count(db: State, user_id: Str, id: Str) -> Size { db.seen_counts.get((user_id, id)) else 0 }
 
-// Other people's messages that they haven't seen.
-fn unread_count(db: State, user: User, id: Str) -> Int {
+// Other people's messages that they haven't seen. Past `max_unread`, every entry counts, so that a
+// run of notices can't hide a message.
+fn unread_count(db: State, user: User, id: Str, conversation: Conversation) -> Int {
   if access.pass_for(db, user, id) is none { return 0 }
-  unseen = db.entries.all().under(id).from((id, seen_count(db, user.id, id))).values()
+  seen = seen_count(db, user.id, id)
+  if conversation.entry_count - seen > max_unread { return conversation.entry_count - seen }
+
+  unseen = db.entries.all().under(id).from((id, seen)).values()
   unseen.count(entry => entry.deed is :said(_) and entry.author_id != user.id)
 }
 
 fn preview(db: State, user: User, id: Str) -> Text? {
   pass = try access.pass_for(db, user, id)
-  for row in db.entries.all().under(id).reversed() {
+  for row in db.entries.all().under(id).reversed().limit(max_lines) {
     entry = row.value()
     :said(stored) = entry.deed else continue
     return "{db.person(entry.author_id).name}: {pass.read(stored).text.first_bytes(preview_bytes)}"

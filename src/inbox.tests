@@ -1,5 +1,5 @@
 // These scenes read and write through the page.
-import test_tabs { css, open_blank_tab }
+import test_tabs { BrowserTab, css, open_blank_tab }
 import server/scenarios { becomes_true, wait }
 import ./account { sign_in_by_form }
 import ./cast { play_league }
@@ -86,6 +86,58 @@ test "a long conversation shows its end, and then earlier messages" {
     expect tab.texts(css(".bubble")) == ["Drill 4", "Drill 5"]
     tab.click("Show earlier messages")
     expect tab.count(css(".bubble")) == 5 and not tab.is_visible("Show earlier messages")
+  })
+}
+
+test "a conversation that's longer than a screen holds is read a page at a time, with none skipped" {
+  set_time_limit(2m)
+  play_league(cast => {
+    id = start_with(cast, [cast.maya], [cast.dana])
+    for number in 1..=1_100 { say(cast.cal, id, "{number}", typed_from: 1) }
+    tab = cast.maya.client.open_tab("/conversations/{id}?shown=500&until=1050")
+    expect tab.texts(css(".unread")) == ["99+ unread"]
+    expect_messages(tab, 550, 1_049)
+    for (button, first, last) in [
+      ("Show earlier messages", 50, 549),
+      ("Show earlier messages", 1, 49),
+      ("Show later messages", 50, 549),
+      ("Show later messages", 550, 1_049),
+      ("Show later messages", 601, 1_100),
+    ] {
+      tab.click(button)
+      expect_messages(tab, first, last)
+    }
+
+    expect not tab.is_visible("Show later messages")
+    expect becomes_true(3s, () => tab.count(css(".unread")) == 0)
+
+    // Writing goes back to the end.
+    tab.click("Show earlier messages")
+    tab.type("Message", "1101")
+    tab.click("Send")
+    expect_messages(tab, 602, 1_101)
+  })
+}
+
+fn expect_messages(tab: BrowserTab, first: Size, last: Size) {
+  expect tab.texts(css(".bubble")) == List.filled_by(last - first + 1, i => Text("{first + i}"))
+}
+
+test "a run of notices doesn't hide an unread message" {
+  play_league(cast => {
+    id = start_with(cast, [cast.maya], [cast.dana])
+    say(cast.cal, id, "Our secret")
+    for _ in 0..48 {
+      leaves(cast.cal, id)
+      joins(cast.cal, id)
+    }
+
+    tab = cast.ben.client.open_tab("/")
+    leaves(cast.cal, id)
+    expect becomes_true(3s, () => tab.is_visible("Paused"))
+    expect tab.texts(css(".unread")) == ["1 unread"]
+    joins(cast.cal, id)
+    expect becomes_true(3s, () => tab.texts(css(".unread")) == ["99+ unread"])
   })
 }
 

@@ -15,12 +15,12 @@ pub type Content = message(text: Text, second_adults: List<Text>) | notice(Text)
 
 pub data Line { key number: Int, author: Text, is_mine: Bool, at: Moment, content: Content }
 
-// `entry_count` includes the earlier entries that `lines` leaves out.
+// `entry_count` includes the entries that `lines` leaves out.
 pub data Timeline { lines: List<Line>, entry_count: Size }
 
-// The last `count` entries, oldest first. An adult who has left gets none, unless they're a
-// guardian.
-export query timeline(user: User, db: State, id: Text, count: Size) -> Timeline {
+// The last `count` entries, or the last before entry `until`, oldest first. An adult who has left
+// gets none, unless they're a guardian.
+export query timeline(user: User, db: State, id: Text, count: Size, until: Size? = none) -> Timeline {
   claim if db.conversations.row(id) is some(asked) and terms.may_read(db, user.id, asked) {
     succeeds and result.entry_count == asked.entry_count
   } else {
@@ -32,16 +32,18 @@ export query timeline(user: User, db: State, id: Text, count: Size) -> Timeline 
 
   // A reader gets each of those entries, with none skipped.
   claim if succeeds and access.pass_for(db, user, id) is some(their_pass) {
-    result.lines.size == min(count, result.entry_count) and every i in 0..result.lines.size {
-      result.lines[i].number == result.entry_count - result.lines.size + i
+    asked_end = min(until else result.entry_count, result.entry_count)
+    result.lines.size == min(min(count, max_lines), asked_end) and every i in 0..result.lines.size {
+      result.lines[i].number == asked_end - result.lines.size + i
         and shows(db, their_pass, id, result.lines[i])
     }
   }
 
   entry_count = access.conversation(db, user.id, id).entry_count
   pass = access.pass_for(db, user, id) else return Timeline { lines: [], entry_count: 0 }
-  size = min(count, entry_count)
-  lines = List.filled_by(size, i => line_at(db, user, pass, id, entry_count - size + i))
+  end = min(until else entry_count, entry_count)
+  size = min(min(count, max_lines), end)
+  lines = List.filled_by(size, i => line_at(db, user, pass, id, end - size + i))
   Timeline { lines, entry_count }
 }
 

@@ -31,6 +31,6 @@ with league() as cast:
         assert status == 200 and len(body) < 10_000_000, f"{route} got {status}: {body[:200]}"
 
     assert [it["id"] for it in cast.ben.call("inbox/list")] == [cast.talk]
-    lines = cast.ben.call("messages/timeline", id=cast.talk, count=FLOOD_SIZE + 2)["lines"]
+    lines = cast.ben.call("messages/timeline", id=cast.talk, count=100, until=100)["lines"]
     assert "Our secret" in str(lines[1])
     cast.dana.call("membership/leave", id=cast.talk)

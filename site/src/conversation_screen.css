@@ -10,6 +10,7 @@ h2 { overflow-wrap: anywhere }
 .standing > :global(svg) { flex: none; width: 1rem; height: 1rem }
 .scroller { overflow-y: auto; padding: 1rem 1.25rem; background: color-mix(in oklab, var(--muted) 55%, var(--background)) }
 .earlier { display: flex; margin: 0 auto 1rem }
+.later { display: flex; margin: 1rem auto 0 }
 .join-bar > p { flex: 1 1 12rem }
 .back, .show-members { display: none }
 

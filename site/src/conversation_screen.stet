@@ -4,6 +4,7 @@ import icons { Icon }
 import locale
 import tab
 import widgets/dialog
+import ../../share/reading { max_lines }
 import ../../src/conversations { Summary }
 import ../../src/inbox
 import ../../src/membership
@@ -17,16 +18,39 @@ import ./timeline { TimelineList }
 
 const page_size = 100
 
-// `shown` is how many of the latest entries to show.
-view ConversationScreen(id: Text, edit shown: Size = page_size) at "/conversations/{id}" in Inbox {
+// `shown` is how many entries to show. They're the latest, or else those before entry `until`.
+view ConversationScreen(id: Text, edit shown: Size = page_size, edit until: Size? = none) at "/conversations/{id}" in Inbox {
   live summary = await Server.conversations.summary(id)
-  live timeline = await Server.messages.timeline(id, @shown)
-  var sent_count = 0
+  live timeline = await Server.messages.timeline(id, @shown, @until)
+  live first_number = Int(@timeline.lines.first()?.number else 0)
+  live end_number = @first_number + @timeline.lines.size
+  var jump_count = 0  // Adding to this scrolls to the end.
   var is_adding = false
   var is_listing_members = false
 
+  fn jump_to(end: Size?) {
+    @until = end
+    @jump_count += 1
+  }
+
+  // The screen grows until it's full, and then turns back a page.
+  fn show_earlier() {
+    if @timeline.lines.size < max_lines {
+      @shown = @timeline.lines.size + page_size
+    } else {
+      jump_to(@first_number)
+    }
+  }
+
+  fn show_later() {
+    end = @end_number + max_lines
+    @shown = max_lines
+    @until = if end < @timeline.entry_count { end } else { none }
+    Window.scroll("messages", 0, 0)
+  }
+
   task mark_seen {
-    run while tab.visible
+    run while tab.visible and @until is none
     restart on @timeline.entry_count
 
     // If this is lost, the messages only stay unread, which isn't worth a notice.
@@ -36,15 +60,16 @@ view ConversationScreen(id: Text, edit shown: Size = page_size) at "/conversatio
   <title>{@summary.subject}</title>
   <article class="conversation">
     <Heading summary={@summary} on.members={@is_listing_members = true}/>
-    <div class="scroller" follow={@sent_count} tabindex="0" role="log" aria-label="Messages">
+    <div id="messages" class="scroller" follow={@jump_count} tabindex="0" role="log" aria-label="Messages">
       if @summary.my_place is :former {
         <p class="empty">"You left this conversation, so its messages are hidden."</p>
-      } else if @timeline.lines.size < @timeline.entry_count {
-        <button class="small earlier" on.click={@shown = @timeline.lines.size + page_size}>
-          "Show earlier messages"
-        </button>
+      } else if @first_number > 0 {
+        <button class="small earlier" on.click={show_earlier()}>"Show earlier messages"</button>
       }
       <TimelineList lines={@timeline.lines}/>
+      if @end_number < @timeline.entry_count {
+        <button class="small later" on.click={show_later()}>"Show later messages"</button>
+      }
     </div>
     <footer>
       if @summary.pause is some(pause) {
@@ -59,7 +84,7 @@ view ConversationScreen(id: Text, edit shown: Size = page_size) at "/conversatio
           id={id}
           entry_count={@timeline.entry_count}
           is_paused={@summary.pause is not none}
-          on.sent={@sent_count += 1}
+          on.sent={jump_to(none)}
         />
       } else {
         <drafts.UnsavedDrafts/>
