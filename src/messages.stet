@@ -20,7 +20,13 @@ pub data Timeline { lines: List<Line>, entry_count: Size }
 
 // The last `count` entries, or the last before entry `until`, oldest first. An adult who has left
 // gets none, unless they're a guardian.
-export query timeline(user: User, db: State, id: Text, count: Size, until: Size? = none) -> Timeline {
+export query timeline(
+  user: User,
+  db: State,
+  id: Text,
+  count: Size,
+  until: Size? = none,
+) -> Timeline {
   claim if db.conversations.row(id) is some(asked) and terms.may_read(db, user.id, asked) {
     succeeds and result.entry_count == asked.entry_count
   } else {

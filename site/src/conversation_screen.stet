@@ -19,7 +19,11 @@ import ./timeline { TimelineList }
 const page_size = 100
 
 // `shown` is how many entries to show. They're the latest, or else those before entry `until`.
-view ConversationScreen(id: Text, edit shown: Size = page_size, edit until: Size? = none) at "/conversations/{id}" in Inbox {
+view ConversationScreen(
+  id: Text,
+  edit shown: Size = page_size,
+  edit until: Size? = none,
+) at "/conversations/{id}" in Inbox {
   live summary = await Server.conversations.summary(id)
   live timeline = await Server.messages.timeline(id, @shown, @until)
   live first_number = Int(@timeline.lines.first()?.number else 0)
@@ -60,7 +64,14 @@ view ConversationScreen(id: Text, edit shown: Size = page_size, edit until: Size
   <title>{@summary.subject}</title>
   <article class="conversation">
     <Heading summary={@summary} on.members={@is_listing_members = true}/>
-    <div id="messages" class="scroller" follow={@jump_count} tabindex="0" role="log" aria-label="Messages">
+    <div
+      id="messages"
+      class="scroller"
+      follow={@jump_count}
+      tabindex="0"
+      role="log"
+      aria-label="Messages"
+    >
       if @summary.my_place is :former {
         <p class="empty">"You left this conversation, so its messages are hidden."</p>
       } else if @first_number > 0 {

@@ -63,7 +63,9 @@ view InboxRow(listed: Listed, is_open: Bool) {
         if listed.place is :former { <span class="badge">"You left"</span> }
         if listed.is_paused { <span class="badge warning">"Paused"</span> }
         if listed.unread_count > 0 {
-          <span class="unread">{unread_text(listed.unread_count)} <span class="sr-only">" unread"</span></span>
+          <span class="unread">
+            {unread_text(listed.unread_count)} <span class="sr-only">" unread"</span>
+          </span>
         }
       </span>
       if not listed.preview.is_empty() { <span class="preview">{listed.preview}</span> }
@@ -71,7 +73,9 @@ view InboxRow(listed: Listed, is_open: Bool) {
   </li>
 }
 
-fn unread_text(count: Int) -> Text { if count > max_unread { "{max_unread}+" } else { "{count}" } }
+fn unread_text(count: Int) -> Text {
+  if count > max_unread { "{max_unread}+" } else { "{count}" }
+}
 
 view NothingOpen() at "/" in Inbox {
   live me = await Server.account.me()
