@@ -169,6 +169,19 @@ test "a coach who has no second adult is told that leaving would reopen it for t
   })
 }
 
+test "when it takes two adults coming back to reopen it, the pause says that they can"
+    with test_tabs {
+  play_league(cast => {
+    amend(cast, cast.maya, it => it.guardian_ids = [])
+    id = start_with(cast, [cast.maya], [cast.dana])
+    for adult in [cast.dana, cast.cal] { leaves(adult, id) }
+    tab = cast.maya.client.open_tab("/conversations/{id}")
+    expect tab.has_text(css(".pause"), "An adult who left can come back.")
+    for adult in [cast.dana, cast.cal] { joins(adult, id) }
+    say(cast.maya, id, "Welcome back")
+  })
+}
+
 test "the coach picks from the adults who would reopen it" with test_tabs {
   play_league(cast => {
     id = start_with(cast, [cast.maya], [cast.dana])
