@@ -2,7 +2,7 @@
 import icons { Icon }
 import ../../src/conversations { Summary }
 import ../../src/membership
-import ../../src/pauses { Pause, Remedy }
+import ../../src/pauses { Pause, Remedy, Step }
 import ./words
 
 pub view PauseNotice(summary: Summary, pause: Pause, on.add) {
@@ -13,8 +13,9 @@ pub view PauseNotice(summary: Summary, pause: Pause, on.add) {
     </h3>
     if pause.remedies.is_empty() and pause.other_count == 0 {
       <p>
-        "It will reopen once it has a coach, and another adult who has a current background check and lives in a different household. Guardians can join it, any adult in it can add others, and the registrar can record more checks."
+        "It will reopen once it has a coach, and another adult who has a current background check and lives in a different household."
       </p>
+      <p>"{Step.all.map(advice).join(" ")} Any adult in it can add others."</p>
     } else {
       <p>"Any one of these would reopen it:"</p>
       <ul>
@@ -30,6 +31,12 @@ pub view PauseNotice(summary: Summary, pause: Pause, on.add) {
       </ul>
     }
   </section>
+}
+
+// For when it takes more than one step.
+table advice(step: Step) -> Str {
+  :guardian_joins => "A guardian can join."
+  :gets_checked   => "The registrar can record more checks."
 }
 
 view RemedyRow(summary: Summary, remedy: Remedy) {
