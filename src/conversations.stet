@@ -41,6 +41,9 @@ export query summary(user: User, db: State, now: Now, id: Text) -> Summary {
     == (db.conversations.row(id) is some(asked) and terms.may_know_of(db, user.id, asked))
   claim if succeeds {
     db.conversations.row(id) is some(asked)
+      and result.subject == asked.subject
+      and result.may_leave == terms.is_seated(asked, user.id)
+      and result.may_join == terms.may_join(db, user.id, asked, db.today(now))
       and result.pause == pauses.explain(db, asked, db.today(now))
   }
 

@@ -51,6 +51,10 @@ fn status_of(db: State, adults: [supervision.Adult], today: Date) -> Status {
 // back by themselves, unless they're a guardian. It works on one who has left too, who could
 // otherwise come back to read, and leave again before a registrar could act.
 export mutation take_out(_: Staff, edit db: State, edit tx: Tx, id: Text, adult_id: Text) {
+  claim succeeds
+    == (adult_id != tx.user_id
+      and (old db).conversations.row(id) is some(asked)
+      and (terms.is_seated(asked, adult_id) or asked.left_ids.has(adult_id)))
   claim if succeeds {
     db.conversations.row(id) is some(saved)
       and not terms.is_seated(saved, adult_id)

@@ -83,6 +83,16 @@ export mutation start(edit db: State, edit tx: Tx, plan: Plan) -> Text {
         (old db).today((old tx).now),
       ))
 
+  // The harm: the rules would let it be saved with another child in it, or without a chosen adult.
+  claim if succeeds {
+    db.conversations.row(result) is some(saved)
+      and saved.subject == plan.subject
+      and (every it: Text { saved.player_ids.has(it) == plan.player_ids.has(it) })
+      and every it: Text {
+        terms.is_seated(saved, it) == (it == coach_id or plan.adult_ids.has(it))
+      }
+  }
+
   access.check_is_coach(db, tx.user_id)
   player_ids = checked_players(db, plan.player_ids)
   seats = checked_seats(db, tx, player_ids, plan.adult_ids)
