@@ -1,10 +1,11 @@
+import calls { Edit }
 import server/access_test { Customer }
 import server/request_search
 import server/scenarios { anonymous }
 import server/two_worlds
 import ../share/roster { Name }
 import ../share/writing { MessageText, Subject }
-import ./account { signed_in }
+import ./account { address_of, signed_in }
 import ./cast { Actor, Cast, adult, assemble, enroll, player }
 import ./main { play }
 import ./membership { adds, joins, leaves }
@@ -142,5 +143,21 @@ fn named(part: Str, name: Str) -> Name {
 
 test "no request breaks a rule" (seed: request_search.Seed) with scenarios {
   set_time_limit(10m)
-  request_search.run(play, seed, set_up_users)
+  request_search.run(play, seed, set_up_users_and_roster)
+}
+
+// The search can't make up an edit or an open invitation, so this shows it one of each.
+fn set_up_users_and_roster(name: Str) -> Customer {
+  customer = set_up_users(name)
+  registrar = signed_in("registrar")
+  (old_name, new_name) = (named("flat", name), named("house", name))
+  household_id = registrar.send(Server.households.add(old_name))
+  _ = registrar.send(Server.households.rename(household_id, Edit.of(old_name, new_name)))
+
+  guest = Details { name: named("guest", name), household_id }
+  id = registrar.send(Server.people.invite(address_of(guest.name), guest))
+  _ = registrar.send(Server.people.update(id, Edit.of(guest, Details { ..guest, name: "Guest" })))
+  registrar.send(Server.logins.invite_again(id))
+  registrar.send(Server.logins.withdraw(id))
+  customer
 }
