@@ -8,6 +8,15 @@ The brief leaves these open. Each says what the app does today.
 3. **What if there are two coaches?** Each needs a second adult, and they can be each other's. So a checked coach covers an unchecked one, but then needs someone else.
 4. **What if the coach leaves?** The conversation pauses, since the adult who stays would be alone with the player.
 5. **What if one of two second adults leaves while a message is being typed?** The message is sent, since the other was there throughout. But it's refused if the adult who stayed only came to qualify after any adult had gone, as when the registrar records their check to end a pause.
+6. **Does being disabled, or losing a check, count as leaving?** No. It pauses the conversation, but if an adult who was already there then qualifies, a message that was being typed is sent. It could be refused too.
+7. **Is it enough that the page says when typing began?** The app takes its word. Someone who pastes their text in afresh, or calls the server directly, can send what they typed while the adults changed, though never into a paused conversation. No server can tell when a text was composed.
+8. **Should someone who is no longer a guardian lose their place at once?** They don't. If they had joined, they go on reading and writing, even with no check, until a registrar takes them out, and nothing reminds the registrar. The same goes for an adult whose check is withdrawn. Saving the record could take them out.
+9. **Should a registrar's taking an adult out be final?** It isn't. Any adult in the conversation can add them straight back, if they're checked or a guardian. It could take a registrar to allow that.
+10. **Should it take two registrars to name a guardian or record a check?** One does it, and the family isn't told. So a registrar with a second email address can invite themselves, and read a child's conversations or be their own second adult.
+11. **Should a second adult have to agree?** They count from the moment that they're added, and are mailed. So a coach can pick someone who never looks.
+12. **Should there be a limit on how much one person writes or starts?** There's none. A member with a script can fill the server's memory, after which it refuses changes that add data, for everyone. A coach could start so many conversations that a guardian's list is too large to send, though 80,000 still worked.
+13. **Should a pause suggest enabling or disabling an account, or changing someone's household or kind?** It doesn't, even if that's the only single step that would reopen it.
+14. **Should an adult who has left see when a conversation was last active?** They do, in their list, along with its subject and who is in it.
 
 ## Rules that always hold
 **Conversations**
@@ -48,13 +57,12 @@ The brief leaves these open. Each says what the app does today.
 - Guardians are named on a player's record, and needn't live with them. Living with a player doesn't make someone a guardian.
 - No two households have the same name, whatever its case. Only an empty one can be removed.
 - There are no teams, so any coach can start a conversation with any player, even one who hasn't signed in yet.
-- An adult is added without being asked, and can read all that was said before.
+- An adult who is added can read all that was said before.
 - Everyone who is put in a conversation is mailed, and so are the guardians when one starts. No mail has a subject or a message from it, and none goes to someone who hasn't signed in.
-- An adult who has left still sees the subject and who is in it. They can come back if they're a coach, a guardian or currently checked.
-- An adult whom a registrar takes out can't come back by themselves, unless they're a guardian. A member can add them again.
-- Taking a guardian off a player's record doesn't take them out of the conversations that they've joined. A registrar does that from the overview.
+- An adult who has left can come back if they're a coach, a guardian or currently checked.
+- An adult whom a registrar takes out can't come back by themselves, unless they're a guardian.
 - Members see why an adult in their conversation doesn't qualify. Its adults also see the name of every checked adult in the league.
-- A pause lists each single step that would reopen it: an adult joins, comes back, is added or gets a check, or a coach who has no second adult leaves it to another coach. It never suggests that the registrar enable or disable an account, or change someone's household or kind.
+- A pause lists each single step that would reopen it: an adult joins, comes back, is added or gets a check, or a coach who has no second adult leaves it to another coach. If no single step would, it lists the kinds of step.
 - A message that's refused stays in the box. Once its writer has been told that the second adult changed, sending it again works, unless another has left since.
 - An unsent message stays on the device, with when it was begun, until it's sent or discarded or its writer signs out. It can be edited during a pause, but a new one can't be begun.
 - A screen shows up to 500 messages and notices, and then turns a page at a time. Someone who is more than 99 of them behind sees "99+" in place of their unread count.
