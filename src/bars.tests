@@ -1,0 +1,66 @@
+// An adult whom a registrar takes out of a conversation is barred from it.
+import server/scenarios { kill, start }
+import ./cast { Actor, Cast, day, play_league }
+import ./membership { adds, joins, leaves }
+import ./messages { is_paused_for, say, texts }
+import ./people { amend }
+import ./starting { start_with }
+import ./oversight
+
+with scenarios
+
+const adding_refusal = "A registrar took them out, so it takes a registrar to allow them back."
+const joining_refusal = "A registrar took you out, so it takes a registrar to allow you back."
+
+fn take_out(cast: Cast, id: Str, adult: Actor) {
+  cast.registrar.send(Server.oversight.take_out(id, adult.id))
+}
+
+test "a coach who is taken out isn't offered and can't be added back, even after a restart" {
+  play_league(cast => {
+    id = start_with(cast, [cast.maya], [cast.dana])
+    if each(false, true) { leaves(cast.cal, id) }
+    take_out(cast, id, cast.cal)
+    if each(false, true) {
+      kill()
+      start([])
+    }
+
+    expect adds(cast.dana, id, cast.cal) fails e and e.message == adding_refusal
+    expect joins(cast.cal, id) fails e and e.message == joining_refusal
+    expect cast.dana.client.send(Server.membership.addable(id)).map(it => it.name)
+      == ["Ben Okafor", "Ngozi Okafor", "Eli Novak", "Rosa Rivera"]
+    expect texts(cast.cal, id) fails e and e.kind is :not_found
+    expect is_paused_for(cast.dana, id)
+  })
+}
+
+test "a guardian who is taken out reads it all, but no change to the roster lets them back in" {
+  play_league(cast => {
+    id = start_with(cast, [cast.maya], [cast.dana])
+    say(cast.maya, id, "Before")
+    joins(cast.ben, id)
+    take_out(cast, id, cast.ben)
+    say(cast.cal, id, "After")
+    match each(0..4) {
+      0 => {}
+      1 => amend(cast, cast.ben, it => it.check_expires = day("2029-01-01"))
+      2 => amend(cast, cast.ben, it => it.kind = :coach)
+      else => {
+        amend(cast, cast.maya, it => it.guardian_ids = [cast.ngozi.id])
+        amend(cast, cast.maya, it => it.guardian_ids.push(cast.ben.id))
+      }
+    }
+
+    expect joins(cast.ben, id) fails e and e.message == joining_refusal
+    expect adds(cast.cal, id, cast.ben) fails e and e.message == adding_refusal
+    expect say(cast.ben, id, "Hello") fails e and e.kind is :forbidden
+    expect texts(cast.ben, id) == [
+      "Cal Rivera started the conversation.",
+      "Maya Okafor: Before",
+      "Ben Okafor joined.",
+      "Registrar took Ben Okafor out, as registrar.",
+      "Cal Rivera: After",
+    ]
+  })
+}
