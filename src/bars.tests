@@ -1,4 +1,5 @@
 // An adult whom a registrar takes out of a conversation is barred from it.
+import random
 import server/scenarios { kill, start }
 import ./cast { Actor, Cast, day, play_league }
 import ./membership { adds, joins, leaves }
@@ -6,6 +7,7 @@ import ./messages { is_paused_for, say, texts }
 import ./people { amend }
 import ./starting { start_with }
 import ./oversight
+import ./conversations
 
 with scenarios
 
@@ -62,5 +64,41 @@ test "a guardian who is taken out reads it all, but no change to the roster lets
       "Registrar took Ben Okafor out, as registrar.",
       "Cal Rivera: After",
     ]
+  })
+}
+
+// This knows nothing of how a bar is saved. It remembers who was taken out, and looks for them.
+test "whatever anyone does, an adult who was taken out stays out, and guardians read" (seed: u64) {
+  set_time_limit(5m)
+  play_league(cast => {
+    var rng = random.new(seed), taken_out = Set<Text>()
+    adults = [cast.cal, cast.dana, cast.ngozi, cast.ben, cast.eli]
+    id = start_with(cast, [cast.maya, cast.leo], [cast.dana, cast.ngozi, cast.ben])
+    for _ in 0..30 {
+      (adult, other) = (adults[rng.below(adults.size)], adults[rng.below(adults.size)])
+      step = rng.below(8)
+      {
+        match step {
+          0 => leaves(adult, id)
+          1 | 2 => joins(adult, id)
+          3 | 4 => adds(other, id, adult)
+          5 => amend(cast, adult, it => it.check_expires = day("2029-01-01"))
+          6 => amend(cast, cast.leo, it => it.guardian_ids.push(adult.id))
+          else => {
+            take_out(cast, id, adult)
+            taken_out.add(adult.id)
+          }
+        }
+      } catch refusal {
+        expect refusal.kind is :invalid | :forbidden | :not_found
+      }
+
+      members = cast.maya.client.send(Server.conversations.summary(id)).members
+      expect not members.any(it => taken_out.has(it.id))
+    }
+
+    for guardian in [cast.cal, cast.ngozi, cast.ben] {
+      expect texts(guardian, id) == texts(cast.maya, id)
+    }
   })
 }

@@ -87,6 +87,17 @@ fn may_unseat(tx: Tx, next: Conversation, adult_id: Str) -> Bool {
   if adult_id == tx.user_id { next.left_ids.has(adult_id) } else { roles.is_registrar(tx.role) }
 }
 
+// Whoever stops being in it or having left is barred, and whoever is barred doesn't come in.
+pub fn bars_hold(before: State, after: State) -> Bool {
+  after.conversations.all_changes(before.conversations, (_, old_one, new_one) => {
+    (some(previous), some(next)) = (old_one, new_one) else return true
+    previous.seats.all(it => next.has_place(it.adult_id) or next.barred_ids.has(it.adult_id))
+      and previous.left_ids.all(id => next.has_place(id) or next.barred_ids.has(id))
+      and previous.barred_ids.all(id => previous.has_adult(id) or not next.has_adult(id))
+      and previous.barred_ids.all(id => next.barred_ids.has(id))
+  })
+}
+
 pub fn handovers_are_remembered(before: State, after: State, tx: Tx) -> Bool {
   after.conversations.all_changes(before.conversations, (_, old_one, new_one) => {
     (some(previous), some(next)) = (old_one, new_one) else return true

@@ -1,5 +1,5 @@
 // What makes a conversation's entries a true record of it. rules.stet says each of these in words.
-import ./state { Conversation, Entry, Seat, State }
+import ./state { Entry, Seat, State }
 
 pub fn entries_are_in_order(before: State, after: State) -> Bool {
   after.entries.all_changes(before.entries, ((id, number), _, _) => {
@@ -72,7 +72,7 @@ pub fn notices_are_true(before: State, after: State) -> Bool {
         adult_id != author_id and not previous.has_adult(adult_id) and next.has_adult(adult_id)
       :left => previous.has_adult(author_id) and not next.has_adult(author_id)
       :took_out(adult_id) =>
-        adult_id != author_id and has_place(previous, adult_id) and not has_place(next, adult_id)
+        adult_id != author_id and previous.has_place(adult_id) and not next.has_place(adult_id)
     }
   })
 }
@@ -81,10 +81,6 @@ fn is_kept(old_seat: Seat, new_seat: Seat) -> Bool {
   new_seat.adult_id == old_seat.adult_id
     and new_seat.since == old_seat.since
     and new_seat.fell_short_at >= old_seat.fell_short_at
-}
-
-fn has_place(conversation: Conversation, adult_id: Str) -> Bool {
-  conversation.has_adult(adult_id) or conversation.left_ids.has(adult_id)
 }
 
 fn has_new_entry(before: State, after: State, id: Str, is_wanted: fn(Entry) -> Bool) -> Bool {

@@ -1,7 +1,8 @@
 // These break each rule about the entries on purpose, in the sample that state.tests sets up.
 import server/private_rows { Private }
 import ./state {
-  Message, broken_rule, conversation_of, edit_talk, entry_by, record_edit, start_talk, without_dee,
+  Conversation, Message, bar, broken_rule, conversation_of, edit_talk, entry_by, record_edit,
+  start_talk, without_dee,
 }
 
 fn dee_leaves(edit conversation: Conversation) {
@@ -34,9 +35,9 @@ test "a seat dates from the entry that brought its adult in" {
 test "an adult doesn't go without an entry that says so" {
   rule = "an adult doesn't go without an entry that says so"
   expect edit_talk("dee", it => dee_leaves(edit it)) == rule
-  expect edit_talk("reg", it => it.unseat("dee")) == rule
-  expect record_edit("reg", :took_out("cal"), it => it.unseat("dee")) == rule
-  expect edit_talk("reg", sample: without_dee(), it => it.left_ids = []) == rule
+  expect edit_talk("reg", it => bar(edit it, "dee")) == rule
+  expect record_edit("reg", :took_out("cal"), it => bar(edit it, "dee")) == rule
+  expect edit_talk("reg", sample: without_dee(), it => bar(edit it, "dee")) == rule
 }
 
 test "a stranger isn't counted as having left, which would let them come back" {
@@ -55,5 +56,6 @@ test "a notice says what really happened" {
   expect broken_rule("cal", db => db.entries.put(("other", 0), entry_by("cal", :left))) == rule
   expect record_edit("reg", :took_out(each("dee", "eve")), _ => {}) == rule
   expect record_edit("gus", each(:started, :added("gus")), it => it.seat("gus")) == rule
-  expect record_edit("reg", :took_out("dee"), sample: without_dee(), it => it.left_ids = []) is none
+  expect record_edit("reg", :took_out("dee"), sample: without_dee(), it => bar(edit it, "dee"))
+    is none
 }

@@ -28,9 +28,10 @@ pub fn random_league(edit rng: random.Rng) -> State {
       check_expires: checks[rng.below(checks.size)],
     })
 
-    match rng.below(5) {
-      0 | 1 => talk.seats.push(Seat { adult_id: id, since: 0 })
-      2 => talk.left_ids.push(id)
+    match rng.below(10) {
+      0..=3 => talk.seats.push(Seat { adult_id: id, since: 0 })
+      4 | 5 => talk.left_ids.push(id)
+      6 => talk.barred_ids.push(id)
       else => {}
     }
   }

@@ -54,6 +54,12 @@ pub State is saved_state.Stored {
     )
     proved require unseated
 
+    kept_out = tx.keeps_rule(
+      "an adult who is taken out is barred, and stays out",
+      conversation_rules.bars_hold(before, after),
+    )
+    proved require kept_out
+
     recorded = tx.keeps_rule(
       "an entry has its real author and time, and is never changed",
       conversation_rules.entries_are_truthful(before, after, tx),

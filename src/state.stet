@@ -63,7 +63,8 @@ pub data Conversation {
   subject: Subject,
   player_ids: List<Text>,
   seats: List<Seat>,
-  left_ids: List<Text> = [],  // the adults who chose to leave, and haven't come back
+  left_ids: List<Text> = [],    // the adults who chose to leave, and haven't come back
+  barred_ids: List<Text> = [],  // the adults whom a registrar took out, and hasn't allowed back
   entry_count: Size = 0,
 }
 
@@ -77,6 +78,13 @@ pub fn Conversation.has_member(self, id: Str) -> Bool {
   claim result == (@player_ids.has(id) or any seat in @seats { seat.adult_id == id })
 
   @player_ids.has(id) or @has_adult(id)
+}
+
+// Whether they're an adult who is in it or has left, and so could be taken out.
+pub fn Conversation.has_place(self, id: Str) -> Bool {
+  claim result == terms.has_place(self, id)
+
+  @has_adult(id) or @left_ids.has(id)
 }
 
 // Gives an adult a seat, from the entry that's recorded next.

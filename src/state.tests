@@ -33,6 +33,21 @@ pub fn without_dee() -> State {
   sample
 }
 
+// The sample, after Reg has taken Dee out.
+pub fn with_dee_barred() -> State {
+  var sample = sample_state()
+  talk = Conversation { ..conversation_of(["cal"]), barred_ids: ["dee"], entry_count: 1 }
+  sample.record(tx_of("reg"), "talk", talk, :took_out("dee"))
+  sample
+}
+
+// Makes the edit that taking an adult out should.
+pub fn bar(edit talk: Conversation, adult_id: Str) {
+  handover.vacate(sample_state(), edit talk, adult_id, Moment.epoch())
+  talk.left_ids.retain(it => it != adult_id)
+  talk.barred_ids.push(adult_id)
+}
+
 pub fn entry_by(author_id: Str, deed: Deed) -> Entry {
   Entry { author_id, at: Moment.epoch(), deed }
 }
@@ -261,22 +276,40 @@ test "only a registrar takes an adult out, and leaving is remembered" {
   }) == rule
 
   expect edit_talk("dee", it => it.unseat("dee")) == rule
-  expect record_edit("reg", :took_out("dee"), it => {
-    handover.vacate(sample_state(), edit it, "dee", Moment.epoch())
-  }) is none
-
+  expect record_edit("reg", :took_out("dee"), it => bar(edit it, "dee")) is none
   expect edit_talk("cal", sample: without_dee(), it => it.left_ids = []) == rule
 }
 
+test "an adult who is taken out is barred, and stays out" {
+  rule = "an adult who is taken out is barred, and stays out"
+  sample = if each(true, false) { sample_state() } else { without_dee() }
+  expect record_edit("reg", :took_out("dee"), sample: sample, it => {
+    bar(edit it, "dee")
+    it.barred_ids = []
+  }) == rule
+
+  expect record_edit("cal", :added("dee"), sample: with_dee_barred(), it => it.seat("dee")) == rule
+  expect edit_talk(each("cal", "dee"), sample: with_dee_barred(), it => it.barred_ids = []) == rule
+}
+
+fn bar_unmarked(edit talk: Conversation, adult_id: Str) {
+  talk.unseat(adult_id)
+  talk.barred_ids.push(adult_id)
+}
+
 test "when an adult goes, it's remembered who wasn't watching" {
-  expect record_edit("reg", :took_out("dee"), it => it.unseat("dee"))
+  expect record_edit("reg", :took_out("dee"), it => bar_unmarked(edit it, "dee"))
     == "when an adult goes, it's remembered who wasn't watching"
 
   // That goes for an adult whose check has lapsed too.
   var sample = sample_state()
   _ = sample.people.update("dee", it => it.check_expires = none)
-  expect record_edit("reg", :took_out("dee"), sample: copy sample, it => it.unseat("dee"))
-    == "when an adult goes, it's remembered who wasn't watching"
+  expect record_edit(
+    "reg",
+    :took_out("dee"),
+    sample: copy sample,
+    it => bar_unmarked(edit it, "dee"),
+  ) == "when an adult goes, it's remembered who wasn't watching"
 
   // Nor is it forgotten later.
   _ = sample.conversations.update("talk", it => it.seats[0].fell_short_at = 1)

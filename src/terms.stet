@@ -63,6 +63,10 @@ pub spec fn is_seated(conversation: Conversation, id: Str) -> Bool {
   has_seat(conversation.seats, id)
 }
 
+pub spec fn has_place(conversation: Conversation, id: Str) -> Bool {
+  is_seated(conversation, id) or conversation.left_ids.has(id)
+}
+
 pub spec fn is_member(conversation: Conversation, id: Str) -> Bool {
   conversation.player_ids.has(id) or is_seated(conversation, id)
 }
@@ -152,6 +156,7 @@ pub spec fn was_supervised(
 
 pub spec fn may_join(db: State, id: Str, conversation: Conversation, today: Date) -> Bool {
   not is_member(conversation, id)
+    and not conversation.barred_ids.has(id)
     and (is_guardian(db, id, conversation.player_ids)
       or (conversation.left_ids.has(id)
         and (is_coach(db, id) or is_welcome(db, id, conversation.player_ids, today))))
@@ -161,6 +166,7 @@ pub spec fn may_join(db: State, id: Str, conversation: Conversation, today: Date
 pub spec fn may_be_added(db: State, id: Str, conversation: Conversation, today: Date) -> Bool {
   not is_seated(conversation, id)
     and not conversation.left_ids.has(id)
+    and not conversation.barred_ids.has(id)
     and is_welcome(db, id, conversation.player_ids, today)
 }
 
