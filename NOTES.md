@@ -11,7 +11,6 @@ The brief leaves these open. Each says what the app does today.
 6. **Does being disabled, or losing a check, count as leaving?** No. It pauses the conversation, but if an adult who was already there then qualifies, a message that was being typed is sent. It could be refused too.
 7. **Is it enough that the page says when typing began?** The app takes its word. Someone who pastes their text in afresh, or calls the server directly, can send what they typed while the adults changed, though never into a paused conversation. No server can tell when a text was composed.
 8. **Should someone who is no longer a guardian lose their place at once?** They don't. If they had joined, they go on reading and writing, even with no check, until a registrar takes them out, and nothing reminds the registrar. The same goes for an adult whose check is withdrawn. Saving the record could take them out.
-9. **Should a registrar's taking an adult out be final?** It isn't. Any adult in the conversation can add them straight back, if they're checked or a guardian. It could take a registrar to allow that.
 10. **Should it take two registrars to name a guardian or record a check?** One does it, and the family isn't told. So a registrar with a second email address can invite themselves, and read a child's conversations or be their own second adult.
 11. **Should a second adult have to agree?** They count from the moment that they're added, and are mailed. So a coach can pick someone who never looks.
 12. **Should there be a limit on how much one person writes or starts?** There's none. A member with a script can fill the server's memory, after which it refuses changes that add data, for everyone. A coach could start so many conversations that a guardian's list is too large to send, though 80,000 still worked.
@@ -25,14 +24,15 @@ The brief leaves these open. Each says what the app does today.
 - Only a coach starts a conversation. From the start it has that coach, a second adult and at least one player. Its players are all players, and its adults all adults.
 - A message is refused if its second adult left while it was being typed, even if someone has taken their place.
 - Only members write, and only in their own name.
-- Any adult may leave, at any time. Nobody else can put them back, unless a registrar has since taken them out.
+- Any adult may leave, at any time. Nobody else can put them back, unless a registrar has since taken them out and allowed them back.
+- An adult whom a registrar takes out is barred, and is never in that conversation again until a registrar has allowed it. Nothing else lifts a bar, not even a new check or being recorded as a guardian again.
 - An adult can only be added if they can sign in, and have a current check or are a guardian of a player in it.
 - Each change of adults leaves a notice, and each notice is true. A message names the second adults who were there when it was sent, apart from its writer.
 - Nothing that's been said is ever edited or deleted, and a conversation's players never change.
 
 **Who sees what**
 - A conversation's messages are read by its members and by its players' guardians, and by nobody else.
-- Guardians can always read their own child's conversations: without joining, after leaving, without a check, and while one is paused. Only disabling their account stops that.
+- Guardians can always read their own child's conversations: without joining, after leaving, without a check, when barred, and while one is paused. Only disabling their account stops that.
 - The registrar sees who is in each conversation and whether it's paused, but not its subject or its messages.
 
 **The roster**
@@ -60,7 +60,7 @@ The brief leaves these open. Each says what the app does today.
 - An adult who is added can read all that was said before.
 - Everyone who is put in a conversation is mailed, and so are the guardians when one starts. No mail has a subject or a message from it, and none goes to someone who hasn't signed in.
 - An adult who has left can come back if they're a coach, a guardian or currently checked.
-- An adult whom a registrar takes out can't come back by themselves, unless they're a guardian.
+- A barred adult can't join or be added, and the refusal says that it takes a registrar. They aren't offered for adding, and a pause never names or counts them as a way to reopen it.
 - Members see why an adult in their conversation doesn't qualify. Its adults also see the name of every checked adult in the league.
 - A pause lists each single step that would reopen it: an adult joins, comes back, is added or gets a check, or a coach who has no second adult leaves it to another coach. If no single step would, it lists the kinds of step.
 - A message that's refused stays in the box. Once its writer has been told that the second adult changed, sending it again works, unless another has left since.

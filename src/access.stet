@@ -122,12 +122,12 @@ pub fn may_join(db: State, user_id: Str, conversation: Conversation, today: Date
   // The rules and the mutation both call this, so only these claims would notice a mistake in it.
   claim result == terms.may_join(db, user_id, conversation, today)
 
-  // The harm: whoever joins reads everything, so a stranger mustn't, even with a check. Being taken
-  // out makes an adult one, as `oversight.take_out` claims.
+  // The harm: whoever joins reads everything, so a stranger mustn't, even with a check.
   claim if result {
     conversation.left_ids.has(user_id) or terms.is_guardian(db, user_id, conversation.player_ids)
   }
 
+  if conversation.barred_ids.has(user_id) { return false }
   match place_of(db, user_id, conversation) {
     :guardian => true
     :former =>
@@ -137,6 +137,11 @@ pub fn may_join(db: State, user_id: Str, conversation: Conversation, today: Date
 }
 
 pub fn conversation_to_join(db: State, user_id: Str, id: Str, today: Date) -> Conversation {
+  // Even one who is now a stranger to it is told this, since they know that it exists.
+  if db.conversations.get(id) is some(asked) and asked.barred_ids.has(user_id) {
+    fail calls.forbidden("A registrar took you out, so it takes a registrar to allow you back.")
+  }
+
   found = conversation(db, user_id, id)
   if found.has_member(user_id) { fail calls.invalid("You're already in this conversation.") }
   if not may_join(db, user_id, found, today) {

@@ -1,5 +1,6 @@
 // An adult whom a registrar takes out of a conversation is barred from it.
 import random
+import test_tabs { css }
 import server/scenarios { kill, start }
 import ./cast { Actor, Cast, day, play_league }
 import ./membership { adds, joins, leaves }
@@ -64,6 +65,20 @@ test "a guardian who is taken out reads it all, but no change to the roster lets
       "Registrar took Ben Okafor out, as registrar.",
       "Cal Rivera: After",
     ]
+  })
+}
+
+test "a pause doesn't name or count a barred adult, who isn't offered Join" with test_tabs {
+  play_league(cast => {
+    id = start_with(cast, [cast.maya], [cast.ngozi, cast.eli])
+    for adult in [cast.ngozi, cast.eli] { take_out(cast, id, adult) }
+    tab = cast.ngozi.client.open_tab("/conversations/{id}")
+
+    // That one is Dana.
+    expect tab.texts(css(".pause li span"))
+      == ["Another checked adult is added. There is 1 who would qualify."]
+    expect tab.has_text(css(".join-bar"), "it takes a registrar to allow you back.")
+    expect not tab.is_visible("Join")
   })
 }
 

@@ -53,7 +53,7 @@ export query addable(user: User, db: State, now: Now, id: Text) -> List<Candidat
 
   conversation = access.conversation_to_add_to(db, user.id, id)
   candidates.list(db, conversation.player_ids, conversation.seats, db.today(now))
-    .filter(it => it.may_be_added and not conversation.left_ids.has(it.id))
+    .filter(it => it.may_be_added and not conversation.has_gone(it.id))
 }
 
 export mutation add(edit db: State, edit tx: Tx, id: Text, adult_id: Text) {
@@ -68,6 +68,10 @@ export mutation add(edit db: State, edit tx: Tx, id: Text, adult_id: Text) {
   var conversation = access.conversation_to_add_to(db, tx.user_id, id)
   if conversation.has_adult(adult_id) {
     fail calls.invalid("They're already in this conversation.")
+  }
+
+  if conversation.barred_ids.has(adult_id) {
+    fail calls.invalid("A registrar took them out, so it takes a registrar to allow them back.")
   }
 
   if conversation.left_ids.has(adult_id) {

@@ -47,9 +47,8 @@ fn status_of(db: State, adults: [supervision.Adult], today: Date) -> Status {
   }
 }
 
-// For an adult who shouldn't be there any more, such as a former guardian. They then can't come
-// back by themselves, unless they're a guardian. It works on one who has left too, who could
-// otherwise come back to read, and leave again before a registrar could act.
+// For an adult who shouldn't be there any more, who is then barred. It works on one who has left
+// too, who could otherwise come back to read, and leave again before a registrar could act.
 export mutation take_out(_: Staff, edit db: State, edit tx: Tx, id: Text, adult_id: Text) {
   claim succeeds
     == (adult_id != tx.user_id
@@ -74,5 +73,6 @@ export mutation take_out(_: Staff, edit db: State, edit tx: Tx, id: Text, adult_
 
   handover.vacate(db, edit conversation, adult_id, tx.now)
   conversation.left_ids.retain(it => it != adult_id)
+  conversation.barred_ids.push(adult_id)
   db.record(tx, id, conversation, :took_out(adult_id))
 }

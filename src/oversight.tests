@@ -46,7 +46,7 @@ test "the registrar takes out a former guardian, who then can't read or come bac
     expect texts(cast.maya, id).last() == "Registrar took Ngozi Okafor out, as registrar."
     expect is_paused_for(cast.cal, id)
     expect texts(cast.ngozi, id) fails e and e.kind is :not_found
-    expect joins(cast.ngozi, id) fails e and e.kind is :not_found
+    expect joins(cast.ngozi, id) fails e and e.kind is :forbidden
   })
 }
 

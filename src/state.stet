@@ -87,6 +87,9 @@ pub fn Conversation.has_place(self, id: Str) -> Bool {
   @has_adult(id) or @left_ids.has(id)
 }
 
+// Whether they left or are barred, so that no member may add them.
+pub fn Conversation.has_gone(self, id: Str) -> Bool { @left_ids.has(id) or @barred_ids.has(id) }
+
 // Gives an adult a seat, from the entry that's recorded next.
 pub fn Conversation.seat(edit self, adult_id: Str) {
   @seats.push(Seat { adult_id, since: @entry_count })

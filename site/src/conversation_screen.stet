@@ -133,8 +133,10 @@ view JoinBar(summary: Summary) {
 
   <div class="row join-bar">
     <p class="muted">
-      if @is_guardian {
+      if @is_guardian and summary.may_join {
         "You can always read your child's conversations. Join this one to write in it."
+      } else if @is_guardian {
+        "You can always read your child's conversations. A registrar took you out of this one, so it takes a registrar to allow you back."
       } else if summary.may_join {
         "Only you can put yourself back in this conversation."
       } else {

@@ -92,7 +92,7 @@ view AdultsDialog(conversation: Overseen, on.close) {
   live adults = conversation.members.filter(it => it.kind is not :player)
 
   fn take_out(adult: Member) {
-    detail = "The members will see that you did. A guardian can still read, and join again."
+    detail = "The members will see that you did. They'll be barred from it until a registrar allows them back, though a guardian can still read it."
     if await dialog.confirm(
       "Take {adult.name} out?",
       detail,

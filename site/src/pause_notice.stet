@@ -36,7 +36,7 @@ pub view PauseNotice(summary: Summary, pause: Pause, on.add) {
 // For when it takes more than one step.
 table advice(step: Step) -> Str {
   :comes_back     => "An adult who left can come back."
-  :guardian_joins => "A guardian can join."
+  :guardian_joins => "A guardian can join, unless they're barred."
   :gets_checked   => "The registrar can record more checks."
   :leaves         => "A coach can leave it to another."
 }
