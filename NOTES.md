@@ -47,7 +47,7 @@ The brief leaves these open. Each says what the app does today.
 | An adult | Reads and writes in theirs, adds a second adult, leaves, and comes back. |
 | A guardian | Is an adult who also reads their child's conversations, and may join them. |
 | A coach | Is an adult who also starts conversations, with one player or several. |
-| A registrar | Is an adult who also keeps the roster, invites and disables people, and can take an adult out of a conversation. |
+| A registrar | Is an adult who also keeps the roster, invites and disables people, and can take an adult out of a conversation, or allow them back. |
 
 ## Other rules
 - Nobody joins by themselves. Each person, even a young player, needs an email address of their own.
@@ -61,6 +61,8 @@ The brief leaves these open. Each says what the app does today.
 - Everyone who is put in a conversation is mailed, and so are the guardians when one starts. No mail has a subject or a message from it, and none goes to someone who hasn't signed in.
 - An adult who has left can come back if they're a coach, a guardian or currently checked.
 - A barred adult can't join or be added, and the refusal says that it takes a registrar. They aren't offered for adding, and a pause never names or counts them as a way to reopen it.
+- The registrar's overview shows who is barred from each conversation, each with "Allow back". A registrar can't allow themselves back.
+- Allowing someone back leaves a notice, and doesn't put them in. They can then be added, or join as a guardian, by the usual rules.
 - Members see why an adult in their conversation doesn't qualify. Its adults also see the name of every checked adult in the league.
 - A pause lists each single step that would reopen it: an adult joins, comes back, is added or gets a check, or a coach who has no second adult leaves it to another coach. If no single step would, it lists the kinds of step.
 - A message that's refused stays in the box. Once its writer has been told that the second adult changed, sending it again works, unless another has left since.

@@ -1,7 +1,8 @@
 // An adult whom a registrar takes out of a conversation is barred from it.
 import random
 import test_tabs { css }
-import server/scenarios { kill, start }
+import server/scenarios { TestClient, kill, start }
+import ./account { signed_in }
 import ./cast { Actor, Cast, day, play_league }
 import ./membership { adds, joins, leaves }
 import ./messages { is_paused_for, say, texts }
@@ -9,6 +10,7 @@ import ./people { amend }
 import ./starting { start_with }
 import ./oversight
 import ./conversations
+import ./logins
 
 with scenarios
 
@@ -17,6 +19,10 @@ const joining_refusal = "A registrar took you out, so it takes a registrar to al
 
 fn take_out(cast: Cast, id: Str, adult: Actor) {
   cast.registrar.send(Server.oversight.take_out(id, adult.id))
+}
+
+fn allow_back(registrar: TestClient, id: Str, adult: Actor) {
+  registrar.send(Server.oversight.allow_back(id, adult.id))
 }
 
 test "a coach who is taken out isn't offered and can't be added back, even after a restart" {
@@ -65,6 +71,40 @@ test "a guardian who is taken out reads it all, but no change to the roster lets
       "Registrar took Ben Okafor out, as registrar.",
       "Cal Rivera: After",
     ]
+
+    allow_back(cast.registrar, id, cast.ben)
+    joins(cast.ben, id)
+  })
+}
+
+test "a registrar allows a coach back, which leaves a notice and doesn't put him in" {
+  play_league(cast => {
+    id = start_with(cast, [cast.maya], [cast.dana])
+    take_out(cast, id, cast.cal)
+    for who in [cast.dana, cast.cal] {
+      expect allow_back(who.client, id, cast.cal) fails e and e.kind is :forbidden
+    }
+
+    allow_back(cast.registrar, id, cast.cal)
+    expect texts(cast.maya, id).last() == "Registrar allowed Cal Rivera back, as registrar."
+    expect texts(cast.cal, id) fails e and e.kind is :not_found
+    expect joins(cast.cal, id) fails e and e.kind is :not_found
+    expect is_paused_for(cast.dana, id)
+    expect allow_back(cast.registrar, id, cast.cal) fails e
+      and e.message == "They aren't barred from that conversation."
+
+    adds(cast.dana, id, cast.cal)
+    say(cast.cal, id, "Thanks")
+  })
+}
+
+test "a barred registrar needs another to allow them back" {
+  play_league(cast => {
+    id = start_with(cast, [cast.maya], [cast.dana])
+    cast.registrar.send(Server.logins.set_role(cast.dana.id, :registrar))
+    take_out(cast, id, cast.dana)
+    expect allow_back(signed_in("Dana"), id, cast.dana) fails e
+      and e.message == "Another registrar has to allow you back."
   })
 }
 
@@ -83,7 +123,7 @@ test "a pause doesn't name or count a barred adult, who isn't offered Join" with
 }
 
 // This knows nothing of how a bar is saved. It remembers who was taken out, and looks for them.
-test "whatever anyone does, an adult who was taken out stays out, and guardians read" (seed: u64) {
+test "whatever anyone does, an adult who is taken out stays out until allowed back" (seed: u64) {
   set_time_limit(5m)
   play_league(cast => {
     var rng = random.new(seed), taken_out = Set<Text>()
@@ -91,7 +131,7 @@ test "whatever anyone does, an adult who was taken out stays out, and guardians 
     id = start_with(cast, [cast.maya, cast.leo], [cast.dana, cast.ngozi, cast.ben])
     for _ in 0..30 {
       (adult, other) = (adults[rng.below(adults.size)], adults[rng.below(adults.size)])
-      step = rng.below(8)
+      step = rng.below(9)
       {
         match step {
           0 => leaves(adult, id)
@@ -99,6 +139,10 @@ test "whatever anyone does, an adult who was taken out stays out, and guardians 
           3 | 4 => adds(other, id, adult)
           5 => amend(cast, adult, it => it.check_expires = day("2029-01-01"))
           6 => amend(cast, cast.leo, it => it.guardian_ids.push(adult.id))
+          7 => {
+            allow_back(cast.registrar, id, adult)
+            expect taken_out.swap_remove(adult.id)
+          }
           else => {
             take_out(cast, id, adult)
             taken_out.add(adult.id)
@@ -112,6 +156,8 @@ test "whatever anyone does, an adult who was taken out stays out, and guardians 
       expect not members.any(it => taken_out.has(it.id))
     }
 
+    barred = cast.registrar.send(Server.oversight.list())[0].barred
+    expect barred.size == taken_out.size and barred.all(it => taken_out.has(it.id))
     for guardian in [cast.cal, cast.ngozi, cast.ben] {
       expect texts(guardian, id) == texts(cast.maya, id)
     }

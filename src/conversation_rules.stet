@@ -94,7 +94,15 @@ pub fn bars_hold(before: State, after: State) -> Bool {
     previous.seats.all(it => next.has_place(it.adult_id) or next.barred_ids.has(it.adult_id))
       and previous.left_ids.all(id => next.has_place(id) or next.barred_ids.has(id))
       and previous.barred_ids.all(id => previous.has_adult(id) or not next.has_adult(id))
-      and previous.barred_ids.all(id => next.barred_ids.has(id))
+  })
+}
+
+pub fn bars_are_lifted_by_registrars(before: State, after: State, tx: Tx) -> Bool {
+  after.conversations.all_changes(before.conversations, (_, old_one, new_one) => {
+    (some(previous), some(next)) = (old_one, new_one) else return true
+    previous.barred_ids.all(
+      id => next.barred_ids.has(id) or (roles.is_registrar(tx.role) and id != tx.user_id)
+    )
   })
 }
 

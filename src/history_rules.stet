@@ -58,6 +58,31 @@ pub fn departures_are_recorded(before: State, after: State) -> Bool {
   })
 }
 
+pub fn bars_are_recorded(before: State, after: State) -> Bool {
+  after.conversations.all_changes(before.conversations, (id, old_one, new_one) => {
+    next = new_one else return true
+    previous = old_one else return next.barred_ids.is_empty()
+    next.barred_ids.all(adult_id => {
+      previous.barred_ids.has(adult_id)
+        or has_new_entry(
+          before,
+          after,
+          id,
+          it => it.deed is :took_out(taken_id) and taken_id == adult_id,
+        )
+    })
+      and previous.barred_ids.all(adult_id => {
+        next.barred_ids.has(adult_id)
+          or has_new_entry(
+            before,
+            after,
+            id,
+            it => it.deed is :allowed_back(allowed_id) and allowed_id == adult_id,
+          )
+      })
+  })
+}
+
 pub fn notices_are_true(before: State, after: State) -> Bool {
   after.entries.all_changes(before.entries, ((id, number), _, new_entry) => {
     entry = new_entry else return true
@@ -73,6 +98,8 @@ pub fn notices_are_true(before: State, after: State) -> Bool {
       :left => previous.has_adult(author_id) and not next.has_adult(author_id)
       :took_out(adult_id) =>
         adult_id != author_id and previous.has_place(adult_id) and not next.has_place(adult_id)
+      :allowed_back(adult_id) =>
+        previous.barred_ids.has(adult_id) and not next.barred_ids.has(adult_id)
     }
   })
 }
@@ -94,7 +121,7 @@ fn brings_in(entry: Entry, adult_id: Str) -> Bool {
     :started => true
     :joined => entry.author_id == adult_id
     :added(added_id) => added_id == adult_id
-    :said(_) | :left | :took_out(_) => false
+    :said(_) | :left | :took_out(_) | :allowed_back(_) => false
   }
 }
 
@@ -102,6 +129,6 @@ fn takes_out(entry: Entry, adult_id: Str) -> Bool {
   match entry.deed {
     :left => entry.author_id == adult_id
     :took_out(taken_id) => taken_id == adult_id
-    :said(_) | :started | :joined | :added(_) => false
+    :said(_) | :started | :joined | :added(_) | :allowed_back(_) => false
   }
 }

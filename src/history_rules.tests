@@ -2,7 +2,7 @@
 import server/private_rows { Private }
 import ./state {
   Conversation, Message, bar, broken_rule, conversation_of, edit_talk, entry_by, record_edit,
-  start_talk, without_dee,
+  start_talk, with_dee_barred, without_dee,
 }
 
 fn dee_leaves(edit conversation: Conversation) {
@@ -49,12 +49,22 @@ test "a stranger isn't counted as having left, which would let them come back" {
     == "a notice says what really happened"
 }
 
+test "a bar doesn't begin or end without an entry that says so" {
+  rule = "a bar doesn't begin or end without an entry that says so"
+  expect edit_talk(each("cal", "reg"), it => it.barred_ids.push("gus")) == rule
+  expect start_talk("cal", Conversation { ..conversation_of(["cal", "dee"]), barred_ids: ["gus"] })
+    == rule
+  expect edit_talk("reg", sample: with_dee_barred(), it => it.barred_ids = []) == rule
+}
+
 test "a notice says what really happened" {
   rule = "a notice says what really happened"
   expect record_edit("dee", each(:started, :joined, :left, :added("eve"), :added("cal")), _ => {})
     == rule
   expect broken_rule("cal", db => db.entries.put(("other", 0), entry_by("cal", :left))) == rule
   expect record_edit("reg", :took_out(each("dee", "eve")), _ => {}) == rule
+  expect record_edit("reg", :allowed_back(each("dee", "eve")), sample: with_dee_barred(), _ => {})
+    == rule
   expect record_edit("gus", each(:started, :added("gus")), it => it.seat("gus")) == rule
   expect record_edit("reg", :took_out("dee"), sample: without_dee(), it => bar(edit it, "dee"))
     is none

@@ -92,6 +92,8 @@ fn content_of(db: State, pass: Pass, entry: Entry) -> Content {
     :joined => :notice("{author} joined.")
     :left => :notice("{author} left.")
     :took_out(adult_id) => :notice("{author} took {db.person(adult_id).name} out, as registrar.")
+    :allowed_back(adult_id) =>
+      :notice("{author} allowed {db.person(adult_id).name} back, as registrar.")
   }
 }
 

@@ -13,8 +13,13 @@ import ./terms
 
 pub type Status = open | pauses_after(Date) | paused(lone_coaches: List<Text>)
 
-// `former` are the adults who have left, and so may come back.
-pub data Overseen { key id: Text, members: List<Member>, former: List<Member>, status: Status }
+pub data Overseen {
+  key id: Text,
+  members: List<Member>,
+  former: List<Member>,  // the adults who have left, and so may come back
+  barred: List<Member>,
+  status: Status,
+}
 
 // The newest come first.
 export query list(_: Staff, db: State, now: Now) -> List<Overseen> {
@@ -31,6 +36,7 @@ pub fn overseen(db: State, id: Text, today: Date) -> Overseen? {
     id,
     members: conversations.members_of(db, conversation, today),
     former: conversation.left_ids.map(adult_id => conversations.plain_member(db, adult_id)),
+    barred: conversation.barred_ids.map(adult_id => conversations.plain_member(db, adult_id)),
     status: status_of(db, seating.adults_in(db, conversation.seats), today),
   }
 }
@@ -75,4 +81,33 @@ export mutation take_out(_: Staff, edit db: State, edit tx: Tx, id: Text, adult_
   conversation.left_ids.retain(it => it != adult_id)
   conversation.barred_ids.push(adult_id)
   db.record(tx, id, conversation, :took_out(adult_id))
+}
+
+// Lifts a bar, and doesn't put them in. They can then be added, or join as a guardian.
+export mutation allow_back(_: Staff, edit db: State, edit tx: Tx, id: Text, adult_id: Text) {
+  claim succeeds
+    == (adult_id != tx.user_id
+      and (old db).conversations.row(id) is some(asked)
+      and asked.barred_ids.has(adult_id))
+  claim if succeeds {
+    (old db).conversations.row(id) is some(asked)
+      and db.conversations.row(id) is some(saved)
+      and saved.seats == asked.seats
+      and saved.left_ids == asked.left_ids
+      and every it: Text {
+        saved.barred_ids.has(it) == (asked.barred_ids.has(it) and it != adult_id)
+      }
+  }
+
+  var conversation = db.conversations.get(id) else fail calls.not_found()
+  if not conversation.barred_ids.has(adult_id) {
+    fail calls.invalid("They aren't barred from that conversation.")
+  }
+
+  if adult_id == tx.user_id {
+    fail calls.forbidden("Another registrar has to allow you back.")
+  }
+
+  conversation.barred_ids.retain(it => it != adult_id)
+  db.record(tx, id, conversation, :allowed_back(adult_id))
 }

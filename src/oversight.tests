@@ -50,6 +50,28 @@ test "the registrar takes out a former guardian, who then can't read or come bac
   })
 }
 
+test "the overview shows who is barred from each conversation, and allows them back"
+    with test_tabs {
+  play_league(cast => {
+    _ = start_with(cast, [cast.leo], [cast.dana])
+    id = start_with(cast, [cast.maya], [cast.ngozi, cast.dana, cast.eli])
+    for adult in [cast.dana, cast.eli] {
+      cast.registrar.send(Server.oversight.take_out(id, adult.id))
+    }
+
+    tab = cast.registrar.open_tab("/overview")
+    expect tab.texts(css("tbody .barred")) == ["", "Dana Whitfield, Eli Novak"]
+    tab.click("Adults with Maya Okafor")
+    expect tab.texts(css("dialog .person small")) == ["Coach", "Guardian", "Barred", "Barred"]
+    tab.click("Allow Dana Whitfield back")
+    tab.click("Allow back")
+
+    expect texts(cast.maya, id).last() == "Registrar allowed Dana Whitfield back, as registrar."
+    expect tab.texts(css("dialog .person a")) == ["Cal Rivera", "Ngozi Okafor", "Eli Novak"]
+    expect tab.texts(css("tbody .barred")) == ["", "Eli Novak"]
+  })
+}
+
 test "only a registrar takes anyone out, and never a player" {
   play_league(cast => {
     id = start_with(cast, [cast.maya], [cast.dana, cast.ngozi])

@@ -146,7 +146,7 @@ test "no request breaks a rule" (seed: request_search.Seed) with scenarios {
   request_search.run(play, seed, set_up_users_and_roster)
 }
 
-// The search can't make up an edit or an open invitation, so this shows it one of each.
+// The search can't make up an edit, an open invitation or a bar, so this shows it one of each.
 fn set_up_users_and_roster(name: Str) -> Customer {
   customer = set_up_users(name)
   registrar = signed_in("registrar")
@@ -159,5 +159,11 @@ fn set_up_users_and_roster(name: Str) -> Customer {
   _ = registrar.send(Server.people.update(id, Edit.of(guest, Details { ..guest, name: "Guest" })))
   registrar.send(Server.logins.invite_again(id))
   registrar.send(Server.logins.withdraw(id))
+
+  talk = copy registrar.send(Server.oversight.list())[0]
+  parent = talk.members.first_where(it => it.is_guardian) else never
+  registrar.send(Server.oversight.take_out(talk.id, parent.id))
+  registrar.send(Server.oversight.allow_back(talk.id, parent.id))
+  customer.people[0].send(Server.membership.add(talk.id, parent.id))
   customer
 }

@@ -60,6 +60,12 @@ pub State is saved_state.Stored {
     )
     proved require kept_out
 
+    lifted = tx.keeps_rule(
+      "only a registrar lifts a bar, and never their own",
+      conversation_rules.bars_are_lifted_by_registrars(before, after, tx),
+    )
+    proved require lifted
+
     recorded = tx.keeps_rule(
       "an entry has its real author and time, and is never changed",
       conversation_rules.entries_are_truthful(before, after, tx),
@@ -77,6 +83,12 @@ pub State is saved_state.Stored {
       history_rules.departures_are_recorded(before, after),
     )
     proved require noticed
+
+    bars_noticed = tx.keeps_rule(
+      "a bar doesn't begin or end without an entry that says so",
+      history_rules.bars_are_recorded(before, after),
+    )
+    proved require bars_noticed
 
     happened = tx.keeps_rule(
       "a notice says what really happened",

@@ -124,6 +124,7 @@ pub type Deed =
   | joined
   | left
   | took_out(adult_id: Text)
+  | allowed_back(adult_id: Text)
 
 pub data Message { text: MessageText, second_adult_ids: List<Text> }
 

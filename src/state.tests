@@ -289,7 +289,17 @@ test "an adult who is taken out is barred, and stays out" {
   }) == rule
 
   expect record_edit("cal", :added("dee"), sample: with_dee_barred(), it => it.seat("dee")) == rule
-  expect edit_talk(each("cal", "dee"), sample: with_dee_barred(), it => it.barred_ids = []) == rule
+}
+
+test "only a registrar lifts a bar, and never their own" {
+  rule = "only a registrar lifts a bar, and never their own"
+  var sample = with_dee_barred()
+  expect record_edit("reg", :allowed_back("dee"), sample: copy sample, it => it.barred_ids = [])
+    is none
+  expect edit_talk(each("cal", "dee"), sample: copy sample, it => it.barred_ids = []) == rule
+
+  _ = sample.conversations.update("talk", it => it.barred_ids = ["reg"])
+  expect record_edit("reg", :allowed_back("reg"), sample: sample, it => it.barred_ids = []) == rule
 }
 
 fn bar_unmarked(edit talk: Conversation, adult_id: Str) {

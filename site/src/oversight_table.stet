@@ -10,7 +10,15 @@ import ../../src/oversight { Overseen, Status }
 import ./members_panel { MemberBadge }
 import ./words
 
-data Row { id: Text, players: Text, coaches: Text, others: Text, status: Text, detail: Text }
+data Row {
+  id: Text,
+  players: Text,
+  coaches: Text,
+  others: Text,
+  barred: Text,
+  status: Text,
+  detail: Text,
+}
 
 Row is fields.Fields
 
@@ -21,6 +29,7 @@ fn Row.new(conversation: Overseen) -> Row {
     players: names_of(conversation, :player),
     coaches: names_of(conversation, :coach),
     others: names_of(conversation, :adult),
+    barred: conversation.barred.map(it => it.name).join(", "),
     status,
     detail,
   }
@@ -51,6 +60,7 @@ pub view OversightTable(conversations: List<Overseen>) {
     data_table.column("players", "Players", cell_class: "wrap"),
     data_table.column("coaches", "Coaches", cell_class: "wrap"),
     data_table.column("others", "Other adults", cell_class: "wrap"),
+    data_table.column("barred", "Barred", cell_class: "wrap barred"),
     data_table.column("status", "Status", filter: true, cell_class: "wrap"),
     data_table.actions_column("Members", width: 110),
   ]
@@ -103,24 +113,38 @@ view AdultsDialog(conversation: Overseen, on.close) {
     }
   }
 
+  fn allow_back(adult: Member) {
+    detail = "The members will see that you did. It doesn't put them in, but they can then be added, or join if they're a guardian."
+    if await dialog.confirm("Allow {adult.name} back?", detail, accept: "Allow back") {
+      await Server.oversight.allow_back(conversation.id, adult.id)
+    }
+  }
+
   <dialog.Dialog aria-label="Adults" on.close={on.close()}>
     <div class="stack">
       <h2>"Adults with {names_of(conversation, :player)}"</h2>
       if @adults.is_empty() { <p class="empty">"Every adult has gone."</p> }
       <ul class="list">
         for adult in @adults {
-          <AdultRow
-            adult={adult}
-            role={words.member_role(adult)}
-            on.take_out={await take_out(adult)}
-          />
+          <AdultRow adult={adult} role={words.member_role(adult)}>
+            <TakeOutButton name={adult.name} on.click={await take_out(adult)}/>
+          </AdultRow>
         }
         for adult in conversation.former {
-          <AdultRow
-            adult={adult}
-            role="Left, and may come back"
-            on.take_out={await take_out(adult)}
-          />
+          <AdultRow adult={adult} role="Left, and may come back">
+            <TakeOutButton name={adult.name} on.click={await take_out(adult)}/>
+          </AdultRow>
+        }
+        for adult in conversation.barred {
+          <AdultRow adult={adult} role="Barred">
+            <button
+              class="small"
+              aria-label="Allow {adult.name} back"
+              on.click={await allow_back(adult)}
+            >
+              "Allow back"
+            </button>
+          </AdultRow>
         }
       </ul>
       <button class="end" on.click={on.close()}>"Close"</button>
@@ -128,15 +152,17 @@ view AdultsDialog(conversation: Overseen, on.close) {
   </dialog.Dialog>
 }
 
-view AdultRow(adult: Member, role: Str, on.take_out) {
+view AdultRow(adult: Member, role: Str, children: view()) {
   <li>
     <div class="person">
       <Avatar name={adult.name}/>
       <div><a href="/people/{adult.id}">{adult.name}</a> <small>{role}</small></div>
     </div>
     <MemberBadge member={adult}/>
-    <button class="small" aria-label="Take {adult.name} out" on.click={await on.take_out()}>
-      "Take out"
-    </button>
+    children()
   </li>
+}
+
+view TakeOutButton(name: Str, ...button) {
+  <button class="small" aria-label="Take {name} out" ...>"Take out"</button>
 }
