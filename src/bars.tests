@@ -21,7 +21,7 @@ fn take_out(cast: Cast, id: Str, adult: Actor) {
   cast.registrar.send(Server.oversight.take_out(id, adult.id))
 }
 
-fn allow_back(registrar: TestClient, id: Str, adult: Actor) {
+pub fn allow_back(registrar: TestClient, id: Str, adult: Actor) {
   registrar.send(Server.oversight.allow_back(id, adult.id))
 }
 
