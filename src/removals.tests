@@ -1,5 +1,6 @@
 // Saving a player's record takes a removed guardian out of their conversations. Ben has no check,
 // and Ngozi has one.
+import random
 import server/scenarios
 import ./account { signed_in }
 import ./bars { allow_back }
@@ -9,7 +10,7 @@ import ./inbox
 import ./logins
 import ./membership { adds, joins, leaves }
 import ./messages { begin_typing, is_paused_for, say, texts }
-import ./oversight
+import ./oversight { Overseen }
 import ./people { amend }
 import ./starting { start_with }
 
@@ -19,9 +20,12 @@ fn remove_guardian(cast: Cast, player: Actor, guardian: Actor) {
   amend(cast, player, it => it.guardian_ids.retain(id => id != guardian.id))
 }
 
+fn overview_of(cast: Cast, id: Str) -> Overseen {
+  cast.registrar.send(Server.oversight.list()).first_where(it => it.id == id) else never
+}
+
 fn barred_from(cast: Cast, id: Str) -> List<Text> {
-  overseen = cast.registrar.send(Server.oversight.list()).first_where(it => it.id == id) else never
-  overseen.barred.map(it => it.name)
+  overview_of(cast, id).barred.map(it => it.name)
 }
 
 fn is_lost_to(who: Actor, id: Str) -> Bool {
@@ -116,5 +120,54 @@ test "one save takes out two guardians, but clearing a check takes out nobody" {
       "Registrar took Ben Okafor out, as registrar.",
       "Dana Whitfield: Renewed",
     ]
+  })
+}
+
+fn ids_with_place(overseen: Overseen) -> List<Text> {
+  (overseen.members + overseen.former).map(it => it.id)
+}
+
+test "a save takes out just the removed guardians who have no other child there" (seed: u64) {
+  set_time_limit(5m)
+  play_league(cast => {
+    var rng = random.new(seed)
+    (adults, players) =
+      ([cast.cal, cast.dana, cast.ngozi, cast.ben, cast.eli], [cast.maya, cast.leo])
+    var guardians: List<List<Text>> = [[cast.ngozi.id, cast.ben.id], [cast.cal.id, cast.rosa.id]]
+    groups: List<List<Int>> = [[0], [1], [0, 1]]
+    ids = groups.map(group => start_with(cast, group.map(i => players[i]), [cast.dana, cast.ngozi]))
+    for _ in 0..6 {
+      for id in ids {
+        adult = adults[rng.below(adults.size)]
+        {
+          if rng.below(3) == 0 { leaves(adult, id) } else { joins(adult, id) }
+        } catch refusal {
+          expect refusal.kind is :invalid | :forbidden | :not_found
+        }
+      }
+
+      earlier =
+        List.filled_by(3, i => (overview_of(cast, ids[i]), texts(players[groups[i][0]], ids[i])))
+      child = rng.below(2)
+      old_ids =
+        replace(edit guardians[child], adults.filter(_ => rng.below(2) == 0).map(it => it.id))
+      amend(cast, players[child], it => it.guardian_ids = copy guardians[child])
+
+      for i, (before, lines) in earlier {
+        losers = adults.filter(adult => {
+          groups[i].has(child)
+            and old_ids.has(adult.id)
+            and not groups[i].any(it => guardians[it].has(adult.id))
+        })
+
+        for loser in losers { expect texts(loser, ids[i]) fails e and e.kind is :not_found }
+        taken_ids = losers.map(it => it.id).filter(id => ids_with_place(before).has(id))
+        after = overview_of(cast, ids[i])
+        expect ids_with_place(after) == ids_with_place(before).filter(id => not taken_ids.has(id))
+        expect after.barred.map(it => it.id).sorted()
+          == (before.barred.map(it => it.id) + taken_ids).sorted()
+        expect texts(players[groups[i][0]], ids[i]).size == lines.size + taken_ids.size
+      }
+    }
   })
 }

@@ -1,4 +1,5 @@
 // How a change may alter the roster. rules.stet says each of these in words.
+import ./seating
 import ./state { Person, State }
 
 // Whether nothing has changed, unless it's that the caller has accepted their invitation.
@@ -26,6 +27,22 @@ pub fn is_impartial(before: State, after: State, user_id: Str) -> Bool {
       some(previous) => next == Person { ..previous, name: next.name, standing: next.standing }
       none => next.check_expires is none
     }
+  })
+}
+
+pub fn removed_guardians_are_out(before: State, after: State) -> Bool {
+  after.people.all_changes(before.people, (id, old_person, new_person) => {
+    (some(previous), some(next)) = (old_person, new_person) else return true
+    previous.guardian_ids.all(adult_id => next.guardian_ids.has(adult_id) or is_out(after, id, adult_id))
+  })
+}
+
+fn is_out(db: State, player_id: Str, adult_id: Str) -> Bool {
+  db.conversation_ids_of(player_id).all(id => {
+    conversation = db.conversations.get(id) else return true
+    not conversation.player_ids.has(player_id)
+      or not conversation.has_place(adult_id)
+      or seating.is_guardian(db, adult_id, conversation.player_ids)
   })
 }
 

@@ -120,6 +120,12 @@ pub State is saved_state.Stored {
     )
     proved require impartial
 
+    followed = tx.keeps_rule(
+      "a removed guardian loses each of that child's conversations that has no other child of theirs",
+      roster_rules.removed_guardians_are_out(before, after),
+    )
+    proved require followed
+
     same_age = tx.keeps_rule(
       "a player stays a player, and an adult an adult",
       roster_rules.players_stay_players(before, after),

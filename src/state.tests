@@ -99,6 +99,21 @@ test "nobody vouches for themselves" {
   expect edit_person("reg", "kit", it => it.guardian_ids = ["reg"]) == rule
 }
 
+test "a removed guardian loses the child's conversations" {
+  var sample = sample_state()
+  expect edit_person("reg", "kit", it => it.guardian_ids = []) is none
+  _ = sample.conversations.update("talk", it => {
+    if each(true, false) { it.seat("gus") } else { it.left_ids.push("gus") }
+  })
+
+  expect broken_rule(
+    "reg",
+    sample: sample,
+    db => _ = db.people.update("kit", it => it.guardian_ids = []),
+  )
+    == "a removed guardian loses each of that child's conversations that has no other child of theirs"
+}
+
 test "a player stays a player, and an adult an adult" {
   rule = "a player stays a player, and an adult an adult"
   expect edit_person("reg", "kit", it => it = Person { ..it, kind: :adult, guardian_ids: [] })
