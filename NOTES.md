@@ -10,7 +10,6 @@ The brief leaves these open. Each says what the app does today.
 5. **What if one of two second adults leaves while a message is being typed?** The message is sent, since the other was there throughout. But it's refused if the adult who stayed only came to qualify after any adult had gone, as when the registrar records their check to end a pause.
 6. **Does being disabled, or losing a check, count as leaving?** No. It pauses the conversation, but if an adult who was already there then qualifies, a message that was being typed is sent. It could be refused too.
 7. **Is it enough that the page says when typing began?** The app takes its word. Someone who pastes their text in afresh, or calls the server directly, can send what they typed while the adults changed, though never into a paused conversation. No server can tell when a text was composed.
-8. **Should someone who is no longer a guardian lose their place at once?** They don't. If they had joined, they go on reading and writing, even with no check, until a registrar takes them out, and nothing reminds the registrar. The same goes for an adult whose check is withdrawn. Saving the record could take them out.
 10. **Should it take two registrars to name a guardian or record a check?** One does it, and the family isn't told. So a registrar with a second email address can invite themselves, and read a child's conversations or be their own second adult.
 11. **Should a second adult have to agree?** They count from the moment that they're added, and are mailed. So a coach can pick someone who never looks.
 12. **Should there be a limit on how much one person writes or starts?** There's none. A member with a script can fill the server's memory, after which it refuses changes that add data, for everyone. A coach could start so many conversations that a guardian's list is too large to send, though 80,000 still worked.
@@ -33,6 +32,7 @@ The brief leaves these open. Each says what the app does today.
 **Who sees what**
 - A conversation's messages are read by its members and by its players' guardians, and by nobody else.
 - Guardians can always read their own child's conversations: without joining, after leaving, without a check, when barred, and while one is paused. Only disabling their account stops that.
+- Someone who is removed as a guardian at once loses each of that child's conversations in which they have no other child.
 - The registrar sees who is in each conversation and whether it's paused, but not its subject or its messages.
 
 **The roster**
@@ -60,6 +60,8 @@ The brief leaves these open. Each says what the app does today.
 - An adult who is added can read all that was said before.
 - Everyone who is put in a conversation is mailed, and so are the guardians when one starts. No mail has a subject or a message from it, and none goes to someone who hasn't signed in.
 - An adult who has left can come back if they're a coach, a guardian or currently checked.
+- Saving a record takes each guardian whom it removes out of that player's conversations that they're in or have left, unless they're still the guardian of another player there. That goes for a checked adult, a coach and the registrar who is saving. It's an ordinary taking out in that registrar's name, whose notice gives no reason, and it's saved with the record or not at all.
+- Adults whom one save takes out go at the same moment. If that pauses the conversation and one of them was a second adult, a message that was being typed is refused.
 - A barred adult can't join or be added, and the refusal says that it takes a registrar. They aren't offered for adding, and a pause never names or counts them as a way to reopen it.
 - The registrar's overview shows who is barred from each conversation, each with "Allow back". A registrar can't allow themselves back.
 - Allowing someone back leaves a notice, and doesn't put them in. They can then be added, or join as a guardian, by the usual rules.

@@ -84,7 +84,7 @@ pub fn departures_are_allowed(before: State, after: State, tx: Tx) -> Bool {
 }
 
 fn may_unseat(tx: Tx, next: Conversation, adult_id: Str) -> Bool {
-  if adult_id == tx.user_id { next.left_ids.has(adult_id) } else { roles.is_registrar(tx.role) }
+  roles.is_registrar(tx.role) or (adult_id == tx.user_id and next.left_ids.has(adult_id))
 }
 
 // Whoever stops being in it or having left is barred, and whoever is barred doesn't come in.
@@ -118,7 +118,7 @@ fn is_handed_over(db: State, previous: Conversation, next: Conversation, now: Mo
 
   previous.seats.all(gone => {
     if next.has_adult(gone.adult_id) { return true }
-    keeper_ids = handover.keeper_ids(db, gone.adult_id, previous.seats, next.seats, db.today(now))
+    keeper_ids = handover.keeper_ids(db, [gone.adult_id], previous.seats, next.seats, db.today(now))
     next.seats.all(it => keeper_ids.has(it.adult_id) or it.fell_short_at >= previous.entry_count)
   })
 }

@@ -4,37 +4,41 @@ import ./seating
 import ./state { Conversation, Seat, State }
 import ./terms
 
-// Takes an adult's seat away, at the entry that's recorded next. Those who don't keep watch are
-// marked, so that qualifying later doesn't cover what's being typed.
-pub fn vacate(db: State, edit conversation: Conversation, adult_id: Str, now: Moment) {
+// Takes these adults' seats away, at the entry that's recorded next. They go at the same moment, so
+// their order makes no difference. Those who don't keep watch are marked, so that qualifying later
+// doesn't cover what's being typed.
+pub fn vacate(db: State, edit conversation: Conversation, adult_ids: [Text], now: Moment) {
   spec before = old conversation
   spec today = db.today(now)
   claim identical(conversation, Conversation { ..before, seats: conversation.seats })
   claim every seat in conversation.seats {
-    seat.adult_id != adult_id and any earlier in before.seats { terms.is_kept(earlier, seat) }
+    not adult_ids.has(seat.adult_id)
+      and any earlier in before.seats { terms.is_kept(earlier, seat) }
   }
 
   claim every earlier in before.seats {
-    earlier.adult_id == adult_id or any seat in conversation.seats { terms.is_kept(earlier, seat) }
+    adult_ids.has(earlier.adult_id)
+      or any seat in conversation.seats { terms.is_kept(earlier, seat) }
   }
 
   claim terms.is_handed_over(db, before, conversation.seats, today)
 
   // Nobody else is marked, which would refuse messages for no reason.
   claim every seat in conversation.seats {
-    before.seats.has(seat)
-      or (terms.is_seated(before, adult_id)
+    before.seats.has(seat) or any gone_id in adult_ids {
+      terms.is_seated(before, gone_id)
         and not terms.keeps_watch(
-          db, seat.adult_id, adult_id, before.seats, conversation.seats, today,
-        ))
+          db, seat.adult_id, gone_id, before.seats, conversation.seats, today,
+        )
+    }
   }
 
-  if not conversation.has_adult(adult_id) { return }
+  if not adult_ids.any(id => conversation.has_adult(id)) { return }
 
   earlier_seats = copy conversation.seats
-  conversation.unseat(adult_id)
+  conversation.unseat(adult_ids)
   spec remaining = conversation.seats
-  watching_ids = keeper_ids(db, adult_id, earlier_seats, conversation.seats, db.today(now))
+  watching_ids = keeper_ids(db, adult_ids, earlier_seats, conversation.seats, db.today(now))
   conversation.seats = marked(conversation.seats, watching_ids, conversation.entry_count)
   proof same_adults_watch(db, remaining, conversation.seats, today)
 }
@@ -66,21 +70,24 @@ fn marked(seats: [Seat], watching_ids: [Text], number: Size) -> List<Seat> {
   })
 }
 
-// Who keeps watch as `gone_id` goes. A coach who steps out pauses the conversation, but doesn't
+// Who keeps watch as `gone_ids` go. A coach who steps out pauses the conversation, but doesn't
 // take its second adult away, so those who were watching beforehand count too.
 pub fn keeper_ids(
   db: State,
-  gone_id: Str,
+  gone_ids: [Text],
   before: [Seat],
   after: [Seat],
   today: Date,
 ) -> List<Text> {
-  claim every id: Text {
-    result.has(id) == terms.keeps_watch(db, id, gone_id, before, after, today)
+  claim if not gone_ids.is_empty() {
+    every id: Text {
+      result.has(id)
+        == every gone_id in gone_ids { terms.keeps_watch(db, id, gone_id, before, after, today) }
+    }
   }
 
   watching_ids = watcher_ids(db, after, today)
-  if seating.second_adult_ids(db, before, today).has(gone_id) { return watching_ids }
+  if seating.second_adult_ids(db, before, today).any(id => gone_ids.has(id)) { return watching_ids }
   watching_ids + watcher_ids(db, before, today)
 }
 

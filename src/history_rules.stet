@@ -1,4 +1,5 @@
 // What makes a conversation's entries a true record of it. rules.stet says each of these in words.
+import ./seating
 import ./state { Entry, Seat, State }
 
 pub fn entries_are_in_order(before: State, after: State) -> Bool {
@@ -96,12 +97,19 @@ pub fn notices_are_true(before: State, after: State) -> Bool {
       :added(adult_id) =>
         adult_id != author_id and not previous.has_adult(adult_id) and next.has_adult(adult_id)
       :left => previous.has_adult(author_id) and not next.has_adult(author_id)
-      :took_out(adult_id) =>
-        adult_id != author_id and previous.has_place(adult_id) and not next.has_place(adult_id)
+      :took_out(adult_id) => previous.has_place(adult_id)
+        and not next.has_place(adult_id)
+        and (adult_id != author_id
+          or stops_being_guardian(before, after, adult_id, next.player_ids))
       :allowed_back(adult_id) =>
         previous.barred_ids.has(adult_id) and not next.barred_ids.has(adult_id)
     }
   })
+}
+
+// That's the only way for a registrar to take themselves out.
+fn stops_being_guardian(before: State, after: State, id: Str, player_ids: [Text]) -> Bool {
+  seating.is_guardian(before, id, player_ids) and not seating.is_guardian(after, id, player_ids)
 }
 
 fn is_kept(old_seat: Seat, new_seat: Seat) -> Bool {

@@ -6,7 +6,7 @@ import ./state {
 }
 
 fn dee_leaves(edit conversation: Conversation) {
-  conversation.unseat("dee")
+  conversation.unseat(["dee"])
   conversation.left_ids.push("dee")
 }
 
@@ -55,6 +55,14 @@ test "a bar doesn't begin or end without an entry that says so" {
   expect start_talk("cal", Conversation { ..conversation_of(["cal", "dee"]), barred_ids: ["gus"] })
     == rule
   expect edit_talk("reg", sample: with_dee_barred(), it => it.barred_ids = []) == rule
+}
+
+test "a registrar only takes themselves out by ceasing to be a guardian" {
+  var sample = without_dee()
+  _ = sample.conversations.update("talk", it => it.seat("reg"))
+  _ = sample.people.update("kit", it => it.guardian_ids = each(["gus"], ["reg"]))
+  expect record_edit("reg", :took_out("reg"), sample: sample, it => bar(edit it, "reg"))
+    == "a notice says what really happened"
 }
 
 test "a notice says what really happened" {

@@ -19,7 +19,7 @@ export mutation leave(edit db: State, edit tx: Tx, id: Text) {
   }
 
   var conversation = access.conversation_to_leave(db, tx.user_id, id)
-  handover.vacate(db, edit conversation, tx.user_id, tx.now)
+  handover.vacate(db, edit conversation, [tx.user_id], tx.now)
   conversation.left_ids.push(tx.user_id)
   db.record(tx, id, conversation, :left)
 }

@@ -4,8 +4,8 @@ import time { Date }
 import server/backend { Now, Staff, Tx }
 import ./conversations
 import ./conversations { Member }
-import ./handover
 import ./pauses
+import ./removals
 import ./seating
 import ./state { State }
 import ./supervision
@@ -66,7 +66,7 @@ export mutation take_out(_: Staff, edit db: State, edit tx: Tx, id: Text, adult_
       and saved.barred_ids.has(adult_id)
   }
 
-  var conversation = db.conversations.get(id) else fail calls.not_found()
+  conversation = db.conversations.get(id) else fail calls.not_found()
   if not conversation.has_place(adult_id) {
     fail calls.invalid("They aren't an adult in that conversation.")
   }
@@ -77,10 +77,7 @@ export mutation take_out(_: Staff, edit db: State, edit tx: Tx, id: Text, adult_
     )
   }
 
-  handover.vacate(db, edit conversation, adult_id, tx.now)
-  conversation.left_ids.retain(it => it != adult_id)
-  conversation.barred_ids.push(adult_id)
-  db.record(tx, id, conversation, :took_out(adult_id))
+  removals.take_out(edit db, tx, id, conversation, [adult_id])
 }
 
 // Lifts a bar, and doesn't put them in. They can then be added, or join as a guardian.

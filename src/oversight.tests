@@ -11,12 +11,12 @@ with scenarios
 
 test "the overview counts and lists what needs attention, but shows no subject" with test_tabs {
   play_league(cast => {
+    amend(cast, cast.maya, it => it.guardian_ids = [cast.ben.id])
     _ = start_with(cast, [cast.maya], [cast.dana], subject: "Stage fright")
     leaves(cast.ngozi, start_with(cast, [cast.leo], [cast.ngozi]))
     _ = start_with(cast, [cast.maya, cast.leo], [cast.ngozi])
     amend(cast, cast.eli, it => it.check_expires = none)
     amend(cast, cast.rosa, it => it.check_expires = day("2027-02-28"))
-    amend(cast, cast.maya, it => it.guardian_ids = [cast.ben.id])
     cast.registrar.send(Server.logins.set_disabled(cast.ben.id, true))
     _ = invite_ivy(cast)
 
@@ -35,8 +35,8 @@ test "the overview counts and lists what needs attention, but shows no subject" 
 
 test "the registrar takes out a former guardian, who then can't read or come back" with test_tabs {
   play_league(cast => {
-    id = start_with(cast, [cast.maya], [cast.ngozi])
     amend(cast, cast.maya, it => it.guardian_ids = [cast.ben.id])
+    id = start_with(cast, [cast.maya], [cast.ngozi])
     if each(false, true) { leaves(cast.ngozi, id) }
     tab = cast.registrar.open_tab("/overview")
     tab.click("Adults with Maya Okafor")

@@ -12,6 +12,7 @@ import ../share/roster { Kind, Name, Standing }
 import ./account_mail
 import ./households
 import ./lists { without_repeats }
+import ./removals
 import ./roles
 import ./roles { Role }
 import ./state { database, Person, State }
@@ -121,6 +122,8 @@ export mutation update(
 
   check_not_new_guardian(tx.user_id, saved.guardian_ids, edited.guardian_ids)
   db.people.put(id, edited)
+  removed_ids = saved.guardian_ids.filter(it => not edited.guardian_ids.has(it))
+  removals.take_out_guardians(edit db, tx, id, removed_ids)
   Details(edited)
 }
 

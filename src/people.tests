@@ -5,7 +5,7 @@ import ./account
 
 with scenarios
 
-fn record_of(cast: Cast, who: Actor) -> Details {
+pub fn record_of(cast: Cast, who: Actor) -> Details {
   everyone = cast.registrar.send(Server.people.list())
   copy (everyone.first_where(it => it.id == who.id) else panic("not listed")).details
 }

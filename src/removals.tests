@@ -1,6 +1,8 @@
 // Saving a player's record takes a removed guardian out of their conversations. Ben has no check,
 // and Ngozi has one.
+import calls { Edit }
 import random
+import tasks
 import server/scenarios
 import ./account { signed_in }
 import ./bars { allow_back }
@@ -11,7 +13,7 @@ import ./logins
 import ./membership { adds, joins, leaves }
 import ./messages { begin_typing, is_paused_for, say, texts }
 import ./oversight { Overseen }
-import ./people { amend }
+import ./people { Details, amend, record_of }
 import ./starting { start_with }
 
 with scenarios
@@ -120,6 +122,55 @@ test "one save takes out two guardians, but clearing a check takes out nobody" {
       "Registrar took Ben Okafor out, as registrar.",
       "Dana Whitfield: Renewed",
     ]
+  })
+}
+
+test "a coach and a second adult who are removed in one save go at once, in either order" {
+  play_league(cast => {
+    guardian_ids: List<Text> = each([cast.cal.id, cast.ngozi.id], [cast.ngozi.id, cast.cal.id])
+    amend(cast, cast.maya, it => it.guardian_ids = copy guardian_ids)
+    id = start_with(cast, [cast.maya], [cast.ngozi, cast.dana])
+    typed_from = begin_typing(cast.maya, id)
+    amend(cast, cast.maya, it => it.guardian_ids = [])
+
+    // Dana stayed, but it was paused from the moment that Ngozi went.
+    adds(cast.dana, id, cast.eli)
+    expect say(cast.maya, id, "Hello", typed_from: typed_from) fails e
+      and e.code == "second_adult_changed"
+    say(cast.maya, id, "Hello")
+  })
+}
+
+fn without_ben(cast: Cast) -> Edit<Details> {
+  saved = record_of(cast, cast.maya)
+  Edit.of(saved, Details { ..saved, guardian_ids: [cast.ngozi.id] })
+}
+
+test "the record and its takings out are saved together, even if the server crashes" {
+  set_time_limit(5m)
+  play_league(cast => {
+    ids = List.filled_by(2, _ => start_with(cast, [cast.maya], [cast.dana, cast.ben]))
+    removing = Server.people.update(cast.maya.id, without_ben(cast))
+    reply = simulate(() => cast.registrar.post_call(removing))
+    is_removed = not record_of(cast, cast.maya).guardian_ids.has(cast.ben.id)
+    for id in ids { expect is_lost_to(cast.ben, id) == is_removed }
+    expect is_removed or reply.end is not :status(200)
+  })
+}
+
+test "a guardian who joins or is added just as they're removed doesn't stay in" {
+  play_league(cast => {
+    id = start_with(cast, [cast.maya], [cast.dana])
+    removing = Server.people.update(cast.maya.id, without_ben(cast))
+    simulate(only: [], () => {
+      _ = tasks.map_index(3, i => match i {
+        0 => cast.ben.client.post_call(Server.membership.join(id)).status()
+        1 => cast.registrar.post_call(removing).status()
+        else => cast.cal.client.post_call(Server.membership.add(id, cast.ben.id)).status()
+      })
+    })
+
+    expect texts(cast.ben, id) fails e and e.kind is :not_found
   })
 }
 

@@ -33,7 +33,9 @@ pub fn is_impartial(before: State, after: State, user_id: Str) -> Bool {
 pub fn removed_guardians_are_out(before: State, after: State) -> Bool {
   after.people.all_changes(before.people, (id, old_person, new_person) => {
     (some(previous), some(next)) = (old_person, new_person) else return true
-    previous.guardian_ids.all(adult_id => next.guardian_ids.has(adult_id) or is_out(after, id, adult_id))
+    previous.guardian_ids.all(
+      adult_id => next.guardian_ids.has(adult_id) or is_out(after, id, adult_id)
+    )
   })
 }
 

@@ -95,8 +95,8 @@ pub fn Conversation.seat(edit self, adult_id: Str) {
   @seats.push(Seat { adult_id, since: @entry_count })
 }
 
-pub fn Conversation.unseat(edit self, adult_id: Str) {
-  @seats.retain(it => it.adult_id != adult_id)
+pub fn Conversation.unseat(edit self, adult_ids: [Text]) {
+  @seats.retain(it => not adult_ids.has(it.adult_id))
 }
 
 pub data ConversationIndexes { person: store.Index<Text> }
@@ -205,6 +205,26 @@ pub fn State.record(
 ) {
   @entries.insert((id, conversation.entry_count), Entry { author_id: tx.user_id, at: tx.now, deed })
   conversation.entry_count += 1
+  @conversations.put(id, conversation)
+}
+
+// The same, with an entry for each of several deeds.
+pub fn State.record_all(
+  edit self,
+  tx: saved_state.Tx,
+  id: Str,
+  take conversation: Conversation,
+  deeds: [Deed],
+) {
+  for i, deed in deeds {
+    @entries.insert((id, conversation.entry_count + i), Entry {
+      author_id: tx.user_id,
+      at: tx.now,
+      deed,
+    })
+  }
+
+  conversation.entry_count += deeds.size
   @conversations.put(id, conversation)
 }
 

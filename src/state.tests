@@ -42,8 +42,8 @@ pub fn with_dee_barred() -> State {
 }
 
 // Makes the edit that taking an adult out should.
-pub fn bar(edit talk: Conversation, adult_id: Str) {
-  handover.vacate(sample_state(), edit talk, adult_id, Moment.epoch())
+pub fn bar(edit talk: Conversation, adult_id: Text) {
+  handover.vacate(sample_state(), edit talk, [adult_id], Moment.epoch())
   talk.left_ids.retain(it => it != adult_id)
   talk.barred_ids.push(adult_id)
 }
@@ -281,16 +281,16 @@ test "an adult who left only comes back while they're checked and can sign in" {
 test "only a registrar takes an adult out, and leaving is remembered" {
   rule = "only a registrar takes an adult out, and leaving is remembered"
   expect record_edit("dee", :left, it => {
-    handover.vacate(sample_state(), edit it, "dee", Moment.epoch())
+    handover.vacate(sample_state(), edit it, ["dee"], Moment.epoch())
     it.left_ids.push("dee")
   }) is none
 
   expect edit_talk("cal", it => {
-    it.unseat("dee")
+    it.unseat(["dee"])
     it.left_ids.push("dee")
   }) == rule
 
-  expect edit_talk("dee", it => it.unseat("dee")) == rule
+  expect edit_talk("dee", it => it.unseat(["dee"])) == rule
   expect record_edit("reg", :took_out("dee"), it => bar(edit it, "dee")) is none
   expect edit_talk("cal", sample: without_dee(), it => it.left_ids = []) == rule
 }
@@ -317,8 +317,8 @@ test "only a registrar lifts a bar, and never their own" {
   expect record_edit("reg", :allowed_back("reg"), sample: sample, it => it.barred_ids = []) == rule
 }
 
-fn bar_unmarked(edit talk: Conversation, adult_id: Str) {
-  talk.unseat(adult_id)
+fn bar_unmarked(edit talk: Conversation, adult_id: Text) {
+  talk.unseat([adult_id])
   talk.barred_ids.push(adult_id)
 }
 
