@@ -60,7 +60,7 @@ The brief leaves these open. Each says what the app does today.
 - An adult who is added can read all that was said before.
 - Everyone who is put in a conversation is mailed, and so are the guardians when one starts. No mail has a subject or a message from it, and none goes to someone who hasn't signed in.
 - An adult who has left can come back if they're a coach, a guardian or currently checked.
-- Saving a record takes each guardian whom it removes out of that player's conversations that they're in or have left, unless they're still the guardian of another player there. That goes for a checked adult, a coach and the registrar who is saving. It's an ordinary taking out in that registrar's name, whose notice gives no reason, and it's saved with the record or not at all.
+- Saving a record takes each guardian whom it removes out of that player's conversations that they're in or have left, unless they're still the guardian of another player there. That goes for a checked adult, a coach and the registrar who is saving. It's an ordinary taking out in that registrar's name, whose notice gives no reason, and it's saved with the record or not at all. The form warns of it beforehand.
 - Adults whom one save takes out go at the same moment. If that pauses the conversation and one of them was a second adult, a message that was being typed is refused.
 - A barred adult can't join or be added, and the refusal says that it takes a registrar. They aren't offered for adding, and a pause never names or counts them as a way to reopen it.
 - The registrar's overview shows who is barred from each conversation, each with "Allow back". A registrar can't allow themselves back.

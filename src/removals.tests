@@ -3,6 +3,7 @@
 import calls { Edit }
 import random
 import tasks
+import test_tabs { css }
 import server/scenarios
 import ./account { signed_in }
 import ./bars { allow_back }
@@ -138,6 +139,25 @@ test "a coach and a second adult who are removed in one save go at once, in eith
     expect say(cast.maya, id, "Hello", typed_from: typed_from) fails e
       and e.code == "second_adult_changed"
     say(cast.maya, id, "Hello")
+  })
+}
+
+test "the form warns of the takings out before it's saved, and only then" with test_tabs {
+  play_league(cast => {
+    id = start_with(cast, [cast.maya], [cast.dana, cast.ben])
+    tab = cast.registrar.open_tab("/people/{cast.maya.id}")
+    tab.type("Guardians", "dana")
+    tab.click("Dana Whitfield")
+    expect tab.count(css("form .warning")) == 0
+
+    tab.click(css(".chip:nth-child(2) .chip-remove"))
+    expect tab.has_text(
+      css("form .warning"),
+      "Saving takes Ben Okafor out of each conversation with Maya Okafor",
+    )
+    say(cast.ben, id, "Not saved yet")
+    tab.click("Save")
+    expect is_lost_to(cast.ben, id) and tab.count(css("form .warning")) == 0
   })
 }
 

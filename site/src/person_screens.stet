@@ -1,5 +1,6 @@
 // Adding someone to the roster, and editing their record.
 import editing { Draft }
+import locale
 import router
 import widgets/toasts
 import ../../share/roster { Kind }
@@ -83,6 +84,10 @@ view RecordForm(
   var draft = Draft.of(person.details)
   var is_adding_household = false
   live kinds = Kind.all.filter(kind => (kind is :player) == (person.details.kind is :player))
+  live kept_ids = @draft.guardian_ids.value() else []
+  live removed_names = everyone
+    .filter(it => person.details.guardian_ids.has(it.id) and not @kept_ids.has(it.id))
+    .map(it => Text(it.details.name))
 
   <form
     class="card"
@@ -106,6 +111,11 @@ view RecordForm(
         everyone={everyone}
         on.new_household={@is_adding_household = true}
       />
+    }
+    if not @removed_names.is_empty() {
+      <p class="alert warning" role="alert">
+        "Saving takes {locale.list(@removed_names)} out of each conversation with {person.details.name} that they're in or have left, unless they're the guardian of another player in it. They'll be barred from it until a registrar allows them back, and it may pause."
+      </p>
     }
     <footer><button class="primary">"Save"</button></footer>
   </form>
