@@ -10,7 +10,6 @@ The brief leaves these open. Each says what the app does today.
 5. **What if one of two second adults leaves while a message is being typed?** The message is sent, since the other was there throughout. But it's refused if the adult who stayed only came to qualify after any adult had gone, as when the registrar records their check to end a pause.
 6. **Does being disabled, or losing a check, count as leaving?** No. It pauses the conversation, but if an adult who was already there then qualifies, a message that was being typed is sent. It could be refused too.
 7. **Is it enough that the page says when typing began?** The app takes its word. Someone who pastes their text in afresh, or calls the server directly, can send what they typed while the adults changed, though never into a paused conversation. No server can tell when a text was composed.
-10. **Should it take two registrars to name a guardian or record a check?** One does it, and the family isn't told. So a registrar with a second email address can invite themselves, and read a child's conversations or be their own second adult.
 11. **Should a second adult have to agree?** They count from the moment that they're added, and are mailed. So a coach can pick someone who never looks.
 12. **Should there be a limit on how much one person writes or starts?** There's none. A member with a script can fill the server's memory, after which it refuses changes that add data, for everyone. A coach could start so many conversations that a guardian's list is too large to send, though 80,000 still worked.
 13. **Should a pause suggest enabling or disabling an account, or changing someone's household or kind?** It doesn't, even if that's the only single step that would reopen it.
@@ -59,6 +58,8 @@ The brief leaves these open. Each says what the app does today.
 - There are no teams, so any coach can start a conversation with any player, even one who hasn't signed in yet.
 - An adult who is added can read all that was said before.
 - Everyone who is put in a conversation is mailed, and so are the guardians when one starts. No mail has a subject or a message from it, and none goes to someone who hasn't signed in.
+- One registrar is enough to name a guardian or record a check, since many leagues have only one.
+- When a save changes a player's guardians, one mail goes to each person who was a guardian before it and can sign in, even the registrar who saved it. For those who stay, it names the player, the registrar, and everyone added or removed. For one who is removed, it says only that they're no longer recorded as that player's guardian, by the name that the player had before the save. It's dropped if they're disabled before it can be sent.
 - An adult who has left can come back if they're a coach, a guardian or currently checked.
 - Saving a record takes each guardian whom it removes out of that player's conversations that they're in or have left, unless they're still the guardian of another player there. That goes for a checked adult, a coach and the registrar who is saving. It's an ordinary taking out in that registrar's name, whose notice gives no reason, and it's saved with the record or not at all. The form warns of it beforehand.
 - Adults whom one save takes out go at the same moment. If that pauses the conversation and one of them was a second adult, a message that was being typed is refused.

@@ -38,19 +38,23 @@ pub fn send_all() {
 
 fn send(mailer: Mailer, site_url: Href, job: jobs.Job<Announcement>) {
   news = wording(database.state(), job.value) else return
-  member = database.members().get(job.value.to_id) else return
-  address = smtp.Address.parse_international(member.name) else return
   link: Href = "{site_url}/conversations/{job.value.conversation_id}"
+  subject = "A conversation for you to read"
+  deliver(mailer, job.idempotency_key, job.value.to_id, subject, "{news}\n\n{link}\n")
+}
+
+// Mails someone on the roster, from a job whose idempotency key is `key`.
+pub fn deliver(mailer: Mailer, key: Str, to_id: Str, subject: Str, text: Str) {
+  member = database.members().get(to_id) else return
+  address = smtp.Address.parse_international(member.name) else return
   message = smtp.Mail {
     sender: smtp.Mailbox { name: "", address: mailer.sender },
     to: [smtp.Mailbox { name: "", address }],
-    subject: "A conversation for you to read",
-    text: "{news}\n\n{link}\n",
+    subject,
+    text,
   }
 
-  with mail.Transport = mailer.relay {
-    jobs.require_sent(mail.try_send(job.idempotency_key, message))
-  }
+  with mail.Transport = mailer.relay { jobs.require_sent(mail.try_send(key, message)) }
 }
 
 // Returns none if they can't read the conversation by now. That includes someone who hasn't

@@ -9,7 +9,7 @@ import ./starting { start_with }
 with scenarios
 
 // The lines of the one mail that they've been sent, if there is one.
-fn mail_to(name: Str, since: Checkpoint) -> List<Text> {
+pub fn mail_to(name: Str, since: Checkpoint) -> List<Text> {
   mails = since.outgoing_calls("MAIL {address_of(name)}")
   expect mails.size <= 1
   if mails.is_empty() { [] } else { last_as_reply(mails).body.lines().map(line => Text(line)) }

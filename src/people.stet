@@ -10,6 +10,7 @@ import server/members
 import server/password_reset
 import ../share/roster { Kind, Name, Standing }
 import ./account_mail
+import ./guardian_mail
 import ./households
 import ./lists { without_repeats }
 import ./removals
@@ -124,6 +125,7 @@ export mutation update(
   db.people.put(id, edited)
   removed_ids = saved.guardian_ids.filter(it => not edited.guardian_ids.has(it))
   removals.take_out_guardians(edit db, tx, id, removed_ids)
+  guardian_mail.queue(db, edit tx, saved, edited)
   Details(edited)
 }
 

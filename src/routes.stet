@@ -5,6 +5,7 @@ import ./account
 import ./account_mail
 import ./announcements
 import ./conversations
+import ./guardian_mail
 import ./households
 import ./inbox
 import ./league
@@ -41,6 +42,7 @@ pub fn add(edit router: backend.Router) {
   backend.add_sign_out(edit router, database)
   router.background(() => account_mail.send_links(database))
   router.background(() => announcements.send_all())
+  router.background(() => guardian_mail.send_all())
 }
 
 // Says who sent each request.

@@ -80,7 +80,9 @@ view GuardiansField(edit draft: Draft<Details>, everyone: List<Listed>) {
       on.search={@search = value}
       on.change={@draft.guardian_ids.set(value.map(it => it.value))}
     />
-    <small>"They can read every conversation that this player is in."</small>
+    <small>
+      "They can read every conversation that this player is in, and are mailed if this list changes."
+    </small>
   </div>
 }
 

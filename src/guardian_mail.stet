@@ -1,0 +1,57 @@
+// Tells a player's guardians when a save changes who they are, since a guardian can read
+// everything and one registrar is enough to name one.
+import json { Json }
+import server/backend { Tx }
+import server/jobs
+import ./announcements
+import ./mail_settings
+import ./state { database, Person, State }
+
+// It's worded as the record is saved. By the time that it's sent, the record may have changed
+// again, and someone whom it names may have been renamed or taken off the roster.
+data Letter { to_id: Text, text: Text }
+
+Letter is Json { is_saved = true }
+
+data Letters {}
+
+Letters is jobs.Queue {
+  name = "guardian_changes"
+  Value = Letter
+}
+
+// Queues the mails for the caller's edit of a record. A caller who was a guardian gets one too.
+pub fn queue(db: State, edit tx: Tx, before: Person, after: Person) {
+  from_id = copy tx.user_id
+  for letter in letters(db, from_id, before, after) { Letters {}.add(edit tx, from_id, letter) }
+}
+
+fn letters(db: State, registrar_id: Str, before: Person, after: Person) -> List<Letter> {
+  added_ids = after.guardian_ids.filter(id => not before.guardian_ids.has(id))
+  removed_ids = before.guardian_ids.filter(id => not after.guardian_ids.has(id))
+  if added_ids.is_empty() and removed_ids.is_empty() { return [] }
+
+  var news: Text =
+    "{db.person(registrar_id).name}, as registrar, has changed the guardians of {after.name}.\n"
+  if not added_ids.is_empty() { news.add("\nAdded: {db.names_of(added_ids).join(", ")}") }
+  if not removed_ids.is_empty() { news.add("\nRemoved: {db.names_of(removed_ids).join(", ")}") }
+
+  before.guardian_ids.filter(id => can_sign_in(db, id)).map(to_id => {
+    Letter { to_id, text: if removed_ids.has(to_id) { farewell(before) } else { news } }
+  })
+}
+
+// This takes the record as it was, so that it can't give away even the player's new name.
+fn farewell(before: Person) -> Text { "You're no longer recorded as a guardian of {before.name}." }
+
+fn can_sign_in(db: State, id: Str) -> Bool { db.people.get(id)?.standing == :active }
+
+// Sends them until the server stops. `account_mail.send_links` logs what's wrong with the settings.
+pub fn send_all() {
+  mailer = mail_settings.mailer() catch _ { return }
+  Letters {}.run_calls(database, :one_peer, job => {
+    Letter { to_id, text } = job.value
+    if not can_sign_in(database.state(), to_id) { return }
+    announcements.deliver(mailer, job.idempotency_key, to_id, "A change to the roster", "{text}\n")
+  })
+}

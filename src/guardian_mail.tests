@@ -1,0 +1,107 @@
+import server/scenarios { checkpoint, kill, set_peer, start, wait }
+import ./account { signed_in }
+import ./announcements { mail_to }
+import ./cast { Cast, play_league }
+import ./logins { invite_ivy }
+import ./people { amend, the_registrar }
+
+with scenarios
+
+const headline = "Registrar, as registrar, has changed the guardians of Maya Okafor."
+const farewell_line = "You're no longer recorded as a guardian of Maya Okafor."
+
+// Waits for the mails that a change causes, and returns their lines, by who was sent them.
+fn mailed_after(change: fn()) -> Map<Text, List<Text>> {
+  wait(1m)
+  since = checkpoint()
+  change()
+  wait(1m)
+  names = ["Registrar", "Cal", "Rosa", "Leo", "Maya", "Ngozi", "Ben", "Dana", "Eli", "Ivy"]
+  Map.of(
+    names.filter(it => not mail_to(it, since).is_empty()),
+    it => (Text(it), mail_to(it, since)),
+  )
+}
+
+test "guardians who stay are told who came and went, and one who goes only that they've gone" {
+  play_league(cast => {
+    ivy = invite_ivy(cast)
+    amend(cast, cast.maya, it => it.guardian_ids.push(ivy))
+    mails = mailed_after(() => amend(cast, cast.maya, it => it.guardian_ids = [
+      cast.ngozi.id,
+      ivy,
+      cast.dana.id,
+    ]))
+
+    expect mails.keys() == ["Ngozi", "Ben"]
+    expect mails["Ngozi"] == [headline, "", "Added: Dana Whitfield", "Removed: Ben Okafor"]
+    expect mails["Ben"] == [farewell_line]
+  })
+}
+
+test "a save that leaves the guardians as they were mails nobody, and nor does a refusal" {
+  play_league(cast => {
+    me = the_registrar(cast)
+    mails = mailed_after(() => {
+      amend(cast, cast.maya, it => it.name = "Maya O")
+      amend(cast, cast.maya, it => it.guardian_ids = [cast.ben.id, cast.ngozi.id, cast.ben.id])
+      expect amend(cast, cast.maya, it => it.guardian_ids = [me.id]) fails e
+        and e.kind is :forbidden
+    })
+
+    expect mails.size == 0
+  })
+}
+
+test "a disabled guardian isn't mailed, and everyone who is added is named" {
+  play_league(cast => {
+    cast.registrar.send(Server.logins.set_disabled(cast.ben.id, true))
+    mails = mailed_after(
+      () => amend(cast, cast.maya, it => it.guardian_ids += [cast.dana.id, cast.eli.id])
+    )
+
+    expect mails.keys() == ["Ngozi"]
+    expect mails["Ngozi"] == [headline, "", "Added: Dana Whitfield, Eli Novak"]
+  })
+}
+
+test "a registrar who removes himself is mailed too, and isn't told the player's new name" {
+  play_league(cast => {
+    cast.registrar.send(Server.logins.set_role(cast.ben.id, :registrar))
+    mails = mailed_after(
+      () => amend(Cast { ..cast, registrar: signed_in("Ben") }, cast.maya, it => {
+        it.name = "Maya Lund"
+        it.guardian_ids = [cast.ngozi.id]
+      })
+    )
+
+    expect mails.keys() == ["Ngozi", "Ben"] and mails["Ben"] == [farewell_line]
+    expect mails["Ngozi"] == [
+      "Ben Okafor, as registrar, has changed the guardians of Maya Lund.",
+      "",
+      "Removed: Ben Okafor",
+    ]
+  })
+}
+
+test "the family is told of a guardian who has come and gone before any mail could be sent" {
+  play_league(cast => {
+    ivy = invite_ivy(cast)
+    wait(1m)
+    since = checkpoint()
+    set_peer("smtp", :down)
+    amend(cast, cast.maya, it => it.guardian_ids.push(ivy))
+    amend(cast, cast.maya, it => it.guardian_ids.retain(id => id != ivy))
+    cast.registrar.send(Server.logins.withdraw(ivy))
+    cast.registrar.send(Server.logins.set_disabled(cast.ben.id, true))
+    kill()
+    start([])
+    set_peer("smtp", :ok)
+    wait(1h)
+
+    mails = since.outgoing_calls("MAIL ngozi@example.com")
+    expect mails.map(it => Text(it.body.lines()[2])).sorted()
+      == ["Added: Ivy Lund", "Removed: Ivy Lund"]
+    expect mail_to("Ben", since).is_empty()
+  })
+}
