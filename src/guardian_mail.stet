@@ -6,6 +6,7 @@ import server/jobs
 import ./announcements
 import ./mail_settings
 import ./state { database, Person, State }
+import ./terms
 
 // It's worded as the record is saved. By the time that it's sent, the record may have changed
 // again, and someone whom it names may have been renamed or taken off the roster.
@@ -27,6 +28,17 @@ pub fn queue(db: State, edit tx: Tx, before: Person, after: Person) {
 }
 
 fn letters(db: State, registrar_id: Str, before: Person, after: Person) -> List<Letter> {
+  spec is_changed = any id: Text { before.guardian_ids.has(id) != after.guardian_ids.has(id) }
+  claim every id: Text {
+    (any it in result { it.to_id == id })
+      == (is_changed and before.guardian_ids.has(id) and terms.can_sign_in(db, id))
+  }
+
+  // The harm: someone who is removed mustn't learn who has the child now.
+  claim every it in result {
+    after.guardian_ids.has(it.to_id) or it.text == farewell(before)
+  }
+
   added_ids = after.guardian_ids.filter(id => not before.guardian_ids.has(id))
   removed_ids = before.guardian_ids.filter(id => not after.guardian_ids.has(id))
   if added_ids.is_empty() and removed_ids.is_empty() { return [] }

@@ -1,6 +1,7 @@
 // What makes a conversation's entries a true record of it. rules.stet says each of these in words.
 import ./seating
 import ./state { Entry, Seat, State }
+import ./terms
 
 pub fn entries_are_in_order(before: State, after: State) -> Bool {
   after.entries.all_changes(before.entries, ((id, number), _, _) => {
@@ -12,9 +13,14 @@ pub fn entries_are_in_order(before: State, after: State) -> Bool {
 }
 
 fn are_used(db: State, id: Str, first: Size, end: Size) -> Bool {
-  // These are the cases that today's changes have, which saves each one's proof a long search.
+  // Most changes add no entry or one, and these save each one's proof a long search.
   claim if end == first { result }
   claim if end == first + 1 and db.entries.row((id, first)) is not none { result }
+
+  claim if first <= end
+      and every number in first..end { db.entries.row((id, number)) is not none } {
+    result
+  }
 
   first <= end and every number in first..end { db.entries.has((id, number)) }
 }
@@ -41,20 +47,16 @@ pub fn departures_are_recorded(before: State, after: State) -> Bool {
     previous = old_one else return next.left_ids.is_empty()
     previous.seats.all(seat => {
       next.seats.any(it => is_kept(seat, it))
-        or has_new_entry(before, after, id, it => takes_out(it, seat.adult_id))
+        or has_leaving(before, after, id, seat.adult_id)
+        or has_taking_out(before, after, id, seat.adult_id)
     })
-      and next.left_ids.all(adult_id => {
-        previous.left_ids.has(adult_id)
-          or has_new_entry(before, after, id, it => it.deed is :left and it.author_id == adult_id)
-      })
+      and next.left_ids.all(
+        adult_id => previous.left_ids.has(adult_id) or has_leaving(before, after, id, adult_id)
+      )
       and previous.left_ids.all(adult_id => {
         next.left_ids.has(adult_id)
-          or has_new_entry(
-            before,
-            after,
-            id,
-            it => brings_in(it, adult_id) or takes_out(it, adult_id),
-          )
+          or has_new_entry(before, after, id, it => brings_in(it, adult_id))
+          or has_taking_out(before, after, id, adult_id)
       })
   })
 }
@@ -63,24 +65,10 @@ pub fn bars_are_recorded(before: State, after: State) -> Bool {
   after.conversations.all_changes(before.conversations, (id, old_one, new_one) => {
     next = new_one else return true
     previous = old_one else return next.barred_ids.is_empty()
-    next.barred_ids.all(adult_id => {
-      previous.barred_ids.has(adult_id)
-        or has_new_entry(
-          before,
-          after,
-          id,
-          it => it.deed is :took_out(taken_id) and taken_id == adult_id,
-        )
-    })
-      and previous.barred_ids.all(adult_id => {
-        next.barred_ids.has(adult_id)
-          or has_new_entry(
-            before,
-            after,
-            id,
-            it => it.deed is :allowed_back(allowed_id) and allowed_id == adult_id,
-          )
-      })
+    next.barred_ids.all(it => previous.barred_ids.has(it) or has_taking_out(before, after, id, it))
+      and previous.barred_ids.all(
+        it => next.barred_ids.has(it) or has_allowing(before, after, id, it)
+      )
   })
 }
 
@@ -133,10 +121,21 @@ fn brings_in(entry: Entry, adult_id: Str) -> Bool {
   }
 }
 
-fn takes_out(entry: Entry, adult_id: Str) -> Bool {
-  match entry.deed {
-    :left => entry.author_id == adult_id
-    :took_out(taken_id) => taken_id == adult_id
-    :said(_) | :started | :joined | :added(_) | :allowed_back(_) => false
-  }
+fn has_leaving(before: State, after: State, id: Str, adult_id: Str) -> Bool {
+  has_new_entry(before, after, id, it => it.deed is :left and it.author_id == adult_id)
+}
+
+fn has_taking_out(before: State, after: State, id: Str, adult_id: Str) -> Bool {
+  claim result == terms.has_taking_out(before, after, id, adult_id)
+
+  has_new_entry(before, after, id, it => it.deed is :took_out(taken_id) and taken_id == adult_id)
+}
+
+fn has_allowing(before: State, after: State, id: Str, adult_id: Str) -> Bool {
+  has_new_entry(
+    before,
+    after,
+    id,
+    it => it.deed is :allowed_back(allowed_id) and allowed_id == adult_id,
+  )
 }

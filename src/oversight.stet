@@ -77,7 +77,7 @@ export mutation take_out(_: Staff, edit db: State, edit tx: Tx, id: Text, adult_
     )
   }
 
-  removals.take_out(edit db, tx, id, conversation, [adult_id])
+  removals.take_out(edit db, tx, id, [adult_id])
 }
 
 // Lifts a bar, and doesn't put them in. They can then be added, or join as a guardian.

@@ -122,9 +122,7 @@ export mutation update(
   }
 
   check_not_new_guardian(tx.user_id, saved.guardian_ids, edited.guardian_ids)
-  db.people.put(id, edited)
-  removed_ids = saved.guardian_ids.filter(it => not edited.guardian_ids.has(it))
-  removals.take_out_guardians(edit db, tx, id, removed_ids)
+  removals.save_record(edit db, tx, id, edited)
   guardian_mail.queue(db, edit tx, saved, edited)
   Details(edited)
 }

@@ -1,6 +1,7 @@
 // How a change may alter the roster. rules.stet says each of these in words.
 import ./seating
 import ./state { Person, State }
+import ./terms
 
 // Whether nothing has changed, unless it's that the caller has accepted their invitation.
 pub fn is_left_alone(before: State, after: State, user_id: Str) -> Bool {
@@ -40,6 +41,14 @@ pub fn removed_guardians_are_out(before: State, after: State) -> Bool {
 }
 
 fn is_out(db: State, player_id: Str, adult_id: Str) -> Bool {
+  claim result == every id: Text {
+    if db.conversations.row(id) is some(it)
+        and it.player_ids.has(player_id)
+        and terms.has_place(it, adult_id) {
+      terms.is_guardian(db, adult_id, it.player_ids)
+    }
+  }
+
   db.conversation_ids_of(player_id).all(id => {
     conversation = db.conversations.get(id) else return true
     not conversation.player_ids.has(player_id)

@@ -180,6 +180,10 @@ pub fn State.conversation_ids_of(self, person_id: Str) -> List<Text> {
     }
   }
 
+  claim every i in 0..result.size {
+    every j in 0..i { result[j] != result[i] }
+  }
+
   @conversations.all_with_key(it => it.person, person_id).keys()
 }
 
@@ -216,7 +220,18 @@ pub fn State.record_all(
   take conversation: Conversation,
   deeds: [Deed],
 ) {
+  spec first = (old conversation).entry_count
+  claim identical(self, State { ..old self, conversations: @conversations, entries: @entries })
+  claim @conversations.differs_only_at(old @conversations, id)
+  claim @conversations.row(id) is some(saved)
+    and saved.entry_count == first + deeds.size
+    and identical(saved, Conversation { ..old conversation, entry_count: saved.entry_count })
+  claim are_appended(old self, self, tx, id, first, deeds)
+
   for i, deed in deeds {
+    invariant identical(self, State { ..old self, entries: @entries })
+    invariant are_appended(old self, self, tx, id, first, deeds[..i])
+
     @entries.insert((id, conversation.entry_count + i), Entry {
       author_id: tx.user_id,
       at: tx.now,
@@ -226,6 +241,27 @@ pub fn State.record_all(
 
   conversation.entry_count += deeds.size
   @conversations.put(id, conversation)
+}
+
+spec fn are_appended(
+  before: State,
+  after: State,
+  tx: saved_state.Tx,
+  id: Str,
+  first: Int,
+  deeds: [Deed],
+) -> Bool {
+  every other: Text {
+    every number: Int {
+      if other == id and first <= number < first + deeds.size {
+        before.entries.row((other, number)) is none
+          and after.entries.row((other, number))
+            == Entry { author_id: tx.user_id, at: tx.now, deed: deeds[number - first] }
+      } else {
+        identical(after.entries.row((other, number)), before.entries.row((other, number)))
+      }
+    }
+  }
 }
 
 pub const database = saved_state.Database<State>.new()

@@ -80,6 +80,18 @@ pub spec fn may_know_of(db: State, id: Str, conversation: Conversation) -> Bool 
   may_read(db, id, conversation) or conversation.left_ids.has(id)
 }
 
+// Whether this adult is in conversation `id` or has left it, and is the guardian of no player in it
+// but this one.
+pub spec fn has_only_child_in(db: State, adult_id: Str, player_id: Str, id: Str) -> Bool {
+  db.conversations.row(id) is some(conversation)
+    and has_place(conversation, adult_id)
+    and conversation.player_ids.has(player_id)
+    and every other_id in conversation.player_ids {
+      other_id == player_id
+        or not (db.people.row(other_id) is some(other) and other.guardian_ids.has(adult_id))
+    }
+}
+
 pub spec fn is_open(db: State, seats: [Seat], today: Date) -> Bool {
   (any coach in seats { is_active_coach(db, coach.adult_id) }) and every coach in seats {
     if is_active_coach(db, coach.adult_id) {
@@ -168,6 +180,17 @@ pub spec fn may_be_added(db: State, id: Str, conversation: Conversation, today: 
     and not conversation.left_ids.has(id)
     and not conversation.barred_ids.has(id)
     and is_welcome(db, id, conversation.player_ids, today)
+}
+
+// Whether a change adds a notice to conversation `id` that this adult was taken out.
+pub spec fn has_taking_out(before: State, after: State, id: Str, adult_id: Str) -> Bool {
+  first = before.conversations.row(id)?.entry_count else 0
+  end = after.conversations.row(id)?.entry_count else 0
+  any number in first..end {
+    after.entries.row((id, number)) is some(entry)
+      and entry.deed is :took_out(taken_id)
+      and taken_id == adult_id
+  }
 }
 
 // ## Whether it would be open after one step
