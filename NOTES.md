@@ -1,19 +1,9 @@
 # Notes
 
 ## Open questions
-The brief leaves these open. Each says what the app does today.
+The brief and its tickets leave these open. Each says what the app does today.
 
-1. **Does a guardian need a background check to be the second adult?** Yes. The brief says that a second adult qualifies "only with a current check", and makes no exception. A guardian with no check can still read, join and write.
-2. **Does the coach need a current check?** Not to write, since the brief asks that only of the second adult. The registrar's overview lists the coaches who lack one.
-3. **What if there are two coaches?** Each needs a second adult, and they can be each other's. So a checked coach covers an unchecked one, but then needs someone else.
-4. **What if the coach leaves?** The conversation pauses, since the adult who stays would be alone with the player.
-5. **What if one of two second adults leaves while a message is being typed?** The message is sent, since the other was there throughout. But it's refused if the adult who stayed only came to qualify after any adult had gone, as when the registrar records their check to end a pause.
-6. **Does being disabled, or losing a check, count as leaving?** No. It pauses the conversation, but if an adult who was already there then qualifies, a message that was being typed is sent. It could be refused too.
-7. **Is it enough that the page says when typing began?** The app takes its word. Someone who pastes their text in afresh, or calls the server directly, can send what they typed while the adults changed, though never into a paused conversation. No server can tell when a text was composed.
-11. **Should a second adult have to agree?** They count from the moment that they're added, and are mailed. So a coach can pick someone who never looks.
-12. **Should there be a limit on how much one person writes or starts?** There's none. A member with a script can fill the server's memory, after which it refuses changes that add data, for everyone. A coach could start so many conversations that a guardian's list is too large to send, though 80,000 still worked.
-13. **Should a pause suggest enabling or disabling an account, or changing someone's household or kind?** It doesn't, even if that's the only single step that would reopen it.
-14. **Should an adult who has left see when a conversation was last active?** They do, in their list, along with its subject and who is in it.
+1. **Should a removed guardian be kept from the child's other conversations?** A bar covers only the conversations that they were in or had left. One who has a current check can still be added to any other, old or new, and then reads all that was said there. One who is a coach can start a new one with the child, and so can a coach who was taken out by hand. Only disabling their account stops all of that. A bar could be from a player instead.
 
 ## Rules that always hold
 **Conversations**
@@ -49,6 +39,16 @@ The brief leaves these open. Each says what the app does today.
 | A registrar | Is an adult who also keeps the roster, invites and disables people, and can take an adult out of a conversation, or allow them back. |
 
 ## Other rules
+- A guardian needs a current check to be the second adult, like anyone else. Without one they can still read, join and write.
+- A coach needs no check to write. The registrar's overview lists the coaches who lack one.
+- If there are two coaches, each needs a second adult, and they can be each other's. So a checked coach covers an unchecked one, but then needs someone else.
+- If the only coach leaves, the conversation pauses, since the adult who stays would be alone with the player.
+- A second adult doesn't have to agree. They count from the moment that they're added.
+- If one of two second adults leaves while a message is being typed, it's sent, since the other was there throughout. It's refused if the adult who stayed only came to qualify after any adult had gone, as when the registrar records their check to end a pause.
+- Being disabled, or losing a check, isn't leaving. It can pause the conversation, but if an adult who was already there then qualifies, a message that was being typed is sent.
+- An adult whose check expires or is cleared keeps their place and isn't barred, since most are just renewing.
+- The app takes the page's word for when typing began. Someone who pastes their text in afresh, or calls the server directly, can send what they typed while the adults changed, though never into a paused conversation.
+- There's no quota on how much one person writes or starts, since every writer is a known person whom a registrar can disable.
 - Nobody joins by themselves. Each person, even a young player, needs an email address of their own.
 - A check counts through the day that it expires, in the league's time zone, which is UTC until a registrar chooses one.
 - Members and registrars are warned 30 days before an expiring check would pause a conversation.
@@ -60,14 +60,15 @@ The brief leaves these open. Each says what the app does today.
 - Everyone who is put in a conversation is mailed, and so are the guardians when one starts. No mail has a subject or a message from it, and none goes to someone who hasn't signed in.
 - One registrar is enough to name a guardian or record a check, since many leagues have only one.
 - When a save changes a player's guardians, one mail goes to each person who was a guardian before it and can sign in, even the registrar who saved it. For those who stay, it names the player, the registrar, and everyone added or removed. For one who is removed, it says only that they're no longer recorded as that player's guardian, by the name that the player had before the save. It's dropped if they're disabled before it can be sent.
-- An adult who has left can come back if they're a coach, a guardian or currently checked.
+- An adult who has left can come back if they're a coach, a guardian or currently checked. Meanwhile their list shows its subject and when it was last active, and they can see who is in it.
 - Saving a record takes each guardian whom it removes out of that player's conversations that they're in or have left, unless they're still the guardian of another player there. That goes for a checked adult, a coach and the registrar who is saving. It's an ordinary taking out in that registrar's name, whose notice gives no reason, and it's saved with the record or not at all. The form warns of it beforehand.
 - Adults whom one save takes out go at the same moment. If that pauses the conversation and one of them was a second adult, a message that was being typed is refused.
 - A barred adult can't join or be added, and the refusal says that it takes a registrar. They aren't offered for adding, and a pause never names or counts them as a way to reopen it.
+- Nobody is barred or taken out for a save or a taking out that was made before the app had bars.
 - The registrar's overview shows who is barred from each conversation, each with "Allow back". A registrar can't allow themselves back.
 - Allowing someone back leaves a notice, and doesn't put them in. They can then be added, or join as a guardian, by the usual rules.
 - Members see why an adult in their conversation doesn't qualify. Its adults also see the name of every checked adult in the league.
-- A pause lists each single step that would reopen it: an adult joins, comes back, is added or gets a check, or a coach who has no second adult leaves it to another coach. If no single step would, it lists the kinds of step.
+- A pause lists each single step that would reopen it: an adult joins, comes back, is added or gets a check, or a coach who has no second adult leaves it to another coach. If no single step would, it lists the kinds of step. It never suggests enabling or disabling an account, or changing someone's household or kind, even if that's the only single step that would reopen it.
 - A message that's refused stays in the box. Once its writer has been told that the second adult changed, sending it again works, unless another has left since.
 - An unsent message stays on the device, with when it was begun, until it's sent or discarded or its writer signs out. It can be edited during a pause, but a new one can't be begun.
 - A screen shows up to 500 messages and notices, and then turns a page at a time. Someone who is more than 99 of them behind sees "99+" in place of their unread count.
