@@ -66,6 +66,7 @@ export mutation withdraw(staff: Staff, edit db: State, edit tx: Tx, id: Text) {
     fail calls.invalid("They're a player's guardian. Take them off that player's record first.")
   }
 
+  if db.is_on_a_team(id) { fail calls.invalid("They're on a team. Take them off it first.") }
   if db.conversations.count_by(it => it.person, id) > 0 {
     fail calls.invalid("They're already in a conversation. Disable their account instead.")
   }

@@ -117,6 +117,10 @@ export mutation update(
     fail calls.invalid("A player can't become an adult, or an adult a player.", field: "kind")
   }
 
+  if edited.kind != saved.kind and db.is_on_a_team(id) {
+    fail calls.invalid("They coach a team. Take them off it first.", field: "kind")
+  }
+
   if id == tx.user_id and edited != Person { ..saved, name: edited.name } {
     fail calls.forbidden("You can change only your own name. Ask another registrar for the rest.")
   }

@@ -7,6 +7,7 @@ import ./terms
 pub fn is_left_alone(before: State, after: State, user_id: Str) -> Bool {
   after.league == before.league
     and after.households.all_changes(before.households, (_, _, _) => false)
+    and after.teams.all_changes(before.teams, (_, _, _) => false)
     and after.people.all_changes(before.people, (id, old_person, new_person) => {
       previous = old_person else return false
       id == user_id

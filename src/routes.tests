@@ -12,6 +12,7 @@ import ./membership { adds, joins, leaves }
 import ./messages { say, texts }
 import ./people { Details, amend }
 import ./starting { Plan, start_with }
+import ./teams { Lineup }
 
 // This fails if someone can see or change what's another's, or use what's only for registrars. It
 // finds each export by itself.
@@ -95,8 +96,8 @@ fn have_coach_start(cast: Cast, coach: Actor) {
   _ = coach.client.send(Server.starting.start(plan))
 }
 
-// This is called twice on one server. Each time it adds a coach, a player and a second adult, who
-// have a conversation.
+// This is called twice on one server. Each time it adds a team's coach and player and a second
+// adult, who have a conversation.
 fn set_up_users(name: Str) -> Customer {
   registrar = signed_in("registrar")
   (home, away) = (
@@ -108,6 +109,11 @@ fn set_up_users(name: Str) -> Customer {
   child = enroll(registrar, player(named("child", name), away, [parent.id]))
   leaver = enroll(registrar, adult(named("leaver", name), :adult, away, "2028-01-01"))
   registrar.send(Server.logins.set_role(leaver.id, :registrar))
+
+  lineup = Lineup { name: named("team", name), coach_ids: [coach.id], player_ids: [child.id] }
+  team_id = registrar.send(Server.teams.add(lineup))
+  renamed = Lineup { ..lineup, name: named("squad", name) }
+  _ = registrar.send(Server.teams.update(team_id, Edit.of(lineup, renamed)))
 
   plan = Plan {
     subject: Subject.of("About {name}") else never,
@@ -130,7 +136,7 @@ fn set_up_users(name: Str) -> Customer {
     staff: [copy registrar],
     staff_only: [
       "/_calls/people/*", "/_calls/households/*", "/_calls/league/*", "/_calls/logins/*",
-      "/_calls/oversight/*",
+      "/_calls/oversight/*", "/_calls/teams/*",
     ],
     refused: [(signed_out, "/_calls/account/me"), (child.client, "/_calls/starting/*")],
     leavers: [(leaver.client, registrar.new_call(Server.logins.set_disabled(leaver.id, true)))],
@@ -153,6 +159,9 @@ fn set_up_users_and_roster(name: Str) -> Customer {
   (old_name, new_name) = (named("flat", name), named("house", name))
   household_id = registrar.send(Server.households.add(old_name))
   _ = registrar.send(Server.households.rename(household_id, Edit.of(old_name, new_name)))
+
+  team_id = registrar.send(Server.teams.add(Lineup { name: named("reserves", name) }))
+  registrar.send(Server.teams.remove(team_id))
 
   guest = Details { name: named("guest", name), household_id }
   id = registrar.send(Server.people.invite(address_of(guest.name), guest))

@@ -9,8 +9,15 @@ pub State is saved_state.Stored {
 
   fn rules(before: State, after: State, edit tx: saved_state.Tx) {
     // A new table won't compile until it's listed here, so that it isn't left without a rule.
-    State { league: _, households: _, people: _, conversations: _, entries: _, seen_counts: _ } =
-      after
+    State {
+      league: _,
+      households: _,
+      people: _,
+      teams: _,
+      conversations: _,
+      entries: _,
+      seen_counts: _,
+    } = after
 
     supervised = tx.keeps_rule(
       "only a member writes, and only with a second adult there",
@@ -120,6 +127,12 @@ pub State is saved_state.Stored {
     )
     proved require impartial
 
+    appointed = tx.keeps_rule(
+      "nobody puts themselves on a team",
+      team_rules.is_impartial(before, after, tx.user_id),
+    )
+    proved require appointed
+
     followed = tx.keeps_rule(
       "a removed guardian loses each of that child's conversations that has no other child of theirs",
       roster_rules.removed_guardians_are_out(before, after),
@@ -145,6 +158,10 @@ pub State is saved_state.Stored {
     checks.guard_rule(
       "a guardian is an adult on the roster",
       roster_rules.guardians_are_adults(before, after),
+    )
+    checks.guard_rule(
+      "a team's coaches are coaches on the roster, and its players are players",
+      team_rules.members_are_on_roster(before, after),
     )
     members_stay = checks.keeps_rule(
       "nobody in a conversation is taken off the roster",

@@ -16,6 +16,7 @@ import ./history_rules
 import ./roles
 import ./roles { Role }
 import ./roster_rules
+import ./team_rules
 import ./terms
 
 // `time_zone` decides when a day ends, and so when a check expires.
@@ -52,6 +53,22 @@ pub PersonIndexes is store.Indexes<Text, Person> {
 
     @household.add(person.household_id)
     for guardian_id in person.guardian_ids { @guardian.add(guardian_id) }
+  }
+}
+
+pub data Team { name: Name, coach_ids: List<Text>, player_ids: List<Text> }
+
+pub data TeamIndexes { name: store.Index<Text>, person: store.Index<Text> }
+
+pub TeamIndexes is store.Indexes<Text, Team> {
+  fn add_keys(edit self, _id: Text, team: Team) {
+    claim every id: Text {
+      if team.coach_ids.has(id) or team.player_ids.has(id) { @person.has(id) }
+    }
+
+    @name.add_unique(unicode.name_key(team.name))
+    for id in team.coach_ids { @person.add(id) }
+    for id in team.player_ids { @person.add(id) }
   }
 }
 
@@ -134,6 +151,7 @@ pub type State {
 
   // By account id.
   pub people: store.Table<Text, Person, store.InMemory, PersonIndexes> = store.Table(),
+  pub teams: store.Table<Text, Team, store.InMemory, TeamIndexes> = store.Table(),
   pub conversations: store.Table<Text, Conversation, store.InMemory, ConversationIndexes> =
     store.Table(),
 
@@ -198,6 +216,8 @@ pub fn State.is_player(self, id: Str) -> Bool {
 
   @people.get(id) is some(person) and person.kind is :player
 }
+
+pub fn State.is_on_a_team(self, id: Str) -> Bool { @teams.count_by(it => it.person, id) > 0 }
 
 // Saves a conversation, with one more entry for what the caller has done.
 pub fn State.record(

@@ -4,7 +4,7 @@ import ./handover
 
 // Reg is the registrar, and Ivy hasn't accepted her invitation. Coach Cal has a conversation with
 // Kit, a player, in which Dee is the second adult. Gus is Kit's guardian, and has no check.
-fn sample_state() -> State {
+pub fn sample_state() -> State {
   var sample = State {}
   add_person(edit sample, "reg", :adult)
   add_person(edit sample, "kit", :player)
@@ -53,7 +53,7 @@ pub fn entry_by(author_id: Str, deed: Deed) -> Entry {
 }
 
 // Everyone has a household of their own, under their id.
-fn add_person(edit db: State, id: Name, kind: Kind, standing: Standing = :active) {
+pub fn add_person(edit db: State, id: Name, kind: Kind, standing: Standing = :active) {
   db.households.insert(id, Household { name: id })
   db.people.insert(id, Person { name: id, kind, standing, household_id: id })
 }

@@ -1,0 +1,120 @@
+import server/scenarios
+import ./logins
+import ./people
+import ./team_cast { Club, play_club }
+
+with scenarios
+
+// Returns why a change is refused, once it has seen that the teams and the roster are as they were.
+fn refusal(club: Club, change: fn() fails calls.CallError) -> Text {
+  (teams, people) = (Server.teams.list(), Server.people.list())
+  earlier = (club.registrar.send(teams), club.registrar.send(people))
+  change() catch e {
+    expect (club.registrar.send(teams), club.registrar.send(people)) == earlier
+    return e.message
+  }
+
+  "It wasn't refused."
+}
+
+fn add_team(club: Club, lineup: Lineup) { _ = club.registrar.send(Server.teams.add(lineup)) }
+
+test "anyone may be on several teams, and is on each just once" {
+  play_club(club => {
+    club.edit_team(club.owls, it => {
+      it.coach_ids += [club.cal.id, club.eli.id]
+      it.player_ids += [club.maya.id, club.maya.id]
+    })
+
+    expect club.lineup(club.owls) == Lineup {
+      name: "Owls",
+      coach_ids: [club.eli.id, club.cal.id],
+      player_ids: [club.zoe.id, club.maya.id],
+    }
+
+    expect club.lineup(club.hawks).player_ids == [club.maya.id, club.leo.id]
+  })
+}
+
+test "no two teams have the same name, however it's typed" {
+  play_club(club => {
+    taken = "A team already has that name."
+    expect refusal(club, () => add_team(club, Lineup { name: "hawks" })) == taken
+    expect refusal(club, () => club.edit_team(club.owls, it => it.name = " HAWKS ")) == taken
+    club.edit_team(club.hawks, it => it.name = "HAWKS")
+  })
+}
+
+test "a team's coaches are coaches, and its players are players" {
+  play_club(club => {
+    for id in [club.dana.id, club.zoe.id, Text("nobody")] {
+      expect refusal(club, () => club.edit_team(club.hawks, it => it.coach_ids.push(id)))
+        == "A team's coach has to be a coach on the roster."
+    }
+
+    for id in [club.ana.id, club.eli.id, Text("nobody")] {
+      expect refusal(club, () => add_team(club, Lineup { name: "Larks", player_ids: [id] }))
+        == "A team's player has to be a player on the roster."
+    }
+
+    expect refusal(club, () => club.amend(club.cal, it => it.kind = :adult))
+      == "They coach a team. Take them off it first."
+    club.edit_team(club.hawks, it => it.coach_ids = [])
+    club.amend(club.cal, it => it.kind = :adult)
+  })
+}
+
+test "a coach can't change a team, and a registrar can't put themselves on one" {
+  play_club(club => {
+    for coach in [club.cal, club.eli] {
+      saved = club.lineup(club.hawks)
+      change = Edit.of(saved, Lineup { ..saved, player_ids: [club.zoe.id] })
+      expect coach.client.send(Server.teams.update(club.hawks, change)) fails e
+        and e.kind is :forbidden
+    }
+
+    desk = club.kept_by(club.eli)
+    reason = "Another registrar has to put you on a team."
+    expect refusal(desk, () => desk.edit_team(club.hawks, it => it.coach_ids.push(club.eli.id)))
+      == reason
+    expect refusal(desk, () => add_team(desk, Lineup { name: "Larks", coach_ids: [club.eli.id] }))
+      == reason
+    desk.edit_team(club.owls, it => it.name = "Barn Owls")
+  })
+}
+
+test "only an empty team can be removed" {
+  play_club(club => {
+    removing = Server.teams.remove(club.owls)
+    club.edit_team(club.owls, it => if each(true, false) {
+      it.coach_ids = []
+    } else {
+      it.player_ids = []
+    })
+
+    expect refusal(club, () => club.registrar.send(removing))
+      == "Someone is on that team. Take them off it first."
+
+    club.edit_team(club.owls, it => it = Lineup { name: "Owls" })
+    club.registrar.send(removing)
+    expect club.registrar.send(Server.teams.list()).map(it => it.id) == [club.hawks]
+  })
+}
+
+test "an invitation can't be withdrawn while its person is on a team" {
+  play_club(club => {
+    is_coach = each(true, false)
+    sam = club.invite_sam(if is_coach { :coach } else { :player })
+    club.edit_team(club.owls, it => if is_coach {
+      it.coach_ids = [sam]
+    } else {
+      it.player_ids = [sam]
+    })
+
+    expect refusal(club, () => club.registrar.send(Server.logins.withdraw(sam)))
+      == "They're on a team. Take them off it first."
+
+    club.edit_team(club.owls, it => it = Lineup { name: "Owls" })
+    club.registrar.send(Server.logins.withdraw(sam))
+  })
+}
