@@ -1,4 +1,5 @@
-import server/scenarios
+import test_tabs { css }
+import server/scenarios { wait }
 import ./logins
 import ./people
 import ./team_cast { Club, play_club }
@@ -116,5 +117,49 @@ test "an invitation can't be withdrawn while its person is on a team" {
 
     club.edit_team(club.owls, it => it = Lineup { name: "Owls" })
     club.registrar.send(Server.logins.withdraw(sam))
+  })
+}
+
+// ## Through the page
+
+test "the registrar adds a team, empties it and removes it" with test_tabs {
+  play_club(club => {
+    tab = club.registrar.open_tab("/")
+    tab.click("Teams")
+    tab.click("Add a team")
+    tab.type("Name", "hawks")
+    tab.type("Coaches", "e")
+    tab.click("Eli")
+    tab.type("Players", "may")
+    tab.click("Maya (Ana)")
+    tab.click("Add team")
+    expect tab.has_text(css("form"), "A team already has that name.")
+    tab.type("Name", "Larks")
+    tab.click("Add team")
+    expect tab.texts(css("tbody td"))
+      == ["Hawks", "Cal", "Maya, Leo", "Larks", "Eli", "Maya", "Owls", "Eli", "Zoe"]
+
+    tab.click("Larks")
+    expect not tab.is_visible("Remove the team")
+    tab.click(css(".coaches .chip-remove"))
+    tab.click(css(".players .chip-remove"))
+    tab.click("Save")
+    tab.click("Remove the team")
+    expect tab.texts(css("tbody a")) == ["Hawks", "Owls"]
+  })
+}
+
+test "the overview lists the players and coaches who have no team" with test_tabs {
+  play_club(club => {
+    tab = club.registrar.open_tab("/overview")
+    expect tab.is_visible("Every player and coach has a team.")
+
+    _ = club.invite_sam(:player)
+    club.edit_team(club.owls, it => it = Lineup { name: "Owls" })
+    wait(4s)
+    expect tab.texts(css(".teamless a")) == ["Eli", "Sam", "Zoe"]
+    club.registrar.send(Server.logins.set_disabled(club.zoe.id, true))
+    wait(4s)
+    expect tab.texts(css(".teamless a")) == ["Eli", "Sam"]
   })
 }

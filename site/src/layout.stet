@@ -33,6 +33,7 @@ pub view Shell(children: view()) in Layout {
         if @me.is_registrar {
           <NavLink to="/overview" section="overview" icon={icons.gauge} label="Overview"/>
           <NavLink to="/people" section="people" icon={icons.users} label="People"/>
+          <NavLink to="/teams" section="teams" icon={icons.shirt} label="Teams"/>
           <NavLink to="/households" section="households" icon={icons.house} label="Households"/>
           <NavLink to="/league" section="league" icon={icons.settings} label="League"/>
         } else {

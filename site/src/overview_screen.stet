@@ -4,6 +4,7 @@ import ../../share/roster
 import ../../src/league
 import ../../src/oversight
 import ../../src/people { Details, Listed }
+import ../../src/teams { ListedTeam }
 import ./check_badge { CheckBadge }
 import ./layout { Shell }
 import ./oversight_table { OversightTable }
@@ -20,6 +21,7 @@ fn needs_check(details: Details, today: Date) -> Bool {
 view OverviewScreen() at "/overview" in Shell {
   live conversations = await Server.oversight.list()
   live everyone = await Server.people.list()
+  live teams = await Server.teams.list()
   live settings = await Server.league.settings()
   live today = await Server.league.today()
   live enabled = @everyone.filter(it => it.standing is not :disabled)
@@ -56,6 +58,7 @@ view OverviewScreen() at "/overview" in Shell {
     <div class="columns">
       <ChecksToChase people={@enabled} today={@today}/>
       <MissingGuardians people={@enabled}/>
+      <MissingTeams people={@enabled} teams={@teams}/>
     </div>
     <section>
       <h2>"Conversations"</h2>
@@ -108,6 +111,26 @@ view MissingGuardians(people: List<Listed>) {
             <a href="/people/{player.id}">{player.details.name}</a> <small>
               {player.household}
             </small>
+          </div>
+        </li>
+      }
+    </ul>
+  </section>
+}
+
+view MissingTeams(people: List<Listed>, teams: List<ListedTeam>) {
+  live placed_ids = Set.of(teams.flat_map(it => it.lineup.coach_ids + it.lineup.player_ids))
+  live unplaced = people.filter(it => it.details.kind is not :adult and not @placed_ids.has(it.id))
+
+  <section class="teamless">
+    <h2>"Players and coaches with no team"</h2>
+    if @unplaced.is_empty() { <p class="muted">"Every player and coach has a team."</p> }
+    <ul class="list">
+      for person in @unplaced {
+        <li>
+          <div>
+            <a href="/people/{person.id}">{person.details.name}</a>
+            <small>{person.details.kind.label}</small>
           </div>
         </li>
       }

@@ -86,8 +86,8 @@ view GuardiansField(edit draft: Draft<Details>, everyone: List<Listed>) {
   </div>
 }
 
-fn option_for(adult: Listed) -> Option {
-  Option { value: adult.id, label: words.with_household(adult.details.name, adult.household) }
+pub fn option_for(person: Listed) -> Option {
+  Option { value: person.id, label: words.with_household(person.details.name, person.household) }
 }
 
 // `on.add` is given the new household's id.
