@@ -4,6 +4,7 @@ import calls
 import time { Date }
 import server/backend { Tx, User }
 import server/private_rows { Private, Reader }
+import ./lists { missing_from, without_repeats }
 import ./seating
 import ./state { Conversation, Message, State }
 import ./terms
@@ -17,6 +18,29 @@ pub fn is_coach(db: State, user_id: Str) -> Bool {
 pub fn check_is_coach(db: State, user_id: Str) {
   if not is_coach(db, user_id) {
     fail calls.forbidden("Only a coach can start a conversation.")
+  }
+}
+
+// Those whom this coach may be shown, if they're playing. Until there's a team, that's everyone.
+pub fn ids_in_reach(db: State, user_id: Str) -> List<Text> {
+  claim every id in result { terms.may_reach(db, user_id, id) }
+  claim every id: Text {
+    if terms.is_player(db, id) and terms.may_reach(db, user_id, id) { result.has(id) }
+  }
+
+  if db.has_teams() { without_repeats(db.coached_by(user_id)) } else { db.people.all().keys() }
+}
+
+pub fn may_reach(db: State, user_id: Str, player_ids: [Text]) -> Bool {
+  // The rules and the mutation both call this, so only this claim would notice a mistake in it.
+  claim result == every id in player_ids { terms.may_reach(db, user_id, id) }
+
+  not db.has_teams() or missing_from(player_ids, db.coached_by(user_id)).is_empty()
+}
+
+pub fn check_may_reach(db: State, user_id: Str, player_ids: [Text]) {
+  if not may_reach(db, user_id, player_ids) {
+    fail calls.forbidden("You can only start a conversation with players whom you coach.")
   }
 }
 

@@ -20,3 +20,14 @@ pub fn without_repeats(ids: [Text]) -> List<Text> {
 }
 
 expect without_repeats(["b", "a", "b"]) == ["b", "a"]
+
+// Those of `ids` that aren't among `others`, in order. This takes linear time too.
+pub fn missing_from(ids: [Text], others: [Text]) -> List<Text> {
+  claim every id: Text { result.has(id) == (ids.has(id) and not others.has(id)) }
+  claim result.is_empty() == every id in ids { others.has(id) }
+
+  present = Set.of(others)
+  ids.filter(id => not present.has(id))
+}
+
+expect missing_from(["c", "b", "a"], ["b", "d"]) == ["c", "a"]

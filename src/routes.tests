@@ -20,7 +20,11 @@ test "each route keeps people apart" with scenarios {
   set_time_limit(5m)
   access_test.run(play, set_up_users, [
     :shared("/_calls/reset/*"),
-    :shared("/_calls/starting/*"),  // Any coach may start a conversation with any player.
+
+    // A coach reaches only their own players, but any checked adult may be the second adult.
+    :shared_reply("POST /_calls/starting/second_adults"),
+    :shared_input("POST /_calls/starting/is_acceptable", "adult_ids"),
+    :shared_input("POST /_calls/starting/start", "adult_ids"),
 
     // A conversation's adults are shown every checked adult in the league, and may add any.
     :shared_reply("POST /_calls/membership/addable"),

@@ -43,6 +43,12 @@ pub State is saved_state.Stored {
     )
     proved require started
 
+    in_reach = tx.keeps_rule(
+      "while there are teams, a coach only starts a conversation with players whom they coach",
+      team_rules.starts_are_in_reach(before, after, tx.user_id),
+    )
+    proved require in_reach
+
     kept = tx.keeps_rule(
       "a conversation stays, with the same subject and players",
       conversation_rules.players_stay(before, after),

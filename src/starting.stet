@@ -16,13 +16,17 @@ import ./terms
 pub data Player { key id: Text, name: Text, household: Text }
 
 export query players(user: User, db: State) -> List<Player> {
+  claim if succeeds {
+    every id: Text {
+      (any it in result { it.id == id }) == may_be_picked(db, user.id, id)
+    }
+  }
+
   access.check_is_coach(db, user.id)
-  var found = db.people.all()
-    .to_list()
-    .filter(((id, _)) => is_playing(db, id))
-    .map(((id, person)) => {
-      Player { id, name: person.name, household: db.household_of(person).name }
-    })
+  var found = access.ids_in_reach(db, user.id).filter(id => is_playing(db, id)).map(id => {
+    person = db.person(id)
+    Player { id, name: person.name, household: db.household_of(person).name }
+  })
 
   text_order.sort_by(edit found, it => it.name)
   found
@@ -35,7 +39,8 @@ export query second_adults(
   now: Now,
   player_ids: List<Text>,
 ) -> List<Candidate> {
-  claim succeeds == (terms.is_coach(db, user.id) and every id in player_ids { is_playing(db, id) })
+  claim succeeds
+    == (terms.is_coach(db, user.id) and every id in player_ids { may_be_picked(db, user.id, id) })
   claim if succeeds and not player_ids.is_empty() {
     every id: Text {
       (any it in result { it.id == id and it.would_open })
@@ -44,6 +49,7 @@ export query second_adults(
   }
 
   access.check_is_coach(db, user.id)
+  access.check_may_reach(db, user.id, player_ids)
   if player_ids.is_empty() { return [] }
   (seats, today) = (first_seats([user.id]), db.today(now))
   proof one_adult_is_enough(db, seats, user.id, today)
@@ -74,7 +80,7 @@ export mutation start(edit db: State, edit tx: Tx, plan: Plan) -> Text {
   claim succeeds
     == (terms.is_coach(old db, coach_id)
       and not plan.player_ids.is_empty()
-      and (every it in plan.player_ids { is_playing(old db, it) })
+      and (every it in plan.player_ids { may_be_picked(old db, coach_id, it) })
       and terms.are_acceptable(
         old db,
         coach_id,
@@ -94,6 +100,7 @@ export mutation start(edit db: State, edit tx: Tx, plan: Plan) -> Text {
   }
 
   access.check_is_coach(db, tx.user_id)
+  access.check_may_reach(db, tx.user_id, plan.player_ids)
   player_ids = checked_players(db, plan.player_ids)
   seats = checked_seats(db, tx, player_ids, plan.adult_ids)
   proof seats_are_theirs(db, seats, tx.user_id, plan.adult_ids, db.today(tx.now))
@@ -110,6 +117,10 @@ export mutation start(edit db: State, edit tx: Tx, plan: Plan) -> Text {
   readers = player_ids + plan.adult_ids + seating.guardian_ids(db, player_ids)
   announcements.queue(edit tx, id, without_repeats(readers))
   id
+}
+
+spec fn may_be_picked(db: State, coach_id: Str, id: Str) -> Bool {
+  is_playing(db, id) and terms.may_reach(db, coach_id, id)
 }
 
 // A player who hasn't accepted their invitation counts, since their guardians can read meanwhile.

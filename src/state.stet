@@ -217,6 +217,20 @@ pub fn State.is_player(self, id: Str) -> Bool {
   @people.get(id) is some(person) and person.kind is :player
 }
 
+pub fn State.has_teams(self) -> Bool {
+  claim result == terms.has_teams(self)
+
+  @teams.size() > 0
+}
+
+// A player who is on two of their teams comes twice.
+pub fn State.coached_by(self, coach_id: Str) -> List<Text> {
+  claim every id: Text { result.has(id) == terms.coaches(self, coach_id, id) }
+
+  theirs = @teams.all_with_key(it => it.person, coach_id).values()
+  theirs.filter(it => it.coach_ids.has(coach_id)).flat_map(it => it.player_ids)
+}
+
 pub fn State.is_on_a_team(self, id: Str) -> Bool { @teams.count_by(it => it.person, id) > 0 }
 
 // Saves a conversation, with one more entry for what the caller has done.

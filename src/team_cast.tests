@@ -8,6 +8,7 @@ import ./households
 import ./logins
 import ./main { play }
 import ./people { Details }
+import ./starting { Plan }
 import ./teams { Lineup }
 
 pub data Club {
@@ -97,4 +98,14 @@ pub fn Club.put_on(self, team_id: Str, who: Actor) {
 
 pub fn Club.take_off(self, team_id: Str, who: Actor) {
   @edit_team(team_id, it => it.player_ids.retain(id => id != who.id))
+}
+
+// Has a coach start a hand-picked conversation, and returns its id.
+pub fn pick(coach: Actor, players: [Actor], second_adult: Actor) -> Text {
+  player_ids = players.map(it => it.id)
+  coach.client.send(Server.starting.start(Plan { subject: "Boots", player_ids, adult_ids: [second_adult.id] }))
+}
+
+pub fn shown_to(coach: Actor) -> List<Text> {
+  coach.client.send(Server.starting.players()).map(it => it.name)
 }

@@ -26,3 +26,10 @@ pub fn members_are_on_roster(before: State, after: State) -> Bool {
       old_person is none or new_person?.kind == old_person?.kind or not after.is_on_a_team(id)
     })
 }
+
+pub fn starts_are_in_reach(before: State, after: State, user_id: Str) -> Bool {
+  after.conversations.all_changes(before.conversations, (_, old_one, new_one) => {
+    (none, some(started)) = (old_one, new_one) else return true
+    access.may_reach(before, user_id, started.player_ids)
+  })
+}

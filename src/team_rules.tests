@@ -1,5 +1,7 @@
 // These break each rule about teams on purpose, in the sample that state.tests sets up.
-import ./state { Team, add_person, broken_rule, sample_state }
+import ./state {
+  Conversation, Team, add_person, broken_rule, conversation_of, sample_state, start_talk,
+}
 
 // The sample, in which Cal now coaches Kit on the Hawks. Pip is a player who has no team.
 fn with_hawks() -> State {
@@ -42,4 +44,13 @@ test "a team's coaches are coaches on the roster, and its players are players" {
     sample: sample,
     db => _ = db.people.update("cal", it => it.kind = :adult),
   ) == rule
+}
+
+test "while there are teams, a coach only starts a conversation with players whom they coach" {
+  talk = conversation_of(["cal", "dee"])
+  expect start_talk("cal", talk, sample: with_hawks()) is none
+
+  with_pip = Conversation { ..talk, player_ids: each(["pip"], ["kit", "pip"]) }
+  expect start_talk("cal", with_pip, sample: with_hawks())
+    == "while there are teams, a coach only starts a conversation with players whom they coach"
 }

@@ -1,8 +1,12 @@
 import test_tabs { css }
 import server/scenarios { wait }
 import ./logins
+import ./cast { Actor }
+import ./main { play }
+import ./messages { say }
 import ./people
-import ./team_cast { Club, play_club }
+import ./starting
+import ./team_cast { Club, club_without_teams, pick, play_club, shown_to, with_teams }
 
 with scenarios
 
@@ -117,6 +121,41 @@ test "an invitation can't be withdrawn while its person is on a team" {
 
     club.edit_team(club.owls, it => it = Lineup { name: "Owls" })
     club.registrar.send(Server.logins.withdraw(sam))
+  })
+}
+
+// ## Who a coach reaches
+
+test "once there are teams a coach reaches only their own players, but an old conversation carries on" {
+  play(() => {
+    early = club_without_teams()
+    expect shown_to(early.eli) == ["Leo", "Maya", "Zoe"]
+    id = pick(early.eli, [early.maya], early.dana)
+
+    club = with_teams(early)
+    say(club.eli, id, "Still here")
+    expect shown_to(club.eli) == ["Zoe"]
+    reason = "You can only start a conversation with players whom you coach."
+    players: List<Actor> = each([club.maya], [club.maya, club.zoe])
+    expect pick(club.eli, players, club.dana) fails e and e.message == reason
+    expect club.eli.client.send(Server.starting.second_adults(players.map(it => it.id))) fails e
+      and e.message == reason
+    _ = pick(club.cal, [club.maya], club.eli)
+  })
+}
+
+test "a coach is shown each player of their teams once, and nobody who has no team" {
+  play_club(club => {
+    _ = club.invite_sam(:player)
+    club.edit_team(club.owls, it => {
+      it.coach_ids = [club.cal.id]
+      it.player_ids.push(club.maya.id)
+    })
+
+    expect shown_to(club.cal) == ["Leo", "Maya", "Zoe"] and shown_to(club.eli).is_empty()
+    _ = pick(club.cal, [club.leo, club.zoe], club.dana)
+    club.registrar.send(Server.logins.set_disabled(club.leo.id, true))
+    expect shown_to(club.cal) == ["Maya", "Zoe"]
   })
 }
 

@@ -53,6 +53,23 @@ pub spec fn is_welcome(db: State, id: Str, player_ids: [Text], today: Date) -> B
     and (is_checked(db, id, today) or is_guardian(db, id, player_ids))
 }
 
+// ## Teams
+
+pub spec fn has_teams(db: State) -> Bool {
+  any team_id: Text { db.teams.row(team_id) is not none }
+}
+
+pub spec fn coaches(db: State, id: Str, player_id: Str) -> Bool {
+  any team_id: Text {
+    db.teams.row(team_id) is some(team) and team.coach_ids.has(id) and team.player_ids.has(player_id)
+  }
+}
+
+// Whether this coach may be shown this player, and start a conversation with them.
+pub spec fn may_reach(db: State, id: Str, player_id: Str) -> Bool {
+  not has_teams(db) or coaches(db, id, player_id)
+}
+
 // ## Conversations
 
 pub spec fn has_seat(seats: [Seat], id: Str) -> Bool {

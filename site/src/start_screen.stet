@@ -48,7 +48,7 @@ view StartScreen() at "/conversations/new" in Inbox {
         placeholder="Search the players"
         chosen={@players}
         options={@options.filter(it => text_search.contains(it.label, @search))}
-        no_options="No such player. The registrar adds them to the roster."
+        no_options="No such player. The registrar keeps the roster and the teams."
         on.search={@search = value}
         on.change={@players = value}
       />
