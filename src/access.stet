@@ -6,7 +6,7 @@ import server/backend { Tx, User }
 import server/private_rows { Private, Reader }
 import ./lists { missing_from, without_repeats }
 import ./seating
-import ./state { Conversation, Message, State }
+import ./state { Conversation, Message, State, Team }
 import ./terms
 
 pub fn is_coach(db: State, user_id: Str) -> Bool {
@@ -42,6 +42,14 @@ pub fn check_may_reach(db: State, user_id: Str, player_ids: [Text]) {
   if not may_reach(db, user_id, player_ids) {
     fail calls.forbidden("You can only start a conversation with players whom you coach.")
   }
+}
+
+pub fn team_to_start_with(db: State, user_id: Str, team_id: Str) -> Team {
+  claim succeeds == (db.teams.row(team_id) is some(asked) and asked.coach_ids.has(user_id))
+  claim if succeeds { db.teams.row(team_id) == result }
+
+  if db.teams.get(team_id) is some(team) and team.coach_ids.has(user_id) { return team }
+  fail calls.forbidden("You can only start a conversation with a team that you coach.")
 }
 
 // How someone stands to a conversation. The first that fits applies, so a `guardian` isn't a

@@ -52,8 +52,9 @@ pub fn players_stay(before: State, after: State) -> Bool {
   after.conversations.all_changes(before.conversations, (_, old_one, new_one) => {
     previous = old_one else return true
     new_one is some(next)
-      and next.player_ids == previous.player_ids
       and next.subject == previous.subject
+      and next.team_id == previous.team_id
+      and (next.team_id is not none or next.player_ids == previous.player_ids)
   })
 }
 
@@ -132,12 +133,12 @@ pub fn entries_are_truthful(before: State, after: State, tx: Tx) -> Bool {
   })
 }
 
-// An adult among the players would write with no second adult of their own.
+// An adult among the players would write with no second adult of their own. A team may be emptied.
 pub fn players_are_players(before: State, after: State) -> Bool {
   after.conversations.all_new_values(
     before.conversations,
-    it => it.player_ids,
-    ids => not ids.is_empty() and ids.all(id => after.is_player(id)),
+    it => (it.player_ids, it.team_id),
+    ((ids, team_id)) => (team_id is not none or not ids.is_empty()) and ids.all(id => after.is_player(id)),
   )
 }
 

@@ -1,6 +1,7 @@
 // What makes a conversation's entries a true record of it. rules.stet says each of these in words.
+import ./lists { missing_from }
 import ./seating
-import ./state { Entry, Seat, State }
+import ./state { Cutoff, Entry, Seat, State }
 import ./terms
 
 pub fn entries_are_in_order(before: State, after: State) -> Bool {
@@ -72,6 +73,40 @@ pub fn bars_are_recorded(before: State, after: State) -> Bool {
   })
 }
 
+pub fn new_players_are_recorded(before: State, after: State) -> Bool {
+  after.conversations.all_changes(before.conversations, (id, old_one, new_one) => {
+    (some(previous), some(next)) = (old_one, new_one) else return true
+    next.player_ids == previous.player_ids
+      or missing_from(next.player_ids, previous.player_ids).all(player_id => {
+        has_new_entry(before, after, id, it => it.deed is :put_on(new_id) and new_id == player_id)
+      })
+  })
+}
+
+// A cutoff that's early or missing would hide what was said while the child was there, and one
+// that's late would show what was said afterwards.
+pub fn cutoffs_are_exact(before: State, after: State) -> Bool {
+  after.conversations.all_changes(before.conversations, (id, old_one, new_one) => {
+    next = new_one else return true
+    previous = old_one else return next.cutoffs.is_empty()
+    if next.player_ids == previous.player_ids and next.cutoffs == previous.cutoffs { return true }
+
+    fresh = next.cutoffs.filter(it => it.end > previous.entry_count)
+    missing_from(previous.player_ids, next.player_ids)
+        .all(gone_id => fresh.any(it => it.player_id == gone_id))
+      and previous.cutoffs.all(it => next.cutoffs.has(it) != next.player_ids.has(it.player_id))
+      and next.cutoffs.all(
+        it => previous.cutoffs.has(it)
+          or (it.end > previous.entry_count and ends_at_going(after, id, it))
+      )
+  })
+}
+
+fn ends_at_going(db: State, id: Str, cutoff: Cutoff) -> Bool {
+  db.entries.get((id, cutoff.end - 1))?.deed is some(:took_off(gone_id))
+    and gone_id == cutoff.player_id
+}
+
 pub fn notices_are_true(before: State, after: State) -> Bool {
   after.entries.all_changes(before.entries, ((id, number), _, new_entry) => {
     entry = new_entry else return true
@@ -91,6 +126,10 @@ pub fn notices_are_true(before: State, after: State) -> Bool {
           or stops_being_guardian(before, after, adult_id, next.player_ids))
       :allowed_back(adult_id) =>
         previous.barred_ids.has(adult_id) and not next.barred_ids.has(adult_id)
+      :put_on(player_id) =>
+        not previous.player_ids.has(player_id) and next.player_ids.has(player_id)
+      :took_off(player_id) =>
+        previous.player_ids.has(player_id) and not next.player_ids.has(player_id)
     }
   })
 }
@@ -117,7 +156,7 @@ fn brings_in(entry: Entry, adult_id: Str) -> Bool {
     :started => true
     :joined => entry.author_id == adult_id
     :added(added_id) => added_id == adult_id
-    :said(_) | :left | :took_out(_) | :allowed_back(_) => false
+    :said(_) | :left | :took_out(_) | :allowed_back(_) | :put_on(_) | :took_off(_) => false
   }
 }
 

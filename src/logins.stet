@@ -66,9 +66,12 @@ export mutation withdraw(staff: Staff, edit db: State, edit tx: Tx, id: Text) {
     fail calls.invalid("They're a player's guardian. Take them off that player's record first.")
   }
 
-  if db.is_on_a_team(id) { fail calls.invalid("They're on a team. Take them off it first.") }
+  if db.is_on_a_team(id) {
+    fail calls.invalid("They're on a team. Take them off it first.")
+  }
+
   if db.conversations.count_by(it => it.person, id) > 0 {
-    fail calls.invalid("They're already in a conversation. Disable their account instead.")
+    fail calls.invalid("They've already been in a conversation. Disable their account instead.")
   }
 
   members.withdraw_invitation(edit tx, id, members.as_staff(staff), database)

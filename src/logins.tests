@@ -91,7 +91,7 @@ test "a player who is in a conversation stays on the roster, even if they've nev
     id = start_with(cast, [Actor { ..cast.maya, id: zoe_id }], [cast.dana])
     expect texts(cast.ben, id).size == 1
     expect cast.registrar.send(Server.logins.withdraw(zoe_id)) fails e
-      and e.message.starts_with("They're already in a conversation.")
+      and e.message.starts_with("They've already been in a conversation.")
   })
 }
 

@@ -94,6 +94,9 @@ fn content_of(db: State, pass: Pass, entry: Entry) -> Content {
     :took_out(adult_id) => :notice("{author} took {db.person(adult_id).name} out, as registrar.")
     :allowed_back(adult_id) =>
       :notice("{author} allowed {db.person(adult_id).name} back, as registrar.")
+    :put_on(player_id) => :notice("{author} put {db.person(player_id).name} on the team, as registrar.")
+    :took_off(player_id) =>
+      :notice("{author} took {db.person(player_id).name} off the team, as registrar.")
   }
 }
 

@@ -44,13 +44,13 @@ pub State is saved_state.Stored {
     proved require started
 
     in_reach = tx.keeps_rule(
-      "while there are teams, a coach only starts a conversation with players whom they coach",
+      "while there are teams, a coach only starts a conversation with their own players or team",
       team_rules.starts_are_in_reach(before, after, tx.user_id),
     )
     proved require in_reach
 
     kept = tx.keeps_rule(
-      "a conversation stays, with the same subject and players",
+      "a conversation keeps its subject, and its team or its hand-picked players",
       conversation_rules.players_stay(before, after),
     )
     proved require kept
@@ -102,6 +102,18 @@ pub State is saved_state.Stored {
       history_rules.bars_are_recorded(before, after),
     )
     proved require bars_noticed
+
+    announced = tx.keeps_rule(
+      "a player doesn't enter without an entry that says so",
+      history_rules.new_players_are_recorded(before, after),
+    )
+    proved require announced
+
+    cut_off = tx.keeps_rule(
+      "a player who goes is cut off at the notice of their going, until they're put back",
+      history_rules.cutoffs_are_exact(before, after),
+    )
+    proved require cut_off
 
     happened = tx.keeps_rule(
       "a notice says what really happened",
@@ -185,6 +197,12 @@ pub State is saved_state.Stored {
       conversation_rules.players_are_players(before, after),
     )
     proved require has_players
+
+    follows_team = checks.keeps_rule(
+      "a team conversation's players are exactly the team's",
+      team_rules.players_are_the_teams(before, after),
+    )
+    proved require follows_team
 
     numbered = checks.keeps_rule(
       "entries are numbered in order, with no gaps",

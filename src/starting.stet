@@ -38,22 +38,24 @@ export query second_adults(
   db: State,
   now: Now,
   player_ids: List<Text>,
+  team_id: Text? = none,
 ) -> List<Candidate> {
+  spec meant_ids = players_meant(db, player_ids, team_id)
   claim succeeds
-    == (terms.is_coach(db, user.id) and every id in player_ids { may_be_picked(db, user.id, id) })
-  claim if succeeds and not player_ids.is_empty() {
+    == (terms.is_coach(db, user.id) and may_be_chosen(db, user.id, player_ids, team_id))
+  claim if succeeds and not meant_ids.is_empty() {
     every id: Text {
       (any it in result { it.id == id and it.would_open })
-        == terms.are_acceptable(db, user.id, player_ids, [id], db.today(now))
+        == terms.are_acceptable(db, user.id, meant_ids, [id], db.today(now))
     }
   }
 
   access.check_is_coach(db, user.id)
-  access.check_may_reach(db, user.id, player_ids)
-  if player_ids.is_empty() { return [] }
+  chosen_ids = checked_players(db, user.id, player_ids, team_id)
+  if chosen_ids.is_empty() { return [] }
   (seats, today) = (first_seats([user.id]), db.today(now))
   proof one_adult_is_enough(db, seats, user.id, today)
-  candidates.list(db, checked_players(db, player_ids), seats, today)
+  candidates.list(db, chosen_ids, seats, today)
     .filter(it => it.would_open or not it.guardian_of.is_empty())
 }
 
@@ -71,20 +73,27 @@ export query is_acceptable(user: User, db: State, now: Now, adult_ids: List<Text
   seating.are_open(db, seats, db.today(now))
 }
 
-pub data Plan { subject: Subject, player_ids: List<Text>, adult_ids: List<Text> }
+// With a `team_id` there are no `player_ids`, since its players are the team's as it's started.
+pub data Plan {
+  subject: Subject,
+  player_ids: List<Text>,
+  adult_ids: List<Text>,
+  team_id: Text? = none,
+}
 
 // Returns the new conversation's id. It has to be open from the start, since even its subject is
 // something that the coach says to the players.
 export mutation start(edit db: State, edit tx: Tx, plan: Plan) -> Text {
   spec coach_id = (old tx).user_id
+  spec meant_ids = players_meant(old db, plan.player_ids, plan.team_id)
   claim succeeds
     == (terms.is_coach(old db, coach_id)
-      and not plan.player_ids.is_empty()
-      and (every it in plan.player_ids { may_be_picked(old db, coach_id, it) })
+      and may_be_chosen(old db, coach_id, plan.player_ids, plan.team_id)
+      and not meant_ids.is_empty()
       and terms.are_acceptable(
         old db,
         coach_id,
-        plan.player_ids,
+        meant_ids,
         plan.adult_ids,
         (old db).today((old tx).now),
       ))
@@ -93,18 +102,28 @@ export mutation start(edit db: State, edit tx: Tx, plan: Plan) -> Text {
   claim if succeeds {
     db.conversations.row(result) is some(saved)
       and saved.subject == plan.subject
-      and (every it: Text { saved.player_ids.has(it) == plan.player_ids.has(it) })
+      and saved.team_id == plan.team_id
+      and (every it: Text { saved.player_ids.has(it) == meant_ids.has(it) })
       and every it: Text {
         terms.is_seated(saved, it) == (it == coach_id or plan.adult_ids.has(it))
       }
   }
 
   access.check_is_coach(db, tx.user_id)
-  access.check_may_reach(db, tx.user_id, plan.player_ids)
-  player_ids = checked_players(db, plan.player_ids)
+  player_ids = checked_players(db, tx.user_id, plan.player_ids, plan.team_id)
+  if player_ids.is_empty() {
+    fail calls.invalid(
+      if plan.team_id is none {
+        "Choose at least one player."
+      } else {
+        "That team has no players yet."
+      }
+    )
+  }
+
   seats = checked_seats(db, tx, player_ids, plan.adult_ids)
   proof seats_are_theirs(db, seats, tx.user_id, plan.adult_ids, db.today(tx.now))
-  conversation = Conversation { subject: plan.subject, player_ids, seats }
+  conversation = Conversation { subject: plan.subject, player_ids, seats, team_id: plan.team_id }
   if not seating.is_open(db, conversation, tx.now) {
     fail calls.invalid(
       "This needs a second adult who has a current check and doesn't live with the coach."
@@ -119,6 +138,15 @@ export mutation start(edit db: State, edit tx: Tx, plan: Plan) -> Text {
   id
 }
 
+spec fn players_meant(db: State, picked_ids: [Text], team_id: Text?) -> [Text] {
+  if team_id is some(id) and db.teams.row(id) is some(team) { team.player_ids } else { picked_ids }
+}
+
+spec fn may_be_chosen(db: State, coach_id: Str, picked_ids: [Text], team_id: Text?) -> Bool {
+  id = team_id else return every it in picked_ids { may_be_picked(db, coach_id, it) }
+  picked_ids.is_empty() and db.teams.row(id) is some(team) and team.coach_ids.has(coach_id)
+}
+
 spec fn may_be_picked(db: State, coach_id: Str, id: Str) -> Bool {
   is_playing(db, id) and terms.may_reach(db, coach_id, id)
 }
@@ -130,28 +158,44 @@ fn is_playing(db: State, id: Str) -> Bool {
   db.people.get(id) is some(person) and person.kind is :player and person.standing is not :disabled
 }
 
-fn checked_players(db: State, ids: [Text]) -> List<Text> {
+// The players who were picked, or else all of the team's, even those who are disabled.
+fn checked_players(db: State, coach_id: Str, picked_ids: [Text], team_id: Text?) -> List<Text> {
+  spec meant_ids = players_meant(db, picked_ids, team_id)
+  claim succeeds == may_be_chosen(db, coach_id, picked_ids, team_id)
   claim if succeeds {
     every id: Text {
-      terms.is_guardian(db, id, result) == terms.is_guardian(db, id, ids)
+      terms.is_guardian(db, id, result) == terms.is_guardian(db, id, meant_ids)
     }
   }
 
-  claim succeeds == (not ids.is_empty() and every id in ids { is_playing(db, id) })
   claim if succeeds {
-    not result.is_empty() and every id: Text { result.has(id) == ids.has(id) }
+    result.is_empty() == meant_ids.is_empty()
+      and every id: Text { result.has(id) == meant_ids.has(id) }
   }
 
+  claim if succeeds and team_id is some(id) { db.teams.row(id)?.player_ids == result }
   claim if succeeds {
-    every id in result { terms.is_player(db, id) }
+    every id in result {
+      terms.is_player(db, id) and terms.may_reach(db, coach_id, id)
+    }
   }
 
-  if ids.is_empty() { fail calls.invalid("Choose at least one player.") }
-  if not ids.all(id => is_playing(db, id)) {
+  if team_id is some(id) {
+    team = access.team_to_start_with(db, coach_id, id)
+    if not picked_ids.is_empty() {
+      fail calls.invalid("Choose a team or some players, and not both.")
+    }
+
+    if not team.player_ids.all(it => db.is_player(it)) { panic("a team's players are players") }
+    return team.player_ids
+  }
+
+  access.check_may_reach(db, coach_id, picked_ids)
+  if not picked_ids.all(id => is_playing(db, id)) {
     fail calls.invalid("One of those players is no longer in the league.")
   }
 
-  without_repeats(ids)
+  without_repeats(picked_ids)
 }
 
 // The coach's seat, and one for each of these adults.

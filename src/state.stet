@@ -76,6 +76,10 @@ pub TeamIndexes is store.Indexes<Text, Team> {
 // `fell_short_at` is that of the last one at which another adult went, and they didn't keep watch.
 pub data Seat { adult_id: Text, since: Size, fell_short_at: Size = 0 }
 
+// A player who has gone from a team conversation. They and their guardians read the entries before
+// `end`, of which the last is the notice of their going, and know the team by the name it had then.
+pub data Cutoff { player_id: Text, end: Size, team_name: Name }
+
 pub data Conversation {
   subject: Subject,
   player_ids: List<Text>,
@@ -83,6 +87,8 @@ pub data Conversation {
   left_ids: List<Text> = [],    // the adults who chose to leave, and haven't come back
   barred_ids: List<Text> = [],  // the adults whom a registrar took out, and hasn't allowed back
   entry_count: Size = 0,
+  team_id: Text? = none,  // This is none if its players were picked by hand.
+  cutoffs: List<Cutoff> = [],
 }
 
 pub fn Conversation.has_adult(self, id: Str) -> Bool {
@@ -104,6 +110,13 @@ pub fn Conversation.has_place(self, id: Str) -> Bool {
   @has_adult(id) or @left_ids.has(id)
 }
 
+// Whether this player is in it, or has gone from it.
+pub fn Conversation.has_had_player(self, id: Str) -> Bool {
+  claim result == terms.has_had_player(self, id)
+
+  @player_ids.has(id) or @cutoffs.any(it => it.player_id == id)
+}
+
 // Whether they left or are barred, so that no member may add them.
 pub fn Conversation.has_gone(self, id: Str) -> Bool { @left_ids.has(id) or @barred_ids.has(id) }
 
@@ -116,15 +129,19 @@ pub fn Conversation.unseat(edit self, adult_ids: [Text]) {
   @seats.retain(it => not adult_ids.has(it.adult_id))
 }
 
-pub data ConversationIndexes { person: store.Index<Text> }
+pub data ConversationIndexes { person: store.Index<Text>, team: store.Index<Text> }
 
 pub ConversationIndexes is store.Indexes<Text, Conversation> {
   fn add_keys(edit self, _id: Text, conversation: Conversation) {
     claim every id: Text {
-      if terms.is_member(conversation, id) or conversation.left_ids.has(id) { @person.has(id) }
+      if terms.is_named_in(conversation, id) { @person.has(id) }
     }
 
+    claim if conversation.team_id is some(team_id) { @team.has(team_id) }
+
+    if conversation.team_id is some(team_id) { @team.add(team_id) }
     for id in conversation.player_ids { @person.add(id) }
+    for cutoff in conversation.cutoffs { @person.add(cutoff.player_id) }
     for seat in conversation.seats { @person.add(seat.adult_id) }
     for id in conversation.left_ids { @person.add(id) }
   }
@@ -142,6 +159,8 @@ pub type Deed =
   | left
   | took_out(adult_id: Text)
   | allowed_back(adult_id: Text)
+  | put_on(player_id: Text)
+  | took_off(player_id: Text)
 
 pub data Message { text: MessageText, second_adult_ids: List<Text> }
 
@@ -189,13 +208,10 @@ pub fn State.children_of(self, guardian_id: Str) -> List<Text> {
   @people.all_with_key(it => it.guardian, guardian_id).keys()
 }
 
-// The conversations that they're in, or have left.
+// The conversations that they're in, or have left or gone from.
 pub fn State.conversation_ids_of(self, person_id: Str) -> List<Text> {
   claim every id: Text {
-    if @conversations.row(id) is some(it)
-        and (terms.is_member(it, person_id) or it.left_ids.has(person_id)) {
-      result.has(id)
-    }
+    if @conversations.row(id) is some(it) and terms.is_named_in(it, person_id) { result.has(id) }
   }
 
   claim every i in 0..result.size {
@@ -203,6 +219,15 @@ pub fn State.conversation_ids_of(self, person_id: Str) -> List<Text> {
   }
 
   @conversations.all_with_key(it => it.person, person_id).keys()
+}
+
+pub fn State.conversation_ids_of_team(self, team_id: Str) -> List<Text> {
+  claim every id: Text { result.has(id) == terms.is_of_team(self, id, team_id) }
+  claim every i in 0..result.size {
+    every j in 0..i { result[j] != result[i] }
+  }
+
+  @conversations.all_with_key(it => it.team, team_id).keys()
 }
 
 pub fn State.is_adult(self, id: Str) -> Bool {

@@ -193,10 +193,11 @@ test "a conversation's adults are adults" {
     == "a conversation's adults are adults"
 }
 
-test "a conversation stays, with the same subject and players" {
-  rule = "a conversation stays, with the same subject and players"
+test "a conversation keeps its subject, and its team or its hand-picked players" {
+  rule = "a conversation keeps its subject, and its team or its hand-picked players"
   expect broken_rule(each("cal", "reg"), db => db.conversations.remove("talk")) == rule
   expect edit_talk("cal", it => it.player_ids = []) == rule
+  expect edit_talk("reg", it => it.team_id = "hawks") == rule
   expect edit_talk("cal", it => it.subject = "Meet me alone") == rule
 }
 

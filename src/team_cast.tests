@@ -7,6 +7,7 @@ import ./cast { Actor, day, enroll, player }
 import ./households
 import ./logins
 import ./main { play }
+import ./oversight { Overseen }
 import ./people { Details }
 import ./starting { Plan }
 import ./teams { Lineup }
@@ -108,4 +109,20 @@ pub fn pick(coach: Actor, players: [Actor], second_adult: Actor) -> Text {
 
 pub fn shown_to(coach: Actor) -> List<Text> {
   coach.client.send(Server.starting.players()).map(it => it.name)
+}
+
+// Has a coach start a conversation with a whole team, and returns its id.
+pub fn start_for(coach: Actor, team_id: Text, second_adult: Actor) -> Text {
+  plan = Plan { subject: "Saturday", player_ids: [], adult_ids: [second_adult.id], team_id }
+  coach.client.send(Server.starting.start(plan))
+}
+
+pub fn Club.start_hawks(self) -> Text { start_for(@cal, @hawks, @dana) }
+
+pub fn Club.overview_of(self, id: Str) -> Overseen {
+  @registrar.send(Server.oversight.list()).first_where(it => it.id == id) else never
+}
+
+pub fn Club.players_in(self, id: Str) -> List<Text> {
+  @overview_of(id).members.filter(it => it.kind is :player).map(it => it.name)
 }

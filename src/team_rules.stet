@@ -31,5 +31,32 @@ pub fn starts_are_in_reach(before: State, after: State, user_id: Str) -> Bool {
   after.conversations.all_changes(before.conversations, (_, old_one, new_one) => {
     (none, some(started)) = (old_one, new_one) else return true
     access.may_reach(before, user_id, started.player_ids)
+      and may_be_chosen(before, started.team_id, user_id)
   })
+}
+
+fn may_be_chosen(db: State, chosen_id: Text?, user_id: Str) -> Bool {
+  team_id = chosen_id else return true
+  db.teams.get(team_id) is some(team)
+    and team.coach_ids.has(user_id)
+    and not team.player_ids.is_empty()
+}
+
+// This has two halves, since a change to either the conversation or the team could break it.
+pub fn players_are_the_teams(before: State, after: State) -> Bool {
+  State { conversations, teams, .. } = after
+  conversations.all_new_values(
+    before.conversations,
+    it => (it.team_id, it.player_ids),
+    ((chosen_id, player_ids)) => {
+      team_id = chosen_id else return true
+      teams.get(team_id)?.player_ids == player_ids
+    },
+  )
+    and teams.all_changes(before.teams, (team_id, old_team, new_team) => {
+      old_team is none
+        or new_team?.player_ids == old_team?.player_ids
+        or after.conversation_ids_of_team(team_id)
+          .all(id => conversations.get(id)?.player_ids == new_team?.player_ids)
+    })
 }

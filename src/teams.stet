@@ -7,6 +7,7 @@ import ../share/roster { Name }
 import ./access
 import ./lists { without_repeats }
 import ./state { State, Team }
+import ./team_changes
 
 // What a registrar enters.
 pub data Lineup { name: Name, coach_ids: List<Text> = [], player_ids: List<Text> = [] }
@@ -43,7 +44,7 @@ export mutation update(
   saved = db.teams.get(id) else fail calls.not_found("That team has been removed.")
   edited = checked_team(db, id, change.over(Lineup(saved)))
   check_not_new_coach(tx.user_id, saved.coach_ids, edited.coach_ids)
-  db.teams.put(id, edited)
+  team_changes.save(edit db, tx, id, edited)
   Lineup(edited)
 }
 
@@ -51,6 +52,10 @@ export mutation remove(_: Staff, edit db: State, id: Text) {
   team = db.teams.get(id) else return
   if not team.coach_ids.is_empty() or not team.player_ids.is_empty() {
     fail calls.invalid("Someone is on that team. Take them off it first.")
+  }
+
+  if not db.conversation_ids_of_team(id).is_empty() {
+    fail calls.invalid("That team has a conversation, so it can't be removed.")
   }
 
   db.teams.remove(id)

@@ -65,6 +65,10 @@ pub spec fn coaches(db: State, id: Str, player_id: Str) -> Bool {
   }
 }
 
+pub spec fn is_of_team(db: State, id: Str, team_id: Str) -> Bool {
+  db.conversations.row(id) is some(conversation) and conversation.team_id == team_id
+}
+
 // Whether this coach may be shown this player, and start a conversation with them.
 pub spec fn may_reach(db: State, id: Str, player_id: Str) -> Bool {
   not has_teams(db) or coaches(db, id, player_id)
@@ -86,6 +90,14 @@ pub spec fn has_place(conversation: Conversation, id: Str) -> Bool {
 
 pub spec fn is_member(conversation: Conversation, id: Str) -> Bool {
   conversation.player_ids.has(id) or is_seated(conversation, id)
+}
+
+pub spec fn has_had_player(conversation: Conversation, id: Str) -> Bool {
+  conversation.player_ids.has(id) or any cutoff in conversation.cutoffs { cutoff.player_id == id }
+}
+
+pub spec fn is_named_in(conversation: Conversation, id: Str) -> Bool {
+  has_had_player(conversation, id) or has_place(conversation, id)
 }
 
 pub spec fn may_read(db: State, id: Str, conversation: Conversation) -> Bool {

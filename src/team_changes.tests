@@ -1,0 +1,111 @@
+// A team conversation's players follow the team's.
+import calls { Edit }
+import tasks
+import server/scenarios
+import ./logins
+import ./messages { begin_typing, say, texts }
+import ./oversight
+import ./starting { Plan }
+import ./team_cast { Club, pick, play_club, start_for }
+import ./teams { Lineup }
+
+with scenarios
+
+test "only a team's own coach starts a conversation with it, and only if it has players" {
+  play_club(club => {
+    // Eli now coaches each of the Hawks, but on another team.
+    if each(false, true) {
+      club.edit_team(club.owls, it => it.player_ids = [club.maya.id, club.leo.id])
+    }
+
+    for team_id in [copy club.hawks, Text("nowhere")] {
+      expect start_for(club.eli, team_id, club.dana) fails e
+        and e.message == "You can only start a conversation with a team that you coach."
+      expect club.eli.client.send(Server.starting.second_adults([], team_id)) fails e
+        and e.kind is :forbidden
+    }
+
+    both = Plan {
+      subject: "Hi",
+      player_ids: [club.leo.id],
+      adult_ids: [club.dana.id],
+      team_id: club.hawks,
+    }
+
+    expect club.cal.client.send(Server.starting.start(both)) fails e
+      and e.message == "Choose a team or some players, and not both."
+
+    club.edit_team(club.hawks, it => it.player_ids = [])
+    expect club.start_hawks() fails e and e.message == "That team has no players yet."
+    expect club.registrar.send(Server.oversight.list()).is_empty()
+  })
+}
+
+test "a player who is put on a team enters each of its conversations, and reads from the start" {
+  play_club(club => {
+    ids = List.filled_by(2, _ => club.start_hawks())
+    picked = pick(club.cal, [club.maya, club.leo], club.dana)
+    say(club.cal, ids[0], "Earlier")
+    typed_from = begin_typing(club.cal, ids[0])
+    club.put_on(club.hawks, club.zoe)
+    say(club.cal, ids[0], "Welcome", typed_from: typed_from)
+    say(club.zoe, ids[1], "Hello")
+
+    (start, notice) =
+      ("Cal started the conversation.", "Registrar put Zoe on the team, as registrar.")
+    for reader in [club.zoe, club.ivy] {
+      expect texts(reader, ids[0]) == [start, "Cal: Earlier", notice, "Cal: Welcome"]
+      expect texts(reader, ids[1]) == [start, notice, "Zoe: Hello"]
+      expect texts(reader, picked) fails e and e.kind is :not_found
+    }
+  })
+}
+
+test "a player who is taken off goes from the team's conversations, but not a hand-picked one" {
+  play_club(club => {
+    (id, picked) = (club.start_hawks(), pick(club.cal, [club.maya, club.leo], club.dana))
+    typed_from = begin_typing(club.leo, id)
+    club.edit_team(club.hawks, it => it.player_ids = [club.zoe.id, club.leo.id])
+    say(club.leo, id, "Bye", typed_from: typed_from)
+
+    expect club.players_in(id) == ["Zoe", "Leo"] and club.players_in(picked) == ["Maya", "Leo"]
+    expect texts(club.leo, id)[1..] == [
+      "Registrar took Maya off the team, as registrar.",
+      "Registrar put Zoe on the team, as registrar.",
+      "Leo: Bye",
+    ]
+  })
+}
+
+test "a team that has a conversation stays, and so does an invited player who has gone from one" {
+  play_club(club => {
+    sam = club.invite_sam(:player)
+    club.edit_team(club.hawks, it => it.player_ids.push(sam))
+    id = club.start_hawks()
+    club.edit_team(club.hawks, it => it = Lineup { name: "Hawks" })
+
+    expect club.players_in(id).is_empty()
+    expect club.registrar.send(Server.teams.remove(club.hawks)) fails e
+      and e.message == "That team has a conversation, so it can't be removed."
+    expect club.registrar.send(Server.logins.withdraw(sam)) fails e
+      and e.message == "They've already been in a conversation. Disable their account instead."
+    expect club.registrar.send(Server.teams.list()).size == 2
+    expect texts(club.dana, id).has("Registrar took Sam off the team, as registrar.")
+  })
+}
+
+test "a conversation that's started just as its team is saved has the team's players" {
+  play_club(club => {
+    saved = club.lineup(club.hawks)
+    change = Edit.of(saved, Lineup { ..saved, player_ids: [club.leo.id, club.zoe.id] })
+    plan = Plan { subject: "Hi", player_ids: [], adult_ids: [club.dana.id], team_id: club.hawks }
+    statuses = simulate(only: [], () => tasks.map_index(3, i => match i {
+      1 => club.registrar.post_call(Server.teams.update(club.hawks, change)).status()
+      else => club.cal.client.post_call(Server.starting.start(plan)).status()
+    }))
+
+    expect statuses == [200, 200, 200]
+    ids = club.registrar.send(Server.oversight.list()).map(it => it.id)
+    expect ids.map(id => club.players_in(id)) == [["Leo", "Zoe"], ["Leo", "Zoe"]]
+  })
+}
