@@ -6,7 +6,7 @@ import server/backend { Tx, User }
 import server/private_rows { Private, Reader }
 import ./lists { missing_from, without_repeats }
 import ./seating
-import ./state { Conversation, Message, State, Team }
+import ./state { Conversation, Cutoff, Message, State, Team }
 import ./terms
 
 pub fn is_coach(db: State, user_id: Str) -> Bool {
@@ -54,12 +54,34 @@ pub fn team_to_start_with(db: State, user_id: Str, team_id: Str) -> Team {
 
 // How someone stands to a conversation. The first that fits applies, so a `guardian` isn't a
 // member. A `former` member sees who is in it, so that they can come back, but not what's said.
-pub type Place = member | guardian | former | stranger
+// Someone is `cut_off` if they or their child has gone from it, and learns nothing later.
+pub type Place = member | guardian | former | cut_off | stranger
 
 pub fn place_of(db: State, user_id: Str, conversation: Conversation) -> Place {
   if conversation.has_member(user_id) { return :member }
   if seating.is_guardian(db, user_id, conversation.player_ids) { return :guardian }
-  if conversation.left_ids.has(user_id) { :former } else { :stranger }
+  if conversation.left_ids.has(user_id) { return :former }
+  if cutoffs_of(db, user_id, conversation).is_empty() { :stranger } else { :cut_off }
+}
+
+// Their own and their children's.
+pub fn cutoffs_of(db: State, user_id: Str, conversation: Conversation) -> List<Cutoff> {
+  conversation.cutoffs.filter(it => it.player_id == user_id or seating.is_guardian(db, user_id, [it.player_id]))
+}
+
+fn last_cutoff_of(db: State, user_id: Str, conversation: Conversation) -> Cutoff? {
+  cutoffs_of(db, user_id, conversation).max_by(it => it.end)
+}
+
+// How far a conversation has got and what its team is called, as far as someone may know.
+pub data Known { entry_count: Size, team: Text? }
+
+pub fn known_to(db: State, user_id: Str, conversation: Conversation) -> Known {
+  if place_of(db, user_id, conversation) is :cut_off and last_cutoff_of(db, user_id, conversation) is some(cutoff) {
+    return Known { entry_count: cutoff.end, team: Text(cutoff.team_name) }
+  }
+
+  Known { entry_count: conversation.entry_count, team: db.team_name_of(conversation) }
 }
 
 // A stranger gets the same answer as if there were no such conversation.
@@ -112,7 +134,7 @@ fn family_conversation_ids(db: State, user_id: Str) -> List<Text> {
   family.push(user_id)
   prove every id: Text {
     if db.conversations.row(id) is some(it) and terms.may_know_of(db, user_id, it) {
-      any person_id in family { terms.is_member(it, person_id) or it.left_ids.has(person_id) }
+      any person_id in family { terms.is_named_in(it, person_id) }
     }
   }
 
@@ -121,11 +143,18 @@ fn family_conversation_ids(db: State, user_id: Str) -> List<Text> {
 
 pub fn conversation_to_write(db: State, user_id: Str, id: Str) -> Conversation {
   found = conversation(db, user_id, id)
+  check_not_cut_off(db, user_id, found)
   if not found.has_member(user_id) {
     fail calls.forbidden("Join this conversation to write in it.")
   }
 
   found
+}
+
+fn check_not_cut_off(db: State, user_id: Str, conversation: Conversation) {
+  if place_of(db, user_id, conversation) is not :cut_off { return }
+  who = if conversation.has_had_player(user_id) { "You're" } else { "Your child is" }
+  fail calls.forbidden("{who} no longer on the team, so you can't write in its conversations.")
 }
 
 pub fn conversation_to_leave(db: State, user_id: Str, id: Str) -> Conversation {
@@ -164,7 +193,7 @@ pub fn may_join(db: State, user_id: Str, conversation: Conversation, today: Date
     :guardian => true
     :former =>
       is_coach(db, user_id) or seating.is_welcome(db, user_id, conversation.player_ids, today)
-    :member | :stranger => false
+    :member | :cut_off | :stranger => false
   }
 }
 
@@ -176,6 +205,7 @@ pub fn conversation_to_join(db: State, user_id: Str, id: Str, today: Date) -> Co
 
   found = conversation(db, user_id, id)
   if found.has_member(user_id) { fail calls.invalid("You're already in this conversation.") }
+  check_not_cut_off(db, user_id, found)
   if not may_join(db, user_id, found, today) {
     fail calls.forbidden("You need a current background check to come back.")
   }
@@ -183,25 +213,33 @@ pub fn conversation_to_join(db: State, user_id: Str, id: Str, today: Date) -> Co
   found
 }
 
-// The right to read one conversation's messages.
-pub check Pass { reader: Reader }
+// The right to read one conversation's messages, in the entries before `end`.
+pub check Pass { reader: Reader, pub end: Size }
 
 // This and `writers_pass` are the only ways to a message's text, as a claim in main.stet shows.
 pub fn pass_for(db: State, user: User, id: Str) -> Pass? {
-  // Members and the players' guardians always get one, and nobody else does.
+  // Members, players who have gone and any of their guardians always get one, and nobody else does.
   claim (result is not none)
     == (db.conversations.row(id) is some(asked)
       and (asked.player_ids.has(user.id)
         or (any seat in asked.seats { seat.adult_id == user.id })
+        or terms.has_cutoff(db, user.id, asked)
         or any child_id in asked.player_ids {
           db.people.row(child_id) is some(child) and child.guardian_ids.has(user.id)
         }))
 
-  claim if result is some(pass) { pass.reader.owner == id }
+  claim if result is some(pass) {
+    pass.reader.owner == id and db.conversations.row(id) is some(asked) and terms.reads_up_to(db, user.id, asked, pass.end)
+  }
 
   found = try db.conversations.get(id)
-  if place_of(db, user.id, found) is not (:member | :guardian) { return none }
-  Pass { reader: private_rows.read_as(id) }
+  end = if place_of(db, user.id, found) is :member | :guardian {
+    found.entry_count
+  } else {
+    (try last_cutoff_of(db, user.id, found)).end
+  }
+
+  Pass { reader: private_rows.read_as(id), end }
 }
 
 // A rule has no User, so it looks at a new message with the pass of the member who is saving it.
@@ -212,7 +250,7 @@ pub fn writers_pass(db: State, tx: Tx, id: Str) -> Pass? {
 
   found = try db.conversations.get(id)
   if not found.has_member(tx.user_id) { return none }
-  Pass { reader: private_rows.read_as(id) }
+  Pass { reader: private_rows.read_as(id), end: found.entry_count }
 }
 
 pub fn Pass.read(self, stored: Private<Message>) -> Message {

@@ -64,9 +64,10 @@ fn wording(db: State, announcement: Announcement) -> Text? {
   if db.people.get(to_id)?.standing != :active { return none }
   conversation = try db.conversations.get(conversation_id)
   sender = db.person(from_id).name
-  match access.place_of(db, to_id, conversation) {
-    :member => "{sender} has included you in a conversation."
-    :guardian => "{sender} has started a conversation with your child. You can always read it."
-    :former | :stranger => none
+  if access.place_of(db, to_id, conversation) is :former | :stranger { return none }
+  if conversation.has_adult(to_id) or conversation.has_had_player(to_id) {
+    "{sender} has included you in a conversation."
+  } else {
+    "{sender} has started a conversation with your child. You can always read it."
   }
 }

@@ -24,16 +24,20 @@ pub data Member {
 pub data Summary {
   id: Text,
   subject: Text,
-  members: List<Member>,
-  readers: List<Text>,  // the guardians who aren't members
-  pause: Pause?,
-  coming_pause: ComingPause?,
+  team: Text?,
   my_id: Text,
   my_place: Place,
-  may_join: Bool,
-  may_leave: Bool,
-  pauses_if_i_leave: Bool,
-  may_add: Bool,
+  my_gone_players: List<Member>,  // the caller or their children, if they've gone from it
+
+  // Someone who is cut off is told none of the rest.
+  members: List<Member> = [],
+  readers: List<Text> = [],  // the guardians who aren't members
+  pause: Pause? = none,
+  coming_pause: ComingPause? = none,
+  may_join: Bool = false,
+  may_leave: Bool = false,
+  pauses_if_i_leave: Bool = false,
+  may_add: Bool = false,
 }
 
 export query summary(user: User, db: State, now: Now, id: Text) -> Summary {
@@ -44,21 +48,38 @@ export query summary(user: User, db: State, now: Now, id: Text) -> Summary {
       and result.subject == asked.subject
       and result.may_leave == terms.is_seated(asked, user.id)
       and result.may_join == terms.may_join(db, user.id, asked, db.today(now))
-      and result.pause == pauses.explain(db, asked, db.today(now))
+      and if terms.may_follow(db, user.id, asked) {
+        result.pause == pauses.explain(db, asked, db.today(now))
+      } else {
+        result.members.is_empty()
+          and result.readers.is_empty()
+          and result.pause is none
+          and result.coming_pause is none
+          and not result.pauses_if_i_leave
+      }
   }
 
   (conversation, today) = (access.conversation(db, user.id, id), db.today(now))
+  outline = Summary {
+    id,
+    subject: conversation.subject,
+    team: access.known_to(db, user.id, conversation).team,
+    my_id: user.id,
+    my_place: access.place_of(db, user.id, conversation),
+    my_gone_players: access.cutoffs_of(db, user.id, conversation)
+      .map(it => plain_member(db, it.player_id)),
+  }
+
+  if outline.my_place is :cut_off { return outline }
+
   adults = seating.adults_in(db, conversation.seats)
   is_seated = conversation.has_adult(user.id)
   Summary {
-    id,
-    subject: conversation.subject,
+    ..outline,
     members: members_of(db, conversation, today),
     readers: db.names_of(reader_ids(db, conversation)),
     pause: pauses.explain(db, conversation, today),
     coming_pause: pauses.coming(db, adults, today),
-    my_id: user.id,
-    my_place: access.place_of(db, user.id, conversation),
     may_join: access.may_join(db, user.id, conversation, today),
     may_leave: is_seated,
     pauses_if_i_leave: supervision.is_open(adults, today)

@@ -10,6 +10,7 @@ import ./terms
 pub data Listed {
   key id: Text,
   subject: Text,
+  team: Text?,
   players: List<Text>,
   place: Place,
   is_paused: Bool,
@@ -35,24 +36,38 @@ export query list(user: User, db: State, now: Now) -> List<Listed> {
       and it.subject == theirs.subject
   }
 
-  var listed = access.conversations_of(db, user.id).map((id, conversation) => Listed {
-    id,
-    subject: conversation.subject,
-    players: db.names_of(conversation.player_ids),
-    place: access.place_of(db, user.id, conversation),
-    is_paused: not seating.is_open(db, conversation, now),
-    preview: preview(db, user, id) else "",
-    last_at: last_at(db, id, conversation),
-    unread_count: unread_count(db, user, id, conversation),
-  })
-
+  var listed =
+    access.conversations_of(db, user.id).map((id, it) => listed_for(db, user, id, it, now))
   listed.sort_by(it => it.last_at)
   listed.reversed()
 }
 
+pub fn listed_for(
+  db: State,
+  user: User,
+  id: Text,
+  conversation: Conversation,
+  now: Moment,
+) -> Listed {
+  place = access.place_of(db, user.id, conversation)
+  known = access.known_to(db, user.id, conversation)
+  Listed {
+    id,
+    subject: conversation.subject,
+    team: known.team,
+    players: if place is :cut_off { [] } else { db.names_of(conversation.player_ids) },
+    place,
+    is_paused: place is not :cut_off and not seating.is_open(db, conversation, now),
+    preview: preview(db, user, id) else "",
+    last_at: db.entries.get((id, known.entry_count - 1))?.at else panic("starting makes an entry"),
+    unread_count: unread_count(db, user, id),
+  }
+}
+
 // `count` is how many entries their screen has shown. Later ones may have come meanwhile.
 export mutation mark_seen(edit db: State, edit tx: Tx, id: Text, count: Size) {
-  seen = min(count, access.conversation(db, tx.user_id, id).entry_count)
+  conversation = access.conversation(db, tx.user_id, id)
+  seen = min(count, access.known_to(db, tx.user_id, conversation).entry_count)
   if seen > seen_count(db, tx.user_id, id) { db.seen_counts.put((tx.user_id, id), seen) }
 }
 
@@ -60,26 +75,22 @@ fn seen_count(db: State, user_id: Str, id: Str) -> Size { db.seen_counts.get((us
 
 // Other people's messages that they haven't seen. Past `max_unread`, every entry counts, so that a
 // run of notices can't hide a message.
-fn unread_count(db: State, user: User, id: Str, conversation: Conversation) -> Int {
-  if access.pass_for(db, user, id) is none { return 0 }
+fn unread_count(db: State, user: User, id: Str) -> Int {
+  end = access.pass_for(db, user, id)?.end else return 0
   seen = seen_count(db, user.id, id)
-  if conversation.entry_count - seen > max_unread { return conversation.entry_count - seen }
+  if end - seen > max_unread { return end - seen }
 
-  unseen = db.entries.all().under(id).from((id, seen)).values()
+  unseen = db.entries.all().under(id).from((id, seen)).before((id, end)).values()
   unseen.count(entry => entry.deed is :said(_) and entry.author_id != user.id)
 }
 
 fn preview(db: State, user: User, id: Str) -> Text? {
   pass = try access.pass_for(db, user, id)
-  for row in db.entries.all().under(id).reversed().limit(max_lines) {
+  for row in db.entries.all().under(id).before((id, pass.end)).reversed().limit(max_lines) {
     entry = row.value()
     :said(stored) = entry.deed else continue
     return "{db.person(entry.author_id).name}: {pass.read(stored).text.first_bytes(preview_bytes)}"
   }
 
   none
-}
-
-fn last_at(db: State, id: Str, conversation: Conversation) -> Moment {
-  db.entries.get((id, conversation.entry_count - 1))?.at else panic("starting makes an entry")
 }

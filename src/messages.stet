@@ -15,7 +15,7 @@ pub type Content = message(text: Text, second_adults: List<Text>) | notice(Text)
 
 pub data Line { key number: Int, author: Text, is_mine: Bool, at: Moment, content: Content }
 
-// `entry_count` includes the entries that `lines` leaves out.
+// `entry_count` is how many entries the caller may read, including those that `lines` leaves out.
 pub data Timeline { lines: List<Line>, entry_count: Size }
 
 // The last `count` entries, or the last before entry `until`, oldest first. An adult who has left
@@ -27,8 +27,9 @@ export query timeline(
   count: Size,
   until: Size? = none,
 ) -> Timeline {
-  claim if db.conversations.row(id) is some(asked) and terms.may_read(db, user.id, asked) {
-    succeeds and result.entry_count == asked.entry_count
+  claim if db.conversations.row(id) is some(asked)
+      and (terms.may_read(db, user.id, asked) or terms.has_cutoff(db, user.id, asked)) {
+    succeeds and terms.reads_up_to(db, user.id, asked, result.entry_count)
   } else {
     fails or result.lines.is_empty()
   }
@@ -45,12 +46,12 @@ export query timeline(
     }
   }
 
-  entry_count = access.conversation(db, user.id, id).entry_count
+  _ = access.conversation(db, user.id, id)
   pass = access.pass_for(db, user, id) else return Timeline { lines: [], entry_count: 0 }
-  end = min(until else entry_count, entry_count)
+  end = min(until else pass.end, pass.end)
   size = min(min(count, max_lines), end)
   lines = List.filled_by(size, i => line_at(db, user, pass, id, end - size + i))
-  Timeline { lines, entry_count }
+  Timeline { lines, entry_count: pass.end }
 }
 
 // Whether a line has its entry's author and time, and for a message, its text and second adults.
@@ -94,7 +95,8 @@ fn content_of(db: State, pass: Pass, entry: Entry) -> Content {
     :took_out(adult_id) => :notice("{author} took {db.person(adult_id).name} out, as registrar.")
     :allowed_back(adult_id) =>
       :notice("{author} allowed {db.person(adult_id).name} back, as registrar.")
-    :put_on(player_id) => :notice("{author} put {db.person(player_id).name} on the team, as registrar.")
+    :put_on(player_id) =>
+      :notice("{author} put {db.person(player_id).name} on the team, as registrar.")
     :took_off(player_id) =>
       :notice("{author} took {db.person(player_id).name} off the team, as registrar.")
   }

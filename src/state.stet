@@ -200,6 +200,12 @@ pub fn State.household_of(self, person: Person) -> Household {
   @households.get(person.household_id) else panic("a household isn't removed while it has people")
 }
 
+// This is none if the conversation was picked by hand.
+pub fn State.team_name_of(self, conversation: Conversation) -> Text? {
+  team_id = try conversation.team_id
+  Text(@teams.read(team_id, it => it.name) else panic("a team that has a conversation isn't removed"))
+}
+
 pub fn State.children_of(self, guardian_id: Str) -> List<Text> {
   claim every id: Text {
     if @people.row(id) is some(child) and child.guardian_ids.has(guardian_id) { result.has(id) }

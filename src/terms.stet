@@ -1,7 +1,7 @@
 // The words of NOTES.md, as questions about the saved rows. Claims are written in these. They're
 // never built and call none of the code that they judge, so one slip can't change both.
 import time { Date }
-import ./state { Conversation, Seat, State }
+import ./state { Conversation, Cutoff, Seat, State }
 
 // ## People
 
@@ -100,13 +100,36 @@ pub spec fn is_named_in(conversation: Conversation, id: Str) -> Bool {
   has_had_player(conversation, id) or has_place(conversation, id)
 }
 
+// Whether they may read all of it.
 pub spec fn may_read(db: State, id: Str, conversation: Conversation) -> Bool {
   is_member(conversation, id) or is_guardian(db, id, conversation.player_ids)
 }
 
-// Whether they may see its subject and who is in it.
-pub spec fn may_know_of(db: State, id: Str, conversation: Conversation) -> Bool {
+// Whether it's theirs or their child's.
+pub spec fn is_own_cutoff(db: State, id: Str, cutoff: Cutoff) -> Bool {
+  cutoff.player_id == id or (db.people.row(cutoff.player_id) is some(child) and child.guardian_ids.has(id))
+}
+
+pub spec fn has_cutoff(db: State, id: Str, conversation: Conversation) -> Bool {
+  any cutoff in conversation.cutoffs { is_own_cutoff(db, id, cutoff) }
+}
+
+// Whether they may read just the entries before `end`. That's all of them, or else those up to the
+// last going of theirs or a child of theirs.
+pub spec fn reads_up_to(db: State, id: Str, conversation: Conversation, end: Int) -> Bool {
+  if may_read(db, id, conversation) { return end == conversation.entry_count }
+  (any cutoff in conversation.cutoffs { is_own_cutoff(db, id, cutoff) and cutoff.end == end })
+    and every cutoff in conversation.cutoffs { if is_own_cutoff(db, id, cutoff) { cutoff.end <= end } }
+}
+
+// Whether they may see who is in it now, and how it stands.
+pub spec fn may_follow(db: State, id: Str, conversation: Conversation) -> Bool {
   may_read(db, id, conversation) or conversation.left_ids.has(id)
+}
+
+// Whether they may see its subject.
+pub spec fn may_know_of(db: State, id: Str, conversation: Conversation) -> Bool {
+  may_follow(db, id, conversation) or has_cutoff(db, id, conversation)
 }
 
 // Whether this adult is in conversation `id` or has left it, and is the guardian of no player in it
