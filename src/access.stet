@@ -66,7 +66,9 @@ pub fn place_of(db: State, user_id: Str, conversation: Conversation) -> Place {
 
 // Their own and their children's.
 pub fn cutoffs_of(db: State, user_id: Str, conversation: Conversation) -> List<Cutoff> {
-  conversation.cutoffs.filter(it => it.player_id == user_id or seating.is_guardian(db, user_id, [it.player_id]))
+  conversation.cutoffs.filter(
+    it => it.player_id == user_id or seating.is_guardian(db, user_id, [it.player_id])
+  )
 }
 
 fn last_cutoff_of(db: State, user_id: Str, conversation: Conversation) -> Cutoff? {
@@ -77,7 +79,8 @@ fn last_cutoff_of(db: State, user_id: Str, conversation: Conversation) -> Cutoff
 pub data Known { entry_count: Size, team: Text? }
 
 pub fn known_to(db: State, user_id: Str, conversation: Conversation) -> Known {
-  if place_of(db, user_id, conversation) is :cut_off and last_cutoff_of(db, user_id, conversation) is some(cutoff) {
+  if place_of(db, user_id, conversation) is :cut_off
+      and last_cutoff_of(db, user_id, conversation) is some(cutoff) {
     return Known { entry_count: cutoff.end, team: Text(cutoff.team_name) }
   }
 
@@ -229,7 +232,9 @@ pub fn pass_for(db: State, user: User, id: Str) -> Pass? {
         }))
 
   claim if result is some(pass) {
-    pass.reader.owner == id and db.conversations.row(id) is some(asked) and terms.reads_up_to(db, user.id, asked, pass.end)
+    pass.reader.owner == id
+      and db.conversations.row(id) is some(asked)
+      and terms.reads_up_to(db, user.id, asked, pass.end)
   }
 
   found = try db.conversations.get(id)

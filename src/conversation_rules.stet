@@ -138,7 +138,8 @@ pub fn players_are_players(before: State, after: State) -> Bool {
   after.conversations.all_new_values(
     before.conversations,
     it => (it.player_ids, it.team_id),
-    ((ids, team_id)) => (team_id is not none or not ids.is_empty()) and ids.all(id => after.is_player(id)),
+    ((ids, team_id)) => (team_id is not none or not ids.is_empty())
+      and ids.all(id => after.is_player(id)),
   )
 }
 

@@ -1,4 +1,5 @@
 // A player who has gone from a team conversation, and their guardians, read up to their going.
+import test_tabs { css }
 import server/scenarios { kill, start, wait }
 import server/two_worlds
 import ./cast { Actor }
@@ -147,5 +148,30 @@ test "an adult who left, and whose child has gone, still reads only up to the go
     expect listed.place is :former and listed.preview == "Cal: before" and listed.unread_count == 0
     joins(club.dana, id)
     expect texts(club.dana, id).has("Cal: after")
+  })
+}
+
+test "the screen says that she's no longer on the team, and shows nobody who is"
+    with scenarios, test_tabs {
+  play_club(club => {
+    id = club.start_hawks()
+    say(club.cal, id, "before")
+    (reader, who) = each((club.maya, "You're"), (club.ana, "Maya is"))
+    tab = reader.client.open_tab("/conversations/{id}")
+    club.take_off(club.hawks, club.maya)
+    say(club.cal, id, "after")
+    wait(4s)
+
+    expect tab.texts(css(".gone"))
+      == ["{who} no longer on the team. You can still read what was said until then."]
+    expect tab.texts(css(".bubble")) == ["before"]
+      and tab.texts(css(".notice")).last() == until_going[2]
+    expect tab.texts(css(".listing .players")) == ["Hawks"]
+      and tab.texts(css(".listing .badge")) == ["Off the team"]
+    expect tab.count(css("textarea, aside, .join-bar, .show-members")) == 0
+
+    club.put_on(club.hawks, club.maya)
+    wait(4s)
+    expect tab.texts(css(".bubble")) == ["before", "after"] and tab.count(css(".gone")) == 0
   })
 }

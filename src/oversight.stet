@@ -15,6 +15,7 @@ pub type Status = open | pauses_after(Date) | paused(lone_coaches: List<Text>)
 
 pub data Overseen {
   key id: Text,
+  team: Text?,
   members: List<Member>,
   former: List<Member>,  // the adults who have left, and so may come back
   barred: List<Member>,
@@ -34,6 +35,7 @@ pub fn overseen(db: State, id: Text, today: Date) -> Overseen? {
   conversation = try db.conversations.get(id)
   Overseen {
     id,
+    team: db.team_name_of(conversation),
     members: conversations.members_of(db, conversation, today),
     former: conversation.left_ids.map(adult_id => conversations.plain_member(db, adult_id)),
     barred: conversation.barred_ids.map(adult_id => conversations.plain_member(db, adult_id)),

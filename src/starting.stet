@@ -32,6 +32,18 @@ export query players(user: User, db: State) -> List<Player> {
   found
 }
 
+pub data OwnTeam { key id: Text, name: Text, player_count: Size }
+
+export query own_teams(user: User, db: State) -> List<OwnTeam> {
+  access.check_is_coach(db, user.id)
+  var found = db.teams.all_with_key(it => it.person, user.id).to_list().map(((id, team)) => {
+    OwnTeam { id, name: team.name, player_count: team.player_ids.size }
+  })
+
+  text_order.sort_by(edit found, it => it.name)
+  found
+}
+
 // The players' guardians, and the other adults who could make the conversation acceptable.
 export query second_adults(
   user: User,

@@ -203,7 +203,9 @@ pub fn State.household_of(self, person: Person) -> Household {
 // This is none if the conversation was picked by hand.
 pub fn State.team_name_of(self, conversation: Conversation) -> Text? {
   team_id = try conversation.team_id
-  Text(@teams.read(team_id, it => it.name) else panic("a team that has a conversation isn't removed"))
+  Text(
+    @teams.read(team_id, it => it.name) else panic("a team that has a conversation isn't removed")
+  )
 }
 
 pub fn State.children_of(self, guardian_id: Str) -> List<Text> {

@@ -18,11 +18,11 @@ pub data Club {
   eli: Actor,   // another
   dana: Actor,  // a checked volunteer
   maya: Actor,
-  ana: Actor,   // her guardian, who has no check
+  ana: Actor,  // her guardian, who has no check
   leo: Actor,
-  gus: Actor,   // his, who has none either
+  gus: Actor,  // his, who has none either
   zoe: Actor,
-  ivy: Actor,   // and hers, who has none
+  ivy: Actor,        // and hers, who has none
   hawks: Text = "",  // Cal coaches Maya and Leo.
   owls: Text = "",   // Eli coaches Zoe.
 }
@@ -38,12 +38,23 @@ pub fn club_without_teams() -> Club {
     cal: enroll_checked(registrar, "Cal", :coach),
     eli: enroll_checked(registrar, "Eli", :coach),
     dana: enroll_checked(registrar, "Dana", :adult),
-    registrar, maya, ana, leo, gus, zoe, ivy,
+    registrar,
+    maya,
+    ana,
+    leo,
+    gus,
+    zoe,
+    ivy,
   }
 }
 
 pub fn with_teams(club: Club) -> Club {
-  hawks = Lineup { name: "Hawks", coach_ids: [club.cal.id], player_ids: [club.maya.id, club.leo.id] }
+  hawks = Lineup {
+    name: "Hawks",
+    coach_ids: [club.cal.id],
+    player_ids: [club.maya.id, club.leo.id],
+  }
+
   owls = Lineup { name: "Owls", coach_ids: [club.eli.id], player_ids: [club.zoe.id] }
   Club {
     ..club,
@@ -66,7 +77,11 @@ fn enroll_family(registrar: TestClient, child: Name, parent: Name) -> (Actor, Ac
 // Invites someone who doesn't accept, and returns their id.
 pub fn Club.invite_sam(self, kind: Kind) -> Text {
   household_id = @registrar.send(Server.households.add("Sam"))
-  @registrar.send(Server.people.invite("sam@example.com", Details { name: "Sam", kind, household_id }))
+  @registrar.send(Server.people.invite("sam@example.com", Details {
+    name: "Sam",
+    kind,
+    household_id,
+  }))
 }
 
 // Makes them a registrar, and returns the same league with them at the desk.
@@ -76,7 +91,8 @@ pub fn Club.kept_by(self, who: Actor) -> Club {
 }
 
 pub fn Club.amend(self, who: Actor, make_edit: fn(edit Details)) {
-  saved = copy (@registrar.send(Server.people.list()).first_where(it => it.id == who.id) else never).details
+  saved = copy (@registrar.send(Server.people.list()).first_where(it => it.id == who.id)
+    else never).details
   var edited = copy saved
   make_edit(edit edited)
   _ = @registrar.send(Server.people.update(who.id, Edit.of(saved, edited)))
@@ -104,7 +120,11 @@ pub fn Club.take_off(self, team_id: Str, who: Actor) {
 // Has a coach start a hand-picked conversation, and returns its id.
 pub fn pick(coach: Actor, players: [Actor], second_adult: Actor) -> Text {
   player_ids = players.map(it => it.id)
-  coach.client.send(Server.starting.start(Plan { subject: "Boots", player_ids, adult_ids: [second_adult.id] }))
+  coach.client.send(Server.starting.start(Plan {
+    subject: "Boots",
+    player_ids,
+    adult_ids: [second_adult.id],
+  }))
 }
 
 pub fn shown_to(coach: Actor) -> List<Text> {

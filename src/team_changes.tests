@@ -1,12 +1,14 @@
 // A team conversation's players follow the team's.
 import calls { Edit }
 import tasks
-import server/scenarios
+import test_tabs { css }
+import server/scenarios { wait }
+import ./inbox
 import ./logins
 import ./messages { begin_typing, say, texts }
 import ./oversight
 import ./starting { Plan }
-import ./team_cast { Club, pick, play_club, start_for }
+import ./team_cast { Club, pick, play_club, shown_to, start_for }
 import ./teams { Lineup }
 
 with scenarios
@@ -107,5 +109,64 @@ test "a conversation that's started just as its team is saved has the team's pla
     expect statuses == [200, 200, 200]
     ids = club.registrar.send(Server.oversight.list()).map(it => it.id)
     expect ids.map(id => club.players_in(id)) == [["Leo", "Zoe"], ["Leo", "Zoe"]]
+  })
+}
+
+// ## Through the page
+
+test "a conversation starts with the team as it is then, after two registrars have edited it"
+    with test_tabs {
+  play_club(club => {
+    club.registrar.send(Server.logins.set_disabled(club.leo.id, true))
+    coach = club.cal.client.open_tab("/conversations/new")
+    expect coach.texts(css(".teams .person")) == ["Hawks", "Players that I pick"]
+    coach.type("Subject", "Stage fright")
+    coach.click(css("input[aria-label=Hawks]"))
+    expect coach.texts(css(".guardians .name")) == ["Ana", "Gus"]
+    coach.click(css("input[aria-label=Dana]"))
+
+    first = club.registrar.open_tab("/teams/{club.hawks}")
+    second = club.kept_by(club.eli).registrar.open_tab("/teams/{club.hawks}")
+    second.type("Name", "Falcons")
+    first.type("Players", "zo")
+    first.click("Zoe (Ivy)")
+    first.click("Save")
+    if each(false, true) { wait(4s) }
+
+    // The form stops once, to show what the other registrar has changed.
+    second.click("Save")
+    expect club.lineup(club.hawks).name == "Hawks" and second.count(css(".players .chip")) == 3
+    second.click("Save")
+
+    coach.click("Start conversation")
+    expect coach.texts(css(".listing .players")) == ["Falcons"]
+    expect coach.texts(css("hgroup .team")) == ["Falcons"]
+    expect coach.texts(css(".members .name")) == ["Cal", "Dana", "Maya", "Leo", "Zoe"]
+    id = copy club.gus.client.send(Server.inbox.list())[0].id
+    expect texts(club.gus, id) == ["Cal started the conversation."]
+
+    _ = club.invite_sam(:player)
+    first.visit("/overview")
+    expect first.texts(css("tbody .team")) == ["Falcons"]
+    expect first.texts(css("tbody .detail")) == ["Maya, Leo, Zoe"]
+    expect first.texts(css(".teamless a")) == ["Sam"]
+    expect not first.received_text().contains("Stage fright")
+    expect shown_to(club.cal) == ["Maya", "Zoe"] and shown_to(club.eli) == ["Zoe"]
+  })
+}
+
+test "a coach who chose the whole team can go back to picking players" with test_tabs {
+  play_club(club => {
+    tab = club.cal.client.open_tab("/conversations/new")
+    tab.type("Subject", "Boots")
+    tab.type("Players", "le")
+    tab.click("Leo (Gus)")
+    tab.click(css("input[aria-label=Hawks]"))
+    tab.click(css("input[aria-label=Dana]"))
+    is_picked = each(false, true)
+    if is_picked { tab.click("Players that I pick") }
+    expect tab.count(css(".teams :checked")) == 1
+    tab.click("Start conversation")
+    expect tab.texts(css(".listing .players")) == [if is_picked { "Leo" } else { "Hawks" }]
   })
 }

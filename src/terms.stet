@@ -61,7 +61,9 @@ pub spec fn has_teams(db: State) -> Bool {
 
 pub spec fn coaches(db: State, id: Str, player_id: Str) -> Bool {
   any team_id: Text {
-    db.teams.row(team_id) is some(team) and team.coach_ids.has(id) and team.player_ids.has(player_id)
+    db.teams.row(team_id) is some(team)
+      and team.coach_ids.has(id)
+      and team.player_ids.has(player_id)
   }
 }
 
@@ -107,7 +109,8 @@ pub spec fn may_read(db: State, id: Str, conversation: Conversation) -> Bool {
 
 // Whether it's theirs or their child's.
 pub spec fn is_own_cutoff(db: State, id: Str, cutoff: Cutoff) -> Bool {
-  cutoff.player_id == id or (db.people.row(cutoff.player_id) is some(child) and child.guardian_ids.has(id))
+  cutoff.player_id == id
+    or (db.people.row(cutoff.player_id) is some(child) and child.guardian_ids.has(id))
 }
 
 pub spec fn has_cutoff(db: State, id: Str, conversation: Conversation) -> Bool {
@@ -119,7 +122,9 @@ pub spec fn has_cutoff(db: State, id: Str, conversation: Conversation) -> Bool {
 pub spec fn reads_up_to(db: State, id: Str, conversation: Conversation, end: Int) -> Bool {
   if may_read(db, id, conversation) { return end == conversation.entry_count }
   (any cutoff in conversation.cutoffs { is_own_cutoff(db, id, cutoff) and cutoff.end == end })
-    and every cutoff in conversation.cutoffs { if is_own_cutoff(db, id, cutoff) { cutoff.end <= end } }
+    and every cutoff in conversation.cutoffs {
+      if is_own_cutoff(db, id, cutoff) { cutoff.end <= end }
+    }
 }
 
 // Whether they may see who is in it now, and how it stands.

@@ -6,6 +6,8 @@
 hgroup { flex: 1; min-width: 0 }
 footer > .alert { margin: 0; padding-block: .5rem; font-size: .85rem }
 h2 { overflow-wrap: anywhere }
+.team { margin: 0; font-size: .85rem; overflow-wrap: anywhere }
+.gone { margin: 0 }
 .standing { display: flex; align-items: center; gap: .3rem; margin: 0; font-size: .85rem; font-weight: 500 }
 .standing > :global(svg) { flex: none; width: 1rem; height: 1rem }
 .scroller { overflow-y: auto; padding: 1rem 1.25rem; background: color-mix(in oklab, var(--muted) 55%, var(--background)) }

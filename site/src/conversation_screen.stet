@@ -28,6 +28,7 @@ view ConversationScreen(
   live timeline = await Server.messages.timeline(id, @shown, @until)
   live first_number = Int(@timeline.lines.first()?.number else 0)
   live end_number = @first_number + @timeline.lines.size
+  live is_cut_off = @summary.my_place is :cut_off
   var jump_count = 0  // Adding to this scrolls to the end.
   var is_adding = false
   var is_listing_members = false
@@ -72,7 +73,7 @@ view ConversationScreen(
       role="log"
       aria-label="Messages"
     >
-      if @summary.my_place is :former {
+      if @summary.my_place is :former and @timeline.entry_count == 0 {
         <p class="empty">"You left this conversation, so its messages are hidden."</p>
       } else if @first_number > 0 {
         <button class="small earlier" on.click={show_earlier()}>"Show earlier messages"</button>
@@ -99,14 +100,19 @@ view ConversationScreen(
         />
       } else {
         <drafts.UnsavedDrafts/>
-        <JoinBar summary={@summary}/>
+        if @summary.my_place is not :guardian and not @summary.my_gone_players.is_empty() {
+          <p class="muted gone">{gone_text(@summary)}</p>
+        }
+        if not @is_cut_off { <JoinBar summary={@summary}/> }
       }
     </footer>
-    <aside aria-label="Members">
-      <MembersPanel summary={@summary} on.add={@is_adding = true}/>
-    </aside>
+    if not @is_cut_off {
+      <aside aria-label="Members">
+        <MembersPanel summary={@summary} on.add={@is_adding = true}/>
+      </aside>
+    }
   </article>
-  if @is_listing_members {
+  if @is_listing_members and not @is_cut_off {
     <dialog.Sheet side={:right} aria-label="Members" on.close={@is_listing_members = false}>
       <div class="stack">
         <button class="ghost icon end" aria-label="Close" on.click={@is_listing_members = false}>
@@ -125,6 +131,17 @@ view ConversationScreen(
   if @is_adding and @summary.may_add {
     <AddAdultDialog id={id} is_paused={@summary.pause is not none} on.close={@is_adding = false}/>
   }
+}
+
+fn gone_text(summary: Summary) -> Text {
+  gone = summary.my_gone_players
+  who = if gone.any(it => it.id == summary.my_id) {
+    "You're"
+  } else {
+    "{locale.list(gone.map(it => it.name))} {if gone.size == 1 { "is" } else { "are" }}"
+  }
+
+  "{who} no longer on the team. You can still read what was said until then."
 }
 
 // Takes the composer's place for someone who isn't a member.
@@ -160,7 +177,10 @@ view Heading(summary: Summary, on.members) {
     </a>
     <hgroup>
       <h2>{summary.subject}</h2>
-      if summary.pause is none {
+      if summary.team is some(team) { <p class="team">{team}</p> }
+      if summary.my_place is :cut_off {
+        <p class="standing muted"><Icon name={icons.archive}/>"Off the team"</p>
+      } else if summary.pause is none {
         <p class="standing success">
           <Icon name={icons.shield_check}/>
           "{if @second_adults.size == 1 { "Second adult" } else { "Second adults" }}: {locale.list(@second_adults)}"
@@ -169,8 +189,10 @@ view Heading(summary: Summary, on.members) {
         <p class="standing warning"><Icon name={icons.circle_pause}/>"Paused"</p>
       }
     </hgroup>
-    <button class="show-members" aria-label="Show members" on.click={on.members()}>
-      <Icon name={icons.users}/>"{summary.members.size}"
-    </button>
+    if summary.my_place is not :cut_off {
+      <button class="show-members" aria-label="Show members" on.click={on.members()}>
+        <Icon name={icons.users}/>"{summary.members.size}"
+      </button>
+    }
   </header>
 }

@@ -16,7 +16,7 @@ pub view Inbox(children: view()) in Shell {
   live open_id = Text(router.segments().get(1) else "")
   var search = ""
   live shown = @conversations.filter(
-    it => text_search.contains("{it.subject} {it.players.join(" ")}", @search)
+    it => text_search.contains("{it.subject} {it.team else ""} {it.players.join(" ")}", @search)
   )
 
   <main class="inbox" class.has-open={not @open_id.is_empty()}>
@@ -35,7 +35,7 @@ pub view Inbox(children: view()) in Shell {
         <input
           type="search"
           aria-label="Search conversations"
-          placeholder="Search by subject or player"
+          placeholder="Search by subject, team or player"
           value={edit @search}
         />
         if @shown.is_empty() { <p class="empty">"No conversation matches."</p> }
@@ -58,9 +58,10 @@ view InboxRow(listed: Listed, is_open: Bool) {
         <RelativeTime at={listed.last_at} is_past={true}/>
       </span>
       <span class="line">
-        <span class="players">{locale.list(listed.players)}</span>
+        <span class="players">{listed.team else locale.list(listed.players)}</span>
         if listed.place is :guardian { <span class="badge">"Reading"</span> }
         if listed.place is :former { <span class="badge">"You left"</span> }
+        if listed.place is :cut_off { <span class="badge">"Off the team"</span> }
         if listed.is_paused { <span class="badge warning">"Paused"</span> }
         if listed.unread_count > 0 {
           <span class="unread">

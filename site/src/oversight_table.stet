@@ -12,6 +12,7 @@ import ./words
 
 data Row {
   id: Text,
+  team: Text,
   players: Text,
   coaches: Text,
   others: Text,
@@ -26,6 +27,7 @@ fn Row.new(conversation: Overseen) -> Row {
   (status, detail) = describe(conversation.status)
   Row {
     id: conversation.id,
+    team: conversation.team else "",
     players: names_of(conversation, :player),
     coaches: names_of(conversation, :coach),
     others: names_of(conversation, :adult),
@@ -57,7 +59,7 @@ pub view OversightTable(conversations: List<Overseen>) {
   var open_id: Text? = none
   live rows = conversations.sorted_by(it => urgency(it.status)).map(it => Row(it))
   live columns = [
-    data_table.column("players", "Players", cell_class: "wrap"),
+    data_table.column("players", "Players", cell_class: "wrap", also_shows: ["team"]),
     data_table.column("coaches", "Coaches", cell_class: "wrap"),
     data_table.column("others", "Other adults", cell_class: "wrap"),
     data_table.column("barred", "Barred", cell_class: "wrap barred"),
@@ -69,10 +71,11 @@ pub view OversightTable(conversations: List<Overseen>) {
   <DataTable table={@table} label="Conversations" empty="No coach has started a conversation yet.">
     view cell(row, field) {
       match field {
+        "players" if not row.team.is_empty() => <TeamCell row={row}/>
         "status" => <StatusCell row={row}/>
         "actions" => <button
           class="small"
-          aria-label="Adults with {row.players}"
+          aria-label="Adults with {if row.team.is_empty() { row.players } else { row.team }}"
           on.click={@open_id = row.id}
         >
           "Adults"
@@ -84,6 +87,11 @@ pub view OversightTable(conversations: List<Overseen>) {
   if conversations.first_where(it => it.id == @open_id) is some(conversation) {
     <AdultsDialog conversation={conversation} on.close={@open_id = none}/>
   }
+}
+
+view TeamCell(row: Row) {
+  <strong class="team">{row.team}</strong>
+  <small class="detail muted">{row.players}</small>
 }
 
 view StatusCell(row: Row) {
@@ -122,7 +130,7 @@ view AdultsDialog(conversation: Overseen, on.close) {
 
   <dialog.Dialog aria-label="Adults" on.close={on.close()}>
     <div class="stack">
-      <h2>"Adults with {names_of(conversation, :player)}"</h2>
+      <h2>"Adults with {conversation.team else names_of(conversation, :player)}"</h2>
       if @adults.is_empty() { <p class="empty">"Every adult has gone."</p> }
       <ul class="list">
         for adult in @adults {

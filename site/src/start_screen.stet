@@ -7,20 +7,22 @@ import text_search
 import widgets/combobox { Option }
 import ../../share/writing { Subject }
 import ../../src/candidates { Candidate }
-import ../../src/starting { Plan }
+import ../../src/starting { OwnTeam, Plan }
 import ./inbox_screen { Inbox }
 import ./layout { Field }
 import ./words
 
 view StartScreen() at "/conversations/new" in Inbox {
   live everyone = await Server.starting.players()
+  live teams = await Server.starting.own_teams()
   live options =
     @everyone.map(it => Option { value: it.id, label: words.with_household(it.name, it.household) })
   var search = ""
   var players: List<Option> = []
+  var team_id: Text? = none
   var ticked_ids: List<Text> = []
-  live player_ids = @players.map(it => it.value)
-  live latest = Server.starting.second_adults(@player_ids)
+  live player_ids = if @team_id is none { @players.map(it => it.value) } else { List<Text>() }
+  live latest = Server.starting.second_adults(@player_ids, @team_id)
   live answer = calls.keep_previous(@latest)
   live candidates = @answer.value else []
 
@@ -30,7 +32,7 @@ view StartScreen() at "/conversations/new" in Inbox {
   live is_acceptable = Server.starting.is_acceptable(@adult_ids)
 
   fn start(subject: Subject) {
-    plan = Plan { subject, player_ids: @player_ids, adult_ids: @adult_ids }
+    plan = Plan { subject, player_ids: @player_ids, adult_ids: @adult_ids, team_id: @team_id }
     id = await Server.starting.start(plan)
     router.push("/conversations/{id}")
   }
@@ -41,19 +43,22 @@ view StartScreen() at "/conversations/new" in Inbox {
   <form class="start" key={1} on.submit={await start(form)}>
     <h2>"New conversation"</h2>
     <Field label="Subject" name="subject" required autocomplete="off"/>
-    <div class="field">
-      <label for="players">"Players"</label>
-      <combobox.MultiSelect
-        id="players"
-        placeholder="Search the players"
-        chosen={@players}
-        options={@options.filter(it => text_search.contains(it.label, @search))}
-        no_options="No such player. The registrar keeps the roster and the teams."
-        on.search={@search = value}
-        on.change={@players = value}
-      />
-    </div>
-    if @players.is_empty() {
+    if not @teams.is_empty() { <TeamChoices teams={@teams} team_id={edit @team_id}/> }
+    if @team_id is none {
+      <div class="field">
+        <label for="players">"Players"</label>
+        <combobox.MultiSelect
+          id="players"
+          placeholder="Search the players"
+          chosen={@players}
+          options={@options.filter(it => text_search.contains(it.label, @search))}
+          no_options="No such player. The registrar keeps the roster and the teams."
+          on.search={@search = value}
+          on.change={@players = value}
+        />
+      </div>
+    }
+    if @team_id is none and @players.is_empty() {
       <p class="empty">"Choose a player to see who could be the second adult."</p>
     } else {
       <AdultChoices candidates={@candidates} ticked_ids={edit @ticked_ids}/>
@@ -70,6 +75,30 @@ view StartScreen() at "/conversations/new" in Inbox {
       <button class="primary">"Start conversation"</button>
     </footer>
   </form>
+}
+
+view TeamChoices(teams: List<OwnTeam>, edit team_id: Text?) {
+  <fieldset class="teams">
+    <legend>"Who it's with"</legend>
+    for team in teams {
+      <label class="choice">
+        <input
+          type="radio"
+          name="audience"
+          aria-label={team.name}
+          disabled={team.player_count == 0}
+          checked={@team_id == team.id}
+          on.change={@team_id = team.id}
+        />
+        <span class="person">{team.name}</span>
+        <span class="badge">"Whole team, {team.player_count.with_noun("player", "players")}"</span>
+      </label>
+    }
+    <label class="choice">
+      <input type="radio" name="audience" checked={@team_id is none} on.change={@team_id = none}/>
+      <span class="person">"Players that I pick"</span>
+    </label>
+  </fieldset>
 }
 
 // This many fit without scrolling.
