@@ -3,6 +3,7 @@ import ./lists { missing_from }
 import ./seating
 import ./state { Cutoff, Entry, Seat, State }
 import ./terms
+import ./ties
 
 pub fn entries_are_in_order(before: State, after: State) -> Bool {
   after.entries.all_changes(before.entries, ((id, number), _, _) => {
@@ -123,7 +124,9 @@ pub fn notices_are_true(before: State, after: State) -> Bool {
       :took_out(adult_id) => previous.has_place(adult_id)
         and not next.has_place(adult_id)
         and (adult_id != author_id
-          or stops_being_guardian(before, after, adult_id, next.player_ids))
+          or stops_being_guardian(before, after, adult_id, next.player_ids)
+          or (ties.is_tied(before, adult_id, previous.player_ids)
+            and not ties.is_tied(after, adult_id, next.player_ids)))
       :allowed_back(adult_id) =>
         previous.barred_ids.has(adult_id) and not next.barred_ids.has(adult_id)
       :put_on(player_id) =>
@@ -134,7 +137,7 @@ pub fn notices_are_true(before: State, after: State) -> Bool {
   })
 }
 
-// That's the only way for a registrar to take themselves out.
+// That and losing their tie are the only ways for a registrar to take themselves out.
 fn stops_being_guardian(before: State, after: State, id: Str, player_ids: [Text]) -> Bool {
   seating.is_guardian(before, id, player_ids) and not seating.is_guardian(after, id, player_ids)
 }

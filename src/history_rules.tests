@@ -57,7 +57,7 @@ test "a bar doesn't begin or end without an entry that says so" {
   expect edit_talk("reg", sample: with_dee_barred(), it => it.barred_ids = []) == rule
 }
 
-test "a registrar only takes themselves out by ceasing to be a guardian" {
+test "a registrar only takes themselves out by ceasing to be a guardian, or losing their tie" {
   var sample = without_dee()
   _ = sample.conversations.update("talk", it => it.seat("reg"))
   _ = sample.people.update("kit", it => it.guardian_ids = each(["gus"], ["reg"]))

@@ -31,3 +31,10 @@ pub fn missing_from(ids: [Text], others: [Text]) -> List<Text> {
 }
 
 expect missing_from(["c", "b", "a"], ["b", "d"]) == ["c", "a"]
+
+pub fn have_overlap(ids: [Text], others: [Text]) -> Bool {
+  claim result == any id in ids { others.has(id) }
+
+  present = Set.of(others)
+  ids.any(id => present.has(id))
+}

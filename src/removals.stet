@@ -1,4 +1,4 @@
-// A registrar takes adults out of conversations, by hand or by removing a guardian from a record.
+// A registrar takes adults out of conversations, by hand, or by saving a record or a team.
 import server/backend { Tx }
 import ./handover
 import ./seating

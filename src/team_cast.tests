@@ -146,3 +146,6 @@ pub fn Club.overview_of(self, id: Str) -> Overseen {
 pub fn Club.players_in(self, id: Str) -> List<Text> {
   @overview_of(id).members.filter(it => it.kind is :player).map(it => it.name)
 }
+
+pub fn Club.members_of(self, id: Str) -> List<Text> { @overview_of(id).members.map(it => it.name) }
+pub fn Club.barred_from(self, id: Str) -> List<Text> { @overview_of(id).barred.map(it => it.name) }

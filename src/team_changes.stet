@@ -2,17 +2,25 @@
 import server/backend { Tx }
 import ../share/roster { Name }
 import ./lists { missing_from }
+import ./removals
 import ./state { Cutoff, Deed, State, Team }
+import ./ties
 
 pub fn save(edit db: State, tx: Tx, team_id: Text, edited: Team) {
-  saved = db.teams.get(team_id) else panic("the caller has found it")
-  if edited.player_ids != saved.player_ids {
-    for id in db.conversation_ids_of_team(team_id) {
-      set_players(edit db, tx, id, edited.player_ids, saved.name)
-    }
+  for id in ties.affected_ids(db, team_id) { follow(edit db, tx, id, team_id, edited) }
+  db.teams.put(team_id, edited)
+}
+
+// Brings one conversation into line with a team that's about to be saved.
+fn follow(edit db: State, tx: Tx, id: Text, team_id: Text, edited: Team) {
+  loser_ids = ties.loser_ids(db, id, team_id, edited)
+  conversation = db.conversations.get(id) else panic("an index only has rows that exist")
+  if conversation.team_id == team_id and conversation.player_ids != edited.player_ids {
+    team_name = db.teams.get(team_id)?.name else panic("the caller has found it")
+    set_players(edit db, tx, id, edited.player_ids, team_name)
   }
 
-  db.teams.put(team_id, edited)
+  if not loser_ids.is_empty() { removals.take_out(edit db, tx, id, loser_ids) }
 }
 
 // Those who go have their notices first, so that they aren't told who replaces them.

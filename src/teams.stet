@@ -8,6 +8,7 @@ import ./access
 import ./lists { without_repeats }
 import ./state { State, Team }
 import ./team_changes
+import ./ties
 
 // What a registrar enters.
 pub data Lineup { name: Name, coach_ids: List<Text> = [], player_ids: List<Text> = [] }
@@ -32,6 +33,27 @@ export mutation add(_: Staff, edit db: State, edit tx: Tx, lineup: Lineup) -> Te
   check_not_new_coach(tx.user_id, [], team.coach_ids)
   db.teams.insert(id, team)
   id
+}
+
+// The names of the adults whom saving the team with these people would take out of a conversation.
+export query would_take_out(
+  _: Staff,
+  db: State,
+  id: Text,
+  coach_ids: List<Text>,
+  player_ids: List<Text>,
+) -> List<Text> {
+  saved = db.teams.get(id) else return []
+
+  // `update` says what's wrong with any others.
+  edited = Team {
+    ..saved,
+    coach_ids: without_repeats(coach_ids).filter(it => access.is_coach(db, it)),
+    player_ids: without_repeats(player_ids).filter(it => db.is_player(it)),
+  }
+
+  loser_ids = ties.affected_ids(db, id).flat_map(it => ties.loser_ids(db, it, id, edited))
+  db.names_of(without_repeats(loser_ids))
 }
 
 export mutation update(

@@ -67,6 +67,11 @@ pub spec fn coaches(db: State, id: Str, player_id: Str) -> Bool {
   }
 }
 
+// Whether they're tied to a conversation that has these players in it.
+pub spec fn is_tied(db: State, id: Str, player_ids: [Text]) -> Bool {
+  is_guardian(db, id, player_ids) or any player_id in player_ids { coaches(db, id, player_id) }
+}
+
 pub spec fn is_of_team(db: State, id: Str, team_id: Str) -> Bool {
   db.conversations.row(id) is some(conversation) and conversation.team_id == team_id
 }

@@ -1,5 +1,6 @@
 // Adding a team, and editing one.
 import editing { Draft }
+import locale
 import router
 import text_search
 import widgets/combobox
@@ -51,6 +52,11 @@ view TeamScreen(id: Text) at "/teams/{id}" in Shell {
 
 view TeamForm(team: ListedTeam, everyone: List<Listed>) {
   var draft = Draft.of(team.lineup)
+  live losers = Server.teams.would_take_out(
+    team.id,
+    @draft.coach_ids.value() else [],
+    @draft.player_ids.value() else [],
+  )
 
   fn remove() {
     await Server.teams.remove(team.id)
@@ -67,11 +73,17 @@ view TeamForm(team: ListedTeam, everyone: List<Listed>) {
     }
   >
     <TeamFields draft={edit @draft} everyone={everyone}/>
+    if @losers is some(names) and not names.is_empty() {
+      <p class="alert warning" role="alert">
+        "Saving takes {locale.list(names)} out of each conversation in which they'd no longer coach a player or be a player's guardian, even a hand-picked one. They'll be barred from it until a registrar allows them back, and it may pause."
+      </p>
+    }
     <footer>
       if team.lineup.coach_ids.is_empty() and team.lineup.player_ids.is_empty() {
         <button class="ghost" type="button" on.click={await remove()}>"Remove the team"</button>
       }
-      <button class="primary">"Save"</button>
+      // It waits for the warning, if there's to be one.
+      <button class="primary" disabled={@losers is none}>"Save"</button>
     </footer>
   </form>
 }
