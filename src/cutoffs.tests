@@ -8,7 +8,7 @@ import ./inbox { Listed }
 import ./main { play }
 import ./membership { adds, joins, leaves }
 import ./messages { Timeline, say, texts }
-import ./team_cast { club_without_teams, play_club, with_teams }
+import ./team_cast { club_without_teams, pick, play_club, with_teams }
 
 const until_going: List<Text> = [
   "Cal started the conversation.",
@@ -150,6 +150,62 @@ test "an adult who left, and whose child has gone, still reads only up to the go
     expect texts(club.dana, id).has("Cal: after")
   })
 }
+
+// ## When her guardians change
+
+test "a removed guardian loses a conversation that she has gone from, and a new one reads to her going"
+    with scenarios {
+  play_club(club => {
+    club.amend(club.maya, it => it.guardian_ids.push(club.gus.id))
+    id = club.start_hawks()
+    joins(club.gus, id)
+    picked = [
+      pick(club.cal, [club.maya], club.dana),
+      pick(club.cal, [club.maya, club.leo], club.dana),
+    ]
+    club.take_off(club.hawks, club.maya)
+    say(club.cal, id, "after")
+    expect club.ana.client.send(Server.inbox.list()).size == 3
+    club.amend(club.maya, it => it.guardian_ids = [club.gus.id, club.ivy.id])
+
+    expect club.ana.client.send(Server.inbox.list()).is_empty()
+    for lost in [id, picked[0], picked[1]] {
+      expect texts(club.ana, lost) fails e and e.kind is :not_found
+    }
+
+    expect texts(club.ivy, id) == [until_going[0], "Gus joined.", until_going[2]]
+  })
+}
+
+test "a removed guardian who is in it is taken out, unless another child of theirs is there now"
+    with scenarios {
+  play_club(club => {
+    id = club.start_hawks()
+    club.take_off(club.hawks, club.maya)
+    club.amend(club.maya, it => it.guardian_ids += [club.dana.id, club.gus.id])
+    joins(club.gus, id)
+
+    // Dana may do it herself, as a registrar.
+    desk = if each(false, true) { club.kept_by(club.dana) } else { club }
+    desk.amend(club.maya, it => it.guardian_ids = [])
+    expect club.barred_from(id) == ["Dana"] and club.members_of(id) == ["Cal", "Gus", "Leo"]
+    expect texts(club.dana, id) fails e and e.kind is :not_found
+  })
+}
+
+test "a child who has gone doesn't keep a guardian in who loses their other child" with scenarios {
+  play_club(club => {
+    club.amend(club.maya, it => it.guardian_ids.push(club.gus.id))
+    id = club.start_hawks()
+    say(club.cal, id, "before")
+    club.take_off(club.hawks, club.maya)
+    joins(club.gus, id)
+    club.amend(club.leo, it => it.guardian_ids = [])
+    expect club.barred_from(id) == ["Gus"] and texts(club.gus, id) == until_going
+  })
+}
+
+// ## Through the page
 
 test "the screen says that she's no longer on the team, and shows nobody who is"
     with scenarios, test_tabs {

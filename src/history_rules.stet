@@ -125,6 +125,7 @@ pub fn notices_are_true(before: State, after: State) -> Bool {
         and not next.has_place(adult_id)
         and (adult_id != author_id
           or stops_being_guardian(before, after, adult_id, next.player_ids)
+          or next.cutoffs.any(it => stops_being_guardian(before, after, adult_id, [it.player_id]))
           or (ties.is_tied(before, adult_id, previous.player_ids)
             and not ties.is_tied(after, adult_id, next.player_ids)))
       :allowed_back(adult_id) =>

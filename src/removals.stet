@@ -52,7 +52,7 @@ pub fn save_record(edit db: State, tx: Tx, person_id: Text, edited: Person) {
     every id: Text {
       if not edited.guardian_ids.has(adult_id)
           and db.conversations.row(id) is some(it)
-          and it.player_ids.has(person_id)
+          and terms.has_had_player(it, person_id)
           and terms.has_place(it, adult_id) {
         terms.is_guardian(db, adult_id, it.player_ids)
       }
@@ -133,7 +133,7 @@ fn has_only_child_in(db: State, adult_id: Str, player_id: Str, id: Str) -> Bool 
 
   conversation = db.conversations.get(id) else panic("an index only has rows that exist")
   conversation.has_place(adult_id)
-    and conversation.player_ids.has(player_id)
+    and conversation.has_had_player(player_id)
     and not seating.is_guardian(db, adult_id, conversation.player_ids.filter(it => it != player_id))
 }
 

@@ -155,6 +155,10 @@ test "the form warns of the takings out before it's saved, and only then" with t
       css("form .warning"),
       "Saving takes Ben Okafor out of each conversation with Maya Okafor",
     )
+    expect tab.has_text(
+      css("form .warning"),
+      "With a current check, they can still be added to Maya Okafor's other conversations, unless their account is disabled.",
+    )
     say(cast.ben, id, "Not saved yet")
     tab.click("Save")
     expect is_lost_to(cast.ben, id) and tab.count(css("form .warning")) == 0

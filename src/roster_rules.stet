@@ -44,7 +44,7 @@ pub fn removed_guardians_are_out(before: State, after: State) -> Bool {
 fn is_out(db: State, player_id: Str, adult_id: Str) -> Bool {
   claim result == every id: Text {
     if db.conversations.row(id) is some(it)
-        and it.player_ids.has(player_id)
+        and terms.has_had_player(it, player_id)
         and terms.has_place(it, adult_id) {
       terms.is_guardian(db, adult_id, it.player_ids)
     }
@@ -52,7 +52,7 @@ fn is_out(db: State, player_id: Str, adult_id: Str) -> Bool {
 
   db.conversation_ids_of(player_id).all(id => {
     conversation = db.conversations.get(id) else return true
-    not conversation.player_ids.has(player_id)
+    not conversation.has_had_player(player_id)
       or not conversation.has_place(adult_id)
       or seating.is_guardian(db, adult_id, conversation.player_ids)
   })

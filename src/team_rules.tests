@@ -128,3 +128,20 @@ test "a player who goes is cut off at the notice of their going, until they're p
 
   expect edit_talk("reg", sample: sample, it => it.cutoffs = copy wrong) == rule
 }
+
+test "a removed guardian loses a conversation that the child has gone from" {
+  var sample = with_team_talk()
+  _ = sample.teams.update("hawks", it => it.player_ids = [])
+  _ = sample.conversations.update("talk", it => {
+    it.player_ids = []
+    it.cutoffs = [Cutoff { player_id: "kit", end: 1, team_name: "Hawks" }]
+    it.seat("gus")
+  })
+
+  expect broken_rule(
+    "reg",
+    sample: sample,
+    db => _ = db.people.update("kit", it => it.guardian_ids = []),
+  )
+    == "a removed guardian loses each of that child's conversations that has no other child of theirs"
+}

@@ -142,12 +142,12 @@ pub spec fn may_know_of(db: State, id: Str, conversation: Conversation) -> Bool 
   may_follow(db, id, conversation) or has_cutoff(db, id, conversation)
 }
 
-// Whether this adult is in conversation `id` or has left it, and is the guardian of no player in it
-// but this one.
+// Whether this adult is in conversation `id` or has left it, and this player is in it or has gone
+// from it, and they're the guardian of no other player who is in it now.
 pub spec fn has_only_child_in(db: State, adult_id: Str, player_id: Str, id: Str) -> Bool {
   db.conversations.row(id) is some(conversation)
     and has_place(conversation, adult_id)
-    and conversation.player_ids.has(player_id)
+    and has_had_player(conversation, player_id)
     and every other_id in conversation.player_ids {
       other_id == player_id
         or not (db.people.row(other_id) is some(other) and other.guardian_ids.has(adult_id))

@@ -114,7 +114,7 @@ view RecordForm(
     }
     if not @removed_names.is_empty() {
       <p class="alert warning" role="alert">
-        "Saving takes {locale.list(@removed_names)} out of each conversation with {person.details.name} that they're in or have left, unless they're the guardian of another player in it. They'll be barred from it until a registrar allows them back, and it may pause."
+        "Saving takes {locale.list(@removed_names)} out of each conversation with {person.details.name} that they're in or have left, unless they're the guardian of another player in it. They'll be barred from it until a registrar allows them back, and it may pause. With a current check, they can still be added to {person.details.name}'s other conversations, unless their account is disabled."
       </p>
     }
     <footer><button class="primary">"Save"</button></footer>
