@@ -17,6 +17,7 @@ import ./people
 import ./reset
 import ./starting
 import ./state { database }
+import ./team_mail
 import ./teams
 
 // To keep one user from filling the server, add `calls_per_tenant` (`stet doc OVERLOAD`).
@@ -45,6 +46,7 @@ pub fn add(edit router: backend.Router) {
   router.background(() => account_mail.send_links(database))
   router.background(() => announcements.send_all())
   router.background(() => guardian_mail.send_all())
+  router.background(() => team_mail.send_all())
 }
 
 // Says who sent each request.

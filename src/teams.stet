@@ -8,6 +8,7 @@ import ./access
 import ./lists { without_repeats }
 import ./state { State, Team }
 import ./team_changes
+import ./team_mail
 import ./ties
 
 // What a registrar enters.
@@ -67,6 +68,7 @@ export mutation update(
   edited = checked_team(db, id, change.over(Lineup(saved)))
   check_not_new_coach(tx.user_id, saved.coach_ids, edited.coach_ids)
   team_changes.save(edit db, tx, id, edited)
+  team_mail.queue(db, edit tx, id, saved, edited)
   Lineup(edited)
 }
 
