@@ -164,9 +164,12 @@ view AdultRow(adult: Member, role: Str, children: view()) {
   <li>
     <div class="person">
       <Avatar name={adult.name}/>
-      <div><a href="/people/{adult.id}">{adult.name}</a> <small>{role}</small></div>
+      <div>
+        <a href="/people/{adult.id}">{adult.name}</a>
+        <small>{role}</small>
+        <MemberBadge member={adult}/>
+      </div>
     </div>
-    <MemberBadge member={adult}/>
     children()
   </li>
 }
