@@ -161,7 +161,7 @@ view AdultsDialog(conversation: Overseen, on.close) {
 }
 
 view AdultRow(adult: Member, role: Str, children: view()) {
-  <li>
+  <li class="adult">
     <div class="person">
       <Avatar name={adult.name}/>
       <div>
