@@ -170,3 +170,15 @@ test "a coach who chose the whole team can go back to picking players" with test
     expect tab.texts(css(".listing .players")) == [if is_picked { "Leo" } else { "Hawks" }]
   })
 }
+
+test "after a reload, the choice that's shown is the one that counts" with test_tabs {
+  play_club(club => {
+    tab = club.cal.client.open_tab("/conversations/new")
+    tab.type("Subject", "Boots")
+    tab.click(css("input[aria-label=Hawks]"))
+    wait(2s)
+    tab.reload()
+    expect tab.is_checked(css("input[aria-label=Hawks]")) == (tab.count(css(".guardians")) == 1)
+    expect tab.count(css(".teams :checked")) == 1
+  })
+}
