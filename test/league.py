@@ -58,6 +58,28 @@ def enroll(registrar, name, **details):
     return client
 
 
+class Team:
+    """A new team, which Cal coaches."""
+
+    def __init__(self, cast, name, player_ids):
+        self.cast = cast
+        self.lineup = {"name": name, "coach_ids": [cast.cal.id], "player_ids": player_ids}
+        self.id = cast.registrar.call("teams/add", lineup=self.lineup)
+
+    def start(self, *other_ids):
+        adult_ids = [self.cast.dana.id, *other_ids]
+        plan = {"subject": "x" * 120, "player_ids": [], "adult_ids": adult_ids, "team_id": self.id}
+        return self.cast.cal.call("starting/start", plan=plan)
+
+    def would_take_out(self, player_ids):
+        lineup = {"coach_ids": self.lineup["coach_ids"], "player_ids": player_ids}
+        return self.cast.registrar.call("teams/would_take_out", id=self.id, **lineup)
+
+    def save(self, player_ids):
+        change = {"was": self.lineup, "now": self.lineup | {"player_ids": player_ids}}
+        self.lineup = self.cast.registrar.call("teams/update", id=self.id, change=change)
+
+
 @contextlib.contextmanager
 def league():
     """Coach Cal has a conversation with Maya. Dana is its second adult, and Ben her guardian."""
