@@ -58,6 +58,11 @@ pub fn team_to_start_with(db: State, user_id: Str, team_id: Str) -> Team {
 pub type Place = member | guardian | former | cut_off | stranger
 
 pub fn place_of(db: State, user_id: Str, conversation: Conversation) -> Place {
+  claim (result is :member | :guardian) == terms.may_read(db, user_id, conversation)
+  claim (result is :cut_off | :stranger) != terms.may_follow(db, user_id, conversation)
+  claim (result is :stranger) != terms.may_know_of(db, user_id, conversation)
+  claim (result is :member) == terms.is_member(conversation, user_id)
+
   if conversation.has_member(user_id) { return :member }
   if seating.is_guardian(db, user_id, conversation.player_ids) { return :guardian }
   if conversation.left_ids.has(user_id) { return :former }
@@ -66,6 +71,12 @@ pub fn place_of(db: State, user_id: Str, conversation: Conversation) -> Place {
 
 // Their own and their children's.
 pub fn cutoffs_of(db: State, user_id: Str, conversation: Conversation) -> List<Cutoff> {
+  claim every it: Cutoff {
+    result.has(it) == (conversation.cutoffs.has(it) and terms.is_own_cutoff(db, user_id, it))
+  }
+
+  claim result.is_empty() != terms.has_cutoff(db, user_id, conversation)
+
   conversation.cutoffs.filter(
     it => it.player_id == user_id or seating.is_guardian(db, user_id, [it.player_id])
   )

@@ -1,7 +1,7 @@
 // What makes a conversation's entries a true record of it. rules.stet says each of these in words.
 import ./lists { missing_from }
 import ./seating
-import ./state { Cutoff, Entry, Seat, State }
+import ./state { Conversation, Cutoff, Entry, Seat, State }
 import ./terms
 import ./ties
 
@@ -78,9 +78,8 @@ pub fn new_players_are_recorded(before: State, after: State) -> Bool {
   after.conversations.all_changes(before.conversations, (id, old_one, new_one) => {
     (some(previous), some(next)) = (old_one, new_one) else return true
     next.player_ids == previous.player_ids
-      or missing_from(next.player_ids, previous.player_ids).all(player_id => {
-        has_new_entry(before, after, id, it => it.deed is :put_on(new_id) and new_id == player_id)
-      })
+      or missing_from(next.player_ids, previous.player_ids)
+        .all(it => has_putting_on(before, after, id, it))
   })
 }
 
@@ -90,17 +89,21 @@ pub fn cutoffs_are_exact(before: State, after: State) -> Bool {
   after.conversations.all_changes(before.conversations, (id, old_one, new_one) => {
     next = new_one else return true
     previous = old_one else return next.cutoffs.is_empty()
-    if next.player_ids == previous.player_ids and next.cutoffs == previous.cutoffs { return true }
-
-    fresh = next.cutoffs.filter(it => it.end > previous.entry_count)
-    missing_from(previous.player_ids, next.player_ids)
-        .all(gone_id => fresh.any(it => it.player_id == gone_id))
-      and previous.cutoffs.all(it => next.cutoffs.has(it) != next.player_ids.has(it.player_id))
-      and next.cutoffs.all(
-        it => previous.cutoffs.has(it)
-          or (it.end > previous.entry_count and ends_at_going(after, id, it))
-      )
+    (next.player_ids == previous.player_ids and next.cutoffs == previous.cutoffs)
+      or are_cut_off(after, id, previous, next)
   })
+}
+
+fn are_cut_off(after: State, id: Str, previous: Conversation, next: Conversation) -> Bool {
+  claim result == terms.are_cut_off(after, id, previous, next)
+
+  missing_from(previous.player_ids, next.player_ids).all(gone_id => {
+    next.cutoffs.any(it => it.player_id == gone_id and it.end > previous.entry_count)
+  })
+    and previous.cutoffs.all(it => next.cutoffs.has(it) != next.player_ids.has(it.player_id))
+    and next.cutoffs.all(it => {
+      previous.cutoffs.has(it) or (it.end > previous.entry_count and ends_at_going(after, id, it))
+    })
 }
 
 fn ends_at_going(db: State, id: Str, cutoff: Cutoff) -> Bool {
@@ -124,8 +127,7 @@ pub fn notices_are_true(before: State, after: State) -> Bool {
       :took_out(adult_id) => previous.has_place(adult_id)
         and not next.has_place(adult_id)
         and (adult_id != author_id
-          or stops_being_guardian(before, after, adult_id, next.player_ids)
-          or next.cutoffs.any(it => stops_being_guardian(before, after, adult_id, [it.player_id]))
+          or stops_being_guardian(before, after, adult_id, next)
           or (ties.is_tied(before, adult_id, previous.player_ids)
             and not ties.is_tied(after, adult_id, next.player_ids)))
       :allowed_back(adult_id) =>
@@ -139,8 +141,21 @@ pub fn notices_are_true(before: State, after: State) -> Bool {
 }
 
 // That and losing their tie are the only ways for a registrar to take themselves out.
-fn stops_being_guardian(before: State, after: State, id: Str, player_ids: [Text]) -> Bool {
-  seating.is_guardian(before, id, player_ids) and not seating.is_guardian(after, id, player_ids)
+fn stops_being_guardian(before: State, after: State, id: Str, next: Conversation) -> Bool {
+  claim result
+    == (not terms.is_guardian(after, id, next.player_ids) and any child_id: Text {
+      terms.has_had_player(next, child_id)
+        and before.people.row(child_id) is some(child)
+        and child.guardian_ids.has(id)
+        and not (after.people.row(child_id) is some(saved) and saved.guardian_ids.has(id))
+    })
+
+  not seating.is_guardian(after, id, next.player_ids) and before.children_of(id).any(child_id => {
+    next.has_had_player(child_id)
+      and before.people.get(child_id) is some(child)
+      and child.guardian_ids.has(id)
+      and not (after.people.get(child_id) is some(saved) and saved.guardian_ids.has(id))
+  })
 }
 
 fn is_kept(old_seat: Seat, new_seat: Seat) -> Bool {
@@ -181,4 +196,10 @@ fn has_allowing(before: State, after: State, id: Str, adult_id: Str) -> Bool {
     id,
     it => it.deed is :allowed_back(allowed_id) and allowed_id == adult_id,
   )
+}
+
+fn has_putting_on(before: State, after: State, id: Str, player_id: Str) -> Bool {
+  claim result == terms.has_putting_on(before, after, id, player_id)
+
+  has_new_entry(before, after, id, it => it.deed is :put_on(new_id) and new_id == player_id)
 }

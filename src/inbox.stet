@@ -36,19 +36,25 @@ export query list(user: User, db: State, now: Now) -> List<Listed> {
       and it.subject == theirs.subject
   }
 
+  // The harm: a child who has gone mustn't show anyone how it has stood since.
+  claim succeeds and every it in result {
+    db.conversations.row(it.id) is some(theirs)
+      and (terms.may_follow(db, user.id, theirs) or is_as_it_was(db, user.id, theirs, it))
+  }
+
   var listed =
     access.conversations_of(db, user.id).map((id, it) => listed_for(db, user, id, it, now))
   listed.sort_by(it => it.last_at)
   listed.reversed()
 }
 
-pub fn listed_for(
-  db: State,
-  user: User,
-  id: Text,
-  conversation: Conversation,
-  now: Moment,
-) -> Listed {
+fn listed_for(db: State, user: User, id: Text, conversation: Conversation, now: Moment) -> Listed {
+  claim result.id == id and result.subject == conversation.subject
+  claim if terms.has_cutoff(db, user.id, conversation)
+      and not terms.may_follow(db, user.id, conversation) {
+    is_as_it_was(db, user.id, conversation, result)
+  }
+
   place = access.place_of(db, user.id, conversation)
   known = access.known_to(db, user.id, conversation)
   Listed {
@@ -61,6 +67,15 @@ pub fn listed_for(
     preview: preview(db, user, id) else "",
     last_at: db.entries.get((id, known.entry_count - 1))?.at else panic("starting makes an entry"),
     unread_count: unread_count(db, user, id),
+  }
+}
+
+// Whether it has no players and no pause, and has the time and the team's name of their last going.
+spec fn is_as_it_was(db: State, user_id: Str, conversation: Conversation, listed: Listed) -> Bool {
+  listed.players.is_empty() and not listed.is_paused and any cutoff in conversation.cutoffs {
+    terms.is_own_cutoff(db, user_id, cutoff)
+      and listed.team == Text(cutoff.team_name)
+      and db.entries.row((listed.id, cutoff.end - 1))?.at == listed.last_at
   }
 }
 
@@ -85,9 +100,19 @@ fn unread_count(db: State, user: User, id: Str) -> Int {
 }
 
 fn preview(db: State, user: User, id: Str) -> Text? {
+  // It's from an entry that they may read.
+  claim if result is some(text) {
+    access.pass_for(db, user, id) is some(theirs) and any at in 0..theirs.end {
+      db.entries.row((id, at)) is some(said)
+        and said.deed is :said(message)
+        and text
+          == "{terms.name_of(db, said.author_id)}: {theirs.read(message).text.first_bytes(preview_bytes)}"
+    }
+  }
+
   pass = try access.pass_for(db, user, id)
-  for row in db.entries.all().under(id).before((id, pass.end)).reversed().limit(max_lines) {
-    entry = row.value()
+  for number in reverse max(pass.end - max_lines, 0)..pass.end {
+    entry = db.entries.get((id, number)) else panic("entries are numbered with no gaps")
     :said(stored) = entry.deed else continue
     return "{db.person(entry.author_id).name}: {pass.read(stored).text.first_bytes(preview_bytes)}"
   }

@@ -137,40 +137,29 @@ fn has_only_child_in(db: State, adult_id: Str, player_id: Str, id: Str) -> Bool 
     and not seating.is_guardian(db, adult_id, conversation.player_ids.filter(it => it != player_id))
 }
 
-spec fn has_lost_place(before: State, after: State, id: Text, adult_id: Text) -> Bool {
+pub spec fn has_lost_place(before: State, after: State, id: Text, adult_id: Text) -> Bool {
   before.conversations.row(id) is some(previous)
     and terms.has_place(previous, adult_id)
     and after.conversations.row(id) is some(next)
     and not terms.has_place(next, adult_id)
 }
 
-spec fn is_untouched(before: State, after: State, id: Text) -> Bool {
+pub spec fn is_untouched(before: State, after: State, id: Text) -> Bool {
   identical(after.conversations.row(id), before.conversations.row(id)) and every number: Int {
     identical(after.entries.row((id, number)), before.entries.row((id, number)))
   }
 }
 
 // Whether all that has happened to this conversation is that adults were taken out.
-spec fn is_taking_out(before: State, after: State, tx: Tx, id: Text) -> Bool {
+pub spec fn is_taking_out(before: State, after: State, tx: Tx, id: Text) -> Bool {
   previous = before.conversations.row(id) else return false
   next = after.conversations.row(id) else return false
   next.subject == previous.subject
+    and next.team_id == previous.team_id
     and next.player_ids == previous.player_ids
+    and next.cutoffs == previous.cutoffs
     and next.entry_count >= previous.entry_count
-    and (every seat in next.seats {
-      any it in previous.seats { terms.is_kept(it, seat) }
-    })
-    and (every seat in previous.seats {
-      has_lost_place(before, after, id, seat.adult_id)
-        or any it in next.seats { terms.is_kept(seat, it) }
-    })
-    and terms.is_handed_over(before, previous, next.seats, before.today(tx.now))
-    and (every it: Text {
-      is_out = has_lost_place(before, after, id, it)
-      next.left_ids.has(it) == (previous.left_ids.has(it) and not is_out)
-        and next.barred_ids.has(it) == (previous.barred_ids.has(it) or is_out)
-        and if is_out { terms.has_taking_out(before, after, id, it) }
-    })
+    and are_kept_or_barred(before, after, tx, id)
     and every number: Int {
       if previous.entry_count <= number < next.entry_count {
         before.entries.row((id, number)) is none
@@ -182,5 +171,25 @@ spec fn is_taking_out(before: State, after: State, tx: Tx, id: Text) -> Bool {
       } else {
         identical(after.entries.row((id, number)), before.entries.row((id, number)))
       }
+    }
+}
+
+// Whether each of its adults is as they were, or else has been barred with a notice.
+pub spec fn are_kept_or_barred(before: State, after: State, tx: Tx, id: Text) -> Bool {
+  previous = before.conversations.row(id) else return false
+  next = after.conversations.row(id) else return false
+  (every seat in next.seats {
+    any it in previous.seats { terms.is_kept(it, seat) }
+  })
+    and (every seat in previous.seats {
+      has_lost_place(before, after, id, seat.adult_id)
+        or any it in next.seats { terms.is_kept(seat, it) }
+    })
+    and terms.is_handed_over(before, previous, next.seats, before.today(tx.now))
+    and every it: Text {
+      is_out = has_lost_place(before, after, id, it)
+      next.left_ids.has(it) == (previous.left_ids.has(it) and not is_out)
+        and next.barred_ids.has(it) == (previous.barred_ids.has(it) or is_out)
+        and if is_out { terms.has_taking_out(before, after, id, it) }
     }
 }

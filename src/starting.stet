@@ -23,10 +23,16 @@ export query players(user: User, db: State) -> List<Player> {
   }
 
   access.check_is_coach(db, user.id)
-  var found = access.ids_in_reach(db, user.id).filter(id => is_playing(db, id)).map(id => {
+  ids = access.ids_in_reach(db, user.id).filter(id => is_playing(db, id))
+  prove every id: Text { ids.has(id) == may_be_picked(db, user.id, id) }
+  var found = ids.map(id => {
     person = db.person(id)
     Player { id, name: person.name, household: db.household_of(person).name }
   })
+
+  prove every id: Text {
+    (any it in found { it.id == id }) == ids.has(id)
+  }
 
   text_order.sort_by(edit found, it => it.name)
   found

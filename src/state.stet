@@ -137,7 +137,9 @@ pub ConversationIndexes is store.Indexes<Text, Conversation> {
       if terms.is_named_in(conversation, id) { @person.has(id) }
     }
 
-    claim if conversation.team_id is some(team_id) { @team.has(team_id) }
+    claim every id: Text {
+      @team.has(id) == ((old @team).has(id) or conversation.team_id == id)
+    }
 
     if conversation.team_id is some(team_id) { @team.add(team_id) }
     for id in conversation.player_ids { @person.add(id) }

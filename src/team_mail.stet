@@ -24,6 +24,9 @@ Welcomes is jobs.Queue {
 
 // Queues the mails for the caller's edit of a team. A caller who is a guardian gets one too.
 pub fn queue(db: State, edit tx: Tx, team_id: Str, before: Team, after: Team) {
+  // With this, the proofs of the store's rules needn't look inside.
+  claim tx.user_id == (old tx).user_id and tx.role == (old tx).role and tx.now == (old tx).now
+
   from_id = copy tx.user_id
   new_ids = missing_from(after.player_ids, before.player_ids)
   for to_id in reader_ids(db, team_id, new_ids) {

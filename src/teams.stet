@@ -9,6 +9,7 @@ import ./lists { without_repeats }
 import ./state { State, Team }
 import ./team_changes
 import ./team_mail
+import ./terms
 import ./ties
 
 // What a registrar enters.
@@ -86,6 +87,10 @@ export mutation remove(_: Staff, edit db: State, id: Text) {
 }
 
 fn checked_team(db: State, id: Str, lineup: Lineup) -> Team {
+  claim if succeeds {
+    every it in result.player_ids { terms.is_player(db, it) }
+  }
+
   Lineup { name, coach_ids, player_ids } = lineup
   if db.teams.find(it => it.name, unicode.name_key(name)) is some((other_id, _))
       and other_id != id {

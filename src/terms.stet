@@ -72,6 +72,16 @@ pub spec fn is_tied(db: State, id: Str, player_ids: [Text]) -> Bool {
   is_guardian(db, id, player_ids) or any player_id in player_ids { coaches(db, id, player_id) }
 }
 
+// Whether this adult is in conversation `id` or has left it, and a change ends their last tie to
+// it.
+pub spec fn loses_tie(before: State, after: State, adult_id: Str, id: Str) -> Bool {
+  before.conversations.row(id) is some(previous)
+    and after.conversations.row(id) is some(next)
+    and has_place(previous, adult_id)
+    and is_tied(before, adult_id, previous.player_ids)
+    and not is_tied(after, adult_id, next.player_ids)
+}
+
 pub spec fn is_of_team(db: State, id: Str, team_id: Str) -> Bool {
   db.conversations.row(id) is some(conversation) and conversation.team_id == team_id
 }
@@ -253,6 +263,34 @@ pub spec fn has_taking_out(before: State, after: State, id: Str, adult_id: Str) 
       and entry.deed is :took_out(taken_id)
       and taken_id == adult_id
   }
+}
+
+// Whether a change adds a notice to conversation `id` that this player was put on its team.
+pub spec fn has_putting_on(before: State, after: State, id: Str, player_id: Str) -> Bool {
+  first = before.conversations.row(id)?.entry_count else 0
+  end = after.conversations.row(id)?.entry_count else 0
+  any number in first..end {
+    after.entries.row((id, number)) is some(entry)
+      and entry.deed is :put_on(new_id)
+      and new_id == player_id
+  }
+}
+
+// Whether a change cuts off just the players who go from conversation `id`, each at a new notice of
+// their going, and keeps every older cutoff unless its player is back.
+pub spec fn are_cut_off(after: State, id: Str, previous: Conversation, next: Conversation) -> Bool {
+  (every gone_id in previous.player_ids {
+    next.player_ids.has(gone_id)
+      or any it in next.cutoffs { it.player_id == gone_id and it.end > previous.entry_count }
+  })
+    and (every it in previous.cutoffs { next.cutoffs.has(it) != next.player_ids.has(it.player_id) })
+    and every it in next.cutoffs {
+      previous.cutoffs.has(it)
+        or (it.end > previous.entry_count
+          and after.entries.row((id, it.end - 1)) is some(entry)
+          and entry.deed is :took_off(gone_id)
+          and gone_id == it.player_id)
+    }
 }
 
 // ## Whether it would be open after one step
