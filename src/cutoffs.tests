@@ -60,6 +60,7 @@ test "nothing later changes what they're sent, even after a restart, until she's
     with scenarios {
   play_club(club => {
     id = club.start_hawks()
+    if each(false, true) { joins(club.ana, id) }
     say(club.cal, id, "before")
     club.take_off(club.hawks, club.maya)
     earlier = [sent_to(club.maya, id), sent_to(club.ana, id)]
@@ -87,6 +88,7 @@ test "no route tells them what has happened since" with scenarios {
   two_worlds.run(play, worlds => {
     club = with_teams(club_without_teams())
     id = club.start_hawks()
+    joins(club.ana, id)
     club.take_off(club.hawks, club.maya)
     _ = worlds.secretly(
       owner: club.dana.client,
@@ -97,6 +99,9 @@ test "no route tells them what has happened since" with scenarios {
         club.dana.client.post_call(Server.membership.leave(id))
       },
     )
+    for outsider in [club.maya, club.ana] {
+      _ = outsider.client.post_call(Server.membership.add(id, club.dana.id))
+    }
   })
 }
 

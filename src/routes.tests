@@ -101,7 +101,7 @@ fn have_coach_start(cast: Cast, coach: Actor) {
 }
 
 // This is called twice on one server. Each time it adds a team's coach and player and a second
-// adult, who have a conversation.
+// adult, who have two conversations.
 fn set_up_users(name: Str) -> Customer {
   registrar = signed_in("registrar")
   (home, away) = (
@@ -125,6 +125,8 @@ fn set_up_users(name: Str) -> Customer {
     adult_ids: [parent.id],
   }
 
+  _ = coach.client.send(Server.starting.second_adults([], team_id))
+  _ = coach.client.send(Server.starting.start(Plan { ..plan, player_ids: [], team_id }))
   id = coach.client.send(Server.starting.start(plan))
   adds(coach, id, leaver)
   leaves(parent, id)
@@ -178,5 +180,17 @@ fn set_up_users_and_roster(name: Str) -> Customer {
   registrar.send(Server.oversight.take_out(talk.id, parent.id))
   registrar.send(Server.oversight.allow_back(talk.id, parent.id))
   customer.people[0].send(Server.membership.add(talk.id, parent.id))
+
+  squad = registrar.send(Server.teams.list())
+      .first_where(it => it.lineup.name == named("squad", name))
+    else never
+  signing = registrar.send(Server.people.invite(address_of(named("signing", name)), Details {
+    ..guest,
+    name: "Signing",
+  }))
+
+  longer = Lineup { ..squad.lineup, player_ids: squad.lineup.player_ids + [signing] }
+  _ = registrar.send(Server.teams.update(squad.id, Edit.of(squad.lineup, longer)))
+  _ = registrar.send(Server.teams.update(squad.id, Edit.of(longer, squad.lineup)))
   customer
 }
