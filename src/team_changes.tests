@@ -182,3 +182,14 @@ test "after a reload, the choice that's shown is the one that counts" with test_
     expect tab.count(css(".teams :checked")) == 1
   })
 }
+
+test "a coach who is taken off the team that he chose is asked to pick players again"
+    with test_tabs {
+  play_club(club => {
+    tab = club.cal.client.open_tab("/conversations/new")
+    tab.click(css("input[aria-label=Hawks]"))
+    club.edit_team(club.hawks, it => it.coach_ids = [])
+    wait(4s)
+    expect tab.count(css(".teams, .guardians")) == 0 and tab.count(css("#players")) == 1
+  })
+}

@@ -19,8 +19,11 @@ view StartScreen() at "/conversations/new" in Inbox {
     @everyone.map(it => Option { value: it.id, label: words.with_household(it.name, it.household) })
   var search = ""
   var players: List<Option> = []
-  var team_id: Text? = none
+  var ticked_team_id: Text? = none
   var ticked_ids: List<Text> = []
+
+  // A team that was ticked drops out if the coach is taken off it.
+  live team_id = @teams.first_where(it => it.id == @ticked_team_id)?.id
   live player_ids = if @team_id is none { @players.map(it => it.value) } else { List<Text>() }
   live latest = Server.starting.second_adults(@player_ids, @team_id)
   live answer = calls.keep_previous(@latest)
@@ -43,7 +46,9 @@ view StartScreen() at "/conversations/new" in Inbox {
   <form class="start" key={1} on.submit={await start(form)}>
     <h2>"New conversation"</h2>
     <Field label="Subject" name="subject" required autocomplete="off"/>
-    if not @teams.is_empty() { <TeamChoices teams={@teams} team_id={edit @team_id}/> }
+    if not @teams.is_empty() {
+      <TeamChoices teams={@teams} team_id={@team_id} on.choose={@ticked_team_id = value}/>
+    }
     if @team_id is none {
       <div class="field">
         <label for="players">"Players"</label>
@@ -77,7 +82,7 @@ view StartScreen() at "/conversations/new" in Inbox {
   </form>
 }
 
-view TeamChoices(teams: List<OwnTeam>, edit team_id: Text?) {
+view TeamChoices(teams: List<OwnTeam>, team_id: Text?, on.choose: Text?) {
   <fieldset class="teams">
     <legend>"Who it's with"</legend>
     for team in teams {
@@ -87,15 +92,15 @@ view TeamChoices(teams: List<OwnTeam>, edit team_id: Text?) {
           name="audience"
           aria-label={team.name}
           disabled={team.player_count == 0}
-          checked={@team_id == team.id}
-          on.change={@team_id = team.id}
+          checked={team_id == team.id}
+          on.change={on.choose(team.id)}
         />
         <span class="person">{team.name}</span>
         <span class="badge">"Whole team, {team.player_count.with_noun("player", "players")}"</span>
       </label>
     }
     <label class="choice">
-      <input type="radio" name="audience" checked={@team_id is none} on.change={@team_id = none}/>
+      <input type="radio" name="audience" checked={team_id is none} on.change={on.choose(none)}/>
       <span class="person">"Players that I pick"</span>
     </label>
   </fieldset>
