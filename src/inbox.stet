@@ -44,6 +44,13 @@ export query list(user: User, db: State, now: Now) -> List<Listed> {
 
   var listed =
     access.conversations_of(db, user.id).map((id, it) => listed_for(db, user, id, it, now))
+  prove every it in listed {
+    db.conversations.row(it.id) is some(theirs)
+      and terms.may_know_of(db, user.id, theirs)
+      and it.subject == theirs.subject
+      and (terms.may_follow(db, user.id, theirs) or is_as_it_was(db, user.id, theirs, it))
+  }
+
   listed.sort_by(it => it.last_at)
   listed.reversed()
 }
@@ -70,7 +77,8 @@ fn listed_for(db: State, user: User, id: Text, conversation: Conversation, now: 
   }
 }
 
-// Whether it has no players and no pause, and has the time and the team's name of their last going.
+// Whether it has no players and no pause, and has the time and the team's name of a going of
+// theirs.
 spec fn is_as_it_was(db: State, user_id: Str, conversation: Conversation, listed: Listed) -> Bool {
   listed.players.is_empty() and not listed.is_paused and any cutoff in conversation.cutoffs {
     terms.is_own_cutoff(db, user_id, cutoff)
