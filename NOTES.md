@@ -3,8 +3,8 @@
 ## Open questions
 The brief and its tickets leave these open. Each says what the app does today.
 
-1. **May a registrar who coaches put players on her own team?** She can't put herself on a team, but once another registrar has, she can put any child on it and then start a conversation with them. That still needs a second adult, and the guardians are mailed. It could take another registrar instead.
-2. **Should moving a player between teams be one save?** Each team is saved by itself. If a coach has both teams, taking the player off the first before putting them on the second ends his tie, and so bars him from his hand-picked conversations with them. The form names him first, and the other order takes nobody out.
+1. **Should a coach's email reach people who have the conversation in their list, but can't read the message?** The ticket mails everyone who has it in their list. That includes an adult who has left and isn't a guardian there, and a player who has gone and their guardians. The rules under "Who sees what" keep the message from them, so they aren't mailed.
+2. **If it isn't known whether the relay took a mail, is a second copy worse than none?** That happens if the server is killed, or the line drops, just as the relay takes it. The app then hands over the same mail again, under the same Message-ID, so that a family doesn't miss it. Many mailboxes hide such a copy, but not all.
 
 ## Rules that always hold
 **Conversations**
@@ -29,6 +29,12 @@ The brief and its tickets leave these open. Each says what the app does today.
 - Someone who is removed as a guardian at once loses each of that child's conversations in which they have no other child. That includes those that the child has gone from.
 - The registrar sees who is in each conversation and whether it's paused, but not its subject or its messages.
 
+**Messages by email**
+- A message is only mailed if it was saved, and its writer is a coach who asked for that.
+- One message never makes two mails for the same person, however many children they have in the conversation.
+- It's only mailed to someone who can sign in and read it in the app, both when it's saved and when their mail is sent.
+- No other mail has a subject or a message from a conversation.
+
 **The roster**
 - Only a registrar records households, teams, checks, guardians and who is a coach.
 - A registrar can change nothing in their own record but their name, and can't put themselves on a team. The rest takes another registrar.
@@ -41,7 +47,7 @@ The brief and its tickets leave these open. Each says what the app does today.
 | A player | Reads and writes in their conversations. They can't start one, leave one or add anyone. |
 | An adult | Reads and writes in theirs, adds a second adult, leaves, and comes back. |
 | A guardian | Is an adult who also reads their child's conversations, and may join them. |
-| A coach | Is an adult who also starts conversations, with players whom they pick or with a whole team of theirs. |
+| A coach | Is an adult who also starts conversations, with players whom they pick or with a whole team of theirs, and can send a message by email too. |
 | A registrar | Is an adult who also keeps the roster and the teams, invites and disables people, and can take an adult out of a conversation, or allow them back. |
 
 ## Other rules
@@ -64,6 +70,8 @@ The brief and its tickets leave these open. Each says what the app does today.
 - A team's name follows the rules for a household's. Anyone may be on several teams, even if they're disabled or haven't signed in yet. Someone on a team can't stop being a coach.
 - Only a team that has no coach, no player and no conversation can be removed.
 - The overview lists the players and coaches who have no team, apart from those who are disabled.
+- A registrar who already coaches a team may put players on it, since registrars are trusted.
+- Moving a player between teams takes two saves. The form names anyone whom the first would take out.
 - Until there's a team, any coach can start a conversation with any player. After that a coach is shown only their own players, though any checked adult can still be the second adult, and older conversations carry on.
 - A player who hasn't signed in yet can be picked, but a disabled one can't.
 - A team conversation is started by one of that team's own coaches, with the players that it has at that moment, and is shown under the team's name. It carries on if the team is later emptied.
@@ -74,7 +82,12 @@ The brief and its tickets leave these open. Each says what the app does today.
 - A player's coming or going doesn't itself refuse anyone else's message that's being typed.
 - Losing a tie is an ordinary taking out, in the name of the registrar who saves the team, who may be taken out too. It covers hand-picked conversations. An adult who had no tie, such as a checked volunteer, stays. The form first names those who would be taken out.
 - An adult who is added can read all that was said before.
-- Everyone who is put in a conversation is mailed, and so are the guardians when one starts. No mail has a subject or a message from it, and none goes to someone who hasn't signed in.
+- Everyone who is put in a conversation is mailed, and so are the guardians when one starts. No mail about a conversation goes to someone who hasn't signed in.
+- A coach has a box, "Also send by email", in any conversation that they can write in, even one that they joined as a guardian. It starts unticked, and is unticked after each message that's sent. Until then the tick stays with the text, through a refusal, a pause or a reload.
+- Anyone else's message is refused if it asks to be mailed. If someone stops being a coach while they type, the box goes, and their message is sent as an unticked one.
+- A ticked message is mailed to the conversation's members and its players' guardians, even barred ones, apart from its writer. The mail has the conversation's subject, the coach's name, the whole text and a link, and says to answer there. It's from the league's address, and shows no other but its reader's.
+- That mail is dropped if, before it can be sent, its reader is disabled or can no longer read the message, as when they leave or are removed as a guardian. It still goes to a player who has since gone from the team, and their guardians. Someone who comes in or is enabled after the message gets none.
+- A ticked message is marked "Also sent by email" as soon as it's saved, and sending doesn't wait for the mail. If the relay is down, each mail is tried for three days, and is dated when the message was written.
 - One registrar is enough to name a guardian or record a check, since many leagues have only one.
 - When a save changes a player's guardians, one mail goes to each person who was a guardian before it and can sign in, even the registrar who saved it. For those who stay, it names the player, the registrar, and everyone added or removed. For one who is removed, it says only that they're no longer recorded as that player's guardian, by the name that the player had before the save. It's dropped if they're disabled before it can be sent.
 - An adult who has left can come back if they're a coach, a guardian or currently checked. Meanwhile their list shows its subject and when it was last active, and they can see who is in it.
