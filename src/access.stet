@@ -21,6 +21,12 @@ pub fn check_is_coach(db: State, user_id: Str) {
   }
 }
 
+pub fn check_may_mail(db: State, user_id: Str) {
+  if not is_coach(db, user_id) {
+    fail calls.forbidden("Your message wasn't sent, because only a coach can send one by email.")
+  }
+}
+
 // Those whom this coach may be shown, if they're playing. Until there's a team, that's everyone.
 pub fn ids_in_reach(db: State, user_id: Str) -> List<Text> {
   claim every id in result { terms.may_reach(db, user_id, id) }

@@ -35,6 +35,15 @@ pub fn witnesses_are_real(before: State, after: State, tx: Tx) -> Bool {
   })
 }
 
+pub fn only_coaches_mail(before: State, after: State, tx: Tx) -> Bool {
+  after.entries.all_changes(before.entries, ((id, _), _, new_entry) => {
+    some(:said(stored)) = new_entry?.deed else return true
+    access.writers_pass(after, tx, id) is some(pass)
+      and stored.owner == id
+      and (not pass.read(stored).is_mailed or access.is_coach(before, tx.user_id))
+  })
+}
+
 pub fn starts_are_open(before: State, after: State, tx: Tx) -> Bool {
   after.conversations.all_changes(before.conversations, (_, old_one, new_one) => {
     (none, some(started)) = (old_one, new_one) else return true

@@ -77,7 +77,7 @@ test "a message is sent just if its second adults watched throughout, and a guar
       else => {
         if would_be_sent {
           db = trial
-          story.push(:message("Hello", seconds_among(db, present)))
+          story.push(:message("Hello", seconds_among(db, present), false))
         }
 
         (watching, typed_from) = (copy present, talk_in(db).entry_count)

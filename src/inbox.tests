@@ -1,10 +1,10 @@
 // These scenes read and write through the page.
 import test_tabs { BrowserTab, css, open_blank_tab }
-import server/scenarios { becomes_true, wait }
+import server/scenarios { becomes_true, kill, start, wait }
 import ./account { sign_in_by_form }
 import ./cast { play_league }
 import ./membership { joins, leaves }
-import ./messages { say, texts }
+import ./messages { say, say_by_mail, texts }
 import ./oversight
 import ./people { amend }
 import ./starting { start_with }
@@ -52,6 +52,24 @@ test "a message reaches the other screens, with who was present, and a guardian 
     expect ngozi.texts(css(".byline strong")) == ["Maya Okafor"]
     expect ngozi.texts(css(".witnesses")) == ["With Dana Whitfield present"]
     expect not ngozi.is_visible("Send")
+  })
+}
+
+test "a message that asked to be mailed is marked for every reader, also after a restart" {
+  play_league(cast => {
+    id = start_with(cast, [cast.maya], [cast.dana])
+    say_by_mail(cast.cal, id, "Practice is off tonight.")
+    say(cast.cal, id, "See you Saturday.")
+    if each(false, true) {
+      kill()
+      start([])
+    }
+
+    for reader in [cast.cal, cast.ben] {
+      tab = reader.client.open_tab("/conversations/{id}")
+      expect tab.texts(css(".message")).map(it => it.contains("Also sent by email"))
+        == [true, false]
+    }
   })
 }
 

@@ -11,7 +11,7 @@ import ./state { Conversation, Entry, Message, State }
 import ./terms
 
 // `second_adults` are those who were there when it was sent, apart from its writer.
-pub type Content = message(text: Text, second_adults: List<Text>) | notice(Text)
+pub type Content = message(text: Text, second_adults: List<Text>, is_mailed: Bool) | notice(Text)
 
 pub data Line { key number: Int, author: Text, is_mine: Bool, at: Moment, content: Content }
 
@@ -54,14 +54,16 @@ export query timeline(
   Timeline { lines, entry_count: pass.end }
 }
 
-// Whether a line has its entry's author and time, and for a message, its text and second adults.
+// Whether a line has its entry's author and time, and for a message, its text, mark and second
+// adults.
 spec fn shows(db: State, pass: Pass, id: Text, line: Line) -> Bool {
   entry = db.entries.row((id, line.number)) else return false
   if line.author != terms.name_of(db, entry.author_id) or line.at != entry.at { return false }
   :said(stored) = entry.deed else return line.content is :notice(_)
   message = pass.read(stored)
-  line.content is :message(text, names)
+  line.content is :message(text, names, is_mailed)
     and text == message.text
+    and is_mailed == message.is_mailed
     and names == message.second_adult_ids
       .filter(it => it != entry.author_id)
       .map(it => terms.name_of(db, it))
@@ -86,7 +88,7 @@ fn content_of(db: State, pass: Pass, entry: Entry) -> Content {
     :said(stored) => {
       message = pass.read(stored)
       witness_ids = message.second_adult_ids.filter(id => id != entry.author_id)
-      :message(message.text, db.names_of(witness_ids))
+      :message(message.text, db.names_of(witness_ids), message.is_mailed)
     }
     :started => :notice("{author} started the conversation.")
     :added(adult_id) => :notice("{author} added {db.person(adult_id).name}.")
@@ -103,11 +105,19 @@ fn content_of(db: State, pass: Pass, entry: Entry) -> Content {
 }
 
 // `typed_from` is how many entries the writer's screen had when they began to type.
-export mutation post(edit db: State, edit tx: Tx, id: Text, typed_from: Size, text: MessageText) {
+export mutation post(
+  edit db: State,
+  edit tx: Tx,
+  id: Text,
+  typed_from: Size,
+  text: MessageText,
+  is_mailed: Bool = false,
+) {
   // The rules would hold if every message were refused, so this also says when one isn't.
   claim succeeds
     == ((old db).conversations.row(id) is some(asked)
       and terms.is_member(asked, tx.user_id)
+      and (not is_mailed or terms.is_coach(old db, tx.user_id))
       and terms.was_supervised(old db, asked, typed_from, (old db).today(tx.now)))
 
   // It's then saved as it was written, in the next entry.
@@ -117,12 +127,15 @@ export mutation post(edit db: State, edit tx: Tx, id: Text, typed_from: Size, te
       and db.entries.row((id, asked.entry_count))?.deed is some(:said(stored))
       and access.writers_pass(old db, tx, id) is some(pass)
       and pass.read(stored).text == text
+      and pass.read(stored).is_mailed == is_mailed
   }
 
   conversation = access.conversation_to_write(db, tx.user_id, id)
+  if is_mailed { access.check_may_mail(db, tx.user_id) }
   check_supervised(db, conversation, typed_from, tx.now)
   second_adult_ids = seating.second_adult_ids(db, conversation.seats, db.today(tx.now))
-  db.record(tx, id, conversation, :said(Private(id, Message { text, second_adult_ids })))
+  message = Message { text, second_adult_ids, is_mailed }
+  db.record(tx, id, conversation, :said(Private(id, message)))
 }
 
 fn check_supervised(db: State, conversation: Conversation, typed_from: Size, now: Moment) {

@@ -18,9 +18,13 @@ pub fn say(who: Actor, id: Str, text: MessageText, typed_from: Size? = none) {
   who.client.send(Server.messages.post(id, typed_from else begin_typing(who, id), text))
 }
 
+pub fn say_by_mail(who: Actor, id: Str, text: MessageText) {
+  who.client.send(Server.messages.post(id, begin_typing(who, id), text, is_mailed: true))
+}
+
 pub fn texts(who: Actor, id: Str, count: Size = 100) -> List<Text> {
   who.client.send(Server.messages.timeline(id, count)).lines.map(line => match line.content {
-    :message(text, _) => "{line.author}: {text}"
+    :message(text, _, _) => "{line.author}: {text}"
     :notice(text) => text
   })
 }
@@ -215,5 +219,22 @@ test "lying about when the typing began doesn't get a message into a paused conv
     leaves(cast.dana, id)
     expect say(cast.cal, id, "Hello", typed_from: each(0, 1, 2, 1_000_000)) fails e
       and e.message.contains("paused")
+  })
+}
+
+test "only a coach's message can ask to be mailed, even if they joined as a guardian" {
+  play_league(cast => {
+    amend(cast, cast.maya, it => it.guardian_ids.push(cast.eli.id))
+    id = start_with(cast, [cast.maya], [cast.dana, cast.ben])
+    for member in [cast.dana, cast.ben, cast.maya] {
+      expect say_by_mail(member, id, "Hello") fails e
+        and e.message == "Your message wasn't sent, because only a coach can send one by email."
+    }
+
+    expect say_by_mail(cast.eli, id, "Hello") fails e
+      and e.message == "Join this conversation to write in it."
+    joins(cast.eli, id)
+    say_by_mail(cast.eli, id, "I can drive")
+    expect texts(cast.ben, id)[1..] == ["Eli Novak joined.", "Eli Novak: I can drive"]
   })
 }

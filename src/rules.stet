@@ -37,6 +37,12 @@ pub State is saved_state.Stored {
     )
     proved require witnessed
 
+    mailed = tx.keeps_rule(
+      "only a coach's message is sent by email too",
+      conversation_rules.only_coaches_mail(before, after, tx),
+    )
+    proved require mailed
+
     started = tx.keeps_rule(
       "a coach starts a conversation, and is in it with a second adult",
       conversation_rules.starts_are_open(before, after, tx),

@@ -164,7 +164,8 @@ pub type Deed =
   | put_on(player_id: Text)
   | took_off(player_id: Text)
 
-pub data Message { text: MessageText, second_adult_ids: List<Text> }
+// `is_mailed` says that its writer asked for it to be sent by email too.
+pub data Message { text: MessageText, second_adult_ids: List<Text>, is_mailed: Bool = false }
 
 pub type State {
   pub league: League = League {},

@@ -229,8 +229,9 @@ fn write(
   sample: State? = none,
   owner: Str = "talk",
   second_adult_ids: List<Text> = ["dee"],
+  is_mailed: Bool = false,
 ) -> Text? {
-  message = Private(owner, Message { text: "Hello", second_adult_ids })
+  message = Private(owner, Message { text: "Hello", second_adult_ids, is_mailed })
   record_edit(author_id, :said(message), sample: sample, _ => {})
 }
 
@@ -256,6 +257,11 @@ test "a message names the second adults who were there, and nobody else" {
   // Eve is checked but isn't there, and Gus is there but isn't checked.
   ids: List<Text> = each([], ["eve"], ["dee", "eve"], ["dee", "gus"], ["cal", "dee"])
   expect write("kit", sample: sample, second_adult_ids: ids) == rule
+}
+
+test "only a coach's message is sent by email too" {
+  expect write("cal", is_mailed: true) is none
+  expect write(each("kit", "dee"), is_mailed: true) == "only a coach's message is sent by email too"
 }
 
 test "an adult only comes in if they're entitled to, or a member adds them" {

@@ -7,7 +7,9 @@
 .message { display: flex; align-items: start; gap: .6rem }
 .message > div { display: grid; justify-items: start; gap: .2rem; max-width: min(34rem, 85%) }
 .byline { display: flex; align-items: baseline; gap: .5rem; margin: 0; font-size: .8rem }
-time, .witnesses { font-size: .75rem; color: var(--muted-foreground) }
+time, .witnesses, .mailed { font-size: .75rem; color: var(--muted-foreground) }
+.mailed { display: flex; align-items: center; gap: .3rem }
+.mailed > :global(svg) { width: .85rem; height: .85rem }
 .bubble {
   margin: 0; padding: .5rem .8rem; white-space: pre-wrap; overflow-wrap: anywhere;
   background: var(--card); border: 1px solid var(--border); border-radius: .25rem 1rem 1rem;

@@ -1,5 +1,6 @@
 // A conversation's messages and notices, under a heading for each day.
 import avatar { Avatar }
+import icons { Icon }
 import locale
 import ../../src/messages { Line }
 
@@ -12,17 +13,18 @@ pub view TimelineList(lines: List<Line>) {
       }
       match line.content {
         :notice(text) => <li class="notice">{text}</li>
-        :message(text, second_adults) => <MessageRow
+        :message(text, second_adults, is_mailed) => <MessageRow
           line={line}
           text={text}
           second_adults={second_adults}
+          is_mailed={is_mailed}
         />
       }
     }
   </ol>
 }
 
-view MessageRow(line: Line, text: Str, second_adults: List<Text>) {
+view MessageRow(line: Line, text: Str, second_adults: List<Text>, is_mailed: Bool) {
   <li class="message" class.mine={line.is_mine}>
     <Avatar name={line.author}/>
     <div>
@@ -33,6 +35,7 @@ view MessageRow(line: Line, text: Str, second_adults: List<Text>) {
       if not second_adults.is_empty() {
         <small class="witnesses">"With {locale.list(second_adults)} present"</small>
       }
+      if is_mailed { <small class="mailed"><Icon name={icons.mail}/>"Also sent by email"</small> }
     </div>
   </li>
 }
