@@ -236,7 +236,8 @@ pub fn conversation_to_join(db: State, user_id: Str, id: Str, today: Date) -> Co
 // The right to read one conversation's messages, in the entries before `end`.
 pub check Pass { reader: Reader, pub end: Size }
 
-// This and `writers_pass` are the only ways to a message's text, as a claim in main.stet shows.
+// This, `writers_pass` and `message_to_mail` are the only ways to a message's text, as a claim in
+// main.stet shows.
 pub fn pass_for(db: State, user: User, id: Str) -> Pass? {
   // Members, players who have gone and any of their guardians always get one, and nobody else does.
   claim (result is not none)
@@ -254,14 +255,13 @@ pub fn pass_for(db: State, user: User, id: Str) -> Pass? {
       and terms.reads_up_to(db, user.id, asked, pass.end)
   }
 
-  found = try db.conversations.get(id)
-  end = if place_of(db, user.id, found) is :member | :guardian {
-    found.entry_count
-  } else {
-    (try last_cutoff_of(db, user.id, found)).end
-  }
-
+  end = try readable_end(db, user.id, try db.conversations.get(id))
   Pass { reader: private_rows.read_as(id), end }
+}
+
+fn readable_end(db: State, user_id: Str, conversation: Conversation) -> Size? {
+  if place_of(db, user_id, conversation) is :member | :guardian { return conversation.entry_count }
+  last_cutoff_of(db, user_id, conversation)?.end
 }
 
 // A rule has no User, so it looks at a new message with the pass of the member who is saving it.
@@ -277,4 +277,20 @@ pub fn writers_pass(db: State, tx: Tx, id: Str) -> Pass? {
 
 pub fn Pass.read(self, stored: Private<Message>) -> Message {
   stored.read(@reader) else panic("a message is owned by the conversation that it's in")
+}
+
+pub data Mailed { subject: Text, writer_id: Text, text: Text }
+
+// Nobody is signed in when a mail is sent, so this gives no pass, but just the message in entry
+// `number`, and only if it asked to be mailed and this person could sign in and read it.
+pub fn message_to_mail(db: State, reader_id: Str, id: Str, number: Size) -> Mailed? {
+  if db.people.get(reader_id)?.standing != :active { return none }
+  found = try db.conversations.get(id)
+  end = try readable_end(db, reader_id, found)
+  if number >= end { return none }
+  entry = db.entries.get((id, number)) else panic("entries are numbered with no gaps")
+  :said(stored) = entry.deed else return none
+  message = Pass { reader: private_rows.read_as(id), end }.read(stored)
+  if not message.is_mailed { return none }
+  Mailed { subject: found.subject, writer_id: entry.author_id, text: message.text }
 }

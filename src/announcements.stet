@@ -1,5 +1,5 @@
 // Mails people when a conversation becomes theirs to read. A second adult who doesn't know of a
-// conversation isn't much of one. No mail has a subject or a message from it.
+// conversation isn't much of one. This mail has no subject or message from it.
 import json { Json }
 import smtp
 import server/backend { Tx }
@@ -45,16 +45,20 @@ fn send(mailer: Mailer, site_url: Href, job: jobs.Job<Announcement>) {
 
 // Mails someone on the roster, from a job whose idempotency key is `key`.
 pub fn deliver(mailer: Mailer, key: Str, to_id: Str, subject: Str, text: Str) {
-  member = database.members().get(to_id) else return
-  address = smtp.Address.parse_international(member.name) else return
-  message = smtp.Mail {
+  message = mail_for(mailer, to_id, subject, text) else return
+  with mail.Transport = mailer.relay { jobs.require_sent(mail.try_send(key, message)) }
+}
+
+// A mail from the league's address to theirs alone.
+pub fn mail_for(mailer: Mailer, to_id: Str, subject: Str, text: Str) -> smtp.Mail? {
+  member = try database.members().get(to_id)
+  address = try smtp.Address.parse_international(member.name)
+  smtp.Mail {
     sender: smtp.Mailbox { name: "", address: mailer.sender },
     to: [smtp.Mailbox { name: "", address }],
     subject,
     text,
   }
-
-  with mail.Transport = mailer.relay { jobs.require_sent(mail.try_send(key, message)) }
 }
 
 // Returns none if they can't read the conversation by now. That includes someone who hasn't

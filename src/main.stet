@@ -18,8 +18,8 @@ import ./privacy
 import ./routes
 import ./state { database }
 
-// Only a pass from access.stet can look inside a saved message. Each of these claims whom it's for.
-claim never uses private_rows.read_as except [access.pass_for, access.writers_pass]
+// Only access.stet can look inside a saved message. Each of these claims whom it's for.
+claim never uses private_rows.read_as except [access.pass_for, access.writers_pass, access.message_to_mail]
 
 fn main() {
   system.private_file_modes()  // so that this machine's other users can't read what it saves

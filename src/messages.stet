@@ -6,6 +6,7 @@ import ../share/reading { max_lines }
 import ../share/writing { MessageText }
 import ./access
 import ./access { Pass }
+import ./message_mail
 import ./seating
 import ./state { Conversation, Entry, Message, State }
 import ./terms
@@ -135,6 +136,7 @@ export mutation post(
   check_supervised(db, conversation, typed_from, tx.now)
   second_adult_ids = seating.second_adult_ids(db, conversation.seats, db.today(tx.now))
   message = Message { text, second_adult_ids, is_mailed }
+  if is_mailed { message_mail.queue(db, edit tx, id, conversation) }
   db.record(tx, id, conversation, :said(Private(id, message)))
 }
 

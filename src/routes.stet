@@ -11,6 +11,7 @@ import ./inbox
 import ./league
 import ./logins
 import ./membership
+import ./message_mail
 import ./messages
 import ./oversight
 import ./people
@@ -46,6 +47,7 @@ pub fn add(edit router: backend.Router) {
   router.background(() => account_mail.send_links(database))
   router.background(() => announcements.send_all())
   router.background(() => guardian_mail.send_all())
+  router.background(() => message_mail.send_all())
   router.background(() => team_mail.send_all())
 }
 

@@ -1,0 +1,165 @@
+import server/scenarios { OutgoingCall, checkpoint, wait }
+import ../share/writing { MessageText }
+import ./account { address_of }
+import ./cast { Actor }
+import ./logins
+import ./membership { adds, joins, leaves }
+import ./messages { say, say_by_mail, texts }
+import ./oversight
+import ./starting { Plan }
+import ./team_cast { play_club }
+import ./inbox
+
+with scenarios
+
+const names: List<Text> = [
+  "Registrar", "Cal", "Eli", "Dana", "Maya", "Ana", "Leo", "Gus", "Zoe", "Ivy", "Sam",
+]
+
+// Those who are mailed a message of Cal's in the Hawks' conversation, if nothing has changed.
+pub const hawks_readers: List<Text> = ["Dana", "Maya", "Ana", "Leo", "Gus"]
+
+// Waits for the mails of this kind that a change causes, by who was sent them. Nobody may get two.
+pub fn mailed_after(change: fn()) -> Map<Text, OutgoingCall> {
+  since = checkpoint()
+  change()
+  wait(1h)
+  var mails = Map<Text, OutgoingCall>()
+  for name in names {
+    for call in since.outgoing_calls("MAIL {address_of(name)}") {
+      if not call.body.contains(" wrote:") { continue }
+      expect not mails.has(name)
+      mails[name] = call
+    }
+  }
+
+  mails
+}
+
+fn lines_of(call: OutgoingCall) -> List<Text> { call.body.lines().map(line => Text(line)) }
+
+test "a ticked message is mailed to each reader but its writer, with no address but their own" {
+  play_club(club => {
+    id = club.start_hawks()
+    mails = mailed_after(() => say_by_mail(club.cal, id, "Practice is off tonight."))
+    expect mails.keys() == hawks_readers
+    for name, call in mails {
+      expect call.header("subject") == "Saturday"
+      expect lines_of(call) == [
+        "Cal wrote:",
+        "",
+        "Practice is off tonight.",
+        "",
+        "Please answer in the conversation, and not by email:",
+        "https://app.example/conversations/{id}",
+      ]
+      expect call.header("from") == "app@example.com" and call.header("to") == address_of(name)
+      rest = call.text.replace(address_of(name), "").replace("app@example.com", "")
+      expect not names.any(it => rest.contains(address_of(it)))
+    }
+
+    expect mailed_after(() => say(club.cal, id, "See you Saturday.")).is_empty()
+  })
+}
+
+test "a guardian of two gets one mail, and so does a guardian who was taken out" {
+  play_club(club => {
+    id = club.start_hawks()
+    club.amend(club.maya, it => it.guardian_ids.push(club.gus.id))
+    joins(club.gus, id)
+    joins(club.ana, id)
+    club.registrar.send(Server.oversight.take_out(id, club.ana.id))
+    expect mailed_after(() => say_by_mail(club.cal, id, "Hello")).keys() == hawks_readers
+  })
+}
+
+test "someone who is disabled or hasn't accepted gets none" {
+  play_club(club => {
+    id = club.start_hawks()
+    club.registrar.send(Server.logins.set_disabled(club.leo.id, true))
+    club.put_on(club.hawks, Actor { ..club.zoe, id: club.invite_sam(:player) })
+    expect mailed_after(() => say_by_mail(club.cal, id, "Hello")).keys()
+      == ["Dana", "Maya", "Ana", "Gus"]
+  })
+}
+
+test "someone who has it in their list but can't read the message gets none" {
+  play_club(club => {
+    id = club.start_hawks()
+    adds(club.dana, id, club.eli)
+    leaves(club.eli, id)
+    club.take_off(club.hawks, club.maya)
+    for outsider in [club.eli, club.maya, club.ana] {
+      expect outsider.client.send(Server.inbox.list()).any(it => it.id == id)
+    }
+
+    expect mailed_after(() => say_by_mail(club.cal, id, "Hello")).keys() == ["Dana", "Leo", "Gus"]
+  })
+}
+
+test "anyone else who asks mails nobody, and a coach who is added mails the first" {
+  play_club(club => {
+    id = club.start_hawks()
+    joins(club.ana, id)
+    mails = mailed_after(() => {
+      for member in [club.ana, club.dana, club.maya] {
+        expect say_by_mail(member, id, "Hello") fails e and e.message.contains("only a coach")
+      }
+    })
+
+    expect mails.is_empty() and texts(club.cal, id).size == 2
+
+    adds(club.dana, id, club.eli)
+    from_eli = mailed_after(() => say_by_mail(club.eli, id, "Hello"))
+    expect from_eli.keys() == ["Cal", "Dana", "Maya", "Ana", "Leo", "Gus"]
+    expect lines_of(from_eli["Cal"])[0] == "Eli wrote:"
+  })
+}
+
+test "a message that's refused mails nobody, and nor does the one that takes its place" {
+  play_club(club => {
+    id = club.start_hawks()
+    mails = mailed_after(() => {
+      leaves(club.dana, id)
+      expect say_by_mail(club.cal, id, "Hello") fails e and e.message.contains("paused")
+      joins(club.dana, id)
+      late = Server.messages.post(id, 1, "Hello", is_mailed: true)
+      expect club.cal.client.send(late) fails e and e.code == "second_adult_changed"
+      say(club.cal, id, "Hello")
+    })
+
+    expect mails.is_empty()
+  })
+}
+
+test "the longest message arrives whole, under its conversation's subject" {
+  play_club(club => {
+    plan = Plan { subject: "Équipement", player_ids: [club.maya.id], adult_ids: [club.dana.id] }
+    id = club.cal.client.send(Server.starting.start(plan))
+    opening = "Protège-tibias ⚽ \n\n.\n..\nBcc: ivy@example.com\n<b>=20</b>\n"
+    text = MessageText.of(Text(opening) + "😀".repeat(4_000 - opening.char_count())) else never
+    expect text.char_count() == 4_000
+
+    mails = mailed_after(() => say_by_mail(club.cal, id, text))
+    expect mails.keys() == ["Dana", "Maya", "Ana"]
+    for _, call in mails {
+      expect call.header("subject") == "Équipement"
+      expect lines_of(call).join("\n").contains("\n\n{text}\n\n")
+    }
+  })
+}
+
+test "control characters in a subject or a message add no header, and lose no mail" {
+  play_club(club => {
+    id = club.cal.client.send(Server.starting.start(Plan {
+      subject: "Boots\nBcc: ivy@example.com",
+      player_ids: [club.maya.id],
+      adult_ids: [club.dana.id],
+    }))
+
+    mails = mailed_after(() => say_by_mail(club.cal, id, "One\r.\rtwo\u{0}\r\n.\r\nthree"))
+    expect mails.keys() == ["Dana", "Maya", "Ana"]
+    expect mails["Ana"].header("subject") == "Boots Bcc: ivy@example.com"
+    expect mails["Ana"].body.contains("three")
+  })
+}
