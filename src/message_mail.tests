@@ -1,4 +1,5 @@
-import server/scenarios { OutgoingCall, checkpoint, wait }
+import tasks
+import server/scenarios { OutgoingCall, checkpoint, kill, set_peer, start, wait }
 import ../share/writing { MessageText }
 import ./account { address_of }
 import ./cast { Actor }
@@ -161,5 +162,104 @@ test "control characters in a subject or a message add no header, and lose no ma
     expect mails.keys() == ["Dana", "Maya", "Ana"]
     expect mails["Ana"].header("subject") == "Boots Bcc: ivy@example.com"
     expect mails["Ana"].body.contains("three")
+  })
+}
+
+test "a message doesn't wait for the relay, and its mails outlast a restart" {
+  play_club(club => {
+    id = club.start_hawks()
+    mails = mailed_after(() => {
+      set_peer("smtp", :down)
+      say_by_mail(club.cal, id, "Practice is off tonight.")
+      expect texts(club.ana, id).last() == "Cal: Practice is off tonight."
+      club.registrar.send(Server.logins.set_disabled(club.gus.id, true))
+      kill()
+      start([])
+      wait(30h)
+      set_peer("smtp", :ok)
+    })
+
+    expect mails.keys() == ["Dana", "Maya", "Ana", "Leo"]
+    expect mails["Ana"].header("date").contains("1 Mar 2027 09:00")
+  })
+}
+
+test "a waiting mail is dropped if its reader loses the message, and no newcomer gets one" {
+  play_club(club => {
+    id = club.start_hawks()
+    mails = mailed_after(() => {
+      set_peer("smtp", :down)
+      club.registrar.send(Server.logins.set_disabled(club.leo.id, true))
+      say_by_mail(club.cal, id, "Hello")
+      club.registrar.send(Server.logins.set_disabled(club.leo.id, false))
+      club.put_on(club.hawks, club.zoe)
+      club.amend(club.leo, it => it.guardian_ids = [])
+      leaves(club.dana, id)
+      club.take_off(club.hawks, club.maya)  // She and Ana can still read what came before.
+      set_peer("smtp", :ok)
+    })
+
+    expect mails.keys() == ["Maya", "Ana"]
+  })
+}
+
+test "a mail that the relay may have missed is sent again as the same mail" {
+  play_club(club => {
+    id = club.start_hawks()
+    wait(1m)
+    since = checkpoint()
+    set_peer("smtp", :drop)
+    say_by_mail(club.cal, id, "Hello")
+    wait(1m)
+    set_peer("smtp", :ok)
+    wait(1h)
+
+    tries = since.outgoing_calls("MAIL")
+    mail_ids = Set.of(tries.map(it => (it.header("to"), it.header("message-id"))))
+    expect mail_ids.size == hawks_readers.size and tries.size > mail_ids.size
+  })
+}
+
+test "whatever fails, a message is mailed just if it was saved" {
+  set_time_limit(5m)
+  play_club(club => {
+    id = club.start_hawks()
+    wait(1m)
+    since = checkpoint()
+    posting = Server.messages.post(id, 1, "Hello", is_mailed: true)
+    simulate(() => {
+      _ = club.cal.client.post_call(posting)
+      wait(2s)
+    })
+
+    wait(1h)
+    is_saved = texts(club.ana, id).has("Cal: Hello")
+    for name in names {
+      mail_ids = since.outgoing_calls("MAIL {address_of(name)}").map(it => it.header("message-id"))
+      expect Set.of(mail_ids).size == if is_saved and hawks_readers.has(name) { 1 } else { 0 }
+    }
+  })
+}
+
+test "when two coaches send as a player goes, her family is mailed just what they can read" {
+  play_club(club => {
+    id = club.start_hawks()
+    adds(club.dana, id, club.eli)
+    wait(1m)
+    since = checkpoint()
+    simulate(only: [], () => {
+      _ = tasks.map_index(3, i => match i {
+        0 => say_by_mail(club.cal, id, "Hello")
+        1 => say_by_mail(club.eli, id, "Hello")
+        else => club.take_off(club.hawks, club.maya)
+      })
+    })
+
+    wait(1h)
+    for (name, reader) in [("Ana", club.ana), ("Gus", club.gus)] {
+      writers = texts(reader, id).filter_map(it => it.strip_suffix(": Hello").map(w => Text(w)))
+      mailed = since.outgoing_calls("MAIL {address_of(name)}").map(it => Text(it.body.cut(' ').0))
+      expect mailed.sorted() == writers.sorted()
+    }
   })
 }

@@ -4,7 +4,8 @@ import server/scenarios
 import ../share/writing { MessageText }
 import ./cast { Actor }
 import ./membership { adds, joins, leaves }
-import ./messages { say, texts }
+import ./message_mail { mailed_after }
+import ./messages { say, say_by_mail, texts }
 import ./team_cast { Club, pick, play_club, start_for }
 import ./teams { Lineup }
 
@@ -98,6 +99,31 @@ fn check_reading(club: Club, season: Season, readers: [Actor]) {
   }
 }
 
+// A coach who is in it sends a ticked message, which is mailed once to each other person who reads
+// it.
+fn check_mailing(club: Club, season: Season, talk: Talk, text: MessageText) {
+  members = club.overview_of(talk.id).members
+  coach = if members.any(it => it.id == club.cal.id) { club.cal } else { club.eli }
+  people: List<(Text, Actor)> = [
+    ("Cal", club.cal),
+    ("Eli", club.eli),
+    ("Dana", club.dana),
+    ("Maya", club.maya),
+    ("Ana", club.ana),
+    ("Leo", club.leo),
+    ("Gus", club.gus),
+    ("Zoe", club.zoe),
+    ("Ivy", club.ivy),
+  ]
+
+  readers = people.filter(((_, who)) => {
+    is_seated = members.any(it => it.id == who.id and it.kind is not :player)
+    who.id != coach.id and (season.readable(who.id, talk, is_seated) else []).has(text)
+  })
+
+  expect mailed_after(() => say_by_mail(coach, talk.id, text)).keys() == readers.map(it => it.0)
+}
+
 test "through a season, each person reads just what they should, and just the untied are taken out" (
   seed: u64,
 ) with scenarios {
@@ -134,10 +160,15 @@ test "through a season, each person reads just what they should, and just the un
 
         if club.overview_of(talk.id).status is :open {
           say(club.dana, talk.id, MessageText.of("round {round}") else never)
-          talk.said.push("round {round}")
+          talk.said.extend(["round {round}", "news {round}"])
         }
 
         for id in talk.player_ids { talk.heard[id] = talk.said.size }
+      }
+
+      news = MessageText.of("news {round}") else never
+      for talk in season.talks {
+        if talk.said.has(news) { check_mailing(club, season, talk, news) }
       }
 
       if rng.below(4) == 0 {
