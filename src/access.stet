@@ -21,8 +21,12 @@ pub fn check_is_coach(db: State, user_id: Str) {
   }
 }
 
-pub fn check_may_mail(db: State, user_id: Str) {
-  if not is_coach(db, user_id) {
+pub fn may_mail(db: State, user_id: Str, conversation: Conversation) -> Bool {
+  is_coach(db, user_id) and conversation.has_member(user_id)
+}
+
+pub fn check_may_mail(db: State, user_id: Str, conversation: Conversation) {
+  if not may_mail(db, user_id, conversation) {
     fail calls.forbidden("Your message wasn't sent, because only a coach can send one by email.")
   }
 }

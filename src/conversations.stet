@@ -38,6 +38,7 @@ pub data Summary {
   may_leave: Bool = false,
   pauses_if_i_leave: Bool = false,
   may_add: Bool = false,
+  may_mail: Bool = false,
 }
 
 export query summary(user: User, db: State, now: Now, id: Text) -> Summary {
@@ -48,6 +49,7 @@ export query summary(user: User, db: State, now: Now, id: Text) -> Summary {
       and result.subject == asked.subject
       and result.may_leave == terms.is_seated(asked, user.id)
       and result.may_join == terms.may_join(db, user.id, asked, db.today(now))
+      and result.may_mail == (terms.is_coach(db, user.id) and terms.is_member(asked, user.id))
       and if terms.may_follow(db, user.id, asked) {
         result.pause == pauses.explain(db, asked, db.today(now))
       } else {
@@ -85,6 +87,7 @@ export query summary(user: User, db: State, now: Now, id: Text) -> Summary {
     pauses_if_i_leave: supervision.is_open(adults, today)
       and not supervision.is_open_without(adults, user.id, today),
     may_add: is_seated,
+    may_mail: access.may_mail(db, user.id, conversation),
   }
 }
 

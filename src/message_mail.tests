@@ -21,10 +21,10 @@ const names: List<Text> = [
 pub const hawks_readers: List<Text> = ["Dana", "Maya", "Ana", "Leo", "Gus"]
 
 // Waits for the mails of this kind that a change causes, by who was sent them. Nobody may get two.
-pub fn mailed_after(change: fn()) -> Map<Text, OutgoingCall> {
+pub fn mailed_after(within: Duration = 1h, change: fn()) -> Map<Text, OutgoingCall> {
   since = checkpoint()
   change()
-  wait(1h)
+  wait(within)
   var mails = Map<Text, OutgoingCall>()
   for name in names {
     for call in since.outgoing_calls("MAIL {address_of(name)}") {

@@ -132,7 +132,7 @@ export mutation post(
   }
 
   conversation = access.conversation_to_write(db, tx.user_id, id)
-  if is_mailed { access.check_may_mail(db, tx.user_id) }
+  if is_mailed { access.check_may_mail(db, tx.user_id, conversation) }
   check_supervised(db, conversation, typed_from, tx.now)
   second_adult_ids = seating.second_adult_ids(db, conversation.seats, db.today(tx.now))
   message = Message { text, second_adult_ids, is_mailed }

@@ -8,12 +8,15 @@ import ../../src/messages
 
 // `typed_from` is how many entries there were at the first keystroke. The server refuses the
 // message if its second adult has left since then, so the two are kept on the device together.
-data Unsent { text: MessageText, typed_from: Size? = none }
+data Unsent { text: MessageText, typed_from: Size? = none, is_mailed: Bool = false }
 
 // `entry_count` is how many entries the conversation has, as far as this screen knows.
-pub view Composer(id: Text, entry_count: Size, is_paused: Bool, on.sent) {
+pub view Composer(id: Text, entry_count: Size, is_paused: Bool, may_mail: Bool, on.sent) {
   var draft = Draft<Unsent>.blank()
   live has_text = not @draft.text.text().is_empty()
+
+  // A tick is a draft too, but doesn't let a message be begun during a pause.
+  live is_only_ticked = @draft.is_mailed.value() == true and not @has_text
 
   fn note_typing(text: Str) {
     if text.is_empty() {
@@ -25,7 +28,8 @@ pub view Composer(id: Text, entry_count: Size, is_paused: Bool, on.sent) {
 
   // If it isn't known when the text was begun, it's refused once, and not waved through.
   fn send(unsent: Unsent) {
-    await Server.messages.post(id, unsent.typed_from else 0, unsent.text) catch refusal {
+    is_mailed = unsent.is_mailed and may_mail  // Someone who has lost the box can't untick it.
+    await Server.messages.post(id, unsent.typed_from else 0, unsent.text, is_mailed) catch refusal {
       // They've now been told, so only an adult who leaves after this stops it again.
       if refusal.code == "second_adult_changed" {
         @draft.typed_from.set((await Server.messages.timeline(id, 0)).entry_count)
@@ -52,7 +56,7 @@ pub view Composer(id: Text, entry_count: Size, is_paused: Bool, on.sent) {
         rows="1"
         aria-label="Message"
         placeholder={if is_paused { "Paused" } else { "Write a message" }}
-        readonly={is_paused and not drafts.exists("message")}
+        readonly={is_paused and (@is_only_ticked or not drafts.exists("message"))}
         required
         on.input={note_typing(value)}
         on.keydown.enter={
@@ -63,7 +67,12 @@ pub view Composer(id: Text, entry_count: Size, is_paused: Bool, on.sent) {
         }
       ></textarea>
     </div>
-    <button class="primary" disabled={is_paused}><Icon name={icons.send_horizontal}/>"Send"</button>
+    <div class="sending">
+      if may_mail {
+        <label><input type="checkbox" checked={edit @draft.is_mailed}/>"Also send by email"</label>
+      }
+      <button class="primary" disabled={is_paused}><Icon name={icons.send_horizontal}/>"Send"</button>
+    </div>
     if is_paused and @has_text {
       <small class="muted">
         "This hasn't been sent. You can send it once the conversation reopens."

@@ -96,6 +96,7 @@ view ConversationScreen(
           id={id}
           entry_count={@timeline.entry_count}
           is_paused={@summary.pause is not none}
+          may_mail={@summary.may_mail}
           on.sent={jump_to(none)}
         />
       } else {
