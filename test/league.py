@@ -43,7 +43,8 @@ def signed_in(name):
     return client
 
 
-def enroll(registrar, name, **details):
+def accepted(registrar, name, **details):
+    """Invites someone, who accepts, and returns their id."""
     logged = os.path.getsize("server.log")
     details |= {"name": name, "household_id": registrar.call("households/add", name=name)}
     person_id = registrar.call("people/invite", email=f"{name}@example.com", details=details)
@@ -53,6 +54,11 @@ def enroll(registrar, name, **details):
             return re.search(rb"/reset#([\w.~%-]+)[^\w.~%-]", log.read()[logged:])
 
     Client().call("reset/set_password", code=eventually(mailed_link)[1].decode(), password=PASSWORD)
+    return person_id
+
+
+def enroll(registrar, name, **details):
+    person_id = accepted(registrar, name, **details)
     client = signed_in(name)
     client.id = person_id
     return client
@@ -89,11 +95,23 @@ def league():
         "SMTP": "log",
         "STET_BEHIND_PROXY": "none",
     }
-    with open("server.log", "w") as log:
-        program = [os.environ["PROGRAM"]]
-        server = subprocess.Popen(program, env=os.environ | settings, stdout=log, stderr=log)
+    server = None
+
+    def stop():
+        if server:
+            server.terminate()
+            server.wait()
+
+    def start(**changes):
+        nonlocal server
+        stop()
+        with open("server.log", "w") as log:
+            program, env = [os.environ["PROGRAM"]], os.environ | settings | changes
+            server = subprocess.Popen(program, env=env, stdout=log, stderr=log)
+        return eventually(lambda: signed_in("registrar"))
+
     try:
-        registrar = eventually(lambda: signed_in("registrar"))
+        registrar = start()
         cal = enroll(registrar, "cal", kind="coach")
         next_year = f"{time.gmtime().tm_year + 1}-12-31"
         dana = enroll(registrar, "dana", kind="adult", check_expires=next_year)
@@ -102,8 +120,7 @@ def league():
         plan = {"subject": "Practice", "player_ids": [maya.id], "adult_ids": [dana.id]}
         talk = cal.call("starting/start", plan=plan)
         yield types.SimpleNamespace(
-            registrar=registrar, cal=cal, dana=dana, ben=ben, maya=maya, talk=talk
+            registrar=registrar, cal=cal, dana=dana, ben=ben, maya=maya, talk=talk, restart=start
         )
     finally:
-        server.terminate()
-        server.wait()
+        stop()
