@@ -288,6 +288,27 @@ pub data Mailed { subject: Text, writer_id: Text, text: Text }
 // Nobody is signed in when a mail is sent, so this gives no pass, but just the message in entry
 // `number`, and only if it asked to be mailed and this person could sign in and read it.
 pub fn message_to_mail(db: State, reader_id: Str, id: Str, number: Size) -> Mailed? {
+  // The harm: a mail mustn't show anyone what the app wouldn't, or what wasn't meant to be mailed.
+  claim if result is some(mailed) {
+    terms.can_sign_in(db, reader_id)
+      and db.conversations.row(id) is some(asked)
+      and terms.may_read_entry(db, reader_id, asked, number)
+      and db.entries.row((id, number)) is some(said)
+      and said.deed is :said(saved)
+      and saved.read(private_rows.read_as(id)) is some(written)
+      and written.is_mailed
+      and mailed == Mailed { subject: asked.subject, writer_id: said.author_id, text: written.text }
+  }
+
+  // And it's dropped for no other reason.
+  claim if terms.can_sign_in(db, reader_id)
+      and db.conversations.row(id) is some(asked)
+      and terms.may_read_entry(db, reader_id, asked, number)
+      and db.entries.row((id, number))?.deed is some(:said(saved))
+      and saved.read(private_rows.read_as(id))?.is_mailed == true {
+    result is not none
+  }
+
   if db.people.get(reader_id)?.standing != :active { return none }
   found = try db.conversations.get(id)
   end = try readable_end(db, reader_id, found)

@@ -13,13 +13,23 @@ import server/http
 import server/private_rows
 import server/saved_state
 import ./access
+import ./message_mail
+import ./messages
 import ./people
 import ./privacy
 import ./routes
 import ./state { database }
 
 // Only access.stet can look inside a saved message. Each of these claims whom it's for.
-claim never uses private_rows.read_as except [access.pass_for, access.writers_pass, access.message_to_mail]
+claim never uses private_rows.read_as except [
+  access.pass_for,
+  access.writers_pass,
+  access.message_to_mail,
+]
+
+// Only a coach's mail gets a message in that way, and only a new message queues such mail.
+claim never uses access.message_to_mail except [message_mail.send_all]
+claim never uses message_mail.queue except [messages.post]
 
 fn main() {
   system.private_file_modes()  // so that this machine's other users can't read what it saves

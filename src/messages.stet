@@ -131,6 +131,9 @@ export mutation post(
       and pass.read(stored).is_mailed == is_mailed
   }
 
+  // Its mails are queued once, and only if it's saved and they were asked for.
+  claim message_mail.queue.calls.size == if succeeds and is_mailed { 1 } else { 0 }
+
   conversation = access.conversation_to_write(db, tx.user_id, id)
   if is_mailed { access.check_may_mail(db, tx.user_id, conversation) }
   check_supervised(db, conversation, typed_from, tx.now)

@@ -142,6 +142,11 @@ pub spec fn reads_up_to(db: State, id: Str, conversation: Conversation, end: Int
     }
 }
 
+pub spec fn may_read_entry(db: State, id: Str, conversation: Conversation, number: Int) -> Bool {
+  if may_read(db, id, conversation) { return number < conversation.entry_count }
+  any cutoff in conversation.cutoffs { is_own_cutoff(db, id, cutoff) and number < cutoff.end }
+}
+
 // Whether they may see who is in it now, and how it stands.
 pub spec fn may_follow(db: State, id: Str, conversation: Conversation) -> Bool {
   may_read(db, id, conversation) or conversation.left_ids.has(id)

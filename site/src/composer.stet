@@ -71,7 +71,9 @@ pub view Composer(id: Text, entry_count: Size, is_paused: Bool, may_mail: Bool, 
       if may_mail {
         <label><input type="checkbox" checked={edit @draft.is_mailed}/>"Also send by email"</label>
       }
-      <button class="primary" disabled={is_paused}><Icon name={icons.send_horizontal}/>"Send"</button>
+      <button class="primary" disabled={is_paused}>
+        <Icon name={icons.send_horizontal}/>"Send"
+      </button>
     </div>
     if is_paused and @has_text {
       <small class="muted">

@@ -35,7 +35,9 @@ view MessageRow(line: Line, text: Str, second_adults: List<Text>, is_mailed: Boo
       if not second_adults.is_empty() {
         <small class="witnesses">"With {locale.list(second_adults)} present"</small>
       }
-      if is_mailed { <small class="mailed"><Icon name={icons.mail}/>"Also sent by email"</small> }
+      if is_mailed {
+        <small class="mailed"><Icon name={icons.mail}/>"Also sent by email"</small>
+      }
     </div>
   </li>
 }
