@@ -63,7 +63,7 @@ pub fn with_teams(club: Club) -> Club {
   }
 }
 
-fn enroll_checked(registrar: TestClient, name: Name, kind: Kind) -> Actor {
+pub fn enroll_checked(registrar: TestClient, name: Name, kind: Kind) -> Actor {
   household_id = registrar.send(Server.households.add(name))
   enroll(registrar, Details { name, kind, household_id, check_expires: day("2029-01-01") })
 }
