@@ -1,6 +1,6 @@
 // These scenes press Enter in the boxes that search.
 import test_tabs { BrowserTab, css }
-import server/scenarios { checkpoint, wait }
+import server/scenarios { checkpoint, stored_rows, wait }
 import ./inbox
 import ./people
 import ./team_cast { Club, enroll_checked, play_club }
@@ -73,5 +73,57 @@ test "a search doesn't save a record, or invite anyone" {
     search(tab, "Household", "Ana")
     search(tab, "Guardians", "Anna")
     expect club.registrar.send(Server.people.list()) == roster
+  })
+}
+
+// Tabs through a screen, and presses Enter in each box that searches. Returns how many there were.
+fn search_everywhere(tab: BrowserTab) -> Int {
+  box = css("input:is([role=combobox], [type=search]):focus")
+  (address, rows) = (tab.address(), stored_rows())
+  var names = Set<Text>()
+  for _ in 0..40 {
+    tab.press("tab")
+    if tab.count(box) == 0 or names.has(tab.name_of(box)) { continue }
+    names.add(tab.name_of(box))
+    for key in ["enter", "shift+enter", "ctrl+enter"] {
+      for text in ["a", "", "nobody", tab.value(box)] {
+        tab.type(box, text)
+        tab.press(key)
+        expect tab.address() == address and stored_rows() == rows
+
+        // A form that's sent may also be refused, or have nothing to change.
+        expect tab.count(css(".field-error, .form-error")) == 0 and not tab.is_visible("Saved.")
+      }
+    }
+  }
+
+  names.size
+}
+
+test "on every screen, Enter in a box that searches sends no form" {
+  set_time_limit(5m)
+  play_club(club => {
+    add_volunteers(club)
+    _ = club.start_hawks()
+    wait(1m)
+    screens: List<(Text, Int)> = [
+      ("/people/new", 2),
+      ("/people/{club.maya.id}", 2),
+      ("/people/{club.dana.id}", 1),
+      ("/teams/new", 2),
+      ("/teams/{club.hawks}", 2),
+      ("/league", 1),
+      ("/households", 1),
+    ]
+
+    for (address, box_count) in screens {
+      expect search_everywhere(club.registrar.open_tab(address)) == box_count
+    }
+
+    tab = club.cal.client.open_tab("/conversations/new")
+    tab.type("Subject", "Boots")
+    search(tab, "Players", "Maya")
+    tab.click(css("input[aria-label=Dana]"))
+    expect search_everywhere(tab) == 3
   })
 }
