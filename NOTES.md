@@ -41,6 +41,9 @@ The brief and its tickets leave these open. Each says what the app does today.
 - A player never becomes an adult, or an adult a player. Guardians and registrars are adults.
 - A team's coaches are coaches, and its players are players.
 
+**Forms**
+- Searching never starts a conversation, invites anyone or saves anything.
+
 ## What each person can do
 | | |
 |-|-|
@@ -102,6 +105,7 @@ The brief and its tickets leave these open. Each says what the app does today.
 - A pause lists each single step that would reopen it: an adult joins, comes back, is added or gets a check, or a coach who has no second adult leaves it to another coach. If no single step would, it lists the kinds of step. It never suggests enabling or disabling an account, or changing someone's household or kind, even if that's the only single step that would reopen it.
 - A message that's refused stays in the box. Once its writer has been told that the second adult changed, sending it again works, unless another has left since.
 - An unsent message stays on the device, with when it was begun, until it's sent or discarded or its writer signs out. It can be edited during a pause, but a new one can't be begun.
+- Enter in a box that searches only picks the highlighted match, if there is one. Erasing a search of people shuts its list, so that Enter then picks nobody. A click or an arrow opens it again.
 - A screen shows up to 500 messages and notices, and then turns a page at a time. Someone who is more than 99 of them behind sees "99+" in place of their unread count.
 - A subject has up to 120 characters, and a message up to 4,000.
 - An invitation can be withdrawn unless its person is someone's guardian, is on a team, or is in a conversation or has gone from one. Anyone else who goes is disabled, and what they wrote stays.

@@ -47,6 +47,18 @@ test "a coach's search starts no conversation, and Enter picks a player who matc
   })
 }
 
+test "after a search is erased, a click or an arrow lists everyone again" {
+  play_club(club => {
+    tab = club.registrar.open_tab("/teams/new")
+    tab.type("Players", "Loe")
+    search(tab, "Players", "")
+    if each(true, false) { tab.click("Players") } else { tab.press("down") }
+    expect tab.texts(css("[role=option]")) == ["Leo (Gus)", "Maya (Ana)", "Zoe (Ivy)"]
+    tab.press("enter")
+    expect tab.count(css(".chip")) == 1 and tab.has_text(css(".chip"), "Leo")
+  })
+}
+
 test "a search doesn't save a team, but Enter in its name does" {
   play_club(club => {
     tab = club.registrar.open_tab("/teams/{club.hawks}")
@@ -79,7 +91,7 @@ test "a search doesn't save a record, or invite anyone" {
 // Tabs through a screen, and presses Enter in each box that searches. Returns how many there were.
 fn search_everywhere(tab: BrowserTab) -> Int {
   box = css("input:is([role=combobox], [type=search]):focus")
-  (address, rows) = (tab.address(), stored_rows())
+  (title, rows) = (tab.title(), stored_rows())
   var names = Set<Text>()
   for _ in 0..40 {
     tab.press("tab")
@@ -89,7 +101,7 @@ fn search_everywhere(tab: BrowserTab) -> Int {
       for text in ["a", "", "nobody", tab.value(box)] {
         tab.type(box, text)
         tab.press(key)
-        expect tab.address() == address and stored_rows() == rows
+        expect tab.title() == title and stored_rows() == rows
 
         // A form that's sent may also be refused, or have nothing to change.
         expect tab.count(css(".field-error, .form-error")) == 0 and not tab.is_visible("Saved.")

@@ -6,6 +6,7 @@ import widgets/combobox { Option }
 import widgets/toasts
 import ../../src/league
 import ./layout { Field, Shell }
+import ./searching
 
 view LeagueScreen() at "/league" in Shell {
   live settings = await Server.league.settings()
@@ -38,6 +39,7 @@ view LeagueScreen() at "/league" in Shell {
             .filter(it => text_search.contains(it.label, @search))}
           no_options="Try the nearest large city."
           on.search={@search = value}
+          on.keydown={searching.keep_form_unsent(event)}
         />
       </div>
       <p class="muted">

@@ -8,6 +8,7 @@ import ../../share/roster { Kind }
 import ../../src/households { ListedHousehold }
 import ../../src/people { Details, Listed }
 import ./layout { Field }
+import ./searching
 import ./words
 
 // `kinds` are those that may be chosen. `on.new_household` asks the screen for its dialog, which
@@ -55,12 +56,12 @@ view HouseholdField(edit id: Draft<Text?>, households: List<ListedHousehold>) {
       options={@options.filter(it => text_search.contains(it.label, @search))}
       no_options="No household has that name."
       on.search={@search = value}
+      on.keydown={searching.keep_form_unsent(event)}
     />
   </div>
 }
 
 view GuardiansField(edit draft: Draft<Details>, everyone: List<Listed>) {
-  var search = ""
   live chosen_ids = @draft.guardian_ids.value() else []
   live household_id = @draft.household_id.text()
 
@@ -71,13 +72,12 @@ view GuardiansField(edit draft: Draft<Details>, everyone: List<Listed>) {
 
   <div class="field">
     <label for="guardians">"Guardians"</label>
-    <combobox.MultiSelect
+    <searching.Picker
       id="guardians"
       placeholder="Search the adults"
       chosen={@chosen_ids.filter_map(id => @adults.first_where(it => it.id == id).map(option_for))}
-      options={@adults.map(option_for).filter(it => text_search.contains(it.label, @search))}
+      options={@adults.map(option_for)}
       no_options="No such adult. Add them to the roster first."
-      on.search={@search = value}
       on.change={@draft.guardian_ids.set(value.map(it => it.value))}
     />
     <small>

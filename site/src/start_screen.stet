@@ -10,6 +10,7 @@ import ../../src/candidates { Candidate }
 import ../../src/starting { OwnTeam, Plan }
 import ./inbox_screen { Inbox }
 import ./layout { Field }
+import ./searching
 import ./words
 
 view StartScreen() at "/conversations/new" in Inbox {
@@ -17,7 +18,6 @@ view StartScreen() at "/conversations/new" in Inbox {
   live teams = await Server.starting.own_teams()
   live options =
     @everyone.map(it => Option { value: it.id, label: words.with_household(it.name, it.household) })
-  var search = ""
   var players: List<Option> = []
   var ticked_team_id: Text? = none
   var ticked_ids: List<Text> = []
@@ -52,13 +52,12 @@ view StartScreen() at "/conversations/new" in Inbox {
     if @team_id is none {
       <div class="field">
         <label for="players">"Players"</label>
-        <combobox.MultiSelect
+        <searching.Picker
           id="players"
           placeholder="Search the players"
           chosen={@players}
-          options={@options.filter(it => text_search.contains(it.label, @search))}
+          options={@options}
           no_options="No such player. The registrar keeps the roster and the teams."
-          on.search={@search = value}
           on.change={@players = value}
         />
       </div>
@@ -138,6 +137,7 @@ view AdultChoices(candidates: List<Candidate>, edit ticked_ids: List<Text>) {
         aria-label="Search checked adults"
         placeholder="Search"
         value={edit @search}
+        on.keydown={searching.keep_form_unsent(event)}
       />
     }
     <div class="scrolls">

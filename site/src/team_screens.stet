@@ -2,13 +2,12 @@
 import editing { Draft }
 import locale
 import router
-import text_search
-import widgets/combobox
 import widgets/toasts
 import ../../src/people { Listed }
 import ../../src/teams { Lineup, ListedTeam }
 import ./layout { Field, Shell }
 import ./person_fields { option_for }
+import ./searching
 
 view NewTeam() at "/teams/new" in Shell {
   live everyone = await Server.people.list()
@@ -113,19 +112,17 @@ view PeopleField(
   people: List<Listed>,
   hint: Str,
 ) {
-  var search = ""
   live options = people.map(option_for)
   live chosen = (@ids.value() else []).filter_map(id => @options.first_where(it => it.value == id))
 
   <div class="field {id}">
     <label for={id}>{label}</label>
-    <combobox.MultiSelect
+    <searching.Picker
       id={id}
       placeholder="Search"
       chosen={@chosen}
-      options={@options.filter(it => text_search.contains(it.label, @search))}
+      options={@options}
       no_options="Nobody has that name. Add them to the roster first."
-      on.search={@search = value}
       on.change={@ids.set(value.map(it => it.value))}
     />
     <small>{hint}</small>
