@@ -203,6 +203,51 @@ test "a waiting mail is dropped if its reader loses the message, and no newcomer
   })
 }
 
+test "a waiting mail is dropped if its writer is disabled, but the message and its mark stay" {
+  play_club(club => {
+    id = club.start_hawks()
+    adds(club.dana, id, club.eli)
+    mails = mailed_after(() => {
+      set_peer("smtp", :down)
+      say_by_mail(club.cal, id, "From Cal")
+      say_by_mail(club.eli, id, "From Eli")
+      club.registrar.send(Server.logins.set_disabled(club.cal.id, true))
+      kill()
+      start([])
+      set_peer("smtp", :ok)
+    })
+
+    expect mails.keys() == hawks_readers
+    for _, call in mails { expect lines_of(call)[..3] == ["Eli wrote:", "", "From Eli"] }
+    lines = club.ana.client.send(Server.messages.timeline(id, 2)).lines
+    expect lines[0].content is :message("From Cal", _, true)
+    expect lines[1].content is :message("From Eli", _, true)
+
+    enabling = Server.logins.set_disabled(club.cal.id, false)
+    expect mailed_after(() => club.registrar.send(enabling)).is_empty()
+  })
+}
+
+test "a waiting mail still goes if its writer has left or been taken out, and it has paused" {
+  play_club(club => {
+    id = club.start_hawks()
+    mails = mailed_after(() => {
+      set_peer("smtp", :down)
+      say_by_mail(club.cal, id, "Hello")
+      if each(true, false) {
+        club.registrar.send(Server.oversight.take_out(id, club.cal.id))
+      } else {
+        leaves(club.cal, id)
+      }
+
+      expect club.overview_of(id).status is :paused(_)
+      set_peer("smtp", :ok)
+    })
+
+    expect mails.keys() == hawks_readers
+  })
+}
+
 test "a mail that the relay may have missed is sent again as the same mail" {
   play_club(club => {
     id = club.start_hawks()

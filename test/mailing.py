@@ -75,3 +75,13 @@ with socketserver.ThreadingTCPServer(("127.0.0.1", 0), Relay) as relay, league()
     assert sorted((str(it["to"]), str(it["subject"])) for it in mails) == sorted(expected)
     for mail in mails:
         assert mail["subject"] == "Practice" or LONGEST in mail.get_content().replace("\r\n", "\n")
+
+    # Cal is disabled while his own mails are waiting for the greeting.
+    is_called.clear()
+    may_answer.clear()
+    send(cast.talk, "Ring me.")
+    assert is_called.wait(30)
+    cast.registrar.call("logins/set_disabled", id=cast.cal.id, is_disabled=True)
+    may_answer.set()
+    time.sleep(3)
+    assert len(mails) == len(expected), "a disabled coach's mail was sent"
