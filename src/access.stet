@@ -300,11 +300,16 @@ pub fn message_to_mail(db: State, reader_id: Str, id: Str, number: Size) -> Mail
       and mailed == Mailed { subject: asked.subject, writer_id: said.author_id, text: written.text }
   }
 
+  // The harm: someone whom a registrar has stopped mustn't go on reaching the players.
+  claim if result is some(mailed) { terms.can_sign_in(db, mailed.writer_id) }
+
   // And it's dropped for no other reason.
   claim if terms.can_sign_in(db, reader_id)
       and db.conversations.row(id) is some(asked)
       and terms.may_read_entry(db, reader_id, asked, number)
-      and db.entries.row((id, number))?.deed is some(:said(saved))
+      and db.entries.row((id, number)) is some(said)
+      and terms.can_sign_in(db, said.author_id)
+      and said.deed is :said(saved)
       and saved.read(private_rows.read_as(id))?.is_mailed == true {
     result is not none
   }
