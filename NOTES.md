@@ -33,6 +33,7 @@ The brief and its tickets leave these open. Each says what the app does today.
 - A message is only mailed if it was saved, and its writer is a coach who asked for that.
 - One message never makes two mails for the same person, however many children they have in the conversation.
 - It's only mailed to someone who can sign in and read it in the app, both when it's saved and when their mail is sent.
+- A ticked message's waiting mail never goes while its writer is disabled.
 - No other mail has a subject or a message from a conversation.
 
 **The roster**
@@ -90,6 +91,7 @@ The brief and its tickets leave these open. Each says what the app does today.
 - Anyone else's message is refused if it asks to be mailed. If someone stops being a coach while they type, the box goes, and their message is sent as an unticked one.
 - A ticked message is mailed to the conversation's members and its players' guardians, even barred ones, apart from its writer. The mail has the conversation's subject, the coach's name, the whole text and a link, and says to answer there. It's from the league's address, and shows no other but its reader's.
 - That mail is dropped if, before it can be sent, its reader is disabled or can no longer read the message, as when they leave or are removed as a guardian. It still goes to a player who has since gone from the team, and their guardians. Someone who comes in or is enabled after the message gets none.
+- It's also dropped if its writer is disabled when it would be sent, which is asked at each try, even while the relay is down. Enabling them doesn't bring it back, and the message and its mark stay. It still goes if they've only left or been taken out, or the conversation has paused.
 - A ticked message is marked "Also sent by email" as soon as it's saved, and sending doesn't wait for the mail. If the relay is down, each mail is tried for three days, and is dated when the message was written.
 - One registrar is enough to name a guardian or record a check, since many leagues have only one.
 - When a save changes a player's guardians, one mail goes to each person who was a guardian before it and can sign in, even the registrar who saved it. For those who stay, it names the player, the registrar, and everyone added or removed. For one who is removed, it says only that they're no longer recorded as that player's guardian, by the name that the player had before the save. It's dropped if they're disabled before it can be sent.

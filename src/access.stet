@@ -286,7 +286,8 @@ pub fn Pass.read(self, stored: Private<Message>) -> Message {
 pub data Mailed { subject: Text, writer_id: Text, text: Text }
 
 // Nobody is signed in when a mail is sent, so this gives no pass, but just the message in entry
-// `number`, and only if it asked to be mailed and this person could sign in and read it.
+// `number`, and only if it asked to be mailed, its writer isn't disabled, and this person could
+// sign in and read it.
 pub fn message_to_mail(db: State, reader_id: Str, id: Str, number: Size) -> Mailed? {
   // The harm: a mail mustn't show anyone what the app wouldn't, or what wasn't meant to be mailed.
   claim if result is some(mailed) {
@@ -319,6 +320,7 @@ pub fn message_to_mail(db: State, reader_id: Str, id: Str, number: Size) -> Mail
   end = try readable_end(db, reader_id, found)
   if number >= end { return none }
   entry = db.entries.get((id, number)) else panic("entries are numbered with no gaps")
+  if db.people.get(entry.author_id)?.standing != :active { return none }
   :said(stored) = entry.deed else return none
   message = Pass { reader: private_rows.read_as(id), end }.read(stored)
   if not message.is_mailed { return none }

@@ -75,7 +75,8 @@ fn send(mailer: Mailer, site_url: Href, job: jobs.Job<Delivery>) {
   )
 }
 
-// The mail's subject and text, or none if by now its reader can't sign in and read the message.
+// The mail's subject and text, or none if by now its writer is disabled, or its reader can't sign
+// in and read the message.
 fn wording(db: State, site_url: Href, delivery: Delivery) -> (Text, Text)? {
   Delivery { conversation_id, number, to_id } = delivery
   mailed = try access.message_to_mail(db, to_id, conversation_id, number)
