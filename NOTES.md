@@ -1,10 +1,7 @@
 # Notes
 
 ## Open questions
-The brief and its tickets leave these open. Each says what the app does today.
-
-1. **Should a coach's email reach people who have the conversation in their list, but can't read the message?** The ticket mails everyone who has it in their list. That includes an adult who has left and isn't a guardian there, and a player who has gone and their guardians. The rules under "Who sees what" keep the message from them, so they aren't mailed.
-2. **If it isn't known whether the relay took a mail, is a second copy worse than none?** That happens if the server is killed, or the line drops, just as the relay takes it. The app then hands over the same mail again, under the same Message-ID, so that a family doesn't miss it. Many mailboxes hide such a copy, but not all.
+There are none.
 
 ## Rules that always hold
 **Conversations**
@@ -89,10 +86,11 @@ The brief and its tickets leave these open. Each says what the app does today.
 - Everyone who is put in a conversation is mailed, and so are the guardians when one starts. No mail about a conversation goes to someone who hasn't signed in.
 - A coach has a box, "Also send by email", in any conversation that they can write in, even one that they joined as a guardian. It starts unticked, and is unticked after each message that's sent. Until then the tick stays with the text, through a refusal, a pause or a reload.
 - Anyone else's message is refused if it asks to be mailed. If someone stops being a coach while they type, the box goes, and their message is sent as an unticked one.
-- A ticked message is mailed to the conversation's members and its players' guardians, even barred ones, apart from its writer. The mail has the conversation's subject, the coach's name, the whole text and a link, and says to answer there. It's from the league's address, and shows no other but its reader's.
+- A ticked message is mailed to the conversation's members and its players' guardians, even barred ones, apart from its writer. Someone who has it in their list but can't read the message gets none. The mail has the conversation's subject, the coach's name, the whole text and a link, and says to answer there. It's from the league's address, and shows no other but its reader's.
 - That mail is dropped if, before it can be sent, its reader is disabled or can no longer read the message, as when they leave or are removed as a guardian. It still goes to a player who has since gone from the team, and their guardians. Someone who comes in or is enabled after the message gets none.
 - It's also dropped if its writer is disabled when it would be sent, which is asked at each try, even while the relay is down. Enabling them doesn't bring it back, and the message and its mark stay. It still goes if they've only left or been taken out, or the conversation has paused.
 - A ticked message is marked "Also sent by email" as soon as it's saved, and sending doesn't wait for the mail. If the relay is down, each mail is tried for three days, and is dated when the message was written.
+- If it isn't known whether the relay took a mail, it's handed over again under the same Message-ID, since a rare second copy is better than a family missing it.
 - One registrar is enough to name a guardian or record a check, since many leagues have only one.
 - When a save changes a player's guardians, one mail goes to each person who was a guardian before it and can sign in, even the registrar who saved it. For those who stay, it names the player, the registrar, and everyone added or removed. For one who is removed, it says only that they're no longer recorded as that player's guardian, by the name that the player had before the save. It's dropped if they're disabled before it can be sent.
 - An adult who has left can come back if they're a coach, a guardian or currently checked. Meanwhile their list shows its subject and when it was last active, and they can see who is in it.
