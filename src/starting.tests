@@ -1,8 +1,10 @@
 import test_tabs { css }
 import server/scenarios { wait }
-import ./cast { Actor, Cast, play_league }
+import ./cast { Actor, Cast, adult, enroll, play_league }
 import ./logins { invite_ivy }
+import ./messages { say }
 import ./people { amend }
+import ./team_cast { enroll_checked, play_club }
 import ./households
 
 with scenarios
@@ -118,6 +120,56 @@ test "a coach is shown who would qualify, is refused without one, and then start
     expect tab.texts(css(".members .name"))
       == ["Cal Rivera", "Ben Okafor", "Ngozi Okafor", "Maya Okafor"]
     expect tab.title() == "Goalkeeping"
+  })
+}
+
+test "a coach with no check is offered two adults who only do together" with test_tabs {
+  play_club(club => {
+    for who in [club.cal, club.dana] { club.amend(who, it => it.check_expires = none) }
+    (other, lack) = each(("Fay", "Needs a second adult too"), ("Rosa", "Lives with the coach"))
+    if other == "Fay" {
+      _ = enroll_checked(club.registrar, "Fay", :coach)
+    } else {
+      home = club.registrar.send(Server.households.list()).first_where(it => it.name == "Cal")
+      _ = enroll(club.registrar, adult("Rosa", :adult, home?.id else never, "2029-01-01"))
+    }
+
+    tab = club.cal.client.open_tab("/conversations/new")
+    tab.type("Subject", "Saturday")
+    tab.click(css("input[aria-label=Hawks]"))
+    expect tab.texts(css(".others .name")) == ["Eli", other]
+    expect tab.texts(css(".others .badge")) == ["Needs a second adult too", lack]
+
+    boxes = [css("input[aria-label=Eli]"), css("input[aria-label={other}]")]
+    for box in boxes {
+      tab.click(box)
+      tab.click("Start conversation")
+      expect tab.has_text(css("form"), "This needs a second adult who has a current check")
+      tab.click(box)
+    }
+
+    for box in boxes { tab.click(box) }
+    tab.click("Start conversation")
+    expect tab.texts(css(".members .name")) == ["Cal", "Eli", other, "Maya", "Leo"]
+    say(club.cal, tab.address().cut_last('/').1 else never, "Hello")
+  })
+}
+
+test "a search of the adults can still be cleared once their list is short" with test_tabs {
+  play_league(cast => {
+    _ = enroll_checked(cast.registrar, "Fay", :adult)
+    _ = enroll_checked(cast.registrar, "Kim", :adult)
+    tab = cast.cal.client.open_tab("/conversations/new")
+    tab.type("Players", "leo")
+    tab.click("Leo Rivera")
+    tab.type("Search checked adults", "Jo")
+
+    // Ngozi moves to the guardians, which leaves four others.
+    tab.type("Players", "may")
+    tab.click("Maya Okafor")
+    expect tab.is_visible("Search checked adults")
+    tab.type("Search checked adults", "")
+    expect tab.texts(css(".others .name")) == ["Dana Whitfield", "Eli Novak", "Fay", "Kim"]
   })
 }
 
