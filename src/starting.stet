@@ -68,6 +68,24 @@ export query second_adults(
     }
   }
 
+  claim if succeeds and not meant_ids.is_empty() {
+    every id: Text {
+      (any it in result { it.id == id and it.may_be_added })
+        == (id != user.id and terms.is_welcome(db, id, meant_ids, db.today(now)))
+    }
+  }
+
+  // The harm: a coach mustn't be kept from any choice of adults that the rules allow.
+  claim if succeeds and not meant_ids.is_empty() {
+    every choice: List<Text> {
+      if terms.are_acceptable(db, user.id, meant_ids, choice, db.today(now)) {
+        every id in choice {
+          id == user.id or any it in result { it.id == id and it.may_be_added }
+        }
+      }
+    }
+  }
+
   access.check_is_coach(db, user.id)
   chosen_ids = checked_players(db, user.id, player_ids, team_id)
   if chosen_ids.is_empty() { return [] }
