@@ -41,6 +41,7 @@ There are none.
 
 **Forms**
 - Searching never starts a conversation, invites anyone or saves anything.
+- If some choice of adults would let a coach start a conversation, the form offers every one of them.
 
 ## What each person can do
 | | |
@@ -74,6 +75,7 @@ There are none.
 - A registrar who already coaches a team may put players on it, since registrars are trusted.
 - Moving a player between teams takes two saves. The form names anyone whom the first would take out.
 - Until there's a team, any coach can start a conversation with any player. After that a coach is shown only their own players, though any checked adult can still be the second adult, and older conversations carry on.
+- The form for a new conversation offers the players' guardians, and every other checked adult who can sign in, even one who lives with the coach. Only those who would do alone are marked "Qualifies", and each of the rest says what's lacking.
 - A player who hasn't signed in yet can be picked, but a disabled one can't.
 - A team conversation is started by one of that team's own coaches, with the players that it has at that moment, and is shown under the team's name. It carries on if the team is later emptied.
 - A player who is put on a team reads all that was said before in its conversations, and so do their guardians, even if the player had gone from them. A new coach isn't put in.

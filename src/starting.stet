@@ -50,7 +50,8 @@ export query own_teams(user: User, db: State) -> List<OwnTeam> {
   found
 }
 
-// The players' guardians, and the other adults who could make the conversation acceptable.
+// The players' guardians, and every other checked adult who can sign in. One who wouldn't do alone
+// may do with another, as two coaches can for a third who has no check.
 export query second_adults(
   user: User,
   db: State,
@@ -92,7 +93,6 @@ export query second_adults(
   (seats, today) = (first_seats([user.id]), db.today(now))
   proof one_adult_is_enough(db, seats, user.id, today)
   candidates.list(db, chosen_ids, seats, today)
-    .filter(it => it.would_open or not it.guardian_of.is_empty())
 }
 
 // Whether these adults, taken together, would do. One of them may be a coach who needs another.

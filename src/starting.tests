@@ -26,10 +26,15 @@ fn offered(cast: Cast, player: Actor) -> List<Text> {
   })
 }
 
-test "the guardians are named first, and then the other adults who would qualify" {
+test "the guardians are named first, and then the other checked adults" {
   play_league(cast => {
-    expect offered(cast, cast.maya)
-      == ["not Ben Okafor: no_check", "Ngozi Okafor", "Dana Whitfield", "Eli Novak"]
+    expect offered(cast, cast.maya) == [
+      "not Ben Okafor: no_check",
+      "Ngozi Okafor",
+      "Dana Whitfield",
+      "Eli Novak",
+      "not Rosa Rivera: same_household",
+    ]
     expect offered(cast, cast.leo)
       == ["not Rosa Rivera: same_household", "Dana Whitfield", "Eli Novak", "Ngozi Okafor"]
   })
@@ -107,7 +112,7 @@ test "a coach is shown who would qualify, is refused without one, and then start
     tab.click("Maya Okafor")
     expect tab.texts(css(".guardians .name")) == ["Ben Okafor", "Ngozi Okafor"]
     expect tab.texts(css(".guardians .badge")) == ["No background check", "Qualifies"]
-    expect tab.texts(css(".others .name")) == ["Dana Whitfield", "Eli Novak"]
+    expect tab.texts(css(".others .name")) == ["Dana Whitfield", "Eli Novak", "Rosa Rivera"]
 
     tab.click(css("input[aria-label='Ben Okafor']"))
     expect tab.is_visible("This still needs a second adult.")

@@ -131,7 +131,7 @@ view AdultChoices(candidates: List<Candidate>, edit ticked_ids: List<Text>) {
     if @others.is_empty() {
       <p class="muted">"Nobody else qualifies. The registrar can record more checks."</p>
     }
-    if @others.size > max_unsearched {
+    if @others.size > max_unsearched or not @search.is_empty() {
       <input
         type="search"
         aria-label="Search checked adults"
