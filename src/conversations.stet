@@ -61,6 +61,15 @@ export query summary(user: User, db: State, now: Now, id: Text) -> Summary {
       }
   }
 
+  // The harm: a child mustn't be told that a parent is watching who can't.
+  claim if succeeds and db.conversations.row(id) is some(asked) and terms.may_follow(db, user.id, asked) {
+    every name: Text {
+      result.readers.has(name) == any adult_id: Text {
+        terms.reads_as_guardian(db, adult_id, asked) and terms.name_of(db, adult_id) == name
+      }
+    }
+  }
+
   (conversation, today) = (access.conversation(db, user.id, id), db.today(now))
   outline = Summary {
     id,
@@ -111,6 +120,8 @@ pub fn plain_member(db: State, id: Str) -> Member {
 }
 
 fn reader_ids(db: State, conversation: Conversation) -> List<Text> {
+  claim every id: Text { result.has(id) == terms.reads_as_guardian(db, id, conversation) }
+
   seating.guardian_ids(db, conversation.player_ids)
     .filter(id => not conversation.has_adult(id) and db.person(id).standing is not :disabled)
 }
