@@ -69,6 +69,7 @@ There are none.
 - An expiry date more than ten years after this one is refused as a slip.
 - Guardians are named on a player's record, and needn't live with them. Living with a player doesn't make someone a guardian.
 - No two households have the same name, whatever its case. Only an empty one can be removed.
+- "Guardians who can read it" has only those who can sign in, and a player's own record names any who can't. The overview lists each player who has no guardian who can sign in, unless the player is disabled. A coach can still write to them.
 - A team's name follows the rules for a household's. Anyone may be on several teams, even if they're disabled or haven't signed in yet. Someone on a team can't stop being a coach.
 - Only a team that has no coach, no player and no conversation can be removed.
 - The overview lists the players and coaches who have no team, apart from those who are disabled.

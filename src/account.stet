@@ -23,6 +23,7 @@ pub data Record {
   check_expires: time.Date?,
   today: time.Date,
   guardians: List<Text>,
+  absent_guardians: List<Text>,  // those of them who can't sign in
   children: List<Text>,
 }
 
@@ -33,6 +34,9 @@ export query record(user: User, db: State, now: Now) -> Record {
     check_expires: person.check_expires,
     today: db.today(now),
     guardians: db.names_of(person.guardian_ids),
+    absent_guardians: db.names_of(
+      person.guardian_ids.filter(id => db.person(id).standing is not :active)
+    ),
     children: db.names_of(db.children_of(user.id)),
   }
 }

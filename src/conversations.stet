@@ -31,7 +31,7 @@ pub data Summary {
 
   // Someone who is cut off is told none of the rest.
   members: List<Member> = [],
-  readers: List<Text> = [],  // the guardians who aren't members
+  readers: List<Text> = [],  // the guardians who can sign in, and aren't members
   pause: Pause? = none,
   coming_pause: ComingPause? = none,
   may_join: Bool = false,
@@ -62,7 +62,9 @@ export query summary(user: User, db: State, now: Now, id: Text) -> Summary {
   }
 
   // The harm: a child mustn't be told that a parent is watching who can't.
-  claim if succeeds and db.conversations.row(id) is some(asked) and terms.may_follow(db, user.id, asked) {
+  claim if succeeds
+      and db.conversations.row(id) is some(asked)
+      and terms.may_follow(db, user.id, asked) {
     every name: Text {
       result.readers.has(name) == any adult_id: Text {
         terms.reads_as_guardian(db, adult_id, asked) and terms.name_of(db, adult_id) == name
@@ -120,8 +122,10 @@ pub fn plain_member(db: State, id: Str) -> Member {
 }
 
 fn reader_ids(db: State, conversation: Conversation) -> List<Text> {
-  claim every id: Text { result.has(id) == terms.reads_as_guardian(db, id, conversation) }
+  claim every id: Text {
+    result.has(id) == terms.reads_as_guardian(db, id, conversation)
+  }
 
   seating.guardian_ids(db, conversation.player_ids)
-    .filter(id => not conversation.has_adult(id) and db.person(id).standing is not :disabled)
+    .filter(id => not conversation.has_adult(id) and db.people.get(id)?.standing == :active)
 }

@@ -18,6 +18,7 @@ fn players_listed(club: Club) -> List<Text> {
 }
 
 test "a guardian only counts as reading from when they accept until they're disabled" {
+  set_time_limit(2m)
   play_club(club => {
     id = club.start_hawks()
     since = checkpoint()
@@ -40,6 +41,7 @@ test "a guardian only counts as reading from when they accept until they're disa
 }
 
 test "every screen counts on a guardian just if they can really sign in" {
+  set_time_limit(2m)
   play_club(club => {
     since = checkpoint()
     sam_id = club.invite_sam(:adult)

@@ -124,7 +124,9 @@ pub spec fn may_read(db: State, id: Str, conversation: Conversation) -> Bool {
 
 // Whether they could sign in and read all of it, though they aren't in it.
 pub spec fn reads_as_guardian(db: State, id: Str, conversation: Conversation) -> Bool {
-  can_sign_in(db, id) and is_guardian(db, id, conversation.player_ids) and not is_seated(conversation, id)
+  can_sign_in(db, id)
+    and is_guardian(db, id, conversation.player_ids)
+    and not is_seated(conversation, id)
 }
 
 // Whether it's theirs or their child's.

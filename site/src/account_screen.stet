@@ -26,7 +26,7 @@ view RecordCard(me: Me, record: Record) {
       <li><div>"Household"</div><span>{record.household}</span></li>
       if me.kind is :player {
         <li>
-          <div>"Guardians" <small>"They can read all of your conversations."</small></div>
+          <div>"Guardians" <small>{reading_text(record.absent_guardians)}</small></div>
           <span>
             if record.guardians.is_empty() {
               "None recorded"
@@ -47,6 +47,11 @@ view RecordCard(me: Me, record: Record) {
     </ul>
     <p class="muted">"If any of this is wrong, tell a registrar."</p>
   </section>
+}
+
+fn reading_text(absent_guardians: [Text]) -> Text {
+  if absent_guardians.is_empty() { return "They can read all of your conversations." }
+  "Those who can sign in can read all of your conversations. {locale.list(absent_guardians)} can't sign in."
 }
 
 view PasswordForm() {

@@ -92,17 +92,17 @@ view ChecksToChase(people: List<Listed>, today: Date) {
   </section>
 }
 
-// `people` leaves out those who are disabled, since such a guardian can't read anything.
+// A guardian who can't sign in reads nothing, and gets no mail.
 view MissingGuardians(people: List<Listed>) {
-  live ids = Set.of(people.map(it => it.id))
+  live ids = Set.of(people.filter(it => it.standing is :active).map(it => it.id))
   live players = people.filter(
     it => it.details.kind is :player and not it.details.guardian_ids.any(id => @ids.has(id))
   )
 
   <section class="unguarded">
-    <h2>"Players with no guardian"</h2>
+    <h2>"Players with no guardian who can sign in"</h2>
     if @players.is_empty() {
-      <p class="muted">"Every player has a guardian on record."</p>
+      <p class="muted">"Every player has a guardian who can sign in."</p>
     }
     <ul class="list">
       for player in @players {

@@ -118,6 +118,8 @@ view AdultChoices(candidates: List<Candidate>, edit ticked_ids: List<Text>) {
     <p class="muted">
       if @guardians.is_empty() {
         "None are recorded."
+      } else if @guardians.any(it => not it.may_be_added) {
+        "Those who can sign in can read it whether or not you add them."
       } else {
         "They can read it whether or not you add them."
       }
