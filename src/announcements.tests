@@ -1,12 +1,15 @@
+import random
 import server/scenarios { Checkpoint, checkpoint, kill, last_as_reply, set_peer, start, wait }
 import ./account { address_of }
-import ./cast { enroll, play_league }
+import ./cast { Actor, enroll, play_league }
 import ./logins { invite_ivy }
 import ./membership { adds, joins, leaves }
 import ./people { Details, amend }
-import ./starting { start_with }
+import ./starting { Plan, start_with }
 import ./team_cast { pick, play_club }
 import ./households
+import ./inbox
+import ./oversight
 
 with scenarios
 
@@ -73,5 +76,59 @@ test "a late mail says what its sender did, though its reader has since joined o
     expect news_for("Ana", since) == [started_by_cal]
     expect news_for("Ben", since) == [started_by_cal, included_by("Dana")]
     for name in ["Maya", "Dana"] { expect news_for(name, since) == [included_by("Cal")] }
+  })
+}
+
+test "whatever happens while the relay is down, each mail says what was done at the time" (
+  seed: u64,
+) {
+  set_time_limit(5m)
+  play_club(club => {
+    var rng = random.new(seed)
+    club.amend(club.maya, it => it.guardian_ids.push(club.eli.id))
+    adults: List<(Text, Actor)> = [("Ana", club.ana), ("Gus", club.gus), ("Eli", club.eli)]
+    chosen_ids = adults.filter(_ => rng.below(2) == 0).map(it => it.1.id)
+    wait(1m)
+    since = checkpoint()
+    set_peer("smtp", :down)
+    id = club.cal.client.send(Server.starting.start(Plan {
+      subject: "Saturday",
+      player_ids: [],
+      adult_ids: chosen_ids + [club.dana.id],
+      team_id: club.hawks,
+    }))
+
+    var owed = adults.map(((_, who)) => {
+      List.filled(1, if chosen_ids.has(who.id) { included_by("Cal") } else { Text(started_by_cal) })
+    })
+
+    for _ in 0..16 {
+      i = rng.below(adults.size)
+      who = adults[i].1
+      {
+        match rng.below(10) {
+          0 | 1 => joins(who, id)
+          2 | 3 => leaves(who, id)
+          4 => club.registrar.send(Server.oversight.take_out(id, who.id))
+          5 => club.registrar.send(Server.oversight.allow_back(id, who.id))
+          6 => club.take_off(club.hawks, club.leo)
+          else => {
+            adds(club.dana, id, who)
+            owed[i].push(included_by("Dana"))
+          }
+        }
+      } catch refusal {
+        expect refusal.kind is :invalid | :forbidden | :not_found
+      }
+    }
+
+    set_peer("smtp", :ok)
+    wait(1h)
+    for i, (name, who) in adults {
+      can_read = who.client.send(Server.inbox.list()).any(it => it.place is not :former)
+      expect news_for(name, since) == if can_read { owed[i].sorted() } else { [] }
+    }
+
+    for name in ["Maya", "Leo", "Dana"] { expect news_for(name, since) == [included_by("Cal")] }
   })
 }
