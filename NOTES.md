@@ -86,7 +86,7 @@ There are none.
 - A player's coming or going doesn't itself refuse anyone else's message that's being typed.
 - Losing a tie is an ordinary taking out, in the name of the registrar who saves the team, who may be taken out too. It covers hand-picked conversations. An adult who had no tie, such as a checked volunteer, stays. The form first names those who would be taken out.
 - An adult who is added can read all that was said before.
-- Everyone who is put in a conversation is mailed, and so are the guardians when one starts. No mail about a conversation goes to someone who hasn't signed in.
+- Everyone who is put in a conversation is mailed, and so are the guardians when one starts. Each such mail says what its sender did at the time, however late it goes. No mail about a conversation goes to someone who hasn't signed in.
 - A coach has a box, "Also send by email", in any conversation that they can write in, even one that they joined as a guardian. It starts unticked, and is unticked after each message that's sent. Until then the tick stays with the text, through a refusal, a pause or a reload.
 - Anyone else's message is refused if it asks to be mailed. If someone stops being a coach while they type, the box goes, and their message is sent as an unticked one.
 - A ticked message is mailed to the conversation's members and its players' guardians, even barred ones, apart from its writer. Someone who has it in their list but can't read the message gets none. The mail has the conversation's subject, the coach's name, the whole text and a link, and says to answer there. It's from the league's address, and shows no other but its reader's.

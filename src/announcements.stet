@@ -7,9 +7,13 @@ import server/jobs
 import server/mail
 import ./access
 import ./mail_settings { Mailer }
-import ./state { database, State }
+import ./state { Conversation, database, State }
 
-data Announcement { conversation_id: Text, from_id: Text, to_id: Text }
+// What its sender did, which the conversation may no longer show by the time that it's sent.
+pub type News = included | started_with_child
+
+// `news` is none if it was queued by a release that didn't save that.
+data Announcement { conversation_id: Text, from_id: Text, to_id: Text, news: News? = none }
 
 Announcement is Json { is_saved = true }
 
@@ -21,11 +25,11 @@ Announcements is jobs.Queue {
 }
 
 // Queues a mail to each of these people, apart from the caller.
-pub fn queue(edit tx: Tx, conversation_id: Str, person_ids: [Text]) {
+pub fn queue(edit tx: Tx, conversation_id: Str, person_ids: [Text], news: News) {
   from_id = copy tx.user_id
   for to_id in person_ids {
     if to_id == from_id { continue }
-    Announcements {}.add(edit tx, from_id, Announcement { conversation_id, from_id, to_id })
+    Announcements {}.add(edit tx, from_id, Announcement { conversation_id, from_id, to_id, news })
   }
 }
 
@@ -37,10 +41,10 @@ pub fn send_all() {
 }
 
 fn send(mailer: Mailer, site_url: Href, job: jobs.Job<Announcement>) {
-  news = wording(database.state(), job.value) else return
+  text = wording(database.state(), job.value) else return
   link: Href = "{site_url}/conversations/{job.value.conversation_id}"
   subject = "A conversation for you to read"
-  deliver(mailer, job.idempotency_key, job.value.to_id, subject, "{news}\n\n{link}\n")
+  deliver(mailer, job.idempotency_key, job.value.to_id, subject, "{text}\n\n{link}\n")
 }
 
 // Mails someone on the roster, from a job whose idempotency key is `key`.
@@ -64,14 +68,19 @@ pub fn mail_for(mailer: Mailer, to_id: Str, subject: Str, text: Str) -> smtp.Mai
 // Returns none if they can't read the conversation by now. That includes someone who hasn't
 // accepted their invitation, since their address may have been mistyped.
 fn wording(db: State, announcement: Announcement) -> Text? {
-  Announcement { conversation_id, from_id, to_id } = announcement
+  Announcement { conversation_id, from_id, to_id, news } = announcement
   if db.people.get(to_id)?.standing != :active { return none }
   conversation = try db.conversations.get(conversation_id)
   sender = db.person(from_id).name
   if access.place_of(db, to_id, conversation) is :former | :stranger { return none }
-  if conversation.has_adult(to_id) or conversation.has_had_player(to_id) {
-    "{sender} has included you in a conversation."
-  } else {
-    "{sender} has started a conversation with your child. You can always read it."
+  match news else guessed_news(conversation, to_id) {
+    :included => "{sender} has included you in a conversation."
+    :started_with_child =>
+      "{sender} has started a conversation with your child. You can always read it."
   }
+}
+
+fn guessed_news(conversation: Conversation, to_id: Str) -> News {
+  is_in = conversation.has_adult(to_id) or conversation.has_had_player(to_id)
+  if is_in { :included } else { :started_with_child }
 }

@@ -6,6 +6,7 @@ import ./logins { invite_ivy }
 import ./membership { adds, joins, leaves }
 import ./people { Details, amend }
 import ./starting { Plan, start_with }
+import ./state { sample_state }
 import ./team_cast { pick, play_club }
 import ./households
 import ./inbox
@@ -131,4 +132,10 @@ test "whatever happens while the relay is down, each mail says what was done at 
 
     for name in ["Maya", "Leo", "Dana"] { expect news_for(name, since) == [included_by("Cal")] }
   })
+}
+
+test "a mail that an earlier release queued is still sent" {
+  (to_id, expected) = each(("kit", "cal has included you"), ("gus", "cal has started"))
+  saved = json.fill(`{"conversation_id": "talk", "from_id": "cal", "to_id": ?}`, to_id)
+  expect wording(sample_state(), json.decode<Announcement>(saved))?.starts_with(expected) == true
 }

@@ -86,5 +86,5 @@ export mutation add(edit db: State, edit tx: Tx, id: Text, adult_id: Text) {
 
   conversation.seat(adult_id)
   db.record(tx, id, conversation, :added(adult_id))
-  announcements.queue(edit tx, id, [adult_id])
+  announcements.queue(edit tx, id, [adult_id], :included)
 }

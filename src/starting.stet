@@ -8,7 +8,7 @@ import ./access
 import ./announcements
 import ./candidates
 import ./candidates { Candidate }
-import ./lists { without_repeats }
+import ./lists { missing_from, without_repeats }
 import ./seating
 import ./state { Conversation, Seat, State }
 import ./terms
@@ -169,8 +169,10 @@ export mutation start(edit db: State, edit tx: Tx, plan: Plan) -> Text {
   id = tx.new_id()
   if db.conversations.has(id) { panic("a new id isn't in use") }
   db.record(tx, id, conversation, :started)
-  readers = player_ids + plan.adult_ids + seating.guardian_ids(db, player_ids)
-  announcements.queue(edit tx, id, without_repeats(readers))
+  member_ids = without_repeats(player_ids + plan.adult_ids)
+  announcements.queue(edit tx, id, member_ids, :included)
+  other_ids = missing_from(seating.guardian_ids(db, player_ids), member_ids)
+  announcements.queue(edit tx, id, other_ids, :started_with_child)
   id
 }
 
