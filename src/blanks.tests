@@ -1,0 +1,117 @@
+// A name, a subject or a message that has nothing in it.
+import calls { Edit }
+import test_tabs { css }
+import server/scenarios { checkpoint, stored_rows, wait }
+import ../share/roster { Name }
+import ./households
+import ./league { Settings }
+import ./messages { say_by_mail, texts }
+import ./people { Details }
+import ./starting { Plan }
+import ./team_cast { Club, play_club }
+import ./teams { Lineup }
+
+with scenarios
+
+const no_name = "Enter a name of up to 100 characters."
+const no_subject = "Enter a subject of up to 120 characters."
+const no_message = "Write a message of up to 4,000 characters."
+
+// Each place where someone writes, and what it says to an empty text.
+table Place     | refusal: Str {
+  message       | no_message
+  subject       | no_subject
+  new_person    | no_name
+  person        | no_name
+  new_household | no_name
+  household     | no_name
+  new_team      | no_name
+  team          | no_name
+  league        | no_name
+}
+
+fn write_in(place: Place, club: Club, id: Str, text: Name) {
+  registrar = club.registrar
+  home = copy registrar.send(Server.households.list())[0]
+  match place {
+    :message => say_by_mail(club.cal, id, text)
+    :subject => {
+      plan = Plan { subject: text, player_ids: [club.maya.id], adult_ids: [club.dana.id] }
+      _ = club.cal.client.send(Server.starting.start(plan))
+    }
+    :new_person => {
+      details = Details { name: text, household_id: home.id }
+      _ = registrar.send(Server.people.invite("sam@example.com", details))
+    }
+    :person => club.amend(club.maya, it => it.name = copy text)
+    :new_household => _ = registrar.send(Server.households.add(text))
+    :household => _ = registrar.send(Server.households.rename(home.id, Edit.of(home.name, text)))
+    :new_team => _ = registrar.send(Server.teams.add(Lineup { name: text }))
+    :team => club.edit_team(club.owls, it => it.name = copy text)
+    :league => {
+      saved = registrar.send(Server.league.settings())
+      _ = registrar.send(Server.league.update(Edit.of(saved, Settings { ..saved, name: text })))
+    }
+  }
+}
+
+test "control characters and blanks alone are refused everywhere, as an empty text is" {
+  play_club(club => {
+    id = club.start_hawks()
+    wait(1m)
+    (since, rows) = (checkpoint(), stored_rows())
+    blanks: List<Name> = ["\u{0}", "\u{0}\u{7f} \n"]
+    for text in blanks {
+      for place in Place.all {
+        expect write_in(place, club, id, text) fails e
+          and e.kind is :invalid
+          and e.message == place.refusal
+      }
+    }
+
+    wait(1h)
+    expect stored_rows() == rows and since.outgoing_calls("MAIL").is_empty()
+  })
+}
+
+test "an emoji alone is accepted everywhere" {
+  play_club(club => {
+    id = club.start_hawks()
+    for place in Place.all {
+      write_in(place, club, id, if place is :household | :team { "\u{0}👍" } else { "👍" })
+    }
+
+    expect texts(club.ana, id).last() == "Cal: 👍"
+  })
+}
+
+test "the page shows the refusal beside the field" with test_tabs {
+  play_club(club => {
+    coach = club.cal.client.open_tab("/conversations/{club.start_hawks()}")
+    coach.paste("Message", "\u{7f}")
+    coach.click("Send")
+    expect coach.texts(css(".field-error")) == [no_message]
+
+    coach.visit("/conversations/new")
+    coach.paste("Subject", "\u{7f}")
+    coach.click(css("input[aria-label=Hawks]"))
+    coach.click(css("input[aria-label=Dana]"))
+    coach.click("Start conversation")
+    expect coach.texts(css(".field-error")) == [no_subject]
+
+    registrar = club.registrar.open_tab("/households")
+    registrar.click("Rename Ana")
+    for (box, next) in [
+      ("New name", "/teams/{club.owls}"),
+      ("Name", "/people/{club.zoe.id}"),
+      ("Name", "/league"),
+      ("League name", "/"),
+    ] {
+      registrar.type(box, "")
+      registrar.paste(box, "\u{7f}")
+      registrar.click("Save")
+      expect registrar.texts(css(".field-error")) == [no_name]
+      registrar.visit(next)
+    }
+  })
+}
