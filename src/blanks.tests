@@ -1,6 +1,7 @@
 // A name, a subject or a message that has nothing in it.
 import calls { Edit }
 import test_tabs { css }
+import unicode
 import server/scenarios { checkpoint, stored_rows, wait }
 import ../share/roster { Name }
 import ./households
@@ -16,6 +17,14 @@ with scenarios
 const no_name = "Enter a name of up to 100 characters."
 const no_subject = "Enter a subject of up to 120 characters."
 const no_message = "Write a message of up to 4,000 characters."
+
+test "a text has content just if a character of it is neither a control nor a blank" {
+  for code in 0..=0xffff {
+    char = Char.of(u32(code)) else continue
+    is_nothing = unicode.category(char).label == "Cc" or "{char}".is_blank()
+    expect has_content("\u{0} {char}\n\u{9f}") != is_nothing
+  }
+}
 
 // Each place where someone writes, and what it says to an empty text.
 table Place     | refusal: Str {

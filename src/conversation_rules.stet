@@ -1,6 +1,7 @@
 // How a change may alter the conversations. rules.stet says each of these in words.
 import server/saved_state { Tx }
 import ./access
+import ./blanks { has_content }
 import ./handover
 import ./roles
 import ./seating
@@ -42,6 +43,19 @@ pub fn only_coaches_mail(before: State, after: State, tx: Tx) -> Bool {
       and stored.owner == id
       and (not pass.read(stored).is_mailed or access.is_coach(before, tx.user_id))
   })
+}
+
+pub fn writing_has_content(before: State, after: State, tx: Tx) -> Bool {
+  after.conversations.all_changes(before.conversations, (_, old_one, new_one) => {
+    (none, some(started)) = (old_one, new_one) else return true
+    has_content(started.subject)
+  })
+    and after.entries.all_changes(before.entries, ((id, _), _, new_entry) => {
+      some(:said(stored)) = new_entry?.deed else return true
+      access.writers_pass(after, tx, id) is some(pass)
+        and stored.owner == id
+        and has_content(pass.read(stored).text)
+    })
 }
 
 pub fn starts_are_open(before: State, after: State, tx: Tx) -> Bool {

@@ -1,4 +1,5 @@
 // How a change may alter the roster. rules.stet says each of these in words.
+import ./blanks { has_content }
 import ./seating
 import ./state { Person, State }
 import ./terms
@@ -30,6 +31,14 @@ pub fn is_impartial(before: State, after: State, user_id: Str) -> Bool {
       none => next.check_expires is none
     }
   })
+}
+
+pub fn names_have_content(before: State, after: State) -> Bool {
+  State { league, households, people, teams, .. } = after
+  (league.name == before.league.name or has_content(league.name))
+    and households.all_new_values(before.households, it => it.name, name => has_content(name))
+    and people.all_new_values(before.people, it => it.name, name => has_content(name))
+    and teams.all_new_values(before.teams, it => it.name, name => has_content(name))
 }
 
 pub fn removed_guardians_are_out(before: State, after: State) -> Bool {

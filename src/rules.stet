@@ -43,6 +43,18 @@ pub State is saved_state.Stored {
     )
     proved require mailed
 
+    written = tx.keeps_rule(
+      "a new subject or message has something in it",
+      conversation_rules.writing_has_content(before, after, tx),
+    )
+    proved require written
+
+    named = tx.keeps_rule(
+      "a new name has something in it",
+      roster_rules.names_have_content(before, after),
+    )
+    proved require named
+
     started = tx.keeps_rule(
       "a coach starts a conversation, and is in it with a second adult",
       conversation_rules.starts_are_open(before, after, tx),

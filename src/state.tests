@@ -230,8 +230,9 @@ fn write(
   owner: Str = "talk",
   second_adult_ids: List<Text> = ["dee"],
   is_mailed: Bool = false,
+  text: MessageText = "Hello",
 ) -> Text? {
-  message = Private(owner, Message { text: "Hello", second_adult_ids, is_mailed })
+  message = Private(owner, Message { text, second_adult_ids, is_mailed })
   record_edit(author_id, :said(message), sample: sample, _ => {})
 }
 
@@ -257,6 +258,22 @@ test "a message names the second adults who were there, and nobody else" {
   // Eve is checked but isn't there, and Gus is there but isn't checked.
   ids: List<Text> = each([], ["eve"], ["dee", "eve"], ["dee", "gus"], ["cal", "dee"])
   expect write("kit", sample: sample, second_adult_ids: ids) == rule
+}
+
+test "a new subject or message has something in it" {
+  rule = "a new subject or message has something in it"
+  expect write("cal", text: "\u{0}") == rule
+  talk = Conversation { ..conversation_of(["cal", "dee"]), subject: "\u{0}" }
+  expect broken_rule("cal", db => db.record(tx_of("cal"), "other", talk, :started)) == rule
+}
+
+test "a new name has something in it" {
+  rule = "a new name has something in it"
+  expect edit_person("reg", "kit", it => it.name = "\u{0}") == rule
+  expect broken_rule("reg", db => db.league.name = "\u{0}") == rule
+  expect broken_rule("reg", db => db.households.put("kit", Household { name: "\u{0}" })) == rule
+  team = Team { name: "\u{0}", coach_ids: [], player_ids: [] }
+  expect broken_rule("reg", db => db.teams.put("team", team)) == rule
 }
 
 test "only a coach's message is sent by email too" {
