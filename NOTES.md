@@ -110,5 +110,6 @@ There are none.
 - An unsent message stays on the device, with when it was begun, until it's sent or discarded or its writer signs out. It can be edited during a pause, but a new one can't be begun.
 - Enter in a box that searches only picks the highlighted match, if there is one. Erasing a search of people shuts its list, so that Enter then picks nobody. A click or an arrow opens it again.
 - A screen shows up to 500 messages and notices, and then turns a page at a time. Someone who is more than 99 of them behind sees "99+" in place of their unread count.
+- A message, a subject or a name that has only control characters and blanks is refused, as an empty one is. One that was saved earlier is still shown, and a record that has such a name can be saved without changing it.
 - A subject has up to 120 characters, and a message up to 4,000.
 - An invitation can be withdrawn unless its person is someone's guardian, is on a team, or is in a conversation or has gone from one. Anyone else who goes is disabled, and what they wrote stays.

@@ -1,5 +1,6 @@
 // Keeps out names, subjects and messages that have nothing in them. Their types can't, since they
-// also have to hold what earlier releases saved.
+// also have to hold what earlier releases saved. Each refusal is worded as its type's is.
+import calls
 
 // Whether it has anything but control characters and blanks.
 pub fn has_content(text: Str) -> Bool {
@@ -10,4 +11,23 @@ pub fn has_content(text: Str) -> Bool {
   }
 
   false
+}
+
+// A record that was saved with such a name can still be edited in other ways.
+pub fn check_name(name: Str, saved: Str? = none, field: Text? = "name") {
+  if name != saved and not has_content(name) {
+    fail calls.invalid("Enter a name of up to 100 characters.", field: field)
+  }
+}
+
+pub fn check_subject(subject: Str) {
+  if not has_content(subject) {
+    fail calls.invalid("Enter a subject of up to 120 characters.", field: "subject")
+  }
+}
+
+pub fn check_message(text: Str) {
+  if not has_content(text) {
+    fail calls.invalid("Write a message of up to 4,000 characters.", field: "text")
+  }
 }

@@ -2,13 +2,19 @@
 import calls { Edit }
 import test_tabs { css }
 import unicode
-import server/scenarios { checkpoint, stored_rows, wait }
+import server/backend
+import server/private_rows { Private }
+import server/scenarios { checkpoint, wait }
 import ../share/roster { Name }
+import ./conversations
 import ./households
 import ./league { Settings }
+import ./main { saved_rows }
 import ./messages { say_by_mail, texts }
 import ./people { Details }
+import ./random_leagues { talk_in, tx_of }
 import ./starting { Plan }
+import ./state { broken_rule, sample_state, Household, Message }
 import ./team_cast { Club, play_club }
 import ./teams { Lineup }
 
@@ -68,7 +74,7 @@ test "control characters and blanks alone are refused everywhere, as an empty te
   play_club(club => {
     id = club.start_hawks()
     wait(1m)
-    (since, rows) = (checkpoint(), stored_rows())
+    (since, rows) = (checkpoint(), saved_rows())
     blanks: List<Name> = ["\u{0}", "\u{0}\u{7f} \n"]
     for text in blanks {
       for place in Place.all {
@@ -79,7 +85,7 @@ test "control characters and blanks alone are refused everywhere, as an empty te
     }
 
     wait(1h)
-    expect stored_rows() == rows and since.outgoing_calls("MAIL").is_empty()
+    expect saved_rows() == rows and since.outgoing_calls("MAIL").is_empty()
   })
 }
 
@@ -94,7 +100,29 @@ test "an emoji alone is accepted everywhere" {
   })
 }
 
-test "the page shows the refusal beside the field" with test_tabs {
+test "what an earlier release saved with nothing in it is still shown, and can be used" {
+  var db = sample_state()
+  _ = db.conversations.update("talk", it => { it.subject = "\u{0}" })
+  _ = db.people.update("dee", it => { it.name = "\u{0}" })
+  db.households.put("dee", Household { name: "\u{0}" })
+  message = Private("talk", Message { text: "\u{0}", second_adult_ids: ["dee"] })
+  db.record(tx_of("cal"), "talk", talk_in(db), :said(message))
+
+  gus = backend.fake_user("gus")
+  expect conversations.summary(gus, db, Moment.epoch(), "talk").subject == "\u{0}"
+  expect messages.timeline(gus, db, "talk", 1).lines[0].content is :message("\u{0}", _, _)
+  expect broken_rule("cal", sample: copy db, (edit it) => {
+    var tx = tx_of("cal")
+    messages.post(edit it, edit tx, "talk", 2, "Hello")
+  }) is none
+
+  check_name("\u{0}", saved: "\u{0}")
+  expect broken_rule("reg", sample: copy db, it => _ =
+      it.people.update("dee", dee => { dee.check_expires = none }))
+    is none
+}
+
+test "the page shows each refusal in its form" with test_tabs {
   play_club(club => {
     coach = club.cal.client.open_tab("/conversations/{club.start_hawks()}")
     coach.paste("Message", "\u{7f}")
@@ -119,7 +147,8 @@ test "the page shows the refusal beside the field" with test_tabs {
       registrar.type(box, "")
       registrar.paste(box, "\u{7f}")
       registrar.click("Save")
-      expect registrar.texts(css(".field-error")) == [no_name]
+      expect registrar.texts(css(if box == "New name" { ".form-error" } else { ".field-error" }))
+        == [no_name]
       registrar.visit(next)
     }
   })

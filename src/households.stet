@@ -4,6 +4,7 @@ import unicode
 import extra/text_order
 import server/backend { Staff, Tx }
 import ../share/roster { Name }
+import ./blanks
 import ./state { Household, State }
 
 pub data ListedHousehold { key id: Text, name: Name }
@@ -17,6 +18,7 @@ export query list(_: Staff, db: State) -> List<ListedHousehold> {
 
 // Returns the new household's id.
 export mutation add(_: Staff, edit db: State, edit tx: Tx, name: Name) -> Text {
+  blanks.check_name(name)
   if id_named(db, name) is not none { fail name_taken() }
   find_or_add(edit db, edit tx, name)
 }
@@ -24,6 +26,7 @@ export mutation add(_: Staff, edit db: State, edit tx: Tx, name: Name) -> Text {
 export mutation rename(_: Staff, edit db: State, id: Text, change: Edit<Name>) -> Name {
   saved = db.households.get(id) else fail calls.not_found("That household has been removed.")
   name = change.over(saved.name)
+  blanks.check_name(name, saved: saved.name, field: none)
   if id_named(db, name) is some(other_id) and other_id != id { fail name_taken() }
   db.households.put(id, Household { name })
   name

@@ -4,6 +4,7 @@ import time
 import tzdata
 import server/backend { Now, Staff }
 import ../share/roster { Name }
+import ./blanks
 import ./state { League, State }
 
 pub data Settings { name: Name, time_zone: Text? }
@@ -21,6 +22,7 @@ export query today(_: Staff, db: State, now: Now) -> time.Date { db.today(now) }
 
 export mutation update(_: Staff, edit db: State, change: Edit<Settings>) -> Settings {
   edited = change.over(Settings(db.league))
+  blanks.check_name(edited.name, saved: db.league.name)
   time_zone = edited.time_zone else ""
   if tzdata.load(time_zone) is none {
     fail calls.invalid("Choose a time zone from the list.", field: "time_zone")

@@ -13,3 +13,8 @@ pub fn play(scene: fn()) {
 
   scenarios.run(main, settings: settings, scene)
 }
+
+// All that the server has saved, apart from the sessions, which note when each was last used.
+pub fn saved_rows() -> List<scenarios.StoredRow> {
+  scenarios.stored_rows().filter(it => not it.table.contains("sessions"))
+}

@@ -6,6 +6,7 @@ import ../share/reading { max_lines }
 import ../share/writing { MessageText }
 import ./access
 import ./access { Pass }
+import ./blanks
 import ./message_mail
 import ./seating
 import ./state { Conversation, Entry, Message, State }
@@ -117,6 +118,7 @@ export mutation post(
   // The rules would hold if every message were refused, so this also says when one isn't.
   claim succeeds
     == ((old db).conversations.row(id) is some(asked)
+      and blanks.has_content(text)
       and terms.is_member(asked, tx.user_id)
       and (not is_mailed or terms.is_coach(old db, tx.user_id))
       and terms.was_supervised(old db, asked, typed_from, (old db).today(tx.now)))
@@ -134,6 +136,7 @@ export mutation post(
   // Its mails are queued once, and only if it's saved and they were asked for.
   claim message_mail.queue.calls.size == if succeeds and is_mailed { 1 } else { 0 }
 
+  blanks.check_message(text)
   conversation = access.conversation_to_write(db, tx.user_id, id)
   if is_mailed { access.check_may_mail(db, tx.user_id, conversation) }
   check_supervised(db, conversation, typed_from, tx.now)

@@ -10,6 +10,7 @@ import server/members
 import server/password_reset
 import ../share/roster { Kind, Name, Standing }
 import ./account_mail
+import ./blanks
 import ./guardian_mail
 import ./households
 import ./lists { without_repeats }
@@ -28,6 +29,9 @@ pub fn add_first_registrar() {
     Role.registrar.rank(),
     (draft, registrar) => {
       if not roles.is_registrar(draft.tx.role) { panic("this change is the new registrar's own") }
+
+      // For the rule about new names.
+      prove blanks.has_content("League office") and blanks.has_content("Registrar")
       household_id = households.find_or_add(edit draft.state, edit draft.tx, "League office")
       person = Person { name: "Registrar", kind: :adult, standing: :active, household_id }
       draft.state.people.insert(registrar.id, person)
@@ -90,6 +94,7 @@ data Invitation { email: Text, details: Details }
 
 Invitation is backend.Change {
   fn save(self, staff: Staff, edit db: State, edit tx: Tx) -> Text {
+    blanks.check_name(@details.name)
     if tx.members.by_name(@email) is not none {
       fail calls.invalid("Someone on the roster already has that address.", field: "email")
     }
@@ -113,6 +118,7 @@ export mutation update(
 ) -> Details {
   saved = db.people.get(id) else fail calls.not_found("They're no longer on the roster.")
   edited = checked_record(db, tx, change.over(Details(saved)), saved.standing)
+  blanks.check_name(edited.name, saved: saved.name)
   if (edited.kind is :player) != (saved.kind is :player) {
     fail calls.invalid("A player can't become an adult, or an adult a player.", field: "kind")
   }

@@ -1,7 +1,8 @@
 // These scenes press Enter in the boxes that search.
 import test_tabs { BrowserTab, css }
-import server/scenarios { checkpoint, stored_rows, wait }
+import server/scenarios { checkpoint, wait }
 import ./inbox
+import ./main { saved_rows }
 import ./people
 import ./team_cast { Club, enroll_checked, play_club }
 
@@ -91,7 +92,7 @@ test "a search doesn't save a record, or invite anyone" {
 // Tabs through a screen, and presses Enter in each box that searches. Returns how many there were.
 fn search_everywhere(tab: BrowserTab) -> Int {
   box = css("input:is([role=combobox], [type=search]):focus")
-  (title, rows) = (tab.title(), stored_rows())
+  (title, rows) = (tab.title(), saved_rows())
   var names = Set<Text>()
   for _ in 0..40 {
     tab.press("tab")
@@ -101,7 +102,7 @@ fn search_everywhere(tab: BrowserTab) -> Int {
       for text in ["a", "", "nobody", tab.value(box)] {
         tab.type(box, text)
         tab.press(key)
-        expect tab.title() == title and stored_rows() == rows
+        expect tab.title() == title and saved_rows() == rows
 
         // A form that's sent may also be refused, or have nothing to change.
         expect tab.count(css(".field-error, .form-error")) == 0 and not tab.is_visible("Saved.")

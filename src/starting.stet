@@ -6,6 +6,7 @@ import server/backend { Now, Tx, User }
 import ../share/writing { Subject }
 import ./access
 import ./announcements
+import ./blanks
 import ./candidates
 import ./candidates { Candidate }
 import ./lists { missing_from, without_repeats }
@@ -124,6 +125,7 @@ export mutation start(edit db: State, edit tx: Tx, plan: Plan) -> Text {
   spec meant_ids = players_meant(old db, plan.player_ids, plan.team_id)
   claim succeeds
     == (terms.is_coach(old db, coach_id)
+      and blanks.has_content(plan.subject)
       and may_be_chosen(old db, coach_id, plan.player_ids, plan.team_id)
       and not meant_ids.is_empty()
       and terms.are_acceptable(
@@ -145,6 +147,7 @@ export mutation start(edit db: State, edit tx: Tx, plan: Plan) -> Text {
       }
   }
 
+  blanks.check_subject(plan.subject)
   access.check_is_coach(db, tx.user_id)
   player_ids = checked_players(db, tx.user_id, plan.player_ids, plan.team_id)
   if player_ids.is_empty() {

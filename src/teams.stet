@@ -5,6 +5,7 @@ import extra/text_order
 import server/backend { Staff, Tx }
 import ../share/roster { Name }
 import ./access
+import ./blanks
 import ./lists { without_repeats }
 import ./state { State, Team }
 import ./team_changes
@@ -92,6 +93,7 @@ fn checked_team(db: State, id: Str, lineup: Lineup) -> Team {
   }
 
   Lineup { name, coach_ids, player_ids } = lineup
+  blanks.check_name(name, saved: db.teams.get(id)?.name)
   if db.teams.find(it => it.name, unicode.name_key(name)) is some((other_id, _))
       and other_id != id {
     fail calls.invalid("A team already has that name.", field: "name")
