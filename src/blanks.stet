@@ -4,6 +4,11 @@ import calls
 
 // Whether it has anything but control characters and blanks.
 pub fn has_content(text: Str) -> Bool {
+  // The rules and the mutations both call this, so only this claim would notice a mistake in it.
+  claim result == any code in utf8_chars(text) {
+    not (code <= 0x1f or 0x7f <= code <= 0x9f or is_blank_char(code))
+  }
+
   for char in text.chars {
     if char is not '\u{0}'..='\u{1f}' | '\u{7f}'..='\u{9f}' and not "{char}".is_blank() {
       return true
