@@ -1,0 +1,1 @@
+.record small { white-space: normal }
