@@ -29,9 +29,6 @@ pub fn add_first_registrar() {
     Role.registrar.rank(),
     (draft, registrar) => {
       if not roles.is_registrar(draft.tx.role) { panic("this change is the new registrar's own") }
-
-      // For the rule about new names.
-      prove blanks.has_content("League office") and blanks.has_content("Registrar")
       household_id = households.find_or_add(edit draft.state, edit draft.tx, "League office")
       person = Person { name: "Registrar", kind: :adult, standing: :active, household_id }
       draft.state.people.insert(registrar.id, person)
