@@ -1,7 +1,9 @@
 # Notes
 
 ## Open questions
-There are none.
+The brief and its tickets leave this open. It says what the app does today.
+
+1. **Should other invisible characters count as nothing too?** The ticket refuses a message, subject or name of only control characters and blanks. One made only of a text direction mark or a soft hyphen also shows as nothing, but is neither, so it's accepted.
 
 ## Rules that always hold
 **Conversations**
