@@ -1,10 +1,5 @@
 # Notes
 
-## Open questions
-The brief and its tickets leave this open. It says what the app does today.
-
-1. **Should other invisible characters count as nothing too?** The ticket refuses a message, subject or name of only control characters and blanks. One made only of a text direction mark or a soft hyphen also shows as nothing, but is neither, so it's accepted.
-
 ## Rules that always hold
 **Conversations**
 - No message is saved unless every coach in the conversation has a second adult in it at that moment. That goes for everyone's messages, and not just the coach's.
@@ -55,63 +50,70 @@ The brief and its tickets leave this open. It says what the app does today.
 | A registrar | Is an adult who also keeps the roster and the teams, invites and disables people, and can take an adult out of a conversation, or allow them back. |
 
 ## Other rules
-- A guardian needs a current check to be the second adult, like anyone else. Without one they can still read, join and write.
-- A coach needs no check to write. The registrar's overview lists the coaches who lack one.
-- If there are two coaches, each needs a second adult, and they can be each other's. So a checked coach covers an unchecked one, but then needs someone else.
-- If the only coach leaves, the conversation pauses, since the adult who stays would be alone with the player.
+**Second adults and checks**
+- A guardian needs a current check to be the second adult, like anyone else, but not to read, join or write. A coach needs none to write either.
+- Two coaches can be each other's second adult. So a checked coach covers an unchecked one, but then needs someone else.
 - A second adult doesn't have to agree. They count from the moment that they're added.
-- If one of two second adults leaves while a message is being typed, it's sent, since the other was there throughout. It's refused if the adult who stayed only came to qualify after any adult had gone, as when the registrar records their check to end a pause.
-- Being disabled, or losing a check, isn't leaving. It can pause the conversation, but if an adult who was already there then qualifies, a message that was being typed is sent.
-- An adult whose check expires or is cleared keeps their place and isn't barred, since most are just renewing.
-- The app takes the page's word for when typing began. Someone who pastes their text in afresh, or calls the server directly, can send what they typed while the adults changed, though never into a paused conversation.
-- There's no quota on how much one person writes or starts, since every writer is a known person whom a registrar can disable.
-- Nobody joins by themselves. Each person, even a young player, needs an email address of their own.
-- A check counts through the day that it expires, in the league's time zone, which is UTC until a registrar chooses one.
-- Members and registrars are warned 30 days before an expiring check would pause a conversation.
-- An expiry date more than ten years after this one is refused as a slip.
-- Guardians are named on a player's record, and needn't live with them. Living with a player doesn't make someone a guardian.
-- No two households have the same name, whatever its case. Only an empty one can be removed.
-- "Guardians who can read it" has only those who can sign in, and a player's own record names any who can't. The overview lists each player who has no guardian who can sign in, unless the player is disabled. A coach can still write to them.
-- A team's name follows the rules for a household's. Anyone may be on several teams, even if they're disabled or haven't signed in yet. Someone on a team can't stop being a coach.
-- Only a team that has no coach, no player and no conversation can be removed.
-- The overview lists the players and coaches who have no team, apart from those who are disabled.
-- A registrar who already coaches a team may put players on it, since registrars are trusted.
-- Moving a player between teams takes two saves. The form names anyone whom the first would take out.
-- Until there's a team, any coach can start a conversation with any player. After that a coach is shown only their own players, though any checked adult can still be the second adult, and older conversations carry on.
-- The form for a new conversation offers the players' guardians, and every other checked adult who can sign in, even one who lives with the coach. Only those who would do alone are marked "Qualifies", and each of the rest says what's lacking.
-- A player who hasn't signed in yet can be picked, but a disabled one can't.
-- A team conversation is started by one of that team's own coaches, with the players that it has at that moment, and is shown under the team's name. It carries on if the team is later emptied.
-- A player who is put on a team reads all that was said before in its conversations, and so do their guardians, even if the player had gone from them. A new coach isn't put in.
-- If the team has any conversations, each new player and each of their guardians gets one mail for the save, even the registrar who saved it. It's dropped if by then they can't sign in, or the player is no longer theirs or on the team.
-- In each conversation, a save's notices are first of the players who go, then of those who enter, and then of the adults who are taken out. So a player who goes isn't told who replaced them.
-- Someone whose player has gone keeps the conversation in their list as it was then, under the name that the team had before that save. With several such players, they read up to the last one's going. An adult who is still in it, or has left it, keeps what that gives them.
-- A player's coming or going doesn't itself refuse anyone else's message that's being typed.
-- Losing a tie is an ordinary taking out, in the name of the registrar who saves the team, who may be taken out too. It covers hand-picked conversations. An adult who had no tie, such as a checked volunteer, stays. The form first names those who would be taken out.
-- An adult who is added can read all that was said before.
-- Everyone who is put in a conversation is mailed, and so are the guardians when one starts. Each such mail says what its sender did at the time, however late it goes. No mail about a conversation goes to someone who hasn't signed in.
-- A coach has a box, "Also send by email", in any conversation that they can write in, even one that they joined as a guardian. It starts unticked, and is unticked after each message that's sent. Until then the tick stays with the text, through a refusal, a pause or a reload.
-- Anyone else's message is refused if it asks to be mailed. If someone stops being a coach while they type, the box goes, and their message is sent as an unticked one.
-- A ticked message is mailed to the conversation's members and its players' guardians, even barred ones, apart from its writer. Someone who has it in their list but can't read the message gets none. The mail has the conversation's subject, the coach's name, the whole text and a link, and says to answer there. It's from the league's address, and shows no other but its reader's.
-- That mail is dropped if, before it can be sent, its reader is disabled or can no longer read the message, as when they leave or are removed as a guardian. It still goes to a player who has since gone from the team, and their guardians. Someone who comes in or is enabled after the message gets none.
-- It's also dropped if its writer is disabled when it would be sent, which is asked at each try, even while the relay is down. Enabling them doesn't bring it back, and the message and its mark stay. It still goes if they've only left or been taken out, or the conversation has paused.
-- A ticked message is marked "Also sent by email" as soon as it's saved, and sending doesn't wait for the mail. If the relay is down, each mail is tried for three days, and is dated when the message was written.
-- If it isn't known whether the relay took a mail, it's handed over again under the same Message-ID, since a rare second copy is better than a family missing it.
-- One registrar is enough to name a guardian or record a check, since many leagues have only one.
-- When a save changes a player's guardians, one mail goes to each person who was a guardian before it and can sign in, even the registrar who saved it. For those who stay, it names the player, the registrar, and everyone added or removed. For one who is removed, it says only that they're no longer recorded as that player's guardian, by the name that the player had before the save. It's dropped if they're disabled before it can be sent.
-- An adult who has left can come back if they're a coach, a guardian or currently checked. Meanwhile their list shows its subject and when it was last active, and they can see who is in it.
-- Saving a record takes each guardian whom it removes out of that player's conversations that they're in or have left, even ones that the player has gone from, unless they're still the guardian of another player who is there now. That goes for a checked adult, a coach and the registrar who is saving. It's an ordinary taking out in that registrar's name, whose notice gives no reason, and it's saved with the record or not at all. The form warns of it beforehand.
-- Adults whom one save takes out go at the same moment. If that pauses the conversation and one of them was a second adult, a message that was being typed is refused.
-- A bar covers one conversation. A removed guardian who has a current check can still be added to the child's others unless their account is disabled, and the form's warning says so.
-- A barred adult can't join or be added, and the refusal says that it takes a registrar. They aren't offered for adding, and a pause never names or counts them as a way to reopen it.
-- Nobody is barred or taken out for a save or a taking out that was made before the app had bars.
-- The registrar's overview shows who is barred from each conversation, each with "Allow back". A registrar can't allow themselves back.
-- Allowing someone back leaves a notice, and doesn't put them in. They can then be added, or join as a guardian, by the usual rules.
+- A check counts through the day that it expires, in the league's time zone, which is UTC until a registrar chooses one. An expiry year more than ten after this one is refused as a slip.
 - Members see why an adult in their conversation doesn't qualify. Its adults also see the name of every checked adult in the league.
-- A pause lists each single step that would reopen it: an adult joins, comes back, is added or gets a check, or a coach who has no second adult leaves it to another coach. If no single step would, it lists the kinds of step. It never suggests enabling or disabling an account, or changing someone's household or kind, even if that's the only single step that would reopen it.
+
+**Starting a conversation**
+- Until there's a team, a coach can pick any player. After that they're shown only their own, and older conversations carry on. A player who hasn't signed in yet can be picked, and so can one who has no guardian, but a disabled one can't.
+- The form offers the players' guardians, and every other checked adult who can sign in, even one who lives with the coach. Only those who would do alone are marked "Qualifies", and each of the rest says what's lacking.
+- A team conversation is started by one of that team's own coaches, and is shown under the team's name. It carries on if the team is later emptied.
+
+**Pauses**
+- A conversation also pauses if it has no coach who can sign in, since the adult who stays would be alone with the player.
+- Members and registrars are warned 30 days before an expiring check would pause a conversation.
+- A pause lists each single step that would reopen it: an adult joins, comes back, is added or gets a check, or a coach who has no second adult leaves it to another coach. If no single step would, it lists the kinds of step. It never suggests enabling or disabling an account, or changing someone's household or kind, even if only that would do.
+
+**Typing**
+- If an adult goes while a message is being typed, it's still sent if another second adult was there throughout. It's refused if the adult who stayed only came to qualify afterwards, as when the registrar records their check to end a pause.
+- Adults whom one save takes out go at the same moment. If that pauses the conversation and one of them was a second adult, a message that was being typed is refused.
+- An adult who is disabled, or whose check expires or is cleared, stays in the conversation and isn't barred. That can pause it, but if an adult who was already there then qualifies, a message that was being typed is sent. Nor does a player's coming or going refuse anyone else's message.
 - A message that's refused stays in the box. Once its writer has been told that the second adult changed, sending it again works, unless another has left since.
-- An unsent message stays on the device, with when it was begun, until it's sent or discarded or its writer signs out. It can be edited during a pause, but a new one can't be begun.
-- Enter in a box that searches only picks the highlighted match, if there is one. Erasing a search of people shuts its list, so that Enter then picks nobody. A click or an arrow opens it again.
+- An unsent message stays on the device, with when it was begun, until it's sent or discarded or its writer signs out. Each tab has its own.
+- During a pause an unsent message can be edited, and an empty box takes no typing. But while one tab has a draft, a second tab can begin another. Neither can be sent until the conversation reopens.
+- The app takes the page's word for when typing began. Someone who pastes their text in afresh, or calls the server directly, can send what they typed while the adults changed, though never into a paused conversation.
+- There's no quota on how much one person writes or starts.
+
+**Reading**
+- An adult who is added, a player who is put on the team, and that player's guardians all read what was said before, even if the player had gone from it.
+- An adult who has left can come back if they're a coach, a guardian or currently checked. Meanwhile their list shows its subject and when it was last active, and they can see who is in it.
+- Someone whose player has gone keeps the conversation in their list as it was then, under the name that the team had before that save. With several such players, they read up to the last one's going. An adult who is still in it, or has left it, keeps what that gives them.
+- "Guardians who can read it" has only those who can sign in, and a player's own record names any who can't.
 - A screen shows up to 500 messages and notices, and then turns a page at a time. Someone who is more than 99 of them behind sees "99+" in place of their unread count.
-- A message, a subject or a name that has only control characters and blanks is refused, as an empty one is. One that was saved earlier is still shown, and a record that has such a name can be saved without changing it.
-- A subject has up to 120 characters, and a message up to 4,000.
-- An invitation can be withdrawn unless its person is someone's guardian, is on a team, or is in a conversation or has gone from one. Anyone else who goes is disabled, and what they wrote stays.
+
+**Taking out, and bars**
+- Removing a guardian from a player's record takes them out of each conversation that the player is in or has gone from, even one that they had left, unless they're the guardian of another player who is there now. That goes for a checked adult and a coach too, and it's saved with the record or not at all.
+- Losing a tie covers hand-picked conversations too. An adult who had no tie, such as a checked volunteer, stays.
+- Either is an ordinary taking out, whose notice gives no reason. It's in the name of the registrar who saves, who may be taken out too. The form first names those whom it would take out.
+- A bar covers one conversation. A removed guardian who has a current check can still be added to the child's others unless their account is disabled, and the form's warning says so.
+- A barred adult who tries to join, or whoever tries to add them, is told that it takes a registrar. They aren't offered for adding, and a pause never names or counts them as a way to reopen it.
+- Allowing someone back leaves a notice, and doesn't put them in. They can then be added, or join as a guardian, by the usual rules. A registrar can't allow themselves back.
+
+**The roster and the teams**
+- Nobody joins by themselves. Each person, even a young player, needs an email address of their own.
+- An invitation can be withdrawn unless its person is someone's guardian, is on a team, or is in a conversation or has gone from one. Anyone else who quits the league is disabled, and what they wrote stays.
+- Guardians are named on a player's record, and needn't live with them. Living with a player doesn't make someone a guardian.
+- No two households have the same name, whatever its case, and nor do two teams. Either can only be removed while it's empty, and a team only if it has no conversation.
+- Anyone may be on several teams, even if they're disabled or haven't signed in yet. Someone on a team can't stop being a coach. A registrar who already coaches a team may put players on it.
+- Moving a player between teams takes two saves. A team's new coach isn't put in its conversations.
+- In each conversation, a save's notices are first of the players who go, then of those who enter, and then of the adults who are taken out. So a player who goes isn't told who replaced them.
+- The overview lists the coaches who have no check, the players and coaches who have no team, and the players who have no guardian who can sign in, apart from any who are disabled. It also shows who is barred from each conversation, each with "Allow back".
+
+**Mail**
+- The four kinds below go only to someone who can sign in when theirs is sent. If the relay is down, each is tried for three days. If it isn't known whether the relay took one, it's handed over again under the same Message-ID, since a rare second copy is better than a family missing it.
+- *A new conversation or an added adult.* Everyone who is put in is mailed, and so are the guardians when one starts. Each mail says what its sender did at the time, however late it goes.
+- *A team's new players.* If the team has any conversations, each new player and each of their guardians gets one mail for the save, even the registrar who saved it. It's dropped if by then the player is no longer theirs or on the team.
+- *A change of guardians.* One mail goes to each earlier guardian who could sign in at the save, even the registrar who saved it. For those who stay, it names the player, the registrar, and everyone added or removed. For one who is removed, it says only that they're no longer recorded as that player's guardian, by the name that the player had before the save.
+- *A ticked message.* It's mailed to the conversation's members and its players' guardians, even barred ones, apart from its writer. The mail has the conversation's subject, the coach's name, the whole text and a link, and says to answer there. It's from the league's address, shows no other but its reader's, and is dated when the message was written.
+- A ticked message's mail is dropped if its reader can no longer read the message, as when they leave or are removed as a guardian. It still goes to a player who has since gone from the team, and their guardians.
+- It's also dropped if its writer is disabled at any try, even while the relay is down. Enabling them doesn't bring it back, and the message and its mark stay. It still goes if they've only left or been taken out, or the conversation has paused.
+- A coach has the checkbox "Also send by email" in any conversation that they can write in, even one that they joined as a guardian. It starts unticked, and is unticked after each message that's sent. Until then the tick stays with the text, through a refusal, a pause or a reload. The message is marked "Also sent by email" as soon as it's saved.
+- Anyone else's message is refused if it asks to be mailed. If someone stops being a coach while they type, the checkbox goes, and their message is sent as an unticked one.
+
+**What a form takes**
+- A name has up to 100 characters, a subject up to 120, and a message up to 4,000.
+- One that has only control characters and blanks is refused, as an empty one is. Other invisible characters, such as a soft hyphen or a direction mark, are accepted. One that was saved earlier is still shown, and a record that has such a name can be saved without changing it.
+- Enter in a box that searches only picks the highlighted match, if there is one. Erasing a search of people shuts its list, so that Enter then picks nobody. A click or an arrow opens it again.
