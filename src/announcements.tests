@@ -1,16 +1,16 @@
 import random
 import server/scenarios { Checkpoint, checkpoint, kill, last_as_reply, set_peer, start, wait }
-import ./account { address_of }
-import ./cast { Actor, enroll, play_league }
-import ./logins { invite_ivy }
-import ./membership { adds, joins, leaves }
-import ./people { Details, amend }
-import ./starting { Plan, start_with }
-import ./state { sample_state }
-import ./team_cast { pick, play_club }
 import ./households
 import ./inbox
 import ./oversight
+import ./people { Details }
+import ./starting { Plan }
+import ./state { sample_state }
+import ./helpers/accounts { Actor, address_of }
+import ./helpers/cast { play_league }
+import ./helpers/registrar { amend, enroll, invite_ivy }
+import ./helpers/talking { adds, joins, leaves, pick, start_with }
+import ./helpers/team_cast { play_club }
 
 with scenarios
 

@@ -1,16 +1,15 @@
 // An adult whom a registrar takes out of a conversation is barred from it.
 import random
 import test_tabs { css }
-import server/scenarios { TestClient, kill, start }
-import ./account { signed_in }
-import ./cast { Actor, Cast, day, play_league }
-import ./membership { adds, joins, leaves }
-import ./messages { is_paused_for, say, texts }
-import ./people { amend }
-import ./starting { start_with }
-import ./oversight
+import server/scenarios { kill, start }
 import ./conversations
 import ./logins
+import ./membership
+import ./oversight
+import ./helpers/accounts { Actor, signed_in }
+import ./helpers/cast { Cast, play_league }
+import ./helpers/registrar { allow_back, amend, day }
+import ./helpers/talking { adds, is_paused_for, joins, leaves, say, start_with, texts }
 
 with scenarios
 
@@ -19,10 +18,6 @@ const joining_refusal = "A registrar took you out, so it takes a registrar to al
 
 fn take_out(cast: Cast, id: Str, adult: Actor) {
   cast.registrar.send(Server.oversight.take_out(id, adult.id))
-}
-
-pub fn allow_back(registrar: TestClient, id: Str, adult: Actor) {
-  registrar.send(Server.oversight.allow_back(id, adult.id))
 }
 
 test "a coach who is taken out isn't offered and can't be added back, even after a restart" {

@@ -10,13 +10,14 @@ import ./conversations
 import ./households
 import ./league { Settings }
 import ./main { saved_rows }
-import ./messages { say_by_mail, texts }
+import ./messages
 import ./people { Details }
-import ./random_leagues { talk_in, tx_of }
 import ./starting { Plan }
-import ./state { broken_rule, sample_state, Household, Message }
-import ./team_cast { Club, play_club }
+import ./state { Household, Message, broken_rule, sample_state }
 import ./teams { Lineup }
+import ./helpers/random_leagues { talk_in, tx_of }
+import ./helpers/talking { say_by_mail, texts }
+import ./helpers/team_cast { Club, play_club }
 
 with scenarios
 

@@ -1,11 +1,11 @@
 import test_tabs { css }
 import server/scenarios { becomes_true, wait }
-import ./cast { Actor, day, play_league }
-import ./membership { adds, joins, leaves }
-import ./messages { is_paused_for, say }
-import ./people { amend }
-import ./starting { start_with }
 import ./logins
+import ./membership
+import ./helpers/accounts { Actor }
+import ./helpers/cast { play_league }
+import ./helpers/registrar { amend, day }
+import ./helpers/talking { adds, is_paused_for, joins, leaves, say, start_with }
 
 with scenarios
 

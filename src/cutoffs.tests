@@ -2,13 +2,14 @@
 import test_tabs { css }
 import server/scenarios { kill, start, wait }
 import server/two_worlds
-import ./cast { Actor }
 import ./conversations { Summary }
 import ./inbox { Listed }
 import ./main { play }
-import ./membership { adds, joins, leaves }
-import ./messages { Timeline, say, texts }
-import ./team_cast { club_without_teams, pick, play_club, with_teams }
+import ./membership
+import ./messages { Timeline }
+import ./helpers/accounts { Actor }
+import ./helpers/talking { adds, joins, leaves, pick, say, texts }
+import ./helpers/team_cast { club_without_teams, play_club, with_teams }
 
 const until_going: List<Text> = [
   "Cal started the conversation.",

@@ -1,9 +1,9 @@
 import server/scenarios { checkpoint, kill, set_peer, start, wait }
-import ./account { signed_in }
 import ./announcements { mail_to }
-import ./cast { Cast, play_league }
-import ./logins { invite_ivy }
-import ./people { amend, the_registrar }
+import ./logins
+import ./helpers/accounts { signed_in }
+import ./helpers/cast { Cast, play_league }
+import ./helpers/registrar { amend, invite_ivy, the_registrar }
 
 with scenarios
 

@@ -1,11 +1,12 @@
 // What a child, a coach and a registrar are told about a guardian who can't sign in.
 import test_tabs { css }
 import server/scenarios { anonymous, checkpoint }
-import ./account { address_of, mailed_code }
+import ./account
 import ./logins
-import ./messages { say }
 import ./reset
-import ./team_cast { Club, play_club }
+import ./helpers/accounts { address_of, mailed_code }
+import ./helpers/talking { say }
+import ./helpers/team_cast { Club, play_club }
 
 with scenarios, test_tabs
 

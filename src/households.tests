@@ -1,7 +1,7 @@
 import test_tabs { css }
 import server/scenarios
-import ./cast { play_league }
 import ./people
+import ./helpers/cast { play_league }
 
 with scenarios
 

@@ -1,13 +1,11 @@
 // These scenes read and write through the page.
 import test_tabs { BrowserTab, css, open_blank_tab }
 import server/scenarios { becomes_true, kill, start, wait }
-import ./account { sign_in_by_form }
-import ./cast { play_league }
-import ./membership { joins, leaves }
-import ./messages { say, say_by_mail, texts }
 import ./oversight
-import ./people { amend }
-import ./starting { start_with }
+import ./helpers/accounts { sign_in_by_form }
+import ./helpers/cast { play_league }
+import ./helpers/registrar { amend }
+import ./helpers/talking { joins, leaves, say, say_by_mail, start_with, texts }
 
 with scenarios, test_tabs
 

@@ -1,10 +1,9 @@
 import test_tabs { css }
 import server/scenarios { wait }
-import ./account { signed_in }
-import ./cast { play_league }
 import ./main { play }
-import ./messages { is_paused_for }
-import ./starting { start_with }
+import ./helpers/accounts { signed_in }
+import ./helpers/cast { play_league }
+import ./helpers/talking { is_paused_for, start_with }
 
 test "the registrar names the league, and its time zone decides the date"
     with scenarios, test_tabs {

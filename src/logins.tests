@@ -1,21 +1,15 @@
 import test_tabs
 import server/scenarios { anonymous, checkpoint }
-import ./account { mailed_code }
-import ./cast { Actor, Cast, adult, play_league, player }
-import ./membership { adds }
-import ./messages { say, texts }
-import ./people { amend, the_registrar }
-import ./starting { start_with }
+import ./account
 import ./households
+import ./people
 import ./reset
+import ./helpers/accounts { Actor, mailed_code }
+import ./helpers/cast { Cast, play_league }
+import ./helpers/registrar { amend, invite_ivy, player, the_registrar }
+import ./helpers/talking { adds, say, start_with, texts }
 
 with scenarios
-
-// Invites Ivy, who is checked but hasn't accepted, and returns her id.
-pub fn invite_ivy(cast: Cast) -> Text {
-  ivy = adult("Ivy Lund", :adult, cast.registrar.send(Server.households.add("Lund")), "2029-01-01")
-  cast.registrar.send(Server.people.invite("ivy@example.com", ivy))
-}
 
 fn standing(cast: Cast, id: Str) -> Standing? {
   cast.registrar.send(Server.people.list()).first_where(it => it.id == id)?.standing

@@ -1,11 +1,10 @@
 // These scenes use the box that sends a message by email too.
 import test_tabs { css }
 import server/scenarios { becomes_true, wait }
-import ./cast { day }
-import ./membership { adds, joins, leaves }
 import ./message_mail { hawks_readers, mailed_after }
-import ./messages { texts }
-import ./team_cast { play_club }
+import ./helpers/registrar { day }
+import ./helpers/talking { adds, joins, leaves, texts }
+import ./helpers/team_cast { play_club }
 
 with scenarios, test_tabs
 

@@ -1,18 +1,11 @@
 import tasks
 import server/scenarios
-import ./cast { Actor, play_league }
-import ./messages { is_paused_for, say, texts }
-import ./people { amend }
-import ./starting { start_with }
+import ./messages
+import ./helpers/cast { play_league }
+import ./helpers/registrar { amend }
+import ./helpers/talking { adds, is_paused_for, joins, leaves, say, start_with, texts }
 
 with scenarios
-
-pub fn leaves(who: Actor, id: Str) { who.client.send(Server.membership.leave(id)) }
-pub fn joins(who: Actor, id: Str) { who.client.send(Server.membership.join(id)) }
-
-pub fn adds(who: Actor, id: Str, adult: Actor) {
-  who.client.send(Server.membership.add(id, adult.id))
-}
 
 test "the second adult leaves, which pauses the conversation until another comes" {
   play_league(cast => {

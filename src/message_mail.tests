@@ -1,15 +1,14 @@
 import tasks
 import server/scenarios { OutgoingCall, checkpoint, kill, set_peer, start, wait }
 import ../share/writing { MessageText }
-import ./account { address_of }
-import ./cast { Actor }
+import ./inbox
 import ./logins
-import ./membership { adds, joins, leaves }
-import ./messages { say, say_by_mail, texts }
+import ./messages
 import ./oversight
 import ./starting { Plan }
-import ./team_cast { play_club }
-import ./inbox
+import ./helpers/accounts { Actor, address_of }
+import ./helpers/talking { adds, joins, leaves, say, say_by_mail, texts }
+import ./helpers/team_cast { play_club }
 
 with scenarios
 

@@ -1,37 +1,15 @@
 import server/scenarios { anonymous, kill, start, wait }
-import ./cast { Actor, day, play_league }
-import ./logins
-import ./membership { adds, joins, leaves }
-import ./people { amend }
-import ./starting { start_with }
 import ./households
+import ./logins
 import ./oversight
+import ./helpers/accounts { Actor }
+import ./helpers/cast { play_league }
+import ./helpers/registrar { amend, day }
+import ./helpers/talking {
+  adds, begin_typing, is_paused_for, joins, leaves, say, say_by_mail, start_with, texts,
+}
 
 with scenarios
-
-// Where a message that's begun now is typed from.
-pub fn begin_typing(who: Actor, id: Str) -> Size {
-  who.client.send(Server.messages.timeline(id, 0)).entry_count
-}
-
-pub fn say(who: Actor, id: Str, text: MessageText, typed_from: Size? = none) {
-  who.client.send(Server.messages.post(id, typed_from else begin_typing(who, id), text))
-}
-
-pub fn say_by_mail(who: Actor, id: Str, text: MessageText) {
-  who.client.send(Server.messages.post(id, begin_typing(who, id), text, is_mailed: true))
-}
-
-pub fn texts(who: Actor, id: Str, count: Size = 100) -> List<Text> {
-  who.client.send(Server.messages.timeline(id, count)).lines.map(line => match line.content {
-    :message(text, _, _) => "{line.author}: {text}"
-    :notice(text) => text
-  })
-}
-
-pub fn is_paused_for(who: Actor, id: Str) -> Bool {
-  say(who, id, "Anyone there?") fails e and e.message.contains("paused")
-}
 
 test "members write, and a guardian reads without joining, whether or not they're checked" {
   play_league(cast => {

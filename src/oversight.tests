@@ -1,11 +1,9 @@
 import test_tabs { css }
 import server/scenarios
-import ./cast { day, play_league }
-import ./logins { invite_ivy }
-import ./membership { joins, leaves }
-import ./messages { is_paused_for, say, texts }
-import ./people { amend }
-import ./starting { start_with }
+import ./logins
+import ./helpers/cast { play_league }
+import ./helpers/registrar { amend, day, invite_ivy }
+import ./helpers/talking { is_paused_for, joins, leaves, say, start_with, texts }
 
 with scenarios
 

@@ -3,8 +3,8 @@ import random
 import server/backend
 import ./membership
 import ./messages
-import ./random_leagues { adult_ids, can_sign_in, random_league, talk_in, today, tx_of }
 import ./starting { Plan }
+import ./helpers/random_leagues { adult_ids, can_sign_in, random_league, talk_in, today, tx_of }
 
 const leagues_per_seed = 5
 

@@ -1,28 +1,10 @@
 import test_tabs { css }
 import server/scenarios { wait }
-import ./cast { Actor, Cast, day, play_league }
 import ./account
+import ./helpers/cast { play_league }
+import ./helpers/registrar { amend, day, record_of, the_registrar }
 
 with scenarios
-
-pub fn record_of(cast: Cast, who: Actor) -> Details {
-  everyone = cast.registrar.send(Server.people.list())
-  copy (everyone.first_where(it => it.id == who.id) else panic("not listed")).details
-}
-
-// Has the registrar edit someone's record.
-pub fn amend(cast: Cast, who: Actor, make_edit: fn(edit Details)) {
-  saved = record_of(cast, who)
-  var edited = copy saved
-  make_edit(edit edited)
-  _ = cast.registrar.send(Server.people.update(who.id, Edit.of(saved, edited)))
-}
-
-pub fn the_registrar(cast: Cast) -> Actor {
-  me = cast.registrar.send(Server.people.list()).first_where(it => it.is_me)
-    else panic("not listed")
-  Actor { id: me.id, client: cast.registrar }
-}
 
 test "only a registrar invites people, and each address only once" {
   play_league(cast => {

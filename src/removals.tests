@@ -5,17 +5,18 @@ import random
 import tasks
 import test_tabs { css }
 import server/scenarios
-import ./account { signed_in }
-import ./bars { allow_back }
-import ./cast { Actor, Cast, day, play_league }
 import ./conversations
 import ./inbox
 import ./logins
-import ./membership { adds, joins, leaves }
-import ./messages { begin_typing, is_paused_for, say, texts }
+import ./membership
 import ./oversight { Overseen }
-import ./people { Details, amend, record_of }
-import ./starting { start_with }
+import ./people { Details }
+import ./helpers/accounts { Actor, signed_in }
+import ./helpers/cast { Cast, play_league }
+import ./helpers/registrar { allow_back, amend, day, record_of }
+import ./helpers/talking {
+  adds, begin_typing, is_paused_for, joins, leaves, say, start_with, texts,
+}
 
 with scenarios
 

@@ -5,14 +5,14 @@ import server/scenarios { anonymous }
 import server/two_worlds
 import ../share/roster { Name }
 import ../share/writing { MessageText, Subject }
-import ./account { address_of, signed_in }
-import ./cast { Actor, Cast, adult, assemble, enroll, player }
 import ./main { play }
-import ./membership { adds, joins, leaves }
-import ./messages { say, texts }
-import ./people { Details, amend }
-import ./starting { Plan, start_with }
+import ./people { Details }
+import ./starting { Plan }
 import ./teams { Lineup }
+import ./helpers/accounts { Actor, address_of, signed_in }
+import ./helpers/cast { Cast, assemble }
+import ./helpers/registrar { adult, amend, enroll, player }
+import ./helpers/talking { adds, joins, leaves, say, start_with, texts }
 
 // This fails if someone can see or change what's another's, or use what's only for registrars. It
 // finds each export by itself.

@@ -4,7 +4,8 @@ import server/scenarios { checkpoint, wait }
 import ./inbox
 import ./main { saved_rows }
 import ./people
-import ./team_cast { Club, enroll_checked, play_club }
+import ./helpers/registrar { enroll_checked }
+import ./helpers/team_cast { Club, play_club }
 
 with scenarios, test_tabs
 

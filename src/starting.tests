@@ -1,24 +1,13 @@
 import test_tabs { css }
 import server/scenarios { wait }
-import ./cast { Actor, Cast, adult, enroll, play_league }
-import ./logins { invite_ivy }
-import ./messages { say }
-import ./people { amend }
-import ./team_cast { enroll_checked, play_club }
 import ./households
+import ./helpers/accounts { Actor }
+import ./helpers/cast { Cast, play_league }
+import ./helpers/registrar { adult, amend, enroll, enroll_checked, invite_ivy }
+import ./helpers/talking { say, start_with }
+import ./helpers/team_cast { play_club }
 
 with scenarios
-
-// Has Cal start a conversation, and returns its id.
-pub fn start_with(
-  cast: Cast,
-  players: [Actor],
-  adults: [Actor],
-  subject: Subject = "Extra practice",
-) -> Text {
-  plan = Plan { subject, player_ids: players.map(it => it.id), adult_ids: adults.map(it => it.id) }
-  cast.cal.client.send(Server.starting.start(plan))
-}
 
 fn offered(cast: Cast, player: Actor) -> List<Text> {
   cast.cal.client.send(Server.starting.second_adults([player.id])).map(it => {

@@ -5,11 +5,11 @@ import test_tabs { css }
 import server/scenarios { wait }
 import ./inbox
 import ./logins
-import ./messages { begin_typing, say, texts }
 import ./oversight
 import ./starting { Plan }
-import ./team_cast { Club, pick, play_club, shown_to, start_for }
 import ./teams { Lineup }
+import ./helpers/talking { begin_typing, pick, say, shown_to, start_for, texts }
+import ./helpers/team_cast { play_club }
 
 with scenarios
 

@@ -1,8 +1,9 @@
 import server/scenarios { checkpoint, kill, set_peer, start, wait }
 import ./announcements { mail_to }
-import ./cast { Actor }
 import ./logins
-import ./team_cast { pick, play_club }
+import ./helpers/accounts { Actor }
+import ./helpers/talking { pick }
+import ./helpers/team_cast { play_club }
 
 with scenarios
 

@@ -2,12 +2,11 @@
 import random
 import server/scenarios
 import ../share/writing { MessageText }
-import ./cast { Actor }
-import ./membership { adds, joins, leaves }
 import ./message_mail { mailed_after }
-import ./messages { say, say_by_mail, texts }
-import ./team_cast { Club, pick, play_club, start_for }
 import ./teams { Lineup }
+import ./helpers/accounts { Actor }
+import ./helpers/talking { adds, joins, leaves, pick, say, say_by_mail, start_for, texts }
+import ./helpers/team_cast { Club, play_club }
 
 // `heard` is how many of its messages had been said when each player was last in it.
 data Talk {

@@ -1,12 +1,12 @@
 import test_tabs { css }
 import server/scenarios { wait }
 import ./logins
-import ./cast { Actor }
 import ./main { play }
-import ./messages { say }
 import ./people
 import ./starting
-import ./team_cast { Club, club_without_teams, pick, play_club, shown_to, with_teams }
+import ./helpers/accounts { Actor }
+import ./helpers/talking { pick, say, shown_to }
+import ./helpers/team_cast { Club, club_without_teams, play_club, with_teams }
 
 with scenarios
 

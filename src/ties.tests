@@ -2,14 +2,12 @@
 import calls { Edit }
 import test_tabs { css }
 import server/scenarios
-import ./bars { allow_back }
-import ./cast { Actor, day }
 import ./conversations
-import ./membership { adds, joins, leaves }
-import ./messages { begin_typing, is_paused_for, say, texts }
-import ./team_cast { Club, club_without_teams, pick, play_club, start_for, with_teams }
 import ./main { play }
 import ./teams { Lineup }
+import ./helpers/registrar { allow_back, day }
+import ./helpers/talking { adds, is_paused_for, joins, leaves, pick, say, start_for, texts }
+import ./helpers/team_cast { club_without_teams, play_club, with_teams }
 
 with scenarios
 

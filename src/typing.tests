@@ -2,10 +2,8 @@
 // by when the page says that he began, so this checks that nothing makes the page forget.
 import test_tabs { css }
 import server/scenarios { wait }
-import ./cast { play_league }
-import ./membership { joins, leaves }
-import ./messages { texts }
-import ./starting { start_with }
+import ./helpers/cast { play_league }
+import ./helpers/talking { joins, leaves, start_with, texts }
 
 type Step = type_more | clear | send | swap_adults | reload | go_back | link_back | reopen_tab
 

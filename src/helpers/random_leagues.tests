@@ -2,9 +2,9 @@
 import random
 import time { Date }
 import server/saved_state { Tx }
-import ../share/roster { Name, Standing }
-import ./cast { day }
-import ./state { Conversation, Person, Seat, State }
+import ../../share/roster { Name, Standing }
+import ../state { Conversation, Person, Seat, State }
+import ./registrar { day }
 
 pub const adult_ids: List<Text> = ["ann", "bo", "cy", "di", "ed", "flo"]
 

@@ -1,16 +1,16 @@
 // The league that the scenes about teams are played in. Every adult has a household of their own.
 import calls { Edit }
 import server/scenarios { TestClient }
-import ../share/roster { Kind, Name }
-import ./account { signed_in }
-import ./cast { Actor, day, enroll, player }
-import ./households
-import ./logins
-import ./main { play }
-import ./oversight { Overseen }
-import ./people { Details }
-import ./starting { Plan }
-import ./teams { Lineup }
+import ../../share/roster { Kind, Name }
+import ../households
+import ../logins
+import ../main { play }
+import ../oversight { Overseen }
+import ../people { Details }
+import ../teams { Lineup }
+import ./accounts { Actor, signed_in }
+import ./registrar { enroll, enroll_checked, player }
+import ./talking { start_for }
 
 pub data Club {
   registrar: TestClient,
@@ -63,11 +63,6 @@ pub fn with_teams(club: Club) -> Club {
   }
 }
 
-pub fn enroll_checked(registrar: TestClient, name: Name, kind: Kind) -> Actor {
-  household_id = registrar.send(Server.households.add(name))
-  enroll(registrar, Details { name, kind, household_id, check_expires: day("2029-01-01") })
-}
-
 fn enroll_family(registrar: TestClient, child: Name, parent: Name) -> (Actor, Actor) {
   household_id = registrar.send(Server.households.add(parent))
   guardian = enroll(registrar, Details { name: parent, kind: :adult, household_id })
@@ -115,26 +110,6 @@ pub fn Club.put_on(self, team_id: Str, who: Actor) {
 
 pub fn Club.take_off(self, team_id: Str, who: Actor) {
   @edit_team(team_id, it => it.player_ids.retain(id => id != who.id))
-}
-
-// Has a coach start a hand-picked conversation, and returns its id.
-pub fn pick(coach: Actor, players: [Actor], second_adult: Actor) -> Text {
-  player_ids = players.map(it => it.id)
-  coach.client.send(Server.starting.start(Plan {
-    subject: "Boots",
-    player_ids,
-    adult_ids: [second_adult.id],
-  }))
-}
-
-pub fn shown_to(coach: Actor) -> List<Text> {
-  coach.client.send(Server.starting.players()).map(it => it.name)
-}
-
-// Has a coach start a conversation with a whole team, and returns its id.
-pub fn start_for(coach: Actor, team_id: Text, second_adult: Actor) -> Text {
-  plan = Plan { subject: "Saturday", player_ids: [], adult_ids: [second_adult.id], team_id }
-  coach.client.send(Server.starting.start(plan))
 }
 
 pub fn Club.start_hawks(self) -> Text { start_for(@cal, @hawks, @dana) }

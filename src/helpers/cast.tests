@@ -1,15 +1,10 @@
 // The league that most scenes are played in. It's chosen so that each adult is a different case.
-import time
-import server/scenarios { TestClient, anonymous, checkpoint }
-import ../share/roster { Kind, Name }
-import ./account { address_of, mailed_code, signed_in }
-import ./main { play }
-import ./households
-import ./people { Details }
-import ./reset
-
-// Someone in a scene, who is signed in.
-pub data Actor { id: Text, client: TestClient }
+import server/scenarios { TestClient }
+import ../households
+import ../main { play }
+import ../people { Details }
+import ./accounts { Actor, signed_in }
+import ./registrar { adult, enroll, player }
 
 pub data Cast {
   registrar: TestClient,
@@ -47,22 +42,4 @@ pub fn assemble() -> Cast {
     ngozi,
     ben,
   }
-}
-
-pub fn adult(name: Name, kind: Kind, household_id: Str, check_expires: Str) -> Details {
-  Details { name, kind, household_id: Text(household_id), check_expires: day(check_expires) }
-}
-
-pub fn player(name: Name, household_id: Str, guardian_ids: List<Text>) -> Details {
-  Details { name, kind: :player, household_id: Text(household_id), guardian_ids }
-}
-
-pub fn day(text: Str) -> time.Date { time.Date.parse(text) else panic("not a date") }
-
-// Has the registrar invite someone, who accepts.
-pub fn enroll(registrar: TestClient, details: Details) -> Actor {
-  since = checkpoint()
-  id = registrar.send(Server.people.invite(address_of(details.name), details))
-  anonymous().send(Server.reset.set_password(mailed_code(details.name, since), "a-password"))
-  Actor { id, client: signed_in(details.name) }
 }
