@@ -2,13 +2,12 @@ import random
 import server/scenarios { Checkpoint, checkpoint, kill, last_as_reply, set_peer, start, wait }
 import ./households
 import ./inbox
-import ./oversight
 import ./people { Details }
 import ./starting { Plan }
 import ./state { sample_state }
 import ./helpers/accounts { Actor, address_of }
 import ./helpers/cast { play_league }
-import ./helpers/registrar { amend, enroll, invite_ivy }
+import ./helpers/registrar { allow_back, amend, enroll, invite_sam, take_out }
 import ./helpers/talking { adds, joins, leaves, pick, start_with }
 import ./helpers/team_cast { play_club }
 
@@ -23,8 +22,8 @@ pub fn mail_to(name: Str, since: Checkpoint) -> List<Text> {
 
 test "a new conversation is announced to its members and guardians, without its subject" {
   play_league(cast => {
-    ivy = invite_ivy(cast)
-    amend(cast, cast.maya, it => it.guardian_ids.push(ivy))
+    sam = invite_sam(cast.registrar, :adult, is_checked: true)
+    amend(cast.registrar, cast.maya, it => it.guardian_ids.push(sam))
     wait(1m)
     since = checkpoint()
     id = start_with(cast, [cast.maya], [cast.ngozi], subject: "Stage fright")
@@ -40,7 +39,7 @@ test "a new conversation is announced to its members and guardians, without its 
       "",
       link,
     ]
-    for name in ["Cal", "Dana", "Ivy", "Registrar"] { expect mail_to(name, since).is_empty() }
+    for name in ["Cal", "Dana", "Sam", "Registrar"] { expect mail_to(name, since).is_empty() }
 
     adds(cast.ngozi, id, cast.dana)
     wait(1m)
@@ -61,7 +60,7 @@ test "a late mail says what its sender did, though its reader has since joined o
   play_club(club => {
     household_id = club.registrar.send(Server.households.add("Ben"))
     ben = enroll(club.registrar, Details { name: "Ben", kind: :adult, household_id })
-    club.amend(club.maya, it => it.guardian_ids.push(ben.id))
+    amend(club.registrar, club.maya, it => it.guardian_ids.push(ben.id))
     wait(1m)
     since = checkpoint()
     set_peer("smtp", :down)
@@ -86,7 +85,7 @@ test "whatever happens while the relay is down, each mail says what was done at 
   set_time_limit(5m)
   play_club(club => {
     var rng = random.new(seed)
-    club.amend(club.maya, it => it.guardian_ids.push(club.eli.id))
+    amend(club.registrar, club.maya, it => it.guardian_ids.push(club.eli.id))
     adults: List<(Text, Actor)> = [("Ana", club.ana), ("Gus", club.gus), ("Eli", club.eli)]
     chosen_ids = adults.filter(_ => rng.below(2) == 0).map(it => it.1.id)
     wait(1m)
@@ -110,8 +109,8 @@ test "whatever happens while the relay is down, each mail says what was done at 
         match rng.below(10) {
           0 | 1 => joins(who, id)
           2 | 3 => leaves(who, id)
-          4 => club.registrar.send(Server.oversight.take_out(id, who.id))
-          5 => club.registrar.send(Server.oversight.allow_back(id, who.id))
+          4 => take_out(club.registrar, id, who)
+          5 => allow_back(club.registrar, id, who)
           6 => club.take_off(club.hawks, club.leo)
           else => {
             adds(club.dana, id, who)

@@ -6,9 +6,9 @@ import ./conversations
 import ./logins
 import ./membership
 import ./oversight
-import ./helpers/accounts { Actor, signed_in }
-import ./helpers/cast { Cast, play_league }
-import ./helpers/registrar { allow_back, amend, day }
+import ./helpers/accounts { signed_in }
+import ./helpers/cast { play_league }
+import ./helpers/registrar { allow_back, amend, day, take_out }
 import ./helpers/talking { adds, is_paused_for, joins, leaves, say, start_with, texts }
 
 with scenarios
@@ -16,15 +16,11 @@ with scenarios
 const adding_refusal = "A registrar took them out, so it takes a registrar to allow them back."
 const joining_refusal = "A registrar took you out, so it takes a registrar to allow you back."
 
-fn take_out(cast: Cast, id: Str, adult: Actor) {
-  cast.registrar.send(Server.oversight.take_out(id, adult.id))
-}
-
 test "a coach who is taken out isn't offered and can't be added back, even after a restart" {
   play_league(cast => {
     id = start_with(cast, [cast.maya], [cast.dana])
     if each(false, true) { leaves(cast.cal, id) }
-    take_out(cast, id, cast.cal)
+    take_out(cast.registrar, id, cast.cal)
     if each(false, true) {
       kill()
       start([])
@@ -44,15 +40,15 @@ test "a guardian who is taken out reads it all, but no change to the roster lets
     id = start_with(cast, [cast.maya], [cast.dana])
     say(cast.maya, id, "Before")
     joins(cast.ben, id)
-    take_out(cast, id, cast.ben)
+    take_out(cast.registrar, id, cast.ben)
     say(cast.cal, id, "After")
     match each(0..4) {
       0 => {}
-      1 => amend(cast, cast.ben, it => it.check_expires = day("2029-01-01"))
-      2 => amend(cast, cast.ben, it => it.kind = :coach)
+      1 => amend(cast.registrar, cast.ben, it => it.check_expires = day("2029-01-01"))
+      2 => amend(cast.registrar, cast.ben, it => it.kind = :coach)
       else => {
-        amend(cast, cast.maya, it => it.guardian_ids = [cast.ngozi.id])
-        amend(cast, cast.maya, it => it.guardian_ids.push(cast.ben.id))
+        amend(cast.registrar, cast.maya, it => it.guardian_ids = [cast.ngozi.id])
+        amend(cast.registrar, cast.maya, it => it.guardian_ids.push(cast.ben.id))
       }
     }
 
@@ -75,7 +71,7 @@ test "a guardian who is taken out reads it all, but no change to the roster lets
 test "a registrar allows a coach back, which leaves a notice and doesn't put him in" {
   play_league(cast => {
     id = start_with(cast, [cast.maya], [cast.dana])
-    take_out(cast, id, cast.cal)
+    take_out(cast.registrar, id, cast.cal)
     for who in [cast.dana, cast.cal] {
       expect allow_back(who.client, id, cast.cal) fails e and e.kind is :forbidden
     }
@@ -97,7 +93,7 @@ test "a barred registrar needs another to allow them back" {
   play_league(cast => {
     id = start_with(cast, [cast.maya], [cast.dana])
     cast.registrar.send(Server.logins.set_role(cast.dana.id, :registrar))
-    take_out(cast, id, cast.dana)
+    take_out(cast.registrar, id, cast.dana)
     expect allow_back(signed_in("Dana"), id, cast.dana) fails e
       and e.message == "Another registrar has to allow you back."
   })
@@ -106,7 +102,7 @@ test "a barred registrar needs another to allow them back" {
 test "a pause doesn't name or count a barred adult, who isn't offered Join" with test_tabs {
   play_league(cast => {
     id = start_with(cast, [cast.maya], [cast.ngozi, cast.eli])
-    for adult in [cast.ngozi, cast.eli] { take_out(cast, id, adult) }
+    for adult in [cast.ngozi, cast.eli] { take_out(cast.registrar, id, adult) }
     tab = cast.ngozi.client.open_tab("/conversations/{id}")
 
     // That one is Dana.
@@ -132,14 +128,14 @@ test "whatever anyone does, an adult who is taken out stays out until allowed ba
           0 => leaves(adult, id)
           1 | 2 => joins(adult, id)
           3 | 4 => adds(other, id, adult)
-          5 => amend(cast, adult, it => it.check_expires = day("2029-01-01"))
-          6 => amend(cast, cast.leo, it => it.guardian_ids.push(adult.id))
+          5 => amend(cast.registrar, adult, it => it.check_expires = day("2029-01-01"))
+          6 => amend(cast.registrar, cast.leo, it => it.guardian_ids.push(adult.id))
           7 => {
             allow_back(cast.registrar, id, adult)
             expect taken_out.swap_remove(adult.id)
           }
           else => {
-            take_out(cast, id, adult)
+            take_out(cast.registrar, id, adult)
             taken_out.add(adult.id)
           }
         }

@@ -16,6 +16,7 @@ import ./starting { Plan }
 import ./state { Household, Message, broken_rule, sample_state }
 import ./teams { Lineup }
 import ./helpers/random_leagues { talk_in, tx_of }
+import ./helpers/registrar { amend }
 import ./helpers/talking { say_by_mail, texts }
 import ./helpers/team_cast { Club, play_club }
 
@@ -59,7 +60,7 @@ fn write_in(place: Place, club: Club, id: Str, text: Name) {
       details = Details { name: text, household_id: home.id }
       _ = registrar.send(Server.people.invite("sam@example.com", details))
     }
-    :person => club.amend(club.maya, it => it.name = copy text)
+    :person => amend(club.registrar, club.maya, it => it.name = copy text)
     :new_household => _ = registrar.send(Server.households.add(text))
     :household => _ = registrar.send(Server.households.rename(home.id, Edit.of(home.name, text)))
     :new_team => _ = registrar.send(Server.teams.add(Lineup { name: text }))

@@ -32,7 +32,7 @@ test "a pause names each way to reopen the conversation, and each of them works"
     match each(0..4) {
       0 => joins(cast.ngozi, id)
       1 => joins(cast.dana, id)
-      2 => amend(cast, cast.ben, it => it.check_expires = day("2027-03-01"))
+      2 => amend(cast.registrar, cast.ben, it => it.check_expires = day("2027-03-01"))
       else => adds(cast.cal, id, cast.eli)
     }
 
@@ -157,7 +157,7 @@ test "a coach who has no second adult is told that leaving would reopen it for t
     with test_tabs {
   play_league(cast => {
     id = start_with(cast, [cast.maya, cast.leo], [cast.eli, cast.rosa])
-    amend(cast, cast.eli, it => it.check_expires = none)
+    amend(cast.registrar, cast.eli, it => it.check_expires = none)
 
     // Rosa is Eli's second adult, but lives with Cal.
     expect remedies(cast.maya, id)
@@ -172,7 +172,7 @@ test "a coach who has no second adult is told that leaving would reopen it for t
 test "when it takes two adults coming back to reopen it, the pause says that they can"
     with test_tabs {
   play_league(cast => {
-    amend(cast, cast.maya, it => it.guardian_ids = [])
+    amend(cast.registrar, cast.maya, it => it.guardian_ids = [])
     id = start_with(cast, [cast.maya], [cast.dana])
     for adult in [cast.dana, cast.cal] { leaves(adult, id) }
     tab = cast.maya.client.open_tab("/conversations/{id}")

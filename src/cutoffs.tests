@@ -8,6 +8,7 @@ import ./main { play }
 import ./membership
 import ./messages { Timeline }
 import ./helpers/accounts { Actor }
+import ./helpers/registrar { amend, barred_from, members_of }
 import ./helpers/talking { adds, joins, leaves, pick, say, texts }
 import ./helpers/team_cast { club_without_teams, play_club, with_teams }
 
@@ -108,7 +109,7 @@ test "no route tells them what has happened since" with scenarios {
 
 test "a guardian reads up to the last of their children's goings" with scenarios {
   play_club(club => {
-    club.amend(club.maya, it => it.guardian_ids.push(club.gus.id))
+    amend(club.registrar, club.maya, it => it.guardian_ids.push(club.gus.id))
     id = club.start_hawks()
     club.put_on(club.hawks, club.zoe)
     (first, second) = each((club.maya, club.leo), (club.leo, club.maya))
@@ -144,7 +145,7 @@ test "an adult who left, and whose child has gone, still reads only up to the go
     id = club.start_hawks()
     say(club.cal, id, "before")
     club.take_off(club.hawks, club.maya)
-    club.amend(club.maya, it => it.guardian_ids.push(club.dana.id))
+    amend(club.registrar, club.maya, it => it.guardian_ids.push(club.dana.id))
     say(club.cal, id, "after")
     club.dana.client.send(Server.inbox.mark_seen(id, 4))
     leaves(club.dana, id)
@@ -162,7 +163,7 @@ test "an adult who left, and whose child has gone, still reads only up to the go
 test "a removed guardian loses a conversation that she has gone from, and a new one reads to her going"
     with scenarios {
   play_club(club => {
-    club.amend(club.maya, it => it.guardian_ids.push(club.gus.id))
+    amend(club.registrar, club.maya, it => it.guardian_ids.push(club.gus.id))
     id = club.start_hawks()
     joins(club.gus, id)
     picked = [
@@ -172,7 +173,7 @@ test "a removed guardian loses a conversation that she has gone from, and a new 
     club.take_off(club.hawks, club.maya)
     say(club.cal, id, "after")
     expect club.ana.client.send(Server.inbox.list()).size == 3
-    club.amend(club.maya, it => it.guardian_ids = [club.gus.id, club.ivy.id])
+    amend(club.registrar, club.maya, it => it.guardian_ids = [club.gus.id, club.ivy.id])
 
     expect club.ana.client.send(Server.inbox.list()).is_empty()
     for lost in [id, picked[0], picked[1]] {
@@ -188,26 +189,27 @@ test "a removed guardian who is in it is taken out, unless another child of thei
   play_club(club => {
     id = club.start_hawks()
     club.take_off(club.hawks, club.maya)
-    club.amend(club.maya, it => it.guardian_ids += [club.dana.id, club.gus.id])
+    amend(club.registrar, club.maya, it => it.guardian_ids += [club.dana.id, club.gus.id])
     joins(club.gus, id)
 
     // Dana may do it herself, as a registrar.
     desk = if each(false, true) { club.kept_by(club.dana) } else { club }
-    desk.amend(club.maya, it => it.guardian_ids = [])
-    expect club.barred_from(id) == ["Dana"] and club.members_of(id) == ["Cal", "Gus", "Leo"]
+    amend(desk.registrar, club.maya, it => it.guardian_ids = [])
+    expect barred_from(club.registrar, id) == ["Dana"]
+      and members_of(club.registrar, id) == ["Cal", "Gus", "Leo"]
     expect texts(club.dana, id) fails e and e.kind is :not_found
   })
 }
 
 test "a child who has gone doesn't keep a guardian in who loses their other child" with scenarios {
   play_club(club => {
-    club.amend(club.maya, it => it.guardian_ids.push(club.gus.id))
+    amend(club.registrar, club.maya, it => it.guardian_ids.push(club.gus.id))
     id = club.start_hawks()
     say(club.cal, id, "before")
     club.take_off(club.hawks, club.maya)
     joins(club.gus, id)
-    club.amend(club.leo, it => it.guardian_ids = [])
-    expect club.barred_from(id) == ["Gus"] and texts(club.gus, id) == until_going
+    amend(club.registrar, club.leo, it => it.guardian_ids = [])
+    expect barred_from(club.registrar, id) == ["Gus"] and texts(club.gus, id) == until_going
   })
 }
 

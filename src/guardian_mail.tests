@@ -2,8 +2,8 @@ import server/scenarios { checkpoint, kill, set_peer, start, wait }
 import ./announcements { mail_to }
 import ./logins
 import ./helpers/accounts { signed_in }
-import ./helpers/cast { Cast, play_league }
-import ./helpers/registrar { amend, invite_ivy, the_registrar }
+import ./helpers/cast { play_league }
+import ./helpers/registrar { amend, invite_sam, the_registrar }
 
 with scenarios
 
@@ -16,7 +16,7 @@ fn mailed_after(change: fn()) -> Map<Text, List<Text>> {
   since = checkpoint()
   change()
   wait(1m)
-  names = ["Registrar", "Cal", "Rosa", "Leo", "Maya", "Ngozi", "Ben", "Dana", "Eli", "Ivy"]
+  names = ["Registrar", "Cal", "Rosa", "Leo", "Maya", "Ngozi", "Ben", "Dana", "Eli", "Sam"]
   Map.of(
     names.filter(it => not mail_to(it, since).is_empty()),
     it => (Text(it), mail_to(it, since)),
@@ -25,11 +25,11 @@ fn mailed_after(change: fn()) -> Map<Text, List<Text>> {
 
 test "guardians who stay are told who came and went, and one who goes only that they've gone" {
   play_league(cast => {
-    ivy = invite_ivy(cast)
-    amend(cast, cast.maya, it => it.guardian_ids.push(ivy))
-    mails = mailed_after(() => amend(cast, cast.maya, it => it.guardian_ids = [
+    sam = invite_sam(cast.registrar, :adult, is_checked: true)
+    amend(cast.registrar, cast.maya, it => it.guardian_ids.push(sam))
+    mails = mailed_after(() => amend(cast.registrar, cast.maya, it => it.guardian_ids = [
       cast.ngozi.id,
-      ivy,
+      sam,
       cast.dana.id,
     ]))
 
@@ -41,11 +41,15 @@ test "guardians who stay are told who came and went, and one who goes only that 
 
 test "a save that leaves the guardians as they were mails nobody, and nor does a refusal" {
   play_league(cast => {
-    me = the_registrar(cast)
+    me = the_registrar(cast.registrar)
     mails = mailed_after(() => {
-      amend(cast, cast.maya, it => it.name = "Maya O")
-      amend(cast, cast.maya, it => it.guardian_ids = [cast.ben.id, cast.ngozi.id, cast.ben.id])
-      expect amend(cast, cast.maya, it => it.guardian_ids = [me.id]) fails e
+      amend(cast.registrar, cast.maya, it => it.name = "Maya O")
+      amend(cast.registrar, cast.maya, it => it.guardian_ids = [
+        cast.ben.id,
+        cast.ngozi.id,
+        cast.ben.id,
+      ])
+      expect amend(cast.registrar, cast.maya, it => it.guardian_ids = [me.id]) fails e
         and e.kind is :forbidden
     })
 
@@ -57,7 +61,7 @@ test "a disabled guardian isn't mailed, and everyone who is added is named" {
   play_league(cast => {
     cast.registrar.send(Server.logins.set_disabled(cast.ben.id, true))
     mails = mailed_after(
-      () => amend(cast, cast.maya, it => it.guardian_ids += [cast.dana.id, cast.eli.id])
+      () => amend(cast.registrar, cast.maya, it => it.guardian_ids += [cast.dana.id, cast.eli.id])
     )
 
     expect mails.keys() == ["Ngozi"]
@@ -68,12 +72,10 @@ test "a disabled guardian isn't mailed, and everyone who is added is named" {
 test "a registrar who removes himself is mailed too, and isn't told the player's new name" {
   play_league(cast => {
     cast.registrar.send(Server.logins.set_role(cast.ben.id, :registrar))
-    mails = mailed_after(
-      () => amend(Cast { ..cast, registrar: signed_in("Ben") }, cast.maya, it => {
-        it.name = "Maya Lund"
-        it.guardian_ids = [cast.ngozi.id]
-      })
-    )
+    mails = mailed_after(() => amend(signed_in("Ben"), cast.maya, it => {
+      it.name = "Maya Lund"
+      it.guardian_ids = [cast.ngozi.id]
+    }))
 
     expect mails.keys() == ["Ngozi", "Ben"] and mails["Ben"] == [farewell_line]
     expect mails["Ngozi"] == [
@@ -86,13 +88,13 @@ test "a registrar who removes himself is mailed too, and isn't told the player's
 
 test "the family is told of a guardian who has come and gone before any mail could be sent" {
   play_league(cast => {
-    ivy = invite_ivy(cast)
+    sam = invite_sam(cast.registrar, :adult, is_checked: true)
     wait(1m)
     since = checkpoint()
     set_peer("smtp", :down)
-    amend(cast, cast.maya, it => it.guardian_ids.push(ivy))
-    amend(cast, cast.maya, it => it.guardian_ids.retain(id => id != ivy))
-    cast.registrar.send(Server.logins.withdraw(ivy))
+    amend(cast.registrar, cast.maya, it => it.guardian_ids.push(sam))
+    amend(cast.registrar, cast.maya, it => it.guardian_ids.retain(id => id != sam))
+    cast.registrar.send(Server.logins.withdraw(sam))
     cast.registrar.send(Server.logins.set_disabled(cast.ben.id, true))
     kill()
     start([])
@@ -100,8 +102,7 @@ test "the family is told of a guardian who has come and gone before any mail cou
     wait(1h)
 
     mails = since.outgoing_calls("MAIL ngozi@example.com")
-    expect mails.map(it => Text(it.body.lines()[2])).sorted()
-      == ["Added: Ivy Lund", "Removed: Ivy Lund"]
+    expect mails.map(it => Text(it.body.lines()[2])).sorted() == ["Added: Sam", "Removed: Sam"]
     expect mail_to("Ben", since).is_empty()
   })
 }

@@ -5,6 +5,7 @@ import ./account
 import ./logins
 import ./reset
 import ./helpers/accounts { address_of, mailed_code }
+import ./helpers/registrar { amend, invite_sam }
 import ./helpers/talking { say }
 import ./helpers/team_cast { Club, play_club }
 
@@ -23,9 +24,9 @@ test "a guardian only counts as reading from when they accept until they're disa
   play_club(club => {
     id = club.start_hawks()
     since = checkpoint()
-    sam_id = club.invite_sam(:adult)
-    club.amend(club.leo, it => it.guardian_ids = [sam_id])
-    club.amend(club.maya, it => it.guardian_ids.push(sam_id))
+    sam_id = invite_sam(club.registrar, :adult)
+    amend(club.registrar, club.leo, it => it.guardian_ids = [sam_id])
+    amend(club.registrar, club.maya, it => it.guardian_ids.push(sam_id))
     expect readers_shown(club, id) == ["Ana"] and players_listed(club) == ["Leo"]
     expect club.registrar.open_tab("/overview").texts(css(".unguarded h2"))
       == ["Players with no guardian who can sign in"]
@@ -45,8 +46,8 @@ test "every screen counts on a guardian just if they can really sign in" {
   set_time_limit(2m)
   play_club(club => {
     since = checkpoint()
-    sam_id = club.invite_sam(:adult)
-    club.amend(club.maya, it => it.guardian_ids = [sam_id])
+    sam_id = invite_sam(club.registrar, :adult)
+    amend(club.registrar, club.maya, it => it.guardian_ids = [sam_id])
     club.take_off(club.hawks, club.leo)
     id = club.start_hawks()
     if each(false, true) {

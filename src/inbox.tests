@@ -1,10 +1,9 @@
 // These scenes read and write through the page.
 import test_tabs { BrowserTab, css, open_blank_tab }
 import server/scenarios { becomes_true, kill, start, wait }
-import ./oversight
 import ./helpers/accounts { sign_in_by_form }
 import ./helpers/cast { play_league }
-import ./helpers/registrar { amend }
+import ./helpers/registrar { amend, take_out }
 import ./helpers/talking { joins, leaves, say, say_by_mail, start_with, texts }
 
 with scenarios, test_tabs
@@ -73,7 +72,8 @@ test "a message that asked to be mailed is marked for every reader, also after a
 
 test "a second adult is named as present even if the writer has the same name" {
   play_league(cast => {
-    amend(cast, cast.maya, it => it.name = "Ngozi Okafor")  // She's named after her mother.
+    // She's named after her mother.
+    amend(cast.registrar, cast.maya, it => it.name = "Ngozi Okafor")
     id = start_with(cast, [cast.maya], [cast.ngozi])
     say(cast.maya, id, "From the player")
     say(cast.ngozi, id, "From her mother")
@@ -244,11 +244,7 @@ test "an adult who leaves or is taken out can still copy what they were typing" 
     id = start_with(cast, [cast.maya], [cast.dana])
     tab = cast.dana.client.open_tab("/conversations/{id}")
     tab.type("Message", "Bring water")
-    if each(true, false) {
-      leaves(cast.dana, id)
-    } else {
-      cast.registrar.send(Server.oversight.take_out(id, cast.dana.id))
-    }
+    if each(true, false) { leaves(cast.dana, id) } else { take_out(cast.registrar, id, cast.dana) }
 
     wait(4s)
     expect not tab.is_visible("Send") and tab.has_text(css("main"), "Bring water")

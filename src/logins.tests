@@ -6,7 +6,7 @@ import ./people
 import ./reset
 import ./helpers/accounts { Actor, mailed_code }
 import ./helpers/cast { Cast, play_league }
-import ./helpers/registrar { amend, invite_ivy, player, the_registrar }
+import ./helpers/registrar { amend, invite_sam, player, the_registrar }
 import ./helpers/talking { adds, say, start_with, texts }
 
 with scenarios
@@ -33,13 +33,13 @@ test "the registrar promotes someone, demotes them, and disables them" with test
 
 test "a player can't be a registrar, and a registrar can disable another but not themselves" {
   play_league(cast => {
-    for id in [cast.maya.id, invite_ivy(cast)] {
+    for id in [cast.maya.id, invite_sam(cast.registrar, :adult, is_checked: true)] {
       expect cast.registrar.send(Server.logins.set_role(id, :registrar)) fails e
         and e.message == "Only an adult who can sign in can be a registrar."
     }
 
     cast.registrar.send(Server.logins.set_role(cast.dana.id, :registrar))
-    cast.dana.client.send(Server.logins.set_disabled(the_registrar(cast).id, true))
+    cast.dana.client.send(Server.logins.set_disabled(the_registrar(cast.registrar).id, true))
     expect cast.registrar.send(Server.people.list()) fails e and e.kind is :signed_out
     expect cast.dana.client.send(Server.logins.set_disabled(cast.dana.id, true)) fails e
       and e.kind is :forbidden
@@ -49,32 +49,32 @@ test "a player can't be a registrar, and a registrar can disable another but not
 test "someone stays invited until they accept, even if they're disabled and enabled" {
   play_league(cast => {
     first = checkpoint()
-    ivy = invite_ivy(cast)
-    _ = mailed_code("Ivy", first)
-    cast.registrar.send(Server.logins.set_disabled(ivy, true))
-    cast.registrar.send(Server.logins.set_disabled(ivy, false))
-    expect standing(cast, ivy) == :invited
+    sam = invite_sam(cast.registrar, :adult, is_checked: true)
+    _ = mailed_code("Sam", first)
+    cast.registrar.send(Server.logins.set_disabled(sam, true))
+    cast.registrar.send(Server.logins.set_disabled(sam, false))
+    expect standing(cast, sam) == :invited
 
     second = checkpoint()
-    cast.registrar.send(Server.logins.invite_again(ivy))
-    anonymous().send(Server.reset.set_password(mailed_code("Ivy", second), "a-password"))
-    expect standing(cast, ivy) == :active
-    expect cast.registrar.send(Server.logins.withdraw(ivy)) fails e and e.kind is :invalid
+    cast.registrar.send(Server.logins.invite_again(sam))
+    anonymous().send(Server.reset.set_password(mailed_code("Sam", second), "a-password"))
+    expect standing(cast, sam) == :active
+    expect cast.registrar.send(Server.logins.withdraw(sam)) fails e and e.kind is :invalid
   })
 }
 
 test "an invitation can be withdrawn once no player has them as a guardian" with test_tabs {
   play_league(cast => {
-    ivy = invite_ivy(cast)
-    amend(cast, cast.maya, it => it.guardian_ids = [ivy])
-    expect cast.registrar.send(Server.logins.withdraw(ivy)) fails e
+    sam = invite_sam(cast.registrar, :adult, is_checked: true)
+    amend(cast.registrar, cast.maya, it => it.guardian_ids = [sam])
+    expect cast.registrar.send(Server.logins.withdraw(sam)) fails e
       and e.message.starts_with("They're a player's guardian.")
-    amend(cast, cast.maya, it => it.guardian_ids = [])
+    amend(cast.registrar, cast.maya, it => it.guardian_ids = [])
 
-    tab = cast.registrar.open_tab("/people/{ivy}")
+    tab = cast.registrar.open_tab("/people/{sam}")
     tab.click("Withdraw the invitation")
     tab.click("Withdraw")
-    expect standing(cast, ivy) is none and tab.address() == "/people"
+    expect standing(cast, sam) is none and tab.address() == "/people"
   })
 }
 

@@ -2,7 +2,7 @@
 import test_tabs { css }
 import server/scenarios { becomes_true, wait }
 import ./message_mail { hawks_readers, mailed_after }
-import ./helpers/registrar { day }
+import ./helpers/registrar { amend, day }
 import ./helpers/talking { adds, joins, leaves, texts }
 import ./helpers/team_cast { play_club }
 
@@ -55,14 +55,14 @@ test "a refused message keeps its tick with its text, even through a reload in t
       tab.type("Message", "Practice is off tonight.")
       tab.set_network(:late_request(2s))
       tab.click("Send")
-      club.amend(club.dana, it => it.check_expires = none)
+      amend(club.registrar, club.dana, it => it.check_expires = none)
       tab.set_network(:ok)
       expect becomes_true(10s, () => tab.has_text(css(".composer"), "has been paused"))
     })
 
     expect refused.is_empty()
     if each(false, true) { tab.reload() }
-    club.amend(club.dana, it => it.check_expires = day("2029-01-01"))
+    amend(club.registrar, club.dana, it => it.check_expires = day("2029-01-01"))
     expect becomes_true(3s, () => not tab.is_disabled("Send"))
     expect tab.value("Message") == "Practice is off tonight." and tab.is_checked(box)
     expect mailed_after(within: 1m, () => tab.click("Send")).keys() == hawks_readers
@@ -92,7 +92,7 @@ test "someone who stops being a coach after ticking can still send, and mails no
     tab.click(box)
     tab.type("Message", "I can drive")
     club.edit_team(club.owls, it => it.coach_ids = [])
-    club.amend(club.eli, it => it.kind = :adult)
+    amend(club.registrar, club.eli, it => it.kind = :adult)
     expect becomes_true(3s, () => not tab.is_visible(box))
     if each(false, true) { tab.reload() }
     expect mailed_after(within: 1m, () => tab.click("Send")).is_empty()

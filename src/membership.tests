@@ -49,7 +49,7 @@ test "only the adult who left can undo that, and not once their check has gone" 
     say(cast.cal, id, "Thanks")
 
     leaves(cast.dana, id)
-    amend(cast, cast.dana, it => it.check_expires = none)
+    amend(cast.registrar, cast.dana, it => it.check_expires = none)
     expect joins(cast.dana, id) fails e
       and e.message == "You need a current background check to come back."
   })

@@ -4,9 +4,9 @@ import ../share/writing { MessageText }
 import ./inbox
 import ./logins
 import ./messages
-import ./oversight
 import ./starting { Plan }
 import ./helpers/accounts { Actor, address_of }
+import ./helpers/registrar { amend, invite_sam, overview_of, take_out }
 import ./helpers/talking { adds, joins, leaves, say, say_by_mail, texts }
 import ./helpers/team_cast { play_club }
 
@@ -65,10 +65,10 @@ test "a ticked message is mailed to each reader but its writer, with no address 
 test "a guardian of two gets one mail, and so does a guardian who was taken out" {
   play_club(club => {
     id = club.start_hawks()
-    club.amend(club.maya, it => it.guardian_ids.push(club.gus.id))
+    amend(club.registrar, club.maya, it => it.guardian_ids.push(club.gus.id))
     joins(club.gus, id)
     joins(club.ana, id)
-    club.registrar.send(Server.oversight.take_out(id, club.ana.id))
+    take_out(club.registrar, id, club.ana)
     expect mailed_after(() => say_by_mail(club.cal, id, "Hello")).keys() == hawks_readers
   })
 }
@@ -77,7 +77,7 @@ test "someone who is disabled or hasn't accepted gets none" {
   play_club(club => {
     id = club.start_hawks()
     club.registrar.send(Server.logins.set_disabled(club.leo.id, true))
-    club.put_on(club.hawks, Actor { ..club.zoe, id: club.invite_sam(:player) })
+    club.put_on(club.hawks, Actor { ..club.zoe, id: invite_sam(club.registrar, :player) })
     expect mailed_after(() => say_by_mail(club.cal, id, "Hello")).keys()
       == ["Dana", "Maya", "Ana", "Gus"]
   })
@@ -192,7 +192,7 @@ test "a waiting mail is dropped if its reader loses the message, and no newcomer
       say_by_mail(club.cal, id, "Hello")
       club.registrar.send(Server.logins.set_disabled(club.leo.id, false))
       club.put_on(club.hawks, club.zoe)
-      club.amend(club.leo, it => it.guardian_ids = [])
+      amend(club.registrar, club.leo, it => it.guardian_ids = [])
       leaves(club.dana, id)
       club.take_off(club.hawks, club.maya)  // She and Ana can still read what came before.
       set_peer("smtp", :ok)
@@ -233,13 +233,9 @@ test "a waiting mail still goes if its writer has left or been taken out, and it
     mails = mailed_after(() => {
       set_peer("smtp", :down)
       say_by_mail(club.cal, id, "Hello")
-      if each(true, false) {
-        club.registrar.send(Server.oversight.take_out(id, club.cal.id))
-      } else {
-        leaves(club.cal, id)
-      }
+      if each(true, false) { take_out(club.registrar, id, club.cal) } else { leaves(club.cal, id) }
 
-      expect club.overview_of(id).status is :paused(_)
+      expect overview_of(club.registrar, id).status is :paused(_)
       set_peer("smtp", :ok)
     })
 

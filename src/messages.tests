@@ -1,10 +1,9 @@
 import server/scenarios { anonymous, kill, start, wait }
 import ./households
 import ./logins
-import ./oversight
 import ./helpers/accounts { Actor }
 import ./helpers/cast { play_league }
-import ./helpers/registrar { amend, day }
+import ./helpers/registrar { amend, day, take_out }
 import ./helpers/talking {
   adds, begin_typing, is_paused_for, joins, leaves, say, say_by_mail, start_with, texts,
 }
@@ -47,7 +46,7 @@ test "a guardian still reads what an adult wrote after that adult is taken out a
   play_league(cast => {
     id = start_with(cast, [cast.maya], [cast.dana])
     say(cast.dana, id, "Hello")
-    cast.registrar.send(Server.oversight.take_out(id, cast.dana.id))
+    take_out(cast.registrar, id, cast.dana)
     cast.registrar.send(Server.logins.set_disabled(cast.dana.id, true))
     if each(false, true) {
       cast.registrar.send(Server.logins.set_disabled(cast.dana.id, false))
@@ -62,7 +61,7 @@ test "a guardian still reads what an adult wrote after that adult is taken out a
 test "who can read follows the roster's guardians" {
   play_league(cast => {
     id = start_with(cast, [cast.maya], [cast.dana])
-    amend(cast, cast.maya, it => it.guardian_ids = [cast.rosa.id])
+    amend(cast.registrar, cast.maya, it => it.guardian_ids = [cast.rosa.id])
     expect texts(cast.rosa, id).size == 1
     expect texts(cast.ben, id) fails e and e.kind is :not_found
   })
@@ -77,7 +76,7 @@ test "a check counts until its last midnight, and renewing it reopens the conver
     for member in [cast.cal, cast.maya, cast.dana] { expect is_paused_for(member, id) }
     expect texts(cast.ben, id).size == 2
 
-    amend(cast, cast.dana, it => it.check_expires = day("2029-03-10"))
+    amend(cast.registrar, cast.dana, it => it.check_expires = day("2029-03-10"))
     say(cast.cal, id, "Back again")
   })
 }
@@ -87,7 +86,7 @@ test "a conversation pauses if its second adult moves in with the coach, or is d
     id = start_with(cast, [cast.maya], [cast.dana])
     if each(true, false) {
       rivera = cast.registrar.send(Server.households.list()).first_where(it => it.name == "Rivera")
-      amend(cast, cast.dana, it => it.household_id = rivera?.id)
+      amend(cast.registrar, cast.dana, it => it.household_id = rivera?.id)
     } else {
       cast.registrar.send(Server.logins.set_disabled(cast.dana.id, true))
     }
@@ -130,13 +129,9 @@ test "a message is refused if its second adult left, even if an adult who stayed
     id = start_with(cast, [cast.maya], [cast.dana, cast.ben])
     typed_from = begin_typing(cast.cal, id)
     if each(false, true) { joins(cast.ngozi, id) }  // With her there, it never pauses.
-    if each(true, false) {
-      leaves(cast.dana, id)
-    } else {
-      cast.registrar.send(Server.oversight.take_out(id, cast.dana.id))
-    }
+    if each(true, false) { leaves(cast.dana, id) } else { take_out(cast.registrar, id, cast.dana) }
 
-    amend(cast, cast.ben, it => it.check_expires = day("2029-03-10"))
+    amend(cast.registrar, cast.ben, it => it.check_expires = day("2029-03-10"))
     expect say(cast.cal, id, "Hello", typed_from: typed_from) fails e
       and e.code == "second_adult_changed"
     say(cast.cal, id, "Hello")
@@ -149,12 +144,12 @@ test "a message is refused if its second adult left, even if they'd stopped coun
     typed_from = begin_typing(cast.maya, id)
     match each(0..3) {
       0 => {
-        amend(cast, cast.dana, it => it.check_expires = none)
+        amend(cast.registrar, cast.dana, it => it.check_expires = none)
         leaves(cast.dana, id)
       }
       1 => {
         cast.registrar.send(Server.logins.set_disabled(cast.dana.id, true))
-        cast.registrar.send(Server.oversight.take_out(id, cast.dana.id))
+        take_out(cast.registrar, id, cast.dana)
       }
       else => {
         leaves(cast.cal, id)  // With no coach, she's nobody's second adult.
@@ -163,7 +158,7 @@ test "a message is refused if its second adult left, even if they'd stopped coun
       }
     }
 
-    amend(cast, cast.ben, it => it.check_expires = day("2029-03-10"))
+    amend(cast.registrar, cast.ben, it => it.check_expires = day("2029-03-10"))
     expect say(cast.maya, id, "Hello", typed_from: typed_from) fails e
       and e.code == "second_adult_changed"
     say(cast.maya, id, "Hello")
@@ -202,7 +197,7 @@ test "lying about when the typing began doesn't get a message into a paused conv
 
 test "only a coach's message can ask to be mailed, even if they joined as a guardian" {
   play_league(cast => {
-    amend(cast, cast.maya, it => it.guardian_ids.push(cast.eli.id))
+    amend(cast.registrar, cast.maya, it => it.guardian_ids.push(cast.eli.id))
     id = start_with(cast, [cast.maya], [cast.dana, cast.ben])
     for member in [cast.dana, cast.ben, cast.maya] {
       expect say_by_mail(member, id, "Hello") fails e

@@ -2,25 +2,25 @@ import test_tabs { css }
 import server/scenarios
 import ./logins
 import ./helpers/cast { play_league }
-import ./helpers/registrar { amend, day, invite_ivy }
+import ./helpers/registrar { amend, day, invite_sam, take_out }
 import ./helpers/talking { is_paused_for, joins, leaves, say, start_with, texts }
 
 with scenarios
 
 test "the overview counts and lists what needs attention, but shows no subject" with test_tabs {
   play_league(cast => {
-    amend(cast, cast.maya, it => it.guardian_ids = [cast.ben.id])
+    amend(cast.registrar, cast.maya, it => it.guardian_ids = [cast.ben.id])
     _ = start_with(cast, [cast.maya], [cast.dana], subject: "Stage fright")
     leaves(cast.ngozi, start_with(cast, [cast.leo], [cast.ngozi]))
     _ = start_with(cast, [cast.maya, cast.leo], [cast.ngozi])
-    amend(cast, cast.eli, it => it.check_expires = none)
-    amend(cast, cast.rosa, it => it.check_expires = day("2027-02-28"))
+    amend(cast.registrar, cast.eli, it => it.check_expires = none)
+    amend(cast.registrar, cast.rosa, it => it.check_expires = day("2027-02-28"))
     cast.registrar.send(Server.logins.set_disabled(cast.ben.id, true))
-    _ = invite_ivy(cast)
+    _ = invite_sam(cast.registrar, :adult, is_checked: true)
 
     tab = cast.registrar.open_tab("/overview")
 
-    // Cal, Dana, Ivy and Ngozi have current checks.
+    // Cal, Dana, Ngozi and Sam have current checks.
     expect tab.texts(css(".stats dd")) == ["2", "1", "4", "1"]
     expect tab.texts(css(".checks a")) == ["Eli Novak", "Rosa Rivera", "Dana Whitfield"]
     expect tab.texts(css(".unguarded a")) == ["Maya Okafor"]
@@ -33,7 +33,7 @@ test "the overview counts and lists what needs attention, but shows no subject" 
 
 test "the registrar takes out a former guardian, who then can't read or come back" with test_tabs {
   play_league(cast => {
-    amend(cast, cast.maya, it => it.guardian_ids = [cast.ben.id])
+    amend(cast.registrar, cast.maya, it => it.guardian_ids = [cast.ben.id])
     id = start_with(cast, [cast.maya], [cast.ngozi])
     if each(false, true) { leaves(cast.ngozi, id) }
     tab = cast.registrar.open_tab("/overview")
@@ -53,9 +53,7 @@ test "the overview shows who is barred from each conversation, and allows them b
   play_league(cast => {
     _ = start_with(cast, [cast.leo], [cast.dana])
     id = start_with(cast, [cast.maya], [cast.ngozi, cast.dana, cast.eli])
-    for adult in [cast.dana, cast.eli] {
-      cast.registrar.send(Server.oversight.take_out(id, adult.id))
-    }
+    for adult in [cast.dana, cast.eli] { take_out(cast.registrar, id, adult) }
 
     tab = cast.registrar.open_tab("/overview")
     expect tab.texts(css("tbody .barred")) == ["", "Dana Whitfield, Eli Novak"]
@@ -75,8 +73,7 @@ test "only a registrar takes anyone out, and never a player" {
     id = start_with(cast, [cast.maya], [cast.dana, cast.ngozi])
     expect cast.cal.client.send(Server.oversight.take_out(id, cast.ngozi.id)) fails e
       and e.kind is :forbidden
-    expect cast.registrar.send(Server.oversight.take_out(id, cast.maya.id)) fails e
-      and e.kind is :invalid
+    expect take_out(cast.registrar, id, cast.maya) fails e and e.kind is :invalid
     say(cast.maya, id, "Still here")
   })
 }

@@ -4,7 +4,7 @@ import calls { Edit }
 import random
 import tasks
 import test_tabs { css }
-import server/scenarios
+import server/scenarios { TestClient }
 import ./conversations
 import ./inbox
 import ./logins
@@ -13,23 +13,15 @@ import ./oversight { Overseen }
 import ./people { Details }
 import ./helpers/accounts { Actor, signed_in }
 import ./helpers/cast { Cast, play_league }
-import ./helpers/registrar { allow_back, amend, day, record_of }
+import ./helpers/registrar { allow_back, amend, barred_from, day, overview_of, record_of }
 import ./helpers/talking {
   adds, begin_typing, is_paused_for, joins, leaves, say, start_with, texts,
 }
 
 with scenarios
 
-fn remove_guardian(cast: Cast, player: Actor, guardian: Actor) {
-  amend(cast, player, it => it.guardian_ids.retain(id => id != guardian.id))
-}
-
-fn overview_of(cast: Cast, id: Str) -> Overseen {
-  cast.registrar.send(Server.oversight.list()).first_where(it => it.id == id) else never
-}
-
-fn barred_from(cast: Cast, id: Str) -> List<Text> {
-  overview_of(cast, id).barred.map(it => it.name)
+fn remove_guardian(registrar: TestClient, player: Actor, guardian: Actor) {
+  amend(registrar, player, it => it.guardian_ids.retain(id => id != guardian.id))
 }
 
 fn is_lost_to(who: Actor, id: Str) -> Bool {
@@ -44,7 +36,7 @@ test "a guardian who is removed loses the conversation that they'd joined, which
     id = start_with(cast, [cast.maya], [cast.dana])
     joins(cast.ben, id)
     say(cast.ben, id, "I'll drive")
-    remove_guardian(cast, cast.maya, cast.ben)
+    remove_guardian(cast.registrar, cast.maya, cast.ben)
     say(cast.maya, id, "I'm at Grandma's")
 
     expect is_lost_to(cast.ben, id)
@@ -60,7 +52,7 @@ test "removing the only second adult pauses it, and refuses a message that was b
   play_league(cast => {
     id = start_with(cast, [cast.maya], [cast.ngozi])
     typed_from = begin_typing(cast.cal, id)
-    remove_guardian(cast, cast.maya, cast.ngozi)
+    remove_guardian(cast.registrar, cast.maya, cast.ngozi)
 
     // The two others are Dana and Eli.
     pause = cast.cal.client.send(Server.conversations.summary(id)).pause
@@ -75,17 +67,17 @@ test "removing the only second adult pauses it, and refuses a message that was b
 
 test "a removed guardian keeps a conversation only while they have another child in it" {
   play_league(cast => {
-    amend(cast, cast.leo, it => it.guardian_ids.push(cast.ngozi.id))
+    amend(cast.registrar, cast.leo, it => it.guardian_ids.push(cast.ngozi.id))
     both = start_with(cast, [cast.maya, cast.leo], [cast.ngozi])
     alone = start_with(cast, [cast.maya], [cast.ngozi])
     leaves(cast.ngozi, alone)
 
-    remove_guardian(cast, cast.maya, cast.ngozi)
+    remove_guardian(cast.registrar, cast.maya, cast.ngozi)
     say(cast.ngozi, both, "Still here")
     expect texts(cast.ngozi, both)[1..] == ["Ngozi Okafor: Still here"]
-    expect is_lost_to(cast.ngozi, alone) and barred_from(cast, alone) == ["Ngozi Okafor"]
+    expect is_lost_to(cast.ngozi, alone) and barred_from(cast.registrar, alone) == ["Ngozi Okafor"]
 
-    remove_guardian(cast, cast.leo, cast.ngozi)
+    remove_guardian(cast.registrar, cast.leo, cast.ngozi)
     expect is_lost_to(cast.ngozi, both)
   })
 }
@@ -97,13 +89,13 @@ test "a registrar who removes himself as a guardian is barred, until another all
     id = start_with(cast, [cast.maya], [cast.dana])
     joins(ben, id)
     if each(false, true) { leaves(ben, id) }
-    remove_guardian(Cast { ..cast, registrar: ben.client }, cast.maya, ben)
+    remove_guardian(ben.client, cast.maya, ben)
 
     expect is_lost_to(ben, id)
     expect texts(cast.maya, id).last() == "Ben Okafor took Ben Okafor out, as registrar."
     expect allow_back(ben.client, id, ben) fails e and e.kind is :forbidden
     allow_back(cast.registrar, id, ben)
-    expect barred_from(cast, id).is_empty()
+    expect barred_from(cast.registrar, id).is_empty()
   })
 }
 
@@ -111,13 +103,13 @@ test "one save takes out two guardians, but clearing a check takes out nobody" {
   play_league(cast => {
     id = start_with(cast, [cast.maya], [cast.dana])
     for guardian in [cast.ngozi, cast.ben] { joins(guardian, id) }
-    amend(cast, cast.maya, it => it.guardian_ids = [])
+    amend(cast.registrar, cast.maya, it => it.guardian_ids = [])
     expect is_lost_to(cast.ngozi, id) and is_lost_to(cast.ben, id)
 
-    amend(cast, cast.dana, it => it.check_expires = none)
+    amend(cast.registrar, cast.dana, it => it.check_expires = none)
     expect is_paused_for(cast.dana, id)
-    expect barred_from(cast, id) == ["Ngozi Okafor", "Ben Okafor"]
-    amend(cast, cast.dana, it => it.check_expires = day("2029-03-10"))
+    expect barred_from(cast.registrar, id) == ["Ngozi Okafor", "Ben Okafor"]
+    amend(cast.registrar, cast.dana, it => it.check_expires = day("2029-03-10"))
     say(cast.dana, id, "Renewed")
     expect texts(cast.maya, id)[3..] == [
       "Registrar took Ngozi Okafor out, as registrar.",
@@ -130,10 +122,10 @@ test "one save takes out two guardians, but clearing a check takes out nobody" {
 test "a coach and a second adult who are removed in one save go at once, in either order" {
   play_league(cast => {
     guardian_ids: List<Text> = each([cast.cal.id, cast.ngozi.id], [cast.ngozi.id, cast.cal.id])
-    amend(cast, cast.maya, it => it.guardian_ids = copy guardian_ids)
+    amend(cast.registrar, cast.maya, it => it.guardian_ids = copy guardian_ids)
     id = start_with(cast, [cast.maya], [cast.ngozi, cast.dana])
     typed_from = begin_typing(cast.maya, id)
-    amend(cast, cast.maya, it => it.guardian_ids = [])
+    amend(cast.registrar, cast.maya, it => it.guardian_ids = [])
 
     // Dana stayed, but it was paused from the moment that Ngozi went.
     adds(cast.dana, id, cast.eli)
@@ -167,7 +159,7 @@ test "the form warns of the takings out before it's saved, and only then" with t
 }
 
 fn without_ben(cast: Cast) -> Edit<Details> {
-  saved = record_of(cast, cast.maya)
+  saved = record_of(cast.registrar, cast.maya)
   Edit.of(saved, Details { ..saved, guardian_ids: [cast.ngozi.id] })
 }
 
@@ -177,7 +169,7 @@ test "the record and its takings out are saved together, even if the server cras
     ids = List.filled_by(2, _ => start_with(cast, [cast.maya], [cast.dana, cast.ben]))
     removing = Server.people.update(cast.maya.id, without_ben(cast))
     reply = simulate(() => cast.registrar.post_call(removing))
-    is_removed = not record_of(cast, cast.maya).guardian_ids.has(cast.ben.id)
+    is_removed = not record_of(cast.registrar, cast.maya).guardian_ids.has(cast.ben.id)
     for id in ids { expect is_lost_to(cast.ben, id) == is_removed }
     expect is_removed or reply.end is not :status(200)
   })
@@ -222,12 +214,14 @@ test "a save takes out just the removed guardians who have no other child there"
         }
       }
 
-      earlier =
-        List.filled_by(3, i => (overview_of(cast, ids[i]), texts(players[groups[i][0]], ids[i])))
+      earlier = List.filled_by(
+        3,
+        i => (overview_of(cast.registrar, ids[i]), texts(players[groups[i][0]], ids[i])),
+      )
       child = rng.below(2)
       old_ids =
         replace(edit guardians[child], adults.filter(_ => rng.below(2) == 0).map(it => it.id))
-      amend(cast, players[child], it => it.guardian_ids = copy guardians[child])
+      amend(cast.registrar, players[child], it => it.guardian_ids = copy guardians[child])
 
       for i, (before, lines) in earlier {
         losers = adults.filter(adult => {
@@ -238,7 +232,7 @@ test "a save takes out just the removed guardians who have no other child there"
 
         for loser in losers { expect texts(loser, ids[i]) fails e and e.kind is :not_found }
         taken_ids = losers.map(it => it.id).filter(id => ids_with_place(before).has(id))
-        after = overview_of(cast, ids[i])
+        after = overview_of(cast.registrar, ids[i])
         expect ids_with_place(after) == ids_with_place(before).filter(id => not taken_ids.has(id))
         expect after.barred.map(it => it.id).sorted()
           == (before.barred.map(it => it.id) + taken_ids).sorted()

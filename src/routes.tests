@@ -11,7 +11,7 @@ import ./starting { Plan }
 import ./teams { Lineup }
 import ./helpers/accounts { Actor, address_of, signed_in }
 import ./helpers/cast { Cast, assemble }
-import ./helpers/registrar { adult, amend, enroll, player }
+import ./helpers/registrar { adult, amend, enroll, player, take_out }
 import ./helpers/talking { adds, joins, leaves, say, start_with, texts }
 
 // This fails if someone can see or change what's another's, or use what's only for registrars. It
@@ -56,7 +56,9 @@ test "only its readers can tell what's been said in a conversation" with scenari
     cast = assemble()
     id = start_with(cast, [cast.maya], [cast.dana, cast.rosa])
     leaves(cast.rosa, id)
-    amend(cast, cast.rosa, it => it.check_expires = none)  // or she could come back, and read
+
+    // or she could come back, and read
+    amend(cast.registrar, cast.rosa, it => it.check_expires = none)
     _ = worlds.secretly_either(
       owner: cast.cal.client,
       outsiders: [cast.registrar, cast.eli.client, cast.leo.client, cast.rosa.client, anonymous()],
@@ -88,7 +90,7 @@ test "only those who belong to a conversation can tell what its subject is" with
       })),
     )
     id = cast.cal.client.send(Server.inbox.list())[0].id
-    cast.registrar.send(Server.oversight.take_out(id, cast.rosa.id))
+    take_out(cast.registrar, id, cast.rosa)
     leaves(cast.dana, id)
     have_coach_start(cast, cast.eli)
   })

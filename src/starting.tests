@@ -3,7 +3,7 @@ import server/scenarios { wait }
 import ./households
 import ./helpers/accounts { Actor }
 import ./helpers/cast { Cast, play_league }
-import ./helpers/registrar { adult, amend, enroll, enroll_checked, invite_ivy }
+import ./helpers/registrar { adult, amend, enroll, enroll_checked, invite_sam }
 import ./helpers/talking { say, start_with }
 import ./helpers/team_cast { play_club }
 
@@ -32,7 +32,10 @@ test "the guardians are named first, and then the other checked adults" {
 test "a conversation starts with just those adults who were named as making it acceptable" {
   play_league(cast => {
     // With no check of his own, Cal can't cover Eli, who is a coach too.
-    if each(false, true) { amend(cast, cast.cal, it => it.check_expires = none) }
+    if each(false, true) {
+      amend(cast.registrar, cast.cal, it => it.check_expires = none)
+    }
+
     wait(each(0s, 10 * 24h))
     named = cast.cal.client.send(Server.starting.second_adults([cast.maya.id]))
     for adult in [cast.cal, cast.rosa, cast.ngozi, cast.ben, cast.dana, cast.eli, cast.leo] {
@@ -49,8 +52,8 @@ test "a coach can't start alone, with no player, or with an adult who isn't real
     expect start_with(cast, [], [cast.dana]) fails e and e.message == "Choose at least one player."
     expect start_with(cast, [cast.ben], [cast.dana]) fails e and e.kind is :invalid
 
-    ivy = Actor { ..cast.dana, id: invite_ivy(cast) }
-    expect start_with(cast, [cast.maya], [ivy]) fails e
+    sam = Actor { ..cast.dana, id: invite_sam(cast.registrar, :adult, is_checked: true) }
+    expect start_with(cast, [cast.maya], [sam]) fails e
       and e.message.contains("has to have signed in")
   })
 }
@@ -82,8 +85,8 @@ test "only a coach can start a conversation, or list the players" {
 test "an adult who qualifies alone isn't enough if a coach from their household comes too" {
   play_league(cast => {
     novak = cast.registrar.send(Server.households.list()).first_where(it => it.name == "Novak")
-    amend(cast, cast.dana, it => it.household_id = novak?.id)
-    amend(cast, cast.cal, it => it.check_expires = none)
+    amend(cast.registrar, cast.dana, it => it.household_id = novak?.id)
+    amend(cast.registrar, cast.cal, it => it.check_expires = none)
     expect cast.cal.client.send(Server.starting.is_acceptable([cast.dana.id]))
     expect not cast.cal.client.send(Server.starting.is_acceptable([cast.dana.id, cast.eli.id]))
     expect start_with(cast, [cast.maya], [cast.dana, cast.eli]) fails e and e.kind is :invalid
@@ -119,7 +122,7 @@ test "a coach is shown who would qualify, is refused without one, and then start
 
 test "a coach with no check is offered two adults who only do together" with test_tabs {
   play_club(club => {
-    for who in [club.cal, club.dana] { club.amend(who, it => it.check_expires = none) }
+    for who in [club.cal, club.dana] { amend(club.registrar, who, it => it.check_expires = none) }
     (other, lack) = each(("Fay", "Needs a second adult too"), ("Rosa", "Lives with the coach"))
     if other == "Fay" {
       _ = enroll_checked(club.registrar, "Fay", :coach)

@@ -2,13 +2,13 @@
 // would notice if a rule were weakened or removed.
 import ./handover
 
-// Reg is the registrar, and Ivy hasn't accepted her invitation. Coach Cal has a conversation with
+// Reg is the registrar, and Sam hasn't accepted his invitation. Coach Cal has a conversation with
 // Kit, a player, in which Dee is the second adult. Gus is Kit's guardian, and has no check.
 pub fn sample_state() -> State {
   var sample = State {}
   add_person(edit sample, "reg", :adult)
   add_person(edit sample, "kit", :player)
-  add_person(edit sample, "ivy", :adult, standing: :invited)
+  add_person(edit sample, "sam", :adult, standing: :invited)
   add_person(edit sample, "cal", :coach)
   for id in ["dee", "eve", "gus"] { add_person(edit sample, Name.of(id) else never, :adult) }
   for id in ["dee", "eve"] {
@@ -78,16 +78,16 @@ fn edit_person(user_id: Str, id: Str, make_edit: fn(edit Person)) -> Text? {
 
 test "only a registrar keeps the roster" {
   rule = "only a registrar keeps the roster"
-  expect edit_person("reg", "ivy", it => it.kind = :coach) is none
-  expect edit_person("ivy", "ivy", it => it.standing = :active) is none
-  expect edit_person("ivy", "ivy", it => it.kind = :coach) == rule
-  expect edit_person(each("cal", ""), "ivy", it => it.standing = :active) == rule
+  expect edit_person("reg", "sam", it => it.kind = :coach) is none
+  expect edit_person("sam", "sam", it => it.standing = :active) is none
+  expect edit_person("sam", "sam", it => it.kind = :coach) == rule
+  expect edit_person(each("cal", ""), "sam", it => it.standing = :active) == rule
 }
 
 test "only a registrar keeps the households and the league's settings" {
-  expect broken_rule("ivy", db => db.league.time_zone = "Pacific/Honolulu")
+  expect broken_rule("sam", db => db.league.time_zone = "Pacific/Honolulu")
     == "only a registrar keeps the roster"
-  expect broken_rule("ivy", db => db.households.put("ivy", Household { name: "Other" }))
+  expect broken_rule("sam", db => db.households.put("sam", Household { name: "Other" }))
     == "only a registrar keeps the roster"
 }
 
@@ -95,7 +95,7 @@ test "nobody vouches for themselves" {
   rule = "nobody vouches for themselves"
   expect edit_person("reg", "reg", it => it.name = "Reggie") is none
   expect edit_person("reg", "reg", it => it.check_expires = time.Date.of(2030, 1, 1)) == rule
-  expect edit_person("reg", "reg", it => it.household_id = "ivy") == rule
+  expect edit_person("reg", "reg", it => it.household_id = "sam") == rule
   expect edit_person("reg", "kit", it => it.guardian_ids = ["reg"]) == rule
 }
 
@@ -118,7 +118,7 @@ test "a player stays a player, and an adult an adult" {
   rule = "a player stays a player, and an adult an adult"
   expect edit_person("reg", "kit", it => it = Person { ..it, kind: :adult, guardian_ids: [] })
     == rule
-  expect edit_person("reg", "ivy", it => it.kind = :player) == rule
+  expect edit_person("reg", "sam", it => it.kind = :player) == rule
 }
 
 test "everyone has a household" {
@@ -127,7 +127,7 @@ test "everyone has a household" {
 }
 
 test "a guardian is an adult on the roster" {
-  expect edit_person("reg", "kit", it => it.guardian_ids = ["ivy"]) is none
+  expect edit_person("reg", "kit", it => it.guardian_ids = ["sam"]) is none
   expect edit_person("reg", "kit", it => it.guardian_ids = [each("kit", "nobody")])
     == "a guardian is an adult on the roster"
 }
@@ -219,7 +219,7 @@ test "nobody in a conversation is taken off the roster" {
 }
 
 test "only someone who is still invited is taken off the roster" {
-  expect broken_rule("reg", db => db.people.remove("ivy")) is none
+  expect broken_rule("reg", db => db.people.remove("sam")) is none
   expect broken_rule("reg", db => db.people.remove(each("kit", "dee", "eve")))
     == "only someone who is still invited is taken off the roster"
 }
@@ -287,7 +287,7 @@ test "an adult only comes in if they're entitled to, or a member adds them" {
   expect record_edit("gus", :joined, it => it.seat("gus")) is none
   expect record_edit("dee", :added("eve"), it => it.seat("eve")) is none
   expect edit_talk(each("eve", "kit", "gus", "reg"), it => it.seat("eve")) == rule
-  expect edit_talk("cal", it => it.seat(each("reg", "ivy", "kit"))) == rule
+  expect edit_talk("cal", it => it.seat(each("reg", "sam", "kit"))) == rule
   expect record_edit("dee", :joined, sample: without_dee(), it => it.seat("dee")) is none
   expect edit_talk("cal", sample: without_dee(), it => it.seat("dee")) == rule
 }

@@ -8,6 +8,7 @@ import ./logins
 import ./oversight
 import ./starting { Plan }
 import ./teams { Lineup }
+import ./helpers/registrar { invite_sam, players_in }
 import ./helpers/talking { begin_typing, pick, say, shown_to, start_for, texts }
 import ./helpers/team_cast { play_club }
 
@@ -70,7 +71,8 @@ test "a player who is taken off goes from the team's conversations, but not a ha
     club.edit_team(club.hawks, it => it.player_ids = [club.zoe.id, club.leo.id])
     say(club.leo, id, "Bye", typed_from: typed_from)
 
-    expect club.players_in(id) == ["Zoe", "Leo"] and club.players_in(picked) == ["Maya", "Leo"]
+    expect players_in(club.registrar, id) == ["Zoe", "Leo"]
+      and players_in(club.registrar, picked) == ["Maya", "Leo"]
     expect texts(club.leo, id)[1..] == [
       "Registrar took Maya off the team, as registrar.",
       "Registrar put Zoe on the team, as registrar.",
@@ -81,12 +83,12 @@ test "a player who is taken off goes from the team's conversations, but not a ha
 
 test "a team that has a conversation stays, and so does an invited player who has gone from one" {
   play_club(club => {
-    sam = club.invite_sam(:player)
+    sam = invite_sam(club.registrar, :player)
     club.edit_team(club.hawks, it => it.player_ids.push(sam))
     id = club.start_hawks()
     club.edit_team(club.hawks, it => it = Lineup { name: "Hawks" })
 
-    expect club.players_in(id).is_empty()
+    expect players_in(club.registrar, id).is_empty()
     expect club.registrar.send(Server.teams.remove(club.hawks)) fails e
       and e.message == "That team has a conversation, so it can't be removed."
     expect club.registrar.send(Server.logins.withdraw(sam)) fails e
@@ -108,7 +110,7 @@ test "a conversation that's started just as its team is saved has the team's pla
 
     expect statuses == [200, 200, 200]
     ids = club.registrar.send(Server.oversight.list()).map(it => it.id)
-    expect ids.map(id => club.players_in(id)) == [["Leo", "Zoe"], ["Leo", "Zoe"]]
+    expect ids.map(id => players_in(club.registrar, id)) == [["Leo", "Zoe"], ["Leo", "Zoe"]]
   })
 }
 
@@ -145,7 +147,7 @@ test "a conversation starts with the team as it is then, after two registrars ha
     id = copy club.gus.client.send(Server.inbox.list())[0].id
     expect texts(club.gus, id) == ["Cal started the conversation."]
 
-    _ = club.invite_sam(:player)
+    _ = invite_sam(club.registrar, :player)
     first.visit("/overview")
     expect first.texts(css("tbody .team")) == ["Falcons"]
     expect first.texts(css("tbody .detail")) == ["Maya, Leo, Zoe"]

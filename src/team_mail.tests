@@ -2,6 +2,7 @@ import server/scenarios { checkpoint, kill, set_peer, start, wait }
 import ./announcements { mail_to }
 import ./logins
 import ./helpers/accounts { Actor }
+import ./helpers/registrar { amend, invite_sam }
 import ./helpers/talking { pick }
 import ./helpers/team_cast { play_club }
 
@@ -35,8 +36,8 @@ test "a new player and her guardian get one mail each, and nobody else gets any"
 
 test "a guardian of two new players gets one mail, even if she saved it, and an invited player none" {
   play_club(club => {
-    sam = Actor { ..club.zoe, id: club.invite_sam(:player) }
-    club.amend(sam, it => it.guardian_ids = [club.ivy.id])
+    sam = Actor { ..club.zoe, id: invite_sam(club.registrar, :player) }
+    amend(club.registrar, sam, it => it.guardian_ids = [club.ivy.id])
     club.registrar.send(Server.logins.set_disabled(club.zoe.id, true))
     _ = club.start_hawks()
     desk = club.kept_by(club.ivy)
@@ -68,7 +69,7 @@ test "a mail outlasts an outage, unless its reader has lost the player by then" 
       set_peer("smtp", :down)
       club.put_on(club.hawks, club.zoe)
       if is_on_team {
-        club.amend(club.zoe, it => it.guardian_ids = [])
+        amend(club.registrar, club.zoe, it => it.guardian_ids = [])
       } else {
         club.take_off(club.hawks, club.zoe)
       }

@@ -5,6 +5,7 @@ import ../share/writing { MessageText }
 import ./message_mail { mailed_after }
 import ./teams { Lineup }
 import ./helpers/accounts { Actor }
+import ./helpers/registrar { amend, overview_of }
 import ./helpers/talking { adds, joins, leaves, pick, say, say_by_mail, start_for, texts }
 import ./helpers/team_cast { Club, play_club }
 
@@ -46,7 +47,7 @@ fn Season.readable(self, id: Text, talk: Talk, is_seated: Bool) -> List<Text>? {
 
 // The adults who are in it or have left it.
 fn placed_ids(club: Club, talk: Talk) -> List<Text> {
-  overseen = club.overview_of(talk.id)
+  overseen = overview_of(club.registrar, talk.id)
   (overseen.members + overseen.former).filter(it => it.kind is not :player).map(it => it.id)
 }
 
@@ -71,7 +72,7 @@ fn save_team(club: Club, edit season: Season, team: Int, lineup: Lineup) {
   var names = List<Text>()
   for i, talk in next.talks {
     expect placed_ids(club, talk) == placed[i].filter(id => not losers[i].has(id))
-    barred = club.overview_of(talk.id).barred.filter(it => losers[i].has(it.id))
+    barred = overview_of(club.registrar, talk.id).barred.filter(it => losers[i].has(it.id))
     expect barred.size == losers[i].size
     names.extend(barred.map(it => it.name).filter(it => not names.has(it)))
   }
@@ -82,7 +83,7 @@ fn save_team(club: Club, edit season: Season, team: Int, lineup: Lineup) {
 
 fn check_reading(club: Club, season: Season, readers: [Actor]) {
   for talk in season.talks {
-    members = club.overview_of(talk.id).members
+    members = overview_of(club.registrar, talk.id).members
     expect members.filter(it => it.kind is :player).map(it => it.id) == talk.player_ids
     for reader in readers {
       is_seated = members.any(it => it.id == reader.id and it.kind is not :player)
@@ -101,7 +102,7 @@ fn check_reading(club: Club, season: Season, readers: [Actor]) {
 // A coach who is in it sends a ticked message, which is mailed once to each other person who reads
 // it.
 fn check_mailing(club: Club, season: Season, talk: Talk, text: MessageText) {
-  members = club.overview_of(talk.id).members
+  members = overview_of(club.registrar, talk.id).members
   coach = if members.any(it => it.id == club.cal.id) { club.cal } else { club.eli }
   people: List<(Text, Actor)> = [
     ("Cal", club.cal),
@@ -157,7 +158,7 @@ test "through a season, each person reads just what they should, and just the un
           expect refusal.kind is :invalid | :forbidden | :not_found
         }
 
-        if club.overview_of(talk.id).status is :open {
+        if overview_of(club.registrar, talk.id).status is :open {
           say(club.dana, talk.id, MessageText.of("round {round}") else never)
           talk.said.extend(["round {round}", "news {round}"])
         }
@@ -173,7 +174,7 @@ test "through a season, each person reads just what they should, and just the un
       if rng.below(4) == 0 {
         child = players[rng.below(3)]
         season.guardians[child.id] = some_of(edit rng, adults[1..])
-        club.amend(child, it => it.guardian_ids = copy season.guardians[child.id])
+        amend(club.registrar, child, it => it.guardian_ids = copy season.guardians[child.id])
       } else {
         team = rng.below(2)
         lineup = Lineup {

@@ -5,6 +5,7 @@ import ./main { play }
 import ./people
 import ./starting
 import ./helpers/accounts { Actor }
+import ./helpers/registrar { amend, invite_sam }
 import ./helpers/talking { pick, say, shown_to }
 import ./helpers/team_cast { Club, club_without_teams, play_club, with_teams }
 
@@ -62,10 +63,10 @@ test "a team's coaches are coaches, and its players are players" {
         == "A team's player has to be a player on the roster."
     }
 
-    expect refusal(club, () => club.amend(club.cal, it => it.kind = :adult))
+    expect refusal(club, () => amend(club.registrar, club.cal, it => it.kind = :adult))
       == "They coach a team. Take them off it first."
     club.edit_team(club.hawks, it => it.coach_ids = [])
-    club.amend(club.cal, it => it.kind = :adult)
+    amend(club.registrar, club.cal, it => it.kind = :adult)
   })
 }
 
@@ -109,7 +110,7 @@ test "only an empty team can be removed" {
 test "an invitation can't be withdrawn while its person is on a team" {
   play_club(club => {
     is_coach = each(true, false)
-    sam = club.invite_sam(if is_coach { :coach } else { :player })
+    sam = invite_sam(club.registrar, if is_coach { :coach } else { :player })
     club.edit_team(club.owls, it => if is_coach {
       it.coach_ids = [sam]
     } else {
@@ -146,7 +147,7 @@ test "once there are teams a coach reaches only their own players, but an old co
 
 test "a coach is shown each player of their teams once, and nobody who has no team" {
   play_club(club => {
-    _ = club.invite_sam(:player)
+    _ = invite_sam(club.registrar, :player)
     club.edit_team(club.owls, it => {
       it.coach_ids = [club.cal.id]
       it.player_ids.push(club.maya.id)
@@ -193,7 +194,7 @@ test "the overview lists the players and coaches who have no team" with test_tab
     tab = club.registrar.open_tab("/overview")
     expect tab.is_visible("Every player and coach has a team.")
 
-    _ = club.invite_sam(:player)
+    _ = invite_sam(club.registrar, :player)
     club.edit_team(club.owls, it => it = Lineup { name: "Owls" })
     wait(4s)
     expect tab.texts(css(".teamless a")) == ["Eli", "Sam", "Zoe"]

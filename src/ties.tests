@@ -5,7 +5,7 @@ import server/scenarios
 import ./conversations
 import ./main { play }
 import ./teams { Lineup }
-import ./helpers/registrar { allow_back, day }
+import ./helpers/registrar { allow_back, amend, barred_from, day, members_of, players_in }
 import ./helpers/talking { adds, is_paused_for, joins, leaves, pick, say, start_for, texts }
 import ./helpers/team_cast { club_without_teams, play_club, with_teams }
 
@@ -21,7 +21,7 @@ test "a guardian whose child is taken off is taken out, and stays barred when th
     say(club.cal, id, "after")
 
     going = "Registrar took Maya off the team, as registrar."
-    expect club.barred_from(id) == ["Ana"]
+    expect barred_from(club.registrar, id) == ["Ana"]
     expect texts(club.ana, id, count: 2) == ["Cal: before", going]
     expect say(club.ana, id, "Hello") fails e and e.message.contains("no longer on the team")
 
@@ -34,7 +34,7 @@ test "a guardian whose child is taken off is taken out, and stays barred when th
 
 test "an adult keeps just the conversations in which they still have a player" {
   play_club(club => {
-    club.amend(club.maya, it => it.guardian_ids.push(club.gus.id))
+    amend(club.registrar, club.maya, it => it.guardian_ids.push(club.gus.id))
     id = club.start_hawks()
     joins(club.gus, id)
     alone = pick(club.cal, [club.maya], club.dana)
@@ -43,10 +43,11 @@ test "an adult keeps just the conversations in which they still have a player" {
 
     say(club.cal, id, "later")
     expect texts(club.gus, id).last() == "Cal: later"
-    expect club.members_of(id) == ["Cal", "Dana", "Gus", "Leo"]
-    expect club.members_of(alone) == ["Dana", "Maya"] and club.barred_from(alone) == ["Cal"]
+    expect members_of(club.registrar, id) == ["Cal", "Dana", "Gus", "Leo"]
+    expect members_of(club.registrar, alone) == ["Dana", "Maya"]
+      and barred_from(club.registrar, alone) == ["Cal"]
     expect is_paused_for(club.maya, alone)
-    expect club.members_of(both) == ["Cal", "Dana", "Maya", "Leo"]
+    expect members_of(club.registrar, both) == ["Cal", "Dana", "Maya", "Leo"]
   })
 }
 
@@ -54,7 +55,7 @@ test "a coach who is replaced is taken out, unless he's a player's guardian, and
   play_club(club => {
     is_guardian = each(false, true)
     if is_guardian {
-      club.amend(club.leo, it => it.guardian_ids.push(club.cal.id))
+      amend(club.registrar, club.leo, it => it.guardian_ids.push(club.cal.id))
     }
 
     id = club.start_hawks()
@@ -65,9 +66,10 @@ test "a coach who is replaced is taken out, unless he's a player's guardian, and
     }
 
     if is_guardian {
-      expect club.members_of(id) == ["Cal", "Dana", "Maya", "Leo"]
+      expect members_of(club.registrar, id) == ["Cal", "Dana", "Maya", "Leo"]
     } else {
-      expect club.members_of(id) == ["Dana", "Maya", "Leo"] and club.barred_from(id) == ["Cal"]
+      expect members_of(club.registrar, id) == ["Dana", "Maya", "Leo"]
+        and barred_from(club.registrar, id) == ["Cal"]
       expect is_paused_for(club.maya, id)
       adds(club.dana, id, club.eli)
     }
@@ -86,9 +88,10 @@ test "a coach stays if he coaches the player on another team, or never coached h
     larks = club.registrar.send(Server.teams.add(lineup))
 
     club.take_off(club.hawks, club.maya)
-    expect club.barred_from(tied).is_empty()
+    expect barred_from(club.registrar, tied).is_empty()
     club.take_off(larks, club.maya)
-    expect club.barred_from(tied) == ["Cal"] and club.barred_from(untied).is_empty()
+    expect barred_from(club.registrar, tied) == ["Cal"]
+      and barred_from(club.registrar, untied).is_empty()
   })
 }
 
@@ -123,15 +126,15 @@ test "the team and all that follows are saved together, even if the server crash
 
     is_saved = club.lineup(club.hawks) == edited
     expect is_saved or reply.end is not :status(200)
-    expect club.players_in(id) == if is_saved { ["Leo", "Zoe"] } else { ["Maya", "Leo"] }
-    expect club.barred_from(picked).has("Cal") == is_saved
+    expect players_in(club.registrar, id) == if is_saved { ["Leo", "Zoe"] } else { ["Maya", "Leo"] }
+    expect barred_from(club.registrar, picked).has("Cal") == is_saved
   })
 }
 
 test "the form names a second adult who'd be taken out, and her going refuses what's being typed"
     with test_tabs {
   play_club(club => {
-    club.amend(club.ana, it => it.check_expires = day("2029-01-01"))
+    amend(club.registrar, club.ana, it => it.check_expires = day("2029-01-01"))
     id = start_for(club.cal, club.hawks, club.ana)
     coach = club.cal.client.open_tab("/conversations/{id}")
     coach.type("Message", "Hello")
@@ -140,9 +143,9 @@ test "the form names a second adult who'd be taken out, and her going refuses wh
     expect tab.count(css("form .warning")) == 0
     tab.click(css(".players .chip:nth-child(1) .chip-remove"))
     expect tab.has_text(css("form .warning"), "Saving takes Ana out of each conversation")
-    expect club.barred_from(id).is_empty()
+    expect barred_from(club.registrar, id).is_empty()
     tab.click("Save")
-    expect club.barred_from(id) == ["Ana"] and tab.count(css("form .warning")) == 0
+    expect barred_from(club.registrar, id) == ["Ana"] and tab.count(css("form .warning")) == 0
 
     // The two others are Dana and Eli.
     pause = club.cal.client.send(Server.conversations.summary(id)).pause

@@ -1,11 +1,10 @@
 // The league that the scenes about teams are played in. Every adult has a household of their own.
 import calls { Edit }
 import server/scenarios { TestClient }
-import ../../share/roster { Kind, Name }
+import ../../share/roster { Name }
 import ../households
 import ../logins
 import ../main { play }
-import ../oversight { Overseen }
 import ../people { Details }
 import ../teams { Lineup }
 import ./accounts { Actor, signed_in }
@@ -69,28 +68,10 @@ fn enroll_family(registrar: TestClient, child: Name, parent: Name) -> (Actor, Ac
   (enroll(registrar, player(child, household_id, [guardian.id])), guardian)
 }
 
-// Invites someone who doesn't accept, and returns their id.
-pub fn Club.invite_sam(self, kind: Kind) -> Text {
-  household_id = @registrar.send(Server.households.add("Sam"))
-  @registrar.send(Server.people.invite("sam@example.com", Details {
-    name: "Sam",
-    kind,
-    household_id,
-  }))
-}
-
 // Makes them a registrar, and returns the same league with them at the desk.
 pub fn Club.kept_by(self, who: Actor) -> Club {
   @registrar.send(Server.logins.set_role(who.id, :registrar))
   Club { ..self, registrar: who.client }
-}
-
-pub fn Club.amend(self, who: Actor, make_edit: fn(edit Details)) {
-  saved = copy (@registrar.send(Server.people.list()).first_where(it => it.id == who.id)
-    else never).details
-  var edited = copy saved
-  make_edit(edit edited)
-  _ = @registrar.send(Server.people.update(who.id, Edit.of(saved, edited)))
 }
 
 pub fn Club.lineup(self, team_id: Str) -> Lineup {
@@ -113,14 +94,3 @@ pub fn Club.take_off(self, team_id: Str, who: Actor) {
 }
 
 pub fn Club.start_hawks(self) -> Text { start_for(@cal, @hawks, @dana) }
-
-pub fn Club.overview_of(self, id: Str) -> Overseen {
-  @registrar.send(Server.oversight.list()).first_where(it => it.id == id) else never
-}
-
-pub fn Club.players_in(self, id: Str) -> List<Text> {
-  @overview_of(id).members.filter(it => it.kind is :player).map(it => it.name)
-}
-
-pub fn Club.members_of(self, id: Str) -> List<Text> { @overview_of(id).members.map(it => it.name) }
-pub fn Club.barred_from(self, id: Str) -> List<Text> { @overview_of(id).barred.map(it => it.name) }
