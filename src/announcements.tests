@@ -8,7 +8,7 @@ import ./state { sample_state }
 import ./helpers/accounts { Actor, address_of }
 import ./helpers/cast { play_league }
 import ./helpers/registrar { allow_back, amend, enroll, invite_sam, take_out }
-import ./helpers/talking { adds, joins, leaves, pick, start_with }
+import ./helpers/talking { adds, joins, leaves, start_with }
 import ./helpers/team_cast { play_club }
 
 with scenarios
@@ -26,7 +26,7 @@ test "a new conversation is announced to its members and guardians, without its 
     amend(cast.registrar, cast.maya, it => it.guardian_ids.push(sam))
     wait(1m)
     since = checkpoint()
-    id = start_with(cast, [cast.maya], [cast.ngozi], subject: "Stage fright")
+    id = start_with(cast.cal, [cast.maya], [cast.ngozi], subject: "Stage fright")
     wait(1m)
 
     link: Text = "https://app.example/conversations/{id}"
@@ -64,7 +64,7 @@ test "a late mail says what its sender did, though its reader has since joined o
     wait(1m)
     since = checkpoint()
     set_peer("smtp", :down)
-    id = pick(club.cal, [club.maya], club.dana)
+    id = start_with(club.cal, [club.maya], [club.dana])
     adds(club.dana, id, ben)
     leaves(ben, id)
     joins(club.ana, id)

@@ -18,7 +18,7 @@ const joining_refusal = "A registrar took you out, so it takes a registrar to al
 
 test "a coach who is taken out isn't offered and can't be added back, even after a restart" {
   play_league(cast => {
-    id = start_with(cast, [cast.maya], [cast.dana])
+    id = start_with(cast.cal, [cast.maya], [cast.dana])
     if each(false, true) { leaves(cast.cal, id) }
     take_out(cast.registrar, id, cast.cal)
     if each(false, true) {
@@ -37,7 +37,7 @@ test "a coach who is taken out isn't offered and can't be added back, even after
 
 test "a guardian who is taken out reads it all, but no change to the roster lets them back in" {
   play_league(cast => {
-    id = start_with(cast, [cast.maya], [cast.dana])
+    id = start_with(cast.cal, [cast.maya], [cast.dana])
     say(cast.maya, id, "Before")
     joins(cast.ben, id)
     take_out(cast.registrar, id, cast.ben)
@@ -70,7 +70,7 @@ test "a guardian who is taken out reads it all, but no change to the roster lets
 
 test "a registrar allows a coach back, which leaves a notice and doesn't put him in" {
   play_league(cast => {
-    id = start_with(cast, [cast.maya], [cast.dana])
+    id = start_with(cast.cal, [cast.maya], [cast.dana])
     take_out(cast.registrar, id, cast.cal)
     for who in [cast.dana, cast.cal] {
       expect allow_back(who.client, id, cast.cal) fails e and e.kind is :forbidden
@@ -91,7 +91,7 @@ test "a registrar allows a coach back, which leaves a notice and doesn't put him
 
 test "a barred registrar needs another to allow them back" {
   play_league(cast => {
-    id = start_with(cast, [cast.maya], [cast.dana])
+    id = start_with(cast.cal, [cast.maya], [cast.dana])
     cast.registrar.send(Server.logins.set_role(cast.dana.id, :registrar))
     take_out(cast.registrar, id, cast.dana)
     expect allow_back(signed_in("Dana"), id, cast.dana) fails e
@@ -101,7 +101,7 @@ test "a barred registrar needs another to allow them back" {
 
 test "a pause doesn't name or count a barred adult, who isn't offered Join" with test_tabs {
   play_league(cast => {
-    id = start_with(cast, [cast.maya], [cast.ngozi, cast.eli])
+    id = start_with(cast.cal, [cast.maya], [cast.ngozi, cast.eli])
     for adult in [cast.ngozi, cast.eli] { take_out(cast.registrar, id, adult) }
     tab = cast.ngozi.client.open_tab("/conversations/{id}")
 
@@ -119,7 +119,7 @@ test "whatever anyone does, an adult who is taken out stays out until allowed ba
   play_league(cast => {
     var rng = random.new(seed), taken_out = Set<Text>()
     adults = [cast.cal, cast.dana, cast.ngozi, cast.ben, cast.eli]
-    id = start_with(cast, [cast.maya, cast.leo], [cast.dana, cast.ngozi, cast.ben])
+    id = start_with(cast.cal, [cast.maya, cast.leo], [cast.dana, cast.ngozi, cast.ben])
     for _ in 0..30 {
       (adult, other) = (adults[rng.below(adults.size)], adults[rng.below(adults.size)])
       step = rng.below(9)

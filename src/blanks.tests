@@ -12,12 +12,11 @@ import ./league { Settings }
 import ./main { saved_rows }
 import ./messages
 import ./people { Details }
-import ./starting { Plan }
 import ./state { Household, Message, broken_rule, sample_state }
 import ./teams { Lineup }
 import ./helpers/random_leagues { talk_in, tx_of }
 import ./helpers/registrar { amend }
-import ./helpers/talking { say_by_mail, texts }
+import ./helpers/talking { say_by_mail, start_with, texts }
 import ./helpers/team_cast { Club, play_club }
 
 with scenarios
@@ -52,10 +51,7 @@ fn write_in(place: Place, club: Club, id: Str, text: Name) {
   home = copy registrar.send(Server.households.list())[0]
   match place {
     :message => say_by_mail(club.cal, id, text)
-    :subject => {
-      plan = Plan { subject: text, player_ids: [club.maya.id], adult_ids: [club.dana.id] }
-      _ = club.cal.client.send(Server.starting.start(plan))
-    }
+    :subject => _ = start_with(club.cal, [club.maya], [club.dana], subject: text)
     :new_person => {
       details = Details { name: text, household_id: home.id }
       _ = registrar.send(Server.people.invite("sam@example.com", details))

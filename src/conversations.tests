@@ -18,7 +18,7 @@ fn remedies(who: Actor, id: Str) -> List<Text> {
 
 test "a pause names each way to reopen the conversation, and each of them works" {
   play_league(cast => {
-    id = start_with(cast, [cast.maya], [cast.dana, cast.ben, cast.rosa])
+    id = start_with(cast.cal, [cast.maya], [cast.dana, cast.ben, cast.rosa])
     expect seen_by(cast.maya, id).pause is none
     leaves(cast.dana, id)
 
@@ -42,7 +42,7 @@ test "a pause names each way to reopen the conversation, and each of them works"
 
 test "an adult who left isn't named once their return wouldn't be enough" {
   play_league(cast => {
-    id = start_with(cast, [cast.leo], [cast.dana])
+    id = start_with(cast.cal, [cast.leo], [cast.dana])
     leaves(cast.dana, id)
     wait(10 * 24h)
     expect remedies(cast.cal, id) == ["2 others"]
@@ -52,7 +52,7 @@ test "an adult who left isn't named once their return wouldn't be enough" {
 
 test "with no coach, it takes a coach to reopen" {
   play_league(cast => {
-    id = start_with(cast, [cast.maya], [cast.dana])
+    id = start_with(cast.cal, [cast.maya], [cast.dana])
     leaves(cast.cal, id)
     expect seen_by(cast.dana, id).pause?.lone_coaches == some([])
     expect remedies(cast.dana, id) == ["Cal Rivera comes_back", "1 others"]
@@ -63,7 +63,7 @@ test "with no coach, it takes a coach to reopen" {
 
 test "members are warned of a pause that's coming, unless another adult outlasts it" {
   play_league(cast => {
-    id = start_with(cast, [cast.maya], [cast.dana])
+    id = start_with(cast.cal, [cast.maya], [cast.dana])
     expect seen_by(cast.cal, id).coming_pause?.last_day == day("2027-03-10")
     joins(cast.ngozi, id)
     expect seen_by(cast.cal, id).coming_pause is none
@@ -72,7 +72,7 @@ test "members are warned of a pause that's coming, unless another adult outlasts
 
 test "each person is offered just what the server allows them" {
   play_league(cast => {
-    id = start_with(cast, [cast.maya], [cast.dana, cast.rosa])
+    id = start_with(cast.cal, [cast.maya], [cast.dana, cast.rosa])
     leaves(cast.rosa, id)
     who = each(cast.cal, cast.maya, cast.ben, cast.rosa)
     offered = seen_by(who, id)
@@ -91,7 +91,7 @@ test "each person is offered just what the server allows them" {
 
 test "only an adult who is needed is warned that leaving would pause it" {
   play_league(cast => {
-    id = start_with(cast, [cast.maya], [cast.dana, cast.ben])
+    id = start_with(cast.cal, [cast.maya], [cast.dana, cast.ben])
     expect [cast.cal, cast.dana, cast.ben].map(it => seen_by(it, id).pauses_if_i_leave)
       == [true, true, false]
     joins(cast.ngozi, id)
@@ -101,7 +101,7 @@ test "only an adult who is needed is warned that leaving would pause it" {
 
 test "a guardian who has been disabled isn't listed as a reader" {
   play_league(cast => {
-    id = start_with(cast, [cast.maya], [cast.dana])
+    id = start_with(cast.cal, [cast.maya], [cast.dana])
     cast.registrar.send(Server.logins.set_disabled(cast.ben.id, true))
     expect seen_by(cast.maya, id).readers == ["Ngozi Okafor"]
   })
@@ -112,7 +112,7 @@ test "a guardian who has been disabled isn't listed as a reader" {
 test "the members' panel says who qualifies, who doesn't and why, and who else reads"
     with test_tabs {
   play_league(cast => {
-    id = start_with(cast, [cast.maya], [cast.rosa, cast.ben, cast.dana])
+    id = start_with(cast.cal, [cast.maya], [cast.rosa, cast.ben, cast.dana])
     tab = cast.maya.client.open_tab("/conversations/{id}")
     expect tab.texts(css(".members .name"))
       == ["Cal Rivera", "Rosa Rivera", "Ben Okafor", "Dana Whitfield", "Maya Okafor"]
@@ -128,7 +128,7 @@ test "the members' panel says who qualifies, who doesn't and why, and who else r
 test "the second adult leaves, and the coach is told why it's paused and adds a guardian"
     with test_tabs {
   play_league(cast => {
-    id = start_with(cast, [cast.maya], [cast.dana])
+    id = start_with(cast.cal, [cast.maya], [cast.dana])
     say(cast.cal, id, "Saturday at 9?")
     (cal, dana) = (
       cast.cal.client.open_tab("/conversations/{id}"),
@@ -156,7 +156,7 @@ test "the second adult leaves, and the coach is told why it's paused and adds a 
 test "a coach who has no second adult is told that leaving would reopen it for the other"
     with test_tabs {
   play_league(cast => {
-    id = start_with(cast, [cast.maya, cast.leo], [cast.eli, cast.rosa])
+    id = start_with(cast.cal, [cast.maya, cast.leo], [cast.eli, cast.rosa])
     amend(cast.registrar, cast.eli, it => it.check_expires = none)
 
     // Rosa is Eli's second adult, but lives with Cal.
@@ -173,7 +173,7 @@ test "when it takes two adults coming back to reopen it, the pause says that the
     with test_tabs {
   play_league(cast => {
     amend(cast.registrar, cast.maya, it => it.guardian_ids = [])
-    id = start_with(cast, [cast.maya], [cast.dana])
+    id = start_with(cast.cal, [cast.maya], [cast.dana])
     for adult in [cast.dana, cast.cal] { leaves(adult, id) }
     tab = cast.maya.client.open_tab("/conversations/{id}")
     expect tab.has_text(css(".pause"), "An adult who left can come back.")
@@ -184,7 +184,7 @@ test "when it takes two adults coming back to reopen it, the pause says that the
 
 test "the coach picks from the adults who would reopen it" with test_tabs {
   play_league(cast => {
-    id = start_with(cast, [cast.maya], [cast.dana])
+    id = start_with(cast.cal, [cast.maya], [cast.dana])
     leaves(cast.dana, id)
     tab = cast.cal.client.open_tab("/conversations/{id}")
     tab.click("Choose who")
@@ -198,7 +198,7 @@ test "the coach picks from the adults who would reopen it" with test_tabs {
 test "an open screen pauses by itself at midnight, and a guardian joins to reopen it"
     with test_tabs {
   play_league(cast => {
-    id = start_with(cast, [cast.maya], [cast.dana])
+    id = start_with(cast.cal, [cast.maya], [cast.dana])
     wait(9 * 24h + 14h + 58m)
     tab = cast.ngozi.client.open_tab("/conversations/{id}")
     expect tab.count(css(".pause")) == 0

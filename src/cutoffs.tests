@@ -9,7 +9,7 @@ import ./membership
 import ./messages { Timeline }
 import ./helpers/accounts { Actor }
 import ./helpers/registrar { amend, barred_from, members_of }
-import ./helpers/talking { adds, joins, leaves, pick, say, texts }
+import ./helpers/talking { adds, joins, leaves, say, start_with, texts }
 import ./helpers/team_cast { club_without_teams, play_club, with_teams }
 
 const until_going: List<Text> = [
@@ -167,8 +167,8 @@ test "a removed guardian loses a conversation that she has gone from, and a new 
     id = club.start_hawks()
     joins(club.gus, id)
     picked = [
-      pick(club.cal, [club.maya], club.dana),
-      pick(club.cal, [club.maya, club.leo], club.dana),
+      start_with(club.cal, [club.maya], [club.dana]),
+      start_with(club.cal, [club.maya, club.leo], [club.dana]),
     ]
     club.take_off(club.hawks, club.maya)
     say(club.cal, id, "after")

@@ -10,9 +10,9 @@ with scenarios, test_tabs
 
 test "each person's list has their conversations and their children's, the latest first" {
   play_league(cast => {
-    mayas = start_with(cast, [cast.maya], [cast.dana], subject: "Goalkeeping")
-    leos = start_with(cast, [cast.leo], [cast.dana], subject: "Lost boots")
-    _ = start_with(cast, [cast.maya, cast.leo], [cast.ngozi], subject: "Saturday")
+    mayas = start_with(cast.cal, [cast.maya], [cast.dana], subject: "Goalkeeping")
+    leos = start_with(cast.cal, [cast.leo], [cast.dana], subject: "Lost boots")
+    _ = start_with(cast.cal, [cast.maya, cast.leo], [cast.ngozi], subject: "Saturday")
     say(cast.cal, leos, "Found them")
     leaves(cast.dana, leos)
     say(cast.maya, mayas, "Can I try?")
@@ -37,7 +37,7 @@ test "each person's list has their conversations and their children's, the lates
 
 test "a message reaches the other screens, with who was present, and a guardian only reads" {
   play_league(cast => {
-    id = start_with(cast, [cast.maya], [cast.dana, cast.ben])
+    id = start_with(cast.cal, [cast.maya], [cast.dana, cast.ben])
     maya = cast.maya.client.open_tab("/conversations/{id}")
     ngozi = cast.ngozi.client.open_tab("/conversations/{id}")
     expect maya.texts(css(".standing")) == ["Second adult: Dana Whitfield"]
@@ -54,7 +54,7 @@ test "a message reaches the other screens, with who was present, and a guardian 
 
 test "a message that asked to be mailed is marked for every reader, also after a restart" {
   play_league(cast => {
-    id = start_with(cast, [cast.maya], [cast.dana])
+    id = start_with(cast.cal, [cast.maya], [cast.dana])
     say_by_mail(cast.cal, id, "Practice is off tonight.")
     say(cast.cal, id, "See you Saturday.")
     if each(false, true) {
@@ -74,7 +74,7 @@ test "a second adult is named as present even if the writer has the same name" {
   play_league(cast => {
     // She's named after her mother.
     amend(cast.registrar, cast.maya, it => it.name = "Ngozi Okafor")
-    id = start_with(cast, [cast.maya], [cast.ngozi])
+    id = start_with(cast.cal, [cast.maya], [cast.ngozi])
     say(cast.maya, id, "From the player")
     say(cast.ngozi, id, "From her mother")
     tab = cast.ben.client.open_tab("/conversations/{id}")
@@ -84,7 +84,7 @@ test "a second adult is named as present even if the writer has the same name" {
 
 test "a message is sent once, whatever the network does" {
   play_league(cast => {
-    id = start_with(cast, [cast.maya], [cast.dana])
+    id = start_with(cast.cal, [cast.maya], [cast.dana])
     tab = cast.cal.client.open_tab("/conversations/{id}")
     tab.type("Message", "Bring water")
     tab.set_network(each(:lost_request(1), :lost_reply(1), :repeat(5s)))
@@ -96,7 +96,7 @@ test "a message is sent once, whatever the network does" {
 
 test "a long conversation shows its end, and then earlier messages" {
   play_league(cast => {
-    id = start_with(cast, [cast.maya], [cast.dana])
+    id = start_with(cast.cal, [cast.maya], [cast.dana])
     for number in 1..=5 { say(cast.cal, id, "Drill {number}") }
     tab = cast.maya.client.open_tab("/conversations/{id}?shown=2")
     expect tab.texts(css(".bubble")) == ["Drill 4", "Drill 5"]
@@ -108,7 +108,7 @@ test "a long conversation shows its end, and then earlier messages" {
 test "a conversation that's longer than a screen holds is read a page at a time, with none skipped" {
   set_time_limit(2m)
   play_league(cast => {
-    id = start_with(cast, [cast.maya], [cast.dana])
+    id = start_with(cast.cal, [cast.maya], [cast.dana])
     for number in 1..=1_100 { say(cast.cal, id, "{number}", typed_from: 1) }
     tab = cast.maya.client.open_tab("/conversations/{id}?shown=500&until=1050")
     expect tab.texts(css(".unread")) == ["99+ unread"]
@@ -141,7 +141,7 @@ fn expect_messages(tab: BrowserTab, first: Size, last: Size) {
 
 test "a run of notices doesn't hide an unread message" {
   play_league(cast => {
-    id = start_with(cast, [cast.maya], [cast.dana])
+    id = start_with(cast.cal, [cast.maya], [cast.dana])
     say(cast.cal, id, "Our secret")
     for _ in 0..48 {
       leaves(cast.cal, id)
@@ -159,7 +159,7 @@ test "a run of notices doesn't hide an unread message" {
 
 test "a message that's overtaken by its second adult's leaving is refused, and stays in the box" {
   play_league(cast => {
-    id = start_with(cast, [cast.maya], [cast.dana])
+    id = start_with(cast.cal, [cast.maya], [cast.dana])
     tab = cast.cal.client.open_tab("/conversations/{id}")
     tab.type("Message", "See you at 9")
     tab.set_network(:late_request(2s))
@@ -179,7 +179,7 @@ test "a message that's overtaken by its second adult's leaving is refused, and s
 
 test "typing outlasts a pause, and its writer is told of the new second adult before it's sent" {
   play_league(cast => {
-    id = start_with(cast, [cast.maya], [cast.dana])
+    id = start_with(cast.cal, [cast.maya], [cast.dana])
     tab = cast.maya.client.open_tab("/conversations/{id}")
     tab.type("Message", "See you")
     leaves(cast.dana, id)
@@ -199,7 +199,7 @@ test "typing outlasts a pause, and its writer is told of the new second adult be
 
 test "a message is refused if its second adult left, even if the page has been reloaded since" {
   play_league(cast => {
-    id = start_with(cast, [cast.maya], [cast.dana])
+    id = start_with(cast.cal, [cast.maya], [cast.dana])
     tab = cast.cal.client.open_tab("/conversations/{id}")
     tab.type("Message", "See you at 9")
     leaves(cast.dana, id)
@@ -214,7 +214,7 @@ test "a message is refused if its second adult left, even if the page has been r
 
 test "a message is refused again if the adult whom its writer was told of leaves too" {
   play_league(cast => {
-    id = start_with(cast, [cast.maya], [cast.dana])
+    id = start_with(cast.cal, [cast.maya], [cast.dana])
     tab = cast.cal.client.open_tab("/conversations/{id}")
     tab.type("Message", "See you at 9")
     for (leaver, joiner) in [(cast.dana, cast.ngozi), (cast.ngozi, cast.dana)] {
@@ -229,7 +229,7 @@ test "a message is refused again if the adult whom its writer was told of leaves
 
 test "a message that's waiting out a pause is still there after a reload" {
   play_league(cast => {
-    id = start_with(cast, [cast.maya], [cast.dana])
+    id = start_with(cast.cal, [cast.maya], [cast.dana])
     tab = cast.cal.client.open_tab("/conversations/{id}")
     tab.type("Message", "See you at 9")
     leaves(cast.dana, id)
@@ -241,7 +241,7 @@ test "a message that's waiting out a pause is still there after a reload" {
 
 test "an adult who leaves or is taken out can still copy what they were typing" {
   play_league(cast => {
-    id = start_with(cast, [cast.maya], [cast.dana])
+    id = start_with(cast.cal, [cast.maya], [cast.dana])
     tab = cast.dana.client.open_tab("/conversations/{id}")
     tab.type("Message", "Bring water")
     if each(true, false) { leaves(cast.dana, id) } else { take_out(cast.registrar, id, cast.dana) }
@@ -253,7 +253,7 @@ test "an adult who leaves or is taken out can still copy what they were typing" 
 
 test "nothing can be begun during a pause, and an unsent message doesn't outlast a sign-out" {
   play_league(cast => {
-    id = start_with(cast, [cast.maya], [cast.dana])
+    id = start_with(cast.cal, [cast.maya], [cast.dana])
     tab = open_blank_tab()
     tab.visit("/conversations/{id}")
     sign_in_by_form(tab, "Maya", "a-password")
@@ -271,7 +271,7 @@ test "nothing can be begun during a pause, and an unsent message doesn't outlast
 
 test "each reader has their own count of other people's messages that they haven't seen" {
   play_league(cast => {
-    id = start_with(cast, [cast.maya], [cast.dana])
+    id = start_with(cast.cal, [cast.maya], [cast.dana])
     say(cast.cal, id, "Saturday at 9?")
     say(cast.maya, id, "Yes")
     joins(cast.ngozi, id)
@@ -296,7 +296,7 @@ test "each reader has their own count of other people's messages that they haven
 
 test "messages come under their day in the reader's time zone, and their own are set apart" {
   play_league(cast => {
-    id = start_with(cast, [cast.maya], [cast.dana])
+    id = start_with(cast.cal, [cast.maya], [cast.dana])
     say(cast.cal, id, "Morning")
     wait(2h)
     say(cast.maya, id, "Hello")

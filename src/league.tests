@@ -32,7 +32,7 @@ test "a check counts until midnight in the league's time zone, and not in UTC" w
       time_zone: "America/Chicago",
     })))
 
-    id = start_with(cast, [cast.maya], [cast.dana])
+    id = start_with(cast.cal, [cast.maya], [cast.dana])
     wait(9 * 24h + 20h + 50m)  // March 11 at 05:50 in UTC, which is six hours ahead
     expect not is_paused_for(cast.cal, id)
     wait(10m)

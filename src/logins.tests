@@ -82,7 +82,7 @@ test "a player who is in a conversation stays on the roster, even if they've nev
   play_league(cast => {
     zoe = player("Zoe Archer", cast.registrar.send(Server.households.add("Archer")), [cast.ben.id])
     zoe_id = cast.registrar.send(Server.people.invite("zoe@example.com", zoe))
-    id = start_with(cast, [Actor { ..cast.maya, id: zoe_id }], [cast.dana])
+    id = start_with(cast.cal, [Actor { ..cast.maya, id: zoe_id }], [cast.dana])
     expect texts(cast.ben, id).size == 1
     expect cast.registrar.send(Server.logins.withdraw(zoe_id)) fails e
       and e.message.starts_with("They've already been in a conversation.")
@@ -91,7 +91,7 @@ test "a player who is in a conversation stays on the roster, even if they've nev
 
 test "a disabled adult can't read, write or add anyone" {
   play_league(cast => {
-    id = start_with(cast, [cast.maya], [cast.dana, cast.ngozi])
+    id = start_with(cast.cal, [cast.maya], [cast.dana, cast.ngozi])
     cast.registrar.send(Server.logins.set_disabled(cast.dana.id, true))
     expect texts(cast.dana, id) fails e and e.kind is :signed_out
     expect say(cast.dana, id, "Hello", typed_from: 1) fails e and e.kind is :signed_out

@@ -9,7 +9,7 @@ with scenarios
 
 test "the second adult leaves, which pauses the conversation until another comes" {
   play_league(cast => {
-    id = start_with(cast, [cast.maya], [cast.dana])
+    id = start_with(cast.cal, [cast.maya], [cast.dana])
     leaves(cast.dana, id)
     expect is_paused_for(cast.cal, id) and is_paused_for(cast.maya, id)
     expect texts(cast.dana, id).is_empty()
@@ -31,7 +31,7 @@ test "the second adult leaves, which pauses the conversation until another comes
 
 test "if the coach leaves, the second adult isn't left to talk with the player alone" {
   play_league(cast => {
-    id = start_with(cast, [cast.maya], [cast.dana])
+    id = start_with(cast.cal, [cast.maya], [cast.dana])
     leaves(cast.cal, id)
     expect is_paused_for(cast.dana, id)
     joins(cast.cal, id)
@@ -41,7 +41,7 @@ test "if the coach leaves, the second adult isn't left to talk with the player a
 
 test "only the adult who left can undo that, and not once their check has gone" {
   play_league(cast => {
-    id = start_with(cast, [cast.maya], [cast.dana])
+    id = start_with(cast.cal, [cast.maya], [cast.dana])
     leaves(cast.dana, id)
     expect adds(cast.cal, id, cast.dana) fails e
       and e.message == "They chose to leave, so only they can come back."
@@ -57,7 +57,7 @@ test "only the adult who left can undo that, and not once their check has gone" 
 
 test "a guardian who leaves can still read" {
   play_league(cast => {
-    id = start_with(cast, [cast.maya], [cast.ngozi, cast.dana])
+    id = start_with(cast.cal, [cast.maya], [cast.ngozi, cast.dana])
     leaves(cast.ngozi, id)
     say(cast.cal, id, "Still here")
     expect texts(cast.ngozi, id).last() == "Cal Rivera: Still here"
@@ -66,7 +66,7 @@ test "a guardian who leaves can still read" {
 
 test "the server refuses what the page doesn't offer" {
   play_league(cast => {
-    id = start_with(cast, [cast.leo], [cast.dana])
+    id = start_with(cast.cal, [cast.leo], [cast.dana])
     expect leaves(cast.leo, id) fails e
       and e.message == "Only an adult who is in this conversation can leave it."
     expect leaves(cast.rosa, id) fails e and e.kind is :forbidden
@@ -90,7 +90,7 @@ test "the server refuses what the page doesn't offer" {
 test "when two second adults leave while two people write, nothing is said after both have gone" {
   play_league(cast => {
     simulate(only: [], () => {
-      id = start_with(cast, [cast.maya], [cast.dana, cast.ngozi])
+      id = start_with(cast.cal, [cast.maya], [cast.dana, cast.ngozi])
       (posting, leaving) = (Server.messages.post(id, 1, "Hello"), Server.membership.leave(id))
       calls = [
         (cast.cal, posting),
@@ -110,7 +110,7 @@ test "when two second adults leave while two people write, nothing is said after
 
 test "a departure is saved whole or not at all, even if the server crashes or its disk fails" {
   play_league(cast => {
-    id = start_with(cast, [cast.maya], [cast.dana])
+    id = start_with(cast.cal, [cast.maya], [cast.dana])
     reply = simulate(() => cast.dana.client.post_call(Server.membership.leave(id)))
     has_left = texts(cast.maya, id).has("Dana Whitfield left.")
     expect is_paused_for(cast.cal, id) == has_left

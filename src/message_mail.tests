@@ -4,10 +4,9 @@ import ../share/writing { MessageText }
 import ./inbox
 import ./logins
 import ./messages
-import ./starting { Plan }
 import ./helpers/accounts { Actor, address_of }
 import ./helpers/registrar { amend, invite_sam, overview_of, take_out }
-import ./helpers/talking { adds, joins, leaves, say, say_by_mail, texts }
+import ./helpers/talking { adds, joins, leaves, say, say_by_mail, start_with, texts }
 import ./helpers/team_cast { play_club }
 
 with scenarios
@@ -134,8 +133,7 @@ test "a message that's refused mails nobody, and nor does the one that takes its
 
 test "the longest message arrives whole, under its conversation's subject" {
   play_club(club => {
-    plan = Plan { subject: "Équipement", player_ids: [club.maya.id], adult_ids: [club.dana.id] }
-    id = club.cal.client.send(Server.starting.start(plan))
+    id = start_with(club.cal, [club.maya], [club.dana], subject: "Équipement")
     opening = "Protège-tibias ⚽ \n\n.\n..\nBcc: ivy@example.com\n<b>=20</b>\n"
     text = MessageText.of(Text(opening) + "😀".repeat(4_000 - opening.char_count())) else never
     expect text.char_count() == 4_000
@@ -151,12 +149,7 @@ test "the longest message arrives whole, under its conversation's subject" {
 
 test "control characters in a subject or a message add no header, and lose no mail" {
   play_club(club => {
-    id = club.cal.client.send(Server.starting.start(Plan {
-      subject: "Boots\nBcc: ivy@example.com",
-      player_ids: [club.maya.id],
-      adult_ids: [club.dana.id],
-    }))
-
+    id = start_with(club.cal, [club.maya], [club.dana], subject: "Boots\nBcc: ivy@example.com")
     mails = mailed_after(() => say_by_mail(club.cal, id, "One\r.\rtwo\u{0}\r\n.\r\nthree"))
     expect mails.keys() == ["Dana", "Maya", "Ana"]
     expect mails["Ana"].header("subject") == "Boots Bcc: ivy@example.com"

@@ -12,7 +12,7 @@ with scenarios
 
 test "members write, and a guardian reads without joining, whether or not they're checked" {
   play_league(cast => {
-    id = start_with(cast, [cast.maya], [cast.dana])
+    id = start_with(cast.cal, [cast.maya], [cast.dana])
     say(cast.cal, id, "Saturday at 9?")
     say(cast.maya, id, "Yes")
     for reader in [cast.cal, cast.maya, cast.dana, cast.ngozi, cast.ben] {
@@ -31,7 +31,7 @@ test "members write, and a guardian reads without joining, whether or not they'r
 
 test "nobody else reads or writes, not even the registrar" {
   play_league(cast => {
-    id = start_with(cast, [cast.maya], [cast.dana])
+    id = start_with(cast.cal, [cast.maya], [cast.dana])
     for client in [cast.registrar, cast.rosa.client, cast.leo.client, cast.eli.client] {
       expect texts(Actor { id: "", client }, id) fails e and e.kind is :not_found
       expect say(Actor { id: "", client }, id, "Hello", typed_from: 1) fails e
@@ -44,7 +44,7 @@ test "nobody else reads or writes, not even the registrar" {
 
 test "a guardian still reads what an adult wrote after that adult is taken out and disabled" {
   play_league(cast => {
-    id = start_with(cast, [cast.maya], [cast.dana])
+    id = start_with(cast.cal, [cast.maya], [cast.dana])
     say(cast.dana, id, "Hello")
     take_out(cast.registrar, id, cast.dana)
     cast.registrar.send(Server.logins.set_disabled(cast.dana.id, true))
@@ -60,7 +60,7 @@ test "a guardian still reads what an adult wrote after that adult is taken out a
 
 test "who can read follows the roster's guardians" {
   play_league(cast => {
-    id = start_with(cast, [cast.maya], [cast.dana])
+    id = start_with(cast.cal, [cast.maya], [cast.dana])
     amend(cast.registrar, cast.maya, it => it.guardian_ids = [cast.rosa.id])
     expect texts(cast.rosa, id).size == 1
     expect texts(cast.ben, id) fails e and e.kind is :not_found
@@ -69,7 +69,7 @@ test "who can read follows the roster's guardians" {
 
 test "a check counts until its last midnight, and renewing it reopens the conversation" {
   play_league(cast => {
-    id = start_with(cast, [cast.maya], [cast.dana])
+    id = start_with(cast.cal, [cast.maya], [cast.dana])
     wait(9 * 24h + 14h + 50m)
     say(cast.cal, id, "Ten to midnight")
     wait(10m)
@@ -83,7 +83,7 @@ test "a check counts until its last midnight, and renewing it reopens the conver
 
 test "a conversation pauses if its second adult moves in with the coach, or is disabled" {
   play_league(cast => {
-    id = start_with(cast, [cast.maya], [cast.dana])
+    id = start_with(cast.cal, [cast.maya], [cast.dana])
     if each(true, false) {
       rivera = cast.registrar.send(Server.households.list()).first_where(it => it.name == "Rivera")
       amend(cast.registrar, cast.dana, it => it.household_id = rivera?.id)
@@ -97,7 +97,7 @@ test "a conversation pauses if its second adult moves in with the coach, or is d
 
 test "a message is saved once, even if it's sent again after the server is killed" {
   play_league(cast => {
-    id = start_with(cast, [cast.maya], [cast.dana])
+    id = start_with(cast.cal, [cast.maya], [cast.dana])
     same_call = Actor { ..cast.cal, client: cast.cal.client.with_header("idempotency-key", "k1") }
     say(same_call, id, "Bring water", typed_from: 1)
     kill()
@@ -109,7 +109,7 @@ test "a message is saved once, even if it's sent again after the server is kille
 
 test "a message is refused if its second adult left while it was being typed" {
   play_league(cast => {
-    id = start_with(cast, [cast.maya], [cast.dana])
+    id = start_with(cast.cal, [cast.maya], [cast.dana])
     writer = each(cast.cal, cast.maya)
     typed_from = begin_typing(writer, id)
     leaves(cast.dana, id)
@@ -126,7 +126,7 @@ test "a message is refused if its second adult left while it was being typed" {
 
 test "a message is refused if its second adult left, even if an adult who stayed qualifies now" {
   play_league(cast => {
-    id = start_with(cast, [cast.maya], [cast.dana, cast.ben])
+    id = start_with(cast.cal, [cast.maya], [cast.dana, cast.ben])
     typed_from = begin_typing(cast.cal, id)
     if each(false, true) { joins(cast.ngozi, id) }  // With her there, it never pauses.
     if each(true, false) { leaves(cast.dana, id) } else { take_out(cast.registrar, id, cast.dana) }
@@ -140,7 +140,7 @@ test "a message is refused if its second adult left, even if an adult who stayed
 
 test "a message is refused if its second adult left, even if they'd stopped counting by then" {
   play_league(cast => {
-    id = start_with(cast, [cast.maya], [cast.dana, cast.ben])
+    id = start_with(cast.cal, [cast.maya], [cast.dana, cast.ben])
     typed_from = begin_typing(cast.maya, id)
     match each(0..3) {
       0 => {
@@ -167,7 +167,7 @@ test "a message is refused if its second adult left, even if they'd stopped coun
 
 test "a message goes through if its second adult stayed, though another adult left" {
   play_league(cast => {
-    id = start_with(cast, [cast.maya], [cast.dana, cast.ben])
+    id = start_with(cast.cal, [cast.maya], [cast.dana, cast.ben])
     typed_from = begin_typing(cast.maya, id)
     leaver = each(cast.ben, cast.cal)
     leaves(leaver, id)
@@ -178,7 +178,7 @@ test "a message goes through if its second adult stayed, though another adult le
 
 test "a message goes through if another second adult was there the whole time" {
   play_league(cast => {
-    id = start_with(cast, [cast.maya], [cast.dana])
+    id = start_with(cast.cal, [cast.maya], [cast.dana])
     joins(cast.ngozi, id)
     typed_from = begin_typing(cast.cal, id)
     leaves(cast.dana, id)
@@ -188,7 +188,7 @@ test "a message goes through if another second adult was there the whole time" {
 
 test "lying about when the typing began doesn't get a message into a paused conversation" {
   play_league(cast => {
-    id = start_with(cast, [cast.maya], [cast.dana])
+    id = start_with(cast.cal, [cast.maya], [cast.dana])
     leaves(cast.dana, id)
     expect say(cast.cal, id, "Hello", typed_from: each(0, 1, 2, 1_000_000)) fails e
       and e.message.contains("paused")
@@ -198,7 +198,7 @@ test "lying about when the typing began doesn't get a message into a paused conv
 test "only a coach's message can ask to be mailed, even if they joined as a guardian" {
   play_league(cast => {
     amend(cast.registrar, cast.maya, it => it.guardian_ids.push(cast.eli.id))
-    id = start_with(cast, [cast.maya], [cast.dana, cast.ben])
+    id = start_with(cast.cal, [cast.maya], [cast.dana, cast.ben])
     for member in [cast.dana, cast.ben, cast.maya] {
       expect say_by_mail(member, id, "Hello") fails e
         and e.message == "Your message wasn't sent, because only a coach can send one by email."

@@ -10,9 +10,9 @@ with scenarios
 test "the overview counts and lists what needs attention, but shows no subject" with test_tabs {
   play_league(cast => {
     amend(cast.registrar, cast.maya, it => it.guardian_ids = [cast.ben.id])
-    _ = start_with(cast, [cast.maya], [cast.dana], subject: "Stage fright")
-    leaves(cast.ngozi, start_with(cast, [cast.leo], [cast.ngozi]))
-    _ = start_with(cast, [cast.maya, cast.leo], [cast.ngozi])
+    _ = start_with(cast.cal, [cast.maya], [cast.dana], subject: "Stage fright")
+    leaves(cast.ngozi, start_with(cast.cal, [cast.leo], [cast.ngozi]))
+    _ = start_with(cast.cal, [cast.maya, cast.leo], [cast.ngozi])
     amend(cast.registrar, cast.eli, it => it.check_expires = none)
     amend(cast.registrar, cast.rosa, it => it.check_expires = day("2027-02-28"))
     cast.registrar.send(Server.logins.set_disabled(cast.ben.id, true))
@@ -34,7 +34,7 @@ test "the overview counts and lists what needs attention, but shows no subject" 
 test "the registrar takes out a former guardian, who then can't read or come back" with test_tabs {
   play_league(cast => {
     amend(cast.registrar, cast.maya, it => it.guardian_ids = [cast.ben.id])
-    id = start_with(cast, [cast.maya], [cast.ngozi])
+    id = start_with(cast.cal, [cast.maya], [cast.ngozi])
     if each(false, true) { leaves(cast.ngozi, id) }
     tab = cast.registrar.open_tab("/overview")
     tab.click("Adults with Maya Okafor")
@@ -51,8 +51,8 @@ test "the registrar takes out a former guardian, who then can't read or come bac
 test "the overview shows who is barred from each conversation, and allows them back"
     with test_tabs {
   play_league(cast => {
-    _ = start_with(cast, [cast.leo], [cast.dana])
-    id = start_with(cast, [cast.maya], [cast.ngozi, cast.dana, cast.eli])
+    _ = start_with(cast.cal, [cast.leo], [cast.dana])
+    id = start_with(cast.cal, [cast.maya], [cast.ngozi, cast.dana, cast.eli])
     for adult in [cast.dana, cast.eli] { take_out(cast.registrar, id, adult) }
 
     tab = cast.registrar.open_tab("/overview")
@@ -70,7 +70,7 @@ test "the overview shows who is barred from each conversation, and allows them b
 
 test "only a registrar takes anyone out, and never a player" {
   play_league(cast => {
-    id = start_with(cast, [cast.maya], [cast.dana, cast.ngozi])
+    id = start_with(cast.cal, [cast.maya], [cast.dana, cast.ngozi])
     expect cast.cal.client.send(Server.oversight.take_out(id, cast.ngozi.id)) fails e
       and e.kind is :forbidden
     expect take_out(cast.registrar, id, cast.maya) fails e and e.kind is :invalid

@@ -33,7 +33,7 @@ fn is_lost_to(who: Actor, id: Str) -> Bool {
 
 test "a guardian who is removed loses the conversation that they'd joined, which stays open" {
   play_league(cast => {
-    id = start_with(cast, [cast.maya], [cast.dana])
+    id = start_with(cast.cal, [cast.maya], [cast.dana])
     joins(cast.ben, id)
     say(cast.ben, id, "I'll drive")
     remove_guardian(cast.registrar, cast.maya, cast.ben)
@@ -50,7 +50,7 @@ test "a guardian who is removed loses the conversation that they'd joined, which
 
 test "removing the only second adult pauses it, and refuses a message that was being typed" {
   play_league(cast => {
-    id = start_with(cast, [cast.maya], [cast.ngozi])
+    id = start_with(cast.cal, [cast.maya], [cast.ngozi])
     typed_from = begin_typing(cast.cal, id)
     remove_guardian(cast.registrar, cast.maya, cast.ngozi)
 
@@ -68,8 +68,8 @@ test "removing the only second adult pauses it, and refuses a message that was b
 test "a removed guardian keeps a conversation only while they have another child in it" {
   play_league(cast => {
     amend(cast.registrar, cast.leo, it => it.guardian_ids.push(cast.ngozi.id))
-    both = start_with(cast, [cast.maya, cast.leo], [cast.ngozi])
-    alone = start_with(cast, [cast.maya], [cast.ngozi])
+    both = start_with(cast.cal, [cast.maya, cast.leo], [cast.ngozi])
+    alone = start_with(cast.cal, [cast.maya], [cast.ngozi])
     leaves(cast.ngozi, alone)
 
     remove_guardian(cast.registrar, cast.maya, cast.ngozi)
@@ -86,7 +86,7 @@ test "a registrar who removes himself as a guardian is barred, until another all
   play_league(cast => {
     cast.registrar.send(Server.logins.set_role(cast.ben.id, :registrar))
     ben = Actor { id: cast.ben.id, client: signed_in("Ben") }
-    id = start_with(cast, [cast.maya], [cast.dana])
+    id = start_with(cast.cal, [cast.maya], [cast.dana])
     joins(ben, id)
     if each(false, true) { leaves(ben, id) }
     remove_guardian(ben.client, cast.maya, ben)
@@ -101,7 +101,7 @@ test "a registrar who removes himself as a guardian is barred, until another all
 
 test "one save takes out two guardians, but clearing a check takes out nobody" {
   play_league(cast => {
-    id = start_with(cast, [cast.maya], [cast.dana])
+    id = start_with(cast.cal, [cast.maya], [cast.dana])
     for guardian in [cast.ngozi, cast.ben] { joins(guardian, id) }
     amend(cast.registrar, cast.maya, it => it.guardian_ids = [])
     expect is_lost_to(cast.ngozi, id) and is_lost_to(cast.ben, id)
@@ -123,7 +123,7 @@ test "a coach and a second adult who are removed in one save go at once, in eith
   play_league(cast => {
     guardian_ids: List<Text> = each([cast.cal.id, cast.ngozi.id], [cast.ngozi.id, cast.cal.id])
     amend(cast.registrar, cast.maya, it => it.guardian_ids = copy guardian_ids)
-    id = start_with(cast, [cast.maya], [cast.ngozi, cast.dana])
+    id = start_with(cast.cal, [cast.maya], [cast.ngozi, cast.dana])
     typed_from = begin_typing(cast.maya, id)
     amend(cast.registrar, cast.maya, it => it.guardian_ids = [])
 
@@ -137,7 +137,7 @@ test "a coach and a second adult who are removed in one save go at once, in eith
 
 test "the form warns of the takings out before it's saved, and only then" with test_tabs {
   play_league(cast => {
-    id = start_with(cast, [cast.maya], [cast.dana, cast.ben])
+    id = start_with(cast.cal, [cast.maya], [cast.dana, cast.ben])
     tab = cast.registrar.open_tab("/people/{cast.maya.id}")
     tab.type("Guardians", "dana")
     tab.click("Dana Whitfield")
@@ -166,7 +166,7 @@ fn without_ben(cast: Cast) -> Edit<Details> {
 test "the record and its takings out are saved together, even if the server crashes" {
   set_time_limit(5m)
   play_league(cast => {
-    ids = List.filled_by(2, _ => start_with(cast, [cast.maya], [cast.dana, cast.ben]))
+    ids = List.filled_by(2, _ => start_with(cast.cal, [cast.maya], [cast.dana, cast.ben]))
     removing = Server.people.update(cast.maya.id, without_ben(cast))
     reply = simulate(() => cast.registrar.post_call(removing))
     is_removed = not record_of(cast.registrar, cast.maya).guardian_ids.has(cast.ben.id)
@@ -177,7 +177,7 @@ test "the record and its takings out are saved together, even if the server cras
 
 test "a guardian who joins or is added just as they're removed doesn't stay in" {
   play_league(cast => {
-    id = start_with(cast, [cast.maya], [cast.dana])
+    id = start_with(cast.cal, [cast.maya], [cast.dana])
     removing = Server.people.update(cast.maya.id, without_ben(cast))
     simulate(only: [], () => {
       _ = tasks.map_index(3, i => match i {
@@ -203,7 +203,10 @@ test "a save takes out just the removed guardians who have no other child there"
       ([cast.cal, cast.dana, cast.ngozi, cast.ben, cast.eli], [cast.maya, cast.leo])
     var guardians: List<List<Text>> = [[cast.ngozi.id, cast.ben.id], [cast.cal.id, cast.rosa.id]]
     groups: List<List<Int>> = [[0], [1], [0, 1]]
-    ids = groups.map(group => start_with(cast, group.map(i => players[i]), [cast.dana, cast.ngozi]))
+    ids = groups.map(group => start_with(cast.cal, group.map(i => players[i]), [
+      cast.dana,
+      cast.ngozi,
+    ]))
     for _ in 0..6 {
       for id in ids {
         adult = adults[rng.below(adults.size)]

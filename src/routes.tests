@@ -54,7 +54,7 @@ test "only its readers can tell what's been said in a conversation" with scenari
   set_time_limit(5m)
   two_worlds.run(play, worlds => {
     cast = assemble()
-    id = start_with(cast, [cast.maya], [cast.dana, cast.rosa])
+    id = start_with(cast.cal, [cast.maya], [cast.dana, cast.rosa])
     leaves(cast.rosa, id)
 
     // or she could come back, and read
@@ -98,8 +98,7 @@ test "only those who belong to a conversation can tell what its subject is" with
 
 // The tests above can't make up this call, since its inputs have to agree with one another.
 fn have_coach_start(cast: Cast, coach: Actor) {
-  plan = Plan { subject: "Hello", player_ids: [cast.maya.id], adult_ids: [cast.ngozi.id] }
-  _ = coach.client.send(Server.starting.start(plan))
+  _ = start_with(coach, [cast.maya], [cast.ngozi], subject: "Hello")
 }
 
 // This is called twice on one server. Each time it adds a team's coach and player and a second

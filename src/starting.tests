@@ -39,7 +39,7 @@ test "a conversation starts with just those adults who were named as making it a
     wait(each(0s, 10 * 24h))
     named = cast.cal.client.send(Server.starting.second_adults([cast.maya.id]))
     for adult in [cast.cal, cast.rosa, cast.ngozi, cast.ben, cast.dana, cast.eli, cast.leo] {
-      is_refused = start_with(cast, [cast.maya], [adult]) fails _
+      is_refused = start_with(cast.cal, [cast.maya], [adult]) fails _
       expect is_refused != named.any(it => it.id == adult.id and it.would_open)
     }
   })
@@ -47,21 +47,22 @@ test "a conversation starts with just those adults who were named as making it a
 
 test "a coach can't start alone, with no player, or with an adult who isn't really there" {
   play_league(cast => {
-    expect start_with(cast, [cast.maya], []) fails e
+    expect start_with(cast.cal, [cast.maya], []) fails e
       and e.message.starts_with("This needs a second adult")
-    expect start_with(cast, [], [cast.dana]) fails e and e.message == "Choose at least one player."
-    expect start_with(cast, [cast.ben], [cast.dana]) fails e and e.kind is :invalid
+    expect start_with(cast.cal, [], [cast.dana]) fails e
+      and e.message == "Choose at least one player."
+    expect start_with(cast.cal, [cast.ben], [cast.dana]) fails e and e.kind is :invalid
 
     sam = Actor { ..cast.dana, id: invite_sam(cast.registrar, :adult, is_checked: true) }
-    expect start_with(cast, [cast.maya], [sam]) fails e
+    expect start_with(cast.cal, [cast.maya], [sam]) fails e
       and e.message.contains("has to have signed in")
   })
 }
 
 test "an adult with no check can only be brought in with their own child" {
   play_league(cast => {
-    _ = start_with(cast, [cast.maya], [cast.dana, cast.ben])
-    expect start_with(cast, [cast.leo], [cast.dana, cast.ben]) fails e and e.kind is :invalid
+    _ = start_with(cast.cal, [cast.maya], [cast.dana, cast.ben])
+    expect start_with(cast.cal, [cast.leo], [cast.dana, cast.ben]) fails e and e.kind is :invalid
   })
 }
 
@@ -89,7 +90,7 @@ test "an adult who qualifies alone isn't enough if a coach from their household 
     amend(cast.registrar, cast.cal, it => it.check_expires = none)
     expect cast.cal.client.send(Server.starting.is_acceptable([cast.dana.id]))
     expect not cast.cal.client.send(Server.starting.is_acceptable([cast.dana.id, cast.eli.id]))
-    expect start_with(cast, [cast.maya], [cast.dana, cast.eli]) fails e and e.kind is :invalid
+    expect start_with(cast.cal, [cast.maya], [cast.dana, cast.eli]) fails e and e.kind is :invalid
   })
 }
 

@@ -9,7 +9,7 @@ import ./oversight
 import ./starting { Plan }
 import ./teams { Lineup }
 import ./helpers/registrar { invite_sam, players_in }
-import ./helpers/talking { begin_typing, pick, say, shown_to, start_for, texts }
+import ./helpers/talking { begin_typing, say, shown_to, start_with, texts }
 import ./helpers/team_cast { play_club }
 
 with scenarios
@@ -22,7 +22,7 @@ test "only a team's own coach starts a conversation with it, and only if it has 
     }
 
     for team_id in [copy club.hawks, Text("nowhere")] {
-      expect start_for(club.eli, team_id, club.dana) fails e
+      expect start_with(club.eli, [], [club.dana], team_id: team_id) fails e
         and e.message == "You can only start a conversation with a team that you coach."
       expect club.eli.client.send(Server.starting.second_adults([], team_id)) fails e
         and e.kind is :forbidden
@@ -47,7 +47,7 @@ test "only a team's own coach starts a conversation with it, and only if it has 
 test "a player who is put on a team enters each of its conversations, and reads from the start" {
   play_club(club => {
     ids = List.filled_by(2, _ => club.start_hawks())
-    picked = pick(club.cal, [club.maya, club.leo], club.dana)
+    picked = start_with(club.cal, [club.maya, club.leo], [club.dana])
     say(club.cal, ids[0], "Earlier")
     typed_from = begin_typing(club.cal, ids[0])
     club.put_on(club.hawks, club.zoe)
@@ -66,7 +66,7 @@ test "a player who is put on a team enters each of its conversations, and reads 
 
 test "a player who is taken off goes from the team's conversations, but not a hand-picked one" {
   play_club(club => {
-    (id, picked) = (club.start_hawks(), pick(club.cal, [club.maya, club.leo], club.dana))
+    (id, picked) = (club.start_hawks(), start_with(club.cal, [club.maya, club.leo], [club.dana]))
     typed_from = begin_typing(club.leo, id)
     club.edit_team(club.hawks, it => it.player_ids = [club.zoe.id, club.leo.id])
     say(club.leo, id, "Bye", typed_from: typed_from)

@@ -3,7 +3,7 @@ import ./announcements { mail_to }
 import ./logins
 import ./helpers/accounts { Actor }
 import ./helpers/registrar { amend, invite_sam }
-import ./helpers/talking { pick }
+import ./helpers/talking { start_with }
 import ./helpers/team_cast { play_club }
 
 with scenarios
@@ -25,7 +25,11 @@ const reading = "You can read all that's been said in that team's conversations.
 
 test "a new player and her guardian get one mail each, and nobody else gets any" {
   play_club(club => {
-    _ = (club.start_hawks(), club.start_hawks(), pick(club.cal, [club.maya, club.leo], club.dana))
+    _ = (
+      club.start_hawks(),
+      club.start_hawks(),
+      start_with(club.cal, [club.maya, club.leo], [club.dana]),
+    )
     mails = mailed_after(() => club.put_on(club.hawks, club.zoe))
     expect mails.keys() == ["Zoe", "Ivy"]
     expect mails["Zoe"]
@@ -50,7 +54,7 @@ test "a guardian of two new players gets one mail, even if she saved it, and an 
 
 test "nobody is mailed if the team has no conversation, or no new player" {
   play_club(club => {
-    _ = (club.start_hawks(), pick(club.eli, [club.zoe], club.dana))
+    _ = (club.start_hawks(), start_with(club.eli, [club.zoe], [club.dana]))
     mails = mailed_after(() => {
       club.put_on(club.owls, club.maya)
       club.edit_team(club.hawks, it => it.coach_ids.push(club.eli.id))

@@ -6,7 +6,7 @@ import ./message_mail { mailed_after }
 import ./teams { Lineup }
 import ./helpers/accounts { Actor }
 import ./helpers/registrar { amend, overview_of }
-import ./helpers/talking { adds, joins, leaves, pick, say, say_by_mail, start_for, texts }
+import ./helpers/talking { adds, joins, leaves, say, say_by_mail, start_with, texts }
 import ./helpers/team_cast { Club, play_club }
 
 // `heard` is how many of its messages had been said when each player was last in it.
@@ -140,8 +140,16 @@ test "through a season, each person reads just what they should, and just the un
       ),
       talks: [
         Talk { id: club.start_hawks(), team: 0, player_ids: [club.maya.id, club.leo.id] },
-        Talk { id: start_for(club.eli, club.owls, club.dana), team: 1, player_ids: [club.zoe.id] },
-        Talk { id: pick(club.cal, [club.maya], club.dana), team: none, player_ids: [club.maya.id] },
+        Talk {
+          id: start_with(club.eli, [], [club.dana], team_id: club.owls),
+          team: 1,
+          player_ids: [club.zoe.id],
+        },
+        Talk {
+          id: start_with(club.cal, [club.maya], [club.dana]),
+          team: none,
+          player_ids: [club.maya.id],
+        },
       ],
     }
 

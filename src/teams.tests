@@ -6,7 +6,7 @@ import ./people
 import ./starting
 import ./helpers/accounts { Actor }
 import ./helpers/registrar { amend, invite_sam }
-import ./helpers/talking { pick, say, shown_to }
+import ./helpers/talking { say, shown_to, start_with }
 import ./helpers/team_cast { Club, club_without_teams, play_club, with_teams }
 
 with scenarios
@@ -131,17 +131,17 @@ test "once there are teams a coach reaches only their own players, but an old co
   play(() => {
     early = club_without_teams()
     expect shown_to(early.eli) == ["Leo", "Maya", "Zoe"]
-    id = pick(early.eli, [early.maya], early.dana)
+    id = start_with(early.eli, [early.maya], [early.dana])
 
     club = with_teams(early)
     say(club.eli, id, "Still here")
     expect shown_to(club.eli) == ["Zoe"]
     reason = "You can only start a conversation with players whom you coach."
     players: List<Actor> = each([club.maya], [club.maya, club.zoe])
-    expect pick(club.eli, players, club.dana) fails e and e.message == reason
+    expect start_with(club.eli, players, [club.dana]) fails e and e.message == reason
     expect club.eli.client.send(Server.starting.second_adults(players.map(it => it.id))) fails e
       and e.message == reason
-    _ = pick(club.cal, [club.maya], club.eli)
+    _ = start_with(club.cal, [club.maya], [club.eli])
   })
 }
 
@@ -154,7 +154,7 @@ test "a coach is shown each player of their teams once, and nobody who has no te
     })
 
     expect shown_to(club.cal) == ["Leo", "Maya", "Zoe"] and shown_to(club.eli).is_empty()
-    _ = pick(club.cal, [club.leo, club.zoe], club.dana)
+    _ = start_with(club.cal, [club.leo, club.zoe], [club.dana])
     club.registrar.send(Server.logins.set_disabled(club.leo.id, true))
     expect shown_to(club.cal) == ["Maya", "Zoe"]
   })

@@ -6,7 +6,7 @@ import ./conversations
 import ./main { play }
 import ./teams { Lineup }
 import ./helpers/registrar { allow_back, amend, barred_from, day, members_of, players_in }
-import ./helpers/talking { adds, is_paused_for, joins, leaves, pick, say, start_for, texts }
+import ./helpers/talking { adds, is_paused_for, joins, leaves, say, start_with, texts }
 import ./helpers/team_cast { club_without_teams, play_club, with_teams }
 
 with scenarios
@@ -37,8 +37,8 @@ test "an adult keeps just the conversations in which they still have a player" {
     amend(club.registrar, club.maya, it => it.guardian_ids.push(club.gus.id))
     id = club.start_hawks()
     joins(club.gus, id)
-    alone = pick(club.cal, [club.maya], club.dana)
-    both = pick(club.cal, [club.maya, club.leo], club.dana)
+    alone = start_with(club.cal, [club.maya], [club.dana])
+    both = start_with(club.cal, [club.maya, club.leo], [club.dana])
     club.take_off(club.hawks, club.maya)
 
     say(club.cal, id, "later")
@@ -62,7 +62,7 @@ test "a coach who is replaced is taken out, unless he's a player's guardian, and
     club.edit_team(club.hawks, it => it.coach_ids = [club.eli.id])
 
     for player in [club.maya, club.leo] {
-      expect pick(club.cal, [player], club.dana) fails e and e.kind is :forbidden
+      expect start_with(club.cal, [player], [club.dana]) fails e and e.kind is :forbidden
     }
 
     if is_guardian {
@@ -81,9 +81,9 @@ test "a coach who is replaced is taken out, unless he's a player's guardian, and
 test "a coach stays if he coaches the player on another team, or never coached her" {
   play(() => {
     early = club_without_teams()
-    untied = pick(early.eli, [early.maya], early.dana)
+    untied = start_with(early.eli, [early.maya], [early.dana])
     club = with_teams(early)
-    tied = pick(club.cal, [club.maya], club.dana)
+    tied = start_with(club.cal, [club.maya], [club.dana])
     lineup = Lineup { name: "Larks", coach_ids: [club.cal.id], player_ids: [club.maya.id] }
     larks = club.registrar.send(Server.teams.add(lineup))
 
@@ -117,7 +117,7 @@ test "the registrar who saves the team is taken out too, until another allows th
 test "the team and all that follows are saved together, even if the server crashes" {
   set_time_limit(5m)
   play_club(club => {
-    (id, picked) = (club.start_hawks(), pick(club.cal, [club.maya], club.dana))
+    (id, picked) = (club.start_hawks(), start_with(club.cal, [club.maya], [club.dana]))
     saved = club.lineup(club.hawks)
     edited = Lineup { ..saved, player_ids: [club.leo.id, club.zoe.id] }
     reply = simulate(
@@ -135,7 +135,7 @@ test "the form names a second adult who'd be taken out, and her going refuses wh
     with test_tabs {
   play_club(club => {
     amend(club.registrar, club.ana, it => it.check_expires = day("2029-01-01"))
-    id = start_for(club.cal, club.hawks, club.ana)
+    id = start_with(club.cal, [], [club.ana], team_id: club.hawks)
     coach = club.cal.client.open_tab("/conversations/{id}")
     coach.type("Message", "Hello")
 

@@ -12,8 +12,8 @@ test "a message is refused just if its second adult has left since it was begun 
 ) with scenarios, test_tabs {
   set_time_limit(5m)
   play_league(cast => {
-    id = start_with(cast, [cast.maya], [cast.dana], subject: "Saturday")
-    _ = start_with(cast, [cast.leo], [cast.dana], subject: "Boots")
+    id = start_with(cast.cal, [cast.maya], [cast.dana], subject: "Saturday")
+    _ = start_with(cast.cal, [cast.leo], [cast.dana], subject: "Boots")
     var tab = cast.cal.client.open_tab("/conversations/{id}")
     var (present, absent) = (cast.dana, cast.ngozi)
     var typed = "", has_lost_adult = false, sent = List<Text>()

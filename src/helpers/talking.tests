@@ -4,37 +4,22 @@ import ../membership
 import ../messages
 import ../starting { Plan }
 import ./accounts { Actor }
-import ./cast { Cast }
 
+// The players whom a coach can pick.
 pub fn shown_to(coach: Actor) -> List<Text> {
   coach.client.send(Server.starting.players()).map(it => it.name)
 }
 
-// Has Cal start a conversation, and returns its id.
+// Has a coach start a conversation, and returns its id. For a whole team, give no players.
 pub fn start_with(
-  cast: Cast,
+  coach: Actor,
   players: [Actor],
   adults: [Actor],
   subject: Subject = "Extra practice",
+  team_id: Text? = none,
 ) -> Text {
-  plan = Plan { subject, player_ids: players.map(it => it.id), adult_ids: adults.map(it => it.id) }
-  cast.cal.client.send(Server.starting.start(plan))
-}
-
-// Has a coach start a hand-picked conversation, and returns its id.
-pub fn pick(coach: Actor, players: [Actor], second_adult: Actor) -> Text {
-  player_ids = players.map(it => it.id)
-  coach.client.send(Server.starting.start(Plan {
-    subject: "Boots",
-    player_ids,
-    adult_ids: [second_adult.id],
-  }))
-}
-
-// Has a coach start a conversation with a whole team, and returns its id.
-pub fn start_for(coach: Actor, team_id: Text, second_adult: Actor) -> Text {
-  plan = Plan { subject: "Saturday", player_ids: [], adult_ids: [second_adult.id], team_id }
-  coach.client.send(Server.starting.start(plan))
+  (player_ids, adult_ids) = (players.map(it => it.id), adults.map(it => it.id))
+  coach.client.send(Server.starting.start(Plan { subject, player_ids, adult_ids, team_id }))
 }
 
 // Where a message that's begun now is typed from.

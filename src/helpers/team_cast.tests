@@ -9,7 +9,7 @@ import ../people { Details }
 import ../teams { Lineup }
 import ./accounts { Actor, signed_in }
 import ./registrar { enroll, enroll_checked, player }
-import ./talking { start_for }
+import ./talking { start_with }
 
 pub data Club {
   registrar: TestClient,
@@ -93,4 +93,6 @@ pub fn Club.take_off(self, team_id: Str, who: Actor) {
   @edit_team(team_id, it => it.player_ids.retain(id => id != who.id))
 }
 
-pub fn Club.start_hawks(self) -> Text { start_for(@cal, @hawks, @dana) }
+pub fn Club.start_hawks(self) -> Text {
+  start_with(@cal, [], [@dana], subject: "Saturday", team_id: @hawks)
+}
