@@ -1,55 +1,43 @@
 import random
-import server/scenarios { Checkpoint, checkpoint, kill, last_as_reply, set_peer, start, wait }
+import server/scenarios { kill, set_peer, start, wait }
 import ./households
 import ./inbox
 import ./people { Details }
 import ./starting { Plan }
 import ./state { sample_state }
-import ./helpers/accounts { Actor, address_of }
+import ./helpers/accounts { Actor }
 import ./helpers/cast { play_league }
+import ./helpers/mailbox { first_lines_to, lines_of, mailed_after, quiet_checkpoint }
 import ./helpers/registrar { allow_back, amend, enroll, invite_sam, take_out }
 import ./helpers/talking { adds, joins, leaves, start_with }
 import ./helpers/team_cast { play_club }
 
 with scenarios
 
-// The lines of the one mail that they've been sent, if there is one.
-pub fn mail_to(name: Str, since: Checkpoint) -> List<Text> {
-  mails = since.outgoing_calls("MAIL {address_of(name)}")
-  expect mails.size <= 1
-  if mails.is_empty() { [] } else { last_as_reply(mails).body.lines().map(line => Text(line)) }
-}
-
 test "a new conversation is announced to its members and guardians, without its subject" {
   play_league(cast => {
     sam = invite_sam(cast.registrar, :adult, is_checked: true)
     amend(cast.registrar, cast.maya, it => it.guardian_ids.push(sam))
-    wait(1m)
-    since = checkpoint()
-    id = start_with(cast.cal, [cast.maya], [cast.ngozi], subject: "Stage fright")
-    wait(1m)
+    var id = ""
+    mails = mailed_after(within: 1m, () => {
+      id = start_with(cast.cal, [cast.maya], [cast.ngozi], subject: "Stage fright")
+    })
 
     link: Text = "https://app.example/conversations/{id}"
+    expect mails.keys() == ["Maya", "Ngozi", "Ben"]
     for name in ["Maya", "Ngozi"] {
-      expect mail_to(name, since) == ["Cal Rivera has included you in a conversation.", "", link]
+      expect lines_of(mails[name]) == ["Cal Rivera has included you in a conversation.", "", link]
     }
 
-    expect mail_to("Ben", since) == [
+    expect lines_of(mails["Ben"]) == [
       "Cal Rivera has started a conversation with your child. You can always read it.",
       "",
       link,
     ]
-    for name in ["Cal", "Dana", "Sam", "Registrar"] { expect mail_to(name, since).is_empty() }
 
-    adds(cast.ngozi, id, cast.dana)
-    wait(1m)
-    expect mail_to("Dana", since).first() == "Ngozi Okafor has included you in a conversation."
+    later = mailed_after(within: 1m, () => adds(cast.ngozi, id, cast.dana))
+    expect lines_of(later["Dana"])[0] == "Ngozi Okafor has included you in a conversation."
   })
-}
-
-// The first line of each mail that they've been sent, in alphabetical order.
-fn news_for(name: Str, since: Checkpoint) -> List<Text> {
-  since.outgoing_calls("MAIL {address_of(name)}").map(it => Text(it.body.lines()[0])).sorted()
 }
 
 fn included_by(name: Str) -> Text { "{name} has included you in a conversation." }
@@ -61,8 +49,7 @@ test "a late mail says what its sender did, though its reader has since joined o
     household_id = club.registrar.send(Server.households.add("Ben"))
     ben = enroll(club.registrar, Details { name: "Ben", kind: :adult, household_id })
     amend(club.registrar, club.maya, it => it.guardian_ids.push(ben.id))
-    wait(1m)
-    since = checkpoint()
+    since = quiet_checkpoint()
     set_peer("smtp", :down)
     id = start_with(club.cal, [club.maya], [club.dana])
     adds(club.dana, id, ben)
@@ -73,9 +60,9 @@ test "a late mail says what its sender did, though its reader has since joined o
     set_peer("smtp", :ok)
     wait(1h)
 
-    expect news_for("Ana", since) == [started_by_cal]
-    expect news_for("Ben", since) == [started_by_cal, included_by("Dana")]
-    for name in ["Maya", "Dana"] { expect news_for(name, since) == [included_by("Cal")] }
+    expect first_lines_to("Ana", since) == [started_by_cal]
+    expect first_lines_to("Ben", since) == [started_by_cal, included_by("Dana")]
+    for name in ["Maya", "Dana"] { expect first_lines_to(name, since) == [included_by("Cal")] }
   })
 }
 
@@ -88,8 +75,7 @@ test "whatever happens while the relay is down, each mail says what was done at 
     amend(club.registrar, club.maya, it => it.guardian_ids.push(club.eli.id))
     adults: List<(Text, Actor)> = [("Ana", club.ana), ("Gus", club.gus), ("Eli", club.eli)]
     chosen_ids = adults.filter(_ => rng.below(2) == 0).map(it => it.1.id)
-    wait(1m)
-    since = checkpoint()
+    since = quiet_checkpoint()
     set_peer("smtp", :down)
     id = club.cal.client.send(Server.starting.start(Plan {
       subject: "Saturday",
@@ -126,10 +112,12 @@ test "whatever happens while the relay is down, each mail says what was done at 
     wait(1h)
     for i, (name, who) in adults {
       can_read = who.client.send(Server.inbox.list()).any(it => it.place is not :former)
-      expect news_for(name, since) == if can_read { owed[i].sorted() } else { [] }
+      expect first_lines_to(name, since) == if can_read { owed[i].sorted() } else { [] }
     }
 
-    for name in ["Maya", "Leo", "Dana"] { expect news_for(name, since) == [included_by("Cal")] }
+    for name in ["Maya", "Leo", "Dana"] {
+      expect first_lines_to(name, since) == [included_by("Cal")]
+    }
   })
 }
 

@@ -1,8 +1,8 @@
-import server/scenarios { checkpoint, kill, set_peer, start, wait }
-import ./announcements { mail_to }
+import server/scenarios { kill, set_peer, start, wait }
 import ./logins
 import ./helpers/accounts { signed_in }
 import ./helpers/cast { play_league }
+import ./helpers/mailbox { lines_of, mailed_after, mails_to, quiet_checkpoint }
 import ./helpers/registrar { amend, invite_sam, the_registrar }
 
 with scenarios
@@ -10,39 +10,30 @@ with scenarios
 const headline = "Registrar, as registrar, has changed the guardians of Maya Okafor."
 const farewell_line = "You're no longer recorded as a guardian of Maya Okafor."
 
-// Waits for the mails that a change causes, and returns their lines, by who was sent them.
-fn mailed_after(change: fn()) -> Map<Text, List<Text>> {
-  wait(1m)
-  since = checkpoint()
-  change()
-  wait(1m)
-  names = ["Registrar", "Cal", "Rosa", "Leo", "Maya", "Ngozi", "Ben", "Dana", "Eli", "Sam"]
-  Map.of(
-    names.filter(it => not mail_to(it, since).is_empty()),
-    it => (Text(it), mail_to(it, since)),
-  )
-}
-
 test "guardians who stay are told who came and went, and one who goes only that they've gone" {
   play_league(cast => {
     sam = invite_sam(cast.registrar, :adult, is_checked: true)
     amend(cast.registrar, cast.maya, it => it.guardian_ids.push(sam))
-    mails = mailed_after(() => amend(cast.registrar, cast.maya, it => it.guardian_ids = [
-      cast.ngozi.id,
-      sam,
-      cast.dana.id,
-    ]))
+    mails = mailed_after(
+      within: 1m,
+      () => amend(cast.registrar, cast.maya, it => it.guardian_ids = [
+        cast.ngozi.id,
+        sam,
+        cast.dana.id,
+      ]),
+    )
 
     expect mails.keys() == ["Ngozi", "Ben"]
-    expect mails["Ngozi"] == [headline, "", "Added: Dana Whitfield", "Removed: Ben Okafor"]
-    expect mails["Ben"] == [farewell_line]
+    expect lines_of(mails["Ngozi"])
+      == [headline, "", "Added: Dana Whitfield", "Removed: Ben Okafor"]
+    expect lines_of(mails["Ben"]) == [farewell_line]
   })
 }
 
 test "a save that leaves the guardians as they were mails nobody, and nor does a refusal" {
   play_league(cast => {
     me = the_registrar(cast.registrar)
-    mails = mailed_after(() => {
+    mails = mailed_after(within: 1m, () => {
       amend(cast.registrar, cast.maya, it => it.name = "Maya O")
       amend(cast.registrar, cast.maya, it => it.guardian_ids = [
         cast.ben.id,
@@ -61,24 +52,25 @@ test "a disabled guardian isn't mailed, and everyone who is added is named" {
   play_league(cast => {
     cast.registrar.send(Server.logins.set_disabled(cast.ben.id, true))
     mails = mailed_after(
-      () => amend(cast.registrar, cast.maya, it => it.guardian_ids += [cast.dana.id, cast.eli.id])
+      within: 1m,
+      () => amend(cast.registrar, cast.maya, it => it.guardian_ids += [cast.dana.id, cast.eli.id]),
     )
 
     expect mails.keys() == ["Ngozi"]
-    expect mails["Ngozi"] == [headline, "", "Added: Dana Whitfield, Eli Novak"]
+    expect lines_of(mails["Ngozi"]) == [headline, "", "Added: Dana Whitfield, Eli Novak"]
   })
 }
 
 test "a registrar who removes himself is mailed too, and isn't told the player's new name" {
   play_league(cast => {
     cast.registrar.send(Server.logins.set_role(cast.ben.id, :registrar))
-    mails = mailed_after(() => amend(signed_in("Ben"), cast.maya, it => {
+    mails = mailed_after(within: 1m, () => amend(signed_in("Ben"), cast.maya, it => {
       it.name = "Maya Lund"
       it.guardian_ids = [cast.ngozi.id]
     }))
 
-    expect mails.keys() == ["Ngozi", "Ben"] and mails["Ben"] == [farewell_line]
-    expect mails["Ngozi"] == [
+    expect mails.keys() == ["Ngozi", "Ben"] and lines_of(mails["Ben"]) == [farewell_line]
+    expect lines_of(mails["Ngozi"]) == [
       "Ben Okafor, as registrar, has changed the guardians of Maya Lund.",
       "",
       "Removed: Ben Okafor",
@@ -89,8 +81,7 @@ test "a registrar who removes himself is mailed too, and isn't told the player's
 test "the family is told of a guardian who has come and gone before any mail could be sent" {
   play_league(cast => {
     sam = invite_sam(cast.registrar, :adult, is_checked: true)
-    wait(1m)
-    since = checkpoint()
+    since = quiet_checkpoint()
     set_peer("smtp", :down)
     amend(cast.registrar, cast.maya, it => it.guardian_ids.push(sam))
     amend(cast.registrar, cast.maya, it => it.guardian_ids.retain(id => id != sam))
@@ -101,8 +92,8 @@ test "the family is told of a guardian who has come and gone before any mail cou
     set_peer("smtp", :ok)
     wait(1h)
 
-    mails = since.outgoing_calls("MAIL ngozi@example.com")
+    mails = mails_to("Ngozi", since)
     expect mails.map(it => Text(it.body.lines()[2])).sorted() == ["Added: Sam", "Removed: Sam"]
-    expect mail_to("Ben", since).is_empty()
+    expect mails_to("Ben", since).is_empty()
   })
 }

@@ -1,10 +1,10 @@
 // These scenes use the box that sends a message by email too.
 import test_tabs { css }
 import server/scenarios { becomes_true, wait }
-import ./message_mail { hawks_readers, mailed_after }
+import ./helpers/mailbox { messages_mailed_after }
 import ./helpers/registrar { amend, day }
 import ./helpers/talking { adds, joins, leaves, texts }
-import ./helpers/team_cast { play_club }
+import ./helpers/team_cast { hawks_readers, play_club }
 
 with scenarios, test_tabs
 
@@ -15,7 +15,7 @@ test "the box starts unticked, and is unticked again after each message" {
     id = club.start_hawks()
     tab = club.cal.client.open_tab("/conversations/{id}")
     expect not tab.is_checked(box)
-    ticked = mailed_after(within: 1m, () => {
+    ticked = messages_mailed_after(within: 1m, () => {
       tab.click(box)
       tab.type("Message", "Practice is off tonight.")
       tab.set_network(each(:ok, :lost_reply(1), :repeat(5s)))
@@ -24,7 +24,7 @@ test "the box starts unticked, and is unticked again after each message" {
 
     expect ticked.keys() == hawks_readers and not tab.is_checked(box)
     tab.set_network(:ok)
-    unticked = mailed_after(within: 1m, () => {
+    unticked = messages_mailed_after(within: 1m, () => {
       tab.type("Message", "See you Saturday.")
       tab.click("Send")
     })
@@ -50,7 +50,7 @@ test "a refused message keeps its tick with its text, even through a reload in t
   play_club(club => {
     id = club.start_hawks()
     tab = club.cal.client.open_tab("/conversations/{id}")
-    refused = mailed_after(within: 1m, () => {
+    refused = messages_mailed_after(within: 1m, () => {
       tab.click(box)
       tab.type("Message", "Practice is off tonight.")
       tab.set_network(:late_request(2s))
@@ -65,7 +65,7 @@ test "a refused message keeps its tick with its text, even through a reload in t
     amend(club.registrar, club.dana, it => it.check_expires = day("2029-01-01"))
     expect becomes_true(3s, () => not tab.is_disabled("Send"))
     expect tab.value("Message") == "Practice is off tonight." and tab.is_checked(box)
-    expect mailed_after(within: 1m, () => tab.click("Send")).keys() == hawks_readers
+    expect messages_mailed_after(within: 1m, () => tab.click("Send")).keys() == hawks_readers
   })
 }
 
@@ -95,7 +95,7 @@ test "someone who stops being a coach after ticking can still send, and mails no
     amend(club.registrar, club.eli, it => it.kind = :adult)
     expect becomes_true(3s, () => not tab.is_visible(box))
     if each(false, true) { tab.reload() }
-    expect mailed_after(within: 1m, () => tab.click("Send")).is_empty()
+    expect messages_mailed_after(within: 1m, () => tab.click("Send")).is_empty()
     expect texts(club.ana, id).last() == "Eli: I can drive"
   })
 }

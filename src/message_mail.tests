@@ -1,46 +1,21 @@
 import tasks
-import server/scenarios { OutgoingCall, checkpoint, kill, set_peer, start, wait }
+import server/scenarios { kill, set_peer, start, wait }
 import ../share/writing { MessageText }
 import ./inbox
 import ./logins
 import ./messages
 import ./helpers/accounts { Actor, address_of }
+import ./helpers/mailbox { all_names, lines_of, mails_to, messages_mailed_after, quiet_checkpoint }
 import ./helpers/registrar { amend, invite_sam, overview_of, take_out }
 import ./helpers/talking { adds, joins, leaves, say, say_by_mail, start_with, texts }
-import ./helpers/team_cast { play_club }
+import ./helpers/team_cast { hawks_readers, play_club }
 
 with scenarios
-
-const names: List<Text> = [
-  "Registrar", "Cal", "Eli", "Dana", "Maya", "Ana", "Leo", "Gus", "Zoe", "Ivy", "Sam",
-]
-
-// Those who are mailed a message of Cal's in the Hawks' conversation, if nothing has changed.
-pub const hawks_readers: List<Text> = ["Dana", "Maya", "Ana", "Leo", "Gus"]
-
-// Waits for the mails of this kind that a change causes, by who was sent them. Nobody may get two.
-pub fn mailed_after(within: Duration = 1h, change: fn()) -> Map<Text, OutgoingCall> {
-  since = checkpoint()
-  change()
-  wait(within)
-  var mails = Map<Text, OutgoingCall>()
-  for name in names {
-    for call in since.outgoing_calls("MAIL {address_of(name)}") {
-      if not call.body.contains(" wrote:") { continue }
-      expect not mails.has(name)
-      mails[name] = call
-    }
-  }
-
-  mails
-}
-
-fn lines_of(call: OutgoingCall) -> List<Text> { call.body.lines().map(line => Text(line)) }
 
 test "a ticked message is mailed to each reader but its writer, with no address but their own" {
   play_club(club => {
     id = club.start_hawks()
-    mails = mailed_after(() => say_by_mail(club.cal, id, "Practice is off tonight."))
+    mails = messages_mailed_after(() => say_by_mail(club.cal, id, "Practice is off tonight."))
     expect mails.keys() == hawks_readers
     for name, call in mails {
       expect call.header("subject") == "Saturday"
@@ -54,10 +29,10 @@ test "a ticked message is mailed to each reader but its writer, with no address 
       ]
       expect call.header("from") == "app@example.com" and call.header("to") == address_of(name)
       rest = call.text.replace(address_of(name), "").replace("app@example.com", "")
-      expect not names.any(it => rest.contains(address_of(it)))
+      expect not all_names.any(it => rest.contains(address_of(it)))
     }
 
-    expect mailed_after(() => say(club.cal, id, "See you Saturday.")).is_empty()
+    expect messages_mailed_after(() => say(club.cal, id, "See you Saturday.")).is_empty()
   })
 }
 
@@ -68,7 +43,7 @@ test "a guardian of two gets one mail, and so does a guardian who was taken out"
     joins(club.gus, id)
     joins(club.ana, id)
     take_out(club.registrar, id, club.ana)
-    expect mailed_after(() => say_by_mail(club.cal, id, "Hello")).keys() == hawks_readers
+    expect messages_mailed_after(() => say_by_mail(club.cal, id, "Hello")).keys() == hawks_readers
   })
 }
 
@@ -77,7 +52,7 @@ test "someone who is disabled or hasn't accepted gets none" {
     id = club.start_hawks()
     club.registrar.send(Server.logins.set_disabled(club.leo.id, true))
     club.put_on(club.hawks, Actor { ..club.zoe, id: invite_sam(club.registrar, :player) })
-    expect mailed_after(() => say_by_mail(club.cal, id, "Hello")).keys()
+    expect messages_mailed_after(() => say_by_mail(club.cal, id, "Hello")).keys()
       == ["Dana", "Maya", "Ana", "Gus"]
   })
 }
@@ -92,7 +67,8 @@ test "someone who has it in their list but can't read the message gets none" {
       expect outsider.client.send(Server.inbox.list()).any(it => it.id == id)
     }
 
-    expect mailed_after(() => say_by_mail(club.cal, id, "Hello")).keys() == ["Dana", "Leo", "Gus"]
+    expect messages_mailed_after(() => say_by_mail(club.cal, id, "Hello")).keys()
+      == ["Dana", "Leo", "Gus"]
   })
 }
 
@@ -100,7 +76,7 @@ test "anyone else who asks mails nobody, and a coach who is added mails the firs
   play_club(club => {
     id = club.start_hawks()
     joins(club.ana, id)
-    mails = mailed_after(() => {
+    mails = messages_mailed_after(() => {
       for member in [club.ana, club.dana, club.maya] {
         expect say_by_mail(member, id, "Hello") fails e and e.message.contains("only a coach")
       }
@@ -109,7 +85,7 @@ test "anyone else who asks mails nobody, and a coach who is added mails the firs
     expect mails.is_empty() and texts(club.cal, id).size == 2
 
     adds(club.dana, id, club.eli)
-    from_eli = mailed_after(() => say_by_mail(club.eli, id, "Hello"))
+    from_eli = messages_mailed_after(() => say_by_mail(club.eli, id, "Hello"))
     expect from_eli.keys() == ["Cal", "Dana", "Maya", "Ana", "Leo", "Gus"]
     expect lines_of(from_eli["Cal"])[0] == "Eli wrote:"
   })
@@ -118,7 +94,7 @@ test "anyone else who asks mails nobody, and a coach who is added mails the firs
 test "a message that's refused mails nobody, and nor does the one that takes its place" {
   play_club(club => {
     id = club.start_hawks()
-    mails = mailed_after(() => {
+    mails = messages_mailed_after(() => {
       leaves(club.dana, id)
       expect say_by_mail(club.cal, id, "Hello") fails e and e.message.contains("paused")
       joins(club.dana, id)
@@ -138,7 +114,7 @@ test "the longest message arrives whole, under its conversation's subject" {
     text = MessageText.of(Text(opening) + "😀".repeat(4_000 - opening.char_count())) else never
     expect text.char_count() == 4_000
 
-    mails = mailed_after(() => say_by_mail(club.cal, id, text))
+    mails = messages_mailed_after(() => say_by_mail(club.cal, id, text))
     expect mails.keys() == ["Dana", "Maya", "Ana"]
     for _, call in mails {
       expect call.header("subject") == "Équipement"
@@ -150,7 +126,7 @@ test "the longest message arrives whole, under its conversation's subject" {
 test "control characters in a subject or a message add no header, and lose no mail" {
   play_club(club => {
     id = start_with(club.cal, [club.maya], [club.dana], subject: "Boots\nBcc: ivy@example.com")
-    mails = mailed_after(() => say_by_mail(club.cal, id, "One\r.\rtwo\u{0}\r\n.\r\nthree"))
+    mails = messages_mailed_after(() => say_by_mail(club.cal, id, "One\r.\rtwo\u{0}\r\n.\r\nthree"))
     expect mails.keys() == ["Dana", "Maya", "Ana"]
     expect mails["Ana"].header("subject") == "Boots Bcc: ivy@example.com"
     expect mails["Ana"].body.contains("three")
@@ -160,7 +136,7 @@ test "control characters in a subject or a message add no header, and lose no ma
 test "a message doesn't wait for the relay, and its mails outlast a restart" {
   play_club(club => {
     id = club.start_hawks()
-    mails = mailed_after(() => {
+    mails = messages_mailed_after(() => {
       set_peer("smtp", :down)
       say_by_mail(club.cal, id, "Practice is off tonight.")
       expect texts(club.ana, id).last() == "Cal: Practice is off tonight."
@@ -172,14 +148,14 @@ test "a message doesn't wait for the relay, and its mails outlast a restart" {
     })
 
     expect mails.keys() == ["Dana", "Maya", "Ana", "Leo"]
-    expect mails["Ana"].header("date").contains("1 Mar 2027 09:00")
+    expect mails["Ana"].header("date").contains("1 Mar 2027 09:01")
   })
 }
 
 test "a waiting mail is dropped if its reader loses the message, and no newcomer gets one" {
   play_club(club => {
     id = club.start_hawks()
-    mails = mailed_after(() => {
+    mails = messages_mailed_after(() => {
       set_peer("smtp", :down)
       club.registrar.send(Server.logins.set_disabled(club.leo.id, true))
       say_by_mail(club.cal, id, "Hello")
@@ -199,7 +175,7 @@ test "a waiting mail is dropped if its writer is disabled, but the message and i
   play_club(club => {
     id = club.start_hawks()
     adds(club.dana, id, club.eli)
-    mails = mailed_after(() => {
+    mails = messages_mailed_after(() => {
       set_peer("smtp", :down)
       say_by_mail(club.cal, id, "From Cal")
       say_by_mail(club.eli, id, "From Eli")
@@ -216,14 +192,14 @@ test "a waiting mail is dropped if its writer is disabled, but the message and i
     expect lines[1].content is :message("From Eli", _, true)
 
     enabling = Server.logins.set_disabled(club.cal.id, false)
-    expect mailed_after(() => club.registrar.send(enabling)).is_empty()
+    expect messages_mailed_after(() => club.registrar.send(enabling)).is_empty()
   })
 }
 
 test "a waiting mail still goes if its writer has left or been taken out, and it has paused" {
   play_club(club => {
     id = club.start_hawks()
-    mails = mailed_after(() => {
+    mails = messages_mailed_after(() => {
       set_peer("smtp", :down)
       say_by_mail(club.cal, id, "Hello")
       if each(true, false) { take_out(club.registrar, id, club.cal) } else { leaves(club.cal, id) }
@@ -239,8 +215,7 @@ test "a waiting mail still goes if its writer has left or been taken out, and it
 test "a mail that the relay may have missed is sent again as the same mail" {
   play_club(club => {
     id = club.start_hawks()
-    wait(1m)
-    since = checkpoint()
+    since = quiet_checkpoint()
     set_peer("smtp", :drop)
     say_by_mail(club.cal, id, "Hello")
     wait(1m)
@@ -257,8 +232,7 @@ test "whatever fails, a message is mailed just if it was saved" {
   set_time_limit(5m)
   play_club(club => {
     id = club.start_hawks()
-    wait(1m)
-    since = checkpoint()
+    since = quiet_checkpoint()
     posting = Server.messages.post(id, 1, "Hello", is_mailed: true)
     simulate(() => {
       _ = club.cal.client.post_call(posting)
@@ -267,8 +241,8 @@ test "whatever fails, a message is mailed just if it was saved" {
 
     wait(1h)
     is_saved = texts(club.ana, id).has("Cal: Hello")
-    for name in names {
-      mail_ids = since.outgoing_calls("MAIL {address_of(name)}").map(it => it.header("message-id"))
+    for name in all_names {
+      mail_ids = mails_to(name, since).map(it => it.header("message-id"))
       expect Set.of(mail_ids).size == if is_saved and hawks_readers.has(name) { 1 } else { 0 }
     }
   })
@@ -278,8 +252,7 @@ test "when two coaches send as a player goes, her family is mailed just what the
   play_club(club => {
     id = club.start_hawks()
     adds(club.dana, id, club.eli)
-    wait(1m)
-    since = checkpoint()
+    since = quiet_checkpoint()
     simulate(only: [], () => {
       _ = tasks.map_index(3, i => match i {
         0 => say_by_mail(club.cal, id, "Hello")
@@ -291,7 +264,7 @@ test "when two coaches send as a player goes, her family is mailed just what the
     wait(1h)
     for (name, reader) in [("Ana", club.ana), ("Gus", club.gus)] {
       writers = texts(reader, id).filter_map(it => it.strip_suffix(": Hello").map(w => Text(w)))
-      mailed = since.outgoing_calls("MAIL {address_of(name)}").map(it => Text(it.body.cut(' ').0))
+      mailed = mails_to(name, since).map(it => Text(it.body.cut(' ').0))
       expect mailed.sorted() == writers.sorted()
     }
   })

@@ -1,9 +1,10 @@
 // These scenes press Enter in the boxes that search.
 import test_tabs { BrowserTab, css }
-import server/scenarios { checkpoint, wait }
+import server/scenarios { wait }
 import ./inbox
 import ./main { saved_rows }
 import ./people
+import ./helpers/mailbox { quiet_checkpoint }
 import ./helpers/registrar { enroll_checked }
 import ./helpers/team_cast { Club, play_club }
 
@@ -25,8 +26,7 @@ fn search(tab: BrowserTab, box: Str, text: Str) {
 test "a coach's search starts no conversation, and Enter picks a player who matches" {
   play_club(club => {
     add_volunteers(club)
-    wait(1m)
-    since = checkpoint()
+    since = quiet_checkpoint()
     tab = club.cal.client.open_tab("/conversations/new")
     tab.type("Subject", "Boots")
     search(tab, "Players", "Maya")

@@ -1,25 +1,12 @@
-import server/scenarios { checkpoint, kill, set_peer, start, wait }
-import ./announcements { mail_to }
+import server/scenarios { kill, set_peer, start }
 import ./logins
 import ./helpers/accounts { Actor }
+import ./helpers/mailbox { lines_of, mailed_after }
 import ./helpers/registrar { amend, invite_sam }
 import ./helpers/talking { start_with }
 import ./helpers/team_cast { play_club }
 
 with scenarios
-
-// Waits for the mails that a change causes, and returns their lines, by who was sent them.
-fn mailed_after(change: fn()) -> Map<Text, List<Text>> {
-  wait(1m)
-  since = checkpoint()
-  change()
-  wait(1h)
-  names = ["Registrar", "Cal", "Eli", "Dana", "Maya", "Ana", "Leo", "Gus", "Zoe", "Ivy", "Sam"]
-  Map.of(
-    names.filter(it => not mail_to(it, since).is_empty()),
-    it => (Text(it), mail_to(it, since)),
-  )
-}
 
 const reading = "You can read all that's been said in that team's conversations."
 
@@ -32,9 +19,9 @@ test "a new player and her guardian get one mail each, and nobody else gets any"
     )
     mails = mailed_after(() => club.put_on(club.hawks, club.zoe))
     expect mails.keys() == ["Zoe", "Ivy"]
-    expect mails["Zoe"]
+    expect lines_of(mails["Zoe"])
       == ["Registrar, as registrar, has put you on Hawks. {reading}", "", "https://app.example"]
-    expect mails["Ivy"][0] == "Registrar, as registrar, has put Zoe on Hawks. {reading}"
+    expect lines_of(mails["Ivy"])[0] == "Registrar, as registrar, has put Zoe on Hawks. {reading}"
   })
 }
 
@@ -48,7 +35,7 @@ test "a guardian of two new players gets one mail, even if she saved it, and an 
     mails =
       mailed_after(() => desk.edit_team(club.hawks, it => it.player_ids += [club.zoe.id, sam.id]))
     expect mails.keys() == ["Ivy"]
-    expect mails["Ivy"][0] == "Ivy, as registrar, has put Zoe and Sam on Hawks. {reading}"
+    expect lines_of(mails["Ivy"])[0] == "Ivy, as registrar, has put Zoe and Sam on Hawks. {reading}"
   })
 }
 
@@ -83,7 +70,7 @@ test "a mail outlasts an outage, unless its reader has lost the player by then" 
       set_peer("smtp", :ok)
     })
 
-    expect mails.filter((_, lines) => lines[0].contains("Hawks")).size
+    expect mails.filter((_, mail) => lines_of(mail)[0].contains("Hawks")).size
       == if is_on_team { 1 } else { 0 }
     expect mails.has("Zoe") == is_on_team
   })

@@ -2,9 +2,9 @@
 import random
 import server/scenarios
 import ../share/writing { MessageText }
-import ./message_mail { mailed_after }
 import ./teams { Lineup }
 import ./helpers/accounts { Actor }
+import ./helpers/mailbox { messages_mailed_after }
 import ./helpers/registrar { amend, overview_of }
 import ./helpers/talking { adds, joins, leaves, say, say_by_mail, start_with, texts }
 import ./helpers/team_cast { Club, play_club }
@@ -121,7 +121,8 @@ fn check_mailing(club: Club, season: Season, talk: Talk, text: MessageText) {
     who.id != coach.id and (season.readable(who.id, talk, is_seated) else []).has(text)
   })
 
-  expect mailed_after(() => say_by_mail(coach, talk.id, text)).keys() == readers.map(it => it.0)
+  expect messages_mailed_after(() => say_by_mail(coach, talk.id, text)).keys()
+    == readers.map(it => it.0)
 }
 
 test "through a season, each person reads just what they should, and just the untied are taken out" (

@@ -26,6 +26,9 @@ pub data Club {
   owls: Text = "",   // Eli coaches Zoe.
 }
 
+// Those who are mailed a message of Cal's in the Hawks' conversation, if nothing has changed.
+pub const hawks_readers: List<Text> = ["Dana", "Maya", "Ana", "Leo", "Gus"]
+
 pub fn play_club(scene: fn(Club)) { play(() => scene(with_teams(club_without_teams()))) }
 
 pub fn club_without_teams() -> Club {
