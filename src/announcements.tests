@@ -4,11 +4,11 @@ import ./households
 import ./inbox
 import ./people { Details }
 import ./starting { Plan }
-import ./state { sample_state }
 import ./helpers/accounts { Actor }
 import ./helpers/cast { play_league }
 import ./helpers/mailbox { first_lines_to, lines_of, mailed_after, quiet_checkpoint }
 import ./helpers/registrar { allow_back, amend, enroll, invite_sam, take_out }
+import ./helpers/sample { sample_state }
 import ./helpers/talking { adds, joins, leaves, start_with }
 import ./helpers/team_cast { play_club }
 

@@ -12,10 +12,11 @@ import ./league { Settings }
 import ./main { saved_rows }
 import ./messages
 import ./people { Details }
-import ./state { Household, Message, broken_rule, sample_state }
+import ./state { Household, Message }
 import ./teams { Lineup }
-import ./helpers/random_leagues { talk_in, tx_of }
+import ./helpers/random_leagues { talk_in }
 import ./helpers/registrar { amend }
+import ./helpers/sample { broken_rule, sample_state, tx_of }
 import ./helpers/talking { say_by_mail, start_with, texts }
 import ./helpers/team_cast { Club, play_club }
 

@@ -1,8 +1,9 @@
-// These break each rule about the entries on purpose, in the sample that state.tests sets up.
+// These break each rule about the entries on purpose.
 import server/private_rows { Private }
-import ./state {
-  Conversation, Message, bar, broken_rule, conversation_of, edit_talk, entry_by, record_edit,
-  start_talk, with_dee_barred, without_dee,
+import ./state { Conversation, Message }
+import ./helpers/sample {
+  bar, broken_rule, conversation_of, edit_talk, entry_by, record_edit, start_talk, with_dee_barred,
+  without_dee,
 }
 
 fn dee_leaves(edit conversation: Conversation) {

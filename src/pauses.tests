@@ -4,7 +4,8 @@ import server/backend
 import ./membership
 import ./messages
 import ./starting { Plan }
-import ./helpers/random_leagues { adult_ids, can_sign_in, random_league, talk_in, today, tx_of }
+import ./helpers/random_leagues { adult_ids, can_sign_in, random_league, talk_in, today }
+import ./helpers/sample { tx_of }
 
 const leagues_per_seed = 5
 

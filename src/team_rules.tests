@@ -1,7 +1,7 @@
-// These break each rule about teams on purpose, in the sample that state.tests sets up.
-import ./state {
-  Conversation, Cutoff, Deed, Team, add_person, broken_rule, conversation_of, edit_talk,
-  record_edit, sample_state, start_talk,
+// These break each rule about teams on purpose.
+import ./state { Conversation, Cutoff, Deed, Team }
+import ./helpers/sample {
+  add_person, broken_rule, conversation_of, edit_talk, record_edit, sample_state, start_talk,
 }
 
 // The sample, in which Cal now coaches Kit on the Hawks. Pip is a player who has no team.

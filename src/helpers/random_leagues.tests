@@ -1,14 +1,13 @@
 // Leagues for the tests that call the mutations directly, with no server. It's always 1970-01-01.
 import random
 import time { Date }
-import server/saved_state { Tx }
 import ../../share/roster { Name, Standing }
 import ../state { Conversation, Person, Seat, State }
 import ./registrar { day }
+import ./sample { tx_of }
 
 pub const adult_ids: List<Text> = ["ann", "bo", "cy", "di", "ed", "flo"]
 
-pub fn tx_of(id: Str) -> Tx { saved_state.fake_tx(id, Moment.epoch()) }
 pub fn today() -> Date { day("1970-01-01") }
 
 // Six adults share three households, and the conversation "talk" has one player or two.
