@@ -1,4 +1,4 @@
-// Plays drawn seasons, and compares the server with a plain model of the ticket's words.
+// Plays drawn seasons, and compares the server with a plain model of NOTES.md's rules for teams.
 import random
 import server/scenarios
 import ../share/writing { MessageText }

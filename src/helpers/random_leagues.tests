@@ -2,6 +2,8 @@
 import random
 import time { Date }
 import ../../share/roster { Name, Standing }
+import ../membership
+import ../messages
 import ../state { Conversation, Person, Seat, State }
 import ./registrar { day }
 import ./sample { tx_of }
@@ -53,3 +55,18 @@ pub fn random_league(edit rng: random.Rng) -> State {
 
 pub fn talk_in(db: State) -> Conversation { db.conversations.get("talk") else never }
 pub fn can_sign_in(db: State, id: Str) -> Bool { db.person(id).standing is :active }
+
+pub fn takes_messages(league: State) -> Bool {
+  var db = copy league
+  var tx = tx_of("kit")
+  messages.post(edit db, edit tx, "talk", talk_in(db).entry_count, "Hello") succeeds
+}
+
+// Returns the league once a member has added this adult, or none if no member can.
+pub fn after_adding(league: State, id: Text) -> State? {
+  var db = copy league
+  adder = try talk_in(db).seats.first_where(it => can_sign_in(db, it.adult_id))
+  var tx = tx_of(adder.adult_id)
+  membership.add(edit db, edit tx, "talk", id) catch _ { return none }
+  db
+}
