@@ -1,5 +1,6 @@
-// A name, a subject or a message that has nothing in it.
+// A name, a subject or a message that has nothing in it, or too much.
 import calls { Edit }
+import json
 import test_tabs { css }
 import unicode
 import server/backend
@@ -17,7 +18,7 @@ import ./teams { Lineup }
 import ./helpers/random_leagues { talk_in }
 import ./helpers/registrar { amend }
 import ./helpers/sample { broken_rule, sample_state, tx_of }
-import ./helpers/talking { say_by_mail, start_with, texts }
+import ./helpers/talking { say, say_by_mail, start_with, texts }
 import ./helpers/team_cast { Club, play_club }
 
 with scenarios
@@ -96,6 +97,39 @@ test "an emoji alone is accepted everywhere" {
     }
 
     expect texts(club.ana, id).last() == "Cal: 👍"
+  })
+}
+
+test "a soft hyphen alone is sent, though it shows as nothing" {
+  play_club(club => {
+    id = club.start_hawks()
+    say(club.cal, id, "\u{ad}")
+    expect texts(club.ana, id).last() == "Cal: \u{ad}"
+  })
+}
+
+// These calls are made by hand, since a text that's too long doesn't fit its parameter's type.
+test "a name, a subject and a message each take just as many characters as their refusal says" {
+  play_club(club => {
+    (id, maya, dana) = (club.start_hawks(), club.maya.id, club.dana.id)
+    for extra in [1, 0] {
+      (name, subject, text) =
+        ("😀".repeat(100 + extra), "😀".repeat(120 + extra), "😀".repeat(4_000 + extra))
+      plan = json.fill(
+        `{"plan": {"subject": ?, "player_ids": [?], "adult_ids": [?]}}`,
+        subject,
+        maya,
+        dana,
+      )
+      message = json.fill(`{"id": ?, "typed_from": 1, "text": ?}`, id, text)
+      for (reply, refusal) in [
+        (club.registrar.post("/_calls/households/add", json.fill(`{"name": ?}`, name)), no_name),
+        (club.cal.client.post("/_calls/starting/start", plan), no_subject),
+        (club.cal.client.post("/_calls/messages/post", message), no_message),
+      ] {
+        expect (reply.status() < 300) == (extra == 0) and reply.contains(refusal) == (extra == 1)
+      }
+    }
   })
 }
 

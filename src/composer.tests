@@ -5,6 +5,7 @@ import ./helpers/accounts { sign_in_by_form }
 import ./helpers/cast { play_league }
 import ./helpers/registrar { take_out }
 import ./helpers/talking { joins, leaves, start_with, texts }
+import ./helpers/team_cast { play_club }
 
 with scenarios, test_tabs
 
@@ -99,6 +100,23 @@ test "a message that's waiting out a pause is still there after a reload" {
     tab.reload()
     expect tab.value("Message") == "See you at 9"
     expect tab.has_text(css(".composer"), "This hasn't been sent.")
+  })
+}
+
+test "a second tab can begin a message during a pause if the first has one, but neither is sent" {
+  play_club(club => {
+    id = club.start_hawks()
+    first = club.cal.client.open_tab("/conversations/{id}")
+    first.type("Message", "first")
+    leaves(club.dana, id)
+    second = club.cal.client.open_tab("/conversations/{id}")
+    second.type("Message", "second")
+    second.press_in("Message", "enter")
+    wait(4s)
+
+    expect first.value("Message") == "first" and second.value("Message") == "second"
+    expect first.is_disabled("Send") and second.is_disabled("Send")
+    expect texts(club.maya, id) == ["Cal started the conversation.", "Dana left."]
   })
 }
 

@@ -4,8 +4,9 @@ import ./logins
 import ./membership
 import ./helpers/accounts { Actor }
 import ./helpers/cast { play_league }
-import ./helpers/registrar { amend, day }
+import ./helpers/registrar { amend, day, record_of }
 import ./helpers/talking { adds, is_paused_for, joins, leaves, say, start_with }
+import ./helpers/team_cast { play_club }
 
 with scenarios
 
@@ -166,6 +167,31 @@ test "a coach who has no second adult is told that leaving would reopen it for t
     expect tab.texts(css(".pause li span")).has("You leave it.")
     leaves(cast.cal, id)
     say(cast.eli, id, "I'll take it from here")
+  })
+}
+
+test "a guardian who coaches pauses it by joining, if he has no second adult" with test_tabs {
+  play_club(club => {
+    id = club.start_hawks()
+    amend(club.registrar, club.cal, it => it.check_expires = none)
+    leaves(club.cal, id)
+    joins(club.cal, id)
+    expect seen_by(club.maya, id).pause is none
+
+    danas = record_of(club.registrar, club.dana).household_id
+    amend(club.registrar, club.gus, it => {
+      it.kind = :coach
+      it.household_id = copy danas
+    })
+
+    joins(club.gus, id)
+    tab = club.maya.client.open_tab("/conversations/{id}")
+    expect tab.texts(css(".pause h3")) == ["This conversation is paused. Gus has no second adult."]
+    expect tab.texts(css(".pause li span")) == [
+      "The registrar records a current check for Cal.",
+      "Gus leaves it.",
+      "Another checked adult is added. There is 1 who would qualify.",
+    ]
   })
 }
 

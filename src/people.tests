@@ -30,6 +30,15 @@ test "a record that makes no sense is refused, with the reason" {
   })
 }
 
+test "a check can expire in the tenth year from now, and no later" {
+  play_league(cast => {
+    amend(cast.registrar, cast.dana, it => it.check_expires = day("2037-12-31"))
+    expect amend(cast.registrar, cast.dana, it => it.check_expires = day("2038-01-01")) fails e
+      and e.message == "That's over 10 years away. Check the year."
+    expect record_of(cast.registrar, cast.dana).check_expires == day("2037-12-31")
+  })
+}
+
 test "a registrar can change their own name, but can't vouch for themselves" {
   play_league(cast => {
     me = the_registrar(cast.registrar)
@@ -90,6 +99,24 @@ test "the registrar adds a player, with a new household and a guardian" with tes
     zoe = cast.registrar.send(Server.people.list()).last() else never
     expect zoe.household == "Archer" and zoe.details.guardian_ids == [cast.dana.id]
     expect tab.address() == "/people" and tab.is_visible("Invited")
+  })
+}
+
+test "a household that's added from someone's record isn't theirs until that's saved"
+    with test_tabs {
+  play_league(cast => {
+    tab = cast.registrar.open_tab("/people/{cast.dana.id}")
+    tab.click("New household")
+    tab.click("Cancel")
+    expect tab.count(css("dialog")) == 0 and tab.value("Household") == "Whitfield"
+
+    tab.click("New household")
+    tab.type("Household name", "Archer")
+    tab.click("Add household")
+    expect tab.count(css("dialog")) == 0 and tab.value("Household") == "Archer"
+    expect cast.dana.client.send(Server.account.record()).household == "Whitfield"
+    tab.click("Save")
+    expect cast.dana.client.send(Server.account.record()).household == "Archer"
   })
 }
 
