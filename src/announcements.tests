@@ -124,5 +124,6 @@ test "whatever happens while the relay is down, each mail says what was done at 
 test "a mail that an earlier release queued is still sent" {
   (to_id, expected) = each(("kit", "cal has included you"), ("gus", "cal has started"))
   saved = json.fill(`{"conversation_id": "talk", "from_id": "cal", "to_id": ?}`, to_id)
-  expect wording(sample_state(), json.decode<Announcement>(saved))?.starts_with(expected) == true
+  mail = wording(sample_state(), "https://app.example", json.decode<Announcement>(saved))
+  expect mail?.text.starts_with(expected) == true
 }

@@ -3,9 +3,8 @@
 import json { Json }
 import server/backend { Tx }
 import server/jobs
-import ./announcements
-import ./mail_settings
-import ./state { database, Person, State }
+import ./outbox { Mail }
+import ./state { Person, State }
 import ./terms
 
 // It's worded as the record is saved. By the time that it's sent, the record may have changed
@@ -58,12 +57,10 @@ fn farewell(before: Person) -> Text { "You're no longer recorded as a guardian o
 
 fn can_sign_in(db: State, id: Str) -> Bool { db.people.get(id)?.standing == :active }
 
-// Sends them until the server stops. `account_mail.send_links` logs what's wrong with the settings.
 pub fn send_all() {
-  mailer = mail_settings.mailer() catch _ { return }
-  Letters {}.run_calls(database, :one_peer, job => {
-    Letter { to_id, text } = job.value
-    if not can_sign_in(database.state(), to_id) { return }
-    announcements.deliver(mailer, job.idempotency_key, to_id, "A change to the roster", "{text}\n")
-  })
+  outbox.send(Letters {}, :as_news, (_, letter) => wording(letter))
+}
+
+fn wording(letter: Letter) -> Mail {
+  Mail { to_id: letter.to_id, subject: "A change to the roster", text: "{letter.text}\n" }
 }

@@ -3,13 +3,11 @@
 import json { Json }
 import server/backend { Tx }
 import server/jobs
-import server/mail
 import ./access
-import ./announcements
 import ./lists { without_repeats }
-import ./mail_settings { Mailer }
+import ./outbox { Mail }
 import ./seating
-import ./state { Conversation, database, State }
+import ./state { Conversation, State }
 import ./terms
 
 // It names the message's entry and doesn't hold its text, since its reader may lose that meanwhile.
@@ -51,38 +49,16 @@ fn reader_ids(db: State, conversation: Conversation, writer_id: Str) -> List<Tex
   without_repeats(ids.filter(id => id != writer_id and db.people.get(id)?.standing == :active))
 }
 
-// Sends them until the server stops. `account_mail.send_links` logs what's wrong with the settings.
-pub fn send_all() {
-  mailer = mail_settings.mailer() catch _ { return }
-  site_url = mail_settings.site_url() catch _ { return }
-  Deliveries {}.run_calls(database, :one_peer, job => send(mailer, site_url, job))
-}
+pub fn send_all() { outbox.send_with_link(Deliveries {}, :as_quotation, wording) }
 
-fn send(mailer: Mailer, site_url: Href, job: jobs.Job<Delivery>) {
-  (subject, text) = wording(database.state(), site_url, job.value) else return
-  message = announcements.mail_for(mailer, job.value.to_id, subject, text) else return
-
-  // A relay can be slow to begin, so this looks again just before it has the whole mail. The date
-  // is the message's, so that "tonight" isn't misread after an outage.
-  jobs.require_sent(
-    mail.try_send_smtp_if(
-      mailer.relay,
-      job.idempotency_key,
-      message,
-      date: job.added_at,
-      confirm: () => wording(database.state(), site_url, job.value) is not none,
-    )
-  )
-}
-
-// The mail's subject and text, or none if by now its writer is disabled, or its reader can't sign
-// in and read the message.
-fn wording(db: State, site_url: Href, delivery: Delivery) -> (Text, Text)? {
+// Returns none if by now its writer is disabled, or its reader can't sign in and read the message.
+fn wording(db: State, site_url: Href, delivery: Delivery) -> Mail? {
   Delivery { conversation_id, number, to_id } = delivery
   mailed = try access.message_to_mail(db, to_id, conversation_id, number)
   link: Href = "{site_url}/conversations/{conversation_id}"
   writer = db.person(mailed.writer_id).name
-  (mailed.subject, "{writer} wrote:\n\n{mailed.text}\n\n{closing}\n{link}\n")
+  text: Text = "{writer} wrote:\n\n{mailed.text}\n\n{closing}\n{link}\n"
+  Mail { to_id, subject: mailed.subject, text }
 }
 
 const closing = "Please answer in the conversation, and not by email:"

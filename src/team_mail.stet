@@ -3,11 +3,10 @@
 import json { Json }
 import server/backend { Tx }
 import server/jobs
-import ./announcements
 import ./lists { missing_from, without_repeats }
-import ./mail_settings
+import ./outbox { Mail }
 import ./seating
-import ./state { database, State, Team }
+import ./state { State, Team }
 import ./terms
 
 // `player_ids` are those of the new players who are its reader, or its reader's children.
@@ -50,27 +49,11 @@ fn reader_ids(db: State, team_id: Str, new_ids: List<Text>) -> List<Text> {
   without_repeats(new_ids + seating.guardian_ids(db, new_ids))
 }
 
-// Sends them until the server stops. `account_mail.send_links` logs what's wrong with the settings.
-pub fn send_all() {
-  mailer = mail_settings.mailer() catch _ { return }
-  site_url = mail_settings.site_url() catch _ { return }
-  Welcomes {}.run_calls(database, :one_peer, job => {
-    news = wording(database.state(), job.value) else return
-    text = "{news}\n\n{site_url}\n"
-    announcements.deliver(
-      mailer,
-      job.idempotency_key,
-      job.value.to_id,
-      "A team's conversations for you to read",
-      text,
-    )
-  })
-}
+pub fn send_all() { outbox.send_with_link(Welcomes {}, :as_news, wording) }
 
-// Returns none if by now they can't sign in, or none of those players is theirs and on the team.
-fn wording(db: State, welcome: Welcome) -> Text? {
+// Returns none if by now none of those players is theirs and on the team.
+fn wording(db: State, site_url: Href, welcome: Welcome) -> Mail? {
   Welcome { team_id, from_id, to_id, player_ids } = welcome
-  if db.people.get(to_id)?.standing != :active { return none }
   team = try db.teams.get(team_id)
   own_ids = player_ids.filter(id => {
     team.player_ids.has(id) and (id == to_id or seating.is_guardian(db, to_id, [id]))
@@ -78,5 +61,11 @@ fn wording(db: State, welcome: Welcome) -> Text? {
 
   if own_ids.is_empty() { return none }
   who: Text = if own_ids.has(to_id) { "you" } else { db.names_of(own_ids).join(" and ") }
-  "{db.person(from_id).name}, as registrar, has put {who} on {team.name}. You can read all that's been said in that team's conversations."
+  Mail {
+    to_id,
+    subject: "A team's conversations for you to read",
+    text: "{db.person(from_id).name}, as registrar, has put {who} on {team.name}. {closing}\n\n{site_url}\n",
+  }
 }
+
+const closing = "You can read all that's been said in that team's conversations."
