@@ -71,7 +71,8 @@ pub fn starts_are_open(before: State, after: State, tx: Tx) -> Bool {
   })
 }
 
-pub fn players_stay(before: State, after: State) -> Bool {
+// Its audience is its team, whose players may change, or else its hand-picked players.
+pub fn subject_and_audience_are_kept(before: State, after: State) -> Bool {
   after.conversations.all_changes(before.conversations, (_, old_one, new_one) => {
     previous = old_one else return true
     new_one is some(next)
@@ -115,8 +116,10 @@ fn may_unseat(tx: Tx, next: Conversation, adult_id: Str) -> Bool {
 pub fn bars_hold(before: State, after: State) -> Bool {
   after.conversations.all_changes(before.conversations, (_, old_one, new_one) => {
     (some(previous), some(next)) = (old_one, new_one) else return true
-    previous.seats.all(it => next.has_place(it.adult_id) or next.barred_ids.has(it.adult_id))
-      and previous.left_ids.all(id => next.has_place(id) or next.barred_ids.has(id))
+    previous.seats.all(
+      it => next.is_seated_or_has_left(it.adult_id) or next.barred_ids.has(it.adult_id)
+    )
+      and previous.left_ids.all(id => next.is_seated_or_has_left(id) or next.barred_ids.has(id))
       and previous.barred_ids.all(id => previous.has_adult(id) or not next.has_adult(id))
   })
 }

@@ -24,10 +24,10 @@ test "a coach can't start a conversation for another coach" {
     == "a coach starts a conversation, and is in it with a second adult"
 }
 
-test "a conversation has players, who are all players" {
+test "a conversation's players are players, and a hand-picked one has at least one" {
   player_ids: List<Text> = each([], ["eve"], ["kit", "gus"], ["kit", "nobody"])
   expect start_talk("cal", Conversation { ..conversation_of(["cal", "dee"]), player_ids })
-    == "a conversation has players, who are all players"
+    == "a conversation's players are players, and a hand-picked one has at least one"
 }
 
 // The other rules would let a player in if the roster had them as a guardian.

@@ -124,8 +124,8 @@ pub fn notices_are_true(before: State, after: State) -> Bool {
       :added(adult_id) =>
         adult_id != author_id and not previous.has_adult(adult_id) and next.has_adult(adult_id)
       :left => previous.has_adult(author_id) and not next.has_adult(author_id)
-      :took_out(adult_id) => previous.has_place(adult_id)
-        and not next.has_place(adult_id)
+      :took_out(adult_id) => previous.is_seated_or_has_left(adult_id)
+        and not next.is_seated_or_has_left(adult_id)
         and (adult_id != author_id
           or stops_being_guardian(before, after, adult_id, next)
           or (ties.is_tied(before, adult_id, previous.player_ids)

@@ -53,7 +53,7 @@ export query addable(user: User, db: State, now: Now, id: Text) -> List<Candidat
 
   conversation = access.conversation_to_add_to(db, user.id, id)
   candidates.list(db, conversation.player_ids, conversation.seats, db.today(now))
-    .filter(it => it.may_be_added and not conversation.has_gone(it.id))
+    .filter(it => it.may_be_added and not conversation.has_left_or_is_barred(it.id))
 }
 
 export mutation add(edit db: State, edit tx: Tx, id: Text, adult_id: Text) {

@@ -61,15 +61,15 @@ export mutation take_out(_: Staff, edit db: State, edit tx: Tx, id: Text, adult_
   claim succeeds
     == (adult_id != tx.user_id
       and (old db).conversations.row(id) is some(asked)
-      and terms.has_place(asked, adult_id))
+      and terms.is_seated_or_has_left(asked, adult_id))
   claim if succeeds {
     db.conversations.row(id) is some(saved)
-      and not terms.has_place(saved, adult_id)
+      and not terms.is_seated_or_has_left(saved, adult_id)
       and saved.barred_ids.has(adult_id)
   }
 
   conversation = db.conversations.get(id) else fail calls.not_found()
-  if not conversation.has_place(adult_id) {
+  if not conversation.is_seated_or_has_left(adult_id) {
     fail calls.invalid("They aren't an adult in that conversation.")
   }
 

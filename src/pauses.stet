@@ -61,7 +61,7 @@ pub fn explain(db: State, conversation: Conversation, today: Date) -> Pause? {
   if seating.are_open(db, seats, today) { return none }
 
   newcomers = candidates.list(db, conversation.player_ids, seats, today)
-    .filter(it => it.would_open and not conversation.has_gone(it.id))
+    .filter(it => it.would_open and not conversation.has_left_or_is_barred(it.id))
   guardian_ids = newcomers.filter(it => not it.guardian_of.is_empty()).map(it => it.id)
   returning_ids = conversation.left_ids.filter(id => {
     access.may_join(db, id, conversation, today) and seating.opens_with(db, seats, id, today)

@@ -8,11 +8,11 @@ import ./terms
 // Takes these adults out in the caller's name and bars them, with a notice for each.
 pub fn take_out(edit db: State, tx: Tx, id: Text, adult_ids: [Text]) {
   proved require db.conversations.row(id) is some(asked)
-    and every it in adult_ids { terms.has_place(asked, it) }
+    and every it in adult_ids { terms.is_seated_or_has_left(asked, it) }
   claim identical(db, State { ..old db, conversations: db.conversations, entries: db.entries })
   claim every other: Text { other == id or is_untouched(old db, db, other) }
   claim is_taking_out(old db, db, tx, id)
-  claim every it: Text { has_lost_place(old db, db, id, it) == adult_ids.has(it) }
+  claim every it: Text { was_taken_out(old db, db, id, it) == adult_ids.has(it) }
 
   var conversation = db.conversations.get(id) else panic("the caller has found it")
   handover.vacate(db, edit conversation, adult_ids, tx.now)
@@ -39,7 +39,7 @@ pub fn save_record(edit db: State, tx: Tx, person_id: Text, edited: Person) {
   // Nobody else is taken out, and nobody is from any other conversation.
   claim every id: Text {
     every it: Text {
-      has_lost_place(old db, db, id, it)
+      was_taken_out(old db, db, id, it)
         == (old_guardian_ids.has(it)
           and not edited.guardian_ids.has(it)
           and terms.has_only_child_in(old db, it, person_id, id))
@@ -53,7 +53,7 @@ pub fn save_record(edit db: State, tx: Tx, person_id: Text, edited: Person) {
       if not edited.guardian_ids.has(adult_id)
           and db.conversations.row(id) is some(it)
           and terms.has_had_player(it, person_id)
-          and terms.has_place(it, adult_id) {
+          and terms.is_seated_or_has_left(it, adult_id) {
         terms.is_guardian(db, adult_id, it.player_ids)
       }
     }
@@ -72,7 +72,7 @@ fn take_out_guardians(edit db: State, tx: Tx, player_id: Text, removed_ids: [Tex
 
   claim every id: Text {
     every it: Text {
-      has_lost_place(old db, db, id, it)
+      was_taken_out(old db, db, id, it)
         == (removed_ids.has(it) and terms.has_only_child_in(old db, it, player_id, id))
     }
   }
@@ -93,7 +93,7 @@ fn take_out_guardians(edit db: State, tx: Tx, player_id: Text, removed_ids: [Tex
 
     invariant every earlier in ids[..done] {
       every it: Text {
-        has_lost_place(old db, db, earlier, it)
+        was_taken_out(old db, db, earlier, it)
           == (removed_ids.has(it) and terms.has_only_child_in(old db, it, player_id, earlier))
       }
     }
@@ -132,16 +132,17 @@ fn has_only_child_in(db: State, adult_id: Str, player_id: Str, id: Str) -> Bool 
   claim result == terms.has_only_child_in(db, adult_id, player_id, id)
 
   conversation = db.conversations.get(id) else panic("an index only has rows that exist")
-  conversation.has_place(adult_id)
+  conversation.is_seated_or_has_left(adult_id)
     and conversation.has_had_player(player_id)
     and not seating.is_guardian(db, adult_id, conversation.player_ids.filter(it => it != player_id))
 }
 
-pub spec fn has_lost_place(before: State, after: State, id: Text, adult_id: Text) -> Bool {
+// Whether they were in it or had left it before a change, and neither is so afterwards.
+pub spec fn was_taken_out(before: State, after: State, id: Text, adult_id: Text) -> Bool {
   before.conversations.row(id) is some(previous)
-    and terms.has_place(previous, adult_id)
+    and terms.is_seated_or_has_left(previous, adult_id)
     and after.conversations.row(id) is some(next)
-    and not terms.has_place(next, adult_id)
+    and not terms.is_seated_or_has_left(next, adult_id)
 }
 
 pub spec fn is_untouched(before: State, after: State, id: Text) -> Bool {
@@ -167,7 +168,7 @@ pub spec fn is_taking_out(before: State, after: State, tx: Tx, id: Text) -> Bool
           and entry.author_id == tx.user_id
           and entry.at == tx.now
           and entry.deed is :took_out(adult_id)
-          and has_lost_place(before, after, id, adult_id)
+          and was_taken_out(before, after, id, adult_id)
       } else {
         identical(after.entries.row((id, number)), before.entries.row((id, number)))
       }
@@ -182,12 +183,12 @@ pub spec fn are_kept_or_barred(before: State, after: State, tx: Tx, id: Text) ->
     any it in previous.seats { terms.is_kept(it, seat) }
   })
     and (every seat in previous.seats {
-      has_lost_place(before, after, id, seat.adult_id)
+      was_taken_out(before, after, id, seat.adult_id)
         or any it in next.seats { terms.is_kept(seat, it) }
     })
     and terms.is_handed_over(before, previous, next.seats, before.today(tx.now))
     and every it: Text {
-      is_out = has_lost_place(before, after, id, it)
+      is_out = was_taken_out(before, after, id, it)
       next.left_ids.has(it) == (previous.left_ids.has(it) and not is_out)
         and next.barred_ids.has(it) == (previous.barred_ids.has(it) or is_out)
         and if is_out { terms.has_taking_out(before, after, id, it) }

@@ -191,7 +191,7 @@ test "a guardian who joins or is added just as they're removed doesn't stay in" 
   })
 }
 
-fn ids_with_place(overseen: Overseen) -> List<Text> {
+fn member_or_former_ids(overseen: Overseen) -> List<Text> {
   (overseen.members + overseen.former).map(it => it.id)
 }
 
@@ -234,9 +234,10 @@ test "a save takes out just the removed guardians who have no other child there"
         })
 
         for loser in losers { expect texts(loser, ids[i]) fails e and e.kind is :not_found }
-        taken_ids = losers.map(it => it.id).filter(id => ids_with_place(before).has(id))
+        taken_ids = losers.map(it => it.id).filter(id => member_or_former_ids(before).has(id))
         after = overview_of(cast.registrar, ids[i])
-        expect ids_with_place(after) == ids_with_place(before).filter(id => not taken_ids.has(id))
+        expect member_or_former_ids(after)
+          == member_or_former_ids(before).filter(id => not taken_ids.has(id))
         expect after.barred.map(it => it.id).sorted()
           == (before.barred.map(it => it.id) + taken_ids).sorted()
         expect texts(players[groups[i][0]], ids[i]).size == lines.size + taken_ids.size

@@ -54,7 +54,7 @@ fn is_out(db: State, player_id: Str, adult_id: Str) -> Bool {
   claim result == every id: Text {
     if db.conversations.row(id) is some(it)
         and terms.has_had_player(it, player_id)
-        and terms.has_place(it, adult_id) {
+        and terms.is_seated_or_has_left(it, adult_id) {
       terms.is_guardian(db, adult_id, it.player_ids)
     }
   }
@@ -62,7 +62,7 @@ fn is_out(db: State, player_id: Str, adult_id: Str) -> Bool {
   db.conversation_ids_of(player_id).all(id => {
     conversation = db.conversations.get(id) else return true
     not conversation.has_had_player(player_id)
-      or not conversation.has_place(adult_id)
+      or not conversation.is_seated_or_has_left(adult_id)
       or seating.is_guardian(db, adult_id, conversation.player_ids)
   })
 }

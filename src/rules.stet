@@ -69,7 +69,7 @@ pub State is saved_state.Stored {
 
     kept = tx.keeps_rule(
       "a conversation keeps its subject, and its team or its hand-picked players",
-      conversation_rules.players_stay(before, after),
+      conversation_rules.subject_and_audience_are_kept(before, after),
     )
     proved require kept
 
@@ -210,11 +210,11 @@ pub State is saved_state.Stored {
       conversation_rules.adults_are_adults(before, after),
     )
 
-    has_players = checks.keeps_rule(
-      "a conversation has players, who are all players",
+    only_players = checks.keeps_rule(
+      "a conversation's players are players, and a hand-picked one has at least one",
       conversation_rules.players_are_players(before, after),
     )
-    proved require has_players
+    proved require only_players
 
     follows_team = checks.keeps_rule(
       "a team conversation's players are exactly the team's",

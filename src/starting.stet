@@ -62,7 +62,7 @@ export query second_adults(
 ) -> List<Candidate> {
   spec meant_ids = players_meant(db, player_ids, team_id)
   claim succeeds
-    == (terms.is_coach(db, user.id) and may_be_chosen(db, user.id, player_ids, team_id))
+    == (terms.is_coach(db, user.id) and is_allowed_audience(db, user.id, player_ids, team_id))
   claim if succeeds and not meant_ids.is_empty() {
     every id: Text {
       (any it in result { it.id == id and it.would_open })
@@ -126,7 +126,7 @@ export mutation start(edit db: State, edit tx: Tx, plan: Plan) -> Text {
   claim succeeds
     == (terms.is_coach(old db, coach_id)
       and blanks.has_content(plan.subject)
-      and may_be_chosen(old db, coach_id, plan.player_ids, plan.team_id)
+      and is_allowed_audience(old db, coach_id, plan.player_ids, plan.team_id)
       and not meant_ids.is_empty()
       and terms.are_acceptable(
         old db,
@@ -183,7 +183,8 @@ spec fn players_meant(db: State, picked_ids: [Text], team_id: Text?) -> [Text] {
   if team_id is some(id) and db.teams.row(id) is some(team) { team.player_ids } else { picked_ids }
 }
 
-spec fn may_be_chosen(db: State, coach_id: Str, picked_ids: [Text], team_id: Text?) -> Bool {
+// Whether it's players whom this coach may pick, or else one of their teams.
+spec fn is_allowed_audience(db: State, coach_id: Str, picked_ids: [Text], team_id: Text?) -> Bool {
   id = team_id else return every it in picked_ids { may_be_picked(db, coach_id, it) }
   picked_ids.is_empty() and db.teams.row(id) is some(team) and team.coach_ids.has(coach_id)
 }
@@ -202,7 +203,7 @@ fn is_playing(db: State, id: Str) -> Bool {
 // The players who were picked, or else all of the team's, even those who are disabled.
 fn checked_players(db: State, coach_id: Str, picked_ids: [Text], team_id: Text?) -> List<Text> {
   spec meant_ids = players_meant(db, picked_ids, team_id)
-  claim succeeds == may_be_chosen(db, coach_id, picked_ids, team_id)
+  claim succeeds == is_allowed_audience(db, coach_id, picked_ids, team_id)
   claim if succeeds {
     every id: Text {
       terms.is_guardian(db, id, result) == terms.is_guardian(db, id, meant_ids)

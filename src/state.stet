@@ -72,7 +72,7 @@ pub TeamIndexes is store.Indexes<Text, Team> {
   }
 }
 
-// An adult's place in a conversation. `since` is the number of the entry that brought them in.
+// An adult who is in a conversation. `since` is the number of the entry that brought them in.
 // `fell_short_at` is that of the last one at which another adult went, and they didn't keep watch.
 pub data Seat { adult_id: Text, since: Size, fell_short_at: Size = 0 }
 
@@ -104,8 +104,8 @@ pub fn Conversation.has_member(self, id: Str) -> Bool {
 }
 
 // Whether they're an adult who is in it or has left, and so could be taken out.
-pub fn Conversation.has_place(self, id: Str) -> Bool {
-  claim result == terms.has_place(self, id)
+pub fn Conversation.is_seated_or_has_left(self, id: Str) -> Bool {
+  claim result == terms.is_seated_or_has_left(self, id)
 
   @has_adult(id) or @left_ids.has(id)
 }
@@ -117,8 +117,10 @@ pub fn Conversation.has_had_player(self, id: Str) -> Bool {
   @player_ids.has(id) or @cutoffs.any(it => it.player_id == id)
 }
 
-// Whether they left or are barred, so that no member may add them.
-pub fn Conversation.has_gone(self, id: Str) -> Bool { @left_ids.has(id) or @barred_ids.has(id) }
+// No member may add such an adult.
+pub fn Conversation.has_left_or_is_barred(self, id: Str) -> Bool {
+  @left_ids.has(id) or @barred_ids.has(id)
+}
 
 // Gives an adult a seat, from the entry that's recorded next.
 pub fn Conversation.seat(edit self, adult_id: Str) {

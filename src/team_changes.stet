@@ -2,7 +2,7 @@
 import server/backend { Tx }
 import ../share/roster { Name }
 import ./lists { missing_from }
-import ./removals { has_lost_place, is_untouched }
+import ./removals { is_untouched, was_taken_out }
 import ./state { Conversation, Cutoff, Deed, State, Team }
 import ./terms
 import ./ties
@@ -26,7 +26,7 @@ pub fn save(edit db: State, tx: Tx, team_id: Text, edited: Team) {
   // It takes out just the adults whose last tie it ends.
   claim every id: Text {
     every it: Text {
-      has_lost_place(old db, db, id, it) == terms.loses_tie(old db, db, it, id)
+      was_taken_out(old db, db, id, it) == terms.loses_tie(old db, db, it, id)
     }
   }
 
@@ -169,7 +169,7 @@ spec fn has_due_players(
 
 spec fn has_followed(before: State, after: State, id: Text, team_id: Text, edited: Team) -> Bool {
   has_due_players(before, after, id, team_id, edited) and every it: Text {
-    has_lost_place(before, after, id, it) == ties.would_lose_tie(before, it, id, team_id, edited)
+    was_taken_out(before, after, id, it) == ties.would_lose_tie(before, it, id, team_id, edited)
   }
 }
 
@@ -204,7 +204,8 @@ spec fn is_true_notice(deed: Deed, previous: Conversation, next: Conversation) -
   match deed {
     :took_off(id) => previous.player_ids.has(id) and not next.player_ids.has(id)
     :put_on(id) => next.player_ids.has(id) and not previous.player_ids.has(id)
-    :took_out(id) => terms.has_place(previous, id) and not terms.has_place(next, id)
+    :took_out(id) =>
+      terms.is_seated_or_has_left(previous, id) and not terms.is_seated_or_has_left(next, id)
     else => false
   }
 }

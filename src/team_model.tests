@@ -46,7 +46,7 @@ fn Season.readable(self, id: Text, talk: Talk, is_seated: Bool) -> List<Text>? {
 }
 
 // The adults who are in it or have left it.
-fn placed_ids(club: Club, talk: Talk) -> List<Text> {
+fn seated_or_former_ids(club: Club, talk: Talk) -> List<Text> {
   overseen = overview_of(club.registrar, talk.id)
   (overseen.members + overseen.former).filter(it => it.kind is not :player).map(it => it.id)
 }
@@ -59,9 +59,9 @@ fn some_of(edit rng: random.Rng, actors: [Actor]) -> List<Text> {
 fn save_team(club: Club, edit season: Season, team: Int, lineup: Lineup) {
   team_id = if team == 0 { club.hawks } else { club.owls }
   next = season.with_lineup(team, lineup)
-  placed = season.talks.map(it => placed_ids(club, it))
-  losers = List.filled_by(placed.size, i => {
-    placed[i].filter(
+  earlier = season.talks.map(it => seated_or_former_ids(club, it))
+  losers = List.filled_by(earlier.size, i => {
+    earlier[i].filter(
       id => season.is_tied(id, season.talks[i]) and not next.is_tied(id, next.talks[i])
     )
   })
@@ -71,7 +71,7 @@ fn save_team(club: Club, edit season: Season, team: Int, lineup: Lineup) {
   club.edit_team(team_id, it => it = copy lineup)
   var names = List<Text>()
   for i, talk in next.talks {
-    expect placed_ids(club, talk) == placed[i].filter(id => not losers[i].has(id))
+    expect seated_or_former_ids(club, talk) == earlier[i].filter(id => not losers[i].has(id))
     barred = overview_of(club.registrar, talk.id).barred.filter(it => losers[i].has(it.id))
     expect barred.size == losers[i].size
     names.extend(barred.map(it => it.name).filter(it => not names.has(it)))

@@ -31,11 +31,12 @@ pub fn starts_are_in_reach(before: State, after: State, user_id: Str) -> Bool {
   after.conversations.all_changes(before.conversations, (_, old_one, new_one) => {
     (none, some(started)) = (old_one, new_one) else return true
     access.may_reach(before, user_id, started.player_ids)
-      and may_be_chosen(before, started.team_id, user_id)
+      and is_hand_picked_or_own_team(before, started.team_id, user_id)
   })
 }
 
-fn may_be_chosen(db: State, chosen_id: Text?, user_id: Str) -> Bool {
+// A team also has to have a player.
+fn is_hand_picked_or_own_team(db: State, chosen_id: Text?, user_id: Str) -> Bool {
   team_id = chosen_id else return true
   db.teams.get(team_id) is some(team)
     and team.coach_ids.has(user_id)

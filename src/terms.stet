@@ -77,7 +77,7 @@ pub spec fn is_tied(db: State, id: Str, player_ids: [Text]) -> Bool {
 pub spec fn loses_tie(before: State, after: State, adult_id: Str, id: Str) -> Bool {
   before.conversations.row(id) is some(previous)
     and after.conversations.row(id) is some(next)
-    and has_place(previous, adult_id)
+    and is_seated_or_has_left(previous, adult_id)
     and is_tied(before, adult_id, previous.player_ids)
     and not is_tied(after, adult_id, next.player_ids)
 }
@@ -101,7 +101,7 @@ pub spec fn is_seated(conversation: Conversation, id: Str) -> Bool {
   has_seat(conversation.seats, id)
 }
 
-pub spec fn has_place(conversation: Conversation, id: Str) -> Bool {
+pub spec fn is_seated_or_has_left(conversation: Conversation, id: Str) -> Bool {
   is_seated(conversation, id) or conversation.left_ids.has(id)
 }
 
@@ -114,7 +114,7 @@ pub spec fn has_had_player(conversation: Conversation, id: Str) -> Bool {
 }
 
 pub spec fn is_named_in(conversation: Conversation, id: Str) -> Bool {
-  has_had_player(conversation, id) or has_place(conversation, id)
+  has_had_player(conversation, id) or is_seated_or_has_left(conversation, id)
 }
 
 // Whether they may read all of it.
@@ -168,7 +168,7 @@ pub spec fn may_know_of(db: State, id: Str, conversation: Conversation) -> Bool 
 // from it, and they're the guardian of no other player who is in it now.
 pub spec fn has_only_child_in(db: State, adult_id: Str, player_id: Str, id: Str) -> Bool {
   db.conversations.row(id) is some(conversation)
-    and has_place(conversation, adult_id)
+    and is_seated_or_has_left(conversation, adult_id)
     and has_had_player(conversation, player_id)
     and every other_id in conversation.player_ids {
       other_id == player_id

@@ -67,7 +67,7 @@ fn coaches_any(team: Team, adult_id: Str, player_ids: [Text]) -> Bool {
 
 pub spec fn would_lose_tie(db: State, adult_id: Str, id: Str, team_id: Str, edited: Team) -> Bool {
   conversation = db.conversations.row(id) else return false
-  terms.has_place(conversation, adult_id)
+  terms.is_seated_or_has_left(conversation, adult_id)
     and terms.is_tied(db, adult_id, conversation.player_ids)
     and not is_tied_with(db, adult_id, players_with(conversation, team_id, edited), team_id, edited)
 }
