@@ -12,8 +12,9 @@ pub table Kind | label: Str {
   coach        | "Coach"
 }
 
-// Only someone who is active can sign in.
 pub type Standing = invited | active | disabled
+
+pub fn Standing.can_sign_in(self) -> Bool { self is :active }
 
 // A check is still current on the day that it expires.
 pub fn is_current(check_expires: time.Date?, today: time.Date) -> Bool {

@@ -315,12 +315,12 @@ pub fn message_to_mail(db: State, reader_id: Str, id: Str, number: Size) -> Mail
     result is not none
   }
 
-  if db.people.get(reader_id)?.standing != :active { return none }
+  if not db.can_sign_in(reader_id) { return none }
   found = try db.conversations.get(id)
   end = try readable_end(db, reader_id, found)
   if number >= end { return none }
   entry = db.entries.get((id, number)) else panic("entries are numbered with no gaps")
-  if db.people.get(entry.author_id)?.standing != :active { return none }
+  if not db.can_sign_in(entry.author_id) { return none }
   :said(stored) = entry.deed else return none
   message = Pass { reader: private_rows.read_as(id), end }.read(stored)
   if not message.is_mailed { return none }

@@ -34,9 +34,7 @@ export query record(user: User, db: State, now: Now) -> Record {
     check_expires: person.check_expires,
     today: db.today(now),
     guardians: db.names_of(person.guardian_ids),
-    absent_guardians: db.names_of(
-      person.guardian_ids.filter(id => db.person(id).standing is not :active)
-    ),
+    absent_guardians: db.names_of(person.guardian_ids.filter(id => not db.can_sign_in(id))),
     children: db.names_of(db.children_of(user.id)),
   }
 }

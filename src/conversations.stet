@@ -127,5 +127,5 @@ fn reader_ids(db: State, conversation: Conversation) -> List<Text> {
   }
 
   seating.guardian_ids(db, conversation.player_ids)
-    .filter(id => not conversation.has_adult(id) and db.people.get(id)?.standing == :active)
+    .filter(id => not conversation.has_adult(id) and db.can_sign_in(id))
 }

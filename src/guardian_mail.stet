@@ -47,15 +47,13 @@ fn letters(db: State, registrar_id: Str, before: Person, after: Person) -> List<
   if not added_ids.is_empty() { news.add("\nAdded: {db.names_of(added_ids).join(", ")}") }
   if not removed_ids.is_empty() { news.add("\nRemoved: {db.names_of(removed_ids).join(", ")}") }
 
-  before.guardian_ids.filter(id => can_sign_in(db, id)).map(to_id => {
+  before.guardian_ids.filter(id => db.can_sign_in(id)).map(to_id => {
     Letter { to_id, text: if removed_ids.has(to_id) { farewell(before) } else { news } }
   })
 }
 
 // This takes the record as it was, so that it can't give away even the player's new name.
 fn farewell(before: Person) -> Text { "You're no longer recorded as a guardian of {before.name}." }
-
-fn can_sign_in(db: State, id: Str) -> Bool { db.people.get(id)?.standing == :active }
 
 pub fn send_all() {
   outbox.send(Letters {}, :as_news, (_, letter) => wording(letter))

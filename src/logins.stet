@@ -10,7 +10,7 @@ import ./roles { Role }
 import ./state { database, Person, State }
 
 export mutation set_role(staff: Staff, edit db: State, edit tx: Tx, id: Text, role: Role) {
-  if role is :registrar and not (db.is_adult(id) and db.person(id).standing is :active) {
+  if role is :registrar and not (db.is_adult(id) and db.can_sign_in(id)) {
     fail calls.invalid("Only an adult who can sign in can be a registrar.")
   }
 

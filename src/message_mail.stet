@@ -46,7 +46,7 @@ fn reader_ids(db: State, conversation: Conversation, writer_id: Str) -> List<Tex
 
   member_ids = conversation.player_ids + conversation.seats.map(it => it.adult_id)
   ids = member_ids + seating.guardian_ids(db, conversation.player_ids)
-  without_repeats(ids.filter(id => id != writer_id and db.people.get(id)?.standing == :active))
+  without_repeats(ids.filter(id => id != writer_id and db.can_sign_in(id)))
 }
 
 pub fn send_all() { outbox.send_with_link(Deliveries {}, :as_quotation, wording) }

@@ -62,7 +62,7 @@ pub fn send_with_link<Q: jobs.Queue>(
 fn due<V>(value: V, wording: fn(State, V) -> Mail?) -> Mail? {
   db = database.state()
   worded = try wording(db, value)
-  if db.people.get(worded.to_id)?.standing == :active { worded } else { none }
+  if db.can_sign_in(worded.to_id) { worded } else { none }
 }
 
 // It's from the league's address to theirs alone.

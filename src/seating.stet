@@ -18,7 +18,7 @@ pub fn as_adult(id: Str, person: Person) -> Adult {
     id,
     household_id: person.household_id,
     is_coach: person.kind is :coach,
-    can_sign_in: person.standing is :active,
+    can_sign_in: person.standing.can_sign_in(),
     check_expires: person.check_expires,
   }
 }
@@ -97,6 +97,6 @@ pub fn is_welcome(db: State, adult_id: Str, player_ids: [Text], today: Date) -> 
 
   person = db.people.get(adult_id) else return false
   person.kind is not :player
-    and person.standing is :active
+    and person.standing.can_sign_in()
     and (is_current(person.check_expires, today) or is_guardian(db, adult_id, player_ids))
 }

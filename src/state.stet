@@ -255,6 +255,12 @@ pub fn State.is_player(self, id: Str) -> Bool {
   @people.get(id) is some(person) and person.kind is :player
 }
 
+pub fn State.can_sign_in(self, id: Str) -> Bool {
+  claim result == terms.can_sign_in(self, id)
+
+  @people.get(id) is some(person) and person.standing.can_sign_in()
+}
+
 pub fn State.has_teams(self) -> Bool {
   claim result == terms.has_teams(self)
 

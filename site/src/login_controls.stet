@@ -62,7 +62,7 @@ pub view LoginControls(person: Listed) {
         <button on.click={await Server.logins.set_role(person.id, :member)}>
           "Remove as registrar"
         </button>
-      } else if person.standing is :active and person.details.kind is not :player {
+      } else if person.standing.can_sign_in() and person.details.kind is not :player {
         <button on.click={await promote()}>"Make a registrar"</button>
       }
       if person.standing is :disabled {

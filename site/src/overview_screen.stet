@@ -94,7 +94,7 @@ view ChecksToChase(people: List<Listed>, today: Date) {
 
 // A guardian who can't sign in reads nothing, and gets no mail.
 view MissingGuardians(people: List<Listed>) {
-  live ids = Set.of(people.filter(it => it.standing is :active).map(it => it.id))
+  live ids = Set.of(people.filter(it => it.standing.can_sign_in()).map(it => it.id))
   live players = people.filter(
     it => it.details.kind is :player and not it.details.guardian_ids.any(id => @ids.has(id))
   )
