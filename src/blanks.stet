@@ -1,6 +1,20 @@
 // Keeps out names, subjects and messages that have nothing in them. Their types can't, since they
-// also have to hold what earlier releases saved. Each refusal is worded as its type's is.
+// also have to hold what earlier releases saved.
 import calls
+import json { Json }
+import ../share/roster { Name }
+import ../share/writing { MessageText, Subject }
+
+const name_refusal = refusal_of<Name>()
+const subject_refusal = refusal_of<Subject>()
+const message_refusal = refusal_of<MessageText>()
+
+// What a type says to an empty text. A `where` can't take its message from a constant, so the
+// constants take theirs from it, as the program is built.
+fn refusal_of<T: Json + Owned>() -> Text {
+  _ = json.decode<T>(`""`) catch refusal { return "{refusal.reason}" }
+  panic("each of these types refuses an empty text")
+}
 
 // Whether it has anything but control characters and blanks.
 pub fn has_content(text: Str) -> Bool {
@@ -20,19 +34,13 @@ pub fn has_content(text: Str) -> Bool {
 
 // A record that was saved with such a name can still be edited in other ways.
 pub fn check_name(name: Str, saved: Str? = none, field: Text? = "name") {
-  if name != saved and not has_content(name) {
-    fail calls.invalid("Enter a name of up to 100 characters.", field: field)
-  }
+  if name != saved and not has_content(name) { fail calls.invalid(name_refusal, field: field) }
 }
 
 pub fn check_subject(subject: Str) {
-  if not has_content(subject) {
-    fail calls.invalid("Enter a subject of up to 120 characters.", field: "subject")
-  }
+  if not has_content(subject) { fail calls.invalid(subject_refusal, field: "subject") }
 }
 
 pub fn check_message(text: Str) {
-  if not has_content(text) {
-    fail calls.invalid("Write a message of up to 4,000 characters.", field: "text")
-  }
+  if not has_content(text) { fail calls.invalid(message_refusal, field: "text") }
 }
