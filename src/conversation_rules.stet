@@ -1,17 +1,43 @@
 // How a change may alter the conversations. rules.stet says each of these in words.
+import server/private_rows { Private }
 import server/saved_state { Tx }
 import ./access
 import ./blanks { has_content }
 import ./handover
 import ./roles
 import ./seating
-import ./state { Conversation, State }
+import ./state { Conversation, Message, State }
 import ./terms
 
+// Whether this holds of each message that a change saves, given its conversation's id.
+fn all_new_messages(
+  before: State,
+  after: State,
+  holds: fn(Text, Private<Message>) -> Bool,
+) -> Bool {
+  after.entries.all_changes(before.entries, ((id, _), _, new_entry) => {
+    some(:said(stored)) = new_entry?.deed else return true
+    holds(id, stored)
+  })
+}
+
+// The same, of what's inside each. It's false if the caller couldn't read one.
+fn all_opened_messages(
+  before: State,
+  after: State,
+  tx: Tx,
+  holds: fn(Text, Message) -> Bool,
+) -> Bool {
+  all_new_messages(before, after, (id, stored) => {
+    access.writers_pass(after, tx, id) is some(pass)
+      and stored.owner == id
+      and holds(id, pass.read(stored))
+  })
+}
+
 pub fn messages_are_supervised(before: State, after: State, tx: Tx) -> Bool {
-  after.entries.all_changes(before.entries, (key, _, new_entry) => {
-    if new_entry?.deed is not some(:said(_)) { return true }
-    after.conversations.get(key.0) is some(conversation)
+  all_new_messages(before, after, (id, _) => {
+    after.conversations.get(id) is some(conversation)
       and conversation.has_member(tx.user_id)
       and seating.is_open(after, conversation, tx.now)
   })
@@ -19,29 +45,20 @@ pub fn messages_are_supervised(before: State, after: State, tx: Tx) -> Bool {
 
 // A message that had another owner would make its whole conversation unreadable.
 pub fn messages_can_be_read(before: State, after: State) -> Bool {
-  after.entries.all_changes(before.entries, ((id, _), _, new_entry) => {
-    some(:said(stored)) = new_entry?.deed else return true
-    stored.owner == id
-  })
+  all_new_messages(before, after, (id, stored) => stored.owner == id)
 }
 
 pub fn witnesses_are_real(before: State, after: State, tx: Tx) -> Bool {
-  after.entries.all_changes(before.entries, ((id, _), _, new_entry) => {
-    some(:said(stored)) = new_entry?.deed else return true
+  all_opened_messages(before, after, tx, (id, message) => {
     after.conversations.get(id) is some(conversation)
-      and access.writers_pass(after, tx, id) is some(pass)
-      and stored.owner == id
-      and pass.read(stored).second_adult_ids
+      and message.second_adult_ids
         == seating.second_adult_ids(after, conversation.seats, after.today(tx.now))
   })
 }
 
 pub fn only_coaches_mail(before: State, after: State, tx: Tx) -> Bool {
-  after.entries.all_changes(before.entries, ((id, _), _, new_entry) => {
-    some(:said(stored)) = new_entry?.deed else return true
-    access.writers_pass(after, tx, id) is some(pass)
-      and stored.owner == id
-      and (not pass.read(stored).is_mailed or access.is_coach(before, tx.user_id))
+  all_opened_messages(before, after, tx, (_, message) => {
+    not message.is_mailed or access.is_coach(before, tx.user_id)
   })
 }
 
@@ -49,13 +66,7 @@ pub fn writing_has_content(before: State, after: State, tx: Tx) -> Bool {
   after.conversations.all_changes(before.conversations, (_, old_one, new_one) => {
     (none, some(started)) = (old_one, new_one) else return true
     has_content(started.subject)
-  })
-    and after.entries.all_changes(before.entries, ((id, _), _, new_entry) => {
-      some(:said(stored)) = new_entry?.deed else return true
-      access.writers_pass(after, tx, id) is some(pass)
-        and stored.owner == id
-        and has_content(pass.read(stored).text)
-    })
+  }) and all_opened_messages(before, after, tx, (_, message) => has_content(message.text))
 }
 
 pub fn starts_are_open(before: State, after: State, tx: Tx) -> Bool {
