@@ -10,13 +10,25 @@ import ../../src/messages
 // message if its second adult has left since then, so the two are kept on the device together.
 data Unsent { text: MessageText, typed_from: Size? = none, is_mailed: Bool = false }
 
+// Whether there's a message to go on editing during a pause. `has_draft` is about the whole device,
+// and the other two are about this tab's form.
+table is_begun(has_draft: Bool, has_text: Bool, is_ticked: Bool) -> Bool {
+  false | _     | _     => false
+  true  | true  | _     => true
+
+  // A tick is kept as a draft too, but isn't a message.
+  true  | false | true  => false
+
+  // The draft is another tab's, or is about to be put back, which a read-only box would prevent.
+  true  | false | false => true
+}
+
 // `entry_count` is how many entries the conversation has, as far as this screen knows.
 pub view Composer(id: Text, entry_count: Size, is_paused: Bool, may_mail: Bool, on.sent) {
   var draft = Draft<Unsent>.blank()
   live has_text = not @draft.text.text().is_empty()
-
-  // A tick is a draft too, but doesn't let a message be begun during a pause.
-  live is_only_ticked = @draft.is_mailed.value() == true and not @has_text
+  live is_ticked = @draft.is_mailed.value() == true
+  live takes_typing = not is_paused or is_begun(drafts.exists("message"), @has_text, @is_ticked)
 
   fn note_typing(text: Str) {
     if text.is_empty() {
@@ -50,13 +62,12 @@ pub view Composer(id: Text, entry_count: Size, is_paused: Bool, may_mail: Bool, 
     }
   >
     <div>
-      // A draft can't be put back in a box that's read-only.
       <textarea
         value={edit @draft.text}
         rows="1"
         aria-label="Message"
         placeholder={if is_paused { "Paused" } else { "Write a message" }}
-        readonly={is_paused and (@is_only_ticked or not drafts.exists("message"))}
+        readonly={not @takes_typing}
         required
         on.input={note_typing(value)}
         on.keydown.enter={
