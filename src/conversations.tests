@@ -126,6 +126,24 @@ test "the members' panel says who qualifies, who doesn't and why, and who else r
   })
 }
 
+test "on a phone the members are in a sheet, which gives way to adding an adult" with test_tabs {
+  play_league(cast => {
+    id = start_with(cast.cal, [cast.maya], [cast.dana])
+    tab = cast.cal.client.open_tab("/conversations/{id}")
+    tab.resize(390, 800)
+    tab.click("Show members")
+    expect tab.texts(css("dialog .name")) == ["Cal Rivera", "Dana Whitfield", "Maya Okafor"]
+    tab.click("Close")
+    expect tab.count(css("dialog")) == 0
+
+    tab.click("Show members")
+    tab.click("Add an adult")
+    expect tab.count(css("dialog .members")) == 0
+    tab.click("Add Eli Novak")
+    expect tab.count(css("dialog")) == 0 and tab.texts(css(".show-members")) == ["4"]
+  })
+}
+
 test "the second adult leaves, and the coach is told why it's paused and adds a guardian"
     with test_tabs {
   play_league(cast => {

@@ -239,3 +239,18 @@ test "the screen says that she's no longer on the team, and shows nobody who is"
     expect tab.texts(css(".bubble")) == ["before", "after"] and tab.count(css(".gone")) == 0
   })
 }
+
+test "an adult who left is told of their child's going, but not one who has another child there"
+    with scenarios, test_tabs {
+  play_club(club => {
+    id = club.start_hawks()
+    club.take_off(club.hawks, club.maya)
+    amend(club.registrar, club.maya, it => it.guardian_ids += [club.dana.id, club.gus.id])
+    leaves(club.dana, id)
+    for (reader, is_told) in [(club.dana, true), (club.gus, false)] {
+      tab = reader.client.open_tab("/conversations/{id}")
+      expect tab.has_text(css("article"), "Maya is no longer on the team.") == is_told
+      expect tab.count(css("aside, .join-bar, .pause")) == 3
+    }
+  })
+}

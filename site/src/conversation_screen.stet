@@ -28,6 +28,8 @@ view ConversationScreen(
   live timeline = await Server.messages.timeline(id, @shown, @until)
   live first_number = Int(@timeline.lines.first()?.number else 0)
   live end_number = @first_number + @timeline.lines.size
+
+  // Such a reader gets a plainer header and footer, which say nothing of how it stands now.
   live is_cut_off = @summary.my_place is :cut_off
   var jump_count = 0  // Adding to this scrolls to the end.
   var is_adding = false
@@ -64,7 +66,25 @@ view ConversationScreen(
 
   <title>{@summary.subject}</title>
   <article class="conversation">
-    <Heading summary={@summary} on.members={@is_listing_members = true}/>
+    <header>
+      <a class="button ghost icon back" href="/" aria-label="All conversations">
+        <Icon name={icons.arrow_left}/>
+      </a>
+      if @is_cut_off {
+        <Heading summary={@summary}>
+          <p class="standing muted"><Icon name={icons.archive}/>"Off the team"</p>
+        </Heading>
+      } else {
+        <Heading summary={@summary}><OpenOrPaused summary={@summary}/></Heading>
+        <button
+          class="show-members"
+          aria-label="Show members"
+          on.click={@is_listing_members = true}
+        >
+          <Icon name={icons.users}/>"{@summary.members.size}"
+        </button>
+      }
+    </header>
     <div
       id="messages"
       class="scroller"
@@ -83,55 +103,94 @@ view ConversationScreen(
         <button class="small later" on.click={show_later()}>"Show later messages"</button>
       }
     </div>
-    <footer>
-      if @summary.pause is some(pause) {
-        <PauseNotice summary={@summary} pause={pause} on.add={@is_adding = true}/>
-      } else if @summary.coming_pause is some(coming) {
-        <p class="alert warning">
-          "The check for {locale.list(coming.names)} expires on {locale.date(coming.last_day)}. This conversation will then pause, unless it's renewed or another adult joins."
-        </p>
-      }
-      if @summary.my_place is :member {
-        <Composer
-          id={id}
-          entry_count={@timeline.entry_count}
-          is_paused={@summary.pause is not none}
-          may_mail={@summary.may_mail}
-          on.sent={jump_to(none)}
-        />
-      } else {
-        <drafts.UnsavedDrafts/>
-        if @summary.my_place is not :guardian and not @summary.my_gone_players.is_empty() {
-          <p class="muted gone">{gone_text(@summary)}</p>
+    if @is_cut_off {
+      <footer><drafts.UnsavedDrafts/><GoneNote summary={@summary}/></footer>
+    } else {
+      <footer>
+        <PauseOrWarning summary={@summary} on.add={@is_adding = true}/>
+        if @summary.my_place is :member {
+          <Composer
+            id={id}
+            entry_count={@timeline.entry_count}
+            is_paused={@summary.pause is not none}
+            may_mail={@summary.may_mail}
+            on.sent={jump_to(none)}
+          />
+        } else {
+          <drafts.UnsavedDrafts/>
+          if @summary.my_place is :former { <GoneNote summary={@summary}/> }
+          <JoinBar summary={@summary}/>
         }
-        if not @is_cut_off { <JoinBar summary={@summary}/> }
-      }
-    </footer>
-    if not @is_cut_off {
+      </footer>
       <aside aria-label="Members">
         <MembersPanel summary={@summary} on.add={@is_adding = true}/>
       </aside>
+      if @is_listing_members {
+        <MembersSheet
+          summary={@summary}
+          on.add={@is_adding = true}
+          on.close={@is_listing_members = false}
+        />
+      }
     }
   </article>
-  if @is_listing_members and not @is_cut_off {
-    <dialog.Sheet side={:right} aria-label="Members" on.close={@is_listing_members = false}>
-      <div class="stack">
-        <button class="ghost icon end" aria-label="Close" on.click={@is_listing_members = false}>
-          <Icon name={icons.x}/>
-        </button>
-        <MembersPanel
-          summary={@summary}
-          on.add={
-            @is_listing_members = false
-            @is_adding = true
-          }
-        />
-      </div>
-    </dialog.Sheet>
-  }
   if @is_adding and @summary.may_add {
     <AddAdultDialog id={id} is_paused={@summary.pause is not none} on.close={@is_adding = false}/>
   }
+}
+
+// `children` says how the conversation stands.
+view Heading(summary: Summary, children: view()) {
+  <hgroup>
+    <h2>{summary.subject}</h2>
+    if summary.team is some(team) { <p class="team">{team}</p> }
+    children()
+  </hgroup>
+}
+
+view OpenOrPaused(summary: Summary) {
+  live second_adults = summary.members.filter(it => it.is_second_adult).map(it => it.name)
+
+  if summary.pause is none {
+    <p class="standing success">
+      <Icon name={icons.shield_check}/>
+      "{if @second_adults.size == 1 { "Second adult" } else { "Second adults" }}: {locale.list(@second_adults)}"
+    </p>
+  } else {
+    <p class="standing warning"><Icon name={icons.circle_pause}/>"Paused"</p>
+  }
+}
+
+view PauseOrWarning(summary: Summary, on.add) {
+  if summary.pause is some(pause) {
+    <PauseNotice summary={summary} pause={pause} on.add={on.add()}/>
+  } else if summary.coming_pause is some(coming) {
+    <p class="alert warning">
+      "The check for {locale.list(coming.names)} expires on {locale.date(coming.last_day)}. This conversation will then pause, unless it's renewed or another adult joins."
+    </p>
+  }
+}
+
+// Takes the panel's place on a screen that's too narrow for it.
+view MembersSheet(summary: Summary, on.add, on.close) {
+  <dialog.Sheet side={:right} aria-label="Members" on.close={on.close()}>
+    <div class="stack">
+      <button class="ghost icon end" aria-label="Close" on.click={on.close()}>
+        <Icon name={icons.x}/>
+      </button>
+      <MembersPanel
+        summary={summary}
+        on.add={
+          on.add()
+          on.close()
+        }
+      />
+    </div>
+  </dialog.Sheet>
+}
+
+view GoneNote(summary: Summary) {
+  if not summary.my_gone_players.is_empty() { <p class="muted gone">{gone_text(summary)}</p> }
 }
 
 fn gone_text(summary: Summary) -> Text {
@@ -167,33 +226,4 @@ view JoinBar(summary: Summary) {
       </button>
     }
   </div>
-}
-
-view Heading(summary: Summary, on.members) {
-  live second_adults = summary.members.filter(it => it.is_second_adult).map(it => it.name)
-
-  <header>
-    <a class="button ghost icon back" href="/" aria-label="All conversations">
-      <Icon name={icons.arrow_left}/>
-    </a>
-    <hgroup>
-      <h2>{summary.subject}</h2>
-      if summary.team is some(team) { <p class="team">{team}</p> }
-      if summary.my_place is :cut_off {
-        <p class="standing muted"><Icon name={icons.archive}/>"Off the team"</p>
-      } else if summary.pause is none {
-        <p class="standing success">
-          <Icon name={icons.shield_check}/>
-          "{if @second_adults.size == 1 { "Second adult" } else { "Second adults" }}: {locale.list(@second_adults)}"
-        </p>
-      } else {
-        <p class="standing warning"><Icon name={icons.circle_pause}/>"Paused"</p>
-      }
-    </hgroup>
-    if summary.my_place is not :cut_off {
-      <button class="show-members" aria-label="Show members" on.click={on.members()}>
-        <Icon name={icons.users}/>"{summary.members.size}"
-      </button>
-    }
-  </header>
 }
