@@ -79,14 +79,9 @@ view ChecksToChase(people: List<Listed>, today: Date) {
     }
     <ul class="list">
       for person in @due {
-        <li>
-          <div>
-            <a href="/people/{person.id}">{person.details.name}</a> <small>
-              {person.details.kind.label}
-            </small>
-          </div>
+        <PersonRow person={person} detail={person.details.kind.label}>
           <CheckBadge expires={person.details.check_expires} today={today}/>
-        </li>
+        </PersonRow>
       }
     </ul>
   </section>
@@ -106,13 +101,7 @@ view MissingGuardians(people: List<Listed>) {
     }
     <ul class="list">
       for player in @players {
-        <li>
-          <div>
-            <a href="/people/{player.id}">{player.details.name}</a> <small>
-              {player.household}
-            </small>
-          </div>
-        </li>
+        <PersonRow person={player} detail={player.household}/>
       }
     </ul>
   </section>
@@ -127,13 +116,15 @@ view MissingTeams(people: List<Listed>, teams: List<ListedTeam>) {
     if @unplaced.is_empty() { <p class="muted">"Every player and coach has a team."</p> }
     <ul class="list">
       for person in @unplaced {
-        <li>
-          <div>
-            <a href="/people/{person.id}">{person.details.name}</a>
-            <small>{person.details.kind.label}</small>
-          </div>
-        </li>
+        <PersonRow person={person} detail={person.details.kind.label}/>
       }
     </ul>
   </section>
+}
+
+view PersonRow(person: Listed, detail: Str, children: view()) {
+  <li>
+    <div><a href="/people/{person.id}">{person.details.name}</a><small>{detail}</small></div>
+    children()
+  </li>
 }

@@ -46,15 +46,7 @@ view NewPerson(household: Text? = none) at "/people/new" in Shell {
         <button class="primary">"Add and invite"</button>
       </footer>
     </form>
-    if @is_adding_household {
-      <NewHouseholdDialog
-        on.add={
-          @draft.household_id.set(value)
-          @is_adding_household = false
-        }
-        on.close={@is_adding_household = false}
-      />
-    }
+    <NewHouseholdPrompt draft={edit @draft} is_open={edit @is_adding_household}/>
   </main>
 }
 
@@ -119,13 +111,18 @@ view RecordForm(
     }
     <footer><button class="primary">"Save"</button></footer>
   </form>
-  if @is_adding_household {
+  <NewHouseholdPrompt draft={edit @draft} is_open={edit @is_adding_household}/>
+}
+
+// While it's open, this asks for a new household, which it then chooses in the draft.
+view NewHouseholdPrompt(edit draft: Draft<Details>, edit is_open: Bool) {
+  if @is_open {
     <NewHouseholdDialog
       on.add={
         @draft.household_id.set(value)
-        @is_adding_household = false
+        @is_open = false
       }
-      on.close={@is_adding_household = false}
+      on.close={@is_open = false}
     />
   }
 }
