@@ -14,8 +14,8 @@ import ./person_screens
 import ./reset_screens
 import ./sign_in { Welcome }
 import ./start_screen
-import ./team_screens
-import ./teams_screen
+import ./team_form_screens
+import ./team_list_screen
 
 // Families share devices, so an unsent message doesn't outlast a sign-out.
 const config = site.Config { erase_unsent_at_sign_out: true }

@@ -19,7 +19,7 @@ fn Row.new(team: ListedTeam, names: Map<Text, Text>) -> Row {
   }
 }
 
-view TeamsScreen() at "/teams" in Shell {
+view TeamListScreen() at "/teams" in Shell {
   live teams = await Server.teams.list()
   live everyone = await Server.people.list()
   live names = Map.of(@everyone, it => (it.id, Text(it.details.name)))

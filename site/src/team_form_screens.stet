@@ -34,7 +34,7 @@ view NewTeam() at "/teams/new" in Shell {
   </main>
 }
 
-view TeamScreen(id: Text) at "/teams/{id}" in Shell {
+view EditTeam(id: Text) at "/teams/{id}" in Shell {
   live teams = await Server.teams.list()
   live everyone = await Server.people.list()
 
