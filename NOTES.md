@@ -40,16 +40,9 @@
 - Searching never starts a conversation, invites anyone or saves anything.
 - If some choice of adults would let a coach start a conversation, the form offers every one of them.
 
-## What each person can do
-| | |
-|-|-|
-| A player | Reads and writes in their conversations. They can't start one, leave one or add anyone. |
-| An adult | Reads and writes in theirs, adds a second adult, leaves, and comes back. |
-| A guardian | Is an adult who also reads their child's conversations, and may join them. |
-| A coach | Is an adult who also starts conversations, with players whom they pick or with a whole team of theirs, and can send a message by email too. |
-| A registrar | Is an adult who also keeps the roster and the teams, invites and disables people, and can take an adult out of a conversation, or allow them back. |
-
 ## Other rules
+These are the ones that neither SPEC.md nor README.md gives.
+
 **Second adults and checks**
 - A guardian needs a current check to be the second adult, like anyone else, but not to read, join or write. A coach needs none to write either.
 - Two coaches can be each other's second adult. So a checked coach covers an unchecked one, but then needs someone else.
@@ -60,7 +53,7 @@
 **Starting a conversation**
 - Until there's a team, a coach can pick any player. After that they're shown only their own, and older conversations carry on. A player who hasn't signed in yet can be picked, and so can one who has no guardian, but a disabled one can't.
 - The form offers the players' guardians, and every other checked adult who can sign in, even one who lives with the coach. Only those who would do alone are marked "Qualifies", and each of the rest says what's lacking.
-- A team conversation is started by one of that team's own coaches, and is shown under the team's name. It carries on if the team is later emptied.
+- A team conversation is shown under the team's name, and carries on if the team is later emptied.
 
 **Pauses**
 - A conversation also pauses if it has no coach who can sign in, since the adult who stays would be alone with the player.
@@ -68,29 +61,27 @@
 - A pause lists each single step that would reopen it: an adult joins, comes back, is added or gets a check, or a coach who has no second adult leaves it to another coach. If no single step would, it lists the kinds of step. It never suggests enabling or disabling an account, or changing someone's household or kind, even if only that would do.
 
 **Typing**
-- If an adult goes while a message is being typed, it's still sent if another second adult was there throughout. It's refused if the adult who stayed only came to qualify afterwards, as when the registrar records their check to end a pause.
+- If one of two second adults goes while a message is being typed, it's still sent. It's refused if the adult who stayed only came to qualify after any adult had gone, as when the registrar records their check to end a pause.
 - Adults whom one save takes out go at the same moment. If that pauses the conversation and one of them was a second adult, a message that was being typed is refused.
 - An adult who is disabled, or whose check expires or is cleared, stays in the conversation and isn't barred. That can pause it, but if an adult who was already there then qualifies, a message that was being typed is sent. Nor does a player's coming or going refuse anyone else's message.
 - A message that's refused stays in the box. Once its writer has been told that the second adult changed, sending it again works, unless another has left since.
 - An unsent message stays on the device, with when it was begun, until it's sent or discarded or its writer signs out. Each tab has its own.
 - During a pause an unsent message can be edited, and an empty box takes no typing. But while one tab has a draft, a second tab can begin another. Neither can be sent until the conversation reopens.
-- The app takes the page's word for when typing began. Someone who pastes their text in afresh, or calls the server directly, can send what they typed while the adults changed, though never into a paused conversation.
-- There's no quota on how much one person writes or starts.
 
 **Reading**
 - An adult who is added, a player who is put on the team, and that player's guardians all read what was said before, even if the player had gone from it.
-- An adult who has left can come back if they're a coach, a guardian or currently checked. Meanwhile their list shows its subject and when it was last active, and they can see who is in it.
-- Someone whose player has gone keeps the conversation in their list as it was then, under the name that the team had before that save. With several such players, they read up to the last one's going. An adult who is still in it, or has left it, keeps what that gives them.
+- An adult who has left still sees its subject and when it was last active in their list, and can see who is in it.
+- Someone whose player has gone knows the team by the name that it had before that save. An adult who is still in it, or has left it, keeps what that gives them.
 - "Guardians who can read it" has only those who can sign in, and a player's own record names any who can't.
 - A screen shows up to 500 messages and notices, and then turns a page at a time. Someone who is more than 99 of them behind sees "99+" in place of their unread count.
 
 **Taking out, and bars**
-- Removing a guardian from a player's record takes them out of each conversation that the player is in or has gone from, even one that they had left, unless they're the guardian of another player who is there now. That goes for a checked adult and a coach too, and it's saved with the record or not at all.
+- Removing a guardian from a player's record takes out even one who is checked or a coach, and that's saved with the record or not at all.
 - Losing a tie covers hand-picked conversations too. An adult who had no tie, such as a checked volunteer, stays.
 - Either is an ordinary taking out, whose notice gives no reason. It's in the name of the registrar who saves, who may be taken out too. The form first names those whom it would take out.
-- A bar covers one conversation. A removed guardian who has a current check can still be added to the child's others unless their account is disabled, and the form's warning says so.
+- A bar covers one conversation. So the form warns that a removed guardian who has a current check can still be added to the child's others, unless their account is disabled.
 - A barred adult who tries to join, or whoever tries to add them, is told that it takes a registrar. They aren't offered for adding, and a pause never names or counts them as a way to reopen it.
-- Allowing someone back leaves a notice, and doesn't put them in. They can then be added, or join as a guardian, by the usual rules. A registrar can't allow themselves back.
+- Someone who is allowed back can be added, or join as a guardian, by the usual rules.
 
 **The roster and the teams**
 - Nobody joins by themselves. Each person, even a young player, needs an email address of their own.
@@ -111,7 +102,7 @@
 - A ticked message's mail is dropped if its reader can no longer read the message, as when they leave or are removed as a guardian. It still goes to a player who has since gone from the team, and their guardians.
 - It's also dropped if its writer is disabled at any try, even while the relay is down. Enabling them doesn't bring it back, and the message and its mark stay. It still goes if they've only left or been taken out, or the conversation has paused.
 - A coach has the checkbox "Also send by email" in any conversation that they can write in, even one that they joined as a guardian. It starts unticked, and is unticked after each message that's sent. Until then the tick stays with the text, through a refusal, a pause or a reload. The message is marked "Also sent by email" as soon as it's saved.
-- Anyone else's message is refused if it asks to be mailed. If someone stops being a coach while they type, the checkbox goes, and their message is sent as an unticked one.
+- If someone stops being a coach while they type, the checkbox goes, and their message is sent as an unticked one.
 
 **What a form takes**
 - A name has up to 100 characters, a subject up to 120, and a message up to 4,000.
