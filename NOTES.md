@@ -61,7 +61,7 @@ These are the ones that neither SPEC.md nor README.md gives.
 - A pause lists each single step that would reopen it: an adult joins, comes back, is added or gets a check, or a coach who has no second adult leaves it to another coach. If no single step would, it lists the kinds of step. It never suggests enabling or disabling an account, or changing someone's household or kind, even if only that would do.
 
 **Typing**
-- If one of two second adults goes while a message is being typed, it's still sent. It's refused if the adult who stayed only came to qualify after any adult had gone, as when the registrar records their check to end a pause.
+- If one of two second adults goes while a message is being typed, it's still sent, since the other was there throughout. It's refused if the adult who stayed only came to qualify after any adult had gone, as when the registrar records their check to end a pause.
 - Adults whom one save takes out go at the same moment. If that pauses the conversation and one of them was a second adult, a message that was being typed is refused.
 - An adult who is disabled, or whose check expires or is cleared, stays in the conversation and isn't barred. That can pause it, but if an adult who was already there then qualifies, a message that was being typed is sent. Nor does a player's coming or going refuse anyone else's message.
 - A message that's refused stays in the box. Once its writer has been told that the second adult changed, sending it again works, unless another has left since.
@@ -70,7 +70,7 @@ These are the ones that neither SPEC.md nor README.md gives.
 
 **Reading**
 - An adult who is added, a player who is put on the team, and that player's guardians all read what was said before, even if the player had gone from it.
-- An adult who has left still sees its subject and when it was last active in their list, and can see who is in it.
+- An adult who has left a conversation still has it in their list, with its subject and when it was last active, and can see who is in it.
 - Someone whose player has gone knows the team by the name that it had before that save. An adult who is still in it, or has left it, keeps what that gives them.
 - "Guardians who can read it" has only those who can sign in, and a player's own record names any who can't.
 - A screen shows up to 500 messages and notices, and then turns a page at a time. Someone who is more than 99 of them behind sees "99+" in place of their unread count.
@@ -84,7 +84,7 @@ These are the ones that neither SPEC.md nor README.md gives.
 - Someone who is allowed back can be added, or join as a guardian, by the usual rules.
 
 **The roster and the teams**
-- Nobody joins by themselves. Each person, even a young player, needs an email address of their own.
+- Nobody signs up without an invitation. Each person, even a young player, needs an email address of their own.
 - An invitation can be withdrawn unless its person is someone's guardian, is on a team, or is in a conversation or has gone from one. Anyone else who quits the league is disabled, and what they wrote stays.
 - Guardians are named on a player's record, and needn't live with them. Living with a player doesn't make someone a guardian.
 - No two households have the same name, whatever its case, and nor do two teams. Either can only be removed while it's empty, and a team only if it has no conversation.
@@ -95,7 +95,7 @@ These are the ones that neither SPEC.md nor README.md gives.
 
 **Mail**
 - The four kinds below go only to someone who can sign in when theirs is sent. If the relay is down, each is tried for three days. If it isn't known whether the relay took one, it's handed over again under the same Message-ID, since a rare second copy is better than a family missing it.
-- *A new conversation or an added adult.* Everyone who is put in is mailed, and so are the guardians when one starts. Each mail says what its sender did at the time, however late it goes.
+- *A new conversation or an added adult.* Everyone who is put in is mailed, and so are the guardians when one starts. Each mail says what its sender did at the time, however late it goes, and is dropped if its reader has lost the conversation by then.
 - *A team's new players.* If the team has any conversations, each new player and each of their guardians gets one mail for the save, even the registrar who saved it. It's dropped if by then the player is no longer theirs or on the team.
 - *A change of guardians.* One mail goes to each earlier guardian who could sign in at the save, even the registrar who saved it. For those who stay, it names the player, the registrar, and everyone added or removed. For one who is removed, it says only that they're no longer recorded as that player's guardian, by the name that the player had before the save.
 - *A ticked message.* It's mailed to the conversation's members and its players' guardians, even barred ones, apart from its writer. The mail has the conversation's subject, the coach's name, the whole text and a link, and says to answer there. It's from the league's address, shows no other but its reader's, and is dated when the message was written.
